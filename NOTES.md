@@ -1,0 +1,41 @@
+# Notes
+
+## Open questions
+The brief leaves these open. Each has the answer that the app gives today.
+
+- **Is later on the same day "strictly after"?** No. Posts have a day and no time, so the earliest safe date is the day after the reveal.
+- **What if news has no reveal yet, or its reveal has no date?** No day is safe for a post that mentions it.
+- **What if a reveal's day passes and nobody marks it published?** Safety still goes by the calendar, so ready marks stay. The posts that follow it get a warning, and can't be marked published until it is.
+- **What if a reveal is itself unsafe, or two posts each mention the other's news?** Safety goes by the dates as they stand, and the posts get a warning. The ticks aren't refused, since they describe what the posts say.
+- **May the lead move an editor's post?** No. To cover for someone, a lead can hand the post to another editor of its channel, who may be that lead. The post's history shows it.
+
+## Rules that always hold
+
+### Who may do what
+- Only people whom a lead has invited can sign in. A visitor learns nothing about any news or post.
+- Everyone who is signed in sees all the news and all the posts.
+- Only a communications lead lists, edits or deletes news, and chooses the post that reveals it.
+- Only a lead invites people, gives out roles and channels, and sets the time zone.
+- An editor adds posts only in their own name, and only to a channel that they've been given.
+- Only a post's editor can reword it, move it, delete it, or mark it ready or published.
+
+### The calendar
+- A post is safe only if it comes strictly after the reveal of every other post's news that it mentions.
+- A piece of news has at most one reveal, and never holds that post back.
+- No post is ever marked ready or published while it's unsafe.
+- Moving an announcement never moves another editor's post.
+- A change that makes a ready post unsafe withdraws its mark at once. Nobody else can take the mark from a post that's still safe.
+- A withdrawn mark never comes back by itself.
+- Nobody schedules a post for a day that has passed.
+- A post is only marked published once its day has come, and the reveals that it follows are published.
+- A published post can't be reworded, moved or deleted.
+- News can't be deleted while a post reveals or mentions it, and a post can't be deleted while it reveals news.
+
+## Other rules that you'd notice
+- A post may have no date, as when an announcement is put off until further notice. It can't be marked ready then.
+- An unsafe post can be saved as a draft.
+- A post that stops being the reveal still has the news in it, so it counts as mentioning that until its editor unticks it.
+- An editor can take back a published mark that was a mistake. The post is then a draft.
+- An editor who loses a channel keeps the posts that they already have in it.
+- A post stays in the channel that it was added to.
+- "Today" is the day in the team's time zone, which is UTC until a lead sets it.
