@@ -17,3 +17,6 @@ h2 { font-size: 1.3rem }
 .sign-in-again[open] { display: grid; gap: 1rem }
 .sign-in-again > .row { order: -1 }
 .sign-in-again::backdrop { background: var(--background) }
+
+.with-aside { display: grid; gap: 2.5rem; grid-template-columns: minmax(0, 1fr); align-items: start }
+@media (width >= 60rem) { .with-aside { grid-template-columns: minmax(0, 1fr) 22rem } }

@@ -39,7 +39,11 @@ fn set_up_users(name: Str) -> Customer {
   Customer {
     people: [editor],
     staff: [copy lead],
-    staff_only: ["/_calls/people/*", "/_calls/news/* except /_calls/news/details"],
+    staff_only: [
+      "/_calls/people/*",
+      "/_calls/time_zone/*",
+      "/_calls/news/* except /_calls/news/details",
+    ],
     refused: [(signed_out, "/_calls/planning/current")],
     leavers: [(leaver, lead.new_call(Server.people.set_disabled(leaver_id, true)))],
   }

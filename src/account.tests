@@ -49,3 +49,12 @@ test "signing out clears every tab" with scenarios, test_tabs {
     expect tab.is_visible("Sign in") and not tab.is_visible("Team")
   })
 }
+
+test "someone changes their own name" with scenarios, test_tabs {
+  play(() => {
+    tab = signed_in("lead").open_tab("/account")
+    tab.type("Your name", "Lena Hart")
+    tab.click("Save name")
+    expect tab.has_text("Account", "Lena Hart")
+  })
+}

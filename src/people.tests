@@ -1,10 +1,13 @@
+import calls { Edit }
 import test_tabs { open_tab }
 import server/scenarios { TestClient, anonymous, checkpoint }
 import ./account { mailed_code, signed_in }
 import ./main { play }
 import ./people
+import ./planning
 import ./reset
 import ./roles { Role }
+import ./time_zone
 
 // Returns someone whom the lead has invited, and their account's id.
 pub fn invited(name: Str, role: Role = :editor) -> (TestClient, Text) {
@@ -32,20 +35,23 @@ test "a lead invites someone as a lead, demotes them, and disables them" with sc
 
     ann = signed_in("ann")
     expect ann.send(Server.people.list()).size == 2
-    office.click("Make ann@example.com editor")
+    office.click("Manage ann")
+    office.click("Make editor")
     expect ann.send(Server.people.list()) fails e and e.kind is :forbidden
-    office.click("Disable ann@example.com")
+    office.click("Manage ann")
+    office.click("Disable")
     expect ann.send(Server.people.list()) fails e and e.kind is :signed_out
   })
 }
 
-test "an editor can't invite anyone, give a role or disable someone" with scenarios {
+test "an editor can't change the team" with scenarios {
   play(() => {
     ((ann, ann_id), (_, bo_id)) = (invited("ann"), invited("bo"))
     for call in [
       Server.people.invite("cy", "cy@example.com", :editor),
       Server.people.set_role(ann_id, :lead),
       Server.people.set_disabled(bo_id, true),
+      Server.people.set_channel(ann_id, :social, true),
     ] {
       expect ann.send(call) fails e and e.kind is :forbidden
     }
@@ -58,5 +64,37 @@ test "a lead can disable another, even the first, but not themselves" with scena
     ann.send(Server.people.set_disabled(id_of(ann, "lead"), true))
     expect first.send(Server.people.list()) fails e and e.kind is :signed_out
     expect ann.send(Server.people.set_disabled(ann_id, true)) fails e and e.kind is :forbidden
+  })
+}
+
+test "a lead gives and takes channels, and someone who leaves has none" with scenarios, test_tabs {
+  play(() => {
+    ((ann, ann_id), lead) = (invited("Ann"), signed_in("lead"))
+    tab = lead.open_tab("/team")
+    for channel in ["Social", "Website", "Newsletter", "Website"] {
+      tab.click("Ann edits {channel}")
+    }
+
+    expect ann.send(Server.planning.current()).my_channels == [:newsletter, :social]
+    expect tab.is_checked("Ann edits Social") and not tab.is_checked("Ann edits Website")
+
+    lead.send(Server.people.set_disabled(ann_id, true))
+    expect lead.send(Server.planning.current()).team.all(teammate => teammate.channels.is_empty())
+  })
+}
+
+test "today is the day in the team's time zone" with scenarios, test_tabs {
+  play(() => {
+    lead = signed_in("lead")
+    expect "{lead.send(Server.planning.current()).today}" == "2027-03-01"
+    tab = lead.open_tab("/team")
+    tab.type("Time zone", "pago p")
+    tab.click("Pacific/Pago Pago")
+    tab.click("Save time zone")
+    expect "{lead.send(Server.planning.current()).today}" == "2027-02-28"
+
+    to_mars = Server.time_zone.set(Edit<Text?>.of("Pacific/Pago_Pago", "Mars"))
+    expect lead.send(to_mars) fails e and e.message == "There's no such time zone."
+    expect invited("Ann").0.send(to_mars) fails e and e.kind is :forbidden
   })
 }

@@ -1,11 +1,20 @@
 // Sends the page the whole plan, from which it draws every screen.
-import server/backend { User }
-import ../share/plan { News, Plan }
+import server/backend { Now, User }
+import ../share/plan { News, Plan, Teammate }
 import ./access
+import ./roles
 import ./state { State }
 
-export query current(user: User, db: State) -> Plan {
-  Plan { news: Map.of(db.news.all().keys(), id => (id, shown_news(db, user, id))) }
+export query current(user: User, db: State, now: Now) -> Plan {
+  Plan {
+    today: db.today(now),
+    is_lead: roles.is_lead(user.role),
+    my_channels: db.channels_of(user.id),
+    team: db.names.all()
+      .to_list()
+      .map(((id, name)) => Teammate { id, name, channels: db.channels_of(id) }),
+    news: Map.of(db.news.all().keys(), id => (id, shown_news(db, user, id))),
+  }
 }
 
 pub fn shown_news(db: State, user: User, id: Str) -> News {

@@ -1,8 +1,11 @@
 // What the server saves, and the rules that every change has to follow.
+import time { Date }
+import tzdata
 import server/members
 import server/private_rows { Private }
 import server/saved_state
 import server/store
+import ../share/plan { Channel }
 import ./roles { Role }
 
 // A form shows the message that follows each `where`.
@@ -21,10 +24,18 @@ pub data Wording { title: Title, notes: Notes = "" }
 pub type State {
   // By user id. Show these to others, and not email addresses.
   pub names: store.Table<Text, UserName> = store.Table(),
-  pub news: store.Table<Text, Private<Wording>> = store.Table(),  // by id
+  pub channels: store.Table<Text, List<Channel>> = store.Table(),  // by the id of their editor
+  pub news: store.Table<Text, Private<Wording>> = store.Table(),   // by id
+  pub time_zone: Text = "UTC",
 }
 
 pub State is store.Tables
+
+pub fn State.channels_of(self, user_id: Str) -> List<Channel> { @channels.get(user_id) else [] }
+
+pub fn State.today(self, now: Moment) -> Date {
+  tzdata.load(@time_zone)?.to_local(now).date else time.date(now)
+}
 
 pub const database = saved_state.Database<State>.new()
 
@@ -45,11 +56,17 @@ pub State is saved_state.Stored {
   // This runs after every change, and nothing is saved if a rule is broken. `stet prove` also shows
   // that no mutation can break one that has a `proved require`.
   fn rules(before: State, after: State, edit tx: saved_state.Tx) {
-    State { names, news } = after
+    State { names, channels, news, time_zone } = after
     is_lead = roles.is_lead(tx.role)
 
-    team_is_untouched = names.all_changes(before.names, (_, _, _) => false)
-    tx.guard_rule("only a lead changes the team", is_lead or team_is_untouched)
+    only_own_name = names.all_changes(before.names, (id, _, _) => id == tx.user_id)
+    tx.guard_rule("only a lead names someone else", is_lead or only_own_name)
+
+    team_is_untouched =
+      time_zone == before.time_zone and channels.all_changes(before.channels, (_, _, _) => false)
+    kept_team =
+      tx.keeps_rule("only a lead sets channels and the time zone", is_lead or team_is_untouched)
+    proved require kept_team
 
     news_is_untouched = news.all_changes(before.news, (_, _, _) => false)
     kept_news = tx.keeps_rule("only a lead changes the news", is_lead or news_is_untouched)

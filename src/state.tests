@@ -23,6 +23,8 @@ fn is_allowed(user_id: Str, make_edit: fn(edit State)) -> Bool {
 test "only a lead changes the team" {
   user = each("lead", "sam")
   expect is_allowed(user, db => db.names.put("wes", "Wes")) == (user == "lead")
+  expect is_allowed(user, db => db.channels.put("sam", [:website])) == (user == "lead")
+  expect is_allowed(user, db => { db.time_zone = "Asia/Tokyo" }) == (user == "lead")
 }
 
 test "only a lead changes the news" {

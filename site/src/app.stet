@@ -5,9 +5,9 @@ import site
 import ./layout { Lobby }
 import ./account_screen
 import ./news_screen
-import ./people_screen
 import ./reset_screens
 import ./sign_in { SignInForm }
+import ./team_screen
 
 const config = site.Config {}
 

@@ -3,6 +3,7 @@ import avatar { Avatar }
 import icons { Icon }
 import router
 import widgets/menus
+import widgets/toasts
 import ../../src/account
 import ./sign_in { SignInAgain }
 
@@ -48,6 +49,7 @@ pub view Shell(children: view()) in Layout {
     </header>
     children()
   </div>
+  <toasts.ToastList/>
 }
 
 view NavLink(section: Str, children: view(), ...a) {
@@ -61,7 +63,7 @@ view AccountMenu(name: Str) {
     view label() {
       <Avatar name={name}/><span class="wide-only">{name}</span>
     }
-    <menus.MenuLink href="/account">"Your password"</menus.MenuLink>
+    <menus.MenuLink href="/account">"Your account"</menus.MenuLink>
     <menus.MenuItem on.click={Server.sign_out("/")}>"Sign out"</menus.MenuItem>
   </menus.Menu>
 }
