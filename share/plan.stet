@@ -11,10 +11,22 @@ pub data Teammate { key id: Text, name: Text, channels: List<Channel> }
 
 pub data News { key id: Text, title: Text }
 
+pub data Post {
+  key id: Text,
+  title: Text,
+  channel: Channel,
+  editor_id: Text,
+  editor: Text,
+  is_mine: Bool,
+  date: Date?,
+  mentions: List<Text>,  // the ids of the news
+}
+
 pub data Plan {
   today: Date,
   is_lead: Bool = false,
   my_channels: List<Channel> = [],
   team: List<Teammate> = [],
   news: Map<Text, News> = Map(),
+  posts: Map<Text, Post> = Map(),
 }

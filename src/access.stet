@@ -3,7 +3,8 @@
 import calls
 import server/backend { User }
 import server/private_rows { Private }
-import ./state { State, Wording }
+import ../share/plan { Channel }
+import ./state { Post, State, Wording }
 
 // The whole team owns all the wording, and everyone who can sign in was invited to that team.
 const team = "team"
@@ -17,4 +18,26 @@ pub fn open(_user: User, sealed: Private<Wording>) -> Wording {
 
 pub fn news(db: State, user: User, id: Str) -> Wording {
   open(user, db.news.get(id) else fail calls.not_found("That news has been deleted."))
+}
+
+// Everyone on the team may see every post.
+pub fn post(db: State, _user: User, id: Str) -> Post {
+  db.posts.get(id) else fail calls.not_found("That post has been deleted.")
+}
+
+pub fn may_change(user: User, saved: Post) -> Bool { saved.editor_id == user.id }
+
+pub fn own_post(db: State, user: User, id: Str) -> Post {
+  saved = post(db, user, id)
+  if not may_change(user, saved) {
+    fail calls.forbidden("Only its editor can change this post.")
+  }
+
+  saved
+}
+
+pub fn check_channel(db: State, user: User, channel: Channel) {
+  if not db.channels_of(user.id).has(channel) {
+    fail calls.forbidden("{channel.label} isn't one of your channels. A lead can give it to you.")
+  }
 }

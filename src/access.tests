@@ -3,6 +3,7 @@ import server/scenarios { anonymous }
 import server/two_worlds
 import ./account { signed_in }
 import ./main { play }
+import ./office { add_post, editor, march }
 import ./people { invited }
 
 // This fails if an editor can use what's only for leads, or a visitor what's only for the team. It
@@ -13,6 +14,7 @@ test "each route keeps users apart" with scenarios {
     :shared("/_calls/reset/*"),
     :shared("/_calls/planning/current"),
     :shared("/_calls/news/details"),
+    :shared("/_calls/posts/details"),
   ])
 }
 
@@ -33,11 +35,12 @@ test "only a lead can tell what an editor's email address is" with scenarios {
 
 // This is called for each of two users, on one server.
 fn set_up_users(name: Str) -> Customer {
-  ((editor, _), (signed_out, _)) = (invited(name), invited("old-{name}"))
+  (user, (signed_out, _)) = (editor(name, :newsletter), invited("old-{name}"))
   (lead, (leaver, leaver_id)) = (signed_in("lead"), invited("left-{name}", :lead))
   expect signed_out.post("/_calls/sign_out", "").status() == 204
+  _ = add_post(user, "Issue for {name}", march(1))
   Customer {
-    people: [editor],
+    people: [user],
     staff: [copy lead],
     staff_only: [
       "/_calls/people/*",

@@ -6,6 +6,7 @@ import ./account_mail
 import ./news
 import ./people
 import ./planning
+import ./posts
 import ./reset
 import ./state { database }
 import ./time_zone
@@ -23,6 +24,7 @@ pub fn add(edit router: backend.Router) {
   news.add_routes(edit router)
   people.add_routes(edit router)
   planning.add_routes(edit router)
+  posts.add_routes(edit router)
   reset.add_routes(edit router)
   time_zone.add_routes(edit router)
   backend.add_sign_out(edit router, database)

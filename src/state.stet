@@ -7,6 +7,7 @@ import server/saved_state
 import server/store
 import ../share/plan { Channel }
 import ./roles { Role }
+import ./rules
 
 // A form shows the message that follows each `where`.
 pub type UserName = Text
@@ -21,11 +22,20 @@ pub type Notes = Text where it.char_count() <= 10_000, "Keep this to 10,000 char
 // Private, which only access.stet can open.
 pub data Wording { title: Title, notes: Notes = "" }
 
+pub data Post {
+  editor_id: Text,
+  channel: Channel,
+  wording: Private<Wording>,
+  date: Date?,
+  mentions: List<Text>,  // the ids of the news that it has ticked
+}
+
 pub type State {
   // By user id. Show these to others, and not email addresses.
   pub names: store.Table<Text, UserName> = store.Table(),
   pub channels: store.Table<Text, List<Channel>> = store.Table(),  // by the id of their editor
   pub news: store.Table<Text, Private<Wording>> = store.Table(),   // by id
+  pub posts: store.Table<Text, Post> = store.Table(),              // by id
   pub time_zone: Text = "UTC",
 }
 
@@ -56,7 +66,7 @@ pub State is saved_state.Stored {
   // This runs after every change, and nothing is saved if a rule is broken. `stet prove` also shows
   // that no mutation can break one that has a `proved require`.
   fn rules(before: State, after: State, edit tx: saved_state.Tx) {
-    State { names, channels, news, time_zone } = after
+    State { names, channels, news, posts, time_zone } = after
     is_lead = roles.is_lead(tx.role)
 
     only_own_name = names.all_changes(before.names, (id, _, _) => id == tx.user_id)
@@ -71,5 +81,26 @@ pub State is saved_state.Stored {
     news_is_untouched = news.all_changes(before.news, (_, _, _) => false)
     kept_news = tx.keeps_rule("only a lead changes the news", is_lead or news_is_untouched)
     proved require kept_news
+
+    own_channels = before.channels_of(tx.user_id)
+    added_properly = posts.all_changes(before.posts, (_, was, now) => {
+      rules.is_added_properly(was, now, tx.user_id, own_channels)
+    })
+
+    kept_channels =
+      tx.keeps_rule("editors add their own posts to their own channels", added_properly)
+    proved require kept_channels
+
+    left_to_editors = posts.all_changes(before.posts, (_, was, now) => {
+      rules.is_left_to_its_editor(was, now, tx.user_id)
+    })
+
+    kept_posts = tx.keeps_rule("only its editor moves, rewords or deletes a post", left_to_editors)
+    proved require kept_posts
+
+    today = before.today(tx.now)
+    none_backdated =
+      posts.all_changes(before.posts, (_, was, now) => { rules.is_not_backdated(was, now, today) })
+    tx.guard_rule("no post is scheduled for a day that has passed", none_backdated)
   }
 }

@@ -1,20 +1,32 @@
 // These tests break each rule on purpose. The mutations never do, so nothing else would notice if a
 // rule were weakened or removed.
 import ./access { seal }
+import ./office { march }
 
 fn titled(title: Title) -> Private<Wording> { seal(Wording { title }) }
+
+fn post_by(editor_id: Str, day: Int, channel: Channel = :social) -> Post {
+  Post { editor_id, channel, wording: titled("A post"), date: march(day), mentions: [] }
+}
+
+fn change(edit db: State, id: Str, make_edit: fn(edit Post)) {
+  expect db.posts.update(id, post => make_edit(edit post))
+}
 
 fn sample() -> State {
   var db = State {}
   db.news.insert("gala", titled("Gala"))
+  db.channels.put("sam", [:social])
+  db.posts.insert("teaser", Post { ..post_by("sam", 11), mentions: ["gala"] })
   db
 }
 
-// Returns whether the rules let this user make this edit to the sample. Only "lead" is a lead.
+// Returns whether the rules let this user make this edit to the sample on March 10. Only "lead" is
+// a lead.
 fn is_allowed(user_id: Str, make_edit: fn(edit State)) -> Bool {
   before = sample()
   role: Role = if user_id == "lead" { :lead } else { :editor }
-  var after = copy before, tx = saved_state.fake_tx(user_id, Moment.epoch(), role.rank())
+  var after = copy before, tx = saved_state.fake_tx(user_id, march(10).start_of_day(), role.rank())
   make_edit(edit after)
   saved_state.run_rules(before, after, edit tx)
   tx.broken_rule is none
@@ -31,4 +43,25 @@ test "only a lead changes the news" {
   user = each("lead", "sam")
   expect is_allowed(user, db => db.news.put(each("gala", "new"), titled("Ball")))
     == (user == "lead")
+}
+
+test "editors add their own posts to their own channels" {
+  expect is_allowed("sam", db => db.posts.insert("new", post_by("sam", 12)))
+  expect not is_allowed("sam", db => db.posts.insert("new", post_by("wes", 12)))
+  expect not is_allowed("sam", db => db.posts.insert("new", post_by("sam", 12, :website)))
+  expect not is_allowed("sam", db => change(edit db, "teaser", post => { post.channel = :website }))
+}
+
+test "only its editor moves, rewords or deletes a post" {
+  user = each("sam", "wes", "lead")
+  moves = is_allowed(user, db => change(edit db, "teaser", post => { post.date = march(20) }))
+  rewords =
+    is_allowed(user, db => change(edit db, "teaser", post => { post.wording = titled("B") }))
+  deletes = is_allowed(user, db => db.posts.remove("teaser"))
+  expect [moves, rewords, deletes].all(allowed => allowed == (user == "sam"))
+}
+
+test "no post is scheduled for a day that has passed" {
+  expect is_allowed("sam", db => db.posts.insert("new", post_by("sam", 10)))
+  expect not is_allowed("sam", db => db.posts.put(each("new", "teaser"), post_by("sam", 9)))
 }

@@ -1,0 +1,66 @@
+// The people in the scenes, and short ways to make their calls. A scene starts on Monday, March 1,
+// 2027.
+import calls { Edit, ExportCall, Seen }
+import time { Date }
+import server/scenarios { TestClient }
+import ../share/plan { Channel, Plan, Post }
+import ./account { signed_in }
+import ./main { play }
+import ./news
+import ./people { invited }
+import ./planning
+import ./posts
+import ./state { Title }
+
+// Nia edits the newsletter, Wes the website, and Sam the social posts.
+pub data Office { lead: TestClient, nia: TestClient, wes: TestClient, sam: TestClient }
+
+pub fn at_the_office(scene: fn(Office)) { play(() => scene(open_office())) }
+
+pub fn open_office() -> Office {
+  Office {
+    lead: signed_in("lead"),
+    nia: editor("Nia", :newsletter),
+    wes: editor("Wes", :website),
+    sam: editor("Sam", :social),
+  }
+}
+
+pub fn editor(name: Str, channel: Channel) -> TestClient {
+  (client, id) = invited(name)
+  signed_in("lead").send(Server.people.set_channel(id, channel, true))
+  client
+}
+
+pub fn march(day: Int) -> Date { Date.of(2027, 3, day) else panic("not a day in March") }
+
+pub fn plan_of(client: TestClient) -> Plan { client.send(Server.planning.current()) }
+
+pub fn post_of(client: TestClient, id: Str) -> Post {
+  plan_of(client).posts.get(id) else panic("no such post")
+}
+
+pub fn seen(client: TestClient, id: Str) -> Seen<Post> { Seen.of(post_of(client, id)) }
+
+pub fn add_news(lead: TestClient, title: Title) -> Text {
+  lead.send(Server.news.add(news.Details { title }))
+}
+
+pub fn add_post(client: TestClient, title: Title, date: Date?, mentions: List<Text> = []) -> Text {
+  client.send(Server.posts.add(plan_of(client).my_channels[0], posts.Details {
+    title,
+    date,
+    mentions,
+  }))
+}
+
+pub fn move_post(client: TestClient, id: Str, date: Date) {
+  client.send(Server.posts.move(seen(client, id), date))
+}
+
+pub fn edit_post(client: TestClient, id: Str, change: fn(edit posts.Details)) {
+  saved = client.send(Server.posts.details(id))
+  var typed = copy saved
+  change(edit typed)
+  _ = client.send(Server.posts.update(id, Edit.of(saved, typed)))
+}

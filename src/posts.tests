@@ -1,0 +1,77 @@
+import server/scenarios { kill, start, wait }
+import ./office {
+  Office, add_news, add_post, at_the_office, edit_post, march, move_post, plan_of, post_of, seen,
+}
+
+with scenarios
+
+test "an editor adds, edits, moves and deletes a post" {
+  at_the_office((Office { lead, sam, .. }) => {
+    gala = add_news(lead, "Gala")
+    id = add_post(sam, "Teaser", none)
+    edit_post(sam, id, typed => { typed = Details { title: "Reel", mentions: [gala, gala] } })
+    move_post(sam, id, march(9))
+
+    post = post_of(lead, id)
+    expect post.title == "Reel" and post.date == march(9) and post.mentions == [gala]
+    expect post.editor == "Sam" and not post.is_mine and post_of(sam, id).is_mine
+    sam.send(Server.posts.delete(seen(sam, id)))
+    expect plan_of(lead).posts.is_empty()
+  })
+}
+
+test "nobody else can change a post, even a lead" {
+  at_the_office((Office { lead, nia, sam, .. }) => {
+    id = add_post(sam, "Teaser", march(9))
+    for other in [copy lead, copy nia] {
+      expect move_post(other, id, march(2)) fails e
+        and e.message == "Only its editor can change this post."
+      expect edit_post(other, id, typed => { typed.title = "Mine" }) fails e
+        and e.kind is :forbidden
+      expect other.send(Server.posts.delete(seen(other, id))) fails e and e.kind is :forbidden
+    }
+  })
+}
+
+test "an editor can't post to another channel, or tick news that isn't listed" {
+  at_the_office((Office { sam, .. }) => {
+    expect sam.send(Server.posts.add(:website, Details { title: "Page" })) fails e
+      and e.kind is :forbidden
+    expect add_post(sam, "Teaser", none, ["gone"]) fails e
+      and e.message.contains("has been deleted")
+  })
+}
+
+test "a post can't be given a day that has passed, but can keep one" {
+  at_the_office((Office { sam, .. }) => {
+    id = add_post(sam, "Teaser", march(1))
+    wait(48h)
+    expect add_post(sam, "Late", march(2)) fails e and e.message.contains("has passed")
+    expect move_post(sam, id, march(2)) fails e and e.message.contains("has passed")
+    expect edit_post(sam, id, typed => { typed.date = march(2) }) fails e and e.field == "date"
+    edit_post(sam, id, typed => { typed.title = "Reel" })
+    move_post(sam, id, march(3))
+  })
+}
+
+test "a screen that's out of date can't move or delete a post" {
+  at_the_office((Office { sam, .. }) => {
+    id = add_post(sam, "Teaser", march(9))
+    stale = seen(sam, id)
+    move_post(sam, id, march(20))
+    for call in [Server.posts.move(stale, march(10)), Server.posts.delete(stale)] {
+      expect sam.send(call) fails e and e.code == "changed_elsewhere"
+    }
+  })
+}
+
+test "a post is added once, even if it's sent again after the server is killed" {
+  at_the_office((Office { sam, .. }) => {
+    same_call = sam.with_header("idempotency-key", "k1")
+    adding = Server.posts.add(:social, Details { title: "Teaser" })
+    id = same_call.send(adding)
+    kill()
+    start([])
+    expect same_call.send(adding) == id and plan_of(sam).posts.size == 1
+  })
+}
