@@ -9,7 +9,8 @@ pub table Channel | label: Str {
 
 pub data Teammate { key id: Text, name: Text, channels: List<Channel> }
 
-pub data News { key id: Text, title: Text }
+// `reveal_id` is the id of the post that reveals it, once a lead has chosen one.
+pub data News { key id: Text, title: Text, reveal_id: Text? }
 
 pub data Post {
   key id: Text,

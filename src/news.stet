@@ -1,6 +1,9 @@
-// The news that a lead lists.
+// What a lead does: listing news, and choosing the post that reveals each piece.
+import calls { Edit, Seen }
 import server/backend { Staff, Tx, User }
+import ../share/plan { News, Post }
 import ./access
+import ./planning { shown_news, shown_post }
 import ./state { Notes, State, Title, Wording }
 
 // What a lead types.
@@ -15,4 +18,45 @@ export mutation add(_: Staff, edit db: State, edit tx: Tx, typed: Details) -> Te
   id = tx.new_id()
   db.news.insert(id, access.seal(Wording { title: typed.title, notes: typed.notes }))
   id
+}
+
+export mutation update(lead: Staff, edit db: State, id: Text, change: Edit<Details>) -> Details {
+  typed = change.over(details(User.of_staff(lead), db, id))
+  db.news.put(id, access.seal(Wording { title: typed.title, notes: typed.notes }))
+  typed
+}
+
+// Dropping the ticks instead would make posts look safe while they still had the news in them.
+export mutation delete(lead: Staff, edit db: State, seen: Seen<News>) {
+  id = seen.value.id
+  seen.check_unchanged(shown_news(db, User.of_staff(lead), id))
+  if db.is_in_a_post(id) {
+    fail calls.invalid(
+      "This news is still in a post. Clear its reveal, and ask the editors to untick it."
+    )
+  }
+
+  db.news.remove(id)
+}
+
+// A piece of news and the post that's to reveal it, as the lead saw them. With no post, the news
+// goes on hold.
+pub data Choice { news: News, post: Post? }
+
+export mutation choose_reveal(lead: Staff, edit db: State, seen: Seen<Choice>) {
+  user = User.of_staff(lead)
+  news = shown_news(db, user, seen.value.news.id)
+  post = seen.value.post.map(chosen => shown_post(db, user, chosen.id))
+  seen.check_unchanged(Choice { news, post })
+  if news.reveal_id == post?.id { return }
+
+  if news.reveal_id is some(former_id) { keep_as_mention(edit db, former_id, news.id) }
+  if post is some(chosen) { db.reveals.put(news.id, chosen.id) } else { db.reveals.remove(news.id) }
+}
+
+// A post that was written to reveal news still has it, and so could spoil the new reveal.
+fn keep_as_mention(edit db: State, post_id: Str, news_id: Str) {
+  _ = db.posts.update(post_id, post => {
+    if not post.mentions.has(news_id) { post.mentions.push(news_id) }
+  })
 }

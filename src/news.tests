@@ -2,8 +2,13 @@ import test_tabs { css }
 import server/scenarios { anonymous }
 import ./account { signed_in }
 import ./main { play }
+import ./office {
+  Office, add_news, add_post, announce, at_the_office, choosing, edit_post, march, move_post,
+  news_of, plan_of, post_of, seen,
+}
 import ./people { invited }
 import ./planning
+import ./posts
 
 test "a lead lists news, which editors see and visitors don't" with scenarios, test_tabs {
   play(() => {
@@ -14,5 +19,58 @@ test "a lead lists news, which editors see and visitors don't" with scenarios, t
     expect nia.open_tab("/").texts(css("main li")) == ["New director"]
     expect nia.send(Server.news.add(Details { title: "Gala" })) fails e and e.kind is :forbidden
     expect anonymous().send(Server.planning.current()) fails e and e.kind is :signed_out
+  })
+}
+
+test "only a lead chooses a reveal, or edits or deletes news" with scenarios {
+  at_the_office((Office { lead, sam, .. }) => {
+    (gala, teaser) = (add_news(lead, "Gala"), add_post(sam, "Teaser", march(9)))
+    renaming =
+      Server.news.update(gala, Edit.of(Details { title: "Gala" }, Details { title: "Ball" }))
+    expect sam.send(choosing(sam, gala, teaser)) fails e and e.kind is :forbidden
+    expect sam.send(renaming) fails e and e.kind is :forbidden
+    expect sam.send(Server.news.delete(Seen.of(news_of(sam, gala)))) fails e
+      and e.kind is :forbidden
+
+    lead.send(choosing(lead, gala, teaser))
+    _ = lead.send(renaming)
+    expect news_of(sam, gala).title == "Ball" and news_of(sam, gala).reveal_id == teaser
+  })
+}
+
+test "a post that stops being the reveal counts as mentioning the news" with scenarios {
+  at_the_office(team => {
+    (gala, story) = announce(team, "Gala", march(10))
+    team.lead.send(choosing(team.lead, gala, story))
+    expect post_of(team.wes, story).mentions.is_empty()
+    team.lead.send(choosing(team.lead, gala, add_post(team.nia, "Issue", march(15))))
+    expect post_of(team.wes, story).mentions == [gala]
+  })
+}
+
+test "a lead can't choose a post that has moved since they saw it" with scenarios {
+  at_the_office((Office { lead, sam, .. }) => {
+    (gala, teaser) = (add_news(lead, "Gala"), add_post(sam, "Teaser", march(9)))
+    stale = choosing(lead, gala, teaser)
+    move_post(sam, teaser, march(2))
+    expect lead.send(stale) fails e and e.code == "changed_elsewhere"
+  })
+}
+
+test "neither a reveal nor its news can be deleted while the news is in a post" with scenarios {
+  at_the_office(team => {
+    Office { lead, wes, .. } = team
+    (gala, story) = announce(team, "Gala", march(10))
+    expect wes.send(Server.posts.delete(seen(wes, story))) fails e
+      and e.message.contains("reveals news")
+    expect lead.send(Server.news.delete(Seen.of(news_of(lead, gala)))) fails e
+      and e.message.contains("still in a post")
+
+    lead.send(choosing(lead, gala, none))
+    deleting = Server.news.delete(Seen.of(news_of(lead, gala)))
+    expect lead.send(deleting) fails e and e.message.contains("still in a post")
+    edit_post(wes, story, typed => typed.mentions.clear())
+    lead.send(deleting)
+    expect plan_of(lead).news.is_empty()
   })
 }

@@ -3,7 +3,7 @@
 import calls { Edit, ExportCall, Seen }
 import time { Date }
 import server/scenarios { TestClient }
-import ../share/plan { Channel, Plan, Post }
+import ../share/plan { Channel, News, Plan, Post }
 import ./account { signed_in }
 import ./main { play }
 import ./news
@@ -63,4 +63,21 @@ pub fn edit_post(client: TestClient, id: Str, change: fn(edit posts.Details)) {
   var typed = copy saved
   change(edit typed)
   _ = client.send(Server.posts.update(id, Edit.of(saved, typed)))
+}
+
+pub fn news_of(client: TestClient, id: Str) -> News {
+  plan_of(client).news.get(id) else panic("no such news")
+}
+
+pub fn choosing(client: TestClient, news_id: Str, post_id: Text?) -> ExportCall<()> {
+  post = post_id.map(id => post_of(client, id))
+  Server.news.choose_reveal(Seen.of(news.Choice { news: news_of(client, news_id), post }))
+}
+
+// Lists a piece of news, which a new post of Wes's reveals. Returns the ids of the two.
+pub fn announce(office: Office, title: Title, date: Date?) -> (Text, Text) {
+  news_id = add_news(office.lead, title)
+  post_id = add_post(office.wes, Title.of("{title} story") else never, date)
+  office.lead.send(choosing(office.lead, news_id, post_id))
+  (news_id, post_id)
 }

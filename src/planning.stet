@@ -20,7 +20,7 @@ export query current(user: User, db: State, now: Now) -> Plan {
 }
 
 pub fn shown_news(db: State, user: User, id: Str) -> News {
-  News { id, title: access.news(db, user, id).title }
+  News { id, title: access.news(db, user, id).title, reveal_id: db.reveals.get(id) }
 }
 
 pub fn shown_post(db: State, user: User, id: Str) -> Post {

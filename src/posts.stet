@@ -63,6 +63,12 @@ export mutation move(user: User, edit db: State, edit tx: Tx, seen: Seen<plan.Po
 
 export mutation delete(user: User, edit db: State, seen: Seen<plan.Post>) {
   (id, _) = as_seen(db, user, seen)
+  if not db.revealed_by(id).is_empty() {
+    fail calls.invalid(
+      "This post reveals news, so a lead has to choose another reveal before it can be deleted. To put it on hold, clear its date."
+    )
+  }
+
   db.posts.remove(id)
 }
 

@@ -2,7 +2,7 @@
 // none for a post that's being added, and `now` for one that's being deleted.
 import time { Date }
 import ../share/plan { Channel }
-import ./state { Post }
+import ./state { Post, State }
 
 pub fn is_added_properly(was: Post?, now: Post?, user_id: Str, channels: [Channel]) -> Bool {
   post = now else return true
@@ -19,4 +19,19 @@ pub fn is_left_to_its_editor(was: Post?, now: Post?, user_id: Str) -> Bool {
 pub fn is_not_backdated(was: Post?, now: Post?, today: Date) -> Bool {
   day = now?.date else return true
   was?.date == day or day >= today
+}
+
+// A link can be broken by saving it, or by deleting what it refers to.
+pub fn links_hold(before: State, after: State) -> Bool {
+  State { news, posts, reveals, .. } = after
+  posts.all_new_values(before.posts, post => post.mentions, ids => ids.all(id => news.has(id)))
+    and reveals.all_changes(before.reveals, (news_id, _, chosen) => {
+      post_id = chosen else return true
+      news.has(news_id) and posts.has(post_id)
+    })
+    and news.all_changes(before.news, (id, _, _) => news.has(id) or not after.is_in_a_post(id))
+    and posts.all_changes(
+      before.posts,
+      (id, _, _) => posts.has(id) or after.revealed_by(id).is_empty(),
+    )
 }

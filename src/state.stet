@@ -36,6 +36,8 @@ pub type State {
   pub channels: store.Table<Text, List<Channel>> = store.Table(),  // by the id of their editor
   pub news: store.Table<Text, Private<Wording>> = store.Table(),   // by id
   pub posts: store.Table<Text, Post> = store.Table(),              // by id
+  // By the id of a piece of news, the id of the post that reveals it.
+  pub reveals: store.Table<Text, Text> = store.Table(),
   pub time_zone: Text = "UTC",
 }
 
@@ -45,6 +47,15 @@ pub fn State.channels_of(self, user_id: Str) -> List<Channel> { @channels.get(us
 
 pub fn State.today(self, now: Moment) -> Date {
   tzdata.load(@time_zone)?.to_local(now).date else time.date(now)
+}
+
+// Returns the ids of the news that a post reveals.
+pub fn State.revealed_by(self, post_id: Str) -> List<Text> {
+  @reveals.all().keys().filter(news_id => @reveals.get(news_id) == post_id)
+}
+
+pub fn State.is_in_a_post(self, news_id: Str) -> Bool {
+  @reveals.has(news_id) or @posts.all().values().any(post => post.mentions.has(news_id))
 }
 
 pub const database = saved_state.Database<State>.new()
@@ -66,7 +77,7 @@ pub State is saved_state.Stored {
   // This runs after every change, and nothing is saved if a rule is broken. `stet prove` also shows
   // that no mutation can break one that has a `proved require`.
   fn rules(before: State, after: State, edit tx: saved_state.Tx) {
-    State { names, channels, news, posts, time_zone } = after
+    State { names, channels, news, posts, reveals, time_zone } = after
     is_lead = roles.is_lead(tx.role)
 
     only_own_name = names.all_changes(before.names, (id, _, _) => id == tx.user_id)
@@ -79,7 +90,9 @@ pub State is saved_state.Stored {
     proved require kept_team
 
     news_is_untouched = news.all_changes(before.news, (_, _, _) => false)
-    kept_news = tx.keeps_rule("only a lead changes the news", is_lead or news_is_untouched)
+      and reveals.all_changes(before.reveals, (_, _, _) => false)
+    kept_news =
+      tx.keeps_rule("only a lead changes news and chooses reveals", is_lead or news_is_untouched)
     proved require kept_news
 
     own_channels = before.channels_of(tx.user_id)
@@ -102,5 +115,10 @@ pub State is saved_state.Stored {
     none_backdated =
       posts.all_changes(before.posts, (_, was, now) => { rules.is_not_backdated(was, now, today) })
     tx.guard_rule("no post is scheduled for a day that has passed", none_backdated)
+  }
+
+  // These hold of all the rows, so a new release also tests them on the rows that it starts with.
+  fn invariants(before: State, after: State, edit checks: saved_state.Checks) {
+    checks.guard_rule("ticks and reveals refer to what exists", rules.links_hold(before, after))
   }
 }

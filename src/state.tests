@@ -13,11 +13,14 @@ fn change(edit db: State, id: Str, make_edit: fn(edit Post)) {
   expect db.posts.update(id, post => make_edit(edit post))
 }
 
+// Wes's story reveals the gala on March 10, and Sam's teaser mentions it the day after.
 fn sample() -> State {
   var db = State {}
   db.news.insert("gala", titled("Gala"))
   db.channels.put("sam", [:social])
   db.posts.insert("teaser", Post { ..post_by("sam", 11), mentions: ["gala"] })
+  db.posts.insert("story", post_by("wes", 10, :website))
+  db.reveals.put("gala", "story")
   db
 }
 
@@ -39,8 +42,9 @@ test "only a lead changes the team" {
   expect is_allowed(user, db => { db.time_zone = "Asia/Tokyo" }) == (user == "lead")
 }
 
-test "only a lead changes the news" {
+test "only a lead changes news and chooses reveals" {
   user = each("lead", "sam")
+  expect is_allowed(user, db => db.reveals.put("gala", "teaser")) == (user == "lead")
   expect is_allowed(user, db => db.news.put(each("gala", "new"), titled("Ball")))
     == (user == "lead")
 }
@@ -64,4 +68,16 @@ test "only its editor moves, rewords or deletes a post" {
 test "no post is scheduled for a day that has passed" {
   expect is_allowed("sam", db => db.posts.insert("new", post_by("sam", 10)))
   expect not is_allowed("sam", db => db.posts.put(each("new", "teaser"), post_by("sam", 9)))
+}
+
+test "ticks and reveals refer to what exists" {
+  expect not is_allowed("sam", db => db.posts.put("new", Post {
+    ..post_by("sam", 12),
+    mentions: ["x"],
+  }))
+
+  expect not is_allowed("lead", db => db.reveals.put("x", "story"))
+  expect not is_allowed("lead", db => db.reveals.put("gala", "x"))
+  expect not is_allowed("lead", db => db.news.remove("gala"))
+  expect not is_allowed("wes", db => db.posts.remove("story"))
 }
