@@ -12,6 +12,12 @@ pub data Teammate { key id: Text, name: Text, channels: List<Channel> }
 // `reveal_id` is the id of the post that reveals it, once a lead has chosen one.
 pub data News { key id: Text, title: Text, reveal_id: Text? }
 
+// A withdrawn post is a draft that lost its ready mark by becoming unsafe.
+pub type Stage = draft | withdrawn | ready
+
+// Whether its editor has said that it may go out.
+pub fn Stage.is_cleared(self) -> Bool { self is :ready }
+
 pub data Post {
   key id: Text,
   title: Text,
@@ -21,6 +27,7 @@ pub data Post {
   is_mine: Bool,
   date: Date?,
   mentions: List<Text>,  // the ids of the news
+  stage: Stage,
 }
 
 pub data Plan {

@@ -1,10 +1,14 @@
+import calls { Edit }
 import server/access_test { Customer }
-import server/scenarios { anonymous }
+import server/scenarios { TestClient, anonymous }
 import server/two_worlds
 import ./account { signed_in }
 import ./main { play }
-import ./office { add_post, editor, march }
+import ./marks
+import ./office { add_news, add_post, edit_post, editor, march, mark_ready, move_post, seen }
 import ./people { invited }
+import ./posts
+import ./time_zone
 
 // This fails if an editor can use what's only for leads, or a visitor what's only for the team. It
 // finds each export by itself. What the whole team is meant to share is listed here.
@@ -15,6 +19,8 @@ test "each route keeps users apart" with scenarios {
     :shared("/_calls/planning/current"),
     :shared("/_calls/news/details"),
     :shared("/_calls/posts/details"),
+    :shared_input("POST /_calls/posts/add", "mentions"),
+    :shared_input("POST /_calls/posts/update", "mentions"),
   ])
 }
 
@@ -30,6 +36,10 @@ test "only a lead can tell what an editor's email address is" with scenarios {
       () => lead.post_call(Server.people.invite("Ann", "ann@example.com", :editor)),
       () => lead.post_call(Server.people.invite("Ann", "amy@example.com", :editor)),
     )
+
+    setting_zone = Server.time_zone.set(Edit<Text?>.of("UTC", "Asia/Tokyo"))
+    expect bo.send(setting_zone) fails e and e.kind is :forbidden
+    expect anonymous().send(setting_zone) fails e and e.kind is :signed_out
   })
 }
 
@@ -38,7 +48,7 @@ fn set_up_users(name: Str) -> Customer {
   (user, (signed_out, _)) = (editor(name, :newsletter), invited("old-{name}"))
   (lead, (leaver, leaver_id)) = (signed_in("lead"), invited("left-{name}", :lead))
   expect signed_out.post("/_calls/sign_out", "").status() == 204
-  _ = add_post(user, "Issue for {name}", march(1))
+  work_on_posts(user, name, add_news(lead, "Gala"))
   Customer {
     people: [user],
     staff: [copy lead],
@@ -50,4 +60,15 @@ fn set_up_users(name: Str) -> Customer {
     refused: [(signed_out, "/_calls/planning/current")],
     leavers: [(leaver, lead.new_call(Server.people.set_disabled(leaver_id, true)))],
   }
+}
+
+// The test can't make up a call that has to match a saved post, so this shows it one of each.
+fn work_on_posts(user: TestClient, name: Str, news_id: Str) {
+  (issue, spare) =
+    (add_post(user, "Issue for {name}", none), add_post(user, "Spare for {name}", none))
+  move_post(user, issue, march(1))
+  mark_ready(user, issue)
+  user.send(Server.marks.back_to_draft(seen(user, issue)))
+  edit_post(user, spare, typed => typed.mentions.push(news_id))
+  user.send(Server.posts.delete(seen(user, spare)))
 }

@@ -3,6 +3,7 @@ import calls { Edit, Seen }
 import server/backend { Staff, Tx, User }
 import ../share/plan { News, Post }
 import ./access
+import ./embargo
 import ./planning { shown_news, shown_post }
 import ./state { Notes, State, Title, Wording }
 
@@ -52,6 +53,7 @@ export mutation choose_reveal(lead: Staff, edit db: State, seen: Seen<Choice>) {
 
   if news.reveal_id is some(former_id) { keep_as_mention(edit db, former_id, news.id) }
   if post is some(chosen) { db.reveals.put(news.id, chosen.id) } else { db.reveals.remove(news.id) }
+  embargo.withdraw_unsafe_marks(edit db)
 }
 
 // A post that was written to reveal news still has it, and so could spoil the new reveal.

@@ -6,6 +6,7 @@ import server/scenarios { TestClient }
 import ../share/plan { Channel, News, Plan, Post }
 import ./account { signed_in }
 import ./main { play }
+import ./marks
 import ./news
 import ./people { invited }
 import ./planning
@@ -80,4 +81,17 @@ pub fn announce(office: Office, title: Title, date: Date?) -> (Text, Text) {
   post_id = add_post(office.wes, Title.of("{title} story") else never, date)
   office.lead.send(choosing(office.lead, news_id, post_id))
   (news_id, post_id)
+}
+
+pub fn mark_ready(client: TestClient, id: Str) { client.send(Server.marks.ready(seen(client, id))) }
+
+pub fn add_ready_post(
+  client: TestClient,
+  title: Title,
+  date: Date,
+  mentions: List<Text> = [],
+) -> Text {
+  id = add_post(client, title, date, mentions)
+  mark_ready(client, id)
+  id
 }

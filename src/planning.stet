@@ -34,5 +34,6 @@ pub fn shown_post(db: State, user: User, id: Str) -> Post {
     is_mine: access.may_change(user, saved),
     date: saved.date,
     mentions: saved.mentions,
+    stage: saved.stage,
   }
 }

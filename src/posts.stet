@@ -4,6 +4,7 @@ import time { Date }
 import server/backend { Tx, User }
 import ../share/plan { Channel }
 import ./access
+import ./embargo
 import ./planning { shown_post }
 import ./state { Notes, Post, State, Title, Wording }
 
@@ -51,7 +52,9 @@ export mutation update(
   post.wording = access.seal(Wording { title: typed.title, notes: typed.notes })
   post.date = typed.date
   post.mentions = listed_news(db, typed.mentions)
+  if post.date is none { post.stage = :draft }
   db.posts.put(id, post)
+  embargo.withdraw_unsafe_marks(edit db)
   details(user, db, id)
 }
 
@@ -59,6 +62,7 @@ export mutation move(user: User, edit db: State, edit tx: Tx, seen: Seen<plan.Po
   (id, post) = as_seen(db, user, seen)
   check_not_past(date, db.today(tx.now))
   db.posts.put(id, Post { ..post, date })
+  embargo.withdraw_unsafe_marks(edit db)
 }
 
 export mutation delete(user: User, edit db: State, seen: Seen<plan.Post>) {

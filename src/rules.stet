@@ -16,6 +16,13 @@ pub fn is_left_to_its_editor(was: Post?, now: Post?, user_id: Str) -> Bool {
     or (now is some(post) and post.date == earlier.date and post.wording == earlier.wording)
 }
 
+pub fn is_marked_fairly(was: Post?, now: Post?, user_id: Str, is_safe: Bool) -> Bool {
+  (some(earlier), some(post)) = (was, now) else return true
+  earlier.editor_id == user_id
+    or post.stage == earlier.stage
+    or (earlier.stage is :ready and post.stage is :withdrawn and not is_safe)
+}
+
 pub fn is_not_backdated(was: Post?, now: Post?, today: Date) -> Bool {
   day = now?.date else return true
   was?.date == day or day >= today

@@ -5,7 +5,8 @@ import server/members
 import server/private_rows { Private }
 import server/saved_state
 import server/store
-import ../share/plan { Channel }
+import ../share/plan { Channel, Stage }
+import ./embargo
 import ./roles { Role }
 import ./rules
 
@@ -28,6 +29,7 @@ pub data Post {
   wording: Private<Wording>,
   date: Date?,
   mentions: List<Text>,  // the ids of the news that it has ticked
+  stage: Stage = :draft,
 }
 
 pub type State {
@@ -111,14 +113,29 @@ pub State is saved_state.Stored {
     kept_posts = tx.keeps_rule("only its editor moves, rewords or deletes a post", left_to_editors)
     proved require kept_posts
 
+    marks_are_fair = posts.all_changes(before.posts, (id, was, now) => {
+      rules.is_marked_fairly(was, now, tx.user_id, is_safe: embargo.is_safe(after, id))
+    })
+
+    kept_marks = tx.keeps_rule("others only take the mark from an unsafe post", marks_are_fair)
+    proved require kept_marks
+
     today = before.today(tx.now)
     none_backdated =
       posts.all_changes(before.posts, (_, was, now) => { rules.is_not_backdated(was, now, today) })
     tx.guard_rule("no post is scheduled for a day that has passed", none_backdated)
+
+    // So the invariant below never has to refuse a change, and a slip always goes through.
+    if not tx.skips_proof {
+      proved require if embargo.nothing_cleared_spoils(before) {
+        embargo.nothing_cleared_spoils(after)
+      }
+    }
   }
 
   // These hold of all the rows, so a new release also tests them on the rows that it starts with.
   fn invariants(before: State, after: State, edit checks: saved_state.Checks) {
     checks.guard_rule("ticks and reveals refer to what exists", rules.links_hold(before, after))
+    checks.guard_rule("no unsafe post is cleared to go out", embargo.cleared_posts_are_safe(after))
   }
 }

@@ -13,12 +13,12 @@ fn change(edit db: State, id: Str, make_edit: fn(edit Post)) {
   expect db.posts.update(id, post => make_edit(edit post))
 }
 
-// Wes's story reveals the gala on March 10, and Sam's teaser mentions it the day after.
+// Wes's story reveals the gala on March 10, and Sam's ready teaser mentions it the day after.
 fn sample() -> State {
   var db = State {}
   db.news.insert("gala", titled("Gala"))
   db.channels.put("sam", [:social])
-  db.posts.insert("teaser", Post { ..post_by("sam", 11), mentions: ["gala"] })
+  db.posts.insert("teaser", Post { ..post_by("sam", 11), mentions: ["gala"], stage: :ready })
   db.posts.insert("story", post_by("wes", 10, :website))
   db.reveals.put("gala", "story")
   db
@@ -80,4 +80,25 @@ test "ticks and reveals refer to what exists" {
   expect not is_allowed("lead", db => db.reveals.put("gala", "x"))
   expect not is_allowed("lead", db => db.news.remove("gala"))
   expect not is_allowed("wes", db => db.posts.remove("story"))
+}
+
+test "a reveal can only overtake a ready post if that loses its mark" {
+  (is_overtaken, is_withdrawn) = (each(true, false), each(true, false))
+  allowed = is_allowed("wes", db => {
+    if is_overtaken {
+      change(edit db, "story", post => { post.date = march(11) })
+    }
+
+    if is_withdrawn {
+      change(edit db, "teaser", post => { post.stage = :withdrawn })
+    }
+  })
+
+  expect allowed == (is_overtaken == is_withdrawn)
+}
+
+test "only its editor marks a post ready" {
+  user = each("wes", "sam", "lead")
+  expect is_allowed(user, db => change(edit db, "story", post => { post.stage = :ready }))
+    == (user == "wes")
 }
