@@ -13,10 +13,10 @@ pub data Teammate { key id: Text, name: Text, channels: List<Channel> }
 pub data News { key id: Text, title: Text, reveal_id: Text? }
 
 // A withdrawn post is a draft that lost its ready mark by becoming unsafe.
-pub type Stage = draft | withdrawn | ready
+pub type Stage = draft | withdrawn | ready | published
 
 // Whether its editor has said that it may go out.
-pub fn Stage.is_cleared(self) -> Bool { self is :ready }
+pub fn Stage.is_cleared(self) -> Bool { self is :ready | :published }
 
 pub data Post {
   key id: Text,

@@ -5,7 +5,9 @@ import server/two_worlds
 import ./account { signed_in }
 import ./main { play }
 import ./marks
-import ./office { add_news, add_post, edit_post, editor, march, mark_ready, move_post, seen }
+import ./office {
+  add_news, add_post, edit_post, editor, march, mark_published, mark_ready, move_post, seen,
+}
 import ./people { invited }
 import ./posts
 import ./time_zone
@@ -68,6 +70,7 @@ fn work_on_posts(user: TestClient, name: Str, news_id: Str) {
     (add_post(user, "Issue for {name}", none), add_post(user, "Spare for {name}", none))
   move_post(user, issue, march(1))
   mark_ready(user, issue)
+  mark_published(user, issue)
   user.send(Server.marks.back_to_draft(seen(user, issue)))
   edit_post(user, spare, typed => typed.mentions.push(news_id))
   user.send(Server.posts.delete(seen(user, spare)))

@@ -1,4 +1,5 @@
 // Applies the safety rule to the saved posts, and withdraws the ready marks that break it.
+import calls
 import time { Date }
 import ../share/safety
 import ./state { Post, State }
@@ -33,7 +34,7 @@ fn is_wrongly_cleared(db: State, id: Text) -> Bool {
 
 pub spec fn nothing_cleared_spoils(db: State) -> Bool {
   every id: Text {
-    if db.posts.row(id)?.stage is some(:ready) { not gives_news_away(db, id) }
+    if db.posts.row(id)?.stage is some(:ready | :published) { not gives_news_away(db, id) }
   }
 }
 
@@ -49,10 +50,25 @@ pub fn cleared_posts_are_safe(db: State) -> Bool {
 pub fn withdraw_unsafe_marks(edit db: State) {
   // Each unsafe ready post loses its mark, and nothing else changes.
   claim identical(db, State { ..old db, posts: db.posts })
-  claim every id: Text { db.posts.row(id) == after_withdrawal(old db, id) }
+  claim if succeeds {
+    every id: Text { db.posts.row(id) == after_withdrawal(old db, id) }
+  }
+
+  claim if succeeds { nothing_cleared_spoils(db) }
+
+  // A slip is only refused if it's too late to stop the spoiler.
+  claim fails == any id: Text {
+    (old db).posts.row(id)?.stage == :published and gives_news_away(old db, id)
+  }
 
   overtaken = db.posts.all().keys().filter(id => is_wrongly_cleared(db, id))
   prove every id: Text { overtaken.has(id) == is_wrongly_cleared(db, id) }
+  if overtaken.any(id => db.posts.get(id)?.stage == :published) {
+    fail calls.invalid(
+      "A post with this news in it is already published, so the reveal can't be put off past that."
+    )
+  }
+
   for done, id in overtaken {
     invariant every other: Text {
       db.posts.row(other)

@@ -85,6 +85,10 @@ pub fn announce(office: Office, title: Title, date: Date?) -> (Text, Text) {
 
 pub fn mark_ready(client: TestClient, id: Str) { client.send(Server.marks.ready(seen(client, id))) }
 
+pub fn mark_published(client: TestClient, id: Str) {
+  client.send(Server.marks.published(seen(client, id)))
+}
+
 pub fn add_ready_post(
   client: TestClient,
   title: Title,

@@ -47,6 +47,7 @@ export mutation update(
   change: Edit<Details>,
 ) -> Details {
   var post = access.own_post(db, user, id)
+  check_unpublished(post)
   typed = change.over(details(user, db, id))
   if typed.date != post.date { check_not_past(typed.date, db.today(tx.now)) }
   post.wording = access.seal(Wording { title: typed.title, notes: typed.notes })
@@ -60,13 +61,15 @@ export mutation update(
 
 export mutation move(user: User, edit db: State, edit tx: Tx, seen: Seen<plan.Post>, date: Date) {
   (id, post) = as_seen(db, user, seen)
+  check_unpublished(post)
   check_not_past(date, db.today(tx.now))
   db.posts.put(id, Post { ..post, date })
   embargo.withdraw_unsafe_marks(edit db)
 }
 
 export mutation delete(user: User, edit db: State, seen: Seen<plan.Post>) {
-  (id, _) = as_seen(db, user, seen)
+  (id, post) = as_seen(db, user, seen)
+  check_unpublished(post)
   if not db.revealed_by(id).is_empty() {
     fail calls.invalid(
       "This post reveals news, so a lead has to choose another reveal before it can be deleted. To put it on hold, clear its date."
@@ -82,6 +85,12 @@ pub fn as_seen(db: State, user: User, seen: Seen<plan.Post>) -> (Text, Post) {
   post = access.own_post(db, user, id)
   seen.check_unchanged(shown_post(db, user, id))
   (id, post)
+}
+
+fn check_unpublished(post: Post) {
+  if post.stage is :published {
+    fail calls.invalid("This post is published, so it can't be changed.")
+  }
 }
 
 fn check_not_past(date: Date?, today: Date) {

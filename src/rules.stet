@@ -28,6 +28,16 @@ pub fn is_not_backdated(was: Post?, now: Post?, today: Date) -> Bool {
   was?.date == day or day >= today
 }
 
+pub fn is_published_in_turn(db: State, id: Str, was: Post?, now: Post?, today: Date) -> Bool {
+  if was is some(earlier) and earlier.stage is :published {
+    return now is some(post) and post.date == earlier.date and post.wording == earlier.wording
+  }
+
+  post = now else return true
+  post.stage is not :published
+    or (post.date is some(day) and day <= today and post.mentions.all(it => db.is_out_for(it, id)))
+}
+
 // A link can be broken by saving it, or by deleting what it refers to.
 pub fn links_hold(before: State, after: State) -> Bool {
   State { news, posts, reveals, .. } = after

@@ -60,6 +60,12 @@ pub fn State.is_in_a_post(self, news_id: Str) -> Bool {
   @reveals.has(news_id) or @posts.all().values().any(post => post.mentions.has(news_id))
 }
 
+// Whether the news has really been revealed, or is this post's to reveal.
+pub fn State.is_out_for(self, news_id: Str, post_id: Str) -> Bool {
+  reveal_id = @reveals.get(news_id) else return false
+  reveal_id == post_id or @posts.get(reveal_id)?.stage == :published
+}
+
 pub const database = saved_state.Database<State>.new()
 
 // Users sign in with an email address that they've shown is theirs. Their session is in a cookie.
@@ -124,6 +130,12 @@ pub State is saved_state.Stored {
     none_backdated =
       posts.all_changes(before.posts, (_, was, now) => { rules.is_not_backdated(was, now, today) })
     tx.guard_rule("no post is scheduled for a day that has passed", none_backdated)
+
+    published_in_turn = posts.all_changes(before.posts, (id, was, now) => {
+      rules.is_published_in_turn(after, id, was, now, today)
+    })
+
+    tx.guard_rule("a post is published in its turn, and then stays as it is", published_in_turn)
 
     // So the invariant below never has to refuse a change, and a slip always goes through.
     if not tx.skips_proof {

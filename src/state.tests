@@ -20,6 +20,7 @@ fn sample() -> State {
   db.channels.put("sam", [:social])
   db.posts.insert("teaser", Post { ..post_by("sam", 11), mentions: ["gala"], stage: :ready })
   db.posts.insert("story", post_by("wes", 10, :website))
+  db.posts.insert("old", Post { ..post_by("sam", 1), stage: :published })
   db.reveals.put("gala", "story")
   db
 }
@@ -101,4 +102,22 @@ test "only its editor marks a post ready" {
   user = each("wes", "sam", "lead")
   expect is_allowed(user, db => change(edit db, "story", post => { post.stage = :ready }))
     == (user == "wes")
+}
+
+test "a post is published in its turn, and then stays as it is" {
+  expect is_allowed("sam", db => db.posts.put("new", Post {
+    ..post_by("sam", 10),
+    stage: :published,
+  }))
+
+  expect not is_allowed("sam", db => db.posts.put("new", Post {
+    ..post_by("sam", 11),
+    stage: :published,
+  }))
+
+  expect not is_allowed("sam", db => change(edit db, "old", post => { post.date = march(10) }))
+  expect not is_allowed("sam", db => db.posts.remove("old"))
+
+  ahead_of_its_reveal = Post { ..post_by("sam", 11), mentions: ["gala"], stage: :published }
+  expect not rules.is_published_in_turn(sample(), "teaser", none, ahead_of_its_reveal, march(11))
 }

@@ -1,0 +1,59 @@
+import server/scenarios { wait }
+import ./office {
+  Office, add_post, add_ready_post, announce, at_the_office, choosing, edit_post, march,
+  mark_published, mark_ready, move_post, post_of, seen,
+}
+
+with scenarios
+
+test "only its editor publishes a post, once it's ready and its day has come" {
+  at_the_office((Office { lead, sam, .. }) => {
+    id = add_post(sam, "Teaser", march(2))
+    expect mark_published(sam, id) fails e and e.message.contains("marked ready")
+    mark_ready(sam, id)
+    expect mark_published(sam, id) fails e and e.message.contains("hasn't come yet")
+    wait(24h)
+    expect mark_published(lead, id) fails e and e.kind is :forbidden
+    mark_published(sam, id)
+    expect post_of(lead, id).stage is :published
+  })
+}
+
+test "a post isn't published while its reveal is overdue" {
+  at_the_office(team => {
+    (gala, story) = announce(team, "Gala", march(1))
+    teaser = add_ready_post(team.sam, "Teaser", march(2), [gala])
+    edit_post(team.wes, story, typed => typed.mentions.push(gala))
+    mark_ready(team.wes, story)
+    wait(24h)
+    expect mark_published(team.sam, teaser) fails e and e.message.contains("“Gala” isn't out yet")
+    mark_published(team.wes, story)
+    mark_published(team.sam, teaser)
+  })
+}
+
+test "a published post is fixed, until its editor takes the mark back" {
+  at_the_office((Office { sam, .. }) => {
+    id = add_ready_post(sam, "Teaser", march(1))
+    mark_published(sam, id)
+    expect move_post(sam, id, march(5)) fails e and e.message.contains("is published")
+    expect edit_post(sam, id, typed => { typed.title = "Reel" }) fails e and e.kind is :invalid
+    expect sam.send(Server.posts.delete(seen(sam, id))) fails e and e.kind is :invalid
+    sam.send(Server.marks.back_to_draft(seen(sam, id)))
+    move_post(sam, id, march(5))
+  })
+}
+
+test "news that's out can't be given a later reveal, or put on hold" {
+  at_the_office(team => {
+    (gala, story) = announce(team, "Gala", march(1))
+    mark_ready(team.wes, story)
+    mark_published(team.wes, story)
+    for post_id in [some(add_post(team.nia, "Issue", march(9))), none] {
+      expect team.lead.send(choosing(team.lead, gala, post_id)) fails e
+        and e.message.contains("already published")
+    }
+
+    expect post_of(team.wes, story).mentions.is_empty()
+  })
+}
