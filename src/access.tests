@@ -21,6 +21,8 @@ test "each route keeps users apart" with scenarios {
     :shared("/_calls/planning/current"),
     :shared("/_calls/news/details"),
     :shared("/_calls/posts/details"),
+    :shared("/_calls/history/of_post"),
+    :shared_input("POST /_calls/account/change_password", "new_password"),  // It may be any text.
     :shared_input("POST /_calls/posts/add", "mentions"),
     :shared_input("POST /_calls/posts/update", "mentions"),
   ])
@@ -56,6 +58,7 @@ fn set_up_users(name: Str) -> Customer {
     staff: [copy lead],
     staff_only: [
       "/_calls/people/*",
+      "/_calls/posts/hand_over",
       "/_calls/time_zone/*",
       "/_calls/news/* except /_calls/news/details",
     ],

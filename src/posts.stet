@@ -1,7 +1,7 @@
-// What an editor does with their own posts.
+// What an editor does with their own posts, and how a lead hands one over.
 import calls { Edit, Seen }
 import time { Date }
-import server/backend { Tx, User }
+import server/backend { Staff, Tx, User }
 import ../share/plan { Channel }
 import ./access
 import ./embargo
@@ -77,6 +77,19 @@ export mutation delete(user: User, edit db: State, seen: Seen<plan.Post>) {
   }
 
   db.posts.remove(id)
+  _ = db.history.remove_range(:under(id))
+}
+
+// For when an editor is away, or has left.
+export mutation hand_over(lead: Staff, edit db: State, seen: Seen<plan.Post>, editor_id: Text) {
+  (user, id) = (User.of_staff(lead), seen.value.id)
+  post = access.post(db, user, id)
+  seen.check_unchanged(shown_post(db, user, id))
+  if not db.channels_of(editor_id).has(post.channel) {
+    fail calls.invalid("{post.channel.label} isn't one of their channels.")
+  }
+
+  db.posts.put(id, Post { ..post, editor_id })
 }
 
 // Returns the user's own post and its id, unless it has changed since their screen showed it.

@@ -1,6 +1,7 @@
 import server/scenarios { kill, start, wait }
 import ./office {
-  Office, add_news, add_post, at_the_office, edit_post, march, move_post, plan_of, post_of, seen,
+  Office, add_news, add_post, at_the_office, edit_post, editor, march, move_post, plan_of, post_of,
+  seen,
 }
 
 with scenarios
@@ -73,5 +74,20 @@ test "a post is added once, even if it's sent again after the server is killed" 
     kill()
     start([])
     expect same_call.send(adding) == id and plan_of(sam).posts.size == 1
+  })
+}
+
+test "a lead hands a post to another editor of its channel" {
+  at_the_office((Office { lead, sam, .. }) => {
+    (id, sol) = (add_post(sam, "Teaser", march(9)), editor("Sol", :social))
+    ids = Map.of(plan_of(lead).team, teammate => (teammate.name, teammate.id))
+    to_wes = Server.posts.hand_over(seen(lead, id), ids.get("Wes") else never)
+    to_sol = Server.posts.hand_over(seen(lead, id), ids.get("Sol") else never)
+    expect lead.send(to_wes) fails e and e.message == "Social isn't one of their channels."
+    expect sol.send(to_sol) fails e and e.kind is :forbidden
+
+    lead.send(to_sol)
+    expect move_post(sam, id, march(10)) fails e and e.kind is :forbidden
+    move_post(sol, id, march(10))
   })
 }

@@ -16,6 +16,14 @@ pub fn is_left_to_its_editor(was: Post?, now: Post?, user_id: Str) -> Bool {
     or (now is some(post) and post.date == earlier.date and post.wording == earlier.wording)
 }
 
+pub fn keeps_its_editor_and_ticks(was: Post?, now: Post?, user_id: Str, is_lead: Bool) -> Bool {
+  (some(earlier), some(post)) = (was, now) else return true
+  if post.editor_id != earlier.editor_id and not is_lead { return false }
+  earlier.editor_id == user_id
+    or post.mentions == earlier.mentions
+    or (is_lead and earlier.mentions.all(id => post.mentions.has(id)))
+}
+
 pub fn is_marked_fairly(was: Post?, now: Post?, user_id: Str, is_safe: Bool) -> Bool {
   (some(earlier), some(post)) = (was, now) else return true
   earlier.editor_id == user_id

@@ -7,6 +7,7 @@ import server/saved_state
 import server/store
 import ../share/plan { Channel, Stage }
 import ./embargo
+import ./history { History }
 import ./roles { Role }
 import ./rules
 
@@ -40,6 +41,7 @@ pub type State {
   pub posts: store.Table<Text, Post> = store.Table(),              // by id
   // By the id of a piece of news, the id of the post that reveals it.
   pub reveals: store.Table<Text, Text> = store.Table(),
+  pub history: History = store.Table(),
   pub time_zone: Text = "UTC",
 }
 
@@ -82,10 +84,15 @@ pub State is saved_state.Stored {
   keeps_jobs = true
   staff_role = Role.lead.rank()
 
+  fn add_to_change(before: State, edit after: State, edit tx: saved_state.Tx) {
+    changes = history.changes(before, after)
+    history.record(edit after.history, edit tx, changes)
+  }
+
   // This runs after every change, and nothing is saved if a rule is broken. `stet prove` also shows
   // that no mutation can break one that has a `proved require`.
   fn rules(before: State, after: State, edit tx: saved_state.Tx) {
-    State { names, channels, news, posts, reveals, time_zone } = after
+    State { names, channels, news, posts, reveals, history: _, time_zone } = after
     is_lead = roles.is_lead(tx.role)
 
     only_own_name = names.all_changes(before.names, (id, _, _) => id == tx.user_id)
@@ -118,6 +125,14 @@ pub State is saved_state.Stored {
 
     kept_posts = tx.keeps_rule("only its editor moves, rewords or deletes a post", left_to_editors)
     proved require kept_posts
+
+    owners_stay = posts.all_changes(before.posts, (_, was, now) => {
+      rules.keeps_its_editor_and_ticks(was, now, tx.user_id, is_lead)
+    })
+
+    kept_owners =
+      tx.keeps_rule("only a lead hands a post over, and only its editor unticks", owners_stay)
+    proved require kept_owners
 
     marks_are_fair = posts.all_changes(before.posts, (id, was, now) => {
       rules.is_marked_fairly(was, now, tx.user_id, is_safe: embargo.is_safe(after, id))

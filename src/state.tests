@@ -121,3 +121,10 @@ test "a post is published in its turn, and then stays as it is" {
   ahead_of_its_reveal = Post { ..post_by("sam", 11), mentions: ["gala"], stage: :published }
   expect not rules.is_published_in_turn(sample(), "teaser", none, ahead_of_its_reveal, march(11))
 }
+
+test "only a lead hands a post over, and only its editor unticks" {
+  user = each("sam", "wes", "lead")
+  hands_over = is_allowed(user, db => change(edit db, "teaser", post => { post.editor_id = "wes" }))
+  unticks = is_allowed(user, db => change(edit db, "teaser", post => post.mentions.clear()))
+  expect hands_over == (user == "lead") and unticks == (user == "sam")
+}

@@ -1,0 +1,73 @@
+// Each post's history. It's worked out from what a change did, so no mutation can forget it.
+import time { Date }
+import server/backend { Tx, User }
+import server/store
+import ../share/plan { Stage }
+import ./access
+import ./account
+import ./state { Post, State }
+
+pub type Change =
+  | added
+  | edited
+  | moved(from: Date?, to: Date?)
+  | marked(Stage)
+  | handed_to(name: Text)
+  | made_reveal
+  | no_longer_reveal
+
+pub data Entry { at: Moment, user_id: Text, change: Change }
+
+// The key is the post's id and then the entry's.
+pub type History = store.Table<(Text, Text), Entry>
+
+pub data ShownEntry { at: Moment, name: Text, change: Change }
+
+// Gives the newest first.
+export query of_post(user: User, db: State, id: Text) -> List<ShownEntry> {
+  _ = access.post(db, user, id)
+  db.history.all().under(id).reversed().values().map(entry => ShownEntry {
+    at: entry.at,
+    name: account.name_of(db, entry.user_id),
+    change: entry.change,
+  })
+}
+
+// Returns what has happened between two states, each with the id of its post.
+pub fn changes(before: State, after: State) -> List<(Text, Change)> {
+  var found = List<(Text, Change)>()
+  _ = after.reveals.all_changes(before.reveals, (_, was, now) => {
+    if was is some(id) { found.push((id, :no_longer_reveal)) }
+    if now is some(id) { found.push((id, :made_reveal)) }
+    true
+  })
+
+  _ = after.posts.all_changes(before.posts, (id, was, now) => {
+    post = now else return true
+    for change in changes_to_post(after, was, post) {
+      // A former reveal is given a tick, which isn't an edit that anyone made.
+      if change is :edited and found.has((id, :no_longer_reveal)) { continue }
+      found.push((id, change))
+    }
+
+    true
+  })
+
+  found
+}
+
+fn changes_to_post(db: State, earlier: Post?, now: Post) -> List<Change> {
+  was = earlier else return [:added]
+  var found = List<Change>()
+  if now.wording != was.wording or now.mentions != was.mentions { found.push(:edited) }
+  if now.date != was.date { found.push(:moved(was.date, now.date)) }
+  if now.stage != was.stage { found.push(:marked(now.stage)) }
+  if now.editor_id != was.editor_id { found.push(:handed_to(account.name_of(db, now.editor_id))) }
+  found
+}
+
+pub fn record(edit entries: History, edit tx: Tx, happened: [(Text, Change)]) {
+  for (post_id, change) in happened {
+    entries.insert((post_id, tx.new_id()), Entry { at: tx.now, user_id: tx.user_id, change })
+  }
+}
