@@ -6,6 +6,7 @@ import server/private_rows { Private }
 import server/saved_state
 import server/store
 import ../share/plan { Channel, Stage }
+import ./alerts
 import ./embargo
 import ./history { History }
 import ./roles { Role }
@@ -87,6 +88,7 @@ pub State is saved_state.Stored {
   fn add_to_change(before: State, edit after: State, edit tx: saved_state.Tx) {
     changes = history.changes(before, after)
     history.record(edit after.history, edit tx, changes)
+    alerts.queue(after, edit tx, changes)
   }
 
   // This runs after every change, and nothing is saved if a rule is broken. `stet prove` also shows

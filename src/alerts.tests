@@ -1,0 +1,22 @@
+import server/scenarios { checkpoint, last_as_reply, wait }
+import ./office { add_ready_post, announce, at_the_office, march, move_post }
+
+test "a slip sends one mail to each other editor who lost a mark" with scenarios {
+  at_the_office(team => {
+    (gala, story) = announce(team, "Gala", march(10))
+    for day in [11, 12] {
+      _ = add_ready_post(team.sam, "Gala teaser", march(day), [gala])
+    }
+
+    _ = add_ready_post(team.wes, "Tickets", march(11), [gala])
+    _ = add_ready_post(team.nia, "Issue", march(20), [gala])
+    since = checkpoint()
+    move_post(team.wes, story, march(15))
+    wait(1m)
+
+    counts = ["sam", "wes", "nia"].map(name => since.outgoing_calls("MAIL {name}@example.com").size)
+    expect counts == [1, 0, 0]
+    sent = last_as_reply(since.outgoing_calls("MAIL sam@example.com"))
+    expect sent.contains("https://app.example/desk") and not sent.contains("Gala")
+  })
+}
