@@ -1,5 +1,8 @@
 // The whole publishing plan, as the server sends it to the page.
+part outlook
+
 import time { Date }
+import ./safety { Earliest }
 
 pub table Channel | label: Str {
   newsletter      | "Newsletter"

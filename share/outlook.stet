@@ -1,0 +1,139 @@
+// What a plan means for each post, and what a change to it would do.
+part of plan
+
+// A piece of news that a post has to wait for, and the post that reveals it, if one is chosen.
+pub data Wait { news: News, announcement: Post? }
+
+pub fn Plan.reveal_of(self, item: News) -> Post? { @posts.get(try item.reveal_id) }
+
+pub fn Plan.revealed_by(self, post_id: Str) -> List<News> {
+  var found = List<News>()
+  for _, item in @news {
+    if item.reveal_id == post_id { found.push(item) }
+  }
+
+  found
+}
+
+pub fn Plan.waits(self, post: Post) -> List<Wait> {
+  post.mentions.filter_map(id => {
+    item = try @news.get(id)
+    if item.reveal_id == post.id { return none }
+    Wait { news: item, announcement: @reveal_of(item) }
+  })
+}
+
+fn Plan.reveal_dates(self, post: Post) -> List<Date?> {
+  @waits(post).map(wait => wait.announcement?.date)
+}
+
+pub fn Plan.earliest(self, post: Post) -> Earliest { safety.earliest(@reveal_dates(post)) }
+
+// A post with no date isn't going out, so it gives nothing away.
+pub fn Plan.is_spoiler(self, post: Post) -> Bool {
+  post.date is not none and not safety.is_safe(post.date, @reveal_dates(post))
+}
+
+pub fn Plan.given_away(self, post: Post) -> List<Wait> {
+  if post.date is none { return [] }
+  @waits(post).filter(wait => not safety.comes_after(post.date, wait.announcement?.date))
+}
+
+// Returns the posts that match in the order of their dates, and then those that have none.
+pub fn Plan.posts_where(self, matches: fn(Post) -> Bool) -> List<Post> {
+  var found = List<Post>()
+  for _, post in @posts {
+    if matches(post) { found.push(post) }
+  }
+
+  found.sort_by(post => Int(post.date?.day_number() else return Int.max_value()))
+  found
+}
+
+// The posts that mention a piece of news, apart from its reveal.
+pub fn Plan.mentions_of(self, item: News) -> List<Post> {
+  @posts_where(post => post.mentions.has(item.id) and item.reveal_id != post.id)
+}
+
+// ## Where a post stands
+
+pub table Status | label: Str {
+  spoiler        | "Spoiler"
+  overdue        | "Overdue"
+  recheck        | "Check again"
+  undated        | "No date"
+  draft          | "Draft"
+  ready          | "Ready"
+  published      | "Published"
+}
+
+pub fn Plan.status(self, post: Post) -> Status {
+  // Nothing else about an unpublished post can hide that it's a spoiler.
+  claim if post.stage is not :published { (result is :spoiler) == @is_spoiler(post) }
+
+  if post.stage is :published { return :published }
+  if post.date is none { return :undated }
+  if @is_spoiler(post) { return :spoiler }
+  if @is_overdue(post) { return :overdue }
+  match post.stage {
+    :ready => :ready
+    :withdrawn => :recheck
+    else => :draft
+  }
+}
+
+pub fn Plan.is_overdue(self, post: Post) -> Bool {
+  post.stage is not :published and post.date is some(day) and day < @today
+}
+
+// Why the dates that a post depends on can't be trusted. Each case has the reveal that's at fault.
+pub type Caution = deadlock(Post) | overdue(Post) | must_move(Post)
+
+pub fn Plan.cautions(self, post: Post) -> List<Caution> {
+  if post.stage is :published { return [] }
+  @ahead_of(post).filter_map(other => {
+    if other.id == post.id { return none }
+    if @waits(other).any(wait => wait.news.reveal_id == post.id) { return Caution.deadlock(other) }
+    if @is_spoiler(other) { return Caution.must_move(other) }
+    if @is_overdue(other) { Caution.overdue(other) } else { none }
+  })
+}
+
+// The reveals that a post waits for, those that they wait for, and so on.
+fn Plan.ahead_of(self, post: Post) -> List<Post> {
+  var found = Map<Text, Post>(), to_visit = @waits(post)
+  while to_visit.pop() is some(wait) {
+    next = wait.announcement else continue
+    if found.has(next.id) or next.stage is :published { continue }
+    to_visit.extend(@waits(next))
+    found[next.id] = next
+  }
+
+  found.values()
+}
+
+// ## What if
+
+pub fn Plan.with_post(self, post: Post) -> Plan {
+  var changed = copy self
+  changed.posts[post.id] = post
+  changed
+}
+
+// As on the server, the former reveal goes on mentioning the news.
+pub fn Plan.with_reveal(self, item: News, reveal_id: Text?) -> Plan {
+  var changed = copy self
+  changed.news[item.id] = News { ..item, reveal_id }
+  if @reveal_of(item) is some(former) and not former.mentions.has(item.id) {
+    changed.posts[former.id] = Post { ..former, mentions: former.mentions + [item.id] }
+  }
+
+  changed
+}
+
+// The posts that aren't spoilers now, and would be in the changed plan.
+pub fn Plan.new_spoilers(self, changed: Plan) -> List<Post> {
+  changed.posts_where(post => {
+    changed.is_spoiler(post) and @posts.get(post.id) is some(now) and not @is_spoiler(now)
+  })
+}
