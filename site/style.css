@@ -20,3 +20,16 @@ h2 { font-size: 1.3rem }
 
 .with-aside { display: grid; gap: 2.5rem; grid-template-columns: minmax(0, 1fr); align-items: start }
 @media (width >= 60rem) { .with-aside { grid-template-columns: minmax(0, 1fr) 22rem } }
+.stack.roomy { gap: 1.75rem }
+
+.newsletter { --channel: light-dark(#7e3fb5, #cfa6f5); --channel-soft: light-dark(#f4ecfb, #33244a) }
+.website { --channel: light-dark(#1d5bbf, #94bdfb); --channel-soft: light-dark(#e8f0fd, #1c2c4a) }
+.social { --channel: light-dark(#0a6e7c, #6fd0dc); --channel-soft: light-dark(#e0f4f6, #14353b) }
+.channel-mark {
+  display: inline-grid; place-items: center; flex: none; width: 2rem; height: 2rem;
+  border-radius: var(--radius); background: var(--channel-soft); color: var(--channel);
+}
+
+a.title { color: inherit; font-weight: 600; text-decoration: none; overflow-wrap: anywhere }
+a.title:hover { text-decoration: underline }
+.notes { max-width: 65ch; white-space: pre-wrap; overflow-wrap: anywhere }

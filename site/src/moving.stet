@@ -1,0 +1,29 @@
+// Moves a post, after a warning if that would spoil anything.
+import calls { Seen }
+import locale
+import time { Date }
+import widgets/dialog
+import widgets/toasts
+import ../../share/plan { Plan, Post }
+import ../../src/posts
+import ./words
+
+pub fn move_post(plan: Plan, seen: Seen<Post>, date: Date) {
+  (post, day) = (copy seen.value, words.day(date, plan.today))
+  spoilers = plan.new_spoilers(plan.with_post(Post { ..post, date }))
+  question = "Move “{post.title}” to {day}?"
+  if not spoilers.is_empty() {
+    is_sure = await dialog.confirm(question, detail: consequences(spoilers), accept: "Move it")
+    if not is_sure { return }
+  }
+
+  await Server.posts.move(seen, date)
+  toasts.show("Moved to {day}.", kind: :success)
+}
+
+fn consequences(spoilers: [Post]) -> Text {
+  titles = locale.list(spoilers.map(post => "{post.editor}'s “{post.title}”"))
+  marks = spoilers.count(post => post.stage is :ready)
+  if marks == 0 { return "{titles} would then give news away." }
+  "{titles} would then give news away, and {marks.with_noun("ready mark", "ready marks")} would be withdrawn."
+}

@@ -1,0 +1,38 @@
+// Says whether a post is safe on its date, and why not.
+import icons { Icon }
+import ../../share/plan { Plan, Post }
+import ./words
+
+// The children are buttons.
+pub view Verdict(plan: Plan, post: Post, children: view()) {
+  live given_away = plan.given_away(post)
+  live tone: Literal = if plan.is_spoiler(post) {
+    "unsafe"
+  } else if post.date is none {
+    "undated"
+  } else {
+    "safe"
+  }
+
+  <div class="verdict {@tone}" role="status">
+    <h2>
+      if plan.is_spoiler(post) {
+        <Icon name={icons.triangle_alert}/>"This would give news away"
+      } else if post.date is none {
+        <Icon name={icons.calendar_off}/>"Not scheduled yet"
+      } else {
+        <Icon name={icons.shield_check}/>"Safe on {words.day(post.date, plan.today)}"
+      }
+    </h2>
+    for wait in @given_away key wait.news.id { <p>{words.why_too_early(wait, plan.today)}</p> }
+    <p>"Earliest safe date: " <strong>{words.earliest(plan.earliest(post), plan.today)}</strong></p>
+    children()
+  </div>
+  <Cautions plan={plan} post={post}/>
+}
+
+pub view Cautions(plan: Plan, post: Post) {
+  for i, caution in plan.cautions(post) key i {
+    <p class="caution"><Icon name={icons.info}/>{words.caution(caution, plan.today)}</p>
+  }
+}

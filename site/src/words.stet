@@ -1,0 +1,51 @@
+// How the page puts dates and verdicts into words.
+import locale
+import time { Date }
+import ../../share/plan { Caution, Post, Wait }
+import ../../share/safety { Earliest }
+
+// Gives "Wed, Mar 10", with the year too if that isn't this one.
+pub fn day(date: Date?, today: Date) -> Text {
+  known = date else return "No date"
+  rest = locale.date(known, if known.year == today.year { :month_and_day } else { :medium })
+  "{locale.date(known, :short_weekday)}, {rest}"
+}
+
+pub fn earliest(safe: Earliest, today: Date) -> Text {
+  match safe {
+    :any_day => "Any day"
+    :from(date) => day(date, today)
+    :no_day_yet => "None yet"
+  }
+}
+
+pub fn byline(post: Post, today: Date) -> Text {
+  "{day(post.date, today)} · {post.channel.label} · {post.editor}"
+}
+
+pub fn reveal_plan(announcement: Post?, today: Date) -> Text {
+  post = announcement else return "No reveal chosen yet"
+  (date, channel) = (day(post.date, today), post.channel.label)
+  if post.stage is :published { return "Out since {date} · {channel}" }
+  if post.date is none {
+    return "{post.editor} reveals it, with no date yet · {channel}"
+  }
+
+  "{post.editor} reveals it on {date} · {channel}"
+}
+
+pub fn why_too_early(wait: Wait, today: Date) -> Text {
+  title = "“{wait.news.title}”"
+  post = wait.announcement else return "No post has been chosen to reveal {title} yet."
+  if post.date is none { return "{post.editor} hasn't set a date to reveal {title}." }
+  "{post.editor} reveals {title} on {day(post.date, today)}."
+}
+
+pub fn caution(warning: Caution, today: Date) -> Text {
+  match warning {
+    :deadlock(post) => "This post and “{post.title}” each have to follow the other, so no dates can work. One of them has to drop a mention."
+    :overdue(post) => "This has to follow “{post.title}”, which was due on {day(post.date, today)} and isn't marked published. Check with {post.editor}."
+    :must_move(post) =>
+      "This has to follow “{post.title}”, which is too early itself, so the safe date may slip."
+  }
+}

@@ -1,0 +1,71 @@
+import test_tabs { css }
+import server/scenarios { becomes_true, wait }
+import ../office {
+  add_post, add_ready_post, announce, at_the_office, editor, march, move_post, plan_of, post_of,
+}
+
+with scenarios, test_tabs
+
+test "an editor watches a reveal slip past their post, moves it and marks it ready again" {
+  at_the_office(team => {
+    (gala, story) = announce(team, "Gala", march(10))
+    tab = team.sam.open_tab("/posts/{add_ready_post(team.sam, "Teaser", march(12), [gala])}")
+    expect tab.texts(css(".verdict")) == ["Safe on Fri, Mar 12 Earliest safe date: Thu, Mar 11"]
+    expect tab.texts(css(".mentioned li")) == ["Gala Wes reveals it on Wed, Mar 10 · Website"]
+
+    move_post(team.wes, story, march(15))
+    expect becomes_true(15s, () => tab.is_visible("This would give news away"))
+    expect tab.texts(css(".verdict p"))
+      == ["Wes reveals “Gala” on Mon, Mar 15.", "Earliest safe date: Tue, Mar 16"]
+    tab.click("Move to Tue, Mar 16")
+    tab.click("Mark ready")
+    expect tab.texts(css(".history p")) == [
+      "Sam marked it ready.",
+      "Sam moved it from Fri, Mar 12 to Tue, Mar 16.",
+      "A change by Wes made it unsafe, so its ready mark was withdrawn.",
+      "Sam marked it ready.",
+      "Sam added it.",
+    ]
+  })
+}
+
+test "a reveal lists the posts that follow it, and has no buttons for other editors" {
+  at_the_office(team => {
+    (gala, story) = announce(team, "Gala", march(10))
+    _ = add_ready_post(team.nia, "Issue", march(18), [gala])
+    _ = add_post(team.sam, "Teaser", march(10), [gala])
+    tab = team.sam.open_tab("/posts/{story}")
+    expect tab.texts(css(".post-row"))
+      == ["Teaser Wed, Mar 10 · Social · Sam Spoiler", "Issue Thu, Mar 18 · Newsletter · Nia Ready"]
+    expect tab.count(css("main button, main .button")) == 0
+  })
+}
+
+test "an editor is warned of an overdue reveal, and told why they can't publish" {
+  set_time_limit(120s)
+  at_the_office(team => {
+    (gala, _) = announce(team, "Gala", march(1))
+    teaser = add_ready_post(team.sam, "Teaser", march(2), [gala])
+    tab = team.sam.open_tab("/posts/{teaser}")
+    expect not tab.is_visible("Mark published")
+    wait(24h)
+    expect becomes_true(10m, () => tab.is_visible("Mark published"))
+    expect tab.has_text(css(".caution"), "was due on Mon, Mar 1 and isn't marked published")
+    tab.click("Mark published")
+    tab.click("Yes, it's out")
+    expect tab.has_text(css("body"), "“Gala” isn't out yet")
+  })
+}
+
+test "a lead hands a post over, and its new editor takes its mark off and deletes it" {
+  at_the_office(team => {
+    (id, sol) = (add_ready_post(team.sam, "Teaser", march(2)), editor("Sol", :social))
+    leads_tab = team.lead.open_tab("/posts/{id}")
+    for label in ["More", "Hand over to Sol"] { leads_tab.click(label) }
+    tab = sol.open_tab("/posts/{id}")
+    for label in ["More", "Back to draft"] { tab.click(label) }
+    expect post_of(sol, id).stage is :draft
+    for label in ["More", "Delete post", "Delete"] { tab.click(label) }
+    expect tab.address() == "/" and plan_of(sol).posts.is_empty()
+  })
+}
