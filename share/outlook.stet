@@ -46,7 +46,7 @@ pub fn Plan.posts_where(self, matches: fn(Post) -> Bool) -> List<Post> {
     if matches(post) { found.push(post) }
   }
 
-  found.sort_by(post => Int(post.date?.day_number() else return Int.max_value()))
+  found.sort_by(post => date_order(post.date))
   found
 }
 
@@ -54,6 +54,20 @@ pub fn Plan.posts_where(self, matches: fn(Post) -> Bool) -> List<Post> {
 pub fn Plan.mentions_of(self, item: News) -> List<Post> {
   @posts_where(post => post.mentions.has(item.id) and item.reveal_id != post.id)
 }
+
+// ## Where news stands
+
+pub fn Plan.is_out(self, item: News) -> Bool { @reveal_of(item)?.stage == :published }
+
+// The soonest comes first, and those with no date last.
+pub fn Plan.upcoming_news(self) -> List<News> { @news_by_date().filter(item => not @is_out(item)) }
+
+// The latest comes first.
+pub fn Plan.news_that_is_out(self) -> List<News> { @news_by_date().filter(item => @is_out(item)).reversed() }
+
+fn Plan.news_by_date(self) -> List<News> { @news.values().sorted_by(item => date_order(@reveal_of(item)?.date)) }
+
+fn date_order(date: Date?) -> Int { date?.day_number() else return Int.max_value() }
 
 // ## Where a post stands
 
