@@ -39,6 +39,10 @@ pub fn Plan.given_away(self, post: Post) -> List<Wait> {
   @waits(post).filter(wait => not safety.comes_after(post.date, wait.announcement?.date))
 }
 
+pub fn Plan.gives_away(self, post: Post, item: News) -> Bool {
+  @given_away(post).any(wait => wait.news.id == item.id)
+}
+
 // Returns the posts that match in the order of their dates, and then those that have none.
 pub fn Plan.posts_where(self, matches: fn(Post) -> Bool) -> List<Post> {
   var found = List<Post>()
@@ -63,9 +67,13 @@ pub fn Plan.is_out(self, item: News) -> Bool { @reveal_of(item)?.stage == :publi
 pub fn Plan.upcoming_news(self) -> List<News> { @news_by_date().filter(item => not @is_out(item)) }
 
 // The latest comes first.
-pub fn Plan.news_that_is_out(self) -> List<News> { @news_by_date().filter(item => @is_out(item)).reversed() }
+pub fn Plan.news_that_is_out(self) -> List<News> {
+  @news_by_date().filter(item => @is_out(item)).reversed()
+}
 
-fn Plan.news_by_date(self) -> List<News> { @news.values().sorted_by(item => date_order(@reveal_of(item)?.date)) }
+fn Plan.news_by_date(self) -> List<News> {
+  @news.values().sorted_by(item => date_order(@reveal_of(item)?.date))
+}
 
 fn date_order(date: Date?) -> Int { date?.day_number() else return Int.max_value() }
 

@@ -34,3 +34,13 @@ h2 { font-size: 1.3rem }
 a.title { color: inherit; font-weight: 600; text-decoration: none; overflow-wrap: anywhere }
 a.title:hover { text-decoration: underline }
 .notes { max-width: 65ch; white-space: pre-wrap; overflow-wrap: anywhere }
+
+/* The days on which some news is still a secret. */
+.under-wraps {
+  --stripe: color-mix(in oklab, var(--warning-mark) 20%, transparent);
+  background-image: repeating-linear-gradient(135deg, var(--stripe) 0 2px, transparent 2px 8px);
+}
+
+.key { display: flex; flex-wrap: wrap; gap: 0.3rem 1.1rem; color: var(--muted-foreground); font-size: 0.8rem }
+.key > span { display: inline-flex; align-items: center; gap: 0.35rem }
+.swatch { width: 1.4rem; height: 0.9rem; border: 1px solid var(--border); border-radius: 3px }

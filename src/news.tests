@@ -1,4 +1,3 @@
-import test_tabs { css }
 import server/scenarios { anonymous }
 import ./account { signed_in }
 import ./main { play }
@@ -10,13 +9,11 @@ import ./people { invited }
 import ./planning
 import ./posts
 
-test "a lead lists news, which editors see and visitors don't" with scenarios, test_tabs {
+test "a lead lists news, which editors see and visitors don't" with scenarios {
   play(() => {
-    tab = signed_in("lead").open_tab("/")
-    tab.type("Headline", "New director")
-    tab.click("Add news")
+    gala = add_news(signed_in("lead"), "Gala")
     (nia, _) = invited("Nia")
-    expect nia.open_tab("/").texts(css("main li")) == ["New director"]
+    expect news_of(nia, gala).title == "Gala"
     expect nia.send(Server.news.add(Details { title: "Gala" })) fails e and e.kind is :forbidden
     expect anonymous().send(Server.planning.current()) fails e and e.kind is :signed_out
   })

@@ -4,6 +4,7 @@ import calls { CallError }
 import site
 import ./layout { Lobby }
 import ./account_screen
+import ./news_form
 import ./news_screen
 import ./post_form
 import ./post_screen

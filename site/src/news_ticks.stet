@@ -11,16 +11,22 @@ pub view NewsTicks(plan: Plan, post: Post, edit ticks: Draft<List<Text>>) {
   <fieldset>
     <legend>"Which news does it mention?"</legend>
     if plan.news.is_empty() { <p class="muted">"No news has been listed yet."</p> }
-    for item in plan.upcoming_news() { <Tick plan={plan} post={post} item={item} ticks={edit @ticks}/> }
+    for item in plan.upcoming_news() {
+      <Tick plan={plan} post={post} item={item} ticks={edit @ticks}/>
+    }
 
     // A lead may delete news while it's ticked here.
     for id in post.mentions if not plan.news.has(id) {
-      <label class="tick"><input type="checkbox" value={id} checked={edit @ticks}/>"Deleted news"</label>
+      <label class="tick">
+        <input type="checkbox" value={id} checked={edit @ticks}/>"Deleted news"
+      </label>
     }
     if not @out.is_empty() {
       <details>
         <summary>"News that's already out ({@out.size})"</summary>
-        for item in @out { <Tick plan={plan} post={post} item={item} ticks={edit @ticks}/> }
+        for item in @out {
+          <Tick plan={plan} post={post} item={item} ticks={edit @ticks}/>
+        }
       </details>
     }
   </fieldset>
@@ -35,8 +41,10 @@ view Tick(plan: Plan, post: Post, item: News, edit ticks: Draft<List<Text>>) {
   } else {
     <label class="tick">
       <input type="checkbox" aria-label={item.title} value={item.id} checked={edit @ticks}/>
-      <span class="words">{item.title}<small>{words.reveal_plan(plan.reveal_of(item), plan.today)}</small></span>
-      if plan.given_away(post).any(wait => wait.news.id == item.id) {
+      <span class="words">
+        {item.title}<small>{words.reveal_plan(plan.reveal_of(item), plan.today)}</small>
+      </span>
+      if plan.gives_away(post, item) {
         <span class="badge danger">"Too early"</span>
       }
     </label>

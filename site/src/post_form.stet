@@ -29,23 +29,42 @@ view NewPost(date: Date? = none) at "/new-post" in Shell {
           router.replace("/posts/{id}")
         }
       >
-        <PostFields plan={@plan} saved={unsaved_post(first)} draft={edit @draft} on.cancel={router.return_to("/")}>
+        <PostFields
+          plan={@plan}
+          saved={unsaved_post(first)}
+          draft={edit @draft}
+          on.cancel={router.return_to("/")}
+        >
           <label>
             "Channel"
             <select name="channel">
-              for channel in @plan.my_channels { <option value={channel.name}>{channel.label}</option> }
+              for channel in @plan.my_channels {
+                <option value={channel.name}>{channel.label}</option>
+              }
             </select>
           </label>
         </PostFields>
       </form>
     } else {
-      <p class="empty">"You have no channel to post to. A lead can give you one on the Team screen."</p>
+      <p class="empty">
+        "You have no channel to post to. A lead can give you one on the Team screen."
+      </p>
     }
   </main>
 }
 
 fn unsaved_post(channel: Channel) -> Post {
-  Post { id: "", title: "", channel, editor_id: "", editor: "", is_mine: true, date: none, mentions: [], stage: :draft }
+  Post {
+    id: "",
+    title: "",
+    channel,
+    editor_id: "",
+    editor: "",
+    is_mine: true,
+    date: none,
+    mentions: [],
+    stage: :draft,
+  }
 }
 
 view EditPost(id: Text) at "/posts/{id}/edit" in Shell {
@@ -54,10 +73,13 @@ view EditPost(id: Text) at "/posts/{id}/edit" in Shell {
   var draft = Draft.of(@details)
 
   post = @plan.posts.get(id) else return
+
   <title>"Edit post"</title>
   <main class="flow">
     <h1>"Edit post"</h1>
-    if not post.is_mine { <p class="alert warning">"Only {post.editor} can change this post."</p> }
+    if not post.is_mine {
+      <p class="alert warning">"Only {post.editor} can change this post."</p>
+    }
     <form
       edits={edit @draft}
       key={id}
@@ -66,7 +88,12 @@ view EditPost(id: Text) at "/posts/{id}/edit" in Shell {
         router.return_to("/posts/{id}")
       }
     >
-      <PostFields plan={@plan} saved={post} draft={edit @draft} on.cancel={router.return_to("/posts/{id}")}/>
+      <PostFields
+        plan={@plan}
+        saved={post}
+        draft={edit @draft}
+        on.cancel={router.return_to("/posts/{id}")}
+      />
     </form>
   </main>
 }
@@ -95,9 +122,12 @@ view PostFields(plan: Plan, saved: Post, edit draft: Draft<Details>, children: v
     </div>
     <aside class="stack sticky">
       <Verdict plan={@changed} post={@typed}>
-        if @changed.earliest(@typed) is :from(earliest) and (@typed.date is none or @changed.is_spoiler(@typed)) {
+        if @changed.earliest(@typed) is :from(earliest)
+            and (@typed.date is none or @changed.is_spoiler(@typed)) {
           target = max(earliest, plan.today)
-          <button type="button" on.click={@draft.date.set(target)}>"Use {words.day(target, plan.today)}"</button>
+          <button type="button" on.click={@draft.date.set(target)}>
+            "Use {words.day(target, plan.today)}"
+          </button>
         }
         if saved.stage is :ready and @changed.status(@typed) is :spoiler | :undated {
           <p>"Saving this takes off its ready mark."</p>

@@ -1,0 +1,47 @@
+import test_tabs { css }
+import server/scenarios
+import ../office { add_news, add_post, announce, at_the_office, march, mark_published, mark_ready }
+
+with scenarios, test_tabs
+
+test "a lead adds and edits news, which editors can only read" {
+  at_the_office(team => {
+    tab = team.lead.open_tab("/")
+    expect tab.has_text(css(".empty"), "There's no upcoming news.")
+    tab.click("Add news")
+    tab.type("Headline", "Grant")
+    tab.click("Save news")
+    tab.visit("/news/{add_news(team.lead, "Gala")}/edit")
+    tab.type("Headline", "Ball")
+    tab.click("Save news")
+
+    editors_tab = team.nia.open_tab("/")
+    expect editors_tab.texts(css("article h2")) == ["Grant", "Ball"]
+    expect not editors_tab.is_visible("Add news")
+  })
+}
+
+test "news is listed by its date, with how many of its mentions are too early for it" {
+  at_the_office(team => {
+    merger = add_news(team.lead, "Merger")
+    ((grant, _), (gala, _)) = (announce(team, "Grant", march(14)), announce(team, "Gala", march(7)))
+    (_, story) = announce(team, "Prize", march(1))
+    mark_ready(team.wes, story)
+    mark_published(team.wes, story)
+    _ = add_post(team.sam, "Teaser", march(11), [gala, grant])
+    _ = add_post(team.nia, "Issue", none, [grant, merger])
+
+    tab = team.nia.open_tab("/")
+    expect tab.texts(css(".summary")) == [
+      "Gala Wes reveals it on Sun, Mar 7 · Website 1 mention",
+      "Grant Wes reveals it on Sun, Mar 14 · Website 2 mentions 1 too early",
+      "Merger No reveal chosen yet 1 mention",
+    ]
+    expect tab.texts(css("section li")) == ["Prize Out since Mon, Mar 1 · Website"]
+
+    // Grant is under wraps for 14 of the 35 days, and the teaser is in the middle of the 11th.
+    expect tab.attribute(css("article:nth-of-type(2) .under-wraps"), "style") == "width: 40%;"
+    expect tab.attribute(css("article:nth-of-type(3) .under-wraps"), "style") == "width: 100%;"
+    expect tab.attribute(css(".marker.spoiler"), "style") == "left: 30%; top: 80%;"
+  })
+}
