@@ -21,6 +21,7 @@ h2 { font-size: 1.3rem }
 .with-aside { display: grid; gap: 2.5rem; grid-template-columns: minmax(0, 1fr); align-items: start }
 @media (width >= 60rem) { .with-aside { grid-template-columns: minmax(0, 1fr) 22rem } }
 .stack.roomy { gap: 1.75rem }
+.two-lines { display: grid }
 .sticky { position: sticky; top: 5rem }
 
 .newsletter { --channel: light-dark(#7e3fb5, #cfa6f5); --channel-soft: light-dark(#f4ecfb, #33244a) }

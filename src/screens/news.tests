@@ -1,6 +1,9 @@
 import test_tabs { css }
 import server/scenarios
-import ../office { add_news, add_post, announce, at_the_office, march, mark_published, mark_ready }
+import ../office {
+  add_news, add_post, add_ready_post, announce, at_the_office, march, mark_published, mark_ready,
+  plan_of,
+}
 
 with scenarios, test_tabs
 
@@ -43,5 +46,38 @@ test "news is listed by its date, with how many of its mentions are too early fo
     expect tab.attribute(css("article:nth-of-type(2) .under-wraps"), "style") == "width: 40%;"
     expect tab.attribute(css("article:nth-of-type(3) .under-wraps"), "style") == "width: 100%;"
     expect tab.attribute(css(".marker.spoiler"), "style") == "left: 30%; top: 80%;"
+  })
+}
+
+test "a lead sees what another reveal would spoil, chooses it, and then clears it" {
+  at_the_office(team => {
+    (gala, _) = announce(team, "Gala", march(10))
+    _ = add_ready_post(team.sam, "Teaser", march(11), [gala])
+    _ = add_ready_post(team.sam, "Reminder", march(20), [gala])
+    _ = add_post(team.nia, "Spring issue", march(15))
+    tab = team.lead.open_tab("/news/{gala}")
+    tab.type("Find a post", "spring")
+    tab.click(css("[role=option]"))
+    expect tab.texts(css(".impact a")) == ["Gala story", "Teaser"]
+
+    tab.click("Make it the reveal")
+    expect tab.texts(css(".too-early a")) == ["Gala story", "Teaser"]
+    expect tab.texts(css(".the-reveal a")) == ["Spring issue"]
+    expect tab.texts(css(".afterward li")) == ["Reminder Sat, Mar 20 · Social · Sam Ready"]
+
+    for label in ["Clear the reveal", "Clear it"] { tab.click(label) }
+    expect tab.texts(css(".too-early a")) == ["Gala story", "Teaser", "Spring issue", "Reminder"]
+    expect team.sam.open_tab("/news/{gala}").count(css("main button, main input")) == 0
+  })
+}
+
+test "a lead deletes news, unless it's in a post" {
+  at_the_office(team => {
+    tab = team.lead.open_tab("/news/{announce(team, "Gala", march(10)).0}")
+    for label in ["Delete news", "Delete"] { tab.click(label) }
+    expect tab.has_text(css("body"), "This news is still in a post.")
+    tab.visit("/news/{add_news(team.lead, "Grant")}")
+    for label in ["Delete news", "Delete"] { tab.click(label) }
+    expect tab.texts(css("article h2")) == ["Gala"] and plan_of(team.lead).news.size == 1
   })
 }

@@ -1,0 +1,88 @@
+// Where a lead picks the post that reveals a piece of news, and sees first what that would spoil.
+import calls
+import text_search
+import widgets/combobox
+import widgets/dialog
+import ../../share/plan { News, Plan, Post }
+import ../../src/news { Choice }
+import ./impact { Impact }
+import ./parts { PostRow }
+import ./words
+
+pub view RevealChooser(plan: Plan, item: News) {
+  var typed = ""
+  var picked_id = ""
+
+  <div class="card stack">
+    <h2>if item.reveal_id is none { "Choose the reveal" } else { "Change the reveal" }</h2>
+    if plan.posts.get(@picked_id) is some(post) {
+      <Proposal plan={plan} item={item} post={post} on.close={(@picked_id, @typed) = ("", "")}/>
+    } else {
+      <combobox.Combobox
+        aria-label="Find a post"
+        placeholder="Find a post"
+        text={@typed}
+        options={candidates(plan, item, @typed)}
+        on.input={@typed = value}
+        on.pick={@picked_id = value.id}
+      >
+        view row(post) {
+          <span class="two-lines">
+            <span>{post.title}</span>
+            <small class="muted">{words.byline(post, plan.today)}</small>
+          </span>
+        }
+      </combobox.Combobox>
+      if item.reveal_id is not none and not plan.is_out(item) { <ClearButton item={item}/> }
+    }
+  </div>
+}
+
+// Posts that already have the news come first. A published post is only offered if it does, or if
+// the lead searches for it.
+fn candidates(plan: Plan, item: News, typed: Str) -> List<Post> {
+  var found = plan.posts_where(post => {
+    post.id != item.reveal_id
+      and (post.stage is not :published or post.mentions.has(item.id) or not typed.is_empty())
+      and text_search.contains(post.title, typed)
+  })
+
+  found.sort_by(post => not post.mentions.has(item.id))
+  found.truncate(50)
+  found
+}
+
+view Proposal(plan: Plan, item: News, post: Post, on.close) {
+  live decision = calls.deciding_on(Choice { news: item, post })
+
+  <ul class="list"><PostRow plan={plan} post={post}/></ul>
+  <Impact plan={plan} changed={plan.with_reveal(item, post.id)}/>
+  <div class="row">
+    <button
+      class="primary"
+      autofocus
+      on.click={
+        await Server.news.choose_reveal(@decision.seen)
+        await on.close()
+      }
+    >
+      "Make it the reveal"
+    </button>
+    <button class="ghost" on.click={on.close()}>"Cancel"</button>
+  </div>
+}
+
+view ClearButton(item: News) {
+  live decision = calls.deciding_on(Choice { news: item, post: none })
+
+  <button
+    on.click={
+      detail = "Every post that has this news will be unsafe, and lose its ready mark, until you choose another."
+      if await dialog.confirm("Clear the reveal?", detail, accept: "Clear it") {
+        await Server.news.choose_reveal(@decision.seen)
+      }
+    }
+  >
+    "Clear the reveal"
+  </button>
+}
