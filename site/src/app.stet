@@ -4,6 +4,7 @@ import calls { CallError }
 import site
 import ./layout { Lobby }
 import ./account_screen
+import ./calendar_screen
 import ./news_form
 import ./news_item_screen
 import ./news_screen

@@ -38,11 +38,21 @@ pub view Shell(children: view()) in Layout {
 
   task live { await Server.follow_changes() }
 
+  // Nothing is saved at midnight, so a page that's left open wouldn't hear that the day has
+  // changed.
+  task follow_the_date {
+    loop {
+      await sleep(5m)
+      Server.refresh()
+    }
+  }
+
   <div class="shell">
     <header>
       <a class="brand" href="/"><Icon name={icons.megaphone}/>{app_name}</a>
       <nav>
-        <NavLink section="" href="/"><Icon name={icons.megaphone}/>"News"</NavLink>
+        <NavLink section="" href="/"><Icon name={icons.calendar_days}/>"Calendar"</NavLink>
+        <NavLink section="news" href="/news"><Icon name={icons.megaphone}/>"News"</NavLink>
         if @is_lead {
           <NavLink section="team" href="/team"><Icon name={icons.users}/>"Team"</NavLink>
         }

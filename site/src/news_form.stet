@@ -21,7 +21,7 @@ view AddNews() at "/add-news" in Shell {
         router.replace("/news/{id}")
       }
     >
-      <NewsFields draft={edit @draft} on.cancel={router.return_to("/")}/>
+      <NewsFields draft={edit @draft} on.cancel={router.return_to("/news")}/>
     </form>
   </main>
 }

@@ -16,6 +16,7 @@ view NewsItemScreen(id: Text) at "/news/{id}" in Shell {
   live details = await Server.news.details(id)
 
   item = @plan.news.get(id) else return
+
   <title>{item.title}</title>
   <main class="flow">
     <header>
@@ -33,7 +34,9 @@ view NewsItemScreen(id: Text) at "/news/{id}" in Shell {
       <aside class="stack roomy">
         if @plan.is_lead { <RevealChooser plan={@plan} item={item}/> }
         if not @details.notes.is_blank() {
-          <div class="stack"><h2>"What editors should know"</h2><p class="notes">{@details.notes}</p></div>
+          <div class="stack">
+            <h2>"What editors should know"</h2><p class="notes">{@details.notes}</p>
+          </div>
         }
       </aside>
     </div>
@@ -57,7 +60,9 @@ view RunningOrder(plan: Plan, item: News) {
       if plan.reveal_of(item) is some(post) {
         <PostList plan={plan} posts={[post]}/>
       } else {
-        <p class="muted">"Until a lead chooses one, no date is safe for a post that mentions this."</p>
+        <p class="muted">
+          "Until a lead chooses one, no date is safe for a post that mentions this."
+        </p>
       }
     </div>
     <div class="afterward">
@@ -81,7 +86,7 @@ view DeleteButton(item: News) {
     on.click={
       if await dialog.confirm("Delete “{item.title}”?", accept: "Delete", is_destructive: true) {
         await Server.news.delete(@decision.seen)
-        router.replace("/")
+        router.replace("/news")
       }
     }
   >

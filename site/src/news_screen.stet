@@ -6,7 +6,7 @@ import ./layout { Shell }
 import ./timeline { Timeline, TimelineKey, TimelineScale }
 import ./words
 
-view NewsScreen() at "/" in Shell {
+view NewsScreen() at "/news" in Shell {
   live plan = await Server.planning.current()
   live upcoming = @plan.upcoming_news()
   live out = @plan.news_that_is_out()

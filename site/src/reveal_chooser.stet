@@ -14,7 +14,9 @@ pub view RevealChooser(plan: Plan, item: News) {
   var picked_id = ""
 
   <div class="card stack">
-    <h2>if item.reveal_id is none { "Choose the reveal" } else { "Change the reveal" }</h2>
+    <h2>
+      if item.reveal_id is none { "Choose the reveal" } else { "Change the reveal" }
+    </h2>
     if plan.posts.get(@picked_id) is some(post) {
       <Proposal plan={plan} item={item} post={post} on.close={(@picked_id, @typed) = ("", "")}/>
     } else {

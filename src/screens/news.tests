@@ -9,7 +9,7 @@ with scenarios, test_tabs
 
 test "a lead adds and edits news, which editors can only read" {
   at_the_office(team => {
-    tab = team.lead.open_tab("/")
+    tab = team.lead.open_tab("/news")
     expect tab.has_text(css(".empty"), "There's no upcoming news.")
     tab.click("Add news")
     tab.type("Headline", "Grant")
@@ -18,7 +18,7 @@ test "a lead adds and edits news, which editors can only read" {
     tab.type("Headline", "Ball")
     tab.click("Save news")
 
-    editors_tab = team.nia.open_tab("/")
+    editors_tab = team.nia.open_tab("/news")
     expect editors_tab.texts(css("article h2")) == ["Grant", "Ball"]
     expect not editors_tab.is_visible("Add news")
   })
@@ -34,7 +34,7 @@ test "news is listed by its date, with how many of its mentions are too early fo
     _ = add_post(team.sam, "Teaser", march(11), [gala, grant])
     _ = add_post(team.nia, "Issue", none, [grant, merger])
 
-    tab = team.nia.open_tab("/")
+    tab = team.nia.open_tab("/news")
     expect tab.texts(css(".summary")) == [
       "Gala Wes reveals it on Sun, Mar 7 · Website 1 mention",
       "Grant Wes reveals it on Sun, Mar 14 · Website 2 mentions 1 too early",

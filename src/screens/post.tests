@@ -46,10 +46,10 @@ test "an editor is warned of an overdue reveal, and told why they can't publish"
   at_the_office(team => {
     (gala, _) = announce(team, "Gala", march(1))
     teaser = add_ready_post(team.sam, "Teaser", march(2), [gala])
+    wait(14h + 59m)  // until just before midnight
     tab = team.sam.open_tab("/posts/{teaser}")
     expect not tab.is_visible("Mark published")
-    wait(24h)
-    expect becomes_true(10m, () => tab.is_visible("Mark published"))
+    wait(5m + 5s)
     expect tab.has_text(css(".caution"), "was due on Mon, Mar 1 and isn't marked published")
     tab.click("Mark published")
     tab.click("Yes, it's out")

@@ -1,0 +1,14 @@
+.calendar { gap: 1rem }
+header { align-items: center }
+h1 { flex: 1 }
+.months { --gap: 0 }
+.tools { flex: 1 0 100%; flex-wrap: nowrap }
+select { flex: 1; min-width: 0; text-overflow: ellipsis }
+.swatch.channel { width: 0.9rem; border: 0; background: var(--channel) }
+.first-steps { padding: 0.9rem 1.1rem; border-radius: var(--radius); background: var(--selected) }
+
+@media (width >= 48rem) {
+  h1 { flex: 0 0 auto; min-width: 15rem; margin: 0 }
+  .tools { flex: 0 0 auto; margin-inline-start: auto }
+  select { flex: none; width: 15rem }
+}

@@ -1,0 +1,50 @@
+import test_tabs { BrowserTab, css }
+import server/scenarios
+import ../office { add_news, add_post, add_ready_post, announce, at_the_office, march }
+
+with scenarios, test_tabs
+
+fn posts_on(tab: BrowserTab, day: Int) -> List<Text> {
+  tab.texts(css("#day-2027-3-{day} .post-chip"))
+}
+
+test "each post is on its day, and a spoiler says when it would be safe" {
+  at_the_office(team => {
+    ((gala, _), merger) = (announce(team, "Gala", march(10)), add_news(team.lead, "Merger"))
+    _ = add_post(team.sam, "Teaser", march(10), [gala])
+    _ = add_ready_post(team.nia, "Issue", march(11), [gala])
+    _ = add_post(team.sam, "Hint", march(31), [merger])
+    _ = add_post(team.sam, "Idea", none, [gala])
+
+    tab = team.sam.open_tab("/")
+    expect posts_on(tab, 10) == ["Gala story Draft", "Teaser Not before Mar 11"]
+    expect posts_on(tab, 11) == ["Issue Ready"] and posts_on(tab, 31) == ["Hint No safe date yet"]
+    expect tab.texts(css(".tray .post-chip")) == ["Idea No date"]
+    expect tab.texts(css(".reveals .name")) == ["Gala story"]
+
+    tab.type("Show", "My posts")
+    expect tab.texts(css(".post-chip .name")) == ["Teaser", "Hint", "Idea"]
+    tab.type("Show", "Gala")
+    expect tab.texts(css(".post-chip .name")) == ["Gala story", "Teaser", "Issue", "Idea"]
+    expect tab.count(css(".day.under-wraps")) == 10
+  })
+}
+
+test "a month is shown in whole weeks, and a day that's still to come starts a post" {
+  at_the_office(team => {
+    tab = team.sam.open_tab("/")
+    expect tab.has_text(css("main"), "Nothing is planned yet.")
+    tab.click("Previous month")
+    expect tab.count(css(".day")) == 28 and tab.count(css(".day .add")) == 0
+
+    for label in ["Today", "Next month", "Next month"] { tab.click(label) }
+    numbers = tab.texts(css(".day-number"))
+    expect tab.texts(css("h1")) == ["May 2027"]
+    expect numbers.size == 42 and numbers[0] == "26" and numbers[41] == "6"
+    tab.click("New post on Tue, May 4")
+    expect tab.value("Date") == "2027-05-04"
+
+    tab.visit("/?month=9999-12")
+    expect tab.texts(css(".day-number")).last() == "31"
+  })
+}
