@@ -6,7 +6,8 @@
 :root { --font-heading: "Iowan Old Style", Charter, Georgia, "Liberation Serif", serif }
 
 h1 { font-size: 2rem; overflow-wrap: anywhere }
-h2 { font-size: 1.3rem }
+h2 { font-family: var(--font-heading); font-size: 1.35rem; overflow-wrap: anywhere }
+h2, p { margin: 0 }
 .brand { font-family: var(--font-heading); font-size: 1.2rem; font-weight: 700 }
 
 .lobby { max-width: 30rem; padding-top: 10vh }
@@ -20,6 +21,9 @@ h2 { font-size: 1.3rem }
 
 .with-aside { display: grid; gap: 2.5rem; grid-template-columns: minmax(0, 1fr); align-items: start }
 @media (width >= 60rem) { .with-aside { grid-template-columns: minmax(0, 1fr) 22rem } }
+form.full-width { max-width: none }
+.stack.tight { gap: 0.4rem }
+.row.roomy { column-gap: 1.25rem }
 .stack.roomy { gap: 1.75rem }
 .two-lines { display: grid }
 .sticky { position: sticky; top: 5rem }
@@ -31,6 +35,8 @@ h2 { font-size: 1.3rem }
   display: inline-grid; place-items: center; flex: none; width: 2rem; height: 2rem;
   border-radius: var(--radius); background: var(--channel-soft); color: var(--channel);
 }
+
+.post-row { align-items: center }
 
 a.title { color: inherit; font-weight: 600; text-decoration: none; overflow-wrap: anywhere }
 a.title:hover { text-decoration: underline }

@@ -34,7 +34,7 @@ view NewsItemScreen(id: Text) at "/news/{id}" in Shell {
       <aside class="stack roomy">
         if @plan.is_lead { <RevealChooser plan={@plan} item={item}/> }
         if not @details.notes.is_blank() {
-          <div class="stack">
+          <div class="stack tight">
             <h2>"What editors should know"</h2><p class="notes">{@details.notes}</p>
           </div>
         }

@@ -34,7 +34,10 @@ fn tip(post: Post, revealed: [Text]) -> Text {
 
 fn standing(plan: Plan, post: Post) -> Text {
   status = plan.status(post)
-  if status is :draft | :ready and not plan.cautions(post).is_empty() { return "{status.label}, but at risk" }
+  if status is :draft | :ready and not plan.cautions(post).is_empty() {
+    return "{status.label}, but at risk"
+  }
+
   if status is not :spoiler { return status.label }
   :from(date) = plan.earliest(post) else return "No safe date yet"
   "Not before {locale.date(date, :month_and_day)}"

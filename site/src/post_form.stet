@@ -21,6 +21,7 @@ view NewPost(date: Date? = none) at "/new-post" in Shell {
     <h1>"New post"</h1>
     if @plan.my_channels.first() is some(first) {
       <form
+        class="full-width"
         edits={edit @draft}
         key={1}
         on.submit={
@@ -81,6 +82,7 @@ view EditPost(id: Text) at "/posts/{id}/edit" in Shell {
       <p class="alert warning">"Only {post.editor} can change this post."</p>
     }
     <form
+      class="full-width"
       edits={edit @draft}
       key={id}
       on.submit={

@@ -45,7 +45,7 @@ view PostScreen(id: Text) at "/posts/{id}" in Shell {
         <RevealedNews plan={@plan} post={post}/>
         <MentionedNews plan={@plan} post={post}/>
         if not @details.notes.is_blank() {
-          <div class="stack"><h2>"Notes"</h2><p class="notes">{@details.notes}</p></div>
+          <div class="stack tight"><h2>"Notes"</h2><p class="notes">{@details.notes}</p></div>
         }
       </div>
       <PostHistory entries={@entries} today={@plan.today}/>
@@ -56,7 +56,7 @@ view PostScreen(id: Text) at "/posts/{id}" in Shell {
 view RevealedNews(plan: Plan, post: Post) {
   for item in plan.revealed_by(post.id) {
     followers = plan.mentions_of(item)
-    <div class="stack">
+    <div class="stack tight">
       <h2>"Reveals " <a href="/news/{item.id}">{item.title}</a></h2>
       if followers.is_empty() {
         <p class="muted">"No other post mentions it."</p>
@@ -71,7 +71,7 @@ view RevealedNews(plan: Plan, post: Post) {
 view MentionedNews(plan: Plan, post: Post) {
   live waits = plan.waits(post)
 
-  <div class="stack">
+  <div class="stack tight">
     <h2>"Mentions"</h2>
     if @waits.is_empty() {
       <p class="muted">"It doesn't mention any other post's news."</p>

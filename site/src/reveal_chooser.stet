@@ -17,25 +17,26 @@ pub view RevealChooser(plan: Plan, item: News) {
     <h2>
       if item.reveal_id is none { "Choose the reveal" } else { "Change the reveal" }
     </h2>
+    <combobox.Combobox
+      aria-label="Find a post"
+      placeholder="Find a post"
+      text={@typed}
+      options={candidates(plan, item, @typed)}
+      data-never-store=""
+      on.input={@typed = value}
+      on.pick={(@picked_id, @typed) = (value.id, "")}
+    >
+      view row(post) {
+        <span class="two-lines">
+          <span>{post.title}</span>
+          <small class="muted">{words.byline(post, plan.today)}</small>
+        </span>
+      }
+    </combobox.Combobox>
     if plan.posts.get(@picked_id) is some(post) {
-      <Proposal plan={plan} item={item} post={post} on.close={(@picked_id, @typed) = ("", "")}/>
-    } else {
-      <combobox.Combobox
-        aria-label="Find a post"
-        placeholder="Find a post"
-        text={@typed}
-        options={candidates(plan, item, @typed)}
-        on.input={@typed = value}
-        on.pick={@picked_id = value.id}
-      >
-        view row(post) {
-          <span class="two-lines">
-            <span>{post.title}</span>
-            <small class="muted">{words.byline(post, plan.today)}</small>
-          </span>
-        }
-      </combobox.Combobox>
-      if item.reveal_id is not none and not plan.is_out(item) { <ClearButton item={item}/> }
+      <Proposal key={post.id} plan={plan} item={item} post={post} on.close={@picked_id = ""}/>
+    } else if item.reveal_id is not none and not plan.is_out(item) {
+      <ClearButton item={item}/>
     }
   </div>
 }

@@ -47,7 +47,7 @@ view PersonRow(person: Person) {
       </span>
       <small>{person.email}</small>
     </div>
-    <span class="row">
+    <span class="row roomy">
       for channel in Channel.all if not person.is_disabled {
         <ChannelBox person={person} channel={channel}/>
       }
@@ -130,7 +130,7 @@ view TimeZoneForm(saved: Str, zones: [Text]) {
       toasts.show("The time zone is saved.", kind: :success)
     }
   >
-    <h2>"When does your day begin?"</h2>
+    <h2>"The team's time zone"</h2>
     <combobox.SelectField
       value={edit @draft}
       aria-label="Time zone"

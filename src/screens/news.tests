@@ -59,6 +59,7 @@ test "a lead sees what another reveal would spoil, chooses it, and then clears i
     tab.type("Find a post", "spring")
     tab.click(css("[role=option]"))
     expect tab.texts(css(".impact a")) == ["Gala story", "Teaser"]
+    expect not tab.screen().contains("You had typed")
 
     tab.click("Make it the reveal")
     expect tab.texts(css(".too-early a")) == ["Gala story", "Teaser"]

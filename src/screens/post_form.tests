@@ -45,7 +45,7 @@ test "an editor sees whose posts a slip would spoil, before they save it" {
     tab.type("Date", "2027-03-15")
     expect tab.is_visible("2 other posts would give news away")
     expect tab.texts(css(".impact li")) == [
-      "Teaser Fri, Mar 12 · Social · Sam Loses its mark",
+      "Teaser Fri, Mar 12 · Social · Sam Loses its ready mark",
       "Issue Mon, Mar 15 · Newsletter · Nia",
     ]
     expect post_of(team.sam, teaser).stage is :ready
