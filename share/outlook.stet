@@ -34,6 +34,10 @@ pub fn Plan.is_spoiler(self, post: Post) -> Bool {
   post.date is not none and not safety.is_safe(post.date, @reveal_dates(post))
 }
 
+pub fn Plan.my_spoiler_count(self) -> Int {
+  @posts.count((_, post) => post.is_mine and @is_spoiler(post))
+}
+
 pub fn Plan.given_away(self, post: Post) -> List<Wait> {
   if post.date is none { return [] }
   @waits(post).filter(wait => not safety.comes_after(post.date, wait.announcement?.date))

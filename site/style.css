@@ -9,6 +9,7 @@ h1 { font-size: 2rem; overflow-wrap: anywhere }
 h2 { font-family: var(--font-heading); font-size: 1.35rem; overflow-wrap: anywhere }
 h2, p { margin: 0 }
 .brand { font-family: var(--font-heading); font-size: 1.2rem; font-weight: 700 }
+.badge.count { border-radius: 1rem; background: var(--destructive); color: var(--background); font-weight: 700 }
 
 .lobby { max-width: 30rem; padding-top: 10vh }
 .lobby .brand { display: flex; align-items: center; gap: 0.5rem; color: inherit; text-decoration: none }

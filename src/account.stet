@@ -1,7 +1,6 @@
 // Signing in, and a user's own account. Nobody joins by themselves, since a lead invites everyone.
 import calls { Edit }
 import server/backend { Password, Session, User }
-import ./roles
 import ./state { database, State }
 
 pub type UserName = state.UserName
@@ -17,8 +16,6 @@ export mutation rename(user: User, edit db: State, change: Edit<UserName>) -> Us
   db.names.put(user.id, name)
   name
 }
-
-export query is_lead(user: User) -> Bool { roles.is_lead(user.role) }
 
 export mutation sign_in(edit session: Session, email: Text, password: Password) by anyone {
   safe to repeat

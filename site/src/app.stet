@@ -5,6 +5,7 @@ import site
 import ./layout { Lobby }
 import ./account_screen
 import ./calendar_screen
+import ./desk_screen
 import ./news_form
 import ./news_item_screen
 import ./news_screen

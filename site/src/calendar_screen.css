@@ -5,7 +5,10 @@ h1 { flex: 1 }
 .tools { flex: 1 0 100%; flex-wrap: nowrap }
 select { flex: 1; min-width: 0; text-overflow: ellipsis }
 .swatch.channel { width: 0.9rem; border: 0; background: var(--channel) }
-.first-steps { padding: 0.9rem 1.1rem; border-radius: var(--radius); background: var(--selected) }
+.first-steps, .spoiler-alert { padding: 0.7rem 1rem; border-radius: var(--radius) }
+.first-steps { background: var(--selected) }
+.spoiler-alert { background: var(--destructive-soft); color: var(--destructive) }
+.spoiler-alert a { color: inherit; text-decoration: underline }
 
 @media (width >= 48rem) {
   h1 { flex: 0 0 auto; min-width: 15rem; margin: 0 }

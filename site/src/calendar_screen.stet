@@ -7,6 +7,7 @@ import ../../src/planning
 import ./layout { Shell }
 import ./month_grid { MonthGrid }
 import ./post_form { NewPostButton }
+import ./words
 
 // `only` is "mine", or the id of a piece of news, or "" for every post.
 view CalendarScreen(edit month: YearMonth? = none, edit only: Text = "") at "/" in Shell {
@@ -45,6 +46,7 @@ view CalendarScreen(edit month: YearMonth? = none, edit only: Text = "") at "/" 
       </div>
     </header>
     if @plan.posts.is_empty() { <FirstSteps plan={@plan}/> }
+    <SpoilerAlert count={@plan.my_spoiler_count()}/>
     <MonthGrid plan={@plan} month={@shown_month} posts={@posts} followed={@followed}/>
     <p class="key">
       for channel in Channel.all {
@@ -66,6 +68,14 @@ view PostFilter(plan: Plan, edit only: Text) {
       }
     </optgroup>
   </select>
+}
+
+view SpoilerAlert(count: Int) {
+  if count == 0 { return }
+  <p class="spoiler-alert" role="status">
+    <strong>"{words.my_spoilers(count)} "</strong>
+    <a href="/desk">"See why on your desk"</a>
+  </p>
 }
 
 view FirstSteps(plan: Plan) {

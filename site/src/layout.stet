@@ -7,6 +7,7 @@ import widgets/menus
 import widgets/toasts
 import widgets/tooltips
 import ../../src/account
+import ../../src/planning
 import ./sign_in { SignInAgain }
 
 pub const app_name = "Who Announces It First"
@@ -34,7 +35,8 @@ pub view Lobby(children: view()) in Layout {
 // Goes around the screens that need an account.
 pub view Shell(children: view()) in Layout {
   live name = await Server.account.my_name()
-  live is_lead = await Server.account.is_lead()
+  live plan = await Server.planning.current()
+  live spoiler_count = @plan.my_spoiler_count()
 
   task live { await Server.follow_changes() }
 
@@ -52,8 +54,14 @@ pub view Shell(children: view()) in Layout {
       <a class="brand" href="/"><Icon name={icons.megaphone}/>{app_name}</a>
       <nav>
         <NavLink section="" href="/"><Icon name={icons.calendar_days}/>"Calendar"</NavLink>
+        <NavLink section="desk" href="/desk">
+          <Icon name={icons.inbox}/>
+          <span>
+            "My desk " if @spoiler_count > 0 { <span class="badge count">{@spoiler_count}</span> }
+          </span>
+        </NavLink>
         <NavLink section="news" href="/news"><Icon name={icons.megaphone}/>"News"</NavLink>
-        if @is_lead {
+        if @plan.is_lead {
           <NavLink section="team" href="/team"><Icon name={icons.users}/>"Team"</NavLink>
         }
       </nav>

@@ -3,6 +3,7 @@ import icons { Icon }
 import ../../share/plan { News, Plan }
 import ../../src/planning
 import ./layout { Shell }
+import ./parts { NewsRow }
 import ./timeline { Timeline, TimelineKey, TimelineScale }
 import ./words
 
@@ -32,14 +33,7 @@ view NewsScreen() at "/news" in Shell {
       <section>
         <h2>"Already out"</h2>
         <ul class="list">
-          for item in @out {
-            <li>
-              <div>
-                <a class="title" href="/news/{item.id}">{item.title}</a>
-                <small>{words.reveal_plan(@plan.reveal_of(item), @plan.today)}</small>
-              </div>
-            </li>
-          }
+          for item in @out { <NewsRow plan={@plan} item={item}/> }
         </ul>
       </section>
     }

@@ -1,6 +1,6 @@
-// The small pieces that several screens draw posts with.
+// The small pieces that several screens draw posts and news with.
 import icons { Icon }
-import ../../share/plan { Channel, Plan, Post, Status }
+import ../../share/plan { Channel, News, Plan, Post, Status }
 import ./words
 
 pub table channel_icon(channel: Channel) -> icons.Drawing {
@@ -52,4 +52,13 @@ pub view PostList(plan: Plan, posts: [Post], ...ul) {
       <PostRow plan={plan} post={post}><StatusBadge status={plan.status(post)}/></PostRow>
     }
   </ul>
+}
+
+pub view NewsRow(plan: Plan, item: News) {
+  <li>
+    <div>
+      <a class="title" href="/news/{item.id}">{item.title}</a>
+      <small>{words.reveal_plan(plan.reveal_of(item), plan.today)}</small>
+    </div>
+  </li>
 }

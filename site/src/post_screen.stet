@@ -6,7 +6,7 @@ import ../../src/planning
 import ../../src/posts
 import ./layout { Shell }
 import ./next_step { NextStep }
-import ./parts { ChannelMark, PostList, StatusBadge }
+import ./parts { ChannelMark, NewsRow, PostList, StatusBadge }
 import ./post_history { PostHistory }
 import ./post_menu { PostMenu }
 import ./verdict { Verdict }
@@ -77,14 +77,7 @@ view MentionedNews(plan: Plan, post: Post) {
       <p class="muted">"It doesn't mention any other post's news."</p>
     } else {
       <ul class="list mentioned">
-        for wait in @waits key wait.news.id {
-          <li>
-            <div>
-              <a class="title" href="/news/{wait.news.id}">{wait.news.title}</a>
-              <small>{words.reveal_plan(wait.announcement, plan.today)}</small>
-            </div>
-          </li>
-        }
+        for wait in @waits key wait.news.id { <NewsRow plan={plan} item={wait.news}/> }
       </ul>
     }
   </div>

@@ -41,6 +41,11 @@ pub fn why_too_early(wait: Wait, today: Date) -> Text {
   "{post.editor} reveals {title} on {day(post.date, today)}."
 }
 
+pub fn my_spoilers(count: Int) -> Text {
+  how_many: Text = if count == 0 { "None" } else { "{count}" }
+  "{how_many} of your posts would give news away."
+}
+
 pub fn caution(warning: Caution, today: Date) -> Text {
   match warning {
     :deadlock(post) => "This post and “{post.title}” each have to follow the other, so no dates can work. One of them has to drop a mention."
