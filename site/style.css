@@ -50,5 +50,5 @@ a.title:hover { text-decoration: underline }
 }
 
 .key { display: flex; flex-wrap: wrap; gap: 0.3rem 1.1rem; color: var(--muted-foreground); font-size: 0.8rem }
-.key > span { display: inline-flex; align-items: center; gap: 0.35rem }
+.key > span:not(.wide-only) { display: inline-flex; align-items: center; gap: 0.35rem }
 .swatch { width: 1.4rem; height: 0.9rem; border: 1px solid var(--border); border-radius: 3px }

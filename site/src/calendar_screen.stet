@@ -54,6 +54,9 @@ view CalendarScreen(edit month: YearMonth? = none, edit only: Text = "") at "/" 
       }
       <span><Icon name={icons.megaphone}/>"Reveals news"</span>
       <span><i class="swatch under-wraps"></i>"Too early to mention it"</span>
+      if not @plan.my_channels.is_empty() {
+        <span class="wide-only end">"Drag a post of yours to move it."</span>
+      }
     </p>
   </main>
 }

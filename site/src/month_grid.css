@@ -4,6 +4,11 @@
 [aria-current] .day-number { background: var(--foreground); color: var(--background) }
 .weekday, .day-name { color: var(--muted-foreground); font-size: 0.75rem; letter-spacing: 0.05em; text-transform: uppercase }
 
+.movable { cursor: grab; user-select: none; -webkit-touch-callout: none }
+.lifted { opacity: 0.35 }
+.target { box-shadow: inset 0 0 0 2px var(--ring) }
+.in-hand { position: fixed; z-index: 10; width: 9.5rem; translate: -50% -50%; rotate: -2deg; pointer-events: none; filter: drop-shadow(0 4px 8px #0004) }
+
 .tray { display: flex; flex-wrap: wrap; align-items: center; gap: 0.5rem 0.75rem }
 .tray :global(a) { width: 13rem }
 

@@ -5,18 +5,22 @@ import time { Date, YearMonth }
 import ../../share/plan { News, Plan, Post }
 import ../../share/safety
 import ./post_chip { PostChip }
+import ./post_drag { day_id, post_drag }
 import ./words
 
-// The days on which the `followed` news can't be mentioned are shaded.
+// An editor can drag their own posts to other days. The days that are too early for the post that
+// they hold are shaded, or else those on which the `followed` news can't be mentioned.
 pub view MonthGrid(plan: Plan, month: YearMonth, posts: [Post], followed: News?) {
   live days = whole_weeks(month)
   live undated = posts.filter(post => post.date is none)
+  live drag = post_drag(plan, @days)
 
   fn is_too_early(day: Date) -> Bool {
+    if @drag.held is some(post) { return not plan.earliest(post).allows(day) }
     followed is some(item) and not safety.comes_after(day, plan.reveal_of(item)?.date)
   }
 
-  <div class="stack">
+  <div class="stack" on.touchmove={if @drag.held is not none { event.prevent_default() }}>
     <div class="month">
       for weekday in 1..=7 {
         <div class="weekday" aria-hidden="true">{locale.weekday_name(weekday, short: true)}</div>
@@ -27,8 +31,9 @@ pub view MonthGrid(plan: Plan, month: YearMonth, posts: [Post], followed: News?)
           day={day}
           class.outside={day.year_month() != month}
           class.under-wraps={is_too_early(day)}
+          class.target={@drag.target == day}
         >
-          for post in posts if post.date == day { <PostChip plan={plan} post={post}/> }
+          for post in posts if post.date == day { <MovableChip drag={@drag} post={post}/> }
         </Day>
       }
     </div>
@@ -38,10 +43,28 @@ pub view MonthGrid(plan: Plan, month: YearMonth, posts: [Post], followed: News?)
     if not @undated.is_empty() {
       <div class="tray">
         <strong>"No date yet"</strong>
-        for post in @undated { <PostChip plan={plan} post={post}/> }
+        for post in @undated { <MovableChip drag={@drag} post={post}/> }
+      </div>
+    }
+    if @drag.held is some(post) {
+      <div class="in-hand" style.left="{@drag.pointer.x}px" style.top="{@drag.pointer.y}px">
+        <PostChip plan={@drag.preview} post={Post { ..post, date: @drag.target else post.date }}/>
       </div>
     }
   </div>
+}
+
+view MovableChip(drag: post_drag, post: Post) {
+  live is_movable = post.is_mine and post.stage is not :published
+
+  <PostChip
+    plan={drag.preview}
+    post={post}
+    class.movable={@is_movable}
+    class.lifted={drag.held?.id == post.id}
+    draggable="false"
+    on.pointerdown={if @is_movable { drag.begin(post, event.handle) }}
+  />
 }
 
 fn whole_weeks(month: YearMonth) -> List<Date> {
@@ -53,7 +76,7 @@ view Day(plan: Plan, day: Date, children: view(), ...div) {
   live name = words.day(day, plan.today)
 
   <div
-    id="day-{day.year}-{day.month}-{day.day}"
+    id={day_id(day)}
     class="day"
     class.past={day < plan.today}
     role="group"

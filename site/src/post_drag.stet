@@ -1,0 +1,54 @@
+// Follows an editor who's dragging a post over the calendar's days, and moves it at the drop.
+import calls { Seen }
+import page
+import time { Date }
+import extra/sortable/dragging
+import ../../share/plan { Plan, Post }
+import ./moving { move_post }
+
+pub helper post_drag(plan: Plan, days: [Date]) {
+  pub var held: Post? = none
+  pub var target: Date? = none
+
+  live gesture = dragging.drag<Post>(
+    on.lift: @held = value,
+    on.follow: aim(),
+    on.drop: put_down(),
+    on.cancel: let_go(),
+  )
+
+  pub live pointer = @gesture.pointer
+
+  // The plan as it would be after a drop here.
+  pub live preview = if @held is some(post) and @target is not none {
+    plan.with_post(Post { ..post, date: @target })
+  } else {
+    plan
+  }
+
+  pub fn begin(post: Post, handle: EventHandle) { @gesture.begin(post, handle) }
+
+  fn aim() {
+    @target = days.first_where(day => day >= plan.today and is_over(day, @pointer))
+  }
+
+  fn let_go() { (@held, @target) = (none, none) }
+
+  action put_down() {
+    overlap if running
+
+    (dropped, day) = (copy @held, @target)
+    let_go()
+    if dropped is some(post) and day is some(date) and post.date != date {
+      // allow(unchecked-edit): this is the post as it was picked up, and no refresh changes that.
+      await move_post(plan, Seen.of(post), date)
+    }
+  }
+}
+
+pub fn day_id(day: Date) -> HtmlName { "day-{day.year}-{day.month}-{day.day}" }
+
+fn is_over(day: Date, pointer: dragging.Point) -> Bool {
+  box = page.rect("#{day_id(day)}") else return false
+  box.x <= pointer.x <= box.x + box.width and box.y <= pointer.y <= box.y + box.height
+}
