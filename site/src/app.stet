@@ -11,6 +11,7 @@ import ./news_item_screen
 import ./news_screen
 import ./post_form
 import ./post_screen
+import ./posts_screen
 import ./reset_screens
 import ./sign_in { SignInForm }
 import ./team_screen

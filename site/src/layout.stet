@@ -61,6 +61,7 @@ pub view Shell(children: view()) in Layout {
           </span>
         </NavLink>
         <NavLink section="news" href="/news"><Icon name={icons.megaphone}/>"News"</NavLink>
+        <NavLink section="posts" href="/posts"><Icon name={icons.list}/>"Posts"</NavLink>
         if @plan.is_lead {
           <NavLink section="team" href="/team"><Icon name={icons.users}/>"Team"</NavLink>
         }

@@ -1,0 +1,81 @@
+// Every post beside its earliest safe date, to search, sort and filter.
+import fields
+import time { Date }
+import extra/data_table { DataTable }
+import ../../share/plan { Plan, Post }
+import ../../src/planning
+import ./layout { Shell }
+import ./parts { StatusBadge }
+import ./post_form { NewPostButton }
+import ./words
+
+pub data Line {
+  id: Text,
+  title: Text,
+  date: Date?,
+  earliest: Text,
+  status: Text,
+  channel: Text,
+  editor: Text,
+  reveals: Text,
+}
+
+pub Line is fields.Fields
+
+fn line_for(plan: Plan, post: Post) -> Line {
+  Line {
+    id: post.id,
+    title: post.title,
+    date: post.date,
+    earliest: words.earliest(plan.earliest(post), plan.today),
+    status: plan.status(post).label,
+    channel: post.channel.label,
+    editor: post.editor,
+    reveals: plan.revealed_by(post.id).map(item => item.title).join(", "),
+  }
+}
+
+view PostsScreen(edit published: Bool = false) at "/posts" in Shell {
+  live plan = await Server.planning.current()
+  live posts = @plan.posts_where(post => @published or post.stage is not :published)
+  live columns = [
+    data_table.column("title", "Post", cell_class: "wrap"),
+    data_table.column("date", "Date"),
+    data_table.column("earliest", "Earliest safe date", sortable: false),
+    data_table.column("status", "Status", filter: true),
+    data_table.column("channel", "Channel", filter: true),
+    data_table.column("editor", "Editor", filter: true),
+    data_table.column("reveals", "Reveals", cell_class: "wrap"),
+  ]
+  live table = data_table.table(
+    @posts.map(post => line_for(@plan, post)),
+    line => line.id,
+    @columns,
+    default_sort: "date",
+  )
+
+  <title>"Posts"</title>
+  <main class="flow">
+    <header>
+      <hgroup>
+        <h1>"Posts"</h1><p>"Each one beside the first day that it can safely go out."</p>
+      </hgroup>
+      <NewPostButton plan={@plan}/>
+    </header>
+    <DataTable table={@table} label="Posts" empty="No posts are coming up.">
+      view filters() {
+        <label><input type="checkbox" checked={edit @published}/>"Include published"</label>
+      }
+      view cell(line, field) {
+        match field {
+          "title" => <a class="row-link title" href="/posts/{line.id}">{line.title}</a>
+          "date" => "{words.day(line.date, @plan.today)}"
+          "status" => {
+            if @plan.posts.get(line.id) is some(post) { <StatusBadge status={@plan.status(post)}/> }
+          }
+          else => "{@table.cell_text(line, field)}"
+        }
+      }
+    </DataTable>
+  </main>
+}
