@@ -7,7 +7,8 @@
 
 h1 { font-size: 2rem; overflow-wrap: anywhere }
 h2 { font-family: var(--font-heading); font-size: 1.35rem; overflow-wrap: anywhere }
-h2, p { margin: 0 }
+main :is(h2, p) { margin: 0 }
+main hgroup > p { margin-top: 0.35rem }
 .brand { font-family: var(--font-heading); font-size: 1.2rem; font-weight: 700 }
 .badge.count { border-radius: 1rem; background: var(--destructive); color: var(--background); font-weight: 700 }
 
@@ -24,9 +25,8 @@ h2, p { margin: 0 }
 @media (width >= 60rem) { .with-aside { grid-template-columns: minmax(0, 1fr) 22rem } }
 form.full-width { max-width: none }
 .stack.tight { gap: 0.4rem }
-.row.roomy { column-gap: 1.25rem }
 .stack.roomy { gap: 1.75rem }
-.two-lines { display: grid }
+.two-lines { display: grid; padding-block: 0.3rem }
 .sticky { position: sticky; top: 5rem }
 
 .newsletter { --channel: light-dark(#7e3fb5, #cfa6f5); --channel-soft: light-dark(#f4ecfb, #33244a) }
@@ -49,6 +49,6 @@ a.title:hover { text-decoration: underline }
   background-image: repeating-linear-gradient(135deg, var(--stripe) 0 2px, transparent 2px 8px);
 }
 
-.key { display: flex; flex-wrap: wrap; gap: 0.3rem 1.1rem; color: var(--muted-foreground); font-size: 0.8rem }
+.key { display: flex; max-width: none; margin-top: 0.75rem; flex-wrap: wrap; gap: 0.3rem 1.1rem; color: var(--muted-foreground); font-size: 0.8rem }
 .key > span:not(.wide-only) { display: inline-flex; align-items: center; gap: 0.35rem }
 .swatch { width: 1.4rem; height: 0.9rem; border: 1px solid var(--border); border-radius: 3px }

@@ -24,8 +24,8 @@ pub view Layout(children: view()) {
   if Server.session_ended { <title>"Sign in again"</title> }
 }
 
-// Goes around the screens that a visitor can open.
-pub view Lobby(children: view()) in Layout {
+// Frames a screen that a visitor can open.
+pub view Lobby(children: view()) {
   <main class="flow narrow lobby">
     <a class="brand" href="/"><Icon name={icons.megaphone}/>{app_name}</a>
     children()

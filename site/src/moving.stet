@@ -13,7 +13,8 @@ pub fn move_post(plan: Plan, seen: Seen<Post>, date: Date) {
   spoilers = plan.new_spoilers(plan.with_post(Post { ..post, date }))
   question = "Move “{post.title}” to {day}?"
   if not spoilers.is_empty() {
-    is_sure = await dialog.confirm(question, detail: consequences(spoilers), accept: "Move it")
+    is_sure =
+      await dialog.confirm(question, detail: consequences(post, spoilers), accept: "Move it")
     if not is_sure { return }
   }
 
@@ -21,9 +22,12 @@ pub fn move_post(plan: Plan, seen: Seen<Post>, date: Date) {
   toasts.show("Moved to {day}.", kind: :success)
 }
 
-fn consequences(spoilers: [Post]) -> Text {
-  titles = locale.list(spoilers.map(post => "{post.editor}'s “{post.title}”"))
+fn consequences(moved: Post, spoilers: [Post]) -> Text {
+  titles = locale.list(spoilers.map(post => {
+    if post.id == moved.id { "this post" } else { "{post.editor}'s “{post.title}”" }
+  }))
+
   marks = spoilers.count(post => post.stage is :ready)
-  if marks == 0 { return "{titles} would then give news away." }
-  "{titles} would then give news away, and {marks.with_noun("ready mark", "ready marks")} would be withdrawn."
+  if marks == 0 { return "If you do, {titles} would give news away." }
+  "If you do, {titles} would give news away, and {marks.with_noun("ready mark", "ready marks")} would be withdrawn."
 }

@@ -24,7 +24,7 @@ view NewsScreen() at "/news" in Shell {
       <p class="empty">"There's no upcoming news. The communications lead lists it here."</p>
     } else {
       <div>
-        <div class="news-row wide-only"><span></span><TimelineScale today={@plan.today}/></div>
+        <div class="news-row"><span></span><TimelineScale today={@plan.today}/></div>
         for item in @upcoming { <UpcomingNews plan={@plan} item={item}/> }
         <TimelineKey/>
       </div>

@@ -47,7 +47,7 @@ view PersonRow(person: Person) {
       </span>
       <small>{person.email}</small>
     </div>
-    <span class="row roomy">
+    <span class="row channels">
       for channel in Channel.all if not person.is_disabled {
         <ChannelBox person={person} channel={channel}/>
       }

@@ -32,7 +32,7 @@ test "moving a reveal out of the way warns its editor, and then lands on the nex
     (sam, nia) = (team.sam.open_tab("/desk"), team.nia.open_tab("/desk"))
     nia.click("Move to Wed, Mar 17")
     expect nia.is_visible(
-      "Sam's “Lineup carousel” would then give news away, and 1 ready mark would be withdrawn."
+      "If you do, Sam's “Lineup carousel” would give news away, and 1 ready mark would be withdrawn."
     )
     nia.click("Cancel")
     expect nia.count(css(".spoilers a")) == 1
