@@ -1,0 +1,74 @@
+#!/usr/bin/env python3
+"""Fills the built server with years of posts, slips a reveal, kills it, and checks what it kept."""
+import contextlib
+import datetime
+import json
+import os
+import subprocess
+import time
+import urllib.request
+
+URL = os.environ["URL"]
+EMAIL, PASSWORD = "lead@example.com", "a-long-test-password"
+NEWS_COUNT, POSTS_EACH = 200, 10
+
+browser = urllib.request.build_opener(urllib.request.HTTPCookieProcessor())
+
+
+def call(export, **arguments):
+    headers = {"content-type": "application/json", "origin": URL}
+    request = urllib.request.Request(f"{URL}/_calls/{export}", json.dumps(arguments).encode(), headers)
+    return json.load(browser.open(request, timeout=30))
+
+
+@contextlib.contextmanager
+def server():
+    settings = {**os.environ, "ADMIN_EMAIL": EMAIL, "ADMIN_PASSWORD": PASSWORD}
+    process = subprocess.Popen([os.environ["PROGRAM"]], env=settings, stderr=subprocess.DEVNULL)
+    try:
+        for _ in range(300):
+            with contextlib.suppress(OSError):
+                browser.open(f"{URL}/healthz", timeout=5)
+                break
+            time.sleep(0.1)
+        call("account/sign_in", email=EMAIL, password=PASSWORD)
+        yield
+    finally:
+        process.kill()
+        process.wait()
+
+
+def day(number):
+    return str(datetime.date(2100, 1, 1) + datetime.timedelta(number))
+
+
+def add_news_with_posts(first_day):
+    """Returns the id of new news, and the ids of a run of daily posts that mention it."""
+    news_id = call("news/add", typed={"title": "News"})
+    typed = {"title": "Post", "notes": "word " * 200, "mentions": [news_id]}
+    return news_id, [
+        call("posts/add", channel="social", typed={**typed, "date": day(first_day + number)})
+        for number in range(POSTS_EACH)
+    ]
+
+
+with server():
+    me = call("planning/current")["team"][0]["id"]
+    call("people/set_channel", id=me, channel="social", is_given=True)
+    added = [add_news_with_posts(5 * number) for number in range(NEWS_COUNT)]
+    plan = call("planning/current")
+    for news_id, ids in added:
+        call("news/choose_reveal", seen={"news": plan["news"][news_id], "post": plan["posts"][ids[0]]})
+        for post_id in ids:
+            call("marks/ready", seen=plan["posts"][post_id])
+
+    _, ids = added[0]
+    started = time.monotonic()
+    call("posts/move", seen=call("planning/current")["posts"][ids[0]], date=day(4))
+    print(f"Reading the plan and moving a reveal took {time.monotonic() - started:.3f} s.")
+
+with server():
+    posts = call("planning/current")["posts"]
+    assert len(posts) == NEWS_COUNT * POSTS_EACH
+    assert [post["id"] for post in posts.values() if post["stage"] != "ready"] == ids[1:5]
+    assert [posts[post_id]["date"] for post_id in ids[1:]] == [day(n) for n in range(1, POSTS_EACH)]
