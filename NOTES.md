@@ -28,7 +28,7 @@ The brief leaves these open. Each has the answer that the app gives today.
 - A withdrawn mark never comes back by itself.
 - Nobody schedules a post for a day that has passed.
 - A post is only marked published once its day has come, and the reveals that it follows are published.
-- A published post can't be reworded, moved or deleted.
+- A published post can't be reworded, moved or deleted, and a change that would make it unsafe is refused.
 - News can't be deleted while a post reveals or mentions it, and a post can't be deleted while it reveals news.
 
 ## Other rules that you'd notice
@@ -39,3 +39,7 @@ The brief leaves these open. Each has the answer that the app gives today.
 - An editor who loses a channel keeps the posts that they already have in it.
 - A post stays in the channel that it was added to.
 - "Today" is the day in the team's time zone, which is UTC until a lead sets it.
+- An editor gets one mail for each change of someone else's that withdraws their ready marks. It has a link, and names no post or news.
+- If a post has really gone out too early, a lead makes it the reveal. It can then be marked published.
+- Disabling someone takes away their channels. Their posts stay, for a lead to hand over.
+- A deleted post's history is deleted with it.
