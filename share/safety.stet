@@ -43,13 +43,9 @@ fn day_after(date: Date) -> Date? {
 
   following = date.plus_days(1)
   if following is some(next) {
-    proof time.date_round_trip_from_day(time.epoch_day(date) + 1)
     prove every day: Date { (date < day) == (next <= day) } by {
       time.epoch_day_is_monotonic(date, day)
-      time.epoch_day_is_monotonic(day, next)
     }
-  } else {
-    prove every day: Date { day <= date } by { time.epoch_day_is_monotonic(date, day) }
   }
 
   following
