@@ -1,49 +1,61 @@
-// The conditions about posts that `State.rules` holds every change to. In each of them, `was` is
-// none for a post that's being added, and `now` for one that's being deleted.
+// The conditions about posts that state.stet holds every change to. In each of them, `was` is none
+// for a post that's being added, and `now` for one that's being deleted.
 import time { Date }
-import ../share/plan { Channel }
+import ./embargo
 import ./state { Post, State }
 
-pub fn is_added_properly(was: Post?, now: Post?, user_id: Str, channels: [Channel]) -> Bool {
-  post = now else return true
-  if was is some(earlier) { return post.channel == earlier.channel }
-  post.editor_id == user_id and channels.has(post.channel)
+pub fn added_properly(before: State, after: State, user_id: Str) -> Bool {
+  after.posts.all_changes(before.posts, (_, was, now) => {
+    post = now else return true
+    if was is some(earlier) { return post.channel == earlier.channel }
+    post.editor_id == user_id and before.channels_of(user_id).has(post.channel)
+  })
 }
 
-pub fn is_left_to_its_editor(was: Post?, now: Post?, user_id: Str) -> Bool {
-  earlier = was else return true
-  earlier.editor_id == user_id
-    or (now is some(post) and post.date == earlier.date and post.wording == earlier.wording)
+pub fn left_to_editors(before: State, after: State, user_id: Str) -> Bool {
+  after.posts.all_changes(before.posts, (_, was, now) => {
+    earlier = was else return true
+    earlier.editor_id == user_id or stays_put(earlier, now)
+  })
 }
 
-pub fn keeps_its_editor_and_ticks(was: Post?, now: Post?, user_id: Str, is_lead: Bool) -> Bool {
-  (some(earlier), some(post)) = (was, now) else return true
-  if post.editor_id != earlier.editor_id and not is_lead { return false }
-  earlier.editor_id == user_id
-    or post.mentions == earlier.mentions
-    or (is_lead and earlier.mentions.all(id => post.mentions.has(id)))
+fn stays_put(earlier: Post, now: Post?) -> Bool {
+  now is some(post) and post.date == earlier.date and post.wording == earlier.wording
 }
 
-pub fn is_marked_fairly(was: Post?, now: Post?, user_id: Str, is_safe: Bool) -> Bool {
-  (some(earlier), some(post)) = (was, now) else return true
-  earlier.editor_id == user_id
-    or post.stage == earlier.stage
-    or (earlier.stage is :ready and post.stage is :withdrawn and not is_safe)
+pub fn editors_and_ticks_stay(before: State, after: State, user_id: Str, is_lead: Bool) -> Bool {
+  after.posts.all_changes(before.posts, (_, was, now) => {
+    (some(earlier), some(post)) = (was, now) else return true
+    if post.editor_id != earlier.editor_id and not is_lead { return false }
+    earlier.editor_id == user_id
+      or post.mentions == earlier.mentions
+      or (is_lead and earlier.mentions.all(id => post.mentions.has(id)))
+  })
 }
 
-pub fn is_not_backdated(was: Post?, now: Post?, today: Date) -> Bool {
-  day = now?.date else return true
-  was?.date == day or day >= today
+pub fn marked_fairly(before: State, after: State, user_id: Str) -> Bool {
+  after.posts.all_changes(before.posts, (id, was, now) => {
+    (some(earlier), some(post)) = (was, now) else return true
+    earlier.editor_id == user_id
+      or post.stage == earlier.stage
+      or (earlier.stage is :ready and post.stage is :withdrawn and not embargo.is_safe(after, id))
+  })
 }
 
-pub fn is_published_in_turn(db: State, id: Str, was: Post?, now: Post?, today: Date) -> Bool {
-  if was is some(earlier) and earlier.stage is :published {
-    return now is some(post) and post.date == earlier.date and post.wording == earlier.wording
-  }
+pub fn none_backdated(before: State, after: State, today: Date) -> Bool {
+  after.posts.all_changes(before.posts, (_, was, now) => {
+    day = now?.date else return true
+    was?.date == day or day >= today
+  })
+}
 
-  post = now else return true
-  post.stage is not :published
-    or (post.date is some(day) and day <= today and post.mentions.all(it => db.is_out_for(it, id)))
+pub fn published_in_turn(before: State, after: State, today: Date) -> Bool {
+  after.posts.all_changes(before.posts, (id, was, now) => {
+    if was is some(earlier) and earlier.stage is :published { return stays_put(earlier, now) }
+    post = now else return true
+    if post.stage is not :published { return true }
+    post.date is some(day) and day <= today and post.mentions.all(it => after.is_out_for(it, id))
+  })
 }
 
 // A link can be broken by saving it, or by deleting what it refers to.

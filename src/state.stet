@@ -94,7 +94,7 @@ pub State is saved_state.Stored {
   // This runs after every change, and nothing is saved if a rule is broken. `stet prove` also shows
   // that no mutation can break one that has a `proved require`.
   fn rules(before: State, after: State, edit tx: saved_state.Tx) {
-    State { names, channels, news, posts, reveals, history: _, time_zone } = after
+    State { names, channels, news, posts: _, reveals, history: _, time_zone } = after
     is_lead = roles.is_lead(tx.role)
 
     only_own_name = names.all_changes(before.names, (id, _, _) => id == tx.user_id)
@@ -112,49 +112,29 @@ pub State is saved_state.Stored {
       tx.keeps_rule("only a lead changes news and chooses reveals", is_lead or news_is_untouched)
     proved require kept_news
 
-    own_channels = before.channels_of(tx.user_id)
-    added_properly = posts.all_changes(before.posts, (_, was, now) => {
-      rules.is_added_properly(was, now, tx.user_id, own_channels)
-    })
-
-    kept_channels =
-      tx.keeps_rule("editors add their own posts to their own channels", added_properly)
+    added_properly = rules.added_properly(before, after, tx.user_id)
+    kept_channels = tx.keeps_rule("editors add their own posts to their channels", added_properly)
     proved require kept_channels
 
-    left_to_editors = posts.all_changes(before.posts, (_, was, now) => {
-      rules.is_left_to_its_editor(was, now, tx.user_id)
-    })
-
+    left_to_editors = rules.left_to_editors(before, after, tx.user_id)
     kept_posts = tx.keeps_rule("only its editor moves, rewords or deletes a post", left_to_editors)
     proved require kept_posts
 
-    owners_stay = posts.all_changes(before.posts, (_, was, now) => {
-      rules.keeps_its_editor_and_ticks(was, now, tx.user_id, is_lead)
-    })
-
-    kept_owners =
-      tx.keeps_rule("only a lead hands a post over, and only its editor unticks", owners_stay)
+    owners_stay = rules.editors_and_ticks_stay(before, after, tx.user_id, is_lead)
+    kept_owners = tx.keeps_rule("only a lead hands over, and only its editor unticks", owners_stay)
     proved require kept_owners
 
-    marks_are_fair = posts.all_changes(before.posts, (id, was, now) => {
-      rules.is_marked_fairly(was, now, tx.user_id, is_safe: embargo.is_safe(after, id))
-    })
-
-    kept_marks = tx.keeps_rule("others only take the mark from an unsafe post", marks_are_fair)
+    marked_fairly = rules.marked_fairly(before, after, tx.user_id)
+    kept_marks = tx.keeps_rule("others only take the mark from an unsafe post", marked_fairly)
     proved require kept_marks
 
     today = before.today(tx.now)
-    none_backdated =
-      posts.all_changes(before.posts, (_, was, now) => { rules.is_not_backdated(was, now, today) })
-    tx.guard_rule("no post is scheduled for a day that has passed", none_backdated)
+    tx.guard_rule("no post is scheduled for a past day", rules.none_backdated(before, after, today))
 
-    published_in_turn = posts.all_changes(before.posts, (id, was, now) => {
-      rules.is_published_in_turn(after, id, was, now, today)
-    })
+    in_turn = rules.published_in_turn(before, after, today)
+    tx.guard_rule("a post is published in its turn, and then stays as it is", in_turn)
 
-    tx.guard_rule("a post is published in its turn, and then stays as it is", published_in_turn)
-
-    // So the invariant below never has to refuse a change, and a slip always goes through.
+    // Every change keeps the cleared posts safe, so the invariant below never has to refuse one.
     if not tx.skips_proof {
       proved require if embargo.nothing_cleared_spoils(before) {
         embargo.nothing_cleared_spoils(after)

@@ -71,16 +71,20 @@ test "no post is scheduled for a day that has passed" {
   expect not is_allowed("sam", db => db.posts.put(each("new", "teaser"), post_by("sam", 9)))
 }
 
+// This asks the one rule, since the safety rule would refuse some of these too.
 test "ticks and reveals refer to what exists" {
-  expect not is_allowed("sam", db => db.posts.put("new", Post {
-    ..post_by("sam", 12),
-    mentions: ["x"],
-  }))
+  before = sample()
+  var db = copy before
+  match each(0..5) {
+    0 => db.posts.put("new", Post { ..post_by("sam", 12), mentions: ["x"] })
+    1 => db.reveals.put("x", "story")
+    2 => db.reveals.put("gala", "x")
+    3 => db.news.remove("gala")
+    else => db.posts.remove("story")
+  }
 
-  expect not is_allowed("lead", db => db.reveals.put("x", "story"))
-  expect not is_allowed("lead", db => db.reveals.put("gala", "x"))
-  expect not is_allowed("lead", db => db.news.remove("gala"))
-  expect not is_allowed("wes", db => db.posts.remove("story"))
+  expect not rules.links_hold(before, db)
+  expect not is_allowed("lead", edited => edited.news.remove("gala"))
 }
 
 test "a reveal can only overtake a ready post if that loses its mark" {
@@ -118,8 +122,12 @@ test "a post is published in its turn, and then stays as it is" {
   expect not is_allowed("sam", db => change(edit db, "old", post => { post.date = march(10) }))
   expect not is_allowed("sam", db => db.posts.remove("old"))
 
-  ahead_of_its_reveal = Post { ..post_by("sam", 11), mentions: ["gala"], stage: :published }
-  expect not rules.is_published_in_turn(sample(), "teaser", none, ahead_of_its_reveal, march(11))
+  var hasty = sample()
+  change(edit hasty, "story", post => { post.stage = each(:ready, :published) })
+  before = copy hasty
+  change(edit hasty, "teaser", post => { post.stage = :published })
+  expect rules.published_in_turn(before, hasty, march(11))
+    == (before.posts.get("story")?.stage == :published)
 }
 
 test "only a lead hands a post over, and only its editor unticks" {

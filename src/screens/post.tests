@@ -69,3 +69,20 @@ test "a lead hands a post over, and its new editor takes its mark off and delete
     expect tab.address() == "/" and plan_of(sol).posts.is_empty()
   })
 }
+
+test "an editor whose Mark ready is overtaken by a slip is told why" {
+  at_the_office(team => {
+    (gala, story) = announce(team, "Gala", march(10))
+    teaser = add_post(team.sam, "Teaser", march(12), [gala])
+    tab = team.sam.open_tab("/posts/{teaser}")
+    tab.set_network(:late_request(2s))
+    tab.click("Mark ready")
+    move_post(team.wes, story, march(15))
+    wait(5s)
+    expect tab.has_text(
+      css("body"),
+      "would give news away on its date, so it can't be marked ready",
+    )
+    expect post_of(team.sam, teaser).stage is :draft
+  })
+}
