@@ -56,6 +56,8 @@ test "a lead sees what another reveal would spoil, chooses it, and then clears i
     _ = add_ready_post(team.sam, "Reminder", march(20), [gala])
     _ = add_post(team.nia, "Spring issue", march(15))
     tab = team.lead.open_tab("/news/{gala}")
+    tab.click("Find a post")
+    expect tab.texts(css(".two-lines > span")) == ["Teaser", "Reminder", "Spring issue"]
     tab.type("Find a post", "spring")
     tab.click(css("[role=option]"))
     expect tab.texts(css(".impact a")) == ["Gala story", "Teaser"]

@@ -99,3 +99,25 @@ test "a form that was left open doesn't undo a move from another device" {
     expect post_of(team.sam, id).title == "Reel" and post_of(team.sam, id).date == march(20)
   })
 }
+
+test "an editor is told when their own edit would cost the ready mark" {
+  at_the_office(team => {
+    (gala, _) = announce(team, "Gala", march(10))
+    tab = team.sam.open_tab("/posts/{add_ready_post(team.sam, "Teaser", march(12), [gala])}/edit")
+    for (date, is_warned) in [("2027-03-11", false), ("2027-03-10", true), ("", true)] {
+      tab.type("Date", date)
+      expect tab.is_visible("Saving this takes off its ready mark.") == is_warned
+    }
+  })
+}
+
+test "if the earliest safe date has passed, today is offered instead" {
+  at_the_office(team => {
+    teaser = add_post(team.sam, "Teaser", march(1), [announce(team, "Gala", march(1)).0])
+    wait(72h)
+    tab = team.sam.open_tab("/posts/{teaser}")
+    expect tab.is_visible("Move to Thu, Mar 4")
+    tab.click("Edit")
+    expect tab.is_visible("Use Thu, Mar 4")
+  })
+}
