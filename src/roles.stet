@@ -14,6 +14,8 @@ pub table Role.rank(self) -> Int {
 
 pub fn is_lead(rank: Int) -> Bool { rank >= Role.lead.rank() }
 
+claim every role: Role { is_lead(role.rank()) == (role is :lead) }
+
 pub fn with_rank(rank: Int) -> Role {
   if is_lead(rank) { :lead } else { :editor }
 }

@@ -48,7 +48,12 @@ pub type State {
 
 pub State is store.Tables
 
-pub fn State.channels_of(self, user_id: Str) -> List<Channel> { @channels.get(user_id) else [] }
+pub fn State.channels_of(self, user_id: Str) -> List<Channel> {
+  // The rules and the mutations both call this, so their proof wouldn't notice a mistake in it.
+  claim if @channels.get(user_id) is some(given) { result == given } else { result.is_empty() }
+
+  @channels.get(user_id) else []
+}
 
 pub fn State.today(self, now: Moment) -> Date {
   tzdata.load(@time_zone)?.to_local(now).date else time.date(now)
