@@ -4,11 +4,12 @@ import server/backend { Tx, User }
 import ../share/plan
 import ./access
 import ./embargo
-import ./posts { as_seen }
+import ./posts { as_seen, check_unpublished }
 import ./state { Post, State }
 
 export mutation ready(user: User, edit db: State, seen: Seen<plan.Post>) {
   (id, post) = as_seen(db, user, seen)
+  check_unpublished(post)
   if post.date is none { fail calls.invalid("Give this post a date first.") }
   if not embargo.is_safe(db, id) {
     fail calls.invalid("This post would give news away on its date, so it can't be marked ready.")

@@ -39,7 +39,9 @@ test "a published post is fixed, until its editor takes the mark back" {
     expect move_post(sam, id, march(5)) fails e and e.message.contains("is published")
     expect edit_post(sam, id, typed => { typed.title = "Reel" }) fails e and e.kind is :invalid
     expect sam.send(Server.posts.delete(seen(sam, id))) fails e and e.kind is :invalid
+    expect mark_ready(sam, id) fails e and e.message.contains("is published")
     sam.send(Server.marks.back_to_draft(seen(sam, id)))
+    expect post_of(sam, id).stage is :draft
     move_post(sam, id, march(5))
   })
 }

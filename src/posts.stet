@@ -100,7 +100,7 @@ pub fn as_seen(db: State, user: User, seen: Seen<plan.Post>) -> (Text, Post) {
   (id, post)
 }
 
-fn check_unpublished(post: Post) {
+pub fn check_unpublished(post: Post) {
   if post.stage is :published {
     fail calls.invalid("This post is published, so it can't be changed.")
   }

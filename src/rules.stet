@@ -51,10 +51,26 @@ pub fn none_backdated(before: State, after: State, today: Date) -> Bool {
 
 pub fn published_in_turn(before: State, after: State, today: Date) -> Bool {
   after.posts.all_changes(before.posts, (id, was, now) => {
-    if was is some(earlier) and earlier.stage is :published { return stays_put(earlier, now) }
     post = now else return true
-    if post.stage is not :published { return true }
+    if post.stage is not :published or was?.stage == :published { return true }
     post.date is some(day) and day <= today and post.mentions.all(it => after.is_out_for(it, id))
+  })
+}
+
+// A published post can only go back to being a draft. It keeps its ticks, and only gains one for
+// news that it stops revealing.
+pub fn published_posts_stay(before: State, after: State) -> Bool {
+  after.posts.all_changes(before.posts, (id, was, now) => {
+    earlier = was else return true
+    if earlier.stage is not :published { return true }
+    post = now else return false
+    stays_put(earlier, now)
+      and post.stage is :published | :draft
+      and earlier.mentions.all(news_id => post.mentions.has(news_id))
+      and post.mentions.all(news_id => {
+        earlier.mentions.has(news_id)
+          or (before.reveals.get(news_id) == id and after.reveals.get(news_id) != id)
+      })
   })
 }
 

@@ -137,7 +137,11 @@ pub State is saved_state.Stored {
     tx.guard_rule("no post is scheduled for a past day", rules.none_backdated(before, after, today))
 
     in_turn = rules.published_in_turn(before, after, today)
-    tx.guard_rule("a post is published in its turn, and then stays as it is", in_turn)
+    tx.guard_rule("a post is published in its turn", in_turn)
+
+    published_stay = rules.published_posts_stay(before, after)
+    kept_published = tx.keeps_rule("a published post stays as it is", published_stay)
+    proved require kept_published
 
     // Every change keeps the cleared posts safe, so the invariant below never has to refuse one.
     if not tx.skips_proof {

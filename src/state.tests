@@ -14,14 +14,19 @@ fn change(edit db: State, id: Str, make_edit: fn(edit Post)) {
 }
 
 // Wes's story reveals the gala on March 10, and Sam's ready teaser mentions it the day after.
+// Sam has already published two posts, which revealed the hours and the roof.
 fn sample() -> State {
   var db = State {}
-  db.news.insert("gala", titled("Gala"))
   db.channels.put("sam", [:social])
   db.posts.insert("teaser", Post { ..post_by("sam", 11), mentions: ["gala"], stage: :ready })
   db.posts.insert("story", post_by("wes", 10, :website))
-  db.posts.insert("old", Post { ..post_by("sam", 1), stage: :published })
-  db.reveals.put("gala", "story")
+  db.posts.insert("older", Post { ..post_by("sam", 1), stage: :published })
+  db.posts.insert("old", Post { ..post_by("sam", 2), mentions: ["hours"], stage: :published })
+  for (news_id, post_id) in [("gala", "story"), ("hours", "older"), ("roof", "old")] {
+    db.news.insert(news_id, titled("Some news"))
+    db.reveals.put(news_id, post_id)
+  }
+
   db
 }
 
@@ -108,7 +113,7 @@ test "only its editor marks a post ready" {
     == (user == "wes")
 }
 
-test "a post is published in its turn, and then stays as it is" {
+test "a post is published in its turn" {
   expect is_allowed("sam", db => db.posts.put("new", Post {
     ..post_by("sam", 10),
     stage: :published,
@@ -119,15 +124,34 @@ test "a post is published in its turn, and then stays as it is" {
     stage: :published,
   }))
 
-  expect not is_allowed("sam", db => change(edit db, "old", post => { post.date = march(10) }))
-  expect not is_allowed("sam", db => db.posts.remove("old"))
-
   var hasty = sample()
   change(edit hasty, "story", post => { post.stage = each(:ready, :published) })
   before = copy hasty
   change(edit hasty, "teaser", post => { post.stage = :published })
   expect rules.published_in_turn(before, hasty, march(11))
     == (before.posts.get("story")?.stage == :published)
+}
+
+test "a published post stays as it is, until it goes back to being a draft" {
+  expect not is_allowed("sam", db => change(edit db, "old", post => { post.date = march(10) }))
+  expect not is_allowed("sam", db => change(edit db, "old", post => { post.wording = titled("B") }))
+  expect not is_allowed("sam", db => db.posts.remove("old"))
+
+  stage: Stage = each(:draft, :withdrawn, :ready)
+  expect is_allowed("sam", db => change(edit db, "old", post => { post.stage = stage }))
+    == (stage is :draft)
+}
+
+test "a published post keeps its ticks, and only gains one for news that it stops revealing" {
+  expect not is_allowed("sam", db => change(edit db, "old", post => post.mentions.clear()))
+
+  is_replaced = each(true, false)
+  allowed = is_allowed("lead", db => {
+    change(edit db, "old", post => post.mentions.push("roof"))
+    if is_replaced { db.reveals.put("roof", "older") }
+  })
+
+  expect allowed == is_replaced
 }
 
 test "only a lead hands a post over, and only its editor unticks" {
