@@ -28,6 +28,24 @@ test "a slip withdraws the marks of just the posts that it overtakes, and moves 
   })
 }
 
+test "an editor's own mention stays put and withdrawn as they move their reveal past it and back" {
+  at_the_office(team => {
+    (gala, story) = announce(team, "Gala", march(10))
+    tickets = add_ready_post(team.wes, "Tickets", march(11), [gala])
+    is_dragged = each(true, false)
+    for day in [15, 10] {
+      if is_dragged {
+        move_post(team.wes, story, march(day))
+      } else {
+        edit_post(team.wes, story, typed => { typed.date = march(day) })
+      }
+
+      post = post_of(team.wes, tickets)
+      expect post.stage is :withdrawn and post.date == march(11)
+    }
+  })
+}
+
 test "any other change that makes a post unsafe withdraws its mark too" {
   at_the_office(team => {
     Office { lead, nia, wes, sam } = team

@@ -42,6 +42,29 @@ pub fn marked_fairly(before: State, after: State, user_id: Str) -> Bool {
   })
 }
 
+// This covers a user's own posts too. A mark is given or taken back by a change that does nothing
+// else. Any other change can only take it from a post that's left unsafe, or with no date.
+pub fn marked_on_purpose(before: State, after: State) -> Bool {
+  after.posts.all_changes(before.posts, (id, was, now) => {
+    post = now else return true
+    earlier = was else return post.stage is :draft
+    if post.stage == earlier.stage { return true }
+    match post.stage {
+      :withdrawn => earlier.stage is :ready and not embargo.is_safe(after, id)
+      :draft if post.date is none => true
+      else => only_a_mark_changed(before, after, id)
+    }
+  })
+}
+
+fn only_a_mark_changed(before: State, after: State, marked_id: Str) -> Bool {
+  after.reveals.all_changes(before.reveals, (_, _, _) => false)
+    and after.posts.all_changes(before.posts, (id, was, now) => {
+      (some(earlier), some(post)) = (was, now) else return false
+      id == marked_id and post == Post { ..earlier, stage: post.stage }
+    })
+}
+
 pub fn none_backdated(before: State, after: State, today: Date) -> Bool {
   after.posts.all_changes(before.posts, (_, was, now) => {
     day = now?.date else return true

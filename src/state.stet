@@ -133,6 +133,10 @@ pub State is saved_state.Stored {
     kept_marks = tx.keeps_rule("others only take the mark from an unsafe post", marked_fairly)
     proved require kept_marks
 
+    on_purpose = rules.marked_on_purpose(before, after)
+    kept_on_purpose = tx.keeps_rule("a mark is never given as a side effect", on_purpose)
+    proved require kept_on_purpose
+
     today = before.today(tx.now)
     tx.guard_rule("no post is scheduled for a past day", rules.none_backdated(before, after, today))
 

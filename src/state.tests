@@ -13,6 +13,10 @@ fn change(edit db: State, id: Str, make_edit: fn(edit Post)) {
   expect db.posts.update(id, post => make_edit(edit post))
 }
 
+fn mark(edit db: State, id: Str, stage: Stage) {
+  change(edit db, id, post => { post.stage = stage })
+}
+
 // Wes's story reveals the gala on March 10, and Sam's ready teaser mentions it the day after.
 // Sam has already published two posts, which revealed the hours and the roof.
 fn sample() -> State {
@@ -30,10 +34,12 @@ fn sample() -> State {
   db
 }
 
-// Returns whether the rules let this user make this edit to the sample on March 10. Only "lead" is
-// a lead.
 fn is_allowed(user_id: Str, make_edit: fn(edit State)) -> Bool {
-  before = sample()
+  is_allowed_from(sample(), user_id, make_edit)
+}
+
+// Returns whether the rules let this user make this edit on March 10. Only "lead" is a lead.
+fn is_allowed_from(before: State, user_id: Str, make_edit: fn(edit State)) -> Bool {
   role: Role = if user_id == "lead" { :lead } else { :editor }
   var after = copy before, tx = saved_state.fake_tx(user_id, march(10).start_of_day(), role.rank())
   make_edit(edit after)
@@ -74,6 +80,7 @@ test "only its editor moves, rewords or deletes a post" {
 test "no post is scheduled for a day that has passed" {
   expect is_allowed("sam", db => db.posts.insert("new", post_by("sam", 10)))
   expect not is_allowed("sam", db => db.posts.put(each("new", "teaser"), post_by("sam", 9)))
+  expect not is_allowed("wes", db => change(edit db, "story", post => { post.date = march(9) }))
 }
 
 // This asks the one rule, since the safety rule would refuse some of these too.
@@ -113,16 +120,56 @@ test "only its editor marks a post ready" {
     == (user == "wes")
 }
 
-test "a post is published in its turn" {
-  expect is_allowed("sam", db => db.posts.put("new", Post {
-    ..post_by("sam", 10),
-    stage: :published,
-  }))
+test "a withdrawn mark doesn't come back with any other change, even its own editor's" {
+  var before = sample()
+  mark(edit before, "teaser", :withdrawn)
+  for id in ["teaser", "story"] {
+    change(edit before, id, post => { post.editor_id = "lead" })
+  }
 
-  expect not is_allowed("sam", db => db.posts.put("new", Post {
-    ..post_by("sam", 11),
-    stage: :published,
-  }))
+  other_change = each(0..=4)
+  if other_change == 1 {
+    change(edit before, "story", post => { post.date = march(15) })
+  }
+
+  allowed = is_allowed_from(before, "lead", db => {
+    mark(edit db, "teaser", :ready)
+    match other_change {
+      0 => {}
+      1 => change(edit db, "story", post => { post.date = march(10) })
+      2 => change(edit db, "teaser", post => { post.date = march(20) })
+      3 => change(edit db, "teaser", post => post.mentions.clear())
+      else => {
+        db.news.insert("cafe", titled("Café"))
+        db.reveals.put("cafe", "teaser")
+      }
+    }
+  })
+
+  expect allowed == (other_change == 0)
+}
+
+test "a safe post doesn't lose its mark as its editor moves it" {
+  stage: Stage = each(:ready, :withdrawn, :draft)
+  allowed = is_allowed("sam", db => {
+    change(edit db, "teaser", post => { post.date = march(20) })
+    mark(edit db, "teaser", stage)
+  })
+
+  expect allowed == (stage is :ready)
+}
+
+test "a new post is a draft" {
+  stage: Stage = each(:draft, :withdrawn, :ready, :published)
+  expect is_allowed("sam", db => db.posts.insert("new", Post { ..post_by("sam", 10), stage }))
+    == (stage is :draft)
+}
+
+test "a post is published in its turn" {
+  day = each(9, 10, 11)
+  var due = sample()
+  due.posts.put("new", Post { ..post_by("sam", day), stage: :ready })
+  expect is_allowed_from(due, "sam", db => mark(edit db, "new", :published)) == (day <= 10)
 
   var hasty = sample()
   change(edit hasty, "story", post => { post.stage = each(:ready, :published) })
@@ -138,8 +185,7 @@ test "a published post stays as it is, until it goes back to being a draft" {
   expect not is_allowed("sam", db => db.posts.remove("old"))
 
   stage: Stage = each(:draft, :withdrawn, :ready)
-  expect is_allowed("sam", db => change(edit db, "old", post => { post.stage = stage }))
-    == (stage is :draft)
+  expect is_allowed("sam", db => mark(edit db, "old", stage)) == (stage is :draft)
 }
 
 test "a published post keeps its ticks, and only gains one for news that it stops revealing" {
