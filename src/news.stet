@@ -58,7 +58,7 @@ export mutation choose_reveal(lead: Staff, edit db: State, seen: Seen<Choice>) {
 
 // A post that was written to reveal news still has it, and so could spoil the new reveal.
 fn keep_as_mention(edit db: State, post_id: Str, news_id: Str) {
-  _ = db.posts.update(post_id, post => {
-    if not post.mentions.has(news_id) { post.mentions.push(news_id) }
-  })
+  var post = db.posts.get(post_id) else panic("a post can't be deleted while it reveals news")
+  if not post.mentions.has(news_id) { post.mentions.push(news_id) }
+  db.posts.put(post_id, post)
 }

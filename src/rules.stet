@@ -33,6 +33,14 @@ pub fn editors_and_ticks_stay(before: State, after: State, user_id: Str, is_lead
   })
 }
 
+// Safety goes by ticks, so without this a former reveal could go out ahead of the new one.
+pub fn former_reveals_are_ticked(before: State, after: State) -> Bool {
+  after.reveals.all_changes(before.reveals, (news_id, was, _) => {
+    former_id = was else return true
+    after.posts.get(former_id) is some(former) and former.mentions.has(news_id)
+  })
+}
+
 pub fn marked_fairly(before: State, after: State, user_id: Str) -> Bool {
   after.posts.all_changes(before.posts, (id, was, now) => {
     (some(earlier), some(post)) = (was, now) else return true
@@ -95,6 +103,15 @@ pub fn published_posts_stay(before: State, after: State) -> Bool {
           or (before.reveals.get(news_id) == id and after.reveals.get(news_id) != id)
       })
   })
+}
+
+// A post with no ticks is safe even with no date, so the safety rule doesn't cover this.
+pub fn cleared_posts_have_dates(before: State, after: State) -> Bool {
+  after.posts.all_new_values(
+    before.posts,
+    post => (post.stage, post.date),
+    ((stage, date)) => stage is :draft | :withdrawn or date is not none,
+  )
 }
 
 // A link can be broken by saving it, or by deleting what it refers to.

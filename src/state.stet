@@ -129,6 +129,10 @@ pub State is saved_state.Stored {
     kept_owners = tx.keeps_rule("only a lead hands over, and only its editor unticks", owners_stay)
     proved require kept_owners
 
+    still_ticked = rules.former_reveals_are_ticked(before, after)
+    kept_ticks = tx.keeps_rule("a post that stops being the reveal mentions the news", still_ticked)
+    proved require kept_ticks
+
     marked_fairly = rules.marked_fairly(before, after, tx.user_id)
     kept_marks = tx.keeps_rule("others only take the mark from an unsafe post", marked_fairly)
     proved require kept_marks
@@ -157,6 +161,10 @@ pub State is saved_state.Stored {
 
   // These hold of all the rows, so a new release also tests them on the rows that it starts with.
   fn invariants(before: State, after: State, edit checks: saved_state.Checks) {
+    have_dates = rules.cleared_posts_have_dates(before, after)
+    kept_dates = checks.keeps_rule("a post with no date isn't cleared to go out", have_dates)
+    proved require kept_dates
+
     checks.guard_rule("ticks and reveals refer to what exists", rules.links_hold(before, after))
     checks.guard_rule("no unsafe post is cleared to go out", embargo.cleared_posts_are_safe(after))
   }

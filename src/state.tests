@@ -18,9 +18,10 @@ fn mark(edit db: State, id: Str, stage: Stage) {
 }
 
 // Wes's story reveals the gala on March 10, and Sam's ready teaser mentions it the day after.
-// Sam has already published two posts, which revealed the hours and the roof.
+// Two published posts of Sam's have revealed the hours and the roof. Nothing reveals the café yet.
 fn sample() -> State {
   var db = State {}
+  db.news.insert("cafe", titled("Café"))
   db.channels.put("sam", [:social])
   db.posts.insert("teaser", Post { ..post_by("sam", 11), mentions: ["gala"], stage: :ready })
   db.posts.insert("story", post_by("wes", 10, :website))
@@ -56,9 +57,31 @@ test "only a lead changes the team" {
 
 test "only a lead changes news and chooses reveals" {
   user = each("lead", "sam")
-  expect is_allowed(user, db => db.reveals.put("gala", "teaser")) == (user == "lead")
+  expect is_allowed(user, db => db.reveals.put("cafe", "teaser")) == (user == "lead")
   expect is_allowed(user, db => db.news.put(each("gala", "new"), titled("Ball")))
     == (user == "lead")
+}
+
+test "a post only stops being the reveal if it's left with a tick" {
+  (is_replaced, is_ticked) = (each(true, false), each(true, false))
+  allowed = is_allowed("lead", db => {
+    if is_replaced {
+      db.reveals.put("gala", "teaser")
+    } else {
+      db.reveals.remove("gala")
+      mark(edit db, "teaser", :withdrawn)
+    }
+
+    if is_ticked { change(edit db, "story", post => post.mentions.push("gala")) }
+  })
+
+  expect allowed == is_ticked
+}
+
+test "a post with no date can't stay ready, even if it mentions nothing" {
+  stage: Stage = each(:ready, :draft)
+  undated = Post { ..post_by("sam", 11), date: none, stage }
+  expect is_allowed("sam", db => db.posts.put("teaser", undated)) == (stage is :draft)
 }
 
 test "editors add their own posts to their own channels" {
@@ -139,10 +162,7 @@ test "a withdrawn mark doesn't come back with any other change, even its own edi
       1 => change(edit db, "story", post => { post.date = march(10) })
       2 => change(edit db, "teaser", post => { post.date = march(20) })
       3 => change(edit db, "teaser", post => post.mentions.clear())
-      else => {
-        db.news.insert("cafe", titled("Café"))
-        db.reveals.put("cafe", "teaser")
-      }
+      else => db.reveals.put("cafe", "teaser")
     }
   })
 
