@@ -114,8 +114,27 @@ pub fn cleared_posts_have_dates(before: State, after: State) -> Bool {
   )
 }
 
+// Every tick and every reveal refers to something that exists.
+pub spec fn no_link_is_broken(db: State) -> Bool {
+  ticks_are_listed = every id: Text {
+    if db.posts.row(id) is some(post) {
+      every news_id in post.mentions { db.news.row(news_id) is not none }
+    }
+  }
+
+  ticks_are_listed and every news_id: Text {
+    if db.reveals.row(news_id) is some(id) {
+      db.news.row(news_id) is not none and db.posts.row(id) is not none
+    }
+  }
+}
+
+pub proof fn no_link_is_broken_at_first() { claim no_link_is_broken(State {}) }
+
 // A link can be broken by saving it, or by deleting what it refers to.
 pub fn links_hold(before: State, after: State) -> Bool {
+  claim if no_link_is_broken(after) { result }
+
   State { news, posts, reveals, .. } = after
   posts.all_new_values(before.posts, post => post.mentions, ids => ids.all(id => news.has(id)))
     and reveals.all_changes(before.reveals, (news_id, _, chosen) => {

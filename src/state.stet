@@ -48,8 +48,10 @@ pub type State {
 
 pub State is store.Tables
 
+// The rules and the mutations both call the helpers below, so the rules' proofs wouldn't notice a
+// mistake in one. That's what their own claims are for.
+
 pub fn State.channels_of(self, user_id: Str) -> List<Channel> {
-  // The rules and the mutations both call this, so their proof wouldn't notice a mistake in it.
   claim if @channels.get(user_id) is some(given) { result == given } else { result.is_empty() }
 
   @channels.get(user_id) else []
@@ -61,15 +63,25 @@ pub fn State.today(self, now: Moment) -> Date {
 
 // Returns the ids of the news that a post reveals.
 pub fn State.revealed_by(self, post_id: Str) -> List<Text> {
+  claim every news_id: Text { result.has(news_id) == (@reveals.row(news_id) == post_id) }
+
   @reveals.all().keys().filter(news_id => @reveals.get(news_id) == post_id)
 }
 
 pub fn State.is_in_a_post(self, news_id: Str) -> Bool {
+  claim result
+    == (@reveals.row(news_id) is not none
+      or any id: Text { @posts.row(id) is some(post) and post.mentions.has(news_id) })
+
   @reveals.has(news_id) or @posts.all().values().any(post => post.mentions.has(news_id))
 }
 
 // Whether the news has really been revealed, or is this post's to reveal.
 pub fn State.is_out_for(self, news_id: Str, post_id: Str) -> Bool {
+  claim result
+    == (@reveals.row(news_id) is some(id)
+      and (id == post_id or @posts.row(id)?.stage == :published))
+
   reveal_id = @reveals.get(news_id) else return false
   reveal_id == post_id or @posts.get(reveal_id)?.stage == :published
 }
@@ -142,17 +154,22 @@ pub State is saved_state.Stored {
     proved require kept_on_purpose
 
     today = before.today(tx.now)
-    tx.guard_rule("no post is scheduled for a past day", rules.none_backdated(before, after, today))
+    none_backdated = rules.none_backdated(before, after, today)
+    kept_days = tx.keeps_rule("no post is scheduled for a past day", none_backdated)
+    proved require kept_days
 
     in_turn = rules.published_in_turn(before, after, today)
-    tx.guard_rule("a post is published in its turn", in_turn)
+    kept_turns = tx.keeps_rule("a post is published in its turn", in_turn)
+    proved require kept_turns
 
     published_stay = rules.published_posts_stay(before, after)
     kept_published = tx.keeps_rule("a published post stays as it is", published_stay)
     proved require kept_published
 
-    // Every change keeps the cleared posts safe, so the invariant below never has to refuse one.
+    // Every change keeps the links whole and the cleared posts safe, so the two guards in
+    // `invariants` never have to refuse one.
     if not tx.skips_proof {
+      proved require if rules.no_link_is_broken(before) { rules.no_link_is_broken(after) }
       proved require if embargo.nothing_cleared_spoils(before) {
         embargo.nothing_cleared_spoils(after)
       }
