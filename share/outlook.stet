@@ -1,6 +1,24 @@
 // What a plan means for each post, and what a change to it would do.
 part of plan
 
+// The brief's rule, for one piece of news. It shares no code with the verdicts that it judges.
+pub spec fn Plan.is_too_early_for(self, post: Post, day: Date, item: News) -> Bool {
+  reveal_id = item.reveal_id else return true
+  reveal_id != post.id and not (@posts.get(reveal_id)?.date is some(first) and first < day)
+}
+
+// Only an unsaved form can have a tick for news that isn't listed, and the server refuses to save
+// it.
+pub spec fn Plan.is_too_early(self, post: Post, day: Date) -> Bool {
+  any id in post.mentions {
+    @news.get(id) is some(item) and @is_too_early_for(post, day, item)
+  }
+}
+
+pub spec fn Plan.spoils(self, post: Post) -> Bool {
+  post.date is some(day) and @is_too_early(post, day)
+}
+
 // A piece of news that a post has to wait for, and the post that reveals it, if one is chosen.
 pub data Wait { news: News, announcement: Post? }
 
@@ -16,6 +34,19 @@ pub fn Plan.revealed_by(self, post_id: Str) -> List<News> {
 }
 
 pub fn Plan.waits(self, post: Post) -> List<Wait> {
+  // It waits for all the news that it has ticked and doesn't itself reveal, and for nothing else.
+  claim every id in post.mentions {
+    if @news.get(id) is some(item) and item.reveal_id != post.id {
+      any wait in result { wait.news == item }
+    }
+  }
+
+  claim every wait in result {
+    wait.news.reveal_id != post.id
+      and (any id in post.mentions { @news.get(id) == wait.news })
+      and wait.announcement == if wait.news.reveal_id is some(id) { @posts.get(id) } else { none }
+  }
+
   post.mentions.filter_map(id => {
     item = try @news.get(id)
     if item.reveal_id == post.id { return none }
@@ -27,18 +58,34 @@ fn Plan.reveal_dates(self, post: Post) -> List<Date?> {
   @waits(post).map(wait => wait.announcement?.date)
 }
 
-pub fn Plan.earliest(self, post: Post) -> Earliest { safety.earliest(@reveal_dates(post)) }
+pub fn Plan.earliest(self, post: Post) -> Earliest {
+  claim every day: Date { result.allows(day) == not @is_too_early(post, day) }
+
+  safety.earliest(@reveal_dates(post))
+}
 
 // A post with no date isn't going out, so it gives nothing away.
 pub fn Plan.is_spoiler(self, post: Post) -> Bool {
+  claim result == @spoils(post)
+
   post.date is not none and not safety.is_safe(post.date, @reveal_dates(post))
 }
 
 pub fn Plan.my_spoiler_count(self) -> Int {
+  claim result == @posts.values().count(post => post.is_mine and @spoils(post))
+
   @posts.count((_, post) => post.is_mine and @is_spoiler(post))
 }
 
 pub fn Plan.given_away(self, post: Post) -> List<Wait> {
+  // A spoiler is told every piece of news that it's too early for, and no other.
+  claim every item: News {
+    (any wait in result { wait.news == item })
+      == (post.date is some(day)
+        and @is_too_early_for(post, day, item)
+        and any id in post.mentions { @news.get(id) == item })
+  }
+
   if post.date is none { return [] }
   @waits(post).filter(wait => not safety.comes_after(post.date, wait.announcement?.date))
 }
@@ -49,6 +96,8 @@ pub fn Plan.gives_away(self, post: Post, item: News) -> Bool {
 
 // Returns the posts that match in the order of their dates, and then those that have none.
 pub fn Plan.posts_where(self, matches: fn(Post) -> Bool) -> List<Post> {
+  claim is_permutation(result, @posts.values().filter(post => matches(post)))
+
   var found = List<Post>()
   for _, post in @posts {
     if matches(post) { found.push(post) }
@@ -95,7 +144,7 @@ pub table Status | label: Str {
 
 pub fn Plan.status(self, post: Post) -> Status {
   // Nothing else about an unpublished post can hide that it's a spoiler.
-  claim if post.stage is not :published { (result is :spoiler) == @is_spoiler(post) }
+  claim if post.stage is not :published { (result is :spoiler) == @spoils(post) }
 
   if post.stage is :published { return :published }
   if post.date is none { return :undated }
@@ -159,6 +208,14 @@ pub fn Plan.with_reveal(self, item: News, reveal_id: Text?) -> Plan {
 
 // The posts that aren't spoilers now, and would be in the changed plan.
 pub fn Plan.new_spoilers(self, changed: Plan) -> List<Post> {
+  claim every post: Post {
+    result.has(post)
+      == (changed.posts.values().has(post)
+        and changed.spoils(post)
+        and @posts.get(post.id) is some(now)
+        and not @spoils(now))
+  }
+
   changed.posts_where(post => {
     changed.is_spoiler(post) and @posts.get(post.id) is some(now) and not @is_spoiler(now)
   })

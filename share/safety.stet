@@ -32,6 +32,11 @@ pub fn earliest(reveals: [Date?]) -> Earliest {
   // An editor who goes by this never gives news away, and never waits a day longer than they must.
   claim every day: Date { result.allows(day) == is_safe(day, reveals) }
 
+  // The screens show the date itself, so this doesn't go by `allows`.
+  claim if result is :from(first) {
+    every day: Date { is_safe(day, reveals) == (day >= first) }
+  }
+
   if reveals.any(revealed => revealed is none) { return :no_day_yet }
   last = reveals.filter_map(revealed => revealed).max() else return :any_day
   :from(day_after(last) else return :no_day_yet)

@@ -2,22 +2,26 @@
 import icons { Icon }
 import locale
 import time { YearMonth }
-import ../../share/plan { Channel, Plan }
+import ../../share/plan { Channel, News, Plan, Post }
 import ../../src/planning
 import ./layout { Shell }
 import ./month_grid { MonthGrid }
 import ./post_form { NewPostButton }
 import ./words
 
+fn posts_to_show(plan: Plan, followed: News?, only_mine: Bool) -> List<Post> {
+  plan.posts_where(post => match followed {
+    some(item) => post.mentions.has(item.id) or item.reveal_id == post.id
+    none => post.is_mine or not only_mine
+  })
+}
+
 // `only` is "mine", or the id of a piece of news, or "" for every post.
 view CalendarScreen(edit month: YearMonth? = none, edit only: Text = "") at "/" in Shell {
   live plan = await Server.planning.current()
   live shown_month = @month else @plan.today.year_month()
   live followed = @plan.news.get(@only)
-  live posts = @plan.posts_where(post => match @followed {
-    some(item) => post.mentions.has(item.id) or item.reveal_id == post.id
-    none => post.is_mine or @only != "mine"
-  })
+  live posts = posts_to_show(@plan, @followed, @only == "mine")
 
   <title>"Calendar"</title>
   <main class="flow calendar">

@@ -15,7 +15,18 @@ table Pile   | heading: Str {
   upcoming   | "Coming up"
 }
 
+fn on_my_desk(plan: Plan) -> List<Post> {
+  claim every post: Post {
+    result.has(post)
+      == (plan.posts.values().has(post) and post.is_mine and post.stage is not :published)
+  }
+
+  plan.posts_where(post => post.is_mine and post.stage is not :published)
+}
+
 fn pile_for(plan: Plan, post: Post) -> Pile {
+  claim if post.stage is not :published { (result is :spoilers) == plan.spoils(post) }
+
   match plan.status(post) {
     :spoiler => :spoilers
     :overdue => :due
@@ -27,7 +38,7 @@ fn pile_for(plan: Plan, post: Post) -> Pile {
 
 view DeskScreen() at "/desk" in Shell {
   live plan = await Server.planning.current()
-  live mine = @plan.posts_where(post => post.is_mine and post.stage is not :published)
+  live mine = on_my_desk(@plan)
 
   <title>"My desk"</title>
   <main class="flow">
@@ -79,10 +90,13 @@ view DeskPost(plan: Plan, post: Post) {
   </article>
 }
 
+fn others_in_trouble(plan: Plan) -> List<Post> {
+  plan.posts_where(post => not post.is_mine and plan.status(post) is :spoiler | :overdue)
+}
+
 view ForTheLead(plan: Plan) {
   live unplanned = plan.upcoming_news().filter(item => plan.reveal_of(item)?.date is none)
-  live in_trouble =
-    plan.posts_where(post => not post.is_mine and plan.status(post) is :spoiler | :overdue)
+  live in_trouble = others_in_trouble(plan)
 
   <div class="columns">
     <section class="in-trouble">

@@ -35,9 +35,13 @@ fn line_for(plan: Plan, post: Post) -> Line {
   }
 }
 
+fn posts_to_show(plan: Plan, with_published: Bool) -> List<Post> {
+  plan.posts_where(post => with_published or post.stage is not :published)
+}
+
 view PostsScreen(edit published: Bool = false) at "/posts" in Shell {
   live plan = await Server.planning.current()
-  live posts = @plan.posts_where(post => @published or post.stage is not :published)
+  live posts = posts_to_show(@plan, @published)
   live columns = [
     data_table.column("title", "Post", cell_class: "wrap"),
     data_table.column("date", "Date"),
