@@ -6,11 +6,15 @@ import ./state { Post, State }
 
 // The harm that this app is there to prevent. It shares no code with what it judges.
 pub spec fn gives_news_away(db: State, id: Text) -> Bool {
+  would_give_news_away(db, id, db.posts.row(id)?.date)
+}
+
+pub spec fn would_give_news_away(db: State, id: Text, date: Date?) -> Bool {
   db.posts.row(id) is some(post) and any news_id in post.mentions {
     not (db.reveals.row(news_id) is some(reveal_id)
       and (reveal_id == id
         or (db.posts.row(reveal_id)?.date is some(first)
-          and post.date is some(second)
+          and date is some(second)
           and first < second)))
   }
 }

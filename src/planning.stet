@@ -1,12 +1,18 @@
 // Sends the page the whole plan, from which it draws every screen.
+import time { Date }
 import server/backend { Now, User }
 import ../share/plan { News, Plan, Post, Teammate }
 import ./access
 import ./account
+import ./embargo { gives_news_away, would_give_news_away }
 import ./roles
+import ./rules
 import ./state { State }
 
 export query current(user: User, db: State, now: Now) -> Plan {
+  claim succeeds
+  claim if succeeds { shows_all(result, db, user.id) }
+
   Plan {
     today: db.today(now),
     is_lead: roles.is_lead(user.role),
@@ -19,11 +25,17 @@ export query current(user: User, db: State, now: Now) -> Plan {
   }
 }
 
-pub fn shown_news(db: State, user: User, id: Str) -> News {
+pub fn shown_news(db: State, user: User, id: Text) -> News {
+  claim succeeds == (db.news.row(id) is not none)
+  claim if succeeds { shows_news(result, db, id) }
+
   News { id, title: access.news(db, user, id).title, reveal_id: db.reveals.get(id) }
 }
 
-pub fn shown_post(db: State, user: User, id: Str) -> Post {
+pub fn shown_post(db: State, user: User, id: Text) -> Post {
+  claim succeeds == (db.posts.row(id) is not none)
+  claim if succeeds { shows_post(result, db, user.id, id) }
+
   saved = access.post(db, user, id)
   Post {
     id,
@@ -36,4 +48,36 @@ pub fn shown_post(db: State, user: User, id: Str) -> Post {
     mentions: saved.mentions,
     stage: saved.stage,
   }
+}
+
+// ## The page and the server agree
+
+// The plan has every saved post and piece of news, and nothing else.
+pub spec fn shows_all(shown: Plan, db: State, user_id: Text) -> Bool {
+  (every id: Text { shows_news(shown.news.get(id), db, id) })
+    and every id: Text { shows_post(shown.posts.get(id), db, user_id, id) }
+}
+
+spec fn shows_news(shown: News?, db: State, id: Text) -> Bool {
+  item = shown else return db.news.row(id) is none
+  db.news.row(id) is not none and item.id == id and item.reveal_id == db.reveals.row(id)
+}
+
+spec fn shows_post(shown: Post?, db: State, user_id: Text, id: Text) -> Bool {
+  post = shown else return db.posts.row(id) is none
+  db.posts.row(id) is some(saved)
+    and post.id == id
+    and post.is_mine == (saved.editor_id == user_id)
+    and post.date == saved.date
+    and post.mentions == saved.mentions
+    and post.stage == saved.stage
+}
+
+// What an editor goes by is what the server will hold them to.
+pub proof fn verdicts_agree(shown: Plan, db: State, user_id: Text, post: Post, day: Date) {
+  require shows_all(shown, db, user_id) and rules.no_link_is_broken(db)
+  require shown.posts.get(post.id) == post
+
+  claim shown.earliest(post).allows(day) == not would_give_news_away(db, post.id, day)
+  claim shown.is_spoiler(post) == (post.date is not none and gives_news_away(db, post.id))
 }
