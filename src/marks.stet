@@ -1,13 +1,31 @@
 // How an editor marks their post as ready, and then as published.
 import calls { Seen }
 import server/backend { Tx, User }
-import ../share/plan
+import ../share/plan { Stage }
 import ./access
 import ./embargo
+import ./planning { is_current }
 import ./posts { as_seen, check_unpublished }
 import ./state { Post, State }
 
+// Whether that post's mark is all that has changed.
+spec fn is_marked(before: State, after: State, id: Text, stage: Stage) -> Bool {
+  identical(after, State { ..before, posts: after.posts })
+    and after.posts.differs_only_at(before.posts, id)
+    and before.posts.row(id) is some(post)
+    and after.posts.row(id) == Post { ..post, stage }
+}
+
 export mutation ready(user: User, edit db: State, seen: Seen<plan.Post>) {
+  spec asked = seen.value
+  claim succeeds
+    == (is_current(old db, user, asked)
+      and asked.is_mine
+      and asked.stage is not :published
+      and asked.date is not none
+      and not embargo.gives_news_away(old db, asked.id))
+  claim if succeeds { is_marked(old db, db, asked.id, :ready) }
+
   (id, post) = as_seen(db, user, seen)
   check_unpublished(post)
   if post.date is none { fail calls.invalid("Give this post a date first.") }
@@ -19,6 +37,15 @@ export mutation ready(user: User, edit db: State, seen: Seen<plan.Post>) {
 }
 
 export mutation published(user: User, edit db: State, edit tx: Tx, seen: Seen<plan.Post>) {
+  spec asked = seen.value
+  claim succeeds
+    == (is_current(old db, user, asked)
+      and asked.is_mine
+      and asked.stage is :ready
+      and (asked.date is some(due) and due <= (old db).today(tx.now))
+      and every news_id in asked.mentions { (old db).is_out_for(news_id, asked.id) })
+  claim if succeeds { is_marked(old db, db, asked.id, :published) }
+
   (id, post) = as_seen(db, user, seen)
   if post.stage is not :ready {
     fail calls.invalid("Only a post that's marked ready can be published.")
@@ -38,6 +65,9 @@ export mutation published(user: User, edit db: State, edit tx: Tx, seen: Seen<pl
 
 // This also takes back a published mark that was a mistake.
 export mutation back_to_draft(user: User, edit db: State, seen: Seen<plan.Post>) {
+  claim succeeds == (is_current(old db, user, seen.value) and seen.value.is_mine)
+  claim if succeeds { is_marked(old db, db, seen.value.id, :draft) }
+
   (id, post) = as_seen(db, user, seen)
   db.posts.put(id, Post { ..post, stage: :draft })
 }

@@ -50,6 +50,11 @@ pub fn shown_post(db: State, user: User, id: Text) -> Post {
   }
 }
 
+// Whether this is the post as the user would be shown it now, and not from a stale screen.
+pub spec fn is_current(db: State, user: User, seen: Post) -> Bool {
+  shown_post(db, user, seen.id) returns shown and shown == seen
+}
+
 // ## The page and the server agree
 
 // The plan has every saved post and piece of news, and nothing else.
