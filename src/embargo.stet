@@ -88,7 +88,11 @@ pub fn withdraw_unsafe_marks(edit db: State) {
 }
 
 spec fn after_withdrawal(db: State, id: Text) -> Post? {
-  post = try db.posts.row(id)
+  withdrawn_if_unsafe(db, id, db.posts.row(id))
+}
+
+pub spec fn withdrawn_if_unsafe(db: State, id: Text, row: Post?) -> Post? {
+  post = try row
   if post.stage is :ready and gives_news_away(db, id) {
     Post { ..post, stage: :withdrawn }
   } else {

@@ -4,8 +4,8 @@ import time { Date }
 import server/backend { Staff, Tx, User }
 import ../share/plan { Channel }
 import ./access
-import ./embargo
-import ./planning { shown_post }
+import ./embargo { nothing_cleared_spoils, withdrawn_if_unsafe }
+import ./planning { is_current, shown_post }
 import ./state { Notes, Post, State, Title, Wording }
 
 // What an editor types. `mentions` has the ids of the news that they've ticked.
@@ -24,6 +24,14 @@ export mutation add(
   channel: Channel,
   typed: Details,
 ) -> Text {
+  claim succeeds
+    == ((old db).channels_of(user.id).has(channel)
+      and not has_passed(old db, typed.date, tx.now)
+      and are_listed(old db, typed.mentions))
+  claim if succeeds {
+    is_as_typed(db, result, typed) and db.posts.differs_only_at((old db).posts, result)
+  }
+
   access.check_channel(db, user, channel)
   check_not_past(typed.date, db.today(tx.now))
   post = Post {
@@ -46,6 +54,27 @@ export mutation update(
   id: Text,
   change: Edit<Details>,
 ) -> Details {
+  claim if nothing_cleared_spoils(old db) {
+    succeeds
+      == ((old db).posts.row(id) is some(saved)
+        and saved.editor_id == user.id
+        and saved.stage is not :published
+        and details(user, old db, id) returns shown
+        and change.over(shown) returns asked
+        and (asked.date == saved.date or not has_passed(old db, asked.date, tx.now))
+        and are_listed(old db, asked.mentions)
+        and not overtakes_published(old db, id, asked.date))
+  }
+
+  claim if succeeds {
+    is_as_typed(db, id, change.over(details(user, old db, id))) and others_stay_put(old db, db, id)
+  }
+
+  // Saving the form never gives a mark, even if nothing else was changed.
+  claim if succeeds and db.posts.row(id)?.stage == :ready {
+    (old db).posts.row(id)?.stage == :ready
+  }
+
   var post = access.own_post(db, user, id)
   check_unpublished(post)
   typed = change.over(details(user, db, id))
@@ -60,6 +89,22 @@ export mutation update(
 }
 
 export mutation move(user: User, edit db: State, edit tx: Tx, seen: Seen<plan.Post>, date: Date) {
+  spec asked = seen.value
+  claim if nothing_cleared_spoils(old db) {
+    succeeds
+      == (is_current(old db, user, asked)
+        and asked.is_mine
+        and asked.stage is not :published
+        and not has_passed(old db, date, tx.now)
+        and not overtakes_published(old db, asked.id, date))
+  }
+
+  claim if succeeds {
+    (old db).posts.row(asked.id) is some(saved)
+      and db.posts.row(asked.id) == withdrawn_if_unsafe(db, asked.id, Post { ..saved, date })
+      and others_stay_put(old db, db, asked.id)
+  }
+
   (id, post) = as_seen(db, user, seen)
   check_unpublished(post)
   check_not_past(date, db.today(tx.now))
@@ -68,6 +113,16 @@ export mutation move(user: User, edit db: State, edit tx: Tx, seen: Seen<plan.Po
 }
 
 export mutation delete(user: User, edit db: State, seen: Seen<plan.Post>) {
+  spec asked = seen.value
+  claim succeeds
+    == (is_current(old db, user, asked)
+      and asked.is_mine
+      and asked.stage is not :published
+      and every news_id: Text { (old db).reveals.row(news_id) != asked.id })
+  claim if succeeds {
+    db.posts.row(asked.id) is none and db.posts.differs_only_at((old db).posts, asked.id)
+  }
+
   (id, post) = as_seen(db, user, seen)
   check_unpublished(post)
   if not db.revealed_by(id).is_empty() {
@@ -121,4 +176,40 @@ fn listed_news(db: State, ids: [Text]) -> List<Text> {
   }
 
   db.news.all().keys().filter(id => ids.has(id))
+}
+
+// ## The terms of the claims above
+
+spec fn has_passed(db: State, date: Date?, now: Moment) -> Bool {
+  date is some(day) and day < db.today(now)
+}
+
+spec fn are_listed(db: State, ids: [Text]) -> Bool {
+  every id in ids { db.news.row(id) is not none }
+}
+
+// Whether a published post has news that this post would no longer reveal before it.
+spec fn overtakes_published(db: State, id: Text, date: Date?) -> Bool {
+  any other_id: Text {
+    other_id != id
+      and db.posts.row(other_id) is some(other)
+      and other.stage is :published
+      and (any news_id in other.mentions { db.reveals.row(news_id) == id })
+      and not (date is some(first) and other.date is some(second) and first < second)
+  }
+}
+
+// Safety goes by ticks, so none may be lost on its way from the form.
+spec fn is_as_typed(db: State, id: Text, typed: Details) -> Bool {
+  db.posts.row(id) is some(post)
+    and post.date == typed.date
+    and every news_id: Text { post.mentions.has(news_id) == typed.mentions.has(news_id) }
+}
+
+// Every other post is as it was, even the same editor's, but for a mark that has to be withdrawn.
+spec fn others_stay_put(before: State, after: State, id: Text) -> Bool {
+  identical(after, State { ..before, posts: after.posts }) and every other: Text {
+    other == id
+      or after.posts.row(other) == withdrawn_if_unsafe(after, other, before.posts.row(other))
+  }
 }
