@@ -4,7 +4,7 @@ import server/backend { Staff, Tx, User }
 import ../share/plan { News, Post }
 import ./access
 import ./embargo
-import ./planning { shown_news, shown_post }
+import ./planning { is_current, shown_news, shown_post }
 import ./state { Notes, State, Title, Wording }
 
 // What a lead types.
@@ -29,6 +29,10 @@ export mutation update(lead: Staff, edit db: State, id: Text, change: Edit<Detai
 
 // Dropping the ticks instead would make posts look safe while they still had the news in them.
 export mutation delete(lead: Staff, edit db: State, seen: Seen<News>) {
+  claim succeeds
+    == (is_current_news(old db, lead, seen.value) and not (old db).is_in_a_post(seen.value.id))
+  claim if succeeds { db.news.row(seen.value.id) is none }
+
   id = seen.value.id
   seen.check_unchanged(shown_news(db, User.of_staff(lead), id))
   if db.is_in_a_post(id) {
@@ -45,6 +49,28 @@ export mutation delete(lead: Staff, edit db: State, seen: Seen<News>) {
 pub data Choice { news: News, post: Post? }
 
 export mutation choose_reveal(lead: Staff, edit db: State, seen: Seen<Choice>) {
+  spec asked = seen.value
+  claim if embargo.nothing_cleared_spoils(old db) {
+    succeeds
+      == (is_current_news(old db, lead, asked.news)
+        and (if asked.post is some(shown) { is_current(old db, User.of_staff(lead), shown) })
+        and not overtakes_published(old db, asked))
+  }
+
+  claim if succeeds {
+    db.reveals.row(asked.news.id) == asked.post?.id and every other: Text {
+      other == asked.news.id or db.reveals.row(other) == (old db).reveals.row(other)
+    }
+  }
+
+  // It moves no post and gives no mark, even to a post of the lead's own.
+  claim if succeeds {
+    every id: Text {
+      (was, now) = ((old db).posts.row(id), db.posts.row(id))
+      now?.date == was?.date and (now?.stage == was?.stage or now?.stage == :withdrawn)
+    }
+  }
+
   user = User.of_staff(lead)
   news = shown_news(db, user, seen.value.news.id)
   post = seen.value.post.map(chosen => shown_post(db, user, chosen.id))
@@ -61,4 +87,21 @@ fn keep_as_mention(edit db: State, post_id: Str, news_id: Str) {
   var post = db.posts.get(post_id) else panic("a post can't be deleted while it reveals news")
   if not post.mentions.has(news_id) { post.mentions.push(news_id) }
   db.posts.put(post_id, post)
+}
+
+// ## The terms of the claims above
+
+spec fn is_current_news(db: State, lead: Staff, seen: News) -> Bool {
+  shown_news(db, User.of_staff(lead), seen.id) returns shown and shown == seen
+}
+
+// Whether the news is in a published post that wouldn't come after the chosen one.
+spec fn overtakes_published(db: State, choice: Choice) -> Bool {
+  any id: Text {
+    choice.post?.id != id
+      and db.posts.row(id) is some(other)
+      and other.stage is :published
+      and (other.mentions.has(choice.news.id) or choice.news.reveal_id == id)
+      and not (choice.post?.date is some(first) and other.date is some(second) and first < second)
+  }
 }

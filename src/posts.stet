@@ -137,6 +137,16 @@ export mutation delete(user: User, edit db: State, seen: Seen<plan.Post>) {
 
 // For when an editor is away, or has left.
 export mutation hand_over(lead: Staff, edit db: State, seen: Seen<plan.Post>, editor_id: Text) {
+  spec asked = seen.value
+  claim succeeds
+    == (is_current(old db, User.of_staff(lead), asked)
+      and (old db).channels_of(editor_id).has(asked.channel))
+  claim if succeeds {
+    (old db).posts.row(asked.id) is some(saved)
+      and db.posts.row(asked.id) == Post { ..saved, editor_id }
+      and db.posts.differs_only_at((old db).posts, asked.id)
+  }
+
   (user, id) = (User.of_staff(lead), seen.value.id)
   post = access.post(db, user, id)
   seen.check_unchanged(shown_post(db, user, id))
