@@ -91,6 +91,13 @@ pub fn Plan.given_away(self, post: Post) -> List<Wait> {
 }
 
 pub fn Plan.gives_away(self, post: Post, item: News) -> Bool {
+  claim if @news.get(item.id) == item and (every id, other in @news { other.id == id }) {
+    result
+      == (post.mentions.has(item.id)
+        and post.date is some(day)
+        and @is_too_early_for(post, day, item))
+  }
+
   @given_away(post).any(wait => wait.news.id == item.id)
 }
 
