@@ -1,120 +1,330 @@
-// Plays random changes on the real server, and compares it and the page's verdicts and previews
-// with a plain model, which shares no code with either.
-import server/scenarios { TestClient }
-import ../share/plan { Plan, Post }
+// Plays random changes on the real server, and compares it, its mail and the page's verdicts and
+// previews with a plain model, which shares no code with any of them.
+import calls { Seen }
+import time { Date }
+import server/scenarios { Checkpoint, TestClient, checkpoint, wait }
+import ../share/plan { Channel, Plan, Post, Stage }
 import ./office {
-  Office, add_news, add_post, at_the_office, choosing, edit_post, march, mark_ready, plan_of,
+  Office, add_news, add_post, at_the_office, choosing, edit_post, march, mark_published, mark_ready,
+  move_post, news_of, plan_of, seen,
 }
+import ./people
+import ./marks
+import ./posts
+import ./news
 
 type PostNumber = Int where 0 <= it < 4
 type NewsNumber = Int where 0 <= it < 2
-type Day = Int where 1 <= it <= 5
+type DaysAhead = Int where -1 <= it <= 4
 
+table Person | label: Str | first_channel: Channel {
+  lead       | "Lead"     | :newsletter
+  nia        | "Nia"      | :newsletter
+  wes        | "Wes"      | :website
+  sam        | "Sam"      | :social
+}
+
+fn Person.edits(self, channel: Channel) -> Bool {
+  self is :lead or channel == @first_channel or (self is :wes and channel is :social)
+}
+
+// Each is sent by a lead or by the post's editor, except that anyone may meddle, by trying to move
+// a post to today. Whatever is deleted gets a replacement, so that later steps have it to work on.
 type Step =
-  | move(PostNumber, Day?)
+  | move(PostNumber, DaysAhead?)
+  | drag(PostNumber, DaysAhead)
+  | meddle(PostNumber, Person)
   | tick(PostNumber, NewsNumber)
   | untick(PostNumber)
   | choose(NewsNumber, PostNumber?)
   | mark(PostNumber)
+  | publish(PostNumber)
+  | take_back(PostNumber)
+  | delete(PostNumber)
+  | delete_news(NewsNumber)
+  | hand_over(PostNumber, Person)
+  | next_day
 
-data Model {
-  days: List<Day?> = [1, 2, 3, 4],
-  ticks: List<(PostNumber, NewsNumber)> = [],
-  reveals: List<PostNumber?> = [none, none],
-  ready: List<PostNumber> = [],
+// ## The model
+
+// Day 1 is March 1.
+data PlainPost {
+  editor: Person,
+  channel: Channel,
+  day: Int?,
+  ticks: List<Bool> = [false, false],  // by the number of the news
+  stage: Stage = :draft,
 }
 
-fn Model.is_safe_on(self, post: Int, day: Int) -> Bool {
-  for (ticker, news) in @ticks {
-    if ticker != post { continue }
+fn new_post(editor: Person, day: Int) -> PlainPost {
+  PlainPost { editor, channel: editor.first_channel, day }
+}
+
+data Model {
+  today: Int = 1,
+  posts: List<PlainPost> = [
+    new_post(:wes, 1), new_post(:nia, 2), new_post(:sam, 3), new_post(:sam, 4),
+  ],
+  reveals: List<PostNumber?> = [none, none],
+  mailed: List<Person> = [],
+}
+
+fn Model.is_safe_on(self, i: Int, day: Int) -> Bool {
+  for news, is_ticked in @posts[i].ticks {
+    if not is_ticked { continue }
     revealer = @reveals[news] else return false
-    if revealer != post and day <= (@days[revealer] else return false) { return false }
+    if revealer != i and day <= (@posts[revealer].day else return false) { return false }
   }
 
   true
 }
 
-fn Model.may_be_ready(self, post: Int) -> Bool {
-  @days[post] is some(day) and @is_safe_on(post, day)
+fn Model.may_be_ready(self, i: Int) -> Bool { @posts[i].day is some(day) and @is_safe_on(i, day) }
+
+fn Model.may_publish(self, i: Int) -> Bool {
+  for news, is_ticked in @posts[i].ticks {
+    if not is_ticked { continue }
+    revealer = @reveals[news] else return false
+    if revealer != i and @posts[revealer].stage is not :published { return false }
+  }
+
+  @posts[i].stage is :ready and @posts[i].day is some(day) and day <= @today
+}
+
+fn Model.allows(self, step: Step) -> Bool {
+  match step {
+    :move(i, _) | :drag(i, _) | :meddle(i, _) | :tick(i, _) | :untick(i) | :mark(i) | :delete(i)
+      if @posts[i].stage is :published => false
+    :move(i, some(ahead)) => ahead >= 0 or @posts[i].day == @today + ahead
+    :drag(_, ahead) => ahead >= 0
+    :meddle(i, person) => person == @posts[i].editor
+    :mark(i) => @may_be_ready(i)
+    :publish(i) => @may_publish(i)
+    :delete(i) => not @reveals.has(i)
+    :delete_news(news) => @reveals[news] is none and not @posts.any(post => post.ticks[news])
+    :hand_over(i, person) => person.edits(@posts[i].channel)
+    else => true
+  }
+}
+
+fn Model.sender(self, step: Step) -> Person {
+  match step {
+    :move(i, _) | :drag(i, _) | :tick(i, _) | :untick(i) => @posts[i].editor
+    :mark(i) | :publish(i) | :take_back(i) | :delete(i) => @posts[i].editor
+    :meddle(_, person) => person
+    :choose(_, _) | :delete_news(_) | :hand_over(_, _) | :next_day => :lead
+  }
 }
 
 fn Model.apply(edit self, step: Step) {
   match step {
-    :move(post, day) => @days[post] = day
-    :tick(post, news) => @ticks.push((post, news))
-    :untick(post) => @ticks.retain(((ticker, _)) => ticker != post)
-    :choose(news, post) => {
-      if @reveals[news] is some(former) and former != post { @ticks.push((former, news)) }
-      @reveals[news] = post
+    :move(i, none) => (@posts[i].day, @posts[i].stage) = (none, :draft)
+    :move(i, some(ahead)) | :drag(i, ahead) => @posts[i].day = @today + ahead
+    :meddle(i, _) => @posts[i].day = @today
+    :tick(i, news) => @posts[i].ticks[news] = true
+    :untick(i) => @posts[i].ticks.fill(false)
+    :choose(news, chosen) => {
+      if @reveals[news] is some(former) and former != chosen { @posts[former].ticks[news] = true }
+      @reveals[news] = chosen
     }
-    :mark(post) => @ready.push(post)
-  }
-
-  @ready = @ready.filter(post => @may_be_ready(post))
-}
-
-data World { lead: TestClient, editors: List<TestClient>, posts: List<Text>, news: List<Text> }
-
-fn World.new(team: Office) -> World {
-  editors: List<TestClient> = [team.wes, team.nia, team.sam, team.sam]
-  posts = List.filled_by(4, i => add_post(editors[i], "Post", march(i + 1)))
-  World {
-    lead: team.lead,
-    editors,
-    posts,
-    news: List.filled_by(2, _ => add_news(team.lead, "News")),
+    :mark(i) => @posts[i].stage = :ready
+    :publish(i) => @posts[i].stage = :published
+    :take_back(i) => @posts[i].stage = :draft
+    :delete(i) => @posts[i] = new_post(@posts[i].editor, @today)
+    :delete_news(_) => {}
+    :hand_over(i, person) => @posts[i].editor = person
+    :next_day => @today += 1
   }
 }
 
-fn World.apply(self, step: Step, model: Model) {
+// Returns none if the step has to be refused.
+fn Model.after(self, step: Step) -> Model? {
+  if not @allows(step) { return none }
+  var next = copy self, losers = Set<Person>()
+  next.apply(step)
+  for i in 0..next.posts.size {
+    if next.may_be_ready(i) { continue }
+    if next.posts[i].stage is :published { return none }
+    if next.posts[i].stage is :ready {
+      next.posts[i].stage = :withdrawn
+      losers.add(next.posts[i].editor)
+    }
+  }
+
+  for loser in losers {
+    if loser != @sender(step) { next.mailed.push(loser) }
+  }
+
+  next
+}
+
+// ## The real app
+
+fn date_of(day: Int) -> Date { march(1).plus_days(day - 1) else panic("not a day") }
+
+// `clients` and `user_ids` are in the order of Person.all.
+data World {
+  clients: List<TestClient>,
+  user_ids: List<Text>,
+  posts: List<Text>,
+  news: List<Text>,
+  since: Checkpoint,
+}
+
+fn World.new(team: Office, model: Model) -> World {
+  clients: List<TestClient> = [team.lead, team.nia, team.wes, team.sam]
+  ids_by_name = Map.of(plan_of(team.lead).team, teammate => (teammate.name, teammate.id))
+  user_ids = Person.all.filter_map(person => copy ids_by_name.get(person.label))
+  for i, person in Person.all {
+    for channel in Channel.all.filter(it => person.edits(it)) {
+      team.lead.send(Server.people.set_channel(user_ids[i], channel, true))
+    }
+  }
+
+  posts =
+    model.posts.map(post => add_post(clients[Int(post.editor)], "Post", post.day.map(date_of)))
+  news = model.reveals.map(_ => add_news(team.lead, "News"))
+  World { clients, user_ids, posts, news, since: checkpoint() }
+}
+
+fn World.apply(edit self, step: Step, sender: Person, today: Int) {
+  client = copy @clients[Int(sender)]
   match step {
-    :move(i, day) =>
-      edit_post(@editors[i], @posts[i], typed => { typed.date = day.map(it => march(it)) })
-    :tick(i, news) => edit_post(@editors[i], @posts[i], typed => typed.mentions.push(@news[news]))
-    :untick(i) => edit_post(@editors[i], @posts[i], typed => typed.mentions.clear())
-    :choose(news, post) => @lead.send(choosing(@lead, @news[news], post.map(i => @posts[i])))
-    :mark(i) => expect (mark_ready(@editors[i], @posts[i]) fails _) != model.may_be_ready(i)
+    :move(i, ahead) =>
+      edit_post(client, @posts[i], typed => { typed.date = ahead.map(it => date_of(today + it)) })
+    :drag(i, ahead) => move_post(client, @posts[i], date_of(today + ahead))
+    :meddle(i, _) => move_post(client, @posts[i], date_of(today))
+    :tick(i, news) => edit_post(client, @posts[i], typed => typed.mentions.push(@news[news]))
+    :untick(i) => edit_post(client, @posts[i], typed => typed.mentions.clear())
+    :choose(news, post) => client.send(choosing(client, @news[news], post.map(i => @posts[i])))
+    :mark(i) => mark_ready(client, @posts[i])
+    :publish(i) => mark_published(client, @posts[i])
+    :take_back(i) => client.send(Server.marks.back_to_draft(seen(client, @posts[i])))
+    :delete(i) => {
+      client.send(Server.posts.delete(seen(client, @posts[i])))
+      @posts[i] = add_post(client, "Post", date_of(today))
+    }
+    :delete_news(news) => {
+      client.send(Server.news.delete(Seen.of(news_of(client, @news[news]))))
+      @news[news] = add_news(client, "News")
+    }
+    :hand_over(i, person) =>
+      client.send(Server.posts.hand_over(seen(client, @posts[i]), @user_ids[Int(person)]))
+    :next_day => wait(24h, jumps: 1)
   }
 }
 
 // What the page would show before the step was saved, if it previews that kind.
 fn World.preview(self, now: Plan, step: Step) -> Plan? {
   match step {
-    :move(i, day) =>
-      now.with_post(Post { ..try now.posts.get(@posts[i]), date: day.map(it => march(it)) })
+    :move(i, none) => now.with_post(Post { ..try now.posts.get(@posts[i]), date: none })
+    :move(i, some(ahead)) | :drag(i, ahead) =>
+      now.with_post(Post { ..try now.posts.get(@posts[i]), date: now.today.plus_days(ahead) })
     :choose(news, post) => now.with_reveal(try now.news.get(@news[news]), post.map(i => @posts[i]))
     else => none
   }
 }
 
-// A chain of two reveals, with every post ready, so that the random steps have something to break.
+fn World.compare(self, shown: Plan, model: Model) {
+  expect shown.today == date_of(model.today)
+  expect shown.posts.keys() == @posts.sorted() and shown.news.keys() == @news.sorted()
+  for news, revealer in model.reveals {
+    expect shown.news.get(@news[news])?.reveal_id == revealer.map(i => @posts[i])
+  }
+
+  for i, plain in model.posts {
+    post = shown.posts.get(@posts[i]) else never
+    expect post.date == plain.day.map(date_of) and post.stage == plain.stage
+    expect post.editor == plain.editor.label and post.channel == plain.channel
+    expect @news.map(id => post.mentions.has(id)) == plain.ticks
+    expect shown.is_spoiler(post) == (post.date is not none and not model.may_be_ready(i))
+    for day in 0..=model.today + 6 {
+      expect shown.earliest(post).allows(date_of(day)) == model.is_safe_on(i, day)
+    }
+  }
+
+  for person in Person.all {
+    mails = @since.outgoing_calls("MAIL {person.name}@example.com")
+    expect mails.size == model.mailed.count(it => it == person)
+  }
+}
+
+// A chain of two reveals, with every post ready, so that the later steps have something to break.
 const opening: List<Step> = [
   :choose(0, 0), :choose(1, 1), :tick(1, 0), :tick(2, 0), :tick(3, 1), :mark(0), :mark(1), :mark(2),
   :mark(3),
 ]
 
-test "the server and the page agree with a plain model" (steps: [Step; 10]) with scenarios {
-  set_time_limit(5m)
-  at_the_office(team => {
-    world = World(team)
-    var model = Model {}, shown = plan_of(team.lead)
-    for step in opening + steps.map(it => it) {
-      preview = world.preview(shown, step)
-      world.apply(step, model)
-      model.apply(step)
-      shown = plan_of(team.lead)
-      for i, post in shown.posts.values() {
-        expect post.date == model.days[i].map(it => march(it))
-        expect (post.stage is :ready) == model.ready.any(it => it == i)
-        expect shown.is_spoiler(post) == (post.date is not none and not model.may_be_ready(i))
-        for day in 1..=7 {
-          expect shown.earliest(post).allows(march(day)) == model.is_safe_on(i, day)
-        }
-
-        if preview is some(guess) {
-          expect guess.is_spoiler(guess.posts.get(post.id) else never) == shown.is_spoiler(post)
-        }
+// Returns the steps that were refused.
+fn play_steps(team: Office, steps: [Step]) -> List<Step> {
+  var model = Model {}, refused = List<Step>()
+  var world = World(team, model), shown = plan_of(team.lead)
+  for step in opening + steps {
+    preview = world.preview(shown, step)
+    if model.after(step) is some(next) {
+      world.apply(step, model.sender(step), model.today)
+      model = next
+    } else {
+      kind: calls.CallErrorKind = if step is :meddle(i, person)
+          and person != model.posts[i].editor {
+        :forbidden
+      } else {
+        :invalid
       }
+
+      expect world.apply(step, model.sender(step), model.today) fails e and e.kind == kind
+      expect plan_of(team.lead) == shown
+      refused.push(step)
+      continue
     }
+
+    wait(1s)  // for any mail
+    shown = plan_of(team.lead)
+    world.compare(shown, model)
+    guess = preview else continue
+    for id, post in shown.posts {
+      expect guess.is_spoiler(guess.posts.get(id) else never) == shown.is_spoiler(post)
+    }
+  }
+
+  refused
+}
+
+// Random steps would seldom get this far by themselves.
+type Start = all_ready | one_out | both_out | overdue | one_editor
+
+table Start.steps(self) -> List<Step> {
+  :all_ready  => []
+  :one_out    => [:publish(0), :next_day]
+  :both_out   => [:publish(0), :next_day, :publish(1), :next_day, :take_back(0)]
+  :overdue    => [:next_day, :next_day, :next_day]
+  :one_editor => [:hand_over(0, :lead), :hand_over(1, :lead), :hand_over(2, :lead)]
+}
+
+// With more steps than this, the days could outlast the team's 30-day sessions.
+test "the server and the page agree with a plain model" (start: Start, steps: [Step; 26])
+    with scenarios {
+  set_time_limit(5m)
+  at_the_office(team => { _ = play_steps(team, start.steps() + steps) })
+}
+
+test "they agree through a week that goes wrong in every way" with scenarios {
+  at_the_office(team => {
+    refused = play_steps(team, [
+      // The first reveal slips and comes back, and is then forgotten for a day.
+      :drag(0, 2), :drag(0, 0), :mark(1), :next_day, :publish(1), :publish(0), :publish(1),
+      // Its mark is taken back, but a post that follows it is already out.
+      :mark(0), :take_back(0), :drag(0, 1), :move(0, none), :move(0, -1), :choose(0, 3), :delete(0),
+      // That post becomes the reveal, and the first is deleted.
+      :choose(0, 1), :delete(0),
+      // Sam's last post goes to Wes, who is mailed as the second piece of news is dropped.
+      :hand_over(3, :nia), :hand_over(3, :wes), :meddle(3, :sam), :take_back(1), :choose(1, none),
+      :untick(1), :delete_news(1), :delete(3), :delete_news(1),
+    ])
+
+    expect refused == [
+      :publish(1), :mark(0), :drag(0, 1), :move(0, none), :choose(0, 3), :delete(0),
+      :hand_over(3, :nia), :meddle(3, :sam), :delete_news(1),
+    ]
   })
 }
