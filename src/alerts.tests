@@ -1,5 +1,6 @@
 import server/scenarios { checkpoint, last_as_reply, wait }
-import ./office { add_ready_post, announce, at_the_office, march, move_post }
+import ./office { add_ready_post, announce, at_the_office, march, move_post, post_of }
+import ./people { id_of }
 
 test "a slip sends one mail to each other editor who lost a mark" with scenarios {
   at_the_office(team => {
@@ -18,5 +19,18 @@ test "a slip sends one mail to each other editor who lost a mark" with scenarios
     expect counts == [1, 0, 0]
     sent = last_as_reply(since.outgoing_calls("MAIL sam@example.com"))
     expect sent.contains("https://app.example/desk") and not sent.contains("Gala")
+  })
+}
+
+test "an editor who has been disabled isn't told of a slip" with scenarios {
+  at_the_office(team => {
+    (gala, story) = announce(team, "Gala", march(10))
+    teaser = add_ready_post(team.sam, "Teaser", march(11), [gala])
+    team.lead.send(Server.people.set_disabled(id_of(team.lead, "Sam"), true))
+    since = checkpoint()
+    move_post(team.wes, story, march(15))
+    wait(1m)
+    expect post_of(team.lead, teaser).stage is :withdrawn
+      and since.outgoing_calls("MAIL").is_empty()
   })
 }

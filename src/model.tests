@@ -8,7 +8,7 @@ import ./office {
   Office, add_news, add_post, at_the_office, choosing, edit_post, march, mark_published, mark_ready,
   move_post, news_of, plan_of, seen,
 }
-import ./people
+import ./people { id_of }
 import ./marks
 import ./posts
 import ./news
@@ -173,8 +173,7 @@ data World {
 
 fn World.new(team: Office, model: Model) -> World {
   clients: List<TestClient> = [team.lead, team.nia, team.wes, team.sam]
-  ids_by_name = Map.of(plan_of(team.lead).team, teammate => (teammate.name, teammate.id))
-  user_ids = Person.all.filter_map(person => copy ids_by_name.get(person.label))
+  user_ids = Person.all.map(person => id_of(team.lead, person.name))
   for i, person in Person.all {
     for channel in Channel.all.filter(it => person.edits(it)) {
       team.lead.send(Server.people.set_channel(user_ids[i], channel, true))
@@ -297,7 +296,7 @@ table Start.steps(self) -> List<Step> {
   :all_ready  => []
   :one_out    => [:publish(0), :next_day]
   :both_out   => [:publish(0), :next_day, :publish(1), :next_day, :take_back(0)]
-  :overdue    => [:next_day, :next_day, :next_day]
+  :overdue    => [:tick(2, 1), :next_day, :next_day, :next_day]
   :one_editor => [:hand_over(0, :lead), :hand_over(1, :lead), :hand_over(2, :lead)]
 }
 

@@ -1,6 +1,6 @@
 import calls { Edit }
 import test_tabs { open_tab }
-import server/scenarios { TestClient, anonymous, checkpoint }
+import server/scenarios { TestClient, anonymous, checkpoint, stored_rows }
 import ./account { mailed_code, signed_in }
 import ./main { play }
 import ./people
@@ -17,7 +17,7 @@ pub fn invited(name: Str, role: Role = :editor) -> (TestClient, Text) {
   (signed_in(name), id_of(lead, name))
 }
 
-fn id_of(staff: TestClient, name: Str) -> Text {
+pub fn id_of(staff: TestClient, name: Str) -> Text {
   everyone = staff.send(Server.people.list())
   copy (everyone.first_where(it => it.email == "{name.lower_ascii()}@example.com")
     else panic("not listed")).id
@@ -41,6 +41,21 @@ test "a lead invites someone as a lead, demotes them, and disables them" with sc
     office.click("Manage ann")
     office.click("Disable")
     expect ann.send(Server.people.list()) fails e and e.kind is :signed_out
+  })
+}
+
+test "a withdrawn invitation lets nobody in, and leaves no channels to hand a post to"
+    with scenarios {
+  play(() => {
+    (lead, since) = (signed_in("lead"), checkpoint())
+    lead.send(Server.people.invite("Ann", "ann@example.com", :editor))
+    (ann_id, code) = (id_of(lead, "Ann"), mailed_code("Ann", since))
+    lead.send(Server.people.set_channel(ann_id, :social, true))
+    expect stored_rows("channels").size == 1
+
+    lead.send(Server.people.withdraw(ann_id))
+    expect anonymous().send(Server.reset.set_password(code, "a-password")) fails _
+    expect stored_rows("channels").is_empty()
   })
 }
 

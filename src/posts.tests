@@ -1,8 +1,10 @@
 import server/scenarios { kill, start, wait }
 import ./office {
-  Office, add_news, add_post, at_the_office, edit_post, editor, march, move_post, plan_of, post_of,
-  seen,
+  Office, add_news, add_post, add_ready_post, at_the_office, edit_post, editor, march,
+  mark_published, move_post, plan_of, post_of, seen,
 }
+import ./people { id_of }
+import ./time_zone
 
 with scenarios
 
@@ -40,6 +42,31 @@ test "an editor can't post to another channel, or tick news that isn't listed" {
       and e.kind is :forbidden
     expect add_post(sam, "Teaser", none, ["gone"]) fails e
       and e.message.contains("has been deleted")
+  })
+}
+
+test "an editor who loses a channel keeps their posts in it, and can't add more" {
+  at_the_office((Office { lead, sam, .. }) => {
+    id = add_post(sam, "Teaser", march(9))
+    lead.send(Server.people.set_channel(id_of(lead, "Sam"), :social, false))
+    move_post(sam, id, march(10))
+    expect sam.send(Server.posts.add(:social, Details { title: "Reel" })) fails e
+      and e.kind is :forbidden
+  })
+}
+
+// The proofs take `State.today` as given.
+test "a day passes at midnight in the team's time zone" {
+  at_the_office((Office { lead, sam, .. }) => {
+    _ = lead.send(Server.time_zone.set(Edit<Text?>.of("UTC", "Asia/Tokyo")))
+    id = add_ready_post(sam, "Teaser", march(2))
+    wait(5h + 58m)  // It's now 23:58 in Tokyo.
+    _ = add_post(sam, "Just in time", march(1))
+    expect mark_published(sam, id) fails e and e.message.contains("hasn't come yet")
+
+    wait(2m)
+    expect add_post(sam, "Late", march(1)) fails e and e.message.contains("has passed")
+    mark_published(sam, id)
   })
 }
 

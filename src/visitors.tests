@@ -12,9 +12,7 @@ import ./office {
   mark_published, move_post, open_office, seen,
 }
 import ./people { invited }
-import ./posts
 import ./news
-import ./marks
 import ./reset
 import ./time_zone
 
