@@ -70,9 +70,13 @@ export mutation update(
     is_as_typed(db, id, change.over(details(user, old db, id))) and others_stay_put(old db, db, id)
   }
 
-  // Saving the form never gives a mark, even if nothing else was changed.
-  claim if succeeds and db.posts.row(id)?.stage == :ready {
-    (old db).posts.row(id)?.stage == :ready
+  // Saving the form never gives a mark, and only takes one that the post can't keep.
+  claim if succeeds and db.posts.row(id) is some(saved) {
+    if saved.date is none {
+      saved.stage is :draft
+    } else {
+      saved.stage == withdrawn_if_unsafe(db, id, (old db).posts.row(id))?.stage
+    }
   }
 
   var post = access.own_post(db, user, id)

@@ -115,7 +115,8 @@ pub State is saved_state.Stored {
     is_lead = roles.is_lead(tx.role)
 
     only_own_name = names.all_changes(before.names, (id, _, _) => id == tx.user_id)
-    tx.guard_rule("only a lead names someone else", is_lead or only_own_name)
+    kept_names = tx.keeps_rule("only a lead names someone else", is_lead or only_own_name)
+    proved require kept_names
 
     team_is_untouched =
       time_zone == before.time_zone and channels.all_changes(before.channels, (_, _, _) => false)
