@@ -46,6 +46,30 @@ test "a published post is fixed, until its editor takes the mark back" {
   })
 }
 
+test "a post that went out too early can become the reveal, unless that was published the same day" {
+  at_the_office(team => {
+    reveal_day = each(1, 2)
+    (gala, story) = announce(team, "Gala", march(reveal_day))
+    teaser = add_post(team.sam, "Teaser", march(1), [gala])
+    wait(24h)
+    mark_ready(team.wes, story)
+    mark_published(team.wes, story)
+
+    if reveal_day == 1 {
+      expect team.lead.send(choosing(team.lead, gala, teaser)) fails e
+        and e.message.contains("already published")
+      edit_post(team.sam, teaser, typed => typed.mentions.clear())
+    } else {
+      team.lead.send(choosing(team.lead, gala, teaser))
+      expect post_of(team.wes, story).mentions == [gala]
+    }
+
+    mark_ready(team.sam, teaser)
+    mark_published(team.sam, teaser)
+    expect post_of(team.wes, story).stage is :published
+  })
+}
+
 test "news that's out can't be given a later reveal, or put on hold" {
   at_the_office(team => {
     (gala, story) = announce(team, "Gala", march(1))
