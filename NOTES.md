@@ -7,6 +7,7 @@ The brief leaves these open. Each has the answer that the app gives today.
 - **What if news has no reveal yet, or its reveal has no date?** No day is safe for a post that mentions it.
 - **What if a reveal's day passes and nobody marks it published?** Safety still goes by the calendar, so ready marks stay. The posts that follow it get a warning, and can't be marked published until it is.
 - **What if a reveal is itself unsafe, or two posts each mention the other's news?** Safety goes by the dates as they stand, and the posts get a warning. The ticks aren't refused, since they describe what the posts say.
+- **What if a mention really went out on the same day as its published reveal?** It can't be marked published while it has the tick, and it can't be made the reveal, since either would leave a published post unsafe. Its editor can only record it by unticking the news.
 - **May the lead move an editor's post?** No. To cover for someone, a lead can hand the post to another editor of its channel, who may be that lead. The post's history shows it.
 
 ## Rules that always hold
@@ -25,16 +26,17 @@ The brief leaves these open. Each has the answer that the app gives today.
 - No post is ever marked ready or published while it's unsafe.
 - Moving an announcement never moves another editor's post.
 - A change that makes a ready post unsafe withdraws its mark at once. Nobody else can take the mark from a post that's still safe.
-- A withdrawn mark never comes back by itself.
+- A post with no date is never marked ready or published.
+- A post that stops being the reveal still has the news in it, so it counts as mentioning that until its editor unticks it.
+- A withdrawn mark never comes back by itself, even if its own editor moves the reveal back.
 - Nobody schedules a post for a day that has passed.
 - A post is only marked published once its day has come, and the reveals that it follows are published.
-- A published post can't be reworded, moved or deleted, and a change that would make it unsafe is refused.
+- A published post can't be reworded, moved, deleted or marked ready, its editor can't change its ticks, and a change that would make it unsafe is refused.
 - News can't be deleted while a post reveals or mentions it, and a post can't be deleted while it reveals news.
 
 ## Other rules that you'd notice
-- A post may have no date, as when an announcement is put off until further notice. It can't be marked ready then.
+- A post may have no date, as when an announcement is put off until further notice. Clearing a post's date makes it a draft.
 - An unsafe post can be saved as a draft.
-- A post that stops being the reveal still has the news in it, so it counts as mentioning that until its editor unticks it.
 - An editor can take back a published mark that was a mistake. The post is then a draft.
 - An editor who loses a channel keeps the posts that they already have in it.
 - A post stays in the channel that it was added to.

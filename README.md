@@ -12,26 +12,47 @@ Open http://127.0.0.1:8081 and sign in with those, as the lead. On Team, invite 
 Any lead can demote or disable another. NOTES.md has the rest of the rules, and the questions that the brief leaves open.
 
 ## What's proved, and what's tested
-Proved for every change that the server can make (`stet prove`):
-- No post is marked ready or published unless it's dated strictly after the reveal of every other post's news that it has ticked.
+### Proved for every change that the server can make
+`stet prove` shows that no change breaks these. Each is checked again at run time, before a change is saved.
+- No post is marked ready or published unless it has a date, strictly after the reveal of every other post's news that it has ticked.
+- A post that stops being the reveal is left with a tick for that news.
 - Only a post's editor can move, reword or delete it, or untick its news. So moving an announcement never moves another editor's post.
 - All that anyone else can do to a post's mark is withdraw a ready one, and only from a post that's unsafe.
-- Editors add posts only in their own name and channels.
-- Only a lead changes news, reveals, channels or the time zone, or hands a post over.
+- A new post is a draft, and a mark is never given along with any other change to a post or a reveal. So a withdrawn mark doesn't come back when a reveal does, even if one editor has both posts.
+- No post is given a day that has passed.
+- A post is only marked published once its day has come, and the reveals that it follows are published.
+- A published post isn't deleted, and keeps its wording, date and ticks. Its mark can only go back to draft, and it only gains a tick for news that it stops revealing. A lead can still hand it over.
+- No tick or reveal refers to something deleted.
+- Editors add posts only in their own name and channels, and a post stays in its channel.
+- Only a lead changes news, reveals, channels, the time zone or someone else's name, or hands a post over.
 
-Also proved:
-- Given the dates of the reveals that a post waits for, its earliest safe date and every later day are safe, and no earlier day is. Finding those dates on the page is only tested.
-- The step that withdraws marks changes nothing else, and only refuses a slip if a published post would become unsafe.
+### Proved of each request
+- Adding, editing, moving, deleting, marking or handing over a post, choosing a reveal and deleting news are accepted exactly when they're valid. The claims at the top of each mutation say what that takes.
+- Each saves the date, ticks, mark, editor or reveal that was asked for. None moves any other post, even the same editor's.
 
-The compiler checks that the titles and notes of news and posts are only read by one function, which takes a signed-in user.
+### Proved of what an editor goes by
+- The plan that's sent to the page has every post and piece of news, with the saved dates, ticks, marks and reveals.
+- A post's earliest safe date and every later day are safe by the server's rule, and no earlier day is.
+- A post counts as a spoiler exactly when it has a date that's unsafe by that rule, and it's told exactly which news it's too early for.
+- An editor's desk has all their unpublished posts, and just the spoilers among them go in its first pile. Their count of spoilers is exact.
 
-Checked on every change, but not proved: nothing is scheduled for a past day, a post is published in its turn and then stays as it is, and no tick or reveal refers to something deleted.
+### Where the proofs stop
+- They take the team's "today" as given. Working that out from the clock and the time zone is only tested.
+- They trust Stet's store, its sign-in, and its carrying of values between the server and the page.
+- They're about changes. A release checks the rows that it starts with for unsafe marks, ready or published posts with no date, and broken links, and won't start on any.
+- They end at the values that a screen is drawn from. Its words, order and markup are only tested.
+- A preview lists exactly the new spoilers in the plan that the page expects after a change. That the server then makes the same plan is only tested.
+- The app only knows the news that an editor has ticked, and it publishes nothing itself.
 
-The rest is only tested (`stet test --scripts`): that allowed changes go through, all that the screens show, the history, the mail, accounts, stale screens, races, lost replies and restarts. A plain model checks the server and the page's previews on random changes. The app only knows the news that an editor has ticked, and it publishes nothing itself.
+### What a visitor can learn
+The compiler checks that the titles and notes of news and posts are only read by one function, which takes a signed-in user. That a visitor learns nothing else is tested, and not proved, since Stet's own library decides who gets in. src/visitors.tests plays scenes with and without some news, posts, dates, ticks, marks and reveals, and compares every reply to a stranger, to someone who has signed out and to someone who's disabled. It also lists the routes that are open to them, and looks for wording and dates in the log and the mail. It doesn't compare how long a reply takes.
+
+### Only tested
+`stet test --scripts` covers the rest: saving titles and notes, the screens and their warnings, the history, the mail, invitations and roles, races, lost replies, crashes and restarts. A plain model checks the server, its mail and the page's previews on random runs of moves, ticks, reveals, marks, publishing, deletions, hand-overs and passing days.
 
 ## Finding your way
 - share/safety.stet is the rule. share/outlook.stet works out the page's verdicts and previews from it.
-- src/state.stet has the saved data and its rules, src/embargo.stet withdraws marks, and src/access.stet says who may do what.
+- src/state.stet and src/rules.stet have the saved data and its rules, src/embargo.stet withdraws marks, and src/access.stet says who may do what. src/planning.stet sends the plan, and proves that the page's verdicts are the server's.
 - site/src/ has the screens, and src/screens/ their tests. Each screen draws from one query that sends the whole plan, which suits a few thousand posts.
 
 To take a picture of a screen with a realistic month in it:
