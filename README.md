@@ -38,6 +38,7 @@ Any lead can demote or disable another. NOTES.md has the rest of the rules, and 
 
 ### Where the proofs stop
 - They take the team's "today" as given. Working that out from the clock and the time zone is only tested.
+- They say nothing of a call that panics, which saves nothing.
 - They trust Stet's store, its sign-in, and its carrying of values between the server and the page.
 - They're about changes. A release checks the rows that it starts with for unsafe marks, ready or published posts with no date, and broken links, and won't start on any.
 - They end at the values that a screen is drawn from. Its words, order and markup are only tested.
@@ -48,7 +49,7 @@ Any lead can demote or disable another. NOTES.md has the rest of the rules, and 
 The compiler checks that the titles and notes of news and posts are only read by one function, which takes a signed-in user. That a visitor learns nothing else is tested, and not proved, since Stet's own library decides who gets in. src/visitors.tests plays scenes with and without some news, posts, dates, ticks, marks and reveals, and compares every reply to a stranger, to someone who has signed out and to someone who's disabled. It also lists the routes that are open to them, and looks for wording and dates in the log and the mail. It doesn't compare how long a reply takes.
 
 ### Only tested
-`stet test --scripts` covers the rest: saving titles and notes, the screens and their warnings, the history, the mail, invitations and roles, races, lost replies, crashes and restarts. A plain model checks the server, its mail and the page's previews on random runs of moves, ticks, reveals, marks, publishing, deletions, hand-overs and passing days.
+`stet test --scripts` covers the rest: saving titles, notes and a new post's chosen channel, the screens and their warnings, the history, the mail, invitations and roles, races, lost replies, crashes and restarts. A plain model checks the server, its mail and the page's previews on random runs of moves, ticks, reveals, marks, publishing, deletions, hand-overs and passing days.
 
 ## Finding your way
 - share/safety.stet is the rule. share/outlook.stet works out the page's verdicts and previews from it.

@@ -32,6 +32,7 @@ export mutation delete(lead: Staff, edit db: State, seen: Seen<News>) {
   claim succeeds
     == (is_current_news(old db, lead, seen.value) and not (old db).is_in_a_post(seen.value.id))
   claim if succeeds { db.news.row(seen.value.id) is none }
+  claim identical(db, State { ..old db, news: db.news })
 
   id = seen.value.id
   seen.check_unchanged(shown_news(db, User.of_staff(lead), id))
