@@ -28,7 +28,7 @@ Any lead can demote or disable another. NOTES.md has the rest of the rules, and 
 
 ### Proved of each request
 - Adding, editing, moving, deleting, marking or handing over a post, choosing a reveal and deleting news are accepted exactly when they're valid. The claims at the top of each mutation say what that takes.
-- Each saves the date, ticks, mark, editor or reveal that was asked for. None moves any other post, even the same editor's.
+- Each saves the channel, date, ticks, mark, editor or reveal that was asked for. None moves any other post, even the same editor's.
 
 ### Proved of what an editor goes by
 - The plan that's sent to the page has every post and piece of news, with the saved dates, ticks, marks and reveals.
@@ -49,7 +49,7 @@ Any lead can demote or disable another. NOTES.md has the rest of the rules, and 
 The compiler checks that the titles and notes of news and posts are only read by one function, which takes a signed-in user. That a visitor learns nothing else is tested, and not proved, since Stet's own library decides who gets in. src/visitors.tests plays scenes with and without some news, posts, dates, ticks, marks and reveals, and compares every reply to a stranger, to someone who has signed out and to someone who's disabled. It also lists the routes that are open to them, and looks for wording and dates in the log and the mail. It doesn't compare how long a reply takes.
 
 ### Only tested
-`stet test --scripts` covers the rest: saving titles, notes and a new post's chosen channel, the screens and their warnings, the history, the mail, invitations and roles, races, lost replies, crashes and restarts. A plain model checks the server, its mail and the page's previews on random runs of moves, ticks, reveals, marks, publishing, deletions, hand-overs and passing days.
+`stet test --scripts` covers the rest: saving titles and notes, the screens and their warnings, the history, the mail, invitations and roles, races, lost replies, crashes and restarts. A plain model checks the server, its mail and the page's previews on random runs of moves, ticks, reveals, marks, publishing, deletions, hand-overs and passing days.
 
 ## Finding your way
 - share/safety.stet is the rule. share/outlook.stet works out the page's verdicts and previews from it.

@@ -29,7 +29,9 @@ export mutation add(
       and not has_passed(old db, typed.date, tx.now)
       and are_listed(old db, typed.mentions))
   claim if succeeds {
-    is_as_typed(db, result, typed) and db.posts.differs_only_at((old db).posts, result)
+    is_as_typed(db, result, typed)
+      and db.posts.row(result)?.channel == channel
+      and db.posts.differs_only_at((old db).posts, result)
   }
 
   access.check_channel(db, user, channel)
