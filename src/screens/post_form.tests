@@ -3,8 +3,8 @@ import test_tabs { css }
 import server/scenarios { becomes_true, wait }
 import ../news
 import ../office {
-  add_news, add_post, add_ready_post, announce, at_the_office, march, move_post, news_of, plan_of,
-  post_of,
+  add_news, add_post, add_ready_post, announce, at_the_office, choosing, march, move_post, news_of,
+  plan_of, post_of,
 }
 
 with scenarios, test_tabs
@@ -97,6 +97,21 @@ test "a form that was left open doesn't undo a move from another device" {
     expect post_of(team.sam, id).title == "Teaser"
     tab.click("Save post")
     expect post_of(team.sam, id).title == "Reel" and post_of(team.sam, id).date == march(20)
+  })
+}
+
+test "a form that's open as its post stops being the reveal keeps the news in it" {
+  at_the_office(team => {
+    ((gala, story), (grant, _)) =
+      (announce(team, "Gala", march(10)), announce(team, "Grant", march(2)))
+    tab = team.wes.open_tab("/posts/{story}/edit")
+    tab.click("Grant")
+    team.lead.send(choosing(team.lead, gala, add_post(team.nia, "Issue", march(20))))
+    wait(15s)
+    verdict = tab.texts(css(".verdict h2"))
+    for label in ["Save post", "Keep mine", "Save post"] { tab.click(label) }
+    expect post_of(team.wes, story).mentions == [gala, grant]
+    expect verdict == ["This would give news away"]
   })
 }
 
