@@ -3,8 +3,8 @@ import test_tabs { css }
 import server/scenarios { becomes_true, wait }
 import ../news
 import ../office {
-  add_news, add_post, add_ready_post, announce, at_the_office, choosing, march, move_post, news_of,
-  plan_of, post_of,
+  add_news, add_post, add_ready_post, announce, at_the_office, choosing, edit_post, march,
+  move_post, news_of, plan_of, post_of,
 }
 
 with scenarios, test_tabs
@@ -112,6 +112,54 @@ test "a form that's open as its post stops being the reveal keeps the news in it
     for label in ["Save post", "Keep mine", "Save post"] { tab.click(label) }
     expect post_of(team.wes, story).mentions == [gala, grant]
     expect verdict == ["This would give news away"]
+  })
+}
+
+type NewsNumber = Int where 0 <= it < 3
+type Ticker = this_form | another_device | lead
+
+test "each box in an open form follows the latest change to it, wherever that was made" (
+  changes: [(Ticker, NewsNumber); 12],
+  saves_at_once: Bool,
+) {
+  set_time_limit(5m)
+  at_the_office(team => {
+    news_ids = [0, 1, 2].map(n => add_news(team.lead, "News {n}"))
+    id = add_post(team.sam, "Teaser", march(5), [news_ids[0]])
+    tab = team.sam.open_tab("/posts/{id}/edit")
+    var wanted = [true, false, false]
+    for (ticker, n) in changes {
+      wait(15s)  // for the page to hear of the last change
+      expect [0, 1, 2].map(box => tab.is_checked("News {box}")) == wanted
+      was_saved = post_of(team.sam, id).mentions.has(news_ids[n])
+      match ticker {
+        :this_form => {
+          tab.click("News {n}")
+          wanted[n] = not wanted[n]
+        }
+        :another_device => {
+          edit_post(team.sam, id, typed => {
+            typed.mentions.retain(it => it != news_ids[n])
+            if not was_saved { typed.mentions.push(news_ids[n]) }
+          })
+
+          wanted[n] = not was_saved
+        }
+        :lead => {
+          team.lead.send(choosing(team.lead, news_ids[n], id))
+          team.lead.send(choosing(team.lead, news_ids[n], none))
+          if not was_saved { wanted[n] = true }
+        }
+      }
+    }
+
+    if not saves_at_once { wait(15s) }
+    for label in ["Save post", "Keep mine", "Save post"] {
+      if tab.is_visible(label) { tab.click(label) }
+    }
+
+    expect tab.address() == "/posts/{id}"
+    expect news_ids.map(it => post_of(team.sam, id).mentions.has(it)) == wanted
   })
 }
 
