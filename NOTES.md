@@ -37,6 +37,7 @@ The brief leaves these open. Each has the answer that the app gives today.
 ## Other rules that you'd notice
 - A post may have no date, as when an announcement is put off until further notice. Clearing a post's date makes it a draft.
 - An unsafe post can be saved as a draft.
+- If a post's ticks change while its form is open, each box follows the latest change to it.
 - An editor can take back a published mark that was a mistake. The post is then a draft.
 - An editor who loses a channel keeps the posts that they already have in it.
 - A post stays in the channel that it was added to.

@@ -105,6 +105,19 @@ view PostFields(plan: Plan, saved: Post, edit draft: Draft<Details>, children: v
   live mentions = @draft.mentions.value() else []
   live typed = Post { ..saved, date: @draft.date.value(), mentions: @mentions }
   live changed = plan.with_post(@typed)
+  var last_saved = copy saved.mentions
+
+  // A form takes the whole list as one part. So without this, an editor who had changed one box
+  // wouldn't be shown a tick that was saved meanwhile, and "Keep mine" would drop it.
+  task follow_saved_ticks {
+    restart on saved.mentions
+
+    await next_draw()  // by when a list that they haven't touched has followed by itself
+    kept = @mentions.filter(id => saved.mentions.has(id) or not @last_saved.has(id))
+    added = saved.mentions.filter(id => not @last_saved.has(id) and not kept.has(id))
+    if kept + added != @mentions { @draft.mentions.set(kept + added) }
+    @last_saved = saved.mentions
+  }
 
   <div class="with-aside">
     <div class="stack roomy">

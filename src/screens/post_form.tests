@@ -123,6 +123,14 @@ test "each box in an open form follows the latest change to it, wherever that wa
   saves_at_once: Bool,
 ) {
   set_time_limit(5m)
+  change_ticks_and_save(changes, saves_at_once)
+}
+
+test "a tick that's saved just as the form asks about another is kept too" {
+  change_ticks_and_save([(:this_form, 0), (:another_device, 1), (:lead, 2)], true)
+}
+
+fn change_ticks_and_save(changes: [(Ticker, NewsNumber)], saves_at_once: Bool) {
   at_the_office(team => {
     news_ids = [0, 1, 2].map(n => add_news(team.lead, "News {n}"))
     id = add_post(team.sam, "Teaser", march(5), [news_ids[0]])
@@ -154,7 +162,9 @@ test "each box in an open form follows the latest change to it, wherever that wa
     }
 
     if not saves_at_once { wait(15s) }
-    for label in ["Save post", "Keep mine", "Save post"] {
+
+    // The form asks again if there's a change that it hadn't heard of.
+    for label in ["Save post", "Keep mine", "Save post", "Keep mine", "Save post"] {
       if tab.is_visible(label) { tab.click(label) }
     }
 
