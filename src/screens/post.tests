@@ -1,7 +1,8 @@
 import test_tabs { css }
 import server/scenarios { becomes_true, wait }
 import ../office {
-  add_post, add_ready_post, announce, at_the_office, editor, march, move_post, plan_of, post_of,
+  add_post, add_ready_post, announce, at_the_office, choosing, editor, march, move_post, plan_of,
+  post_of,
 }
 
 with scenarios, test_tabs
@@ -84,5 +85,19 @@ test "an editor whose Mark ready is overtaken by a slip is told why" {
       "would give news away on its date, so it can't be marked ready",
     )
     expect post_of(team.sam, teaser).stage is :draft
+  })
+}
+
+test "an editor isn't taken to have published news that was given to their post as they confirmed" {
+  at_the_office(team => {
+    ((gala, _), tip) =
+      (announce(team, "Gala", march(10)), add_ready_post(team.sam, "Tip", march(1)))
+    tab = team.sam.open_tab("/posts/{tip}")
+    tab.click("Mark published")
+    team.lead.send(choosing(team.lead, gala, tip))
+    wait(each(0s, 15s))
+    tab.click("Yes, it's out")
+    expect post_of(team.sam, tip).stage is :ready
+    expect tab.has_text(css("body"), "has changed")
   })
 }
