@@ -1,6 +1,7 @@
 import server/scenarios { kill, start, wait }
+import ./marks
 import ./office {
-  Office, add_news, add_post, add_ready_post, at_the_office, edit_post, editor, march,
+  Office, add_news, add_post, add_ready_post, at_the_office, choosing, edit_post, editor, march,
   mark_published, move_post, plan_of, post_of, seen,
 }
 import ./people { id_of }
@@ -90,6 +91,42 @@ test "a screen that's out of date can't move or delete a post" {
     for call in [Server.posts.move(stale, march(10)), Server.posts.delete(stale)] {
       expect sam.send(call) fails e and e.code == "changed_elsewhere"
     }
+  })
+}
+
+type Meanwhile = retitled | moved | unticked | unmarked | given_news | lost_news | another_post
+
+test "every decision about a post is stopped by a change to it or to what it reveals, and no other" {
+  set_time_limit(120s)
+  at_the_office((Office { lead, sam, .. }) => {
+    (gala, grant) = (add_news(lead, "Gala"), add_news(lead, "Grant"))
+    id = add_post(sam, "Teaser", march(2), [gala])
+    lead.send(choosing(lead, gala, id))
+    sam.send(Server.marks.ready(seen(sam, id)))
+    (shown, shown_to_lead) = (seen(sam, id), seen(lead, id))
+
+    meanwhile = Meanwhile.all[each(0..Meanwhile.all.size)]
+    match meanwhile {
+      :retitled => edit_post(sam, id, typed => { typed.title = "Reel" })
+      :moved => move_post(sam, id, march(3))
+      :unticked => edit_post(sam, id, typed => typed.mentions.clear())
+      :unmarked => sam.send(Server.marks.back_to_draft(shown))
+      :given_news => lead.send(choosing(lead, grant, id))
+      :lost_news => lead.send(choosing(lead, gala, add_post(sam, "Hint", march(1))))
+      :another_post => lead.send(choosing(lead, grant, add_post(sam, "Reel", march(9))))
+    }
+
+    (sender, decision) = match each(0..6) {
+      0 => (sam, Server.marks.ready(shown))
+      1 => (sam, Server.marks.published(shown))
+      2 => (sam, Server.marks.back_to_draft(shown))
+      3 => (sam, Server.posts.move(shown, march(5)))
+      4 => (sam, Server.posts.delete(shown))
+      else => (lead, Server.posts.hand_over(shown_to_lead, id_of(lead, "Sam")))
+    }
+
+    is_stopped = sender.post_call(decision).contains("changed_elsewhere")
+    expect is_stopped == (meanwhile is not :another_post)
   })
 }
 
