@@ -38,6 +38,7 @@ The brief leaves these open. Each has the answer that the app gives today.
 - A post may have no date, as when an announcement is put off until further notice. Clearing a post's date makes it a draft.
 - An unsafe post can be saved as a draft.
 - If a post's ticks change while its form is open, each box follows the latest change to it.
+- Marking, dragging, deleting or handing over a post is stopped once if the post, or what it reveals, has changed since it was shown.
 - An editor can take back a published mark that was a mistake. The post is then a draft.
 - An editor who loses a channel keeps the posts that they already have in it.
 - A post stays in the channel that it was added to.

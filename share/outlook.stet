@@ -33,6 +33,10 @@ pub fn Plan.revealed_by(self, post_id: Str) -> List<News> {
   found
 }
 
+pub fn Plan.facts_about(self, post: Post) -> PostFacts {
+  PostFacts { post, reveals: @revealed_by(post.id).map(item => item.id) }
+}
+
 pub fn Plan.waits(self, post: Post) -> List<Wait> {
   // It waits for all the news that it has ticked and doesn't itself reveal, and for nothing else.
   claim every id in post.mentions {

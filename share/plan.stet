@@ -33,6 +33,10 @@ pub data Post {
   stage: Stage,
 }
 
+// What a decision about a post rests on. To move or publish a post is to move or publish the news
+// that it `reveals`, so a decision is stopped if that has changed since it was shown.
+pub data PostFacts { post: Post, reveals: List<Text> }
+
 pub data Plan {
   today: Date,
   is_lead: Bool = false,

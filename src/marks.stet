@@ -1,10 +1,10 @@
 // How an editor marks their post as ready, and then as published.
 import calls { Seen }
 import server/backend { Tx, User }
-import ../share/plan { Stage }
+import ../share/plan { PostFacts, Stage }
 import ./access
 import ./embargo
-import ./planning { is_current }
+import ./planning { are_current }
 import ./posts { as_seen, check_unpublished }
 import ./state { Post, State }
 
@@ -16,10 +16,10 @@ spec fn is_marked(before: State, after: State, id: Text, stage: Stage) -> Bool {
     and after.posts.row(id) == Post { ..post, stage }
 }
 
-export mutation ready(user: User, edit db: State, seen: Seen<plan.Post>) {
-  spec asked = seen.value
+export mutation ready(user: User, edit db: State, seen: Seen<PostFacts>) {
+  spec asked = seen.value.post
   claim succeeds
-    == (is_current(old db, user, asked)
+    == (are_current(old db, user, seen.value)
       and asked.is_mine
       and asked.stage is not :published
       and asked.date is not none
@@ -36,10 +36,10 @@ export mutation ready(user: User, edit db: State, seen: Seen<plan.Post>) {
   db.posts.put(id, Post { ..post, stage: :ready })
 }
 
-export mutation published(user: User, edit db: State, edit tx: Tx, seen: Seen<plan.Post>) {
-  spec asked = seen.value
+export mutation published(user: User, edit db: State, edit tx: Tx, seen: Seen<PostFacts>) {
+  spec asked = seen.value.post
   claim succeeds
-    == (is_current(old db, user, asked)
+    == (are_current(old db, user, seen.value)
       and asked.is_mine
       and asked.stage is :ready
       and (asked.date is some(due) and due <= (old db).today(tx.now))
@@ -64,9 +64,9 @@ export mutation published(user: User, edit db: State, edit tx: Tx, seen: Seen<pl
 }
 
 // This also takes back a published mark that was a mistake.
-export mutation back_to_draft(user: User, edit db: State, seen: Seen<plan.Post>) {
-  claim succeeds == (is_current(old db, user, seen.value) and seen.value.is_mine)
-  claim if succeeds { is_marked(old db, db, seen.value.id, :draft) }
+export mutation back_to_draft(user: User, edit db: State, seen: Seen<PostFacts>) {
+  claim succeeds == (are_current(old db, user, seen.value) and seen.value.post.is_mine)
+  claim if succeeds { is_marked(old db, db, seen.value.post.id, :draft) }
 
   (id, post) = as_seen(db, user, seen)
   db.posts.put(id, Post { ..post, stage: :draft })

@@ -3,7 +3,7 @@
 import calls { Edit, ExportCall, Seen }
 import time { Date }
 import server/scenarios { TestClient }
-import ../share/plan { Channel, News, Plan, Post }
+import ../share/plan { Channel, News, Plan, Post, PostFacts }
 import ./account { signed_in }
 import ./main { play }
 import ./marks
@@ -41,7 +41,10 @@ pub fn post_of(client: TestClient, id: Str) -> Post {
   plan_of(client).posts.get(id) else panic("no such post")
 }
 
-pub fn seen(client: TestClient, id: Str) -> Seen<Post> { Seen.of(post_of(client, id)) }
+pub fn seen(client: TestClient, id: Str) -> Seen<PostFacts> {
+  shown = plan_of(client)
+  Seen.of(shown.facts_about(shown.posts.get(id) else panic("no such post")))
+}
 
 pub fn add_news(lead: TestClient, title: Title) -> Text {
   lead.send(Server.news.add(news.Details { title }))

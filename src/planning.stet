@@ -1,7 +1,7 @@
 // Sends the page the whole plan, from which it draws every screen.
 import time { Date }
 import server/backend { Now, User }
-import ../share/plan { News, Plan, Post, Teammate }
+import ../share/plan { News, Plan, Post, PostFacts, Teammate }
 import ./access
 import ./account
 import ./embargo { gives_news_away, would_give_news_away }
@@ -50,9 +50,17 @@ pub fn shown_post(db: State, user: User, id: Text) -> Post {
   }
 }
 
+pub fn shown_facts(db: State, user: User, id: Text) -> PostFacts {
+  PostFacts { post: shown_post(db, user, id), reveals: db.revealed_by(id) }
+}
+
 // Whether this is the post as the user would be shown it now, and not from a stale screen.
 pub spec fn is_current(db: State, user: User, seen: Post) -> Bool {
   shown_post(db, user, seen.id) returns shown and shown == seen
+}
+
+pub spec fn are_current(db: State, user: User, seen: PostFacts) -> Bool {
+  is_current(db, user, seen.post) and seen.reveals == db.revealed_by(seen.post.id)
 }
 
 // ## The page and the server agree

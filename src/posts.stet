@@ -2,10 +2,10 @@
 import calls { Edit, Seen }
 import time { Date }
 import server/backend { Staff, Tx, User }
-import ../share/plan { Channel }
+import ../share/plan { Channel, PostFacts }
 import ./access
 import ./embargo { nothing_cleared_spoils, withdrawn_if_unsafe }
-import ./planning { is_current, shown_post }
+import ./planning { are_current, shown_facts }
 import ./state { Notes, Post, State, Title, Wording }
 
 // What an editor types. `mentions` has the ids of the news that they've ticked.
@@ -94,11 +94,11 @@ export mutation update(
   details(user, db, id)
 }
 
-export mutation move(user: User, edit db: State, edit tx: Tx, seen: Seen<plan.Post>, date: Date) {
-  spec asked = seen.value
+export mutation move(user: User, edit db: State, edit tx: Tx, seen: Seen<PostFacts>, date: Date) {
+  spec asked = seen.value.post
   claim if nothing_cleared_spoils(old db) {
     succeeds
-      == (is_current(old db, user, asked)
+      == (are_current(old db, user, seen.value)
         and asked.is_mine
         and asked.stage is not :published
         and not has_passed(old db, date, tx.now)
@@ -118,10 +118,10 @@ export mutation move(user: User, edit db: State, edit tx: Tx, seen: Seen<plan.Po
   embargo.withdraw_unsafe_marks(edit db)
 }
 
-export mutation delete(user: User, edit db: State, seen: Seen<plan.Post>) {
-  spec asked = seen.value
+export mutation delete(user: User, edit db: State, seen: Seen<PostFacts>) {
+  spec asked = seen.value.post
   claim succeeds
-    == (is_current(old db, user, asked)
+    == (are_current(old db, user, seen.value)
       and asked.is_mine
       and asked.stage is not :published
       and every news_id: Text { (old db).reveals.row(news_id) != asked.id })
@@ -142,10 +142,10 @@ export mutation delete(user: User, edit db: State, seen: Seen<plan.Post>) {
 }
 
 // For when an editor is away, or has left.
-export mutation hand_over(lead: Staff, edit db: State, seen: Seen<plan.Post>, editor_id: Text) {
-  spec asked = seen.value
+export mutation hand_over(lead: Staff, edit db: State, seen: Seen<PostFacts>, editor_id: Text) {
+  spec asked = seen.value.post
   claim succeeds
-    == (is_current(old db, User.of_staff(lead), asked)
+    == (are_current(old db, User.of_staff(lead), seen.value)
       and (old db).channels_of(editor_id).has(asked.channel))
   claim if succeeds {
     (old db).posts.row(asked.id) is some(saved)
@@ -153,9 +153,9 @@ export mutation hand_over(lead: Staff, edit db: State, seen: Seen<plan.Post>, ed
       and db.posts.differs_only_at((old db).posts, asked.id)
   }
 
-  (user, id) = (User.of_staff(lead), seen.value.id)
+  (user, id) = (User.of_staff(lead), seen.value.post.id)
   post = access.post(db, user, id)
-  seen.check_unchanged(shown_post(db, user, id))
+  seen.check_unchanged(shown_facts(db, user, id))
   if not db.channels_of(editor_id).has(post.channel) {
     fail calls.invalid("{post.channel.label} isn't one of their channels.")
   }
@@ -164,10 +164,10 @@ export mutation hand_over(lead: Staff, edit db: State, seen: Seen<plan.Post>, ed
 }
 
 // Returns the user's own post and its id, unless it has changed since their screen showed it.
-pub fn as_seen(db: State, user: User, seen: Seen<plan.Post>) -> (Text, Post) {
-  id = seen.value.id
+pub fn as_seen(db: State, user: User, seen: Seen<PostFacts>) -> (Text, Post) {
+  id = seen.value.post.id
   post = access.own_post(db, user, id)
-  seen.check_unchanged(shown_post(db, user, id))
+  seen.check_unchanged(shown_facts(db, user, id))
   (id, post)
 }
 

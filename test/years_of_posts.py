@@ -60,11 +60,13 @@ with server():
     for news_id, ids in added:
         call("news/choose_reveal", seen={"news": plan["news"][news_id], "post": plan["posts"][ids[0]]})
         for post_id in ids:
-            call("marks/ready", seen=plan["posts"][post_id])
+            reveals = [news_id] if post_id == ids[0] else []
+            call("marks/ready", seen={"post": plan["posts"][post_id], "reveals": reveals})
 
-    _, ids = added[0]
+    news_id, ids = added[0]
     started = time.monotonic()
-    call("posts/move", seen=call("planning/current")["posts"][ids[0]], date=day(4))
+    post = call("planning/current")["posts"][ids[0]]
+    call("posts/move", seen={"post": post, "reveals": [news_id]}, date=day(4))
     print(f"Reading the plan and moving a reveal took {time.monotonic() - started:.3f} s.")
 
 with server():

@@ -4,12 +4,12 @@ import locale
 import time { Date }
 import widgets/dialog
 import widgets/toasts
-import ../../share/plan { Plan, Post }
+import ../../share/plan { Plan, Post, PostFacts }
 import ../../src/posts
 import ./words
 
-pub fn move_post(plan: Plan, seen: Seen<Post>, date: Date) {
-  (post, day) = (copy seen.value, words.day(date, plan.today))
+pub fn move_post(plan: Plan, seen: Seen<PostFacts>, date: Date) {
+  (post, day) = (copy seen.value.post, words.day(date, plan.today))
   spoilers = plan.new_spoilers(plan.with_post(Post { ..post, date }))
   question = "Move “{post.title}” to {day}?"
   if not spoilers.is_empty() {

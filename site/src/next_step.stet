@@ -7,7 +7,7 @@ import ./moving { move_post }
 import ./words
 
 pub view NextStep(plan: Plan, post: Post, look: Literal) {
-  live decision = calls.deciding_on(post)
+  live decision = calls.deciding_on(plan.facts_about(post))
 
   fn publish() {
     question = "Did “{post.title}” go out on {words.day(post.date, plan.today)}?"

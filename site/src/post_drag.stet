@@ -41,7 +41,7 @@ pub helper post_drag(plan: Plan, days: [Date]) {
     let_go()
     if dropped is some(post) and day is some(date) and post.date != date {
       // allow(unchecked-edit): this is the post as it was picked up, and no refresh changes that.
-      await move_post(plan, Seen.of(post), date)
+      await move_post(plan, Seen.of(plan.facts_about(post)), date)
     }
   }
 }

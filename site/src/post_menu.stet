@@ -9,7 +9,7 @@ import ../../src/marks
 import ../../src/posts
 
 pub view PostMenu(plan: Plan, post: Post) {
-  live decision = calls.deciding_on(post)
+  live decision = calls.deciding_on(plan.facts_about(post))
   live substitutes = plan.team.filter(teammate => {
     plan.is_lead and teammate.id != post.editor_id and teammate.channels.has(post.channel)
   })
