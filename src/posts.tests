@@ -155,3 +155,28 @@ test "a lead hands a post to another editor of its channel" {
     move_post(sol, id, march(10))
   })
 }
+
+test "an invitation can't be withdrawn while its invitee has a post" {
+  at_the_office((Office { lead, sam, .. }) => {
+    id = add_ready_post(sam, "Teaser", march(9))
+    lead.send(Server.people.invite("Ann", "ann@example.com", :editor))
+    ann_id = id_of(lead, "Ann")
+    lead.send(Server.people.set_channel(ann_id, :social, true))
+    lead.send(Server.posts.hand_over(seen(lead, id), ann_id))
+    expect lead.send(Server.people.withdraw(ann_id)) fails e and e.message.contains("Hand")
+    expect post_of(sam, id).editor == "Ann"
+
+    lead.send(Server.posts.hand_over(seen(lead, id), id_of(lead, "Sam")))
+    lead.send(Server.people.withdraw(ann_id))
+  })
+}
+
+test "a Team screen that's out of date can't give a channel, and so a post, to someone who has left" {
+  at_the_office((Office { lead, sam, .. }) => {
+    (id, wes_id) = (add_post(sam, "Teaser", march(9)), id_of(lead, "Wes"))
+    lead.send(Server.people.set_disabled(wes_id, true))
+    expect lead.send(Server.people.set_channel(wes_id, :social, true)) fails e
+      and e.kind is :invalid
+    expect lead.send(Server.posts.hand_over(seen(lead, id), wes_id)) fails e and e.kind is :invalid
+  })
+}
