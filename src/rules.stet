@@ -33,6 +33,21 @@ pub fn editors_and_ticks_stay(before: State, after: State, user_id: Str, is_lead
   })
 }
 
+// A slip is shown to a post's editor, so that has to be someone on the team.
+pub fn editors_are_on_the_team(before: State, after: State) -> Bool {
+  State { names, channels, posts, .. } = after
+  handed_properly = posts.all_changes(before.posts, (_, was, now) => {
+    post = now else return true
+    was?.editor_id == post.editor_id or after.channels_of(post.editor_id).has(post.channel)
+  })
+
+  handed_properly
+    and channels.all_changes(before.channels, (id, _, given) => given is none or names.has(id))
+    and names.all_changes(before.names, (id, _, name) => {
+      name is not none or not (channels.has(id) or after.has_posts(id))
+    })
+}
+
 // Safety goes by ticks, so without this a former reveal could go out ahead of the new one.
 pub fn former_reveals_are_ticked(before: State, after: State) -> Bool {
   after.reveals.all_changes(before.reveals, (news_id, was, _) => {

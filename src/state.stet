@@ -57,6 +57,12 @@ pub fn State.channels_of(self, user_id: Str) -> List<Channel> {
   @channels.get(user_id) else []
 }
 
+pub fn State.has_posts(self, user_id: Str) -> Bool {
+  claim result == any id: Text { @posts.row(id) is some(post) and post.editor_id == user_id }
+
+  @posts.all().values().any(post => post.editor_id == user_id)
+}
+
 pub fn State.today(self, now: Moment) -> Date {
   tzdata.load(@time_zone)?.to_local(now).date else time.date(now)
 }
@@ -141,6 +147,17 @@ pub State is saved_state.Stored {
     owners_stay = rules.editors_and_ticks_stay(before, after, tx.user_id, is_lead)
     kept_owners = tx.keeps_rule("only a lead hands over, and only its editor unticks", owners_stay)
     proved require kept_owners
+
+    on_the_team = rules.editors_are_on_the_team(before, after)
+    kept_editors = tx.keeps_rule("a post's editor is on the team", on_the_team)
+    proved require kept_editors
+
+    // Stet's library keeps who's disabled, so this one is only checked.
+    none_to_leavers = channels.all_changes(before.channels, (id, _, given) => {
+      given is none or tx.members.get(id)?.disabled != true
+    })
+
+    tx.guard_rule("nobody who's disabled is given a channel", none_to_leavers)
 
     still_ticked = rules.former_reveals_are_ticked(before, after)
     kept_ticks = tx.keeps_rule("a post that stops being the reveal mentions the news", still_ticked)

@@ -22,7 +22,11 @@ fn mark(edit db: State, id: Str, stage: Stage) {
 fn sample() -> State {
   var db = State {}
   db.news.insert("cafe", titled("Café"))
-  db.channels.put("sam", [:social])
+  for id in ["sam", "wes"] {
+    db.names.put(id, "An editor")
+    db.channels.put(id, [:social])
+  }
+
   db.posts.insert("teaser", Post { ..post_by("sam", 11), mentions: ["gala"], stage: :ready })
   db.posts.insert("story", post_by("wes", 10, :website))
   db.posts.insert("older", Post { ..post_by("sam", 1), stage: :published })
@@ -225,4 +229,17 @@ test "only a lead hands a post over, and only its editor unticks" {
   hands_over = is_allowed(user, db => change(edit db, "teaser", post => { post.editor_id = "wes" }))
   unticks = is_allowed(user, db => change(edit db, "teaser", post => post.mentions.clear()))
   expect hands_over == (user == "lead") and unticks == (user == "sam")
+}
+
+test "a post only goes to an editor of its channel, who then stays on the team" {
+  expect not is_allowed("lead", db => change(edit db, "story", post => { post.editor_id = "sam" }))
+  expect not is_allowed("lead", db => db.channels.put("nobody", [:social]))
+
+  (has_post, has_channel) = (each(true, false), each(true, false))
+  var before = sample()
+  before.names.put("ann", "Ann")
+  if has_post { before.posts.put("new", post_by("ann", 12)) }
+  if has_channel { before.channels.put("ann", [:social]) }
+  expect is_allowed_from(before, "lead", db => db.names.remove("ann"))
+    == not (has_post or has_channel)
 }
