@@ -18,6 +18,8 @@ The brief leaves these open. Each has the answer that the app gives today.
 - Only a communications lead lists, edits or deletes news, and chooses the post that reveals it.
 - Only a lead invites people, gives out roles and channels, and sets the time zone.
 - An editor adds posts only in their own name, and only to a channel that they've been given.
+- A post's editor is someone on the team, so an invitation can't be withdrawn while its invitee has posts.
+- Nobody who's disabled is given a channel or a post.
 - Only a post's editor can reword it, move it, delete it, or mark it ready or published.
 
 ### The calendar

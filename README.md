@@ -24,6 +24,7 @@ Any lead can demote or disable another. NOTES.md has the rest of the rules, and 
 - A published post isn't deleted, and keeps its wording, date and ticks. Its mark can only go back to draft, and it only gains a tick for news that it stops revealing. A lead can still hand it over.
 - No tick or reveal refers to something deleted.
 - Editors add posts only in their own name and channels, and a post stays in its channel.
+- A post only goes to an editor of its channel, and nobody is removed from the team while they have a post. That nobody who's disabled is given a channel is checked on every change, and not proved.
 - Only a lead changes news, reveals, channels, the time zone or someone else's name, or hands a post over.
 
 ### Proved of each request

@@ -72,6 +72,10 @@ Invitation is backend.Change {
 // Removes someone who hasn't accepted, which ends their link and frees their address.
 export mutation withdraw(staff: Staff, edit db: State, edit tx: Tx, id: Text) {
   members.withdraw_invitation(edit tx, id, members.as_staff(staff), database)
+  if db.has_posts(id) {
+    fail calls.invalid("They've been given posts. Hand those over to another editor first.")
+  }
+
   db.names.remove(id)
   db.channels.remove(id)
 }
@@ -80,8 +84,19 @@ export mutation set_role(staff: Staff, edit _db: State, edit tx: Tx, id: Text, r
   members.set_role(edit tx, id, role.rank(), members.as_staff(staff), database)
 }
 
-export mutation set_channel(_: Staff, edit db: State, id: Text, channel: Channel, is_given: Bool) {
+export mutation set_channel(
+  _: Staff,
+  edit db: State,
+  edit tx: Tx,
+  id: Text,
+  channel: Channel,
+  is_given: Bool,
+) {
   if not db.names.has(id) { fail calls.not_found("They're no longer on the team.") }
+  if tx.members.get(id)?.disabled == true {
+    fail calls.invalid("They've been disabled. Enable them first.")
+  }
+
   had = db.channels_of(id)
   db.channels.put(id, Channel.all.filter(it => if it == channel { is_given } else { had.has(it) }))
 }
