@@ -74,6 +74,20 @@ test "a lead sees what another reveal would spoil, chooses it, and then clears i
   })
 }
 
+test "a lead can find next week's newsletter after a year of them" {
+  set_time_limit(120s)
+  at_the_office(team => {
+    for _ in 0..52 {
+      mark_published(team.nia, add_ready_post(team.nia, "Weekly newsletter", march(1)))
+    }
+
+    _ = add_post(team.nia, "Weekly newsletter", march(8))
+    tab = team.lead.open_tab("/news/{add_news(team.lead, "Gala")}")
+    tab.type("Find a post", "weekly")
+    expect tab.texts(css("[role=option]"))[0] == "Weekly newsletter Mon, Mar 8 · Newsletter · Nia"
+  })
+}
+
 test "a lead deletes news, unless it's in a post" {
   at_the_office(team => {
     tab = team.lead.open_tab("/news/{announce(team, "Gala", march(10)).0}")
