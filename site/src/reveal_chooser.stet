@@ -44,6 +44,13 @@ pub view RevealChooser(plan: Plan, item: News) {
 // Posts that already have the news come first. A published post is only offered if it does, or if
 // the lead searches for it.
 fn candidates(plan: Plan, item: News, typed: Str) -> List<Post> {
+  // However many posts there are, the lead can choose any that's still to go out.
+  claim every post in plan.posts.values() {
+    if post.stage is not :published and post.id != item.reveal_id {
+      result.has(post) == text_search.contains(post.title, typed)
+    }
+  }
+
   var found = plan.posts_where(post => {
     post.id != item.reveal_id
       and (post.stage is not :published or post.mentions.has(item.id) or not typed.is_empty())
