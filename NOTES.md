@@ -47,5 +47,6 @@ The brief leaves these open. Each has the answer that the app gives today.
 - "Today" is the day in the team's time zone, which is UTC until a lead sets it.
 - An editor gets one mail for each change of someone else's that withdraws their ready marks. It has a link, and names no post or news.
 - If a post has really gone out too early, a lead makes it the reveal. It can then be marked published.
+- A lead's search for a reveal lists the unpublished posts first, and then at most 50 published ones.
 - Disabling someone takes away their channels. Their posts stay, for a lead to hand over.
 - A deleted post's history is deleted with it.

@@ -41,8 +41,9 @@ pub view RevealChooser(plan: Plan, item: News) {
   </div>
 }
 
-// Posts that already have the news come first. A published post is only offered if it does, or if
-// the lead searches for it.
+// The posts that are still to go out, and then the latest that are published. In each part, those
+// that already have the news come first. A published post is only offered if it does, or if the
+// lead searches for it.
 fn candidates(plan: Plan, item: News, typed: Str) -> List<Post> {
   // However many posts there are, the lead can choose any that's still to go out.
   claim every post in plan.posts.values() {
@@ -51,15 +52,18 @@ fn candidates(plan: Plan, item: News, typed: Str) -> List<Post> {
     }
   }
 
-  var found = plan.posts_where(post => {
+  found = plan.posts_where(post => {
     post.id != item.reveal_id
       and (post.stage is not :published or post.mentions.has(item.id) or not typed.is_empty())
       and text_search.contains(post.title, typed)
   })
 
-  found.sort_by(post => not post.mentions.has(item.id))
-  found.truncate(50)
-  found
+  var upcoming = found.filter(post => post.stage is not :published)
+  var published = found.filter(post => post.stage is :published).reversed()
+  upcoming.sort_by(post => not post.mentions.has(item.id))
+  published.sort_by(post => not post.mentions.has(item.id))
+  published.truncate(50)
+  upcoming + published
 }
 
 view Proposal(plan: Plan, item: News, post: Post, on.close) {
