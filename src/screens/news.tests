@@ -88,6 +88,20 @@ test "a lead can find next week's newsletter after a year of them" {
   })
 }
 
+test "a lead is told beforehand that news which is out can't be given a later reveal" {
+  at_the_office(team => {
+    (gala, story) = announce(team, "Gala", march(1))
+    mark_ready(team.wes, story)
+    mark_published(team.wes, story)
+    _ = add_post(team.nia, "Spring issue", march(15))
+    tab = team.lead.open_tab("/news/{gala}")
+    tab.type("Find a post", "spring")
+    tab.click(css("[role=option]"))
+    expect tab.texts(css(".impact strong")) == ["This can't be saved"]
+    expect tab.texts(css(".impact a")) == ["Gala story"]
+  })
+}
+
 test "a lead deletes news, unless it's in a post" {
   at_the_office(team => {
     tab = team.lead.open_tab("/news/{announce(team, "Gala", march(10)).0}")
