@@ -217,6 +217,11 @@ pub fn Plan.with_reveal(self, item: News, reveal_id: Text?) -> Plan {
   changed
 }
 
+// The published posts that a changed plan would make unsafe. The server refuses such a change.
+pub fn Plan.published_spoilers(self) -> List<Post> {
+  @posts_where(post => post.stage is :published and @is_spoiler(post))
+}
+
 // The posts that aren't spoilers now, and would be in the changed plan.
 pub fn Plan.new_spoilers(self, changed: Plan) -> List<Post> {
   claim every post: Post {

@@ -10,9 +10,12 @@ import ./words
 
 pub fn move_post(plan: Plan, seen: Seen<PostFacts>, date: Date) {
   (post, day) = (copy seen.value.post, words.day(date, plan.today))
-  spoilers = plan.new_spoilers(plan.with_post(Post { ..post, date }))
+  changed = plan.with_post(Post { ..post, date })
+  spoilers = plan.new_spoilers(changed)
   question = "Move “{post.title}” to {day}?"
-  if not spoilers.is_empty() {
+
+  // There's nothing to ask about a move that the server will refuse, and it says why.
+  if not spoilers.is_empty() and changed.published_spoilers().is_empty() {
     is_sure =
       await dialog.confirm(question, detail: consequences(post, spoilers), accept: "Move it")
     if not is_sure { return }

@@ -35,7 +35,7 @@ pub view RevealChooser(plan: Plan, item: News) {
     </combobox.Combobox>
     if plan.posts.get(@picked_id) is some(post) {
       <Proposal key={post.id} plan={plan} item={item} post={post} on.close={@picked_id = ""}/>
-    } else if item.reveal_id is not none and not plan.is_out(item) {
+    } else if can_clear(plan, item) {
       <ClearButton item={item}/>
     }
   </div>
@@ -84,6 +84,10 @@ view Proposal(plan: Plan, item: News, post: Post, on.close) {
     </button>
     <button class="ghost" on.click={on.close()}>"Cancel"</button>
   </div>
+}
+
+fn can_clear(plan: Plan, item: News) -> Bool {
+  item.reveal_id is not none and plan.with_reveal(item, none).published_spoilers().is_empty()
 }
 
 view ClearButton(item: News) {
