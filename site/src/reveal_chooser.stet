@@ -70,6 +70,11 @@ view Proposal(plan: Plan, item: News, post: Post, on.close) {
   live decision = calls.deciding_on(Choice { news: item, post })
 
   <ul class="list"><PostRow plan={plan} post={post}/></ul>
+  if post.stage is :published and not plan.is_out(item) {
+    <p class="alert warning">
+      "This post is already published, so the news will count as out. You can't then choose a later reveal."
+    </p>
+  }
   <Impact plan={plan} changed={plan.with_reveal(item, post.id)}/>
   <div class="row">
     <button

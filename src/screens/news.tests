@@ -102,6 +102,17 @@ test "a lead is told beforehand that news which is out can't be given a later re
   })
 }
 
+test "a lead is warned that choosing a published post makes the news count as out" {
+  at_the_office(team => {
+    (tip, is_published) = (add_ready_post(team.sam, "Tip", march(1)), each(true, false))
+    if is_published { mark_published(team.sam, tip) }
+    tab = team.lead.open_tab("/news/{add_news(team.lead, "Gala")}")
+    tab.type("Find a post", "tip")
+    tab.click(css("[role=option]"))
+    expect tab.has_text(css("aside"), "the news will count as out") == is_published
+  })
+}
+
 test "a lead deletes news, unless it's in a post" {
   at_the_office(team => {
     tab = team.lead.open_tab("/news/{announce(team, "Gala", march(10)).0}")
