@@ -30,9 +30,10 @@ Any lead can demote or disable another. NOTES.md has the rest of the rules, and 
 ### Proved of each request
 - Adding, editing, moving, deleting, marking or handing over a post, choosing a reveal and deleting news are accepted exactly when they're valid. The claims at the top of each mutation say what that takes.
 - Each saves the channel, date, ticks, mark, editor or reveal that was asked for. None moves any other post, even the same editor's.
+- Choosing a reveal changes no post's editor, and no tick but the one that the former reveal gets.
 
 ### Proved of what the team goes by
-- The plan that's sent to the page has every post and piece of news, with the saved dates, ticks, marks and reveals.
+- The plan that's sent to the page has every post and piece of news, with the saved channels, editors, dates, ticks, marks and reveals.
 - A post's earliest safe date and every later day are safe by the server's rule, and no earlier day is.
 - A post counts as a spoiler exactly when it has a date that's unsafe by that rule, and it's told exactly which news it's too early for.
 - An editor's desk has all their unpublished posts, and just the spoilers among them go in its first pile. Their count of spoilers is exact.

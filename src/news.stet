@@ -72,6 +72,19 @@ export mutation choose_reveal(lead: Staff, edit db: State, seen: Seen<Choice>) {
     }
   }
 
+  // A stray tick would hold a post back, and could cost it its mark.
+  claim if succeeds {
+    every id: Text {
+      if (old db).posts.row(id) is some(was) and db.posts.row(id) is some(now) {
+        now.editor_id == was.editor_id and every news_id: Text {
+          now.mentions.has(news_id)
+            == (was.mentions.has(news_id)
+              or ((old db).reveals.row(news_id) == id and db.reveals.row(news_id) != id))
+        }
+      }
+    }
+  }
+
   user = User.of_staff(lead)
   news = shown_news(db, user, seen.value.news.id)
   post = seen.value.post.map(chosen => shown_post(db, user, chosen.id))

@@ -80,6 +80,8 @@ spec fn shows_post(shown: Post?, db: State, user_id: Text, id: Text) -> Bool {
   post = shown else return db.posts.row(id) is none
   db.posts.row(id) is some(saved)
     and post.id == id
+    and post.channel == saved.channel
+    and post.editor_id == saved.editor_id
     and post.is_mine == (saved.editor_id == user_id)
     and post.date == saved.date
     and post.mentions == saved.mentions

@@ -11,7 +11,9 @@ pub view Impact(plan: Plan, changed: Plan, except: Str = "") {
     <div class="impact" role="status">
       <strong class="warning">"This can't be saved"</strong>
       <Affected plan={plan} posts={@in_the_way}/>
-      <small class="muted">"A reveal can't be put off past a published post that has its news."</small>
+      <small class="muted">
+        "A reveal can't be put off past a published post that has its news."
+      </small>
     </div>
   } else if not @spoilers.is_empty() {
     <div class="impact" role="status">
