@@ -5,10 +5,13 @@ The brief leaves these open. Each has the answer that the app gives today.
 
 - **Is later on the same day "strictly after"?** No. Posts have a day and no time, so the earliest safe date is the day after the reveal.
 - **What if news has no reveal yet, or its reveal has no date?** No day is safe for a post that mentions it.
-- **What if a reveal's day passes and nobody marks it published?** Safety still goes by the calendar, so ready marks stay. The posts that follow it get a warning, and can't be marked published until it is.
+- **What if a reveal's day passes and nobody marks it published?** Safety still goes by the calendar, so the posts that follow it are called safe, keep their ready marks and can be given new ones, and nobody is mailed. They get a warning on the calendar, the desk and their own screens, and can't be marked published until it is. One that's queued in another tool could still go out first. The alternative is to withdraw their marks at midnight, even if the reveal did go out.
 - **What if a reveal is itself unsafe, or two posts each mention the other's news?** Safety goes by the dates as they stand, and the posts get a warning. The ticks aren't refused, since they describe what the posts say.
 - **What if a mention really went out on the same day as its published reveal?** It can't be marked published while it has the tick, and it can't be made the reveal, since either would leave a published post unsafe. Its editor can only record it by unticking the news.
-- **May the lead move an editor's post?** No. To cover for someone, a lead can hand the post to another editor of its channel, who may be that lead. The post's history shows it.
+- **May the lead move an editor's post?** No. To cover for someone, a lead can hand the post to another editor of its channel, who may be that lead. The post's history shows it, but its editor isn't told. So a lead who gives themselves the channel can take a post, move it and hand it back, still marked ready.
+- **May a lead choose a post that's already ready or published as a reveal?** Yes, even if it doesn't have the tick, and its editor isn't mailed. A ready post keeps its mark. A published one makes the news count as out, after a warning, and no later reveal can be chosen until its mark is taken back. The alternative is to allow only a post that has the tick.
+- **Who's told when a slip overtakes a disabled editor's ready post?** Nobody is mailed, and it's listed on the leads' desks. The alternative is to mail the leads.
+- **Does disabling a lead end the invitations that they sent?** No. Those stay on Team, for another lead to withdraw. Until then, a lead who invited a second address of their own can get back in.
 
 ## Rules that always hold
 
@@ -18,7 +21,7 @@ The brief leaves these open. Each has the answer that the app gives today.
 - Only a communications lead lists, edits or deletes news, and chooses the post that reveals it.
 - Only a lead invites people, gives out roles and channels, and sets the time zone.
 - An editor adds posts only in their own name, and only to a channel that they've been given.
-- A post's editor is someone on the team, so an invitation can't be withdrawn while its invitee has posts.
+- An invitation can't be withdrawn while its invitee has posts.
 - Nobody who's disabled is given a channel or a post.
 - Only a post's editor can reword it, move it, delete it, or mark it ready or published.
 

@@ -24,7 +24,7 @@ Any lead can demote or disable another. NOTES.md has the rest of the rules, and 
 - A published post isn't deleted, and keeps its wording, date and ticks. Its mark can only go back to draft, and it only gains a tick for news that it stops revealing. A lead can still hand it over.
 - No tick or reveal refers to something deleted.
 - Editors add posts only in their own name and channels, and a post stays in its channel.
-- A post only goes to an editor of its channel, and nobody is removed from the team while they have a post. That nobody who's disabled is given a channel is checked on every change, and not proved.
+- A post only goes to an editor of its channel, and nobody is removed from the team's list while they have a post, though they can be disabled. That nobody who's disabled is given a channel is checked on every change, and not proved.
 - Only a lead changes news, reveals, channels, the time zone or someone else's name, or hands a post over.
 
 ### Proved of each request
@@ -41,18 +41,19 @@ Any lead can demote or disable another. NOTES.md has the rest of the rules, and 
 
 ### Where the proofs stop
 - They take the team's "today" as given. Working that out from the clock and the time zone is only tested.
+- "Safe" goes by the date that a reveal has on the calendar, whether or not it has gone out.
 - They say nothing of a call that panics, which saves nothing.
 - They trust Stet's store, its sign-in, and its carrying of values between the server and the page.
 - They're about changes. A release checks the rows that it starts with for unsafe marks, ready or published posts with no date, and broken links, and won't start on any.
 - They end at the values that a screen is drawn from. Its words, order and markup are only tested.
-- A preview lists exactly the new spoilers in the plan that the page expects after a change. That the server then makes the same plan is only tested.
+- A preview lists exactly the new spoilers in the plan that the page expects after a change. That the server then makes the same plan, or refuses the change when the preview says so, is only tested.
 - The app only knows the news that an editor has ticked, and it publishes nothing itself.
 
 ### What a visitor can learn
 The compiler checks that the titles and notes of news and posts are only read by one function, which takes a signed-in user. That a visitor learns nothing else is tested, and not proved, since Stet's own library decides who gets in. src/visitors.tests plays scenes with and without some news, posts, dates, ticks, marks and reveals, and compares every reply to a stranger, to someone who has signed out and to someone who's disabled. It also lists the routes that are open to them, and looks for wording and dates in the log and the mail. It doesn't compare how long a reply takes.
 
 ### Only tested
-`stet test --scripts` covers the rest: saving titles and notes, the screens and their warnings, the history, the mail, invitations and roles, races, lost replies, crashes and restarts. A plain model checks the server, its mail and the page's previews on random runs of moves, ticks, reveals, marks, publishing, deletions, hand-overs and passing days.
+`stet test --scripts` covers the rest: saving titles and notes, what an open form does when its post changes, the screens and their warnings, the history, the mail, invitations and roles, races, lost replies, crashes and restarts. A plain model checks the server, its mail and the page's previews on random runs of moves, ticks, reveals, marks, publishing, deletions, hand-overs and passing days.
 
 ## Finding your way
 - share/safety.stet is the rule. share/outlook.stet works out the page's verdicts and previews from it.

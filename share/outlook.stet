@@ -217,7 +217,7 @@ pub fn Plan.with_reveal(self, item: News, reveal_id: Text?) -> Plan {
   changed
 }
 
-// The published posts that a changed plan would make unsafe. The server refuses such a change.
+// Only a preview can have any, since the server refuses a change that would make one.
 pub fn Plan.published_spoilers(self) -> List<Post> {
   @posts_where(post => post.stage is :published and @is_spoiler(post))
 }
