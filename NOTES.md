@@ -3,12 +3,7 @@
 ## Open questions
 The brief leaves these open. Each has the answer that the app gives today.
 
-- **Is later on the same day "strictly after"?** No. Posts have a day and no time, so the earliest safe date is the day after the reveal.
-- **What if news has no reveal yet, or its reveal has no date?** No day is safe for a post that mentions it.
 - **What if a reveal's day passes and nobody marks it published?** Safety still goes by the calendar, so the posts that follow it are called safe, keep their ready marks and can be given new ones, and nobody is mailed. They get a warning on the calendar, the desk and their own screens, and can't be marked published until it is. One that's queued in another tool could still go out first. The alternative is to withdraw their marks at midnight, even if the reveal did go out.
-- **What if a reveal is itself unsafe, or two posts each mention the other's news?** Safety goes by the dates as they stand, and the posts get a warning. The ticks aren't refused, since they describe what the posts say.
-- **What if a mention really went out on the same day as its published reveal?** It can't be marked published while it has the tick, and it can't be made the reveal, since either would leave a published post unsafe. Its editor can only record it by unticking the news.
-- **May the lead move an editor's post?** No. To cover for someone, a lead can hand the post to another editor of its channel, who may be that lead. The post's history shows it, but its editor isn't told. So a lead who gives themselves the channel can take a post, move it and hand it back, still marked ready.
 - **May a lead choose a post that's already ready or published as a reveal?** Yes, even if it doesn't have the tick, and its editor isn't mailed. A ready post keeps its mark. A published one makes the news count as out, after a warning, and no later reveal can be chosen until its mark is taken back. The alternative is to allow only a post that has the tick.
 - **Who's told when a slip overtakes a disabled editor's ready post?** Nobody is mailed, and it's listed on the leads' desks. The alternative is to mail the leads.
 - **Does disabling a lead end the invitations that they sent?** No. Those stay on Team, for another lead to withdraw. Until then, a lead who invited a second address of their own can get back in.
@@ -23,10 +18,12 @@ The brief leaves these open. Each has the answer that the app gives today.
 - An editor adds posts only in their own name, and only to a channel that they've been given.
 - An invitation can't be withdrawn while its invitee has posts.
 - Nobody who's disabled is given a channel or a post.
-- Only a post's editor can reword it, move it, delete it, or mark it ready or published.
+- Only a post's editor can reword it, move it, delete it, or mark it ready or published. To cover for someone, a lead can hand the post to another editor of its channel, who may be that lead. It keeps its mark.
 
 ### The calendar
 - A post is safe only if it comes strictly after the reveal of every other post's news that it mentions.
+- Posts have a day and no time, so the earliest safe date is the day after the reveal.
+- No day is safe for a post that mentions news with no reveal, or whose reveal has no date.
 - A piece of news has at most one reveal, and never holds that post back.
 - No post is ever marked ready or published while it's unsafe.
 - Moving an announcement never moves another editor's post.
@@ -42,6 +39,7 @@ The brief leaves these open. Each has the answer that the app gives today.
 ## Other rules that you'd notice
 - A post may have no date, as when an announcement is put off until further notice. Clearing a post's date makes it a draft.
 - An unsafe post can be saved as a draft.
+- If a reveal is itself unsafe, or two posts each mention the other's news, safety goes by the dates as they stand, and the posts get a warning. The ticks aren't refused.
 - If a post's ticks change while its form is open, each box follows the latest change to it.
 - Marking, dragging, deleting or handing over a post is stopped once if the post, or what it reveals, has changed since it was shown.
 - An editor can take back a published mark that was a mistake. The post is then a draft.
@@ -49,7 +47,7 @@ The brief leaves these open. Each has the answer that the app gives today.
 - A post stays in the channel that it was added to.
 - "Today" is the day in the team's time zone, which is UTC until a lead sets it.
 - An editor gets one mail for each change of someone else's that withdraws their ready marks. It has a link, and names no post or news.
-- If a post has really gone out too early, a lead makes it the reveal. It can then be marked published.
+- If a post has really gone out too early, a lead makes it the reveal. It can then be marked published. The exception is a post that went out on the same day as its published reveal. That can't be made the reveal, or be marked published while it has the tick, so its editor records it by unticking the news.
 - A lead's search for a reveal lists the unpublished posts first, and then at most 50 published ones.
 - Disabling someone takes away their channels. Their posts stay, for a lead to hand over.
 - A deleted post's history is deleted with it.
