@@ -1,8 +1,9 @@
 // The people in the scenes, and short ways to make their calls. A scene starts on Monday, March 1,
 // 2027.
 import calls { Edit, ExportCall, Seen }
+import time
 import time { Date }
-import server/scenarios { TestClient }
+import server/scenarios { Checkpoint, TestClient, checkpoint, wait }
 import ../share/plan { Channel, News, Plan, Post, PostFacts }
 import ./account { signed_in }
 import ./main { play }
@@ -92,6 +93,10 @@ pub fn mark_published(client: TestClient, id: Str) {
   client.send(Server.marks.published(seen(client, id)))
 }
 
+pub fn take_mark_back(client: TestClient, id: Str) {
+  client.send(Server.marks.back_to_draft(seen(client, id)))
+}
+
 pub fn add_ready_post(
   client: TestClient,
   title: Title,
@@ -101,4 +106,29 @@ pub fn add_ready_post(
   id = add_post(client, title, date, mentions)
   mark_ready(client, id)
   id
+}
+
+// The ids of the news and its posts, and a checkpoint from when they were all in place.
+pub data Grant { id: Text, story: Text, thanks: Text, roundup: Text, since: Checkpoint }
+
+// Wes's story reveals a grant on March 2. Sam's thanks on March 3 and Nia's roundup on March 5
+// mention it, and all three are ready.
+pub fn plan_grant(team: Office) -> Grant {
+  (id, story) = announce(team, "Grant", march(2))
+  mark_ready(team.wes, story)
+  thanks = add_ready_post(team.sam, "Thanks", march(3), [id])
+  roundup = add_ready_post(team.nia, "Roundup", march(5), [id])
+  wait(1s)  // for any mail
+  Grant { id, story, thanks, roundup, since: checkpoint() }
+}
+
+// How long it is until this time of a day in March, in UTC.
+pub fn until(day: Int, time_of_day: Duration) -> Duration {
+  Duration.from_ms((march(day).start_of_day() + time_of_day).ms() - checkpoint().at)
+}
+
+// Waits for any mail that's on its way, and returns the name that each was sent to, sorted.
+pub fn mailed(since: Checkpoint) -> List<Text> {
+  wait(1s)
+  since.outgoing_calls("MAIL").map(mail => Text(mail.text.cut('@').0.replace("MAIL ", ""))).sorted()
 }

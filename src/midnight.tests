@@ -1,0 +1,99 @@
+import calls { Edit }
+import server/scenarios { kill, send_sigterm, start, wait }
+import ./office {
+  Office, at_the_office, mailed, march, mark_published, mark_ready, plan_grant, plan_of, post_of,
+  take_mark_back, until,
+}
+import ./time_zone
+
+with scenarios
+
+// A post's date, its mark, and what the page makes of it.
+fn standing(team: Office, id: Str) -> Text {
+  (shown, post) = (plan_of(team.lead), post_of(team.lead, id))
+  (some(date), :from(earliest)) = (post.date, shown.earliest(post)) else panic("it has no dates")
+  verdict = if shown.is_spoiler(post) { "spoiler" } else { "safe" }
+  "March {date.day}, {post.stage.name}, {verdict}, from March {earliest.day}"
+}
+
+test "each post that follows an overdue reveal loses its mark as its own day begins" {
+  at_the_office(team => {
+    grant = plan_grant(team)
+    wait(until(3, 5m))
+    expect standing(team, grant.thanks) == "March 3, withdrawn, spoiler, from March 4"
+    expect standing(team, grant.roundup) == "March 5, ready, safe, from March 4"
+    expect mark_ready(team.sam, grant.thanks) fails e and e.message.contains("would give news away")
+    expect mailed(grant.since) == ["sam"]
+
+    wait(until(4, 23h + 59m))
+    expect standing(team, grant.roundup) == "March 5, ready, safe, from March 5"
+    wait(until(5, 5m))
+    expect standing(team, grant.thanks) == "March 3, withdrawn, spoiler, from March 6"
+    expect standing(team, grant.roundup) == "March 5, withdrawn, spoiler, from March 6"
+    expect mailed(grant.since) == ["nia", "sam"]
+    story = post_of(team.wes, grant.story)
+    expect story.stage is :ready and story.date == march(2)
+  })
+}
+
+test "a server that was down at midnight catches up, and a late reveal gives no mark back" {
+  at_the_office(team => {
+    grant = plan_grant(team)
+    wait(until(2, 12h))
+    send_sigterm()
+    wait(until(3, 8h))
+    start([])
+    wait(until(3, 8h + 5m))
+    expect mailed(grant.since) == ["sam"]
+    expect standing(team, grant.thanks) == "March 3, withdrawn, spoiler, from March 4"
+
+    mark_published(team.wes, grant.story)
+    expect standing(team, grant.thanks) == "March 3, withdrawn, safe, from March 3"
+    mark_ready(team.sam, grant.thanks)
+    mark_published(team.sam, grant.thanks)
+  })
+}
+
+test "the marks go at midnight in the team's time zone" {
+  at_the_office(team => {
+    grant = plan_grant(team)
+    _ = team.lead.send(Server.time_zone.set(Edit<Text?>.of("UTC", "America/New_York")))
+    wait(until(3, 4h + 30m))
+    expect standing(team, grant.thanks) == "March 3, ready, safe, from March 3"
+    wait(until(3, 5h + 5m))
+    expect standing(team, grant.thanks) == "March 3, withdrawn, spoiler, from March 4"
+  })
+}
+
+test "a time zone that makes a reveal overdue withdraws the marks at once, and for good" {
+  at_the_office(team => {
+    grant = plan_grant(team)
+    wait(until(2, 20h))
+    _ = team.lead.send(Server.time_zone.set(Edit<Text?>.of("UTC", "Asia/Tokyo")))
+    expect standing(team, grant.thanks) == "March 3, withdrawn, spoiler, from March 4"
+    _ = team.lead.send(Server.time_zone.set(Edit<Text?>.of("Asia/Tokyo", "UTC")))
+    expect standing(team, grant.thanks) == "March 3, withdrawn, safe, from March 3"
+    expect mailed(grant.since) == ["sam"]
+  })
+}
+
+test "taking back a reveal's published mark withdraws marks at once, but no published one" {
+  at_the_office(team => {
+    grant = plan_grant(team)
+    wait(until(2, 12h))
+    mark_published(team.wes, grant.story)
+    wait(until(3, 12h))
+    mark_published(team.sam, grant.thanks)
+    wait(until(5, 12h))
+    take_mark_back(team.wes, grant.story)
+    expect standing(team, grant.thanks) == "March 3, published, safe, from March 3"
+    expect standing(team, grant.roundup) == "March 5, withdrawn, spoiler, from March 6"
+    expect mailed(grant.since) == ["nia"] and plan_of(team.sam).my_spoiler_count() == 0
+
+    saved = plan_of(team.lead)
+    kill()
+    start([])
+    wait(5m)
+    expect plan_of(team.lead) == saved
+  })
+}
