@@ -72,6 +72,13 @@ pub fn Plan.earliest(self, post: Post) -> Earliest {
 pub fn Plan.is_spoiler(self, post: Post) -> Bool {
   claim result == @spoils(post)
 
+  // A post that could go out now is never called safe while its news isn't out.
+  claim if post.stage is not :published and post.date is some(day) and day <= @today {
+    every id in post.mentions {
+      if @news.get(id) is some(item) and item.reveal_id != post.id { result or @is_out(item) }
+    }
+  }
+
   post.date is not none and not safety.is_safe(post.date, @reveal_dates(post))
 }
 

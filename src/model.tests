@@ -1,6 +1,6 @@
 // Plays random changes on the real server, and compares it, its mail and the page's verdicts and
 // previews with a plain model, which shares no code with any of them.
-import calls { Seen }
+import calls { Edit, Seen }
 import time { Date }
 import server/scenarios { Checkpoint, TestClient, checkpoint, wait }
 import ../share/plan { Channel, Plan, Post, Stage }
@@ -12,6 +12,7 @@ import ./people { id_of }
 import ./marks
 import ./posts
 import ./news
+import ./time_zone
 
 type PostNumber = Int where 0 <= it < 4
 type NewsNumber = Int where 0 <= it < 2
@@ -44,6 +45,7 @@ type Step =
   | delete_news(NewsNumber)
   | hand_over(PostNumber, Person)
   | next_day
+  | switch_zone
 
 // ## The model
 
@@ -62,6 +64,7 @@ fn new_post(editor: Person, day: Int) -> PlainPost {
 
 data Model {
   today: Int = 1,
+  is_a_day_behind: Bool = false,  // by its time zone
   posts: List<PlainPost> = [
     new_post(:wes, 1), new_post(:nia, 2), new_post(:sam, 3), new_post(:sam, 4),
   ],
@@ -73,7 +76,11 @@ fn Model.is_safe_on(self, i: Int, day: Int) -> Bool {
   for news, is_ticked in @posts[i].ticks {
     if not is_ticked { continue }
     revealer = @reveals[news] else return false
-    if revealer != i and day <= (@posts[revealer].day else return false) { return false }
+    if revealer == i { continue }
+    var goes_out = @posts[revealer].day else return false
+    is_overdue = goes_out < @today and @posts[revealer].stage is not :published
+    if is_overdue and @posts[i].stage is not :published { goes_out = @today }
+    if day <= goes_out { return false }
   }
 
   true
@@ -112,7 +119,7 @@ fn Model.sender(self, step: Step) -> Person {
     :move(i, _) | :drag(i, _) | :tick(i, _) | :untick(i) => @posts[i].editor
     :mark(i) | :publish(i) | :take_back(i) | :delete(i) => @posts[i].editor
     :meddle(_, person) => person
-    :choose(_, _) | :delete_news(_) | :hand_over(_, _) | :next_day => :lead
+    :choose(_, _) | :delete_news(_) | :hand_over(_, _) | :next_day | :switch_zone => :lead
   }
 }
 
@@ -134,6 +141,10 @@ fn Model.apply(edit self, step: Step) {
     :delete_news(_) => {}
     :hand_over(i, person) => @posts[i].editor = person
     :next_day => @today += 1
+    :switch_zone => {
+      @today += if @is_a_day_behind { 1 } else { -1 }
+      @is_a_day_behind = not @is_a_day_behind
+    }
   }
 }
 
@@ -152,7 +163,7 @@ fn Model.after(self, step: Step) -> Model? {
   }
 
   for loser in losers {
-    if loser != @sender(step) { next.mailed.push(loser) }
+    if step is :next_day or loser != @sender(step) { next.mailed.push(loser) }
   }
 
   next
@@ -209,7 +220,16 @@ fn World.apply(edit self, step: Step, sender: Person, today: Int) {
     }
     :hand_over(i, person) =>
       client.send(Server.posts.hand_over(seen(client, @posts[i]), @user_ids[Int(person)]))
-    :next_day => wait(24h, jumps: 1)
+    :next_day => {
+      wait(24h, jumps: 1)
+      wait(2s)  // for the server to notice the jump
+    }
+    :switch_zone => {
+      // At 09:00 UTC, it's still the day before in Pago Pago.
+      zone = client.send(Server.time_zone.current())
+      other: Text = if zone == "UTC" { "Pacific/Pago_Pago" } else { "UTC" }
+      _ = client.send(Server.time_zone.set(Edit<Text?>.of(zone, other)))
+    }
   }
 }
 
@@ -311,7 +331,8 @@ test "they agree through a week that goes wrong in every way" with scenarios {
   at_the_office(team => {
     refused = play_steps(team, [
       // The first reveal slips and comes back, and is then forgotten for a day.
-      :drag(0, 2), :drag(0, 0), :mark(1), :next_day, :publish(1), :publish(0), :publish(1),
+      :drag(0, 2), :drag(0, 0), :mark(1), :next_day, :publish(1), :mark(1), :publish(0), :mark(1),
+      :publish(1),
       // Its mark is taken back, but a post that follows it is already out.
       :mark(0), :take_back(0), :drag(0, 1), :move(0, none), :move(0, -1), :choose(0, 3), :delete(0),
       // That post becomes the reveal, and the first is deleted.
@@ -322,7 +343,7 @@ test "they agree through a week that goes wrong in every way" with scenarios {
     ])
 
     expect refused == [
-      :publish(1), :mark(0), :drag(0, 1), :move(0, none), :choose(0, 3), :delete(0),
+      :publish(1), :mark(1), :mark(0), :drag(0, 1), :move(0, none), :choose(0, 3), :delete(0),
       :hand_over(3, :nia), :meddle(3, :sam), :delete_news(1),
     ]
   })

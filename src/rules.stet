@@ -95,6 +95,15 @@ pub fn none_backdated(before: State, after: State, today: Date) -> Bool {
   })
 }
 
+// A ready post may go out as soon as its day has come, so by then its news has to be out.
+pub fn ready_in_turn(before: State, after: State, today: Date) -> Bool {
+  after.posts.all_changes(before.posts, (id, was, now) => {
+    post = now else return true
+    if post.stage is not :ready or was?.stage == :ready { return true }
+    (post.date is some(day) and day > today) or post.mentions.all(it => after.is_out_for(it, id))
+  })
+}
+
 pub fn published_in_turn(before: State, after: State, today: Date) -> Bool {
   after.posts.all_changes(before.posts, (id, was, now) => {
     post = now else return true

@@ -176,6 +176,11 @@ pub State is saved_state.Stored {
     kept_days = tx.keeps_rule("no post is scheduled for a past day", none_backdated)
     proved require kept_days
 
+    ready_in_turn = rules.ready_in_turn(before, after, today)
+    kept_waiting =
+      tx.keeps_rule("a post that's due is only ready if its news is out", ready_in_turn)
+    proved require kept_waiting
+
     in_turn = rules.published_in_turn(before, after, today)
     kept_turns = tx.keeps_rule("a post is published in its turn", in_turn)
     proved require kept_turns
