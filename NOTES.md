@@ -3,7 +3,6 @@
 ## Open questions
 The brief leaves these open. Each has the answer that the app gives today.
 
-- **What if a reveal's day passes and nobody marks it published?** Safety still goes by the calendar, so the posts that follow it are called safe, keep their ready marks and can be given new ones, and nobody is mailed. They get a warning on the calendar, the desk and their own screens, and can't be marked published until it is. One that's queued in another tool could still go out first. The alternative is to withdraw their marks at midnight, even if the reveal did go out.
 - **May a lead choose a post that's already ready or published as a reveal?** Yes, even if it doesn't have the tick, and its editor isn't mailed. A ready post keeps its mark. A published one makes the news count as out, after a warning, and no later reveal can be chosen until its mark is taken back. The alternative is to allow only a post that has the tick.
 - **Who's told when a slip overtakes a disabled editor's ready post?** Nobody is mailed, and it's listed on the leads' desks. The alternative is to mail the leads.
 - **Does disabling a lead end the invitations that they sent?** No. Those stay on Team, for another lead to withdraw. Until then, a lead who invited a second address of their own can get back in.
@@ -24,10 +23,14 @@ The brief leaves these open. Each has the answer that the app gives today.
 - A post is safe only if it comes strictly after the reveal of every other post's news that it mentions.
 - Posts have a day and no time, so the earliest safe date is the day after the reveal.
 - No day is safe for a post that mentions news with no reveal, or whose reveal has no date.
+- A reveal is overdue once its day has passed unpublished. For the unpublished posts that follow it, it counts as going out today, until it's marked published. Published posts are judged by the dates on the calendar.
+- So an unpublished post that's dated today or earlier is never shown as safe or given a ready mark while a reveal that it follows is unpublished.
 - A piece of news has at most one reveal, and never holds that post back.
-- No post is ever marked ready or published while it's unsafe.
+- No post is given a ready or published mark while it's unsafe.
 - Moving an announcement never moves another editor's post.
 - A change that makes a ready post unsafe withdraws its mark at once. Nobody else can take the mark from a post that's still safe.
+- If a new day makes a ready post unsafe, its mark is withdrawn within five minutes of the team's midnight, or of the server's next start.
+- A passing day moves no post, and takes the mark from no published post or safe post.
 - A post with no date is never marked ready or published.
 - A post that stops being the reveal still has the news in it, so it counts as mentioning that until its editor unticks it.
 - A withdrawn mark never comes back by itself, even if its own editor moves the reveal back.
@@ -47,6 +50,8 @@ The brief leaves these open. Each has the answer that the app gives today.
 - A post stays in the channel that it was added to.
 - "Today" is the day in the team's time zone, which is UTC until a lead sets it.
 - An editor gets one mail for each change of someone else's that withdraws their ready marks. It has a link, and names no post or news.
+- When a new day withdraws marks, each editor gets that same mail, even if the reveal is theirs, and the history blames nobody. That's so even if someone's change, just after midnight, is what takes the marks off.
+- A post that follows an overdue reveal keeps its mark, with a warning, until its own day begins.
 - If a post has really gone out too early, a lead makes it the reveal. It can then be marked published. The exception is a post that went out on the same day as its published reveal. That can't be made the reveal, or be marked published while it has the tick, so its editor records it by unticking the news.
 - A lead's search for a reveal lists the unpublished posts first, and then at most 50 published ones.
 - Disabling someone takes away their channels. Their posts stay, for a lead to hand over.

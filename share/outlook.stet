@@ -4,7 +4,10 @@ part of plan
 // The brief's rule, for one piece of news. It shares no code with the verdicts that it judges.
 pub spec fn Plan.is_too_early_for(self, post: Post, day: Date, item: News) -> Bool {
   reveal_id = item.reveal_id else return true
-  reveal_id != post.id and not (@posts.get(reveal_id)?.date is some(first) and first < day)
+  is_awaited = post.stage is not :published and @posts.get(reveal_id)?.stage != :published
+  reveal_id != post.id
+    and (not (@posts.get(reveal_id)?.date is some(first) and first < day)
+      or (is_awaited and day <= @today))
 }
 
 // Only an unsaved form can have a tick for news that isn't listed, and the server refuses to save
@@ -58,8 +61,19 @@ pub fn Plan.waits(self, post: Post) -> List<Wait> {
   })
 }
 
+// A reveal that's overdue counts as going out today.
+pub fn Plan.expected_date(self, announcement: Post?) -> Date? {
+  post = try announcement
+  if @is_overdue(post) { @today } else { post.date }
+}
+
+// A post that has gone out is judged by the dates on the calendar.
+fn Plan.date_to_follow(self, post: Post, wait: Wait) -> Date? {
+  if post.stage is :published { wait.announcement?.date } else { @expected_date(wait.announcement) }
+}
+
 fn Plan.reveal_dates(self, post: Post) -> List<Date?> {
-  @waits(post).map(wait => wait.announcement?.date)
+  @waits(post).map(wait => @date_to_follow(post, wait))
 }
 
 pub fn Plan.earliest(self, post: Post) -> Earliest {
@@ -98,7 +112,7 @@ pub fn Plan.given_away(self, post: Post) -> List<Wait> {
   }
 
   if post.date is none { return [] }
-  @waits(post).filter(wait => not safety.comes_after(post.date, wait.announcement?.date))
+  @waits(post).filter(wait => not safety.comes_after(post.date, @date_to_follow(post, wait)))
 }
 
 pub fn Plan.gives_away(self, post: Post, item: News) -> Bool {

@@ -1,5 +1,5 @@
-// Mails an editor when someone else's change withdraws a ready mark of theirs, since that post may
-// already be queued in another tool. The mail has only a link, so it can't leak the news.
+// Mails an editor when a new day or someone else's change withdraws a ready mark of theirs, since
+// that post may be queued in another tool. The mail has only a link, so it can't leak the news.
 import error
 import smtp
 import server/backend { Tx }
@@ -16,10 +16,15 @@ Alerts is jobs.Queue { name = "alerts" }
 
 // Queues one mail for each editor, however many of their posts a change has overtaken.
 pub fn queue(db: State, edit tx: Tx, changes: [(Text, Change)]) {
-  withdrawn = changes.filter(((_, change)) => change is :marked(:withdrawn))
-  for editor_id in Set.of(withdrawn.filter_map(((id, _)) => db.posts.get(id)?.editor_id)) {
-    if editor_id != tx.user_id { Alerts {}.add(edit tx, editor_id, editor_id) }
+  var editor_ids = Set<Text>()
+  for (id, change) in changes {
+    editor_id = db.posts.get(id)?.editor_id else continue
+    if change is :lapsed or (change is :marked(:withdrawn) and editor_id != tx.user_id) {
+      editor_ids.add(editor_id)
+    }
   }
+
+  for editor_id in editor_ids { Alerts {}.add(edit tx, editor_id, editor_id) }
 }
 
 // Runs until the server stops. If mail isn't set up, the alerts are dropped.

@@ -5,6 +5,7 @@ import server/store
 import ../share/plan { Stage }
 import ./access
 import ./account
+import ./embargo
 import ./state { Post, State }
 
 pub type Change =
@@ -15,7 +16,9 @@ pub type Change =
   | handed_to(name: Text)
   | made_reveal
   | no_longer_reveal
+  | lapsed  // Its ready mark was withdrawn by a new day, and not by anyone's change.
 
+// `user_id` is "" if nobody did it.
 pub data Entry { at: Moment, user_id: Text, change: Change }
 
 // The key is the post's id and then the entry's.
@@ -34,7 +37,7 @@ export query of_post(user: User, db: State, id: Text) -> List<ShownEntry> {
 }
 
 // Returns what has happened between two states, each with the id of its post.
-pub fn changes(before: State, after: State) -> List<(Text, Change)> {
+pub fn changes(before: State, after: State, today: Date) -> List<(Text, Change)> {
   var found = List<(Text, Change)>()
   _ = after.reveals.all_changes(before.reveals, (_, was, now) => {
     if was is some(id) { found.push((id, :no_longer_reveal)) }
@@ -47,7 +50,10 @@ pub fn changes(before: State, after: State) -> List<(Text, Change)> {
     for change in changes_to_post(after, was, post) {
       // A former reveal is given a tick, which isn't an edit that anyone made.
       if change is :edited and found.has((id, :no_longer_reveal)) { continue }
-      found.push((id, change))
+
+      // Just after midnight, someone's change can withdraw a mark that was already due to go.
+      has_lapsed = change is :marked(:withdrawn) and not embargo.is_safe(before, id, today)
+      found.push((id, if has_lapsed { :lapsed } else { change }))
     }
 
     true
@@ -68,6 +74,7 @@ fn changes_to_post(db: State, earlier: Post?, now: Post) -> List<Change> {
 
 pub fn record(edit entries: History, edit tx: Tx, happened: [(Text, Change)]) {
   for (post_id, change) in happened {
-    entries.insert((post_id, tx.new_id()), Entry { at: tx.now, user_id: tx.user_id, change })
+    user_id: Text = if change is :lapsed { "" } else { tx.user_id }
+    entries.insert((post_id, tx.new_id()), Entry { at: tx.now, user_id, change })
   }
 }

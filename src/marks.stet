@@ -5,7 +5,7 @@ import ../share/plan { PostFacts, Stage }
 import ./access
 import ./embargo
 import ./planning { are_current }
-import ./posts { as_seen, check_unpublished }
+import ./posts { as_seen, check_unpublished, others_stay_put }
 import ./state { Post, State }
 
 // Whether that post's mark is all that has changed.
@@ -16,20 +16,20 @@ spec fn is_marked(before: State, after: State, id: Text, stage: Stage) -> Bool {
     and after.posts.row(id) == Post { ..post, stage }
 }
 
-export mutation ready(user: User, edit db: State, seen: Seen<PostFacts>) {
+export mutation ready(user: User, edit db: State, edit tx: Tx, seen: Seen<PostFacts>) {
   spec asked = seen.value.post
   claim succeeds
     == (are_current(old db, user, seen.value)
       and asked.is_mine
       and asked.stage is not :published
       and asked.date is not none
-      and not embargo.gives_news_away(old db, asked.id))
+      and not embargo.gives_news_away(old db, asked.id, (old db).today(tx.now)))
   claim if succeeds { is_marked(old db, db, asked.id, :ready) }
 
   (id, post) = as_seen(db, user, seen)
   check_unpublished(post)
   if post.date is none { fail calls.invalid("Give this post a date first.") }
-  if not embargo.is_safe(db, id) {
+  if not embargo.is_safe(db, id, db.today(tx.now)) {
     fail calls.invalid("This post would give news away on its date, so it can't be marked ready.")
   }
 
@@ -63,11 +63,18 @@ export mutation published(user: User, edit db: State, edit tx: Tx, seen: Seen<Po
   db.posts.put(id, Post { ..post, stage: :published })
 }
 
-// This also takes back a published mark that was a mistake.
-export mutation back_to_draft(user: User, edit db: State, seen: Seen<PostFacts>) {
-  claim succeeds == (are_current(old db, user, seen.value) and seen.value.post.is_mine)
-  claim if succeeds { is_marked(old db, db, seen.value.post.id, :draft) }
+// This also takes back a published mark that was a mistake, which can leave a reveal overdue.
+export mutation back_to_draft(user: User, edit db: State, edit tx: Tx, seen: Seen<PostFacts>) {
+  spec asked = seen.value.post
+  claim succeeds == (are_current(old db, user, seen.value) and asked.is_mine)
+  claim if succeeds and asked.stage is not :published { is_marked(old db, db, asked.id, :draft) }
+  claim if succeeds and asked.stage is :published {
+    (old db).posts.row(asked.id) is some(saved)
+      and db.posts.row(asked.id) == Post { ..saved, stage: :draft }
+      and others_stay_put(old db, db, asked.id, (old db).today(tx.now))
+  }
 
   (id, post) = as_seen(db, user, seen)
   db.posts.put(id, Post { ..post, stage: :draft })
+  if post.stage is :published { embargo.withdraw_unsafe_marks(edit db, db.today(tx.now)) }
 }

@@ -1,7 +1,7 @@
 import server/scenarios { wait }
 import ./office {
-  Office, add_post, add_ready_post, announce, at_the_office, choosing, edit_post, march,
-  mark_published, mark_ready, move_post, post_of, seen,
+  Office, add_post, add_ready_post, announce, at_the_office, choosing, edit_post, jump_to_midnight,
+  march, mark_published, mark_ready, move_post, post_of, seen,
 }
 
 with scenarios
@@ -25,9 +25,12 @@ test "a post isn't published while its reveal is overdue" {
     teaser = add_ready_post(team.sam, "Teaser", march(2), [gala])
     edit_post(team.wes, story, typed => typed.mentions.push(gala))
     mark_ready(team.wes, story)
-    wait(24h)
+    jump_to_midnight(2)  // The teaser keeps its mark for a moment.
     expect mark_published(team.sam, teaser) fails e and e.message.contains("“Gala” isn't out yet")
+    wait(5m)
+    expect mark_published(team.sam, teaser) fails e and e.message.contains("marked ready")
     mark_published(team.wes, story)
+    mark_ready(team.sam, teaser)
     mark_published(team.sam, teaser)
   })
 }

@@ -1,8 +1,11 @@
 import calls { Edit }
+import tasks
 import server/scenarios { kill, send_sigterm, start, wait }
+import ./history
+import ./marks
 import ./office {
-  Office, at_the_office, mailed, march, mark_published, mark_ready, plan_grant, plan_of, post_of,
-  take_mark_back, until,
+  Office, add_ready_post, at_the_office, edit_post, jump_to_midnight, mailed, march, mark_published,
+  mark_ready, plan_grant, plan_of, post_of, seen, take_mark_back, until,
 }
 import ./time_zone
 
@@ -95,5 +98,64 @@ test "taking back a reveal's published mark withdraws marks at once, but no publ
     start([])
     wait(5m)
     expect plan_of(team.lead) == saved
+  })
+}
+
+test "each editor is mailed once and nobody is blamed, even if a change comes just after midnight" {
+  at_the_office(team => {
+    grant = plan_grant(team)
+    own = ["Figures", "Photos"].map(title => add_ready_post(team.wes, title, march(3), [grant.id]))
+    jump_to_midnight(3)
+    expect standing(team, grant.thanks) == "March 3, ready, spoiler, from March 4"
+    match each(0..3) {
+      0 => {}
+      1 => take_mark_back(team.wes, grant.story)
+      else => {
+        edit_post(team.wes, grant.story, typed => { typed.title = "Good news" })
+        expect post_of(team.sam, grant.thanks).stage is :withdrawn
+      }
+    }
+
+    wait(until(3, 5m))
+    expect mailed(grant.since) == ["sam", "wes"]
+    for id in own + [grant.thanks] {
+      latest = team.nia.send(Server.history.of_post(id))[0]
+      expect latest.change is :lapsed and latest.name == ""
+    }
+  })
+}
+
+test "a post that's marked ready just as its reveal's mark is taken back doesn't end up ready" {
+  at_the_office(team => {
+    grant = plan_grant(team)
+    take_mark_back(team.sam, grant.thanks)
+    wait(until(3, 9h), jumps: 1)
+    mark_published(team.wes, grant.story)
+    racers = [
+      (copy team.wes, Server.marks.back_to_draft(seen(team.wes, grant.story))),
+      (copy team.sam, Server.marks.ready(seen(team.sam, grant.thanks))),
+    ]
+
+    simulate(only: [], () => {
+      replies = tasks.map_index(2, i => racers[i].0.post_call(racers[i].1))
+      expect replies[0].status() == 200
+      expect post_of(team.sam, grant.thanks).stage
+        == if replies[1].status() == 200 { :withdrawn } else { :draft }
+    })
+  })
+}
+
+test "whatever fails at midnight, the mark goes and its editor is told" {
+  set_time_limit(5m)
+  at_the_office(team => {
+    grant = plan_grant(team)
+    wait(until(3, 0s) - 1s, jumps: 1)
+    simulate(() => wait(3s))
+    wait(4m)
+    expect post_of(team.sam, grant.thanks).stage is :withdrawn
+
+    // A mail can come twice, if the server stops just after the relay has taken it.
+    wait(30m, jumps: 10)
+    expect Set.of(mailed(grant.since)) == Set<Text>.of(["sam"])
   })
 }

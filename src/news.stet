@@ -49,7 +49,7 @@ export mutation delete(lead: Staff, edit db: State, seen: Seen<News>) {
 // goes on hold.
 pub data Choice { news: News, post: Post? }
 
-export mutation choose_reveal(lead: Staff, edit db: State, seen: Seen<Choice>) {
+export mutation choose_reveal(lead: Staff, edit db: State, edit tx: Tx, seen: Seen<Choice>) {
   spec asked = seen.value
   claim if embargo.nothing_cleared_spoils(old db) {
     succeeds
@@ -93,7 +93,8 @@ export mutation choose_reveal(lead: Staff, edit db: State, seen: Seen<Choice>) {
 
   if news.reveal_id is some(former_id) { keep_as_mention(edit db, former_id, news.id) }
   if post is some(chosen) { db.reveals.put(news.id, chosen.id) } else { db.reveals.remove(news.id) }
-  embargo.withdraw_unsafe_marks(edit db)
+  embargo.check_published_are_safe(db)
+  embargo.withdraw_unsafe_marks(edit db, db.today(tx.now))
 }
 
 // A post that was written to reveal news still has it, and so could spoil the new reveal.

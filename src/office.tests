@@ -3,7 +3,7 @@
 import calls { Edit, ExportCall, Seen }
 import time
 import time { Date }
-import server/scenarios { Checkpoint, TestClient, checkpoint, wait }
+import server/scenarios { Checkpoint, TestClient, checkpoint, move_clock, wait }
 import ../share/plan { Channel, News, Plan, Post, PostFacts }
 import ./account { signed_in }
 import ./main { play }
@@ -125,6 +125,13 @@ pub fn plan_grant(team: Office) -> Grant {
 // How long it is until this time of a day in March, in UTC.
 pub fn until(day: Int, time_of_day: Duration) -> Duration {
   Duration.from_ms((march(day).start_of_day() + time_of_day).ms() - checkpoint().at)
+}
+
+// Goes to the first second of a day in March, before the server has acted on it. To get that
+// moment, the clock jumps right after the server's look at it on the minute.
+pub fn jump_to_midnight(day: Int) {
+  wait(Duration.from_ms(60_100 - checkpoint().at % 60_000))
+  move_clock(until(day, 0s))
 }
 
 // Waits for any mail that's on its way, and returns the name that each was sent to, sorted.

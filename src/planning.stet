@@ -11,7 +11,9 @@ import ./state { State }
 
 export query current(user: User, db: State, now: Now) -> Plan {
   claim succeeds
-  claim if succeeds { shows_all(result, db, user.id) }
+  claim if succeeds {
+    shows_all(result, db, user.id) and result.today == db.today(now)
+  }
 
   Plan {
     today: db.today(now),
@@ -93,6 +95,7 @@ pub proof fn verdicts_agree(shown: Plan, db: State, user_id: Text, post: Post, d
   require shows_all(shown, db, user_id) and rules.no_link_is_broken(db)
   require shown.posts.get(post.id) == post
 
-  claim shown.earliest(post).allows(day) == not would_give_news_away(db, post.id, day)
-  claim shown.is_spoiler(post) == (post.date is not none and gives_news_away(db, post.id))
+  claim shown.earliest(post).allows(day) == not would_give_news_away(db, post.id, day, shown.today)
+  claim shown.is_spoiler(post)
+    == (post.date is not none and gives_news_away(db, post.id, shown.today))
 }

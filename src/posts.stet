@@ -56,6 +56,7 @@ export mutation update(
   id: Text,
   change: Edit<Details>,
 ) -> Details {
+  spec today = (old db).today((old tx).now)
   claim if nothing_cleared_spoils(old db) {
     succeeds
       == ((old db).posts.row(id) is some(saved)
@@ -69,7 +70,8 @@ export mutation update(
   }
 
   claim if succeeds {
-    is_as_typed(db, id, change.over(details(user, old db, id))) and others_stay_put(old db, db, id)
+    is_as_typed(db, id, change.over(details(user, old db, id)))
+      and others_stay_put(old db, db, id, today)
   }
 
   // Saving the form never gives a mark, and only takes one that the post can't keep.
@@ -77,7 +79,7 @@ export mutation update(
     if saved.date is none {
       saved.stage is :draft
     } else {
-      saved.stage == withdrawn_if_unsafe(db, id, (old db).posts.row(id))?.stage
+      saved.stage == withdrawn_if_unsafe(db, id, (old db).posts.row(id), today)?.stage
     }
   }
 
@@ -90,12 +92,14 @@ export mutation update(
   post.mentions = listed_news(db, typed.mentions)
   if post.date is none { post.stage = :draft }
   db.posts.put(id, post)
-  embargo.withdraw_unsafe_marks(edit db)
+  embargo.check_published_are_safe(db)
+  embargo.withdraw_unsafe_marks(edit db, db.today(tx.now))
   details(user, db, id)
 }
 
 export mutation move(user: User, edit db: State, edit tx: Tx, seen: Seen<PostFacts>, date: Date) {
   spec asked = seen.value.post
+  spec today = (old db).today((old tx).now)
   claim if nothing_cleared_spoils(old db) {
     succeeds
       == (are_current(old db, user, seen.value)
@@ -107,15 +111,16 @@ export mutation move(user: User, edit db: State, edit tx: Tx, seen: Seen<PostFac
 
   claim if succeeds {
     (old db).posts.row(asked.id) is some(saved)
-      and db.posts.row(asked.id) == withdrawn_if_unsafe(db, asked.id, Post { ..saved, date })
-      and others_stay_put(old db, db, asked.id)
+      and db.posts.row(asked.id) == withdrawn_if_unsafe(db, asked.id, Post { ..saved, date }, today)
+      and others_stay_put(old db, db, asked.id, today)
   }
 
   (id, post) = as_seen(db, user, seen)
   check_unpublished(post)
   check_not_past(date, db.today(tx.now))
   db.posts.put(id, Post { ..post, date })
-  embargo.withdraw_unsafe_marks(edit db)
+  embargo.check_published_are_safe(db)
+  embargo.withdraw_unsafe_marks(edit db, db.today(tx.now))
 }
 
 export mutation delete(user: User, edit db: State, seen: Seen<PostFacts>) {
@@ -223,9 +228,9 @@ spec fn is_as_typed(db: State, id: Text, typed: Details) -> Bool {
 }
 
 // Every other post is as it was, even the same editor's, but for a mark that has to be withdrawn.
-spec fn others_stay_put(before: State, after: State, id: Text) -> Bool {
+pub spec fn others_stay_put(before: State, after: State, id: Text, today: Date) -> Bool {
   identical(after, State { ..before, posts: after.posts }) and every other: Text {
     other == id
-      or after.posts.row(other) == withdrawn_if_unsafe(after, other, before.posts.row(other))
+      or after.posts.row(other) == withdrawn_if_unsafe(after, other, before.posts.row(other), today)
   }
 }

@@ -6,6 +6,7 @@ import ./account_mail
 import ./alerts
 import ./history
 import ./marks
+import ./midnight
 import ./news
 import ./people
 import ./planning
@@ -35,6 +36,7 @@ pub fn add(edit router: backend.Router) {
   backend.add_sign_out(edit router, database)
   router.background(() => account_mail.send_links(database))
   router.background(() => alerts.send_queued())
+  router.background(() => midnight.keep_watch())
 }
 
 // Says who sent each request.

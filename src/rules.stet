@@ -56,35 +56,40 @@ pub fn former_reveals_are_ticked(before: State, after: State) -> Bool {
   })
 }
 
-pub fn marked_fairly(before: State, after: State, user_id: Str) -> Bool {
+pub fn marked_fairly(before: State, after: State, user_id: Str, today: Date) -> Bool {
   after.posts.all_changes(before.posts, (id, was, now) => {
     (some(earlier), some(post)) = (was, now) else return true
     earlier.editor_id == user_id
       or post.stage == earlier.stage
-      or (earlier.stage is :ready and post.stage is :withdrawn and not embargo.is_safe(after, id))
+      or (earlier.stage is :ready
+        and post.stage is :withdrawn
+        and not embargo.is_safe(after, id, today))
   })
 }
 
 // This covers a user's own posts too. A mark is given or taken back by a change that does nothing
 // else. Any other change can only take it from a post that's left unsafe, or with no date.
-pub fn marked_on_purpose(before: State, after: State) -> Bool {
+pub fn marked_on_purpose(before: State, after: State, today: Date) -> Bool {
   after.posts.all_changes(before.posts, (id, was, now) => {
     post = now else return true
     earlier = was else return post.stage is :draft
     if post.stage == earlier.stage { return true }
     match post.stage {
-      :withdrawn => earlier.stage is :ready and not embargo.is_safe(after, id)
+      :withdrawn => earlier.stage is :ready and not embargo.is_safe(after, id, today)
       :draft if post.date is none => true
       else => only_a_mark_changed(before, after, id)
     }
   })
 }
 
+// Taking back a published mark can leave a reveal overdue, so that may withdraw other marks too.
 fn only_a_mark_changed(before: State, after: State, marked_id: Str) -> Bool {
+  was_published = before.posts.get(marked_id)?.stage == :published
   after.reveals.all_changes(before.reveals, (_, _, _) => false)
     and after.posts.all_changes(before.posts, (id, was, now) => {
       (some(earlier), some(post)) = (was, now) else return false
-      id == marked_id and post == Post { ..earlier, stage: post.stage }
+      (id == marked_id or (was_published and post.stage is :withdrawn))
+        and post == Post { ..earlier, stage: post.stage }
     })
 }
 

@@ -109,7 +109,7 @@ pub State is saved_state.Stored {
   staff_role = Role.lead.rank()
 
   fn add_to_change(before: State, edit after: State, edit tx: saved_state.Tx) {
-    changes = history.changes(before, after)
+    changes = history.changes(before, after, before.today(tx.now))
     history.record(edit after.history, edit tx, changes)
     alerts.queue(after, edit tx, changes)
   }
@@ -163,15 +163,15 @@ pub State is saved_state.Stored {
     kept_ticks = tx.keeps_rule("a post that stops being the reveal mentions the news", still_ticked)
     proved require kept_ticks
 
-    marked_fairly = rules.marked_fairly(before, after, tx.user_id)
+    today = after.today(tx.now)
+    marked_fairly = rules.marked_fairly(before, after, tx.user_id, today)
     kept_marks = tx.keeps_rule("others only take the mark from an unsafe post", marked_fairly)
     proved require kept_marks
 
-    on_purpose = rules.marked_on_purpose(before, after)
+    on_purpose = rules.marked_on_purpose(before, after, today)
     kept_on_purpose = tx.keeps_rule("a mark is never given as a side effect", on_purpose)
     proved require kept_on_purpose
 
-    today = before.today(tx.now)
     none_backdated = rules.none_backdated(before, after, today)
     kept_days = tx.keeps_rule("no post is scheduled for a past day", none_backdated)
     proved require kept_days
@@ -195,6 +195,13 @@ pub State is saved_state.Stored {
       proved require if rules.no_link_is_broken(before) { rules.no_link_is_broken(after) }
       proved require if embargo.nothing_cleared_spoils(before) {
         embargo.nothing_cleared_spoils(after)
+      }
+
+      // A change that makes a ready post unsafe can't leave its mark for midnight.stet to take.
+      proved require every id: Text {
+        if embargo.is_wrongly_ready(after, id, today) {
+          embargo.is_wrongly_ready(before, id, before.today(tx.now))
+        }
       }
     }
   }

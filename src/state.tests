@@ -203,6 +203,27 @@ test "a post is published in its turn" {
     == (before.posts.get("story")?.stage == :published)
 }
 
+test "a post that's due is only marked ready if its news is out" {
+  (day, is_out) = (each(9, 10, 11), each(true, false))
+  var before = sample()
+  change(edit before, "story", post => { post.date = march(8) })
+  change(edit before, "teaser", post => { (post.date, post.stage) = (march(day), :draft) })
+  if is_out { mark(edit before, "story", :published) }
+  expect is_allowed_from(before, "sam", db => mark(edit db, "teaser", :ready))
+    == (is_out or day > 10)
+}
+
+test "a passing day only takes the mark from a ready post that's due ahead of its news" {
+  (day, is_out) = (each(10, 11), each(true, false))
+  stage: Stage = each(:ready, :published)
+  var before = sample()
+  change(edit before, "story", post => { post.date = march(8) })
+  change(edit before, "teaser", post => { (post.date, post.stage) = (march(day), stage) })
+  if is_out { mark(edit before, "story", :published) }
+  expect is_allowed_from(before, "", db => mark(edit db, "teaser", :withdrawn))
+    == (stage is :ready and day == 10 and not is_out)
+}
+
 test "a published post stays as it is, until it goes back to being a draft" {
   expect not is_allowed("sam", db => change(edit db, "old", post => { post.date = march(10) }))
   expect not is_allowed("sam", db => change(edit db, "old", post => { post.wording = titled("B") }))

@@ -8,7 +8,7 @@ import server/two_worlds
 import ./account { mailed_code }
 import ./main { play }
 import ./office {
-  Office, add_news, add_post, add_ready_post, announce, at_the_office, choosing, edit_post, march,
+  Office, add_news, add_post, add_ready_post, announce, at_the_office, choosing, edit_post, jump_to_midnight, march,
   mark_published, move_post, open_office, seen,
 }
 import ./people { invited }
@@ -120,7 +120,7 @@ test "no wording or date reaches the log or a mail, even from a refusal" {
     teaser = add_ready_post(team.sam, "Handshake", march(17), [merger])
     edit_post(team.sam, teaser, typed => { typed.notes = "Acme buys us" })
     early = add_ready_post(team.sam, "Handshake", march(2), [merger])
-    wait(24h)
+    jump_to_midnight(2)  // That post is still ready, so the refusal names its news.
     expect mark_published(team.sam, early) fails e and e.message.contains("Merger")
     move_post(team.wes, story, march(23))
     wait(1m)

@@ -82,7 +82,7 @@ view DeskPost(plan: Plan, post: Post) {
       <p class="muted">"{words.day(post.date, plan.today)} · Earliest safe date: {@earliest}"</p>
       for item in plan.revealed_by(post.id) { <p>"It reveals “{item.title}”."</p> }
       for wait in plan.given_away(post) key wait.news.id {
-        <p class="danger">{words.why_too_early(wait, plan.today)}</p>
+        <p class="danger">{words.why_too_early(plan, wait)}</p>
       }
       <Cautions plan={plan} post={post}/>
     </div>

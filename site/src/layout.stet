@@ -40,15 +40,6 @@ pub view Shell(children: view()) in Layout {
 
   task live { await Server.follow_changes() }
 
-  // Nothing is saved at midnight, so a page that's left open wouldn't hear that the day has
-  // changed.
-  task follow_the_date {
-    loop {
-      await sleep(5m)
-      Server.refresh()
-    }
-  }
-
   <div class="shell">
     <header>
       <a class="brand" href="/"><Icon name={icons.megaphone}/>{app_name}</a>

@@ -17,7 +17,7 @@ pub view MonthGrid(plan: Plan, month: YearMonth, posts: [Post], followed: News?)
 
   fn is_too_early(day: Date) -> Bool {
     if @drag.held is some(post) { return not plan.earliest(post).allows(day) }
-    followed is some(item) and not safety.comes_after(day, plan.reveal_of(item)?.date)
+    followed is some(item) and not safety.comes_after(day, plan.expected_date(plan.reveal_of(item)))
   }
 
   <div class="stack" on.touchmove={if @drag.held is not none { event.prevent_default() }}>

@@ -9,7 +9,7 @@ pub view PostHistory(entries: [ShownEntry], today: Date) {
     <h2>"History"</h2>
     <ol class="history">
       for i, entry in entries key entries.size - i {
-        <li class.withdrawn={entry.change is :marked(:withdrawn)}>
+        <li class.withdrawn={entry.change is :marked(:withdrawn) | :lapsed}>
           <p>{describe(entry, today)}</p>
           <small class="muted"><RelativeTime at={entry.at} is_past={true}/></small>
         </li>
@@ -28,6 +28,7 @@ fn describe(entry: ShownEntry, today: Date) -> Text {
     :moved(from, to) => "{name} moved it from {words.day(from, today)} to {words.day(to, today)}."
     :marked(:draft) => "{name} made it a draft again."
     :marked(:withdrawn) => "A change by {name} made it unsafe, so its ready mark was withdrawn."
+    :lapsed => "A reveal that it follows was overdue, so its ready mark was withdrawn."
     :marked(stage) => "{name} marked it {stage.name}."
     :handed_to(editor) => "{name} handed it over to {editor}."
     :made_reveal => "{name} chose it as a reveal."

@@ -24,7 +24,7 @@ pub view Timeline(plan: Plan, item: News) {
   live announcement = plan.reveal_of(item)
 
   // The reveal's own day is still too early for other posts.
-  live days_under_wraps = match @announcement?.date {
+  live days_under_wraps = match plan.expected_date(@announcement) {
     some(date) => (time.days_between(plan.today, date) + 1).clamp(0, days_shown)
     none => days_shown
   }

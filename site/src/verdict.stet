@@ -24,7 +24,7 @@ pub view Verdict(plan: Plan, post: Post, children: view()) {
         <Icon name={icons.shield_check}/>"Safe on {words.day(post.date, plan.today)}"
       }
     </h2>
-    for wait in @given_away key wait.news.id { <p>{words.why_too_early(wait, plan.today)}</p> }
+    for wait in @given_away key wait.news.id { <p>{words.why_too_early(plan, wait)}</p> }
     <p>"Earliest safe date: " <strong>{words.earliest(plan.earliest(post), plan.today)}</strong></p>
     children()
   </div>

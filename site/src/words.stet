@@ -1,7 +1,7 @@
 // How the page puts dates and verdicts into words.
 import locale
 import time { Date }
-import ../../share/plan { Caution, Post, Wait }
+import ../../share/plan { Caution, Plan, Post, Wait }
 import ../../share/safety { Earliest }
 
 // Gives "Wed, Mar 10", with the year too if that isn't this one.
@@ -34,11 +34,16 @@ pub fn reveal_plan(announcement: Post?, today: Date) -> Text {
   "{post.editor} reveals it on {date} · {channel}"
 }
 
-pub fn why_too_early(wait: Wait, today: Date) -> Text {
+pub fn why_too_early(plan: Plan, wait: Wait) -> Text {
   title = "“{wait.news.title}”"
   post = wait.announcement else return "No post has been chosen to reveal {title} yet."
   if post.date is none { return "{post.editor} hasn't set a date to reveal {title}." }
-  "{post.editor} reveals {title} on {day(post.date, today)}."
+  date = day(post.date, plan.today)
+  if plan.is_overdue(post) {
+    return "{post.editor} was due to reveal {title} on {date}, and hasn't marked that published."
+  }
+
+  "{post.editor} reveals {title} on {date}."
 }
 
 pub fn my_spoilers(count: Int) -> Text {

@@ -52,9 +52,8 @@ test "an editor is warned of an overdue reveal, and told why they can't publish"
     expect not tab.is_visible("Mark published")
     wait(5m + 5s)
     expect tab.has_text(css(".caution"), "was due on Mon, Mar 1 and isn't marked published")
-    tab.click("Mark published")
-    tab.click("Yes, it's out")
-    expect tab.has_text(css("body"), "“Gala” isn't out yet")
+    expect tab.has_text(css(".verdict.unsafe"), "Wes was due to reveal “Gala” on Mon, Mar 1")
+    expect not tab.is_visible("Mark published")
   })
 }
 

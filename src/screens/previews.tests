@@ -12,18 +12,19 @@ test "each way to put off a reveal says what will follow exactly when the server
   at_the_office(team => {
     ((gala, story), (grant, _)) =
       (announce(team, "Gala", march(1)), announce(team, "Grant", march(10)))
-    teaser = add_ready_post(team.sam, "Teaser", march(2), [gala])
+    is_too_late = each(false, true)
+    teaser = add_ready_post(team.sam, "Teaser", march(if is_too_late { 2 } else { 3 }), [gala])
     _ = add_post(team.nia, "Spring issue", march(15))
-    wait(24h)
 
     // Sam's teaser may go out before Wes takes back his story, which then has to wait for the
     // grant.
     mark_ready(team.wes, story)
     mark_published(team.wes, story)
-    is_too_late = each(false, true)
+    wait(24h)
     if is_too_late { mark_published(team.sam, teaser) }
     team.wes.send(Server.marks.back_to_draft(seen(team.wes, story)))
     edit_post(team.wes, story, typed => typed.mentions.push(grant))
+    expect post_of(team.sam, teaser).stage.is_cleared()
 
     (wes, lead) = (team.wes.open_tab("/posts/{story}"), team.lead.open_tab("/news/{gala}"))
     (tab, promise, button) = match each(0..4) {
