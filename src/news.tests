@@ -2,8 +2,8 @@ import server/scenarios { anonymous }
 import ./account { signed_in }
 import ./main { play }
 import ./office {
-  Office, add_news, add_post, announce, at_the_office, choosing, edit_post, march, move_post,
-  news_of, plan_of, post_of, seen,
+  Office, add_news, add_post, add_ready_post, announce, at_the_office, choosing, edit_post, mailed,
+  march, mark_published, move_post, news_of, plan_grant, plan_of, post_of, seen, take_mark_back,
 }
 import ./people { invited }
 import ./planning
@@ -51,6 +51,22 @@ test "a lead can't choose a post that has moved since they saw it" with scenario
     stale = choosing(lead, gala, teaser)
     move_post(sam, teaser, march(2))
     expect lead.send(stale) fails e and e.code == "changed_elsewhere"
+  })
+}
+
+test "a published post that never ticked the news can't be its reveal until its mark is taken back"
+    with scenarios {
+  at_the_office(team => {
+    Office { lead, sam, .. } = team
+    (grant, hello) = (plan_grant(team), add_ready_post(sam, "Hello", march(1)))
+    mark_published(sam, hello)
+    expect lead.send(choosing(lead, grant.id, hello)) fails e
+      and e.message.contains("Its editor has to take back its published mark first.")
+    expect news_of(lead, grant.id).reveal_id == grant.story and mailed(grant.since).is_empty()
+
+    take_mark_back(sam, hello)
+    lead.send(choosing(lead, grant.id, hello))
+    expect news_of(lead, grant.id).reveal_id == hello
   })
 }
 

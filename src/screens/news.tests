@@ -1,8 +1,8 @@
 import test_tabs { css }
-import server/scenarios
+import server/scenarios { wait }
 import ../office {
   add_news, add_post, add_ready_post, announce, at_the_office, march, mark_published, mark_ready,
-  plan_of,
+  plan_grant, plan_of,
 }
 
 with scenarios, test_tabs
@@ -110,6 +110,20 @@ test "a lead is warned that choosing a published post makes the news count as ou
     tab.type("Find a post", "tip")
     tab.click(css("[role=option]"))
     expect tab.has_text(css("aside"), "the news will count as out") == is_published
+  })
+}
+
+test "the chooser only offers a published post if it has the tick" {
+  at_the_office(team => {
+    grant = plan_grant(team)
+    mark_published(team.sam, add_ready_post(team.sam, "Hello", march(1)))
+    wait(24h)
+    mark_published(team.wes, grant.story)
+    wait(24h)
+    mark_published(team.sam, grant.thanks)
+    tab = team.lead.open_tab("/news/{grant.id}")
+    tab.type("Find a post", "h")
+    expect tab.texts(css(".two-lines > span")) == ["Thanks"]
   })
 }
 
