@@ -105,6 +105,8 @@ fn Model.allows(self, step: Step) -> Bool {
     :move(i, some(ahead)) => ahead >= 0 or @posts[i].day == @today + ahead
     :drag(_, ahead) => ahead >= 0
     :meddle(i, person) => person == @posts[i].editor
+    :choose(news, some(i)) if @reveals[news] != i =>
+      @posts[i].stage is not :published or @posts[i].ticks[news]
     :mark(i) => @may_be_ready(i)
     :publish(i) => @may_publish(i)
     :delete(i) => not @reveals.has(i)
@@ -333,6 +335,8 @@ test "they agree through a week that goes wrong in every way" with scenarios {
       // The first reveal slips and comes back, and is then forgotten for a day.
       :drag(0, 2), :drag(0, 0), :mark(1), :next_day, :publish(1), :mark(1), :publish(0), :mark(1),
       :publish(1),
+      // It never had the second piece of news, so it's too late for it to reveal that.
+      :choose(1, 0),
       // Its mark is taken back, but a post that follows it is already out.
       :mark(0), :take_back(0), :drag(0, 1), :move(0, none), :move(0, -1), :choose(0, 3), :delete(0),
       // That post becomes the reveal, and the first is deleted.
@@ -343,8 +347,8 @@ test "they agree through a week that goes wrong in every way" with scenarios {
     ])
 
     expect refused == [
-      :publish(1), :mark(1), :mark(0), :drag(0, 1), :move(0, none), :choose(0, 3), :delete(0),
-      :hand_over(3, :nia), :meddle(3, :sam), :delete_news(1),
+      :publish(1), :mark(1), :choose(1, 0), :mark(0), :drag(0, 1), :move(0, none), :choose(0, 3),
+      :delete(0), :hand_over(3, :nia), :meddle(3, :sam), :delete_news(1),
     ]
   })
 }

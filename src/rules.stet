@@ -56,6 +56,16 @@ pub fn former_reveals_are_ticked(before: State, after: State) -> Bool {
   })
 }
 
+// A published reveal makes its news count as out, so its editor has to have said that it has it.
+pub fn published_reveals_had_the_news(before: State, after: State) -> Bool {
+  after.reveals.all_changes(before.reveals, (news_id, was, now) => {
+    id = now else return true
+    was == id
+      or after.posts.get(id)?.stage != :published
+      or (before.posts.get(id) is some(post) and post.mentions.has(news_id))
+  })
+}
+
 pub fn marked_fairly(before: State, after: State, user_id: Str, today: Date) -> Bool {
   after.posts.all_changes(before.posts, (id, was, now) => {
     (some(earlier), some(post)) = (was, now) else return true

@@ -163,6 +163,13 @@ pub State is saved_state.Stored {
     kept_ticks = tx.keeps_rule("a post that stops being the reveal mentions the news", still_ticked)
     proved require kept_ticks
 
+    had_the_news = rules.published_reveals_had_the_news(before, after)
+    kept_reveals = tx.keeps_rule(
+      "a published post only becomes the reveal of news that it has ticked",
+      had_the_news,
+    )
+    proved require kept_reveals
+
     today = after.today(tx.now)
     marked_fairly = rules.marked_fairly(before, after, tx.user_id, today)
     kept_marks = tx.keeps_rule("others only take the mark from an unsafe post", marked_fairly)

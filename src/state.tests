@@ -82,6 +82,24 @@ test "a post only stops being the reveal if it's left with a tick" {
   expect allowed == is_ticked
 }
 
+test "a published post only becomes the reveal of news that it has ticked" {
+  var before = sample()
+  before.reveals.put("cafe", "older")
+  (is_published, is_ticked) = (each(true, false), each(true, false))
+  mark(edit before, "older", :draft)
+  if not is_published { mark(edit before, "old", :draft) }
+  if is_ticked {
+    change(edit before, "old", post => post.mentions.push("cafe"))
+  }
+
+  allowed = is_allowed_from(before, "lead", db => {
+    db.reveals.put("cafe", "old")
+    change(edit db, "older", post => post.mentions.push("cafe"))
+  })
+
+  expect allowed == (is_ticked or not is_published)
+}
+
 test "a post with no date can't stay ready, even if it mentions nothing" {
   stage: Stage = each(:ready, :draft)
   undated = Post { ..post_by("sam", 11), date: none, stage }
@@ -236,8 +254,10 @@ test "a published post stays as it is, until it goes back to being a draft" {
 test "a published post keeps its ticks, and only gains one for news that it stops revealing" {
   expect not is_allowed("sam", db => change(edit db, "old", post => post.mentions.clear()))
 
+  var before = sample()
+  mark(edit before, "older", :draft)
   is_replaced = each(true, false)
-  allowed = is_allowed("lead", db => {
+  allowed = is_allowed_from(before, "lead", db => {
     change(edit db, "old", post => post.mentions.push("roof"))
     if is_replaced { db.reveals.put("roof", "older") }
   })

@@ -52,6 +52,8 @@ fn candidates(plan: Plan, item: News, typed: Str) -> List<Post> {
     }
   }
 
+  claim every post in result { post.stage is not :published or post.mentions.has(item.id) }
+
   found = plan.posts_where(post => {
     post.id != item.reveal_id
       and (post.stage is not :published or post.mentions.has(item.id) or not typed.is_empty())
