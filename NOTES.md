@@ -3,7 +3,6 @@
 ## Open questions
 The brief leaves these open. Each has the answer that the app gives today.
 
-- **May a lead choose a post that's already ready or published as a reveal?** Yes, even if it doesn't have the tick, and its editor isn't mailed. A ready post keeps its mark. A published one makes the news count as out, after a warning, and no later reveal can be chosen until its mark is taken back. The alternative is to allow only a post that has the tick.
 - **Who's told when a slip overtakes a disabled editor's ready post?** Nobody is mailed, and it's listed on the leads' desks. The alternative is to mail the leads.
 - **Does disabling a lead end the invitations that they sent?** No. Those stay on Team, for another lead to withdraw. Until then, a lead who invited a second address of their own can get back in.
 
@@ -26,6 +25,7 @@ The brief leaves these open. Each has the answer that the app gives today.
 - A reveal is overdue once its day has passed unpublished. For the unpublished posts that follow it, it counts as going out today, until it's marked published. Published posts are judged by the dates on the calendar.
 - So an unpublished post that's dated today or earlier is never shown as safe or given a ready mark while a reveal that it follows is unpublished.
 - A piece of news has at most one reveal, and never holds that post back.
+- A lead can choose any unpublished post as a reveal, but a published one only if it has ticked that news. Reveals that were already chosen stay.
 - No post is given a ready or published mark while it's unsafe.
 - Moving an announcement never moves another editor's post.
 - A change that makes a ready post unsafe withdraws its mark at once. Nobody else can take the mark from a post that's still safe.
@@ -53,6 +53,7 @@ The brief leaves these open. Each has the answer that the app gives today.
 - When a new day withdraws marks, each editor gets that same mail, even if the reveal is theirs, and the history blames nobody. That's so even if someone's change, just after midnight, is what takes the marks off.
 - A post that follows an overdue reveal keeps its mark, with a warning, until its own day begins.
 - If a post has really gone out too early, a lead makes it the reveal. It can then be marked published. The exception is a post that went out on the same day as its published reveal. That can't be made the reveal, or be marked published while it has the tick, so its editor records it by unticking the news.
-- A lead's search for a reveal lists the unpublished posts first, and then at most 50 published ones.
+- A lead's search for a reveal lists the unpublished posts first, and then at most 50 published ones that have the tick.
+- A ready post keeps its mark when it's made a reveal. A published one makes the news count as out, after a warning.
 - Disabling someone takes away their channels. Their posts stay, for a lead to hand over.
 - A deleted post's history is deleted with it.

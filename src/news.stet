@@ -1,7 +1,7 @@
 // What a lead does: listing news, and choosing the post that reveals each piece.
 import calls { Edit, Seen }
 import server/backend { Staff, Tx, User }
-import ../share/plan { News, Post }
+import ../share/plan { News, Post, why_it_cannot_reveal }
 import ./access
 import ./embargo
 import ./planning { is_current, shown_news, shown_post }
@@ -55,6 +55,7 @@ export mutation choose_reveal(lead: Staff, edit db: State, edit tx: Tx, seen: Se
     succeeds
       == (is_current_news(old db, lead, asked.news)
         and (if asked.post is some(shown) { is_current(old db, User.of_staff(lead), shown) })
+        and not went_out_without_it(asked)
         and not overtakes_published(old db, asked))
   }
 
@@ -90,6 +91,9 @@ export mutation choose_reveal(lead: Staff, edit db: State, edit tx: Tx, seen: Se
   post = seen.value.post.map(chosen => shown_post(db, user, chosen.id))
   seen.check_unchanged(Choice { news, post })
   if news.reveal_id == post?.id { return }
+  if post is some(chosen) and not chosen.can_reveal(news) {
+    fail calls.invalid(why_it_cannot_reveal)
+  }
 
   if news.reveal_id is some(former_id) { keep_as_mention(edit db, former_id, news.id) }
   if post is some(chosen) { db.reveals.put(news.id, chosen.id) } else { db.reveals.remove(news.id) }
@@ -108,6 +112,14 @@ fn keep_as_mention(edit db: State, post_id: Str, news_id: Str) {
 
 spec fn is_current_news(db: State, lead: Staff, seen: News) -> Bool {
   shown_news(db, User.of_staff(lead), seen.id) returns shown and shown == seen
+}
+
+// Whether the new reveal would be a published post that never ticked the news.
+spec fn went_out_without_it(choice: Choice) -> Bool {
+  choice.post is some(post)
+    and choice.news.reveal_id != post.id
+    and post.stage is :published
+    and not post.mentions.has(choice.news.id)
 }
 
 // Whether the news is in a published post that wouldn't come after the chosen one.

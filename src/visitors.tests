@@ -8,8 +8,8 @@ import server/two_worlds
 import ./account { mailed_code }
 import ./main { play }
 import ./office {
-  Office, add_news, add_post, add_ready_post, announce, at_the_office, choosing, edit_post, jump_to_midnight, march,
-  mark_published, move_post, open_office, seen,
+  Office, add_news, add_post, add_ready_post, announce, at_the_office, choosing, edit_post,
+  jump_to_midnight, march, mark_published, move_post, open_office, seen,
 }
 import ./people { invited }
 import ./news
@@ -59,8 +59,9 @@ test "an outsider can't tell a post's wording, date, ticks or mark, or which pos
         typed.mentions.push(roof)
       })
 
+      chosen = lead.post_call(choosing(lead, roof, reel))
       mark_published(sam, reel)
-      lead.post_call(choosing(lead, roof, reel))
+      chosen
     })
 
     for visitor in visitors { pry(visitor) }

@@ -3,7 +3,7 @@ import calls
 import text_search
 import widgets/combobox
 import widgets/dialog
-import ../../share/plan { News, Plan, Post }
+import ../../share/plan { News, Plan, Post, why_it_cannot_reveal }
 import ../../src/news { Choice }
 import ./impact { Impact }
 import ./parts { PostRow }
@@ -42,8 +42,7 @@ pub view RevealChooser(plan: Plan, item: News) {
 }
 
 // The posts that are still to go out, and then the latest that are published. In each part, those
-// that already have the news come first. A published post is only offered if it does, or if the
-// lead searches for it.
+// that already have the news come first. A published post is only offered if it does.
 fn candidates(plan: Plan, item: News, typed: Str) -> List<Post> {
   // However many posts there are, the lead can choose any that's still to go out.
   claim every post in plan.posts.values() {
@@ -56,7 +55,7 @@ fn candidates(plan: Plan, item: News, typed: Str) -> List<Post> {
 
   found = plan.posts_where(post => {
     post.id != item.reveal_id
-      and (post.stage is not :published or post.mentions.has(item.id) or not typed.is_empty())
+      and post.can_reveal(item)
       and text_search.contains(post.title, typed)
   })
 
@@ -72,6 +71,14 @@ view Proposal(plan: Plan, item: News, post: Post, on.close) {
   live decision = calls.deciding_on(Choice { news: item, post })
 
   <ul class="list"><PostRow plan={plan} post={post}/></ul>
+
+  // It may have been published since it was picked.
+  if not post.can_reveal(item) and item.reveal_id != post.id {
+    <p class="alert warning">{why_it_cannot_reveal}</p>
+    <button on.click={on.close()}>"Cancel"</button>
+    return
+  }
+
   if post.stage is :published and not plan.is_out(item) {
     <p class="alert warning">
       "This post is already published, so the news will count as out. You can't then choose a later reveal."

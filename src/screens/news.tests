@@ -2,7 +2,7 @@ import test_tabs { css }
 import server/scenarios { wait }
 import ../office {
   add_news, add_post, add_ready_post, announce, at_the_office, march, mark_published, mark_ready,
-  plan_grant, plan_of,
+  plan_grant, plan_of, take_mark_back,
 }
 
 with scenarios, test_tabs
@@ -77,12 +77,16 @@ test "a lead sees what another reveal would spoil, chooses it, and then clears i
 test "a lead can find next week's newsletter after a year of them" {
   set_time_limit(120s)
   at_the_office(team => {
+    (gala, story) = announce(team, "Gala", march(1))
+    mark_ready(team.wes, story)
+    mark_published(team.wes, story)
+    wait(24h)
     for _ in 0..52 {
-      mark_published(team.nia, add_ready_post(team.nia, "Weekly newsletter", march(1)))
+      mark_published(team.nia, add_ready_post(team.nia, "Weekly newsletter", march(2), [gala]))
     }
 
     _ = add_post(team.nia, "Weekly newsletter", march(8))
-    tab = team.lead.open_tab("/news/{add_news(team.lead, "Gala")}")
+    tab = team.lead.open_tab("/news/{gala}")
     tab.type("Find a post", "weekly")
     expect tab.texts(css("[role=option]"))[0] == "Weekly newsletter Mon, Mar 8 · Newsletter · Nia"
   })
@@ -104,12 +108,30 @@ test "a lead is told beforehand that news which is out can't be given a later re
 
 test "a lead is warned that choosing a published post makes the news count as out" {
   at_the_office(team => {
-    (tip, is_published) = (add_ready_post(team.sam, "Tip", march(1)), each(true, false))
+    (gala, story) = announce(team, "Gala", march(1))
+    (tip, is_published) = (add_ready_post(team.sam, "Tip", march(2), [gala]), each(true, false))
+    mark_ready(team.wes, story)
+    mark_published(team.wes, story)
+    wait(24h)
     if is_published { mark_published(team.sam, tip) }
-    tab = team.lead.open_tab("/news/{add_news(team.lead, "Gala")}")
+    take_mark_back(team.wes, story)
+    tab = team.lead.open_tab("/news/{gala}")
     tab.type("Find a post", "tip")
     tab.click(css("[role=option]"))
     expect tab.has_text(css("aside"), "the news will count as out") == is_published
+  })
+}
+
+test "a lead is told if the post that they've picked is published meanwhile, without the tick" {
+  at_the_office(team => {
+    tip = add_ready_post(team.sam, "Tip", march(1))
+    tab = team.lead.open_tab("/news/{add_news(team.lead, "Gala")}")
+    tab.type("Find a post", "tip")
+    tab.click(css("[role=option]"))
+    mark_published(team.sam, tip)
+    wait(15s)
+    expect tab.has_text(css("aside"), "Its editor has to take back its published mark first.")
+    expect not tab.is_visible("Make it the reveal")
   })
 }
 
