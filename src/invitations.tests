@@ -1,4 +1,4 @@
-import server/scenarios { Checkpoint, TestClient, anonymous, checkpoint, wait }
+import server/scenarios { Checkpoint, TestClient, anonymous, checkpoint, kill, start, wait }
 import ./account { mailed_code, signed_in }
 import ./main { play }
 import ./people { invited }
@@ -49,5 +49,79 @@ test "disabling or demoting a lead ends their invitations, until another lead se
     new_code = invite(lead, "Bo")
     expect not works(bos_code) and works(new_code)
     expect signed_in("Bo").send(Server.account.my_name()) == "Bo"
+  })
+}
+
+type Lead = ann | dee
+type Guest = bo | cy | eve
+
+type Step =
+  | invite(Lead, Guest, Role)
+  | set_role(Lead, Role)
+  | set_disabled(Lead, Bool)
+  | try_to_get_in(Guest)
+  | restart
+
+// Where a guest should stand.
+type Standing = outside | invited_by(Lead) | inside
+
+test "a guest gets in just if whoever last invited them has been a lead ever since" (
+  steps: [Step; 12],
+) {
+  set_time_limit(5m)
+  play_steps(steps)
+}
+
+test "an invitation belongs to its last sender, and doesn't come back with them" {
+  play_steps([
+    :invite(:dee, :bo, :editor), :invite(:ann, :cy, :editor), :try_to_get_in(:eve),
+    :set_role(:dee, :lead), :set_disabled(:dee, false), :set_disabled(:ann, true), :restart,
+    :set_disabled(:ann, false),
+  ])
+}
+
+const opening: List<Step> = [
+  :invite(:ann, :bo, :lead), :invite(:dee, :cy, :editor), :invite(:ann, :eve, :editor),
+]
+
+fn play_steps(steps: [Step]) {
+  play(() => {
+    ids = Lead.all.map(lead => invited(lead.name, :lead).1)
+    (first, since) = (signed_in("lead"), checkpoint())
+    var is_lead = [true, true], is_disabled = [false, false]
+    var guests = Guest.all.map(_ => Standing.outside)
+    for step in opening + steps + Guest.all.map(guest => Step.try_to_get_in(guest)) {
+      match step {
+        :invite(lead, guest, role) => {
+          if is_disabled[Int(lead)] or not is_lead[Int(lead)] { continue }
+          if guests[Int(guest)] is :inside { continue }
+          _ = invite(signed_in(lead.name), guest.name, role)
+          guests[Int(guest)] = :invited_by(lead)
+        }
+        :set_role(lead, role) => {
+          first.send(Server.people.set_role(ids[Int(lead)], role))
+          is_lead[Int(lead)] = role is :lead
+        }
+        :set_disabled(lead, is_now) => {
+          first.send(Server.people.set_disabled(ids[Int(lead)], is_now))
+          is_disabled[Int(lead)] = is_now
+        }
+        :try_to_get_in(guest) => {
+          is_welcome = guests[Int(guest)] is not :outside
+          expect can_get_in(guest.name, since) == is_welcome
+          if is_welcome { guests[Int(guest)] = :inside }
+        }
+        :restart => {
+          kill()
+          start([])
+        }
+      }
+
+      for edit standing in guests {
+        if standing is :invited_by(lead) and (is_disabled[Int(lead)] or not is_lead[Int(lead)]) {
+          standing = :outside
+        }
+      }
+    }
   })
 }
