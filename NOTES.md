@@ -4,7 +4,6 @@
 The brief leaves these open. Each has the answer that the app gives today.
 
 - **Who's told when a slip overtakes a disabled editor's ready post?** Nobody is mailed, and it's listed on the leads' desks. The alternative is to mail the leads.
-- **Does disabling a lead end the invitations that they sent?** No. Those stay on Team, for another lead to withdraw. Until then, a lead who invited a second address of their own can get back in.
 
 ## Rules that always hold
 
@@ -14,6 +13,7 @@ The brief leaves these open. Each has the answer that the app gives today.
 - Only a communications lead lists, edits or deletes news, and chooses the post that reveals it.
 - Only a lead invites people, gives out roles and channels, and sets the time zone.
 - An editor adds posts only in their own name, and only to a channel that they've been given.
+- Disabling or demoting a lead ends the pending invitations that they were the last to send. Those invitees can't get in, even by a password reset, until a lead invites them again.
 - An invitation can't be withdrawn while its invitee has posts.
 - Nobody who's disabled is given a channel or a post.
 - Only a post's editor can reword it, move it, delete it, or mark it ready or published. To cover for someone, a lead can hand the post to another editor of its channel, who may be that lead. It keeps its mark.
@@ -56,4 +56,5 @@ The brief leaves these open. Each has the answer that the app gives today.
 - A lead's search for a reveal lists the unpublished posts first, and then at most 50 published ones that have the tick.
 - A ready post keeps its mark when it's made a reveal. A published one makes the news count as out, after a warning.
 - Disabling someone takes away their channels. Their posts stay, for a lead to hand over.
+- Someone whose invitation has ended keeps their posts and channels, and Team says "Invitation ended". Enabling or promoting its sender doesn't bring it back.
 - A deleted post's history is deleted with it.

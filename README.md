@@ -9,7 +9,9 @@ The communications lead lists the news, and chooses the post that reveals each p
 
 Open http://127.0.0.1:8081 and sign in with those, as the lead. On Team, invite the editors, tick their channels and set the time zone. `stet run` prints the mail that it would send. It needs Node 22.15 or later.
 
-Any lead can demote or disable another. NOTES.md has the rest of the rules, and the questions that the brief leaves open.
+Any lead can demote or disable another, which ends the pending invitations that they were the last to send. That doesn't cover invitations from before the app began to save their senders, in January 2027. Those work until they expire, a week after they were sent, so look for them on Team when you remove a lead.
+
+NOTES.md has the rest of the rules.
 
 ## What's proved, and what's tested
 ### Proved for every change that the server can make

@@ -1,7 +1,13 @@
-import server/scenarios { Checkpoint, TestClient, anonymous, checkpoint, kill, start, wait }
+import tasks
+import test_tabs { css }
+import server/scenarios {
+  Checkpoint, TestClient, anonymous, checkpoint, kill, set_peer, start, stored_rows, wait,
+}
 import ./account { mailed_code, signed_in }
 import ./main { play }
-import ./people { invited }
+import ./office { Office, add_ready_post, at_the_office, march, post_of, seen }
+import ./people { id_of, invited }
+import ./posts
 import ./reset
 import ./roles { Role }
 
@@ -49,6 +55,75 @@ test "disabling or demoting a lead ends their invitations, until another lead se
     new_code = invite(lead, "Bo")
     expect not works(bos_code) and works(new_code)
     expect signed_in("Bo").send(Server.account.my_name()) == "Bo"
+  })
+}
+
+test "someone whose invitation has ended keeps their posts, and Team says that it has"
+    with test_tabs {
+  at_the_office((Office { lead, sam, .. }) => {
+    ((ann, ann_id), teaser) = (invited("Ann", :lead), add_ready_post(sam, "Teaser", march(9)))
+    _ = invite(ann, "Bo")
+    bo_id = id_of(lead, "Bo")
+    lead.send(Server.people.set_channel(bo_id, :social, true))
+    lead.send(Server.posts.hand_over(seen(lead, teaser), bo_id))
+    lead.send(Server.people.set_role(ann_id, :editor))
+    tab = lead.open_tab("/team")
+    expect tab.texts(css(".person .badge")) == ["Lead", "Invitation ended"]
+
+    code = invite(lead, "Bo")
+    tab.reload()
+    expect tab.texts(css(".person .badge")) == ["Lead", "Invited"]
+    expect works(code) and stored_rows("invitations").is_empty()
+    post = post_of(signed_in("Bo"), teaser)
+    expect post.is_mine and post.stage is :ready
+  })
+}
+
+test "enabling an invitee doesn't bring back an invitation that has ended" {
+  play(() => {
+    (lead, (ann, ann_id), since) = (signed_in("lead"), invited("Ann", :lead), checkpoint())
+    _ = invite(ann, "Bo")
+    bo_id = id_of(lead, "Bo")
+    for (id, is_disabled) in [(bo_id, true), (ann_id, true), (bo_id, false)] {
+      lead.send(Server.people.set_disabled(id, is_disabled))
+    }
+
+    expect not can_get_in("Bo", since)
+    lead.send(Server.people.withdraw(bo_id))
+    expect stored_rows("invitations").is_empty()
+  })
+}
+
+test "an invitation ends even if its mail hasn't gone yet" {
+  play(() => {
+    (lead, (ann, ann_id), since) = (signed_in("lead"), invited("Ann", :lead), checkpoint())
+    set_peer("smtp", :down)
+    ann.send(Server.people.invite("Bo", address("Bo"), :lead))
+    wait(1s)
+    lead.send(Server.people.set_disabled(ann_id, true))
+    set_peer("smtp", :ok, optional: true)
+    wait(1m)
+    expect not can_get_in("Bo", since)
+  })
+}
+
+test "an invitation that's sent just as its sender is removed lets nobody in" {
+  play(() => {
+    (lead, (ann, ann_id), since) = (signed_in("lead"), invited("Ann", :lead), checkpoint())
+    racers = [
+      (
+        lead,
+        each(Server.people.set_disabled(ann_id, true), Server.people.set_role(ann_id, :editor)),
+      ),
+      (ann, Server.people.invite("Bo", address("Bo"), :lead)),
+    ]
+
+    simulate(only: [], () => {
+      replies = tasks.map_index(2, i => racers[i].0.post_call(racers[i].1))
+      expect replies[0].status() == 200
+    })
+
+    expect not can_get_in("Bo", since)
   })
 }
 

@@ -34,6 +34,7 @@ pub data Person {
   role: Role,
   channels: List<Channel>,
   is_invited: Bool,
+  has_ended_invitation: Bool,
   is_disabled: Bool,
   may_change: Bool,
 }
@@ -46,6 +47,7 @@ export query list(staff: Staff) -> List<Person> {
     role: roles.with_rank(member.role),
     channels: database.state().channels_of(member.id),
     is_invited: member.invited,
+    has_ended_invitation: database.state().has_ended_invitation(member.id),
     is_disabled: member.disabled,
     may_change: member.id != staff.id,
   })
@@ -66,6 +68,7 @@ Invitation is backend.Change {
     member = password_reset.invite(edit tx, @email, members.as_staff(staff), database)
     members.set_role(edit tx, member.id, @role.rank(), members.as_staff(staff), database)
     db.names.put(member.id, @name)
+    db.invitations.put(member.id, :sent_by(tx.user_id))
   }
 }
 
@@ -78,10 +81,12 @@ export mutation withdraw(staff: Staff, edit db: State, edit tx: Tx, id: Text) {
 
   db.names.remove(id)
   db.channels.remove(id)
+  db.invitations.remove(id)
 }
 
-export mutation set_role(staff: Staff, edit _db: State, edit tx: Tx, id: Text, role: Role) {
+export mutation set_role(staff: Staff, edit db: State, edit tx: Tx, id: Text, role: Role) {
   members.set_role(edit tx, id, role.rank(), members.as_staff(staff), database)
+  if role is not :lead { end_invitations_from(staff, edit db, edit tx, id) }
 }
 
 export mutation set_channel(
@@ -112,7 +117,18 @@ export mutation set_disabled(
   if is_disabled {
     members.disable(edit tx, id, members.as_staff(staff), database)
     db.channels.remove(id)
+    end_invitations_from(staff, edit db, edit tx, id)
   } else {
     members.enable(edit tx, id, members.as_staff(staff), database)
+  }
+}
+
+// Otherwise a lead could get back in by inviting a second address of their own. The invitees stay
+// on the team's list, since they may have been handed posts.
+fn end_invitations_from(staff: Staff, edit db: State, edit tx: Tx, lead_id: Text) {
+  for id in db.invitations.all().keys() {
+    if db.invitations.get(id) != :sent_by(lead_id) { continue }
+    db.invitations.put(id, :ended)
+    members.end_sessions(edit tx, id, members.as_staff(staff), database)  // This ends their link.
   }
 }

@@ -34,6 +34,9 @@ pub data Post {
   stage: Stage = :draft,
 }
 
+// An invitation that hasn't been accepted. It ends if its last sender is disabled or demoted.
+pub type InvitationStatus = sent_by(lead_id: Text) | ended
+
 pub type State {
   // By user id. Show these to others, and not email addresses.
   pub names: store.Table<Text, UserName> = store.Table(),
@@ -43,6 +46,7 @@ pub type State {
   // By the id of a piece of news, the id of the post that reveals it.
   pub reveals: store.Table<Text, Text> = store.Table(),
   pub history: History = store.Table(),
+  pub invitations: store.Table<Text, InvitationStatus> = store.Table(),  // by the invitee's id
   pub time_zone: Text = "UTC",
 }
 
@@ -61,6 +65,10 @@ pub fn State.has_posts(self, user_id: Str) -> Bool {
   claim result == any id: Text { @posts.row(id) is some(post) and post.editor_id == user_id }
 
   @posts.all().values().any(post => post.editor_id == user_id)
+}
+
+pub fn State.has_ended_invitation(self, user_id: Str) -> Bool {
+  @invitations.get(user_id) == :ended
 }
 
 pub fn State.today(self, now: Moment) -> Date {
@@ -117,7 +125,7 @@ pub State is saved_state.Stored {
   // This runs after every change, and nothing is saved if a rule is broken. `stet prove` also shows
   // that no mutation can break one that has a `proved require`.
   fn rules(before: State, after: State, edit tx: saved_state.Tx) {
-    State { names, channels, news, posts: _, reveals, history: _, time_zone } = after
+    State { names, channels, news, posts: _, reveals, history: _, invitations, time_zone } = after
     is_lead = roles.is_lead(tx.role)
 
     only_own_name = names.all_changes(before.names, (id, _, _) => id == tx.user_id)
@@ -152,12 +160,19 @@ pub State is saved_state.Stored {
     kept_editors = tx.keeps_rule("a post's editor is on the team", on_the_team)
     proved require kept_editors
 
-    // Stet's library keeps who's disabled, so this one is only checked.
+    // Stet's library keeps who's disabled, so these two are only checked.
     none_to_leavers = channels.all_changes(before.channels, (id, _, given) => {
       given is none or tx.members.get(id)?.disabled != true
     })
 
     tx.guard_rule("nobody who's disabled is given a channel", none_to_leavers)
+
+    senders_are_leads = invitations.all().values().all(status => {
+      :sent_by(id) = status else return true
+      tx.members.get(id) is some(sender) and roles.is_lead(sender.role) and not sender.disabled
+    })
+
+    tx.guard_rule("an invitation only lasts while its sender is a lead", senders_are_leads)
 
     still_ticked = rules.former_reveals_are_ticked(before, after)
     kept_ticks = tx.keeps_rule("a post that stops being the reveal mentions the news", still_ticked)

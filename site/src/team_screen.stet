@@ -42,7 +42,11 @@ view PersonRow(person: Person) {
       <span class="row">
         <strong>{person.name}</strong>
         if person.role is :lead { <span class="badge primary">"Lead"</span> }
-        if person.is_invited { <span class="badge">"Invited"</span> }
+        if person.has_ended_invitation {
+          <span class="badge warning">"Invitation ended"</span>
+        } else if person.is_invited {
+          <span class="badge">"Invited"</span>
+        }
         if person.is_disabled { <span class="badge">"Disabled"</span> }
       </span>
       <small>{person.email}</small>
