@@ -1,6 +1,10 @@
+import calls { Seen }
 import test_tabs { BrowserTab, css }
-import server/scenarios
-import ../office { add_news, add_post, add_ready_post, announce, at_the_office, march, post_of }
+import server/scenarios { wait }
+import ../news
+import ../office {
+  add_news, add_post, add_ready_post, announce, at_the_office, march, news_of, plan_grant, post_of,
+}
 
 with scenarios, test_tabs
 
@@ -27,6 +31,19 @@ test "each post is on its day, and a spoiler says when it would be safe" {
     tab.type("Show", "Gala")
     expect tab.texts(css(".post-chip .name")) == ["Gala story", "Teaser", "Issue", "Idea"]
     expect tab.count(css(".day.under-wraps")) == 10
+  })
+}
+
+test "the filter goes back to all posts when the news that it follows is deleted" {
+  at_the_office(team => {
+    (_, gala) = (plan_grant(team), add_news(team.lead, "Gala"))
+    tab = team.sam.open_tab("/")
+    tab.type("Show", "Gala")
+    expect tab.count(css(".post-chip")) == 0
+    team.lead.send(Server.news.delete(Seen.of(news_of(team.lead, gala))))
+    wait(15s)
+    expect tab.texts(css("option:checked")) == ["All posts"]
+    expect tab.texts(css(".post-chip .name")) == ["Grant story", "Thanks", "Roundup"]
   })
 }
 
