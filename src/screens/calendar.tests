@@ -3,7 +3,8 @@ import test_tabs { BrowserTab, css }
 import server/scenarios { wait }
 import ../news
 import ../office {
-  add_news, add_post, add_ready_post, announce, at_the_office, march, news_of, plan_grant, post_of,
+  add_news, add_post, add_ready_post, announce, at_the_office, choosing, march, mark_published,
+  news_of, plan_grant, post_of,
 }
 
 with scenarios, test_tabs
@@ -44,6 +45,38 @@ test "the filter goes back to all posts when the news that it follows is deleted
     wait(15s)
     expect tab.texts(css("option:checked")) == ["All posts"]
     expect tab.texts(css(".post-chip .name")) == ["Grant story", "Thanks", "Roundup"]
+  })
+}
+
+type Fate = untouched | out | deleted
+
+test "the filter names what the calendar shows, whatever becomes of any news" {
+  at_the_office(team => {
+    (_, gala) = (plan_grant(team), add_news(team.lead, "Gala"))
+    tip = add_ready_post(team.nia, "Tip", march(1))
+    (tab, chosen) = (team.sam.open_tab("/"), each("My posts", "Grant", "Gala"))
+    tab.type("Show", chosen)
+    fate = Fate.all[each(0..Fate.all.size)]
+    match fate {
+      :untouched => {}
+      :out => {
+        team.lead.send(choosing(team.lead, gala, tip))
+        mark_published(team.nia, tip)
+      }
+      :deleted => team.lead.send(Server.news.delete(Seen.of(news_of(team.lead, gala))))
+    }
+
+    if each(false, true) { tab.reload() } else { wait(15s) }
+    (label, count) = match (chosen, fate) {
+      ("Gala", :deleted) => ("All posts", 4)
+      ("Gala", :untouched) => (chosen, 0)
+      ("Grant", _) => (chosen, 3)
+      else => (chosen, 1)
+    }
+
+    expect tab.texts(css("option:checked")) == [label] and tab.count(css(".post-chip")) == count
+    tab.type("Show", "Grant")
+    expect tab.count(css(".post-chip")) == 3
   })
 }
 
