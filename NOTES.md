@@ -57,4 +57,5 @@ The brief leaves these open. Each has the answer that the app gives today.
 - A ready post keeps its mark when it's made a reveal. A published one makes the news count as out, after a warning.
 - Disabling someone takes away their channels. Their posts stay, for a lead to hand over.
 - Someone whose invitation has ended keeps their posts and channels, and Team says "Invitation ended". Enabling or promoting its sender doesn't bring it back.
+- The calendar's filter goes back to "All posts" if the news that it follows is deleted.
 - A deleted post's history is deleted with it.

@@ -66,7 +66,10 @@ view CalendarScreen(edit month: YearMonth? = none, edit only: Text = "") at "/" 
 }
 
 view PostFilter(plan: Plan, edit only: Text) {
-  <select aria-label="Show" value={edit @only}>
+  // The address may name news that has been deleted.
+  live shown: Text = if @only == "mine" or plan.news.has(@only) { @only } else { "" }
+
+  <select aria-label="Show" value={@shown} on.change={@only = value}>
     <option value="">"All posts"</option>
     <option value="mine">"My posts"</option>
     <optgroup label="Follow one piece of news">
