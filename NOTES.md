@@ -1,9 +1,9 @@
 # Notes
 
 ## Open questions
-The brief leaves these open. Each has the answer that the app gives today.
+The brief leaves this open. It has the answer that the app gives today.
 
-- **Who's told when a slip overtakes a disabled editor's ready post?** Nobody is mailed, and it's listed on the leads' desks. The alternative is to mail the leads.
+- **Is someone mailed who hasn't accepted their invitation?** Yes, as an editor or as a lead, unless it has ended. They then can't get in, so the mail treats them as disabled: they get none, and the leads are told if a post of theirs loses its ready mark.
 
 ## Rules that always hold
 
@@ -49,8 +49,6 @@ The brief leaves these open. Each has the answer that the app gives today.
 - An editor who loses a channel keeps the posts that they already have in it.
 - A post stays in the channel that it was added to.
 - "Today" is the day in the team's time zone, which is UTC until a lead sets it.
-- An editor gets one mail for each change of someone else's that withdraws their ready marks. It has a link, and names no post or news.
-- When a new day withdraws marks, each editor gets that same mail, even if the reveal is theirs, and the history blames nobody. That's so even if someone's change, just after midnight, is what takes the marks off.
 - A post that follows an overdue reveal keeps its mark, with a warning, until its own day begins.
 - If a post has really gone out too early, a lead makes it the reveal. It can then be marked published. The exception is a post that went out on the same day as its published reveal. That can't be made the reveal, or be marked published while it has the tick, so its editor records it by unticking the news.
 - A lead's search for a reveal lists the unpublished posts first, and then at most 50 published ones that have the tick.
@@ -59,3 +57,14 @@ The brief leaves these open. Each has the answer that the app gives today.
 - Someone whose invitation has ended keeps their posts and channels, and Team says "Invitation ended". Enabling or promoting its sender doesn't bring it back.
 - The calendar's filter goes back to "All posts" if the news that it follows is deleted.
 - A deleted post's history is deleted with it.
+
+### Mail
+There are four kinds, which go to:
+- an editor whose ready mark is withdrawn;
+- every lead, when a disabled editor's ready mark is withdrawn;
+- an editor whose post is made a reveal, whatever its mark;
+- both editors, when a post is handed from one to the other.
+
+A change sends a person at most one mail of each kind, and none to whoever made it or to anyone disabled. A refused change, or one that changes nothing, sends none. Each mail says what kind of thing happened, has a link to the desk, and names no post, news or date.
+
+A mark that a new day withdraws is nobody's doing, even if someone's change just after midnight is what takes it off. Its editor is mailed even if the reveal is theirs, and the history blames no person.
