@@ -34,10 +34,11 @@ pub data Post {
 }
 
 // A published reveal makes its news count as out, so such a post has to have the tick.
-pub fn Post.can_reveal(self, item: News) -> Bool { @stage is not :published or @mentions.has(item.id) }
+pub fn Post.can_reveal(self, item: News) -> Bool {
+  @stage is not :published or @mentions.has(item.id)
+}
 
-pub const why_it_cannot_reveal =
-  "This post was published without this news ticked. Its editor has to take back its published mark first."
+pub const why_it_cannot_reveal = "This post was published without this news ticked. Its editor has to take back its published mark first."
 
 // What a decision about a post rests on. To move or publish a post is to move or publish the news
 // that it `reveals`, so a decision is stopped if that has changed since it was shown.

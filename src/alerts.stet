@@ -1,50 +1,100 @@
-// Mails an editor when a new day or someone else's change withdraws a ready mark of theirs, since
-// that post may be queued in another tool. The mail has only a link, so it can't leak the news.
+// Mails people about what they may have to act on, such as a spoiler that's already queued in
+// another tool. A mail has only fixed words and a link, so it can't leak the news.
 import error
+import json { Json }
 import smtp
 import server/backend { Tx }
 import server/jobs
 import server/mail
+import server/members { Member }
 import ./history { Change }
 import ./mail_settings
 import ./mail_settings { Mailer }
+import ./roles
 import ./state { database, State }
 
-// Each job holds an editor's id.
-data Alerts {}
-Alerts is jobs.Queue { name = "alerts" }
+table Kind               | subject: Str {
+  mark_withdrawn         | "Hold your post: an announcement has moved"
+  leavers_mark_withdrawn | "Hold a post: its editor can't be told"
+  made_reveal            | "Your post now reveals news"
+  handed_over            | "A post has been handed over"
+}
 
-// Queues one mail for each editor, however many of their posts a change has overtaken.
-pub fn queue(db: State, edit tx: Tx, changes: [(Text, Change)]) {
-  var editor_ids = Set<Text>()
+table Kind.text(self) -> Str {
+  :mark_withdrawn         => "A post that you marked ready would now give news away. Please look at your desk before it goes out."
+  :leavers_mark_withdrawn => "A post has lost its ready mark, and its editor is disabled or can't sign in. Please look at your desk before it goes out."
+  :made_reveal            => "A lead has chosen a post of yours as the reveal of a piece of news. Other posts may now be waiting for it."
+  :handed_over            => "A lead has handed a post over, either from you or to you. Your desk has the ones that are now yours."
+}
+
+data Alert { user_id: Text, kind: Kind }
+Alert is Json { is_saved = true }
+
+data Alerts {}
+
+Alerts is jobs.Queue {
+  name = "alerts"
+  Value = Alert
+
+  // A job from when there was only one kind holds just an editor's id.
+  fn read(saved: jobs.SavedJson) -> Alert {
+    if saved.text().starts_with("\{") { return saved.read<Alert>() }
+    Alert { user_id: saved.text(), kind: :mark_withdrawn }
+  }
+}
+
+// Queues at most one mail of each kind for each person, however many posts have changed.
+pub fn queue(before: State, after: State, edit tx: Tx, changes: [(Text, Change)]) {
+  var alerts = Set<Alert>()
   for (id, change) in changes {
-    editor_id = db.posts.get(id)?.editor_id else continue
-    if change is :lapsed or (change is :marked(:withdrawn) and editor_id != tx.user_id) {
-      editor_ids.add(editor_id)
+    (some(was), some(now)) = (before.posts.get(id), after.posts.get(id)) else continue
+    (kind, user_ids): (Kind, List<Text>) = match change {
+      :marked(:withdrawn) | :lapsed if is_shut_out(after, tx.members.get(now.editor_id)) =>
+        (:leavers_mark_withdrawn, lead_ids(tx))
+      :marked(:withdrawn) | :lapsed => (:mark_withdrawn, [now.editor_id])
+      :made_reveal => (:made_reveal, [now.editor_id])
+      :handed_to(_) => (:handed_over, [was.editor_id, now.editor_id])
+      else => continue
+    }
+
+    for user_id in user_ids {
+      made_it = user_id == tx.user_id and change is not :lapsed
+      if not made_it and not is_shut_out(after, tx.members.get(user_id)) {
+        alerts.add(Alert { user_id, kind })
+      }
     }
   }
 
-  for editor_id in editor_ids { Alerts {}.add(edit tx, editor_id, editor_id) }
+  for alert in alerts { Alerts {}.add(edit tx, alert.user_id, alert) }
+}
+
+fn lead_ids(tx: Tx) -> List<Text> {
+  tx.members.list().items.filter(member => roles.is_lead(member.role)).map(member => member.id)
+}
+
+fn is_shut_out(db: State, account: Member?) -> Bool {
+  member = account else return true
+  member.disabled or db.has_ended_invitation(member.id)
 }
 
 // Runs until the server stops. If mail isn't set up, the alerts are dropped.
 pub fn send_queued() {
   Alerts {}.run_calls(database, :one_peer, job => {
     (mailer, site_url) = (mail_settings.mailer(), mail_settings.site_url()) catch _ { return }
-    editor = database.members().get(job.value) else return
-    if not editor.disabled {
-      send(mailer, editor.name, "{site_url}/desk", job.idempotency_key)
+    member = database.members().get(job.value.user_id) else return
+    if not is_shut_out(database.state(), member) {
+      send(mailer, member.name, job.value.kind, "{site_url}/desk", job.idempotency_key)
     }
   })
 }
 
-fn send(mailer: Mailer, to: Str, link: Href, key: Str) {
+fn send(mailer: Mailer, to: Str, kind: Kind, link: Href, key: Str) {
   address = smtp.Address.parse_international(to) else fail jobs.give_up(error.other("bad address"))
   message = smtp.Mail {
     sender: smtp.Mailbox { name: "", address: mailer.sender },
     to: [smtp.Mailbox { name: "", address }],
-    subject: "Hold your post: an announcement has moved",
-    text: "A post that you marked ready would now give news away. Please look at your desk before it goes out.\n\n{link}\n",
+    subject: kind.subject,
+    text: "{kind.text()}\n\n{link}\n",
   }
 
   jobs.require_sent(mail.try_send_smtp(mailer.relay, key, message))

@@ -1,7 +1,23 @@
-import server/scenarios { checkpoint, last_as_reply, wait }
-import ./office { add_ready_post, announce, at_the_office, march, move_post, post_of, seen }
-import ./people { id_of }
+import server/saved_state
+import server/scenarios { Checkpoint, checkpoint, last_as_reply, set_peer, wait }
+import ./office {
+  Office, add_post, add_ready_post, announce, at_the_office, choosing, mailed, march, move_post,
+  plan_grant, post_of, seen, until,
+}
+import ./people { id_of, invited }
 import ./posts
+
+// The kinds of the mails that someone has had. It fails if one has anything more in it.
+fn kinds_sent(since: Checkpoint, name: Str) -> List<Kind> {
+  wait(1s)
+  kinds = since.outgoing_calls("MAIL {name}@example.com").map(sent => {
+    kind = Kind.all.first_where(it => sent.contains(it.subject)) else panic("not an alert")
+    expect sent.body.trim() == "{kind.text()}\n\nhttps://app.example/desk"
+    kind
+  })
+
+  kinds.sorted_by(kind => Int(kind))
+}
 
 test "a slip sends one mail to each other editor who lost a mark" with scenarios {
   at_the_office(team => {
@@ -23,7 +39,7 @@ test "a slip sends one mail to each other editor who lost a mark" with scenarios
   })
 }
 
-test "an editor who has been disabled isn't told of a slip" with scenarios {
+test "an editor who has been disabled isn't told of a slip, but the lead is" with scenarios {
   at_the_office(team => {
     (gala, story) = announce(team, "Gala", march(10))
     teaser = add_ready_post(team.sam, "Teaser", march(11), [gala])
@@ -31,8 +47,102 @@ test "an editor who has been disabled isn't told of a slip" with scenarios {
     since = checkpoint()
     move_post(team.wes, story, march(15))
     wait(1m)
-    expect post_of(team.lead, teaser).stage is :withdrawn
-      and since.outgoing_calls("MAIL").is_empty()
+    expect post_of(team.lead, teaser).stage is :withdrawn and mailed(since) == ["lead"]
+  })
+}
+
+test "both editors are told of a hand-over, and the lead of a slip once the new one has left"
+    with scenarios {
+  at_the_office(team => {
+    Office { lead, wes, .. } = team
+    (grant, nia_id) = (plan_grant(team), id_of(lead, "Nia"))
+    lead.send(Server.people.set_channel(nia_id, :social, true))
+    lead.send(Server.posts.hand_over(seen(lead, grant.thanks), nia_id))
+    expect mailed(grant.since) == ["nia", "sam"] and post_of(lead, grant.thanks).stage is :ready
+
+    lead.send(Server.people.set_disabled(nia_id, true))
+    move_post(wes, grant.story, march(8))
+    expect [grant.thanks, grant.roundup].all(id => post_of(lead, id).stage is :withdrawn)
+    expect mailed(grant.since) == ["lead", "nia", "sam"]
+    expect kinds_sent(grant.since, "lead") == [:leavers_mark_withdrawn]
+    expect ["nia", "sam"].all(name => kinds_sent(grant.since, name) == [:handed_over])
+  })
+}
+
+test "every lead hears of a disabled editor's lost mark, unless they caused it or are disabled"
+    with scenarios {
+  at_the_office(team => {
+    ((ann, _), (_, dee_id)) = (invited("Ann", :lead), invited("Dee", :lead))
+    grant = plan_grant(team)
+    for id in [dee_id, id_of(ann, "Nia"), id_of(ann, "Sam")] {
+      ann.send(Server.people.set_disabled(id, true))
+    }
+
+    if each(true, false) {
+      ann.send(choosing(ann, grant.id, none))
+      expect mailed(grant.since) == ["lead", "wes"]
+    } else {
+      wait(until(3, 5m))
+      expect mailed(grant.since) == ["ann", "lead"]
+    }
+  })
+}
+
+test "an invitee is mailed until their invitation ends, and then the leads are" with scenarios {
+  at_the_office(team => {
+    Office { lead, wes, .. } = team
+    (ann, ann_id) = invited("Ann", :lead)
+    ann.send(Server.people.invite("Bo", "bo@example.com", :lead))
+    (grant, bo_id) = (plan_grant(team), id_of(lead, "Bo"))
+    lead.send(Server.people.set_channel(bo_id, :social, true))
+    lead.send(Server.posts.hand_over(seen(lead, grant.thanks), bo_id))
+    lead.send(Server.people.set_disabled(ann_id, true))
+    move_post(wes, grant.story, march(4))
+    expect mailed(grant.since) == ["bo", "lead", "sam"]
+      and kinds_sent(grant.since, "bo") == [:handed_over]
+  })
+}
+
+test "one change can send someone a mail of each kind" with scenarios {
+  at_the_office(team => {
+    grant = plan_grant(team)
+    team.lead.send(choosing(team.lead, grant.id, add_post(team.sam, "Video", march(4))))
+    expect mailed(grant.since) == ["sam", "sam", "wes"]
+    expect kinds_sent(grant.since, "sam") == [:mark_withdrawn, :made_reveal]
+  })
+}
+
+test "a ready post that's made a reveal keeps its mark, and its editor is told" with scenarios {
+  at_the_office(team => {
+    grant = plan_grant(team)
+    team.lead.send(choosing(team.lead, grant.id, grant.thanks))
+    expect post_of(team.sam, grant.thanks).stage is :ready
+      and kinds_sent(grant.since, "sam") == [:made_reveal]
+  })
+}
+
+test "a change that's refused or changes nothing sends no mail" with scenarios {
+  at_the_office(team => {
+    (lead, grant) = (copy team.lead, plan_grant(team))
+    lead.send(choosing(lead, grant.id, grant.story))
+    lead.send(Server.posts.hand_over(seen(lead, grant.thanks), id_of(lead, "Sam")))
+    expect lead.send(Server.posts.hand_over(seen(lead, grant.thanks), id_of(lead, "Nia"))) fails e
+      and e.kind is :invalid
+    expect mailed(grant.since).is_empty()
+  })
+}
+
+test "a mail that's held up isn't sent to someone who was disabled then, or is now" with scenarios {
+  at_the_office(team => {
+    (lead, grant) = (copy team.lead, plan_grant(team))
+    lead.send(Server.people.set_disabled(id_of(lead, "Nia"), true))
+    set_peer("smtp", :down)
+    move_post(team.wes, grant.story, march(8))
+    lead.send(Server.people.set_disabled(id_of(lead, "Nia"), false))
+    lead.send(Server.people.set_disabled(id_of(lead, "Sam"), true))
+    set_peer("smtp", :ok)
+    wait(5m)
+    expect mailed(grant.since) == ["lead"]
   })
 }
 
@@ -57,4 +167,13 @@ test "whatever fails during a slip, it's saved with its withdrawal, and the edit
     wait(30m, jumps: 10)
     expect since.outgoing_calls("MAIL sam@example.com").is_empty() == not has_slipped
   })
+}
+
+data OldAlerts {}
+OldAlerts is jobs.Queue { name = "alerts" }
+
+test "a mail that was queued when there was only one kind is still read" {
+  var tx = saved_state.fake_tx("wes", march(1).start_of_day(), 0)
+  OldAlerts {}.add(edit tx, "sam", "sam")
+  expect Alerts {}.first_for(tx, "sam")?.value == Alert { user_id: "sam", kind: :mark_withdrawn }
 }

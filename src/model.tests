@@ -168,6 +168,13 @@ fn Model.after(self, step: Step) -> Model? {
     if step is :next_day or loser != @sender(step) { next.mailed.push(loser) }
   }
 
+  told: List<Person> = match step {
+    :choose(news, some(i)) if @reveals[news] != i => [@posts[i].editor]
+    :hand_over(i, person) if @posts[i].editor != person => [@posts[i].editor, person]
+    else => []
+  }
+
+  next.mailed.extend(told.filter(person => person != @sender(step)))
   next
 }
 

@@ -66,7 +66,8 @@ test "a published post that never ticked the news can't be its reveal until its 
 
     take_mark_back(sam, hello)
     lead.send(choosing(lead, grant.id, hello))
-    expect news_of(lead, grant.id).reveal_id == hello
+    expect news_of(lead, grant.id).reveal_id == hello and mailed(grant.since) == ["sam"]
+    expect grant.since.places_reached(each("Hello", "Grant")).is_empty()
   })
 }
 

@@ -119,7 +119,7 @@ pub State is saved_state.Stored {
   fn add_to_change(before: State, edit after: State, edit tx: saved_state.Tx) {
     changes = history.changes(before, after, before.today(tx.now))
     history.record(edit after.history, edit tx, changes)
-    alerts.queue(after, edit tx, changes)
+    alerts.queue(before, after, edit tx, changes)
   }
 
   // This runs after every change, and nothing is saved if a rule is broken. `stet prove` also shows

@@ -126,7 +126,8 @@ test "no wording or date reaches the log or a mail, even from a refusal" {
     move_post(team.wes, story, march(23))
     wait(1m)
 
-    expect since.places_reached("https://app.example/desk") == [:mail("sam@example.com")]
+    expect since.places_reached("https://app.example/desk")
+      == [:mail("wes@example.com"), :mail("sam@example.com")]
     for secret in ["Merger", "Handshake", "Acme", "2027-03-17", "2027-03-23"] {
       expect since.places_reached(secret).is_empty()
     }

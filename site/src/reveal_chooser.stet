@@ -54,9 +54,7 @@ fn candidates(plan: Plan, item: News, typed: Str) -> List<Post> {
   claim every post in result { post.stage is not :published or post.mentions.has(item.id) }
 
   found = plan.posts_where(post => {
-    post.id != item.reveal_id
-      and post.can_reveal(item)
-      and text_search.contains(post.title, typed)
+    post.id != item.reveal_id and post.can_reveal(item) and text_search.contains(post.title, typed)
   })
 
   var upcoming = found.filter(post => post.stage is not :published)
