@@ -242,6 +242,19 @@ test "a passing day only takes the mark from a ready post that's due ahead of it
     == (stage is :ready and day == 10 and not is_out)
 }
 
+test "a mark is only taken back along with a withdrawal if it was a published one" {
+  stage: Stage = each(:ready, :published)
+  var before = sample()
+  change(edit before, "story", post => { (post.date, post.stage) = (march(8), stage) })
+  change(edit before, "teaser", post => { post.date = march(10) })
+  allowed = is_allowed_from(before, "wes", db => {
+    mark(edit db, "story", :draft)
+    mark(edit db, "teaser", :withdrawn)
+  })
+
+  expect allowed == (stage is :published)
+}
+
 test "a published post stays as it is, until it goes back to being a draft" {
   expect not is_allowed("sam", db => change(edit db, "old", post => { post.date = march(10) }))
   expect not is_allowed("sam", db => change(edit db, "old", post => { post.wording = titled("B") }))
@@ -283,4 +296,9 @@ test "a post only goes to an editor of its channel, who then stays on the team" 
   if has_channel { before.channels.put("ann", [:social]) }
   expect is_allowed_from(before, "lead", db => db.names.remove("ann"))
     == not (has_post or has_channel)
+}
+
+test "an invitation only lasts while its sender is a lead" {
+  expect not is_allowed("lead", db => db.invitations.put("sam", :sent_by("nobody")))
+  expect is_allowed("lead", db => db.invitations.put("sam", :ended))
 }
