@@ -4,6 +4,8 @@ A publishing calendar for a small organization's newsletter, website and social 
 
 The communications lead lists the news, and chooses the post that reveals each piece. Editors schedule their own posts, and tick the news that they mention. Every post gets its earliest safe date. Before a reveal moves, its editor sees whose posts that would spoil. Afterward those posts stay where they are, lose their ready marks, and go to the top of their editors' desks.
 
+A missed announcement is a slip too. Once a reveal's day has passed unpublished, it counts as going out today, so each post that follows it loses its ready mark as its own day begins.
+
 ## Starting it
     ADMIN_EMAIL=you@example.com ADMIN_PASSWORD=… stet run --watch
 
@@ -14,9 +16,13 @@ Any lead can demote or disable another, which ends the pending invitations that 
 NOTES.md has the rest of the rules.
 
 ## What's proved, and what's tested
+Here a post is *safe* if it's dated strictly after the reveal of every other post's news that it has ticked. If it's unpublished and its day has come, those reveals also have to be published.
+
 ### Proved for every change that the server can make
-`stet prove` shows that no change breaks these. Each is checked again at run time, before a change is saved.
-- No post is marked ready or published unless it has a date, strictly after the reveal of every other post's news that it has ticked.
+`stet prove` shows that no change breaks these. Each is checked again at run time, before a change is saved, except that the second is only checked by dates.
+- No post is given a ready or published mark unless it has a date, and is safe.
+- No change makes a post unsafe and leaves it ready or published. Only the clock can do that, and only to a ready post.
+- A published post only becomes the reveal of news that it has ticked.
 - A post that stops being the reveal is left with a tick for that news.
 - Only a post's editor can move, reword or delete it, or untick its news. So moving an announcement never moves another editor's post.
 - All that anyone else can do to a post's mark is withdraw a ready one, and only from a post that's unsafe.
@@ -34,19 +40,24 @@ NOTES.md has the rest of the rules.
 - Each saves the channel, date, ticks, mark, editor or reveal that was asked for. None moves any other post, even the same editor's.
 - Choosing a reveal changes no post's editor, and no tick but the one that the former reveal gets.
 
+### Proved of a passing day
+- The job that looks at the clock withdraws the mark of every ready post that's unsafe, and changes nothing else in any post. So it moves none, and takes no mark from a published or safe one.
+
 ### Proved of what the team goes by
 - The plan that's sent to the page has every post and piece of news, with the saved channels, editors, dates, ticks, marks and reveals.
 - A post's earliest safe date and every later day are safe by the server's rule, and no earlier day is.
 - A post counts as a spoiler exactly when it has a date that's unsafe by that rule, and it's told exactly which news it's too early for.
+- An unpublished post that's dated today or earlier counts as a spoiler while any reveal that it follows is unpublished.
 - An editor's desk has all their unpublished posts, and just the spoilers among them go in its first pile. Their count of spoilers is exact.
-- A lead who's choosing a reveal is offered every other unpublished post whose title matches their search.
+- A lead who's choosing a reveal is offered every other unpublished post whose title matches their search, and no published post without the tick.
 
 ### Where the proofs stop
 - They take the team's "today" as given. Working that out from the clock and the time zone is only tested.
-- "Safe" goes by the date that a reveal has on the calendar, whether or not it has gone out.
+- That the job runs each minute, catches up after a stop, and brings open pages up to date is only tested.
+- A reveal has gone out when its editor marks it published. The app can't tell otherwise.
 - They say nothing of a call that panics, which saves nothing.
 - They trust Stet's store, its sign-in, and its carrying of values between the server and the page.
-- They're about changes. A release checks the rows that it starts with for unsafe marks, ready or published posts with no date, and broken links, and won't start on any.
+- They're about changes. A release checks the rows that it starts with for marks that are unsafe by dates alone, ready or published posts with no date, and broken links, and won't start on any. Marks behind an overdue reveal are left to the job.
 - They end at the values that a screen is drawn from. Its words, order and markup are only tested.
 - A preview lists exactly the new spoilers in the plan that the page expects after a change. That the server then makes the same plan, or refuses the change when the preview says so, is only tested.
 - The app only knows the news that an editor has ticked, and it publishes nothing itself.
@@ -55,11 +66,11 @@ NOTES.md has the rest of the rules.
 The compiler checks that the titles and notes of news and posts are only read by one function, which takes a signed-in user. That a visitor learns nothing else is tested, and not proved, since Stet's own library decides who gets in. src/visitors.tests plays scenes with and without some news, posts, dates, ticks, marks and reveals, and compares every reply to a stranger, to someone who has signed out and to someone who's disabled. It also lists the routes that are open to them, and looks for wording and dates in the log and the mail. It doesn't compare how long a reply takes.
 
 ### Only tested
-`stet test --scripts` covers the rest: saving titles and notes, what an open form does when its post changes, the screens and their warnings, the history, the mail, invitations and roles, races, lost replies, crashes and restarts. A plain model checks the server, its mail and the page's previews on random runs of moves, ticks, reveals, marks, publishing, deletions, hand-overs and passing days.
+`stet test --scripts` covers the rest: saving titles and notes, what an open form does when its post changes, the screens and their warnings, the history, the mail, invitations and roles, races, lost replies, crashes and restarts. A plain model checks the server, its mail and the page's previews on random runs of moves, ticks, reveals, marks, publishing, deletions, hand-overs and passing days, in two time zones. Another checks who can get in after random runs of invitations, demotions and disablings. That no invitation outlasts its saved sender's time as a lead is also checked on every change.
 
 ## Finding your way
 - share/safety.stet is the rule. share/outlook.stet works out the page's verdicts and previews from it.
-- src/state.stet and src/rules.stet have the saved data and its rules, src/embargo.stet withdraws marks, and src/access.stet says who may do what. src/planning.stet sends the plan, and proves that the page's verdicts are the server's.
+- src/state.stet and src/rules.stet have the saved data and its rules, src/embargo.stet withdraws marks, src/midnight.stet has that done as days pass, src/alerts.stet mails people, and src/access.stet says who may do what. src/planning.stet sends the plan, and proves that the page's verdicts are the server's.
 - site/src/ has the screens, and src/screens/ their tests. Each screen draws from one query that sends the whole plan, which suits a few thousand posts.
 
 To take a picture of a screen with a realistic month in it:
@@ -78,3 +89,5 @@ For a hosting service, run `stet release --verify --target x86_64-linux-gnu` and
 - DATA is the folder that it saves in, which has to be on a disk that lasts. After the first start, set DATA_THERE=1, so that it won't start empty if that disk is missing. Back it up with `out/backup --from FOLDER --to NEW_FOLDER`, and never with cp.
 - ADMIN_EMAIL and ADMIN_PASSWORD add a communications lead. Use an address that's yours, since its mail can reset the password. If no lead can sign in, a new address adds another.
 - SMTP is the mail relay's HOST:PORT, and SMTP_LOGIN is user:password@HOST if it needs a login. MAIL_FROM is the sender's address, and SITE_URL is where a mail's links lead.
+
+Take a backup before each upgrade. A release opens older data, but an older release may refuse what a newer one has saved.
