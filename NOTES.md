@@ -1,9 +1,10 @@
 # Notes
 
 ## Open questions
-The brief leaves this open. It has the answer that the app gives today.
+The brief leaves these open. Each has the answer that the app gives today.
 
-- **Is someone mailed who hasn't accepted their invitation?** Yes, as an editor or as a lead, unless it has ended. They then can't get in, so the mail treats them as disabled: they get none, and the leads are told if a post of theirs loses its ready mark.
+- **Who hears of a late reveal whose editor is disabled?** Only the editors whose posts lose their marks. The leads aren't mailed in its editor's place, though it's on their desks once it's overdue.
+- **Can a time be corrected after its day has passed?** No, since that's a move to a past day. So a post that went out ahead of its reveal on the same day has to be given its real time that day.
 
 ## Rules that always hold
 
@@ -20,37 +21,49 @@ The brief leaves this open. It has the answer that the app gives today.
 
 ### The calendar
 - A post is safe only if it comes strictly after the reveal of every other post's news that it mentions.
-- Posts have a day and no time, so the earliest safe date is the day after the reveal.
+- A dated post may have a time, from 00:00 to 23:59 on the team's clock. Times are kept and compared as written, whatever happens to the time zone or daylight saving.
+- A post comes strictly after a reveal if its day is later, or if they share a day, both have times, and its time is later. So a post on its reveal's day is never safe, ready or published unless both have times and the reveal's is earlier.
+- The earliest safe date has a time only if just part of that day is safe.
+- A calendar with no times is judged by its days alone, whatever time it is.
+- A post is due from its time, or from the start of its day if it has none.
 - No day is safe for a post that mentions news with no reveal, or whose reveal has no date.
-- A reveal is overdue once its day has passed unpublished. For the unpublished posts that follow it, it counts as going out today, until it's marked published. Published posts are judged by the dates on the calendar.
-- So an unpublished post that's dated today or earlier is never shown as safe or given a ready mark while a reveal that it follows is unpublished.
+- An unpublished post is overdue from ten minutes after its time, or once its day has passed, whichever is first.
+- For the unpublished posts that follow it, an overdue reveal counts as going out today with no time. Published posts are judged by the dates and times on the calendar.
+- An unpublished post that's due is never judged safe or given a ready mark while a reveal that it follows is unpublished, even one that isn't overdue yet.
 - A piece of news has at most one reveal, and never holds that post back.
 - A lead can choose any unpublished post as a reveal, but a published one only if it has ticked that news. Reveals that were already chosen stay.
 - No post is given a ready or published mark while it's unsafe.
 - Moving an announcement never moves another editor's post.
 - A change that makes a ready post unsafe withdraws its mark at once. Nobody else can take the mark from a post that's still safe.
-- If a new day makes a ready post unsafe, its mark is withdrawn within five minutes of the team's midnight, or of the server's next start.
-- A passing day moves no post, and takes the mark from no published post or safe post.
-- A post with no date is never marked ready or published.
+- If the clock makes a ready post unsafe, its mark is withdrawn within two minutes of that, or of the server's next start. Open pages keep up as quickly.
+- The clock moves no post, and takes the mark from no published post or safe post.
+- A post with no date has no time, and is never marked ready or published.
 - A post that stops being the reveal still has the news in it, so it counts as mentioning that until its editor unticks it.
 - A withdrawn mark never comes back by itself, even if its own editor moves the reveal back.
-- Nobody schedules a post for a day that has passed.
-- A post is only marked published once its day has come, and the reveals that it follows are published.
+- Setting, changing or clearing a time is a move.
+- Nobody schedules a post for a day that has passed. Any time today is allowed, even a past one.
+- A post is only marked published once it's due, and the reveals that it follows are published.
 - A published post can't be reworded, moved, deleted or marked ready, its editor can't change its ticks, and a change that would make it unsafe is refused.
 - News can't be deleted while a post reveals or mentions it, and a post can't be deleted while it reveals news.
 
 ## Other rules that you'd notice
-- A post may have no date, as when an announcement is put off until further notice. Clearing a post's date makes it a draft.
+- A post may have no date, as when an announcement is put off until further notice. Clearing a post's date clears its time, and makes it a draft.
 - An unsafe post can be saved as a draft.
-- If a reveal is itself unsafe, or two posts each mention the other's news, safety goes by the dates as they stand, and the posts get a warning. The ticks aren't refused.
+- A time shows wherever its post's date does, and on the calendar. Within a day, posts are in the order of their times, with untimed ones last.
+- Dragging a post keeps its time, and shades the days that are too early at that time. For a piece of news, a day is only shaded if all of it is too early.
+- "Move to", like the form's "Use", goes to the earliest safe day that hasn't passed. It keeps the post's time, or lack of one, if that's safe there, and otherwise sets the earliest safe time. Posts that wait for each other get neither button.
+- A draft or ready post that has a warning is "at risk", on the calendar and in the Posts table. The table's Status filter still counts it as a draft or as ready.
+- A post for later today is under "Coming up" on the desk until it's due.
+- A change that's refused for a published post's sake names that post, or the earliest of several.
+- If a reveal is itself unsafe, or two posts each mention the other's news, safety goes by the dates and times as they stand, and the posts get a warning. The ticks aren't refused.
 - If a post's ticks change while its form is open, each box follows the latest change to it.
 - Marking, dragging, deleting or handing over a post is stopped once if the post, or what it reveals, has changed since it was shown.
 - An editor can take back a published mark that was a mistake. The post is then a draft.
 - An editor who loses a channel keeps the posts that they already have in it.
 - A post stays in the channel that it was added to.
 - "Today" is the day in the team's time zone, which is UTC until a lead sets it.
-- A post that follows an overdue reveal keeps its mark, with a warning, until its own day begins.
-- If a post has really gone out too early, a lead makes it the reveal. It can then be marked published. The exception is a post that went out on the same day as its published reveal. That can't be made the reveal, or be marked published while it has the tick, so its editor records it by unticking the news.
+- A later day's post that follows an overdue reveal keeps its mark, with a warning, until its own day begins.
+- If a post has really gone out too early, a lead makes it the reveal. It can then be marked published. The exception is a post that went out on the same day as its published reveal, unless both have times and its own is earlier. That can't be made the reveal, or be marked published while it has the tick, so its editor records it by unticking the news.
 - A lead's search for a reveal lists the unpublished posts first, and then at most 50 published ones that have the tick.
 - A ready post keeps its mark when it's made a reveal. A published one makes the news count as out, after a warning.
 - Disabling someone takes away their channels. Their posts stay, for a lead to hand over.
@@ -59,12 +72,15 @@ The brief leaves this open. It has the answer that the app gives today.
 - A deleted post's history is deleted with it.
 
 ### Mail
-There are four kinds, which go to:
+There are five kinds, which go to:
 - an editor whose ready mark is withdrawn;
 - every lead, when a disabled editor's ready mark is withdrawn;
 - an editor whose post is made a reveal, whatever its mark;
-- both editors, when a post is handed from one to the other.
+- both editors, when a post is handed from one to the other;
+- the editor of each reveal that's at fault when the clock withdraws a mark, to mark it published or move it.
 
-A change sends a person at most one mail of each kind, and none to whoever made it or to anyone disabled. A refused change, or one that changes nothing, sends none. Each mail says what kind of thing happened, has a link to the desk, and names no post, news or date.
+A change sends a person at most one mail of each kind, and none to whoever made it or to anyone disabled. A refused change, or one that changes nothing, sends none. Each mail says what kind of thing happened, has a link to the desk, and names no post, news, date or time. The first kind doesn't say that an announcement has moved, since it may only be late.
 
-A mark that a new day withdraws is nobody's doing, even if someone's change just after midnight is what takes it off. Its editor is mailed even if the reveal is theirs, and the history blames no person.
+Someone who hasn't accepted their invitation is mailed, as an editor or as a lead, unless it has ended. The mail then treats them as disabled.
+
+A mark that the clock withdraws is nobody's doing, even if someone's change a moment later is what takes it off. An editor who has both that post and the late reveal gets both mails, and the history blames no person.
