@@ -44,18 +44,13 @@ pub view Shell(children: view()) in Layout {
     <header>
       <a class="brand" href="/"><Icon name={icons.megaphone}/>{app_name}</a>
       <nav>
-        <NavLink section="" href="/"><Icon name={icons.calendar_days}/>"Calendar"</NavLink>
-        <NavLink section="desk" href="/desk">
-          <Icon name={icons.inbox}/>
-          <span>
-            "My desk " if @spoiler_count > 0 { <span class="badge count">{@spoiler_count}</span> }
-          </span>
+        <NavLink section="" href="/" icon={icons.calendar_days} label="Calendar"/>
+        <NavLink section="desk" href="/desk" icon={icons.inbox} label="My desk">
+          if @spoiler_count > 0 { " " <span class="badge count">{@spoiler_count}</span> }
         </NavLink>
-        <NavLink section="news" href="/news"><Icon name={icons.megaphone}/>"News"</NavLink>
-        <NavLink section="posts" href="/posts"><Icon name={icons.list}/>"Posts"</NavLink>
-        if @plan.is_lead {
-          <NavLink section="team" href="/team"><Icon name={icons.users}/>"Team"</NavLink>
-        }
+        <NavLink section="news" href="/news" icon={icons.megaphone} label="News"/>
+        <NavLink section="posts" href="/posts" icon={icons.list} label="Posts"/>
+        if @plan.is_lead { <NavLink section="team" href="/team" icon={icons.users} label="Team"/> }
       </nav>
       <div class="row"><AccountMenu name={@name}/></div>
     </header>
@@ -66,8 +61,10 @@ pub view Shell(children: view()) in Layout {
   <toasts.ToastList/>
 }
 
-view NavLink(section: Str, children: view(), ...a) {
+// The children go beside the label, since a badge on the label's own line would lift it.
+view NavLink(section: Str, icon: icons.Drawing, label: Str, children: view(), ...a) {
   <a aria-current={if (router.segments().first() else "") == section { "page" }} ...>
+    <Icon name={icon}/><span>{label}</span>
     children()
   </a>
 }

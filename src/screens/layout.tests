@@ -37,3 +37,18 @@ test "a screen that's gone or isn't theirs says so" {
     expect tab.texts(css("main h1")) == ["You don't have permission to do that."]
   })
 }
+
+test "the links at the top are level, even when My desk has a badge" {
+  set_time_limit(120s)
+  play(() => {
+    tab = busy_month().sam.open_tab("/")
+    expect tab.texts(css("nav .badge")) == ["2"]
+    for width in [1280, 390] {
+      tab.resize(width, 800)
+      for part in ["nav a > svg", "nav a > svg + span"] {
+        boxes = tab.bounding_boxes(css(part)).map(box => (box.y, box.height))
+        expect boxes == List.filled(4, boxes[0])
+      }
+    }
+  })
+}
