@@ -206,6 +206,11 @@ pub fn Plan.cautions(self, post: Post) -> List<Caution> {
   })
 }
 
+// Whether a post has a caution that its status gives no hint of.
+pub fn Plan.is_at_risk(self, post: Post) -> Bool {
+  @status(post) is :draft | :ready and not @cautions(post).is_empty()
+}
+
 // The reveals that a post waits for, those that they wait for, and so on.
 fn Plan.ahead_of(self, post: Post) -> List<Post> {
   var found = Map<Text, Post>(), to_visit = @waits(post)

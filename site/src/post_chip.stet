@@ -3,6 +3,7 @@ import icons { Icon }
 import locale
 import ../../share/plan { Plan, Post }
 import ./parts { channel_icon, status_icon }
+import ./words
 
 pub view PostChip(plan: Plan, post: Post, ...a) {
   live status = plan.status(post)
@@ -34,11 +35,7 @@ fn tip(post: Post, revealed: [Text]) -> Text {
 
 fn standing(plan: Plan, post: Post) -> Text {
   status = plan.status(post)
-  if status is :draft | :ready and not plan.cautions(post).is_empty() {
-    return "{status.label}, but at risk"
-  }
-
-  if status is not :spoiler { return status.label }
+  if status is not :spoiler { return words.standing(status, plan.is_at_risk(post)) }
   :from(date) = plan.earliest(post) else return "No safe date yet"
   "Not before {locale.date(date, :month_and_day)}"
 }

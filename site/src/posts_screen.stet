@@ -15,6 +15,7 @@ pub data Line {
   date: Date?,
   earliest: Text,
   status: Text,
+  risk: Text?,  // This is kept apart, so that the filter's "Ready" has every ready post.
   channel: Text,
   editor: Text,
   reveals: Text,
@@ -29,6 +30,7 @@ fn line_for(plan: Plan, post: Post) -> Line {
     date: post.date,
     earliest: words.earliest(plan.earliest(post), plan.today),
     status: plan.status(post).label,
+    risk: if plan.is_at_risk(post) { "but at risk" } else { none },
     channel: post.channel.label,
     editor: post.editor,
     reveals: plan.revealed_by(post.id).map(item => item.title).join(", "),
@@ -46,7 +48,7 @@ view PostsScreen(edit published: Bool = false) at "/posts" in Shell {
     data_table.column("title", "Post", cell_class: "wrap"),
     data_table.column("date", "Date"),
     data_table.column("earliest", "Earliest safe date", sortable: false),
-    data_table.column("status", "Status", filter: true),
+    data_table.column("status", "Status", filter: true, also_shows: ["risk"]),
     data_table.column("channel", "Channel", filter: true),
     data_table.column("editor", "Editor", filter: true),
     data_table.column("reveals", "Reveals", cell_class: "wrap"),
@@ -75,7 +77,7 @@ view PostsScreen(edit published: Bool = false) at "/posts" in Shell {
           "title" => <a class="row-link title" href="/posts/{line.id}">{line.title}</a>
           "date" => "{words.day(line.date, @plan.today)}"
           "status" => {
-            if @plan.posts.get(line.id) is some(post) { <StatusBadge status={@plan.status(post)}/> }
+            if @plan.posts.get(line.id) is some(post) { <StatusBadge status={@plan.status(post)} is_at_risk={line.risk is not none}/> }
           }
           else => "{@table.cell_text(line, field)}"
         }

@@ -1,7 +1,7 @@
 // How the page puts dates and verdicts into words.
 import locale
 import time { Date }
-import ../../share/plan { Caution, Plan, Post, Wait }
+import ../../share/plan { Caution, Plan, Post, Status, Wait }
 import ../../share/safety { Earliest }
 
 // Gives "Wed, Mar 10", with the year too if that isn't this one.
@@ -44,6 +44,10 @@ pub fn why_too_early(plan: Plan, wait: Wait) -> Text {
   }
 
   "{post.editor} reveals {title} on {date}."
+}
+
+pub fn standing(status: Status, is_at_risk: Bool) -> Text {
+  if is_at_risk { "{status.label}, but at risk" } else { status.label }
 }
 
 pub fn my_spoilers(count: Int) -> Text {

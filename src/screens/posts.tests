@@ -11,7 +11,7 @@ test "every post is listed by date, with its earliest safe date" with scenarios,
     expect rows[1] == "Volunteer bulletin Thu, Mar 4 Any day Ready Newsletter Nia"
     expect rows[3]
       == "March issue: who's playing this summer Thu, Mar 11 Wed, Mar 17 Spoiler Newsletter Nia Summer festival lineup"
-    expect rows[10] == "Members' letter Thu, Mar 25 Thu, Mar 25 Draft Newsletter Nia"
+    expect rows[10] == "Members' letter Thu, Mar 25 Thu, Mar 25 Draft, but at risk Newsletter Nia"
     expect rows[12] == "Behind the scenes in the store No date Any day No date Social Sam"
 
     tab.click("Include published")
@@ -19,5 +19,24 @@ test "every post is listed by date, with its earliest safe date" with scenarios,
     tab.type("Search", "amara")
     wait(1s)
     expect tab.texts(css("tbody a")) == ["Welcome, Amara!", "Meet Amara Okafor"]
+  })
+}
+
+test "the table says that a post is at risk where the calendar does" with scenarios, test_tabs {
+  play(() => {
+    tab = busy_month().nia.open_tab("/")
+    expect tab.texts(css(".post-chip", showing: "at risk")) == [
+      "Lineup carousel Ready, but at risk",
+      "Festival tickets and times Draft, but at risk",
+      "Members' letter Draft, but at risk",
+    ]
+
+    tab.click("Posts")
+    expect tab.texts(css("tbody .badge", showing: "at risk"))
+      == ["Ready, but at risk", "Draft, but at risk", "Draft, but at risk"]
+    tab.type("Search", "at risk")
+    wait(1s)
+    expect tab.texts(css("tbody a"))
+      == ["Lineup carousel", "Festival tickets and times", "Members' letter"]
   })
 }
