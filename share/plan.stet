@@ -3,6 +3,7 @@ part outlook
 
 import time { Date }
 import ./safety { Earliest }
+import ./schedule { Slot, Time }
 
 pub table Channel | label: Str {
   newsletter      | "Newsletter"
@@ -29,9 +30,12 @@ pub data Post {
   editor: Text,
   is_mine: Bool,
   date: Date?,
+  time: Time? = none,
   mentions: List<Text>,  // the ids of the news
   stage: Stage,
 }
+
+pub fn Post.slot(self) -> Slot? { Slot.of(@date, @time) }
 
 // A published reveal makes its news count as out, so such a post has to have the tick.
 pub fn Post.can_reveal(self, item: News) -> Bool {

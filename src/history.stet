@@ -3,6 +3,7 @@ import time { Date }
 import server/backend { Tx, User }
 import server/store
 import ../share/plan { Stage }
+import ../share/schedule { Slot }
 import ./access
 import ./account
 import ./embargo
@@ -11,12 +12,13 @@ import ./state { Post, State }
 pub type Change =
   | added
   | edited
-  | moved(from: Date?, to: Date?)
+  | moved(from: Date?, to: Date?)  // A move that was saved before posts had times.
   | marked(Stage)
   | handed_to(name: Text)
   | made_reveal
   | no_longer_reveal
   | lapsed  // Its ready mark was withdrawn by a new day, and not by anyone's change.
+  | rescheduled(from: Slot?, to: Slot?)
 
 // `user_id` is "" if nobody did it.
 pub data Entry { at: Moment, user_id: Text, change: Change }
@@ -66,7 +68,7 @@ fn changes_to_post(db: State, earlier: Post?, now: Post) -> List<Change> {
   was = earlier else return [:added]
   var found = List<Change>()
   if now.wording != was.wording or now.mentions != was.mentions { found.push(:edited) }
-  if now.date != was.date { found.push(:moved(was.date, now.date)) }
+  if now.slot() != was.slot() { found.push(:rescheduled(was.slot(), now.slot())) }
   if now.stage != was.stage { found.push(:marked(now.stage)) }
   if now.editor_id != was.editor_id { found.push(:handed_to(account.name_of(db, now.editor_id))) }
   found

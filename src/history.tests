@@ -1,7 +1,7 @@
 import server/scenarios { stored_rows }
 import ./office {
-  Office, add_post, add_ready_post, announce, at_the_office, choosing, edit_post, editor, march,
-  move_post, seen,
+  Office, add_post, add_ready_post, announce, at, at_the_office, choosing, edit_post, editor, march,
+  move_post, seen, set_time, slot,
 }
 import ./people { id_of }
 import ./posts
@@ -17,7 +17,9 @@ test "a post's history says who did what, newest first" with scenarios {
     expect team.nia.send(Server.history.of_post(teaser)).map(it => (it.name, it.change))
       == [("Sam", :edited), ("Wes", :marked(:withdrawn)), ("Sam", :marked(:ready)), ("Sam", :added)]
     expect team.nia.send(Server.history.of_post(story)).map(it => (it.name, it.change)) == [
-      ("Lead", :no_longer_reveal), ("Wes", :moved(march(10), march(15))), ("Lead", :made_reveal),
+      ("Lead", :no_longer_reveal),
+      ("Wes", :rescheduled(slot(10), slot(15))),
+      ("Lead", :made_reveal),
       ("Wes", :added),
     ]
   })
@@ -33,5 +35,18 @@ test "a hand-over is in a post's history, which is deleted with it" with scenari
 
     sol.send(Server.posts.delete(seen(sol, teaser)))
     expect stored_rows("history").size == 1 and sam.send(Server.history.of_post(kept)).size == 1
+  })
+}
+
+test "setting, changing or clearing a time is a move in a post's history" with scenarios {
+  at_the_office((Office { sam, .. }) => {
+    id = add_post(sam, "Teaser", march(2))
+    for time in [some(at("09:00")), at("09:15"), at("09:15"), none] { set_time(sam, id, time) }
+    expect sam.send(Server.history.of_post(id)).map(it => it.change) == [
+      :rescheduled(slot(2, "09:15"), slot(2)),
+      :rescheduled(slot(2, "09:00"), slot(2, "09:15")),
+      :rescheduled(slot(2), slot(2, "09:00")),
+      :added,
+    ]
   })
 }

@@ -5,6 +5,7 @@ import time
 import time { Date }
 import server/scenarios { Checkpoint, TestClient, checkpoint, move_clock, wait }
 import ../share/plan { Channel, News, Plan, Post, PostFacts }
+import ../share/schedule { Slot, Time }
 import ./account { signed_in }
 import ./main { play }
 import ./marks
@@ -35,6 +36,13 @@ pub fn editor(name: Str, channel: Channel) -> TestClient {
 }
 
 pub fn march(day: Int) -> Date { Date.of(2027, 3, day) else panic("not a day in March") }
+
+pub fn at(written: Str) -> Time { Time.read(written) else panic("not a time") }
+
+// A day in March, with a time if one is given.
+pub fn slot(day: Int, time: Str = "") -> Slot {
+  Slot { date: march(day), time: if time == "" { none } else { at(time) } }
+}
 
 pub fn plan_of(client: TestClient) -> Plan { client.send(Server.planning.current()) }
 
@@ -68,6 +76,10 @@ pub fn edit_post(client: TestClient, id: Str, change: fn(edit posts.Details)) {
   var typed = copy saved
   change(edit typed)
   _ = client.send(Server.posts.update(id, Edit.of(saved, typed)))
+}
+
+pub fn set_time(client: TestClient, id: Str, to: Time?) {
+  edit_post(client, id, typed => { typed.time = to })
 }
 
 pub fn news_of(client: TestClient, id: Str) -> News {

@@ -47,6 +47,7 @@ pub fn shown_post(db: State, user: User, id: Text) -> Post {
     editor: account.name_of(db, saved.editor_id),
     is_mine: access.may_change(user, saved),
     date: saved.date,
+    time: saved.time,
     mentions: saved.mentions,
     stage: saved.stage,
   }
@@ -86,6 +87,7 @@ spec fn shows_post(shown: Post?, db: State, user_id: Text, id: Text) -> Bool {
     and post.editor_id == saved.editor_id
     and post.is_mine == (saved.editor_id == user_id)
     and post.date == saved.date
+    and post.time == saved.time
     and post.mentions == saved.mentions
     and post.stage == saved.stage
 }

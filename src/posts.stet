@@ -3,18 +3,30 @@ import calls { Edit, Seen }
 import time { Date }
 import server/backend { Staff, Tx, User }
 import ../share/plan { Channel, PostFacts }
+import ../share/schedule { Time }
 import ./access
 import ./embargo { nothing_cleared_spoils, withdrawn_if_unsafe }
 import ./planning { are_current, shown_facts }
 import ./state { Notes, Post, State, Title, Wording }
 
 // What an editor types. `mentions` has the ids of the news that they've ticked.
-pub data Details { title: Title, notes: Notes = "", date: Date? = none, mentions: List<Text> = [] }
+pub data Details {
+  title: Title,
+  notes: Notes = "",
+  date: Date? = none,
+  time: Time? = none,
+  mentions: List<Text> = [],
+}
+
+// Clearing a post's date clears its time.
+fn Details.time_to_save(self) -> Time? {
+  if @date is none { none } else { @time }
+}
 
 export query details(user: User, db: State, id: Text) -> Details {
   post = access.post(db, user, id)
   Wording { title, notes } = access.open(user, post.wording)
-  Details { title, notes, date: post.date, mentions: post.mentions }
+  Details { title, notes, date: post.date, time: post.time, mentions: post.mentions }
 }
 
 export mutation add(
@@ -41,6 +53,7 @@ export mutation add(
     channel,
     wording: access.seal(Wording { title: typed.title, notes: typed.notes }),
     date: typed.date,
+    time: typed.time_to_save(),
     mentions: listed_news(db, typed.mentions),
   }
 
@@ -64,7 +77,8 @@ export mutation update(
         and saved.stage is not :published
         and details(user, old db, id) returns shown
         and change.over(shown) returns asked
-        and (asked.date == saved.date or not has_passed(old db, asked.date, tx.now))
+        and ((asked.date == saved.date and asked.time == saved.time)
+          or not has_passed(old db, asked.date, tx.now))
         and are_listed(old db, asked.mentions)
         and not overtakes_published(old db, id, asked.date))
   }
@@ -86,9 +100,13 @@ export mutation update(
   var post = access.own_post(db, user, id)
   check_unpublished(post)
   typed = change.over(details(user, db, id))
-  if typed.date != post.date { check_not_past(typed.date, db.today(tx.now)) }
+  if typed.date != post.date or typed.time != post.time {
+    check_not_past(typed.date, db.today(tx.now))
+  }
+
   post.wording = access.seal(Wording { title: typed.title, notes: typed.notes })
   post.date = typed.date
+  post.time = typed.time_to_save()
   post.mentions = listed_news(db, typed.mentions)
   if post.date is none { post.stage = :draft }
   db.posts.put(id, post)
@@ -224,6 +242,7 @@ spec fn overtakes_published(db: State, id: Text, date: Date?) -> Bool {
 spec fn is_as_typed(db: State, id: Text, typed: Details) -> Bool {
   db.posts.row(id) is some(post)
     and post.date == typed.date
+    and (if typed.date is none { post.time is none } else { post.time == typed.time })
     and every news_id: Text { post.mentions.has(news_id) == typed.mentions.has(news_id) }
 }
 

@@ -1,8 +1,8 @@
 import server/scenarios { kill, start, wait }
 import ./marks
 import ./office {
-  Office, add_news, add_post, add_ready_post, at_the_office, choosing, edit_post, editor, march,
-  mark_published, move_post, plan_of, post_of, seen,
+  Office, add_news, add_post, add_ready_post, at, at_the_office, choosing, edit_post, editor, march,
+  mark_published, move_post, plan_of, post_of, seen, set_time,
 }
 import ./people { id_of }
 import ./time_zone
@@ -83,6 +83,33 @@ test "a post can't be given a day that has passed, but can keep one" {
   })
 }
 
+test "a post keeps its time when it's dragged, and loses it with its date" {
+  at_the_office((Office { sam, .. }) => {
+    typed = Details { title: "Teaser", date: march(2), time: at("09:15") }
+    id = sam.send(Server.posts.add(:social, typed))
+    move_post(sam, id, march(4))
+    expect sam.send(Server.posts.details(id)) == Details { ..typed, date: march(4) }
+
+    edit_post(sam, id, edited => { edited.date = none })
+    undated = sam.send(Server.posts.add(:social, Details { ..typed, date: none }))
+    expect [id, undated].all(it => post_of(sam, it).time is none)
+  })
+}
+
+test "any time today is allowed, but a time on a day that has passed can only be kept" {
+  at_the_office((Office { sam, .. }) => {
+    id = add_post(sam, "Teaser", march(1))
+    set_time(sam, id, at("00:00"))
+    wait(24h, jumps: 1)
+    for time in [some(at("23:59")), none] {
+      expect set_time(sam, id, time) fails e and e.message.contains("has passed")
+    }
+
+    edit_post(sam, id, typed => { typed.title = "Reel" })
+    expect post_of(sam, id).time == at("00:00")
+  })
+}
+
 test "a screen that's out of date can't move or delete a post" {
   at_the_office((Office { sam, .. }) => {
     id = add_post(sam, "Teaser", march(9))
@@ -94,7 +121,15 @@ test "a screen that's out of date can't move or delete a post" {
   })
 }
 
-type Meanwhile = retitled | moved | unticked | unmarked | given_news | lost_news | another_post
+type Meanwhile =
+  | retitled
+  | moved
+  | retimed
+  | unticked
+  | unmarked
+  | given_news
+  | lost_news
+  | another_post
 
 test "every decision about a post is stopped by a change to it or to what it reveals, and no other" {
   set_time_limit(120s)
@@ -109,6 +144,7 @@ test "every decision about a post is stopped by a change to it or to what it rev
     match meanwhile {
       :retitled => edit_post(sam, id, typed => { typed.title = "Reel" })
       :moved => move_post(sam, id, march(3))
+      :retimed => set_time(sam, id, at("09:00"))
       :unticked => edit_post(sam, id, typed => typed.mentions.clear())
       :unmarked => sam.send(Server.marks.back_to_draft(shown))
       :given_news => lead.send(choosing(lead, grant, id))

@@ -20,7 +20,7 @@ pub fn left_to_editors(before: State, after: State, user_id: Str) -> Bool {
 }
 
 fn stays_put(earlier: Post, now: Post?) -> Bool {
-  now is some(post) and post.date == earlier.date and post.wording == earlier.wording
+  now is some(post) and post.date == earlier.date and post.time == earlier.time and post.wording == earlier.wording
 }
 
 pub fn editors_and_ticks_stay(before: State, after: State, user_id: Str, is_lead: Bool) -> Bool {
@@ -106,7 +106,7 @@ fn only_a_mark_changed(before: State, after: State, marked_id: Str) -> Bool {
 pub fn none_backdated(before: State, after: State, today: Date) -> Bool {
   after.posts.all_changes(before.posts, (_, was, now) => {
     day = now?.date else return true
-    was?.date == day or day >= today
+    (was?.date == day and was?.time == now?.time) or day >= today
   })
 }
 
@@ -150,6 +150,14 @@ pub fn cleared_posts_have_dates(before: State, after: State) -> Bool {
     before.posts,
     post => (post.stage, post.date),
     ((stage, date)) => stage is :draft | :withdrawn or date is not none,
+  )
+}
+
+pub fn timed_posts_have_dates(before: State, after: State) -> Bool {
+  after.posts.all_new_values(
+    before.posts,
+    post => (post.date, post.time),
+    ((date, time)) => time is none or date is not none,
   )
 }
 

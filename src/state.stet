@@ -6,6 +6,7 @@ import server/private_rows { Private }
 import server/saved_state
 import server/store
 import ../share/plan { Channel, Stage }
+import ../share/schedule { Slot, Time }
 import ./alerts
 import ./embargo
 import ./history { History }
@@ -30,9 +31,12 @@ pub data Post {
   channel: Channel,
   wording: Private<Wording>,
   date: Date?,
+  time: Time? = none,
   mentions: List<Text>,  // the ids of the news that it has ticked
   stage: Stage = :draft,
 }
+
+pub fn Post.slot(self) -> Slot? { Slot.of(@date, @time) }
 
 // An invitation that hasn't been accepted. It ends if its last sender is disabled or demoted.
 pub type InvitationStatus = sent_by(lead_id: Text) | ended
@@ -233,6 +237,10 @@ pub State is saved_state.Stored {
     have_dates = rules.cleared_posts_have_dates(before, after)
     kept_dates = checks.keeps_rule("a post with no date isn't cleared to go out", have_dates)
     proved require kept_dates
+
+    times_have_dates = rules.timed_posts_have_dates(before, after)
+    kept_times = checks.keeps_rule("a post with no date has no time", times_have_dates)
+    proved require kept_times
 
     checks.guard_rule("ticks and reveals refer to what exists", rules.links_hold(before, after))
     checks.guard_rule("no unsafe post is cleared to go out", embargo.cleared_posts_are_safe(after))

@@ -1,7 +1,7 @@
 // These tests break each rule on purpose. The mutations never do, so nothing else would notice if a
 // rule were weakened or removed.
 import ./access { seal }
-import ./office { march }
+import ./office { at, march }
 
 fn titled(title: Title) -> Private<Wording> { seal(Wording { title }) }
 
@@ -116,16 +116,32 @@ test "editors add their own posts to their own channels" {
 test "only its editor moves, rewords or deletes a post" {
   user = each("sam", "wes", "lead")
   moves = is_allowed(user, db => change(edit db, "teaser", post => { post.date = march(20) }))
+  retimes = is_allowed(user, db => change(edit db, "teaser", post => { post.time = at("09:00") }))
   rewords =
     is_allowed(user, db => change(edit db, "teaser", post => { post.wording = titled("B") }))
   deletes = is_allowed(user, db => db.posts.remove("teaser"))
-  expect [moves, rewords, deletes].all(allowed => allowed == (user == "sam"))
+  expect [moves, retimes, rewords, deletes].all(allowed => allowed == (user == "sam"))
 }
 
 test "no post is scheduled for a day that has passed" {
   expect is_allowed("sam", db => db.posts.insert("new", post_by("sam", 10)))
   expect not is_allowed("sam", db => db.posts.put(each("new", "teaser"), post_by("sam", 9)))
   expect not is_allowed("wes", db => change(edit db, "story", post => { post.date = march(9) }))
+}
+
+test "a time is only changed on a day that hasn't passed" {
+  day = each(9, 10)
+  var before = sample()
+  change(edit before, "story", post => { post.date = march(day) })
+  expect is_allowed_from(before, "wes", db => change(edit db, "story", post => {
+    post.time = at("09:00")
+  })) == (day == 10)
+}
+
+test "a post with no date has no time" {
+  time: Time? = each(at("09:00"), none)
+  undated = Post { ..post_by("sam", 12), date: none, time }
+  expect is_allowed("sam", db => db.posts.insert("new", undated)) == (time is none)
 }
 
 // This asks the one rule, since the safety rule would refuse some of these too.

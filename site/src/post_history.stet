@@ -1,6 +1,7 @@
 // Who did what to a post.
 import time { Date }
 import widgets/relative_time { RelativeTime }
+import ../../share/schedule { Slot }
 import ../../src/history { ShownEntry }
 import ./words
 
@@ -23,9 +24,8 @@ fn describe(entry: ShownEntry, today: Date) -> Text {
   match entry.change {
     :added => "{name} added it."
     :edited => "{name} edited it."
-    :moved(_, none) => "{name} cleared its date."
-    :moved(none, to) => "{name} scheduled it for {words.day(to, today)}."
-    :moved(from, to) => "{name} moved it from {words.day(from, today)} to {words.day(to, today)}."
+    :moved(from, to) => describe_move(name, Slot.of(from, none), Slot.of(to, none), today)
+    :rescheduled(from, to) => describe_move(name, from, to, today)
     :marked(:draft) => "{name} made it a draft again."
     :marked(:withdrawn) => "A change by {name} made it unsafe, so its ready mark was withdrawn."
     :lapsed => "A reveal that it follows was overdue, so its ready mark was withdrawn."
@@ -34,4 +34,10 @@ fn describe(entry: ShownEntry, today: Date) -> Text {
     :made_reveal => "{name} chose it as a reveal."
     :no_longer_reveal => "{name} took a reveal from it, so it now mentions that news."
   }
+}
+
+fn describe_move(name: Str, from: Slot?, to: Slot?, today: Date) -> Text {
+  if to is none { return "{name} cleared its date." }
+  if from is none { return "{name} scheduled it for {words.slot(to, today)}." }
+  "{name} moved it from {words.slot(from, today)} to {words.slot(to, today)}."
 }

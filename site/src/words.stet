@@ -3,12 +3,20 @@ import locale
 import time { Date }
 import ../../share/plan { Caution, Plan, Post, Status, Wait }
 import ../../share/safety { Earliest }
+import ../../share/schedule { Slot, Time }
 
 // Gives "Wed, Mar 10", with the year too if that isn't this one.
 pub fn day(date: Date?, today: Date) -> Text {
   known = date else return "No date"
   rest = locale.date(known, if known.year == today.year { :month_and_day } else { :medium })
   "{locale.date(known, :short_weekday)}, {rest}"
+}
+
+// Gives "Wed, Mar 10, 09:15", or just the day if there's no time.
+pub fn slot(planned: Slot?, today: Date) -> Text { with_time(day(planned?.date, today), planned?.time) }
+
+pub fn with_time(date: Str, time: Time?) -> Text {
+  if time is some(known) { "{date}, {known}" } else { date }
 }
 
 pub fn earliest(safe: Earliest, today: Date) -> Text {

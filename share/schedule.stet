@@ -1,0 +1,29 @@
+// When a post goes out. Days and times belong to no time zone, and are compared as they're written.
+import time { Date, TimeOfDay }
+
+type MinuteOfDay = Int where 0 <= it < 24 * 60
+
+// A time on the team's clock, which is written as 09:15.
+pub data Time { minutes: MinuteOfDay }
+
+pub fn Time.of(exact: TimeOfDay) -> Time { Time { minutes: exact.hour * 60 + exact.minute } }
+
+pub Time is Shown {
+  fn text(self) -> Text {
+    "{(@minutes / 60).zero_pad(2)}:{(@minutes % 60).zero_pad(2)}"
+  }
+}
+
+pub Time is FromText {
+  misfit = "must be a time from 00:00 to 23:59"
+
+  fn read(text: Str) -> Time? {
+    exact = try TimeOfDay.parse(text)
+    if exact.second == 0 and exact.ms == 0 { Time.of(exact) } else { none }
+  }
+}
+
+// A place on the calendar. With no time, a post may go out at any time of that day.
+pub data Slot { date: Date, time: Time? = none }
+
+pub fn Slot.of(date: Date?, time: Time?) -> Slot? { Slot { date: try date, time } }
