@@ -126,7 +126,7 @@ pub fn Plan.gives_away(self, post: Post, item: News) -> Bool {
   @given_away(post).any(wait => wait.news.id == item.id)
 }
 
-// Returns the posts that match in the order of their dates, and then those that have none.
+// Returns the posts that match in the order that they go out, and then those with no date.
 pub fn Plan.posts_where(self, matches: fn(Post) -> Bool) -> List<Post> {
   claim is_permutation(result, @posts.values().filter(post => matches(post)))
 
@@ -135,7 +135,7 @@ pub fn Plan.posts_where(self, matches: fn(Post) -> Bool) -> List<Post> {
     if matches(post) { found.push(post) }
   }
 
-  found.sort_by(post => date_order(post.date))
+  found.sort_by(post => schedule.order(post.slot()))
   found
 }
 
@@ -157,10 +157,8 @@ pub fn Plan.news_that_is_out(self) -> List<News> {
 }
 
 fn Plan.news_by_date(self) -> List<News> {
-  @news.values().sorted_by(item => date_order(@reveal_of(item)?.date))
+  @news.values().sorted_by(item => schedule.order(@reveal_of(item)?.slot()))
 }
-
-fn date_order(date: Date?) -> Int { date?.day_number() else return Int.max_value() }
 
 // ## Where a post stands
 

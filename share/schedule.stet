@@ -1,7 +1,9 @@
 // When a post goes out. Days and times belong to no time zone, and are compared as they're written.
 import time { Date, TimeOfDay }
 
-type MinuteOfDay = Int where 0 <= it < 24 * 60
+const minutes_per_day = 24 * 60
+
+type MinuteOfDay = Int where 0 <= it < minutes_per_day
 
 // A time on the team's clock, which is written as 09:15.
 pub data Time { minutes: MinuteOfDay }
@@ -27,3 +29,10 @@ pub Time is FromText {
 pub data Slot { date: Date, time: Time? = none }
 
 pub fn Slot.of(date: Date?, time: Time?) -> Slot? { Slot { date: try date, time } }
+
+// Sorts by day and then by time. Those with no time come last in their day, and those with no date
+// last of all.
+pub fn order(planned: Slot?) -> (Int, Int) {
+  slot = planned else return (Int.max_value(), 0)
+  (slot.date.day_number(), if slot.time is some(time) { time.minutes } else { minutes_per_day })
+}

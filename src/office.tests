@@ -134,6 +134,24 @@ pub fn plan_grant(team: Office) -> Grant {
   Grant { id, story, thanks, roundup, since: checkpoint() }
 }
 
+pub data Launch { id: Text, story: Text, thanks: Text, roundup: Text, recap: Text, since: Checkpoint }
+
+// The grant is launched in one morning. Wes's story reveals it on March 2 at 09:00. Sam's thanks
+// follow at 09:15, Nia's roundup at 12:00, and her recap on March 3.
+pub fn plan_launch(team: Office) -> Launch {
+  (id, story) = announce(team, "Grant", march(2))
+
+  // These are added backward, so that their ids don't put them in order.
+  recap = add_post(team.nia, "Recap", march(3), [id])
+  roundup = add_post(team.nia, "Roundup", march(2), [id])
+  thanks = add_post(team.sam, "Thanks", march(2), [id])
+  set_time(team.wes, story, at("09:00"))
+  set_time(team.sam, thanks, at("09:15"))
+  set_time(team.nia, roundup, at("12:00"))
+  wait(1s)  // for any mail
+  Launch { id, story, thanks, roundup, recap, since: checkpoint() }
+}
+
 // How long it is until this time of a day in March, in UTC.
 pub fn until(day: Int, time_of_day: Duration) -> Duration {
   Duration.from_ms((march(day).start_of_day() + time_of_day).ms() - checkpoint().at)

@@ -79,7 +79,7 @@ view DeskPost(plan: Plan, post: Post) {
           <span class="badge">"Ready mark withdrawn"</span>
         }
       </p>
-      <p class="muted">"{words.day(post.date, plan.today)} · Earliest safe date: {@earliest}"</p>
+      <p class="muted">"{words.slot(post.slot(), plan.today)} · Earliest safe date: {@earliest}"</p>
       for item in plan.revealed_by(post.id) { <p>"It reveals “{item.title}”."</p> }
       for wait in plan.given_away(post) key wait.news.id {
         <p class="danger">{words.why_too_early(plan, wait)}</p>

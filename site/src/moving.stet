@@ -9,10 +9,10 @@ import ../../src/posts
 import ./words
 
 pub fn move_post(plan: Plan, seen: Seen<PostFacts>, date: Date) {
-  (post, day) = (copy seen.value.post, words.day(date, plan.today))
-  changed = plan.with_post(Post { ..post, date })
+  post = Post { ..seen.value.post, date }
+  (changed, target) = (plan.with_post(post), words.slot(post.slot(), plan.today))
   spoilers = plan.new_spoilers(changed)
-  question = "Move “{post.title}” to {day}?"
+  question = "Move “{post.title}” to {target}?"
 
   // There's nothing to ask about a move that the server will refuse, and it says why.
   if not spoilers.is_empty() and changed.published_spoilers().is_empty() {
@@ -22,7 +22,7 @@ pub fn move_post(plan: Plan, seen: Seen<PostFacts>, date: Date) {
   }
 
   await Server.posts.move(seen, date)
-  toasts.show("Moved to {day}.", kind: :success)
+  toasts.show("Moved to {target}.", kind: :success)
 }
 
 fn consequences(moved: Post, spoilers: [Post]) -> Text {

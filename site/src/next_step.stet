@@ -10,7 +10,7 @@ pub view NextStep(plan: Plan, post: Post, look: Literal) {
   live decision = calls.deciding_on(plan.facts_about(post))
 
   fn publish() {
-    question = "Did “{post.title}” go out on {words.day(post.date, plan.today)}?"
+    question = "Did “{post.title}” go out on {words.slot(post.slot(), plan.today)}?"
     detail = "Other editors take a published post to mean that its news is out."
     if await dialog.confirm(question, detail, accept: "Yes, it's out") {
       await Server.marks.published(@decision.seen)

@@ -4,6 +4,7 @@
   font-size: 0.8rem; line-height: 1.25; text-decoration: none;
 }
 .post-chip:hover { box-shadow: 0 0 0 1.5px var(--channel) }
+.time { font-size: 0.9em; font-variant-numeric: tabular-nums }
 .name {
   display: -webkit-box; -webkit-box-orient: vertical; -webkit-line-clamp: 2; overflow: hidden;
   font-weight: 600; overflow-wrap: anywhere;

@@ -16,6 +16,7 @@ pub view PostChip(plan: Plan, post: Post, ...a) {
     data-tip={tip(post, @revealed)}
     ...
   >
+    if post.time is some(time) { <span class="time">"{time}"</span> }
     <span class="name">
       if not @revealed.is_empty() { <Icon name={icons.megaphone}/> }
       {post.title}

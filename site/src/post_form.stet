@@ -4,6 +4,7 @@ import icons { Icon }
 import router
 import time { Date }
 import ../../share/plan { Channel, Plan, Post }
+import ../../share/schedule { Slot }
 import ../../src/planning
 import ../../src/posts { Details }
 import ./impact { Impact }
@@ -100,10 +101,11 @@ view EditPost(id: Text) at "/posts/{id}/edit" in Shell {
   </main>
 }
 
-// The children go beside the date.
+// The children go beside the date and the time.
 view PostFields(plan: Plan, saved: Post, edit draft: Draft<Details>, children: view(), on.cancel) {
   live mentions = @draft.mentions.value() else []
-  live typed = Post { ..saved, date: @draft.date.value(), mentions: @mentions }
+  live slot = Slot.of(@draft.date.value(), @draft.time.value())
+  live typed = Post { ..saved, date: @slot?.date, time: @slot?.time, mentions: @mentions }
   live changed = plan.with_post(@typed)
   var last_saved = copy saved.mentions
 
@@ -129,6 +131,17 @@ view PostFields(plan: Plan, saved: Post, edit draft: Draft<Details>, children: v
             <input type="date" aria-label="Date" value={edit @draft.date}/>
             <small>"Leave it blank if it isn't settled."</small>
           </label>
+        </div>
+        <div>
+          <label>
+            "Time"
+            <input type="time" aria-label="Time" value={edit @draft.time} disabled={@slot is none}/>
+            <small>"Optional, on the team's clock."</small>
+          </label>
+          // A browser's own picker may have no way to do this.
+          if @typed.time is not none {
+            <button type="button" class="link" on.click={@draft.time.set(none)}>"Clear the time"</button>
+          }
         </div>
         <div>children()</div>
       </div>

@@ -21,7 +21,7 @@ pub view Verdict(plan: Plan, post: Post, children: view()) {
       } else if post.date is none {
         <Icon name={icons.calendar_off}/>"Not scheduled yet"
       } else {
-        <Icon name={icons.shield_check}/>"Safe on {words.day(post.date, plan.today)}"
+        <Icon name={icons.shield_check}/>"Safe on {words.slot(post.slot(), plan.today)}"
       }
     </h2>
     for wait in @given_away key wait.news.id { <p>{words.why_too_early(plan, wait)}</p> }

@@ -28,12 +28,12 @@ pub fn earliest(safe: Earliest, today: Date) -> Text {
 }
 
 pub fn byline(post: Post, today: Date) -> Text {
-  "{day(post.date, today)} · {post.channel.label} · {post.editor}"
+  "{slot(post.slot(), today)} · {post.channel.label} · {post.editor}"
 }
 
 pub fn reveal_plan(announcement: Post?, today: Date) -> Text {
   post = announcement else return "No reveal chosen yet"
-  (date, channel) = (day(post.date, today), post.channel.label)
+  (date, channel) = (slot(post.slot(), today), post.channel.label)
   if post.stage is :published { return "Out since {date} · {channel}" }
   if post.date is none {
     return "{post.editor} reveals it, with no date yet · {channel}"
@@ -46,7 +46,7 @@ pub fn why_too_early(plan: Plan, wait: Wait) -> Text {
   title = "“{wait.news.title}”"
   post = wait.announcement else return "No post has been chosen to reveal {title} yet."
   if post.date is none { return "{post.editor} hasn't set a date to reveal {title}." }
-  date = day(post.date, plan.today)
+  date = slot(post.slot(), plan.today)
   if plan.is_overdue(post) {
     return "{post.editor} was due to reveal {title} on {date}, and hasn't marked that published."
   }
@@ -66,7 +66,7 @@ pub fn my_spoilers(count: Int) -> Text {
 pub fn caution(warning: Caution, today: Date) -> Text {
   match warning {
     :deadlock(post) => "This post and “{post.title}” each have to follow the other, so no dates can work. One of them has to drop a mention."
-    :overdue(post) => "This has to follow “{post.title}”, which was due on {day(post.date, today)} and isn't marked published. Check with {post.editor}."
+    :overdue(post) => "This has to follow “{post.title}”, which was due on {slot(post.slot(), today)} and isn't marked published. Check with {post.editor}."
     :must_move(post) =>
       "This has to follow “{post.title}”, which is too early itself, so the safe date may slip."
   }

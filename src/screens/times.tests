@@ -1,0 +1,61 @@
+import test_tabs { css }
+import server/scenarios
+import ../office { add_post, at_the_office, march, plan_launch, plan_of, post_of, slot }
+
+with scenarios, test_tabs
+
+test "a time shows wherever its post's date does, and puts the day in order" {
+  at_the_office(team => {
+    _ = add_post(team.sam, "Tip", march(2))
+    launch = plan_launch(team)
+    tab = team.wes.open_tab("/")
+    expect tab.texts(css("#day-2027-3-2 .name")) == ["Grant story", "Thanks", "Roundup", "Tip"]
+    expect tab.texts(css(".post-chip .time")) == ["09:00", "09:15", "12:00"]
+
+    tab.visit("/posts")
+    expect tab.texts(css("tbody tr > :nth-child(2)"))
+      == ["Tue, Mar 2, 09:00", "Tue, Mar 2, 09:15", "Tue, Mar 2, 12:00", "Tue, Mar 2", "Wed, Mar 3"]
+
+    for (path, text) in [
+      (Text("/desk"), "Tue, Mar 2, 09:00 · Earliest safe date"),
+      ("/news", "Wes reveals it on Tue, Mar 2, 09:00 · Website"),
+      ("/news/{launch.id}", "Tue, Mar 2, 09:15 · Social · Sam"),
+      ("/posts/{launch.story}", "Safe on Tue, Mar 2, 09:00"),
+    ] {
+      tab.visit(path)
+      expect tab.has_text(css("main"), text)
+    }
+  })
+}
+
+test "an editor types a time, changes it and clears it" {
+  at_the_office(team => {
+    tab = team.sam.open_tab("/new-post?date=2027-03-02")
+    tab.type("Title", "Tip")
+    tab.type("Time", "00:00")
+    tab.click("Save post")
+    expect plan_of(team.sam).posts.values().map(post => post.slot()) == [slot(2, "00:00")]
+
+    tab.click("Edit")
+    expect tab.value("Time") == "00:00"
+    tab.type("Time", "23:59")
+    for label in ["Save post", "Edit", "Clear the time", "Save post"] { tab.click(label) }
+    expect tab.texts(css(".history p")) == [
+      "Sam moved it from Tue, Mar 2, 23:59 to Tue, Mar 2.",
+      "Sam moved it from Tue, Mar 2, 00:00 to Tue, Mar 2, 23:59.",
+      "Sam added it.",
+    ]
+  })
+}
+
+test "clearing the date in the form clears the time" {
+  at_the_office(team => {
+    launch = plan_launch(team)
+    tab = team.nia.open_tab("/posts/{launch.roundup}/edit")
+    tab.type("Date", "")
+    expect tab.is_disabled("Time")
+    tab.click("Save post")
+    post = post_of(team.nia, launch.roundup)
+    expect post.date is none and post.time is none and post.stage is :draft
+  })
+}
