@@ -187,8 +187,10 @@ pub fn Plan.status(self, post: Post) -> Status {
   }
 }
 
+pub fn Plan.is_due(self, post: Post) -> Bool { schedule.is_due(post.slot(), @now()) }
+
 pub fn Plan.is_overdue(self, post: Post) -> Bool {
-  post.stage is not :published and post.date is some(day) and day < @today
+  post.stage is not :published and schedule.is_missed(post.slot(), @now())
 }
 
 // Why the dates that a post depends on can't be trusted. Each case has the reveal that's at fault.

@@ -3,7 +3,7 @@ part outlook
 
 import time { Date }
 import ./safety { Earliest }
-import ./schedule { Slot, Time }
+import ./schedule { Present, Slot, Time }
 
 pub table Channel | label: Str {
   newsletter      | "Newsletter"
@@ -50,9 +50,12 @@ pub data PostFacts { post: Post, reveals: List<Text> }
 
 pub data Plan {
   today: Date,
+  time: Time,
   is_lead: Bool = false,
   my_channels: List<Channel> = [],
   team: List<Teammate> = [],
   news: Map<Text, News> = Map(),
   posts: Map<Text, Post> = Map(),
 }
+
+pub fn Plan.now(self) -> Present { Present { today: @today, time: @time } }

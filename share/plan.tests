@@ -15,11 +15,17 @@ fn sample_post(id: Str, day: Int?, mentions: List<Text> = [], stage: Stage = :dr
   }
 }
 
-// It's March 5, and each post reveals a piece of news that has the same id. Nothing reveals "x".
+// It's noon on March 5, and each post reveals a piece of news that has the same id. Nothing reveals
+// "x".
 fn plan_with(posts: [Post]) -> Plan {
   var news = Map.of(posts, post => (post.id, News { id: post.id, title: "", reveal_id: post.id }))
   news["x"] = News { id: "x", title: "", reveal_id: none }
-  Plan { today: march(5), news, posts: Map.of(posts, post => (post.id, post)) }
+  Plan {
+    today: march(5),
+    time: Time { minutes: 12 * 60 },
+    news,
+    posts: Map.of(posts, post => (post.id, post)),
+  }
 }
 
 test "a post's status is the most pressing thing about it" {

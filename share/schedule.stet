@@ -30,9 +30,36 @@ pub data Slot { date: Date, time: Time? = none }
 
 pub fn Slot.of(date: Date?, time: Time?) -> Slot? { Slot { date: try date, time } }
 
+// What the team's calendar and clock say now.
+pub data Present { today: Date, time: Time }
+
+const minutes_of_grace = 10
+
+pub fn is_due(planned: Slot?, now: Present) -> Bool {
+  slot = planned else return false
+  if slot.date != now.today { return slot.date < now.today }
+  time = slot.time else return true
+  time.minutes <= now.time.minutes
+}
+
+// Whether a post with this slot is overdue, unless it's published.
+pub fn is_missed(planned: Slot?, now: Present) -> Bool {
+  slot = planned else return false
+  if slot.date != now.today { return slot.date < now.today }
+  slot.time is some(time) and time.minutes + minutes_of_grace <= now.time.minutes
+}
+
 // Sorts by day and then by time. Those with no time come last in their day, and those with no date
 // last of all.
 pub fn order(planned: Slot?) -> (Int, Int) {
   slot = planned else return (Int.max_value(), 0)
   (slot.date.day_number(), if slot.time is some(time) { time.minutes } else { minutes_per_day })
+}
+
+// ## The terms of the claims, which share no code with what they judge
+
+pub spec fn has_come(planned: Slot?, now: Present) -> Bool {
+  planned is some(slot)
+    and slot.date <= now.today
+    and not (slot.date == now.today and slot.time is some(time) and now.time.minutes < time.minutes)
 }

@@ -2,6 +2,7 @@
 import calls { Seen }
 import server/backend { Tx, User }
 import ../share/plan { PostFacts, Stage }
+import ../share/schedule { has_come }
 import ./access
 import ./embargo
 import ./planning { are_current }
@@ -42,7 +43,7 @@ export mutation published(user: User, edit db: State, edit tx: Tx, seen: Seen<Po
     == (are_current(old db, user, seen.value)
       and asked.is_mine
       and asked.stage is :ready
-      and (asked.date is some(due) and due <= (old db).today(tx.now))
+      and has_come(asked.slot(), (old db).present(tx.now))
       and every news_id in asked.mentions { (old db).is_out_for(news_id, asked.id) })
   claim if succeeds { is_marked(old db, db, asked.id, :published) }
 
@@ -53,6 +54,12 @@ export mutation published(user: User, edit db: State, edit tx: Tx, seen: Seen<Po
 
   if not (post.date is some(day) and day <= db.today(tx.now)) {
     fail calls.invalid("This post's day hasn't come yet. If it's going out today, move it first.")
+  }
+
+  if not schedule.is_due(post.slot(), db.present(tx.now)) {
+    fail calls.invalid(
+      "This post's time hasn't come yet. If it's going out now, change its time first."
+    )
   }
 
   if post.mentions.first_where(news_id => not db.is_out_for(news_id, id)) is some(news_id) {

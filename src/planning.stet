@@ -12,11 +12,13 @@ import ./state { State }
 export query current(user: User, db: State, now: Now) -> Plan {
   claim succeeds
   claim if succeeds {
-    shows_all(result, db, user.id) and result.today == db.today(now)
+    shows_all(result, db, user.id) and result.now() == db.present(now)
   }
 
+  present = db.present(now)
   Plan {
-    today: db.today(now),
+    today: present.today,
+    time: present.time,
     is_lead: roles.is_lead(user.role),
     my_channels: db.channels_of(user.id),
     team: db.names.all()

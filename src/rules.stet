@@ -1,6 +1,7 @@
 // The conditions about posts that state.stet holds every change to. In each of them, `was` is none
 // for a post that's being added, and `now` for one that's being deleted.
 import time { Date }
+import ../share/schedule { Present }
 import ./embargo
 import ./state { Post, State }
 
@@ -119,11 +120,11 @@ pub fn ready_in_turn(before: State, after: State, today: Date) -> Bool {
   })
 }
 
-pub fn published_in_turn(before: State, after: State, today: Date) -> Bool {
+pub fn published_in_turn(before: State, after: State, present: Present) -> Bool {
   after.posts.all_changes(before.posts, (id, was, now) => {
     post = now else return true
     if post.stage is not :published or was?.stage == :published { return true }
-    post.date is some(day) and day <= today and post.mentions.all(it => after.is_out_for(it, id))
+    schedule.is_due(post.slot(), present) and post.mentions.all(it => after.is_out_for(it, id))
   })
 }
 

@@ -6,7 +6,7 @@ import server/private_rows { Private }
 import server/saved_state
 import server/store
 import ../share/plan { Channel, Stage }
-import ../share/schedule { Slot, Time }
+import ../share/schedule { Present, Slot, Time }
 import ./alerts
 import ./embargo
 import ./history { History }
@@ -75,9 +75,15 @@ pub fn State.has_ended_invitation(self, user_id: Str) -> Bool {
   @invitations.get(user_id) == :ended
 }
 
-pub fn State.today(self, now: Moment) -> Date {
-  tzdata.load(@time_zone)?.to_local(now).date else time.date(now)
+pub fn State.present(self, now: Moment) -> Present {
+  local = tzdata.load(@time_zone)?.to_local(now)
+  Present {
+    today: local?.date else time.date(now),
+    time: Time.of(local?.time else time.time_of_day(now)),
+  }
 }
+
+pub fn State.today(self, now: Moment) -> Date { @present(now).today }
 
 // Returns the ids of the news that a post reveals.
 pub fn State.revealed_by(self, post_id: Str) -> List<Text> {
@@ -207,7 +213,7 @@ pub State is saved_state.Stored {
       tx.keeps_rule("a post that's due is only ready if its news is out", ready_in_turn)
     proved require kept_waiting
 
-    in_turn = rules.published_in_turn(before, after, today)
+    in_turn = rules.published_in_turn(before, after, after.present(tx.now))
     kept_turns = tx.keeps_rule("a post is published in its turn", in_turn)
     proved require kept_turns
 

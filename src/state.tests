@@ -43,7 +43,7 @@ fn is_allowed(user_id: Str, make_edit: fn(edit State)) -> Bool {
   is_allowed_from(sample(), user_id, make_edit)
 }
 
-// Returns whether the rules let this user make this edit on March 10. Only "lead" is a lead.
+// Returns whether the rules let this user make this edit as March 10 begins. Only "lead" is a lead.
 fn is_allowed_from(before: State, user_id: Str, make_edit: fn(edit State)) -> Bool {
   role: Role = if user_id == "lead" { :lead } else { :editor }
   var after = copy before, tx = saved_state.fake_tx(user_id, march(10).start_of_day(), role.rank())
@@ -233,8 +233,15 @@ test "a post is published in its turn" {
   change(edit hasty, "story", post => { post.stage = each(:ready, :published) })
   before = copy hasty
   change(edit hasty, "teaser", post => { post.stage = :published })
-  expect rules.published_in_turn(before, hasty, march(11))
+  expect rules.published_in_turn(before, hasty, Present { today: march(11), time: at("00:00") })
     == (before.posts.get("story")?.stage == :published)
+}
+
+test "a post isn't published before its time" {
+  time = each("00:00", "00:01")
+  var before = sample()
+  before.posts.put("new", Post { ..post_by("sam", 10), time: at(time), stage: :ready })
+  expect is_allowed_from(before, "sam", db => mark(edit db, "new", :published)) == (time == "00:00")
 }
 
 test "a post that's due is only marked ready if its news is out" {

@@ -29,8 +29,7 @@ fn pile_for(plan: Plan, post: Post) -> Pile {
 
   match plan.status(post) {
     :spoiler => :spoilers
-    :overdue => :due
-    _ if post.date == plan.today => :due
+    _ if plan.is_due(post) => :due
     :recheck => :safe_again
     else => :upcoming
   }

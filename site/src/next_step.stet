@@ -17,9 +17,7 @@ pub view NextStep(plan: Plan, post: Post, look: Literal) {
     }
   }
 
-  if not post.is_mine or post.stage is :published { return }
-
-  date = post.date else return
+  if not post.is_mine or post.stage is :published or post.date is none { return }
 
   if plan.is_spoiler(post) {
     :from(earliest) = plan.earliest(post) else return
@@ -29,7 +27,7 @@ pub view NextStep(plan: Plan, post: Post, look: Literal) {
     </button>
   } else if post.stage is not :ready {
     <button on.click={await Server.marks.ready(@decision.seen)} class={look}>"Mark ready"</button>
-  } else if date <= plan.today {
+  } else if plan.is_due(post) {
     <button on.click={await publish()} class={look}>"Mark published"</button>
   }
 }

@@ -1,6 +1,9 @@
 import test_tabs { css }
-import server/scenarios
-import ../office { add_post, at_the_office, march, plan_launch, plan_of, post_of, slot }
+import server/scenarios { wait }
+import ../office {
+  add_post, add_ready_post, at, at_the_office, march, mark_published, plan_launch, plan_of, post_of,
+  set_time, slot, until,
+}
 
 with scenarios, test_tabs
 
@@ -57,5 +60,26 @@ test "clearing the date in the form clears the time" {
     tab.click("Save post")
     post = post_of(team.nia, launch.roundup)
     expect post.date is none and post.time is none and post.stage is :draft
+  })
+}
+
+test "an open desk shows a post falling due at its time, and overdue ten minutes later" {
+  at_the_office(team => {
+    id = add_ready_post(team.sam, "Tip", march(1))
+    set_time(team.sam, id, at("09:02"))
+    tab = team.sam.open_tab("/desk")
+    wait(until(1, 9h + 1m + 55s))
+    expect tab.texts(css(".upcoming .row")) == ["Tip Ready"]
+      and not tab.is_visible("Mark published")
+    expect mark_published(team.sam, id) fails e and e.message.contains("time hasn't come yet")
+
+    wait(until(1, 9h + 2m + 5s))
+    expect tab.texts(css(".due .row")) == ["Tip Ready"] and tab.is_visible("Mark published")
+    wait(until(1, 9h + 12m + 5s))
+    expect tab.texts(css(".due .row")) == ["Tip Overdue"]
+    tab.click("Mark published")
+    expect tab.is_visible("Did “Tip” go out on Mon, Mar 1, 09:02?")
+    tab.click("Yes, it's out")
+    expect post_of(team.sam, id).stage is :published
   })
 }
