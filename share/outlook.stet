@@ -2,24 +2,24 @@
 part of plan
 
 // The brief's rule, for one piece of news. It shares no code with the verdicts that it judges.
-pub spec fn Plan.is_too_early_for(self, post: Post, day: Date, item: News) -> Bool {
+pub spec fn Plan.is_too_early_for(self, post: Post, slot: Slot, item: News) -> Bool {
   reveal_id = item.reveal_id else return true
   is_awaited = post.stage is not :published and @posts.get(reveal_id)?.stage != :published
+  revealed = @posts.get(reveal_id)?.slot()
   reveal_id != post.id
-    and (not (@posts.get(reveal_id)?.date is some(first) and first < day)
-      or (is_awaited and day <= @today))
+    and (not is_later(slot, revealed) or (is_awaited and is_held_up(slot, revealed, @now())))
 }
 
 // Only an unsaved form can have a tick for news that isn't listed, and the server refuses to save
 // it.
-pub spec fn Plan.is_too_early(self, post: Post, day: Date) -> Bool {
+pub spec fn Plan.is_too_early(self, post: Post, slot: Slot) -> Bool {
   any id in post.mentions {
-    @news.get(id) is some(item) and @is_too_early_for(post, day, item)
+    @news.get(id) is some(item) and @is_too_early_for(post, slot, item)
   }
 }
 
 pub spec fn Plan.spoils(self, post: Post) -> Bool {
-  post.date is some(day) and @is_too_early(post, day)
+  post.slot() is some(slot) and @is_too_early(post, slot)
 }
 
 // A piece of news that a post has to wait for, and the post that reveals it, if one is chosen.
@@ -61,25 +61,57 @@ pub fn Plan.waits(self, post: Post) -> List<Wait> {
   })
 }
 
-// A reveal that's overdue counts as going out today.
-pub fn Plan.expected_date(self, announcement: Post?) -> Date? {
+// A reveal that's overdue counts as going out today, with no time. One that's only a few minutes
+// late counts as going out this minute.
+fn Plan.expected_slot(self, announcement: Post?) -> Slot? {
   post = try announcement
-  if @is_overdue(post) { @today } else { post.date }
+  if not @is_late(post) { return post.slot() }
+  Slot { date: @today, time: if @is_overdue(post) { none } else { @time } }
 }
 
-// A post that has gone out is judged by the dates on the calendar.
-fn Plan.date_to_follow(self, post: Post, wait: Wait) -> Date? {
-  if post.stage is :published { wait.announcement?.date } else { @expected_date(wait.announcement) }
+// A post that has gone out is judged by the dates and times on the calendar.
+fn Plan.slot_to_follow(self, post: Post, wait: Wait) -> Slot? {
+  if post.stage is :published {
+    wait.announcement?.slot()
+  } else {
+    @expected_slot(wait.announcement)
+  }
 }
 
-fn Plan.reveal_dates(self, post: Post) -> List<Date?> {
-  @waits(post).map(wait => @date_to_follow(post, wait))
+fn Plan.reveal_slots(self, post: Post) -> List<Slot?> {
+  @waits(post).map(wait => @slot_to_follow(post, wait))
 }
 
 pub fn Plan.earliest(self, post: Post) -> Earliest {
-  claim every day: Date { result.allows(day) == not @is_too_early(post, day) }
+  claim every slot: Slot { result.allows(slot) == not @is_too_early(post, slot) }
 
-  safety.earliest(@reveal_dates(post))
+  safety.earliest(@reveal_slots(post))
+}
+
+// Where "Move to" takes a post.
+pub fn Plan.way_out(self, post: Post) -> Slot? {
+  claim (result is not none) == (@earliest(post) is :from(_))
+
+  // It's safe there, and wouldn't be on any earlier day that hasn't passed.
+  claim if result is some(target) {
+    target.date >= @today and not @is_too_early(post, target) and every slot: Slot {
+      if @today <= slot.date < target.date { @is_too_early(post, slot) }
+    }
+  }
+
+  // Its time only changes if it has to, and then to the first that's safe.
+  claim if result is some(target) and target.time != post.time {
+    target.time is not none
+      and @is_too_early(post, Slot { ..target, time: post.time })
+      and every slot: Slot {
+        if is_later(target, slot) { @is_too_early(post, slot) }
+      }
+  }
+
+  earliest = @earliest(post)
+  :from(first) = earliest else return none
+  kept = Slot { date: max(first.date, @today), time: post.time }
+  if earliest.allows(kept) { kept } else { first }
 }
 
 // A post with no date isn't going out, so it gives nothing away.
@@ -87,13 +119,25 @@ pub fn Plan.is_spoiler(self, post: Post) -> Bool {
   claim result == @spoils(post)
 
   // A post that could go out now is never called safe while its news isn't out.
-  claim if post.stage is not :published and post.date is some(day) and day <= @today {
+  claim if post.stage is not :published and has_come(post.slot(), @now()) {
     every id in post.mentions {
       if @news.get(id) is some(item) and item.reveal_id != post.id { result or @is_out(item) }
     }
   }
 
-  post.date is not none and not safety.is_safe(post.date, @reveal_dates(post))
+  // A post that shares a day with its reveal is only called safe if their times put it second.
+  claim every id in post.mentions {
+    if @news.get(id)?.reveal_id is some(reveal_id)
+        and reveal_id != post.id
+        and @posts.get(reveal_id) is some(first)
+        and first.date is not none
+        and first.date == post.date {
+      result
+        or (first.time is some(early) and post.time is some(late) and early.minutes < late.minutes)
+    }
+  }
+
+  post.date is not none and not safety.is_safe(post.slot(), @reveal_slots(post))
 }
 
 pub fn Plan.my_spoiler_count(self) -> Int {
@@ -106,21 +150,21 @@ pub fn Plan.given_away(self, post: Post) -> List<Wait> {
   // A spoiler is told every piece of news that it's too early for, and no other.
   claim every item: News {
     (any wait in result { wait.news == item })
-      == (post.date is some(day)
-        and @is_too_early_for(post, day, item)
+      == (post.slot() is some(slot)
+        and @is_too_early_for(post, slot, item)
         and any id in post.mentions { @news.get(id) == item })
   }
 
   if post.date is none { return [] }
-  @waits(post).filter(wait => not safety.comes_after(post.date, @date_to_follow(post, wait)))
+  @waits(post).filter(wait => not safety.comes_after(post.slot(), @slot_to_follow(post, wait)))
 }
 
 pub fn Plan.gives_away(self, post: Post, item: News) -> Bool {
   claim if @news.get(item.id) == item and (every id, other in @news { other.id == id }) {
     result
       == (post.mentions.has(item.id)
-        and post.date is some(day)
-        and @is_too_early_for(post, day, item))
+        and post.slot() is some(slot)
+        and @is_too_early_for(post, slot, item))
   }
 
   @given_away(post).any(wait => wait.news.id == item.id)
@@ -147,6 +191,11 @@ pub fn Plan.mentions_of(self, item: News) -> List<Post> {
 // ## Where news stands
 
 pub fn Plan.is_out(self, item: News) -> Bool { @reveal_of(item)?.stage == :published }
+
+// When a post could first mention it.
+pub fn Plan.first_mention(self, item: News) -> Earliest {
+  safety.earliest([@expected_slot(@reveal_of(item))])
+}
 
 // The soonest comes first, and those with no date last.
 pub fn Plan.upcoming_news(self) -> List<News> { @news_by_date().filter(item => not @is_out(item)) }
@@ -191,6 +240,11 @@ pub fn Plan.is_due(self, post: Post) -> Bool { schedule.is_due(post.slot(), @now
 
 pub fn Plan.is_overdue(self, post: Post) -> Bool {
   post.stage is not :published and schedule.is_missed(post.slot(), @now())
+}
+
+// Whether a post should have gone out by now, and hasn't. One with no time has all of its day.
+pub fn Plan.is_late(self, post: Post) -> Bool {
+  if post.time is none { @is_overdue(post) } else { post.stage is not :published and @is_due(post) }
 }
 
 // Why the dates that a post depends on can't be trusted. Each case has the reveal that's at fault.

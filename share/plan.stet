@@ -3,7 +3,7 @@ part outlook
 
 import time { Date }
 import ./safety { Earliest }
-import ./schedule { Present, Slot, Time }
+import ./schedule { Present, Slot, Time, has_come, is_held_up, is_later }
 
 pub table Channel | label: Str {
   newsletter      | "Newsletter"

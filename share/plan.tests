@@ -65,3 +65,25 @@ test "a preview has only the posts that a change would turn into spoilers" {
   item = sample.news.get("a") else never
   expect sample.new_spoilers(sample.with_reveal(item, "late")).map(it => it.id) == ["a", "hit"]
 }
+
+fn timed(post: Post, clock: Str) -> Post { Post { ..post, time: Time.read(clock) } }
+
+// Where a post at this time is moved, to follow that reveal.
+fn way_after(announcement: Post, clock: Str) -> Text {
+  target =
+    plan_with([copy announcement]).way_out(timed(sample_post("b", 1, ["a"]), clock)) else never
+  if target.time is some(time) { "{target.date.day} at {time}" } else { "{target.date.day}" }
+}
+
+test "a spoiler is moved to the first safe day that hasn't passed, and keeps its time if it can" {
+  planned = timed(sample_post("a", 10), "09:00")
+  expect way_after(planned, "09:15") == "10 at 09:15"
+  expect way_after(planned, each("", "09:00")) == "10 at 09:01"
+  expect way_after(timed(planned, each("", "23:59")), "08:00") == "11 at 08:00"
+
+  out = timed(sample_post("a", 4, stage: :published), "09:00")
+  expect way_after(out, "08:00") == "5 at 08:00" and way_after(out, "") == "5"
+
+  expect way_after(timed(sample_post("a", 5), "11:51"), "11:55") == "5 at 12:01"
+  expect way_after(timed(sample_post("a", 5), "11:50"), "11:55") == "6 at 11:55"
+}

@@ -1,45 +1,65 @@
 // When a post is safe. The server's rules and the page's previews both go by this.
 //
-// `reveals` has a date for each piece of news that a post mentions and doesn't itself reveal. It's
+// `reveals` has a slot for each piece of news that a post mentions and doesn't itself reveal. It's
 // none if that news has no reveal yet, or its reveal has no date.
 import time
 import time { Date }
+import ./schedule { Slot, Time, is_later, last_minute }
 
-pub fn is_safe(date: Date?, reveals: [Date?]) -> Bool {
-  claim result == every revealed in reveals {
-    revealed is some(first) and date is some(second) and first < second
-  }
+pub fn is_safe(planned: Slot?, reveals: [Slot?]) -> Bool {
+  claim result == every revealed in reveals { is_later(planned, revealed) }
 
-  reveals.all(revealed => comes_after(date, revealed))
+  reveals.all(revealed => comes_after(planned, revealed))
 }
 
-pub fn comes_after(date: Date?, revealed: Date?) -> Bool {
-  date is some(day) and revealed is some(reveal_day) and day > reveal_day
+pub fn comes_after(planned: Slot?, revealed: Slot?) -> Bool {
+  (some(slot), some(first)) = (planned, revealed) else return false
+  if slot.date == first.date { opens(slot) > closes(first) } else { slot.date > first.date }
 }
 
-// A post's earliest safe date.
-pub type Earliest = any_day | from(Date) | no_day_yet
+// The first and the last minute of its day at which a post may go out.
+fn opens(slot: Slot) -> Int { slot.time?.minutes else 0 }
+fn closes(slot: Slot) -> Int { (slot.time else last_minute).minutes }
 
-pub fn Earliest.allows(self, day: Date) -> Bool {
+// A post's earliest safe date, which has a time if only part of that day is safe.
+pub type Earliest = any_day | from(Slot) | no_day_yet
+
+pub fn Earliest.allows(self, slot: Slot) -> Bool {
   match self {
     :any_day => true
-    :from(first) => first <= day
+    :from(first) =>
+      first.date < slot.date or (first.date == slot.date and opens(first) <= opens(slot))
     :no_day_yet => false
   }
 }
 
-pub fn earliest(reveals: [Date?]) -> Earliest {
-  // An editor who goes by this never gives news away, and never waits a day longer than they must.
-  claim every day: Date { result.allows(day) == is_safe(day, reveals) }
+pub fn earliest(reveals: [Slot?]) -> Earliest {
+  // An editor who goes by this never gives news away, and never waits a minute longer than they
+  // must.
+  claim every slot: Slot { result.allows(slot) == is_safe(slot, reveals) }
 
-  // The screens show the date itself, so this doesn't go by `allows`.
+  // The screens show the date and the time themselves, so these don't go by `allows`.
   claim if result is :from(first) {
-    every day: Date { is_safe(day, reveals) == (day >= first) }
+    every slot: Slot {
+      is_safe(slot, reveals)
+        == if first.time is none {
+          slot.date >= first.date
+        } else {
+          slot == first or is_later(slot, first)
+        }
+    }
   }
 
+  claim if result is :from(first) and first.time is some(start) { start.minutes > 0 }
+
   if reveals.any(revealed => revealed is none) { return :no_day_yet }
-  last = reveals.filter_map(revealed => revealed).max() else return :any_day
-  :from(day_after(last) else return :no_day_yet)
+  last = reveals.filter_map(revealed => revealed).max_by(slot => (slot.date, closes(slot)))
+    else return :any_day
+  if closes(last) < last_minute.minutes {
+    return :from(Slot { date: last.date, time: Time { minutes: closes(last) + 1 } })
+  }
+
+  :from(Slot { date: day_after(last.date) else return :no_day_yet })
 }
 
 // This is none only for the last day that a Date can hold.

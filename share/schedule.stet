@@ -8,6 +8,8 @@ type MinuteOfDay = Int where 0 <= it < minutes_per_day
 // A time on the team's clock, which is written as 09:15.
 pub data Time { minutes: MinuteOfDay }
 
+pub const last_minute = Time { minutes: minutes_per_day - 1 }
+
 pub fn Time.of(exact: TimeOfDay) -> Time { Time { minutes: exact.hour * 60 + exact.minute } }
 
 pub Time is Shown {
@@ -62,4 +64,26 @@ pub spec fn has_come(planned: Slot?, now: Present) -> Bool {
   planned is some(slot)
     and slot.date <= now.today
     and not (slot.date == now.today and slot.time is some(time) and now.time.minutes < time.minutes)
+}
+
+pub spec fn is_later(planned: Slot?, revealed: Slot?) -> Bool {
+  revealed is some(first)
+    and planned is some(second)
+    and (first.date < second.date
+      or (first.date == second.date
+        and first.time is some(early)
+        and second.time is some(late)
+        and early.minutes < late.minutes))
+}
+
+// Whether a post can no longer count on a reveal to go out first, given that neither is published.
+// Either the post is due, or it's for today and the reveal is overdue.
+pub spec fn is_held_up(planned: Slot?, revealed: Slot?, now: Present) -> Bool {
+  has_come(planned, now)
+    or (planned?.date == now.today
+      and revealed is some(first)
+      and (first.date < now.today
+        or (first.date == now.today
+          and first.time is some(time)
+          and now.time.minutes - time.minutes >= 10)))
 }

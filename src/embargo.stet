@@ -1,63 +1,70 @@
 // Applies the safety rule to the saved posts, and withdraws the ready marks that break it.
 import calls
-import time { Date }
 import ../share/safety
+import ../share/schedule { Present, Slot, is_held_up, is_later }
 import ./state { Post, State }
 
 // The harm that this app is there to prevent. It shares no code with what it judges.
-pub spec fn gives_news_away(db: State, id: Text, today: Date) -> Bool {
-  would_give_news_away(db, id, db.posts.row(id)?.date, today)
+pub spec fn gives_news_away(db: State, id: Text, present: Present) -> Bool {
+  would_give_news_away(db, id, db.posts.row(id)?.slot(), present)
 }
 
-pub spec fn would_give_news_away(db: State, id: Text, date: Date?, today: Date) -> Bool {
-  is_early_by_dates(db, id, date) or (date is some(day) and day <= today and awaits_news(db, id))
+pub spec fn would_give_news_away(db: State, id: Text, slot: Slot?, present: Present) -> Bool {
+  is_early_by_calendar(db, id, slot) or awaits_news(db, id, slot, present)
 }
 
-spec fn is_early_by_dates(db: State, id: Text, date: Date?) -> Bool {
+spec fn is_early_by_calendar(db: State, id: Text, slot: Slot?) -> Bool {
   db.posts.row(id) is some(post) and any news_id in post.mentions {
     not (db.reveals.row(news_id) is some(reveal_id)
-      and (reveal_id == id
-        or (db.posts.row(reveal_id)?.date is some(first)
-          and date is some(second)
-          and first < second)))
+      and (reveal_id == id or is_later(slot, db.posts.row(reveal_id)?.slot())))
   }
 }
 
-// Whether a post and a reveal that it follows are both unpublished.
-spec fn awaits_news(db: State, id: Text) -> Bool {
+// Whether a post and a reveal that it follows are both unpublished, when that should be out.
+spec fn awaits_news(db: State, id: Text, slot: Slot?, present: Present) -> Bool {
   db.posts.row(id) is some(post) and post.stage is not :published and any news_id in post.mentions {
     db.reveals.row(news_id) is some(reveal_id)
       and reveal_id != id
       and db.posts.row(reveal_id)?.stage != :published
+      and is_held_up(slot, db.posts.row(reveal_id)?.slot(), present)
   }
 }
 
-pub fn is_safe(db: State, id: Text, today: Date) -> Bool {
-  claim result == not gives_news_away(db, id, today)
+pub fn is_safe(db: State, id: Text, present: Present) -> Bool {
+  claim result == not gives_news_away(db, id, present)
 
   post = db.posts.get(id) else return true
-  is_due = post.stage is not :published and post.date is some(day) and day <= today
-  if is_due and not post.mentions.all(news_id => db.is_out_for(news_id, id)) { return false }
-  is_safe_by_dates(db, id, post)
+  is_safe_by_calendar(db, id, post)
+    and post.mentions.all(news_id => late_reveal(db, id, post, news_id, present) is none)
 }
 
-fn is_safe_by_dates(db: State, id: Text, post: Post) -> Bool {
-  claim if db.posts.row(id) == post { result == not is_early_by_dates(db, id, post.date) }
+// Returns the reveal of this news, if it's too late for the post to count on it.
+fn late_reveal(db: State, id: Text, post: Post, news_id: Text, present: Present) -> Post? {
+  is_at_stake = post.stage is not :published and post.date is some(day) and day <= present.today
+  if not is_at_stake or db.is_out_for(news_id, id) { return none }
+  first = try reveal_of(db, news_id)
+  if schedule.is_due(post.slot(), present) or schedule.is_missed(first.slot(), present) {
+    first
+  } else {
+    none
+  }
+}
+
+fn is_safe_by_calendar(db: State, id: Text, post: Post) -> Bool {
+  claim if db.posts.row(id) == post { result == not is_early_by_calendar(db, id, post.slot()) }
 
   post.mentions.all(news_id => {
-    db.reveals.get(news_id) == id or safety.comes_after(post.date, reveal_date(db, news_id))
+    db.reveals.get(news_id) == id or safety.comes_after(post.slot(), reveal_of(db, news_id)?.slot())
   })
 }
 
-fn reveal_date(db: State, news_id: Text) -> Date? {
-  db.posts.get(try db.reveals.get(news_id))?.date
-}
+fn reveal_of(db: State, news_id: Text) -> Post? { db.posts.get(try db.reveals.get(news_id)) }
 
-// This goes by dates alone, so it stays true of saved data however many days pass.
+// This goes by the calendar alone, so it stays true of saved data however much time passes.
 pub spec fn nothing_cleared_spoils(db: State) -> Bool {
   every id: Text {
     if db.posts.row(id) is some(post) and post.stage is :ready | :published {
-      not is_early_by_dates(db, id, post.date)
+      not is_early_by_calendar(db, id, post.slot())
     }
   }
 }
@@ -70,13 +77,13 @@ pub fn cleared_posts_are_safe(db: State) -> Bool {
   not db.posts.all().keys().any(id => {
     db.posts.get(id) is some(post)
       and post.stage.is_cleared()
-      and not is_safe_by_dates(db, id, post)
+      and not is_safe_by_calendar(db, id, post)
   })
 }
 
 // Only the clock can make this true, and midnight.stet then withdraws the mark.
-pub spec fn is_wrongly_ready(db: State, id: Text, today: Date) -> Bool {
-  db.posts.row(id)?.stage == :ready and gives_news_away(db, id, today)
+pub spec fn is_wrongly_ready(db: State, id: Text, present: Present) -> Bool {
+  db.posts.row(id)?.stage == :ready and gives_news_away(db, id, present)
 }
 
 // A slip is only refused if it's too late to stop the spoiler.
@@ -84,13 +91,13 @@ pub fn check_published_are_safe(db: State) {
   claim fails == any id: Text {
     db.posts.row(id) is some(post)
       and post.stage is :published
-      and is_early_by_dates(db, id, post.date)
+      and is_early_by_calendar(db, id, post.slot())
   }
 
   is_too_late = db.posts.all().keys().any(id => {
     db.posts.get(id) is some(post)
       and post.stage is :published
-      and not is_safe_by_dates(db, id, post)
+      and not is_safe_by_calendar(db, id, post)
   })
 
   if is_too_late {
@@ -101,21 +108,21 @@ pub fn check_published_are_safe(db: State) {
 }
 
 // Every change that can make a post unsafe ends with this.
-pub fn withdraw_unsafe_marks(edit db: State, today: Date) {
+pub fn withdraw_unsafe_marks(edit db: State, present: Present) {
   // Each unsafe ready post loses its mark, and nothing else changes.
   claim identical(db, State { ..old db, posts: db.posts })
-  claim every id: Text { db.posts.row(id) == after_withdrawal(old db, id, today) }
-  claim every id: Text { not is_wrongly_ready(db, id, today) }
+  claim every id: Text { db.posts.row(id) == after_withdrawal(old db, id, present) }
+  claim every id: Text { not is_wrongly_ready(db, id, present) }
 
   overtaken = db.posts.all()
     .keys()
-    .filter(id => db.posts.get(id)?.stage == :ready and not is_safe(db, id, today))
-  prove every id: Text { overtaken.has(id) == is_wrongly_ready(db, id, today) }
+    .filter(id => db.posts.get(id)?.stage == :ready and not is_safe(db, id, present))
+  prove every id: Text { overtaken.has(id) == is_wrongly_ready(db, id, present) }
   for done, id in overtaken {
     invariant every other: Text {
       db.posts.row(other)
         == if overtaken[..done].has(other) {
-          after_withdrawal(old db, other, today)
+          after_withdrawal(old db, other, present)
         } else {
           (old db).posts.row(other)
         }
@@ -125,13 +132,13 @@ pub fn withdraw_unsafe_marks(edit db: State, today: Date) {
   }
 }
 
-spec fn after_withdrawal(db: State, id: Text, today: Date) -> Post? {
-  withdrawn_if_unsafe(db, id, db.posts.row(id), today)
+spec fn after_withdrawal(db: State, id: Text, present: Present) -> Post? {
+  withdrawn_if_unsafe(db, id, db.posts.row(id), present)
 }
 
-pub spec fn withdrawn_if_unsafe(db: State, id: Text, row: Post?, today: Date) -> Post? {
+pub spec fn withdrawn_if_unsafe(db: State, id: Text, row: Post?, present: Present) -> Post? {
   post = try row
-  if post.stage is :ready and gives_news_away(db, id, today) {
+  if post.stage is :ready and gives_news_away(db, id, present) {
     Post { ..post, stage: :withdrawn }
   } else {
     post

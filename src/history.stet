@@ -3,7 +3,7 @@ import time { Date }
 import server/backend { Tx, User }
 import server/store
 import ../share/plan { Stage }
-import ../share/schedule { Slot }
+import ../share/schedule { Present, Slot }
 import ./access
 import ./account
 import ./embargo
@@ -17,7 +17,7 @@ pub type Change =
   | handed_to(name: Text)
   | made_reveal
   | no_longer_reveal
-  | lapsed  // Its ready mark was withdrawn by a new day, and not by anyone's change.
+  | lapsed  // Its ready mark was withdrawn by the clock, and not by anyone's change.
   | rescheduled(from: Slot?, to: Slot?)
 
 // `user_id` is "" if nobody did it.
@@ -39,7 +39,7 @@ export query of_post(user: User, db: State, id: Text) -> List<ShownEntry> {
 }
 
 // Returns what has happened between two states, each with the id of its post.
-pub fn changes(before: State, after: State, today: Date) -> List<(Text, Change)> {
+pub fn changes(before: State, after: State, present: Present) -> List<(Text, Change)> {
   var found = List<(Text, Change)>()
   _ = after.reveals.all_changes(before.reveals, (_, was, now) => {
     if was is some(id) { found.push((id, :no_longer_reveal)) }
@@ -53,8 +53,8 @@ pub fn changes(before: State, after: State, today: Date) -> List<(Text, Change)>
       // A former reveal is given a tick, which isn't an edit that anyone made.
       if change is :edited and found.has((id, :no_longer_reveal)) { continue }
 
-      // Just after midnight, someone's change can withdraw a mark that was already due to go.
-      has_lapsed = change is :marked(:withdrawn) and not embargo.is_safe(before, id, today)
+      // Someone's change can withdraw a mark that the clock has just made unsafe.
+      has_lapsed = change is :marked(:withdrawn) and not embargo.is_safe(before, id, present)
       found.push((id, if has_lapsed { :lapsed } else { change }))
     }
 

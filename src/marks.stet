@@ -24,13 +24,13 @@ export mutation ready(user: User, edit db: State, edit tx: Tx, seen: Seen<PostFa
       and asked.is_mine
       and asked.stage is not :published
       and asked.date is not none
-      and not embargo.gives_news_away(old db, asked.id, (old db).today(tx.now)))
+      and not embargo.gives_news_away(old db, asked.id, (old db).present(tx.now)))
   claim if succeeds { is_marked(old db, db, asked.id, :ready) }
 
   (id, post) = as_seen(db, user, seen)
   check_unpublished(post)
   if post.date is none { fail calls.invalid("Give this post a date first.") }
-  if not embargo.is_safe(db, id, db.today(tx.now)) {
+  if not embargo.is_safe(db, id, db.present(tx.now)) {
     fail calls.invalid("This post would give news away on its date, so it can't be marked ready.")
   }
 
@@ -70,7 +70,7 @@ export mutation published(user: User, edit db: State, edit tx: Tx, seen: Seen<Po
   db.posts.put(id, Post { ..post, stage: :published })
 }
 
-// This also takes back a published mark that was a mistake, which can leave a reveal overdue.
+// This also takes back a published mark that was a mistake, which can leave a reveal late.
 export mutation back_to_draft(user: User, edit db: State, edit tx: Tx, seen: Seen<PostFacts>) {
   spec asked = seen.value.post
   claim succeeds == (are_current(old db, user, seen.value) and asked.is_mine)
@@ -78,10 +78,10 @@ export mutation back_to_draft(user: User, edit db: State, edit tx: Tx, seen: See
   claim if succeeds and asked.stage is :published {
     (old db).posts.row(asked.id) is some(saved)
       and db.posts.row(asked.id) == Post { ..saved, stage: :draft }
-      and others_stay_put(old db, db, asked.id, (old db).today(tx.now))
+      and others_stay_put(old db, db, asked.id, (old db).present(tx.now))
   }
 
   (id, post) = as_seen(db, user, seen)
   db.posts.put(id, Post { ..post, stage: :draft })
-  if post.stage is :published { embargo.withdraw_unsafe_marks(edit db, db.today(tx.now)) }
+  if post.stage is :published { embargo.withdraw_unsafe_marks(edit db, db.present(tx.now)) }
 }

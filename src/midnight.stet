@@ -12,8 +12,8 @@ fn catch_up(edit db: State, edit tx: Tx) {
   claim identical(db, State { ..old db, posts: db.posts })
   claim every id: Text {
     db.posts.row(id)
-      == withdrawn_if_unsafe(old db, id, (old db).posts.row(id), (old db).today(tx.now))
+      == withdrawn_if_unsafe(old db, id, (old db).posts.row(id), (old db).present(tx.now))
   }
 
-  embargo.withdraw_unsafe_marks(edit db, db.today(tx.now))
+  embargo.withdraw_unsafe_marks(edit db, db.present(tx.now))
 }

@@ -1,11 +1,12 @@
 import calls { Edit }
 import tasks
 import server/scenarios { kill, send_sigterm, start, wait }
+import ../share/plan { Plan }
 import ./history
 import ./marks
 import ./office {
-  Office, add_ready_post, at_the_office, edit_post, jump_to_midnight, mailed, march, mark_published,
-  mark_ready, plan_grant, plan_of, post_of, seen, take_mark_back, until,
+  Office, add_ready_post, at, at_the_office, edit_post, jump_to_midnight, mailed, march,
+  mark_published, mark_ready, plan_grant, plan_of, post_of, seen, take_mark_back, until,
 }
 import ./time_zone
 
@@ -15,8 +16,9 @@ with scenarios
 fn standing(team: Office, id: Str) -> Text {
   (shown, post) = (plan_of(team.lead), post_of(team.lead, id))
   (some(date), :from(earliest)) = (post.date, shown.earliest(post)) else panic("it has no dates")
+  expect earliest.time is none
   verdict = if shown.is_spoiler(post) { "spoiler" } else { "safe" }
-  "March {date.day}, {post.stage.name}, {verdict}, from March {earliest.day}"
+  "March {date.day}, {post.stage.name}, {verdict}, from March {earliest.date.day}"
 }
 
 test "each post that follows an overdue reveal loses its mark as its own day begins" {
@@ -97,7 +99,7 @@ test "taking back a reveal's published mark withdraws marks at once, but no publ
     kill()
     start([])
     wait(5m)
-    expect plan_of(team.lead) == saved
+    expect plan_of(team.lead) == Plan { ..saved, time: at("12:05") }
   })
 }
 

@@ -4,6 +4,7 @@ import calls { Edit, Seen }
 import time { Date }
 import server/scenarios { Checkpoint, TestClient, checkpoint, wait }
 import ../share/plan { Channel, Plan, Post, Stage }
+import ../share/schedule { Slot }
 import ./office {
   Office, add_news, add_post, at_the_office, choosing, edit_post, march, mark_published, mark_ready,
   move_post, news_of, plan_of, seen,
@@ -267,7 +268,7 @@ fn World.compare(self, shown: Plan, model: Model) {
     expect @news.map(id => post.mentions.has(id)) == plain.ticks
     expect shown.is_spoiler(post) == (post.date is not none and not model.may_be_ready(i))
     for day in 0..=model.today + 6 {
-      expect shown.earliest(post).allows(date_of(day)) == model.is_safe_on(i, day)
+      expect shown.earliest(post).allows(Slot { date: date_of(day) }) == model.is_safe_on(i, day)
     }
   }
 

@@ -2,6 +2,7 @@
 import calls { Edit, Seen }
 import server/backend { Staff, Tx, User }
 import ../share/plan { News, Post, why_it_cannot_reveal }
+import ../share/schedule { is_later }
 import ./access
 import ./embargo
 import ./planning { is_current, shown_news, shown_post }
@@ -69,7 +70,9 @@ export mutation choose_reveal(lead: Staff, edit db: State, edit tx: Tx, seen: Se
   claim if succeeds {
     every id: Text {
       (was, now) = ((old db).posts.row(id), db.posts.row(id))
-      now?.date == was?.date and (now?.stage == was?.stage or now?.stage == :withdrawn)
+      now?.date == was?.date
+        and now?.time == was?.time
+        and (now?.stage == was?.stage or now?.stage == :withdrawn)
     }
   }
 
@@ -98,7 +101,7 @@ export mutation choose_reveal(lead: Staff, edit db: State, edit tx: Tx, seen: Se
   if news.reveal_id is some(former_id) { keep_as_mention(edit db, former_id, news.id) }
   if post is some(chosen) { db.reveals.put(news.id, chosen.id) } else { db.reveals.remove(news.id) }
   embargo.check_published_are_safe(db)
-  embargo.withdraw_unsafe_marks(edit db, db.today(tx.now))
+  embargo.withdraw_unsafe_marks(edit db, db.present(tx.now))
 }
 
 // A post that was written to reveal news still has it, and so could spoil the new reveal.
@@ -129,6 +132,6 @@ spec fn overtakes_published(db: State, choice: Choice) -> Bool {
       and db.posts.row(id) is some(other)
       and other.stage is :published
       and (other.mentions.has(choice.news.id) or choice.news.reveal_id == id)
-      and not (choice.post?.date is some(first) and other.date is some(second) and first < second)
+      and not is_later(other.slot(), choice.post?.slot())
   }
 }

@@ -134,10 +134,17 @@ pub fn plan_grant(team: Office) -> Grant {
   Grant { id, story, thanks, roundup, since: checkpoint() }
 }
 
-pub data Launch { id: Text, story: Text, thanks: Text, roundup: Text, recap: Text, since: Checkpoint }
+pub data Launch {
+  id: Text,
+  story: Text,
+  thanks: Text,
+  roundup: Text,
+  recap: Text,
+  since: Checkpoint,
+}
 
 // The grant is launched in one morning. Wes's story reveals it on March 2 at 09:00. Sam's thanks
-// follow at 09:15, Nia's roundup at 12:00, and her recap on March 3.
+// follow at 09:15, Nia's roundup at 12:00, and her recap on March 3. All four are ready.
 pub fn plan_launch(team: Office) -> Launch {
   (id, story) = announce(team, "Grant", march(2))
 
@@ -148,6 +155,10 @@ pub fn plan_launch(team: Office) -> Launch {
   set_time(team.wes, story, at("09:00"))
   set_time(team.sam, thanks, at("09:15"))
   set_time(team.nia, roundup, at("12:00"))
+  mark_ready(team.wes, story)
+  mark_ready(team.sam, thanks)
+  mark_ready(team.nia, roundup)
+  mark_ready(team.nia, recap)
   wait(1s)  // for any mail
   Launch { id, story, thanks, roundup, recap, since: checkpoint() }
 }

@@ -1,7 +1,7 @@
 // Sends the page the whole plan, from which it draws every screen.
-import time { Date }
 import server/backend { Now, User }
 import ../share/plan { News, Plan, Post, PostFacts, Teammate }
+import ../share/schedule { Slot }
 import ./access
 import ./account
 import ./embargo { gives_news_away, would_give_news_away }
@@ -95,11 +95,12 @@ spec fn shows_post(shown: Post?, db: State, user_id: Text, id: Text) -> Bool {
 }
 
 // What an editor goes by is what the server will hold them to.
-pub proof fn verdicts_agree(shown: Plan, db: State, user_id: Text, post: Post, day: Date) {
+pub proof fn verdicts_agree(shown: Plan, db: State, user_id: Text, post: Post, slot: Slot) {
   require shows_all(shown, db, user_id) and rules.no_link_is_broken(db)
   require shown.posts.get(post.id) == post
 
-  claim shown.earliest(post).allows(day) == not would_give_news_away(db, post.id, day, shown.today)
+  claim shown.earliest(post).allows(slot)
+    == not would_give_news_away(db, post.id, slot, shown.now())
   claim shown.is_spoiler(post)
-    == (post.date is not none and gives_news_away(db, post.id, shown.today))
+    == (post.date is not none and gives_news_away(db, post.id, shown.now()))
 }

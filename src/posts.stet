@@ -3,7 +3,7 @@ import calls { Edit, Seen }
 import time { Date }
 import server/backend { Staff, Tx, User }
 import ../share/plan { Channel, PostFacts }
-import ../share/schedule { Time }
+import ../share/schedule { Present, Slot, Time, is_later }
 import ./access
 import ./embargo { nothing_cleared_spoils, withdrawn_if_unsafe }
 import ./planning { are_current, shown_facts }
@@ -69,7 +69,7 @@ export mutation update(
   id: Text,
   change: Edit<Details>,
 ) -> Details {
-  spec today = (old db).today((old tx).now)
+  spec present = (old db).present((old tx).now)
   claim if nothing_cleared_spoils(old db) {
     succeeds
       == ((old db).posts.row(id) is some(saved)
@@ -80,12 +80,12 @@ export mutation update(
         and ((asked.date == saved.date and asked.time == saved.time)
           or not has_passed(old db, asked.date, tx.now))
         and are_listed(old db, asked.mentions)
-        and not overtakes_published(old db, id, asked.date))
+        and not overtakes_published(old db, id, Slot.of(asked.date, asked.time)))
   }
 
   claim if succeeds {
     is_as_typed(db, id, change.over(details(user, old db, id)))
-      and others_stay_put(old db, db, id, today)
+      and others_stay_put(old db, db, id, present)
   }
 
   // Saving the form never gives a mark, and only takes one that the post can't keep.
@@ -93,7 +93,7 @@ export mutation update(
     if saved.date is none {
       saved.stage is :draft
     } else {
-      saved.stage == withdrawn_if_unsafe(db, id, (old db).posts.row(id), today)?.stage
+      saved.stage == withdrawn_if_unsafe(db, id, (old db).posts.row(id), present)?.stage
     }
   }
 
@@ -111,34 +111,44 @@ export mutation update(
   if post.date is none { post.stage = :draft }
   db.posts.put(id, post)
   embargo.check_published_are_safe(db)
-  embargo.withdraw_unsafe_marks(edit db, db.today(tx.now))
+  embargo.withdraw_unsafe_marks(edit db, db.present(tx.now))
   details(user, db, id)
 }
 
-export mutation move(user: User, edit db: State, edit tx: Tx, seen: Seen<PostFacts>, date: Date) {
+// The post keeps its time, unless it's given a new one.
+export mutation move(
+  user: User,
+  edit db: State,
+  edit tx: Tx,
+  seen: Seen<PostFacts>,
+  date: Date,
+  new_time: Time? = none,
+) {
   spec asked = seen.value.post
-  spec today = (old db).today((old tx).now)
+  spec time = if new_time is none { asked.time } else { new_time }
+  spec present = (old db).present((old tx).now)
   claim if nothing_cleared_spoils(old db) {
     succeeds
       == (are_current(old db, user, seen.value)
         and asked.is_mine
         and asked.stage is not :published
         and not has_passed(old db, date, tx.now)
-        and not overtakes_published(old db, asked.id, date))
+        and not overtakes_published(old db, asked.id, Slot { date, time }))
   }
 
   claim if succeeds {
     (old db).posts.row(asked.id) is some(saved)
-      and db.posts.row(asked.id) == withdrawn_if_unsafe(db, asked.id, Post { ..saved, date }, today)
-      and others_stay_put(old db, db, asked.id, today)
+      and db.posts.row(asked.id)
+        == withdrawn_if_unsafe(db, asked.id, Post { ..saved, date, time }, present)
+      and others_stay_put(old db, db, asked.id, present)
   }
 
   (id, post) = as_seen(db, user, seen)
   check_unpublished(post)
   check_not_past(date, db.today(tx.now))
-  db.posts.put(id, Post { ..post, date })
+  db.posts.put(id, Post { ..post, date, time: new_time else post.time })
   embargo.check_published_are_safe(db)
-  embargo.withdraw_unsafe_marks(edit db, db.today(tx.now))
+  embargo.withdraw_unsafe_marks(edit db, db.present(tx.now))
 }
 
 export mutation delete(user: User, edit db: State, seen: Seen<PostFacts>) {
@@ -228,13 +238,13 @@ spec fn are_listed(db: State, ids: [Text]) -> Bool {
 }
 
 // Whether a published post has news that this post would no longer reveal before it.
-spec fn overtakes_published(db: State, id: Text, date: Date?) -> Bool {
+spec fn overtakes_published(db: State, id: Text, slot: Slot?) -> Bool {
   any other_id: Text {
     other_id != id
       and db.posts.row(other_id) is some(other)
       and other.stage is :published
       and (any news_id in other.mentions { db.reveals.row(news_id) == id })
-      and not (date is some(first) and other.date is some(second) and first < second)
+      and not is_later(other.slot(), slot)
   }
 }
 
@@ -247,9 +257,10 @@ spec fn is_as_typed(db: State, id: Text, typed: Details) -> Bool {
 }
 
 // Every other post is as it was, even the same editor's, but for a mark that has to be withdrawn.
-pub spec fn others_stay_put(before: State, after: State, id: Text, today: Date) -> Bool {
+pub spec fn others_stay_put(before: State, after: State, id: Text, present: Present) -> Bool {
   identical(after, State { ..before, posts: after.posts }) and every other: Text {
     other == id
-      or after.posts.row(other) == withdrawn_if_unsafe(after, other, before.posts.row(other), today)
+      or after.posts.row(other)
+        == withdrawn_if_unsafe(after, other, before.posts.row(other), present)
   }
 }

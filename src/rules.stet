@@ -21,7 +21,10 @@ pub fn left_to_editors(before: State, after: State, user_id: Str) -> Bool {
 }
 
 fn stays_put(earlier: Post, now: Post?) -> Bool {
-  now is some(post) and post.date == earlier.date and post.time == earlier.time and post.wording == earlier.wording
+  now is some(post)
+    and post.date == earlier.date
+    and post.time == earlier.time
+    and post.wording == earlier.wording
 }
 
 pub fn editors_and_ticks_stay(before: State, after: State, user_id: Str, is_lead: Bool) -> Bool {
@@ -67,33 +70,33 @@ pub fn published_reveals_had_the_news(before: State, after: State) -> Bool {
   })
 }
 
-pub fn marked_fairly(before: State, after: State, user_id: Str, today: Date) -> Bool {
+pub fn marked_fairly(before: State, after: State, user_id: Str, present: Present) -> Bool {
   after.posts.all_changes(before.posts, (id, was, now) => {
     (some(earlier), some(post)) = (was, now) else return true
     earlier.editor_id == user_id
       or post.stage == earlier.stage
       or (earlier.stage is :ready
         and post.stage is :withdrawn
-        and not embargo.is_safe(after, id, today))
+        and not embargo.is_safe(after, id, present))
   })
 }
 
 // This covers a user's own posts too. A mark is given or taken back by a change that does nothing
 // else. Any other change can only take it from a post that's left unsafe, or with no date.
-pub fn marked_on_purpose(before: State, after: State, today: Date) -> Bool {
+pub fn marked_on_purpose(before: State, after: State, present: Present) -> Bool {
   after.posts.all_changes(before.posts, (id, was, now) => {
     post = now else return true
     earlier = was else return post.stage is :draft
     if post.stage == earlier.stage { return true }
     match post.stage {
-      :withdrawn => earlier.stage is :ready and not embargo.is_safe(after, id, today)
+      :withdrawn => earlier.stage is :ready and not embargo.is_safe(after, id, present)
       :draft if post.date is none => true
       else => only_a_mark_changed(before, after, id)
     }
   })
 }
 
-// Taking back a published mark can leave a reveal overdue, so that may withdraw other marks too.
+// Taking back a published mark can leave a reveal late, so that may withdraw other marks too.
 fn only_a_mark_changed(before: State, after: State, marked_id: Str) -> Bool {
   was_published = before.posts.get(marked_id)?.stage == :published
   after.reveals.all_changes(before.reveals, (_, _, _) => false)
@@ -111,12 +114,13 @@ pub fn none_backdated(before: State, after: State, today: Date) -> Bool {
   })
 }
 
-// A ready post may go out as soon as its day has come, so by then its news has to be out.
-pub fn ready_in_turn(before: State, after: State, today: Date) -> Bool {
+// A ready post may go out as soon as it's due, so by then its news has to be out.
+pub fn ready_in_turn(before: State, after: State, present: Present) -> Bool {
   after.posts.all_changes(before.posts, (id, was, now) => {
     post = now else return true
     if post.stage is not :ready or was?.stage == :ready { return true }
-    (post.date is some(day) and day > today) or post.mentions.all(it => after.is_out_for(it, id))
+    if not embargo.is_safe(after, id, present) { return false }
+    not schedule.is_due(post.slot(), present) or post.mentions.all(it => after.is_out_for(it, id))
   })
 }
 

@@ -127,7 +127,7 @@ pub State is saved_state.Stored {
   staff_role = Role.lead.rank()
 
   fn add_to_change(before: State, edit after: State, edit tx: saved_state.Tx) {
-    changes = history.changes(before, after, before.today(tx.now))
+    changes = history.changes(before, after, before.present(tx.now))
     history.record(edit after.history, edit tx, changes)
     alerts.queue(before, after, edit tx, changes)
   }
@@ -195,25 +195,25 @@ pub State is saved_state.Stored {
     )
     proved require kept_reveals
 
-    today = after.today(tx.now)
-    marked_fairly = rules.marked_fairly(before, after, tx.user_id, today)
+    present = after.present(tx.now)
+    marked_fairly = rules.marked_fairly(before, after, tx.user_id, present)
     kept_marks = tx.keeps_rule("others only take the mark from an unsafe post", marked_fairly)
     proved require kept_marks
 
-    on_purpose = rules.marked_on_purpose(before, after, today)
+    on_purpose = rules.marked_on_purpose(before, after, present)
     kept_on_purpose = tx.keeps_rule("a mark is never given as a side effect", on_purpose)
     proved require kept_on_purpose
 
-    none_backdated = rules.none_backdated(before, after, today)
+    none_backdated = rules.none_backdated(before, after, present.today)
     kept_days = tx.keeps_rule("no post is scheduled for a past day", none_backdated)
     proved require kept_days
 
-    ready_in_turn = rules.ready_in_turn(before, after, today)
+    ready_in_turn = rules.ready_in_turn(before, after, present)
     kept_waiting =
       tx.keeps_rule("a post that's due is only ready if its news is out", ready_in_turn)
     proved require kept_waiting
 
-    in_turn = rules.published_in_turn(before, after, after.present(tx.now))
+    in_turn = rules.published_in_turn(before, after, present)
     kept_turns = tx.keeps_rule("a post is published in its turn", in_turn)
     proved require kept_turns
 
@@ -231,8 +231,8 @@ pub State is saved_state.Stored {
 
       // A change that makes a ready post unsafe can't leave its mark for midnight.stet to take.
       proved require every id: Text {
-        if embargo.is_wrongly_ready(after, id, today) {
-          embargo.is_wrongly_ready(before, id, before.today(tx.now))
+        if embargo.is_wrongly_ready(after, id, present) {
+          embargo.is_wrongly_ready(before, id, before.present(tx.now))
         }
       }
     }

@@ -265,6 +265,29 @@ test "a passing day only takes the mark from a ready post that's due ahead of it
     == (stage is :ready and day == 10 and not is_out)
 }
 
+test "a post is only marked ready on its reveal's day if both have times, and its own is later" {
+  (first, second) = (each("", "09:00"), each("", "09:00", "09:01"))
+  var before = sample()
+  change(edit before, "story", post => { (post.date, post.time) = (march(11), Time.read(first)) })
+  change(edit before, "teaser", post => { (post.time, post.stage) = (Time.read(second), :draft) })
+  expect is_allowed_from(before, "sam", db => mark(edit db, "teaser", :ready))
+    == (first == "09:00" and second == "09:01")
+}
+
+test "behind a late reveal, a post isn't marked ready once it's due or the reveal is overdue" {
+  (time, clock) = (each("09:03", "12:00"), each("09:02", "09:03", "09:09", "09:10"))
+  var before = sample()
+  change(edit before, "story", post => { post.time = at("09:00") })
+  change(edit before, "teaser", post => {
+    (post.date, post.time, post.stage) = (march(10), at(time), :draft)
+  })
+
+  var after = copy before
+  mark(edit after, "teaser", :ready)
+  expect rules.ready_in_turn(before, after, Present { today: march(10), time: at(clock) })
+    == (clock < time and clock < "09:10")
+}
+
 test "a mark is only taken back along with a withdrawal if it was a published one" {
   stage: Stage = each(:ready, :published)
   var before = sample()

@@ -14,6 +14,6 @@ export mutation set(_: Staff, edit db: State, edit tx: Tx, change: Edit<Text?>) 
   zone = change.over(db.time_zone) else fail calls.invalid("Choose a time zone.")
   if tzdata.load(zone) is none { fail calls.invalid("There's no such time zone.") }
   db.time_zone = zone
-  embargo.withdraw_unsafe_marks(edit db, db.today(tx.now))
+  embargo.withdraw_unsafe_marks(edit db, db.present(tx.now))
   zone
 }

@@ -50,7 +50,9 @@ pub view Shell(children: view()) in Layout {
         </NavLink>
         <NavLink section="news" href="/news" icon={icons.megaphone} label="News"/>
         <NavLink section="posts" href="/posts" icon={icons.list} label="Posts"/>
-        if @plan.is_lead { <NavLink section="team" href="/team" icon={icons.users} label="Team"/> }
+        if @plan.is_lead {
+          <NavLink section="team" href="/team" icon={icons.users} label="Team"/>
+        }
       </nav>
       <div class="row"><AccountMenu name={@name}/></div>
     </header>

@@ -3,21 +3,25 @@ import icons { Icon }
 import locale
 import time { Date, YearMonth }
 import ../../share/plan { News, Plan, Post }
-import ../../share/safety
+import ../../share/schedule { Slot, last_minute }
 import ./post_chip { PostChip }
 import ./post_drag { day_id, post_drag }
 import ./words
 
 // An editor can drag their own posts to other days. The days that are too early for the post that
-// they hold are shaded, or else those on which the `followed` news can't be mentioned.
+// they hold are shaded, or else those on which the `followed` news can't be mentioned at all.
 pub view MonthGrid(plan: Plan, month: YearMonth, posts: [Post], followed: News?) {
   live days = whole_weeks(month)
   live undated = posts.filter(post => post.date is none)
   live drag = post_drag(plan, @days)
 
   fn is_too_early(day: Date) -> Bool {
-    if @drag.held is some(post) { return not plan.earliest(post).allows(day) }
-    followed is some(item) and not safety.comes_after(day, plan.expected_date(plan.reveal_of(item)))
+    if @drag.held is some(post) {
+      return not plan.earliest(post).allows(Slot { date: day, time: post.time })
+    }
+
+    followed is some(item)
+      and not plan.first_mention(item).allows(Slot { date: day, time: last_minute })
   }
 
   <div class="stack" on.touchmove={if @drag.held is not none { event.prevent_default() }}>

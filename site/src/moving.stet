@@ -1,16 +1,16 @@
 // Moves a post, after a warning if that would spoil anything.
 import calls { Seen }
 import locale
-import time { Date }
 import widgets/dialog
 import widgets/toasts
 import ../../share/plan { Plan, Post, PostFacts }
+import ../../share/schedule { Slot }
 import ../../src/posts
 import ./words
 
-pub fn move_post(plan: Plan, seen: Seen<PostFacts>, date: Date) {
-  post = Post { ..seen.value.post, date }
-  (changed, target) = (plan.with_post(post), words.slot(post.slot(), plan.today))
+pub fn move_post(plan: Plan, seen: Seen<PostFacts>, to: Slot) {
+  post = Post { ..seen.value.post, date: to.date, time: to.time }
+  (changed, target) = (plan.with_post(post), words.slot(to, plan.today))
   spoilers = plan.new_spoilers(changed)
   question = "Move “{post.title}” to {target}?"
 
@@ -21,7 +21,7 @@ pub fn move_post(plan: Plan, seen: Seen<PostFacts>, date: Date) {
     if not is_sure { return }
   }
 
-  await Server.posts.move(seen, date)
+  await Server.posts.move(seen, to.date, to.time)
   toasts.show("Moved to {target}.", kind: :success)
 }
 

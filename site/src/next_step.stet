@@ -20,10 +20,9 @@ pub view NextStep(plan: Plan, post: Post, look: Literal) {
   if not post.is_mine or post.stage is :published or post.date is none { return }
 
   if plan.is_spoiler(post) {
-    :from(earliest) = plan.earliest(post) else return
-    target = max(earliest, plan.today)
+    target = plan.way_out(post) else return
     <button on.click={await move_post(plan, @decision.seen, target)} class={look}>
-      "Move to {words.day(target, plan.today)}"
+      "Move to {words.slot(target, plan.today)}"
     </button>
   } else if post.stage is not :ready {
     <button on.click={await Server.marks.ready(@decision.seen)} class={look}>"Mark ready"</button>

@@ -29,7 +29,9 @@ pub table tone(status: Status) -> Literal {
 pub view StatusBadge(status: Status, is_at_risk: Bool = false) {
   live color: Literal = if is_at_risk { "warning" } else { tone(status) }
 
-  <span class="badge {@color}"><Icon name={status_icon(status)}/>{words.standing(status, is_at_risk)}</span>
+  <span class="badge {@color}">
+    <Icon name={status_icon(status)}/>{words.standing(status, is_at_risk)}
+  </span>
 }
 
 pub view ChannelMark(channel: Channel) {

@@ -37,6 +37,6 @@ fn tip(post: Post, revealed: [Text]) -> Text {
 fn standing(plan: Plan, post: Post) -> Text {
   status = plan.status(post)
   if status is not :spoiler { return words.standing(status, plan.is_at_risk(post)) }
-  :from(date) = plan.earliest(post) else return "No safe date yet"
-  "Not before {locale.date(date, :month_and_day)}"
+  :from(first) = plan.earliest(post) else return "No safe date yet"
+  "Not before {words.with_time(locale.date(first.date, :month_and_day), first.time)}"
 }

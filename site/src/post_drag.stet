@@ -4,6 +4,7 @@ import page
 import time { Date }
 import extra/sortable/dragging
 import ../../share/plan { Plan, Post }
+import ../../share/schedule { Slot }
 import ./moving { move_post }
 
 pub helper post_drag(plan: Plan, days: [Date]) {
@@ -41,7 +42,7 @@ pub helper post_drag(plan: Plan, days: [Date]) {
     let_go()
     if dropped is some(post) and day is some(date) and post.date != date {
       // allow(unchecked-edit): this is the post as it was picked up, and no refresh changes that.
-      await move_post(plan, Seen.of(plan.facts_about(post)), date)
+      await move_post(plan, Seen.of(plan.facts_about(post)), Slot { date, time: post.time })
     }
   }
 }

@@ -140,7 +140,9 @@ view PostFields(plan: Plan, saved: Post, edit draft: Draft<Details>, children: v
           </label>
           // A browser's own picker may have no way to do this.
           if @typed.time is not none {
-            <button type="button" class="link" on.click={@draft.time.set(none)}>"Clear the time"</button>
+            <button type="button" class="link" on.click={@draft.time.set(none)}>
+              "Clear the time"
+            </button>
           }
         </div>
         <div>children()</div>
@@ -150,11 +152,16 @@ view PostFields(plan: Plan, saved: Post, edit draft: Draft<Details>, children: v
     </div>
     <aside class="stack sticky">
       <Verdict plan={@changed} post={@typed}>
-        if @changed.earliest(@typed) is :from(earliest)
+        if @changed.way_out(@typed) is some(target)
             and (@typed.date is none or @changed.is_spoiler(@typed)) {
-          target = max(earliest, plan.today)
-          <button type="button" on.click={@draft.date.set(target)}>
-            "Use {words.day(target, plan.today)}"
+          <button
+            type="button"
+            on.click={
+              @draft.date.set(target.date)
+              @draft.time.set(target.time)
+            }
+          >
+            "Use {words.slot(target, plan.today)}"
           </button>
         }
         if saved.stage is :ready and @changed.status(@typed) is :spoiler | :undated {

@@ -80,7 +80,9 @@ view PostsScreen(edit published: Bool = false) at "/posts" in Shell {
           "title" => <a class="row-link title" href="/posts/{line.id}">{line.title}</a>
           "date" => "{words.slot(Slot.of(line.date, line.time), @plan.today)}"
           "status" => {
-            if @plan.posts.get(line.id) is some(post) { <StatusBadge status={@plan.status(post)} is_at_risk={line.risk is not none}/> }
+            if @plan.posts.get(line.id) is some(post) {
+              <StatusBadge status={@plan.status(post)} is_at_risk={line.risk is not none}/>
+            }
           }
           else => "{@table.cell_text(line, field)}"
         }

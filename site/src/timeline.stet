@@ -23,10 +23,10 @@ pub view TimelineScale(today: Date) {
 pub view Timeline(plan: Plan, item: News) {
   live announcement = plan.reveal_of(item)
 
-  // The reveal's own day is still too early for other posts.
-  live days_under_wraps = match plan.expected_date(@announcement) {
-    some(date) => (time.days_between(plan.today, date) + 1).clamp(0, days_shown)
-    none => days_shown
+  // These are the days that are too early for other posts at any time.
+  live days_under_wraps = match plan.first_mention(item) {
+    :from(first) => time.days_between(plan.today, first.date).clamp(0, days_shown)
+    else => days_shown
   }
 
   <div class="track">

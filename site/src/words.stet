@@ -13,7 +13,9 @@ pub fn day(date: Date?, today: Date) -> Text {
 }
 
 // Gives "Wed, Mar 10, 09:15", or just the day if there's no time.
-pub fn slot(planned: Slot?, today: Date) -> Text { with_time(day(planned?.date, today), planned?.time) }
+pub fn slot(planned: Slot?, today: Date) -> Text {
+  with_time(day(planned?.date, today), planned?.time)
+}
 
 pub fn with_time(date: Str, time: Time?) -> Text {
   if time is some(known) { "{date}, {known}" } else { date }
@@ -22,7 +24,7 @@ pub fn with_time(date: Str, time: Time?) -> Text {
 pub fn earliest(safe: Earliest, today: Date) -> Text {
   match safe {
     :any_day => "Any day"
-    :from(date) => day(date, today)
+    :from(first) => slot(first, today)
     :no_day_yet => "None yet"
   }
 }
@@ -47,7 +49,7 @@ pub fn why_too_early(plan: Plan, wait: Wait) -> Text {
   post = wait.announcement else return "No post has been chosen to reveal {title} yet."
   if post.date is none { return "{post.editor} hasn't set a date to reveal {title}." }
   date = slot(post.slot(), plan.today)
-  if plan.is_overdue(post) {
+  if plan.is_late(post) {
     return "{post.editor} was due to reveal {title} on {date}, and hasn't marked that published."
   }
 
