@@ -6,7 +6,7 @@ import ./account { signed_in }
 import ./main { play }
 import ./marks
 import ./office {
-  add_news, add_post, edit_post, editor, march, mark_published, mark_ready, move_post, seen,
+  add_news, add_post, at, edit_post, editor, march, mark_published, mark_ready, seen,
 }
 import ./people { invited }
 import ./posts
@@ -33,7 +33,7 @@ test "each route keeps users apart" with scenarios {
 test "only a lead can tell what an editor's email address is" with scenarios {
   set_time_limit(5m)
   two_worlds.run(play, worlds => {
-    (lead, (bo, _)) = (signed_in("lead"), invited("bo"))
+    (lead, bo) = (signed_in("lead"), editor("bo", :social))
     _ = worlds.secretly_either(
       owner: lead,
       outsiders: [bo, anonymous()],
@@ -44,6 +44,16 @@ test "only a lead can tell what an editor's email address is" with scenarios {
     setting_zone = Server.time_zone.set(Edit<Text?>.of("UTC", "Asia/Tokyo"))
     expect bo.send(setting_zone) fails e and e.kind is :forbidden
     expect anonymous().send(setting_zone) fails e and e.kind is :signed_out
+
+    // The test can't make up a time, so this makes the calls that take one.
+    typed = posts.Details { title: "Tip", date: march(2), time: at("09:00") }
+    id = bo.send(Server.posts.add(:social, typed))
+    shown = seen(bo, id)
+    for outsider in [anonymous(), bo] {
+      _ = outsider.post_call(Server.posts.add(:social, typed))
+      _ = outsider.post_call(Server.posts.update(id, Edit.of(typed, typed)))
+      _ = outsider.post_call(Server.posts.move(shown, march(3), at("09:15")))
+    }
   })
 }
 
@@ -71,7 +81,7 @@ fn set_up_users(name: Str) -> Customer {
 fn work_on_posts(user: TestClient, name: Str, news_id: Str) {
   (issue, spare) =
     (add_post(user, "Issue for {name}", none), add_post(user, "Spare for {name}", none))
-  move_post(user, issue, march(1))
+  user.send(Server.posts.move(seen(user, issue), march(1), at("00:00")))
   mark_ready(user, issue)
   mark_published(user, issue)
   user.send(Server.marks.back_to_draft(seen(user, issue)))
