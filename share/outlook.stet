@@ -88,9 +88,9 @@ pub fn Plan.earliest(self, post: Post) -> Earliest {
   safety.earliest(@reveal_slots(post))
 }
 
-// Where "Move to" takes a post.
+// Where "Move to" takes a post. Posts that wait for each other would only leapfrog.
 pub fn Plan.way_out(self, post: Post) -> Slot? {
-  claim (result is not none) == (@earliest(post) is :from(_))
+  claim (result is not none) == (@earliest(post) is :from(_) and not @is_deadlocked(post))
 
   // It's safe there, and wouldn't be on any earlier day that hasn't passed.
   claim if result is some(target) {
@@ -110,6 +110,7 @@ pub fn Plan.way_out(self, post: Post) -> Slot? {
 
   earliest = @earliest(post)
   :from(first) = earliest else return none
+  if @is_deadlocked(post) { return none }
   kept = Slot { date: max(first.date, @today), time: post.time }
   if earliest.allows(kept) { kept } else { first }
 }
@@ -258,6 +259,10 @@ pub fn Plan.cautions(self, post: Post) -> List<Caution> {
     if @is_spoiler(other) { return Caution.must_move(other) }
     if @is_overdue(other) { Caution.overdue(other) } else { none }
   })
+}
+
+fn Plan.is_deadlocked(self, post: Post) -> Bool {
+  @cautions(post).any(caution => caution is :deadlock(_))
 }
 
 // Whether a post has a caution that its status gives no hint of.

@@ -53,6 +53,10 @@ test "posts that wait for each other in a ring are in a deadlock" {
     (sample_post("a", 10, ["c"]), sample_post("b", 11, ["a"]), sample_post("c", 12, ["b"]))
   sample = plan_with([copy a, copy b, copy c])
   expect sample.cautions(a) == [:deadlock(b)] and sample.cautions(c) == [:deadlock(a)]
+  expect sample.way_out(a) is none
+
+  // A post that only follows the ring can still get out of its way.
+  expect sample.way_out(sample_post("d", 9, ["a"])) == Slot { date: march(11) }
 }
 
 test "a preview has only the posts that a change would turn into spoilers" {
