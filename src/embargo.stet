@@ -1,7 +1,9 @@
 // Applies the safety rule to the saved posts, and withdraws the ready marks that break it.
 import calls
+import server/backend { User }
 import ../share/safety
 import ../share/schedule { Present, Slot, is_held_up, is_later }
+import ./access
 import ./state { Post, State }
 
 // The harm that this app is there to prevent. It shares no code with what it judges.
@@ -87,24 +89,22 @@ pub spec fn is_wrongly_ready(db: State, id: Text, present: Present) -> Bool {
 }
 
 // A slip is only refused if it's too late to stop the spoiler.
-pub fn check_published_are_safe(db: State) {
+pub fn check_published_are_safe(db: State, user: User) {
   claim fails == any id: Text {
     db.posts.row(id) is some(post)
       and post.stage is :published
       and is_early_by_calendar(db, id, post.slot())
   }
 
-  is_too_late = db.posts.all().keys().any(id => {
+  in_the_way = db.posts.all().keys().filter(id => {
     db.posts.get(id) is some(post)
       and post.stage is :published
       and not is_safe_by_calendar(db, id, post)
   })
 
-  if is_too_late {
-    fail calls.invalid(
-      "A post with this news in it is already published, so the reveal can't be put off past that."
-    )
-  }
+  first_id = in_the_way.min_by(id => schedule.order(db.posts.get(id)?.slot())) else return
+  title = access.open(user, access.post(db, user, first_id).wording).title
+  fail calls.invalid("“{title}” is already published with this news in it, so the reveal has to come before it.")
 }
 
 // Every change that can make a post unsafe ends with this.

@@ -100,7 +100,7 @@ export mutation choose_reveal(lead: Staff, edit db: State, edit tx: Tx, seen: Se
 
   if news.reveal_id is some(former_id) { keep_as_mention(edit db, former_id, news.id) }
   if post is some(chosen) { db.reveals.put(news.id, chosen.id) } else { db.reveals.remove(news.id) }
-  embargo.check_published_are_safe(db)
+  embargo.check_published_are_safe(db, user)
   embargo.withdraw_unsafe_marks(edit db, db.present(tx.now))
 }
 

@@ -1,9 +1,10 @@
-import server/scenarios { anonymous }
+import server/scenarios { anonymous, wait }
 import ./account { signed_in }
 import ./main { play }
 import ./office {
-  Office, add_news, add_post, add_ready_post, announce, at_the_office, choosing, edit_post, mailed,
-  march, mark_published, move_post, news_of, plan_grant, plan_of, post_of, seen, take_mark_back,
+  Office, add_news, add_post, add_ready_post, announce, at, at_the_office, choosing, edit_post,
+  mailed, march, mark_published, move_post, news_of, plan_grant, plan_launch, plan_of, post_of,
+  seen, set_time, take_mark_back, until,
 }
 import ./people { invited }
 import ./planning
@@ -68,6 +69,24 @@ test "a published post that never ticked the news can't be its reveal until its 
     lead.send(choosing(lead, grant.id, hello))
     expect news_of(lead, grant.id).reveal_id == hello and mailed(grant.since) == ["sam"]
     expect grant.since.places_reached(each("Hello", "Grant")).is_empty()
+  })
+}
+
+test "a refused reveal names the earliest published post that wouldn't come after it"
+    with scenarios {
+  at_the_office(team => {
+    Office { lead, nia, wes, sam } = team
+    launch = plan_launch(team)
+    wait(until(2, 9h), jumps: 1)
+    mark_published(wes, launch.story)
+    wait(until(2, 12h), jumps: 1)
+    mark_published(nia, launch.roundup)
+    set_time(sam, launch.thanks, each(at("09:00"), at("12:00"), none))
+    expect lead.send(choosing(lead, launch.id, launch.thanks)) fails e
+      and e.message
+        == "“Grant story” is already published with this news in it, so the reveal has to come before it."
+    expect news_of(lead, launch.id).reveal_id == launch.story
+    expect launch.since.places_reached("Grant").is_empty()
   })
 }
 

@@ -110,7 +110,7 @@ export mutation update(
   post.mentions = listed_news(db, typed.mentions)
   if post.date is none { post.stage = :draft }
   db.posts.put(id, post)
-  embargo.check_published_are_safe(db)
+  embargo.check_published_are_safe(db, user)
   embargo.withdraw_unsafe_marks(edit db, db.present(tx.now))
   details(user, db, id)
 }
@@ -147,7 +147,7 @@ export mutation move(
   check_unpublished(post)
   check_not_past(date, db.today(tx.now))
   db.posts.put(id, Post { ..post, date, time: new_time else post.time })
-  embargo.check_published_are_safe(db)
+  embargo.check_published_are_safe(db, user)
   embargo.withdraw_unsafe_marks(edit db, db.present(tx.now))
 }
 

@@ -12,7 +12,7 @@ pub view Impact(plan: Plan, changed: Plan, except: Str = "") {
       <strong class="warning">"This can't be saved"</strong>
       <Affected plan={plan} posts={@in_the_way}/>
       <small class="muted">
-        "A reveal can't be put off past a published post that has its news."
+        "A reveal has to come before every published post that has its news."
       </small>
     </div>
   } else if not @spoilers.is_empty() {

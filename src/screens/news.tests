@@ -103,6 +103,9 @@ test "a lead is told beforehand that news which is out can't be given a later re
     tab.click(css("[role=option]"))
     expect tab.texts(css(".impact strong")) == ["This can't be saved"]
     expect tab.texts(css(".impact a")) == ["Gala story"]
+    tab.click("Make it the reveal")
+    expect tab.has_text(css("body"), "“Gala story” is already published")
+    expect not tab.screen().contains("put off")
   })
 }
 
