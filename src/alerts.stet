@@ -14,7 +14,7 @@ import ./roles
 import ./state { database, State }
 
 table Kind               | subject: Str {
-  mark_withdrawn         | "Hold your post: an announcement has moved"
+  mark_withdrawn         | "Hold your post: it would give news away"
   leavers_mark_withdrawn | "Hold a post: its editor can't be told"
   made_reveal            | "Your post now reveals news"
   handed_over            | "A post has been handed over"

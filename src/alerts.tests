@@ -39,6 +39,15 @@ test "a slip sends one mail to each other editor who lost a mark" with scenarios
   })
 }
 
+test "the mail about a late reveal doesn't say that it has moved" with scenarios {
+  at_the_office(team => {
+    grant = plan_grant(team)
+    wait(until(3, 2m))
+    [sent] = grant.since.outgoing_calls("MAIL sam@example.com") else panic("not one mail")
+    expect sent.contains("Hold your post") and not sent.contains("moved")
+  })
+}
+
 test "an editor who has been disabled isn't told of a slip, but the lead is" with scenarios {
   at_the_office(team => {
     (gala, story) = announce(team, "Gala", march(10))

@@ -28,7 +28,7 @@ fn describe(entry: ShownEntry, today: Date) -> Text {
     :rescheduled(from, to) => describe_move(name, from, to, today)
     :marked(:draft) => "{name} made it a draft again."
     :marked(:withdrawn) => "A change by {name} made it unsafe, so its ready mark was withdrawn."
-    :lapsed => "A reveal that it follows was overdue, so its ready mark was withdrawn."
+    :lapsed => "A reveal that it follows was late, so its ready mark was withdrawn."
     :marked(stage) => "{name} marked it {stage.name}."
     :handed_to(editor) => "{name} handed it over to {editor}."
     :made_reveal => "{name} chose it as a reveal."

@@ -16,7 +16,7 @@ test "every screen counts an overdue reveal as going out today" {
     expect tab.texts(css(".verdict p")) == [why, "Earliest safe date: Thu, Mar 4"]
     expect tab.texts(css(".verdict button")) == ["Move to Thu, Mar 4"]
     expect tab.texts(css(".history .withdrawn p"))
-      == ["A reveal that it follows was overdue, so its ready mark was withdrawn."]
+      == ["A reveal that it follows was late, so its ready mark was withdrawn."]
 
     tab.visit("/posts/{grant.roundup}")
     expect tab.texts(css(".verdict")) == ["Safe on Fri, Mar 5 Earliest safe date: Thu, Mar 4"]
