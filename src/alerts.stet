@@ -7,6 +7,7 @@ import server/backend { Tx }
 import server/jobs
 import server/mail
 import server/members { Member }
+import ./embargo
 import ./history { Change }
 import ./mail_settings
 import ./mail_settings { Mailer }
@@ -18,6 +19,7 @@ table Kind               | subject: Str {
   leavers_mark_withdrawn | "Hold a post: its editor can't be told"
   made_reveal            | "Your post now reveals news"
   handed_over            | "A post has been handed over"
+  reveal_late            | "Your reveal is late: mark it published or move it"
 }
 
 table Kind.text(self) -> Str {
@@ -25,6 +27,7 @@ table Kind.text(self) -> Str {
   :leavers_mark_withdrawn => "A post has lost its ready mark, and its editor is disabled or can't sign in. Please look at your desk before it goes out."
   :made_reveal            => "A lead has chosen a post of yours as the reveal of a piece of news. Other posts may now be waiting for it."
   :handed_over            => "A lead has handed a post over, either from you or to you. Your desk has the ones that are now yours."
+  :reveal_late            => "A post of yours that reveals news should have gone out, so a post that follows it has lost its ready mark. Please mark yours published if it's out, or move it."
 }
 
 data Alert { user_id: Text, kind: Kind }
@@ -45,6 +48,7 @@ Alerts is jobs.Queue {
 
 // Queues at most one mail of each kind for each person, however many posts have changed.
 pub fn queue(before: State, after: State, edit tx: Tx, changes: [(Text, Change)]) {
+  present = before.present(tx.now)
   var alerts = Set<Alert>()
   for (id, change) in changes {
     (some(was), some(now)) = (before.posts.get(id), after.posts.get(id)) else continue
@@ -59,13 +63,19 @@ pub fn queue(before: State, after: State, edit tx: Tx, changes: [(Text, Change)]
 
     for user_id in user_ids {
       made_it = user_id == tx.user_id and change is not :lapsed
-      if not made_it and not is_shut_out(after, tx.members.get(user_id)) {
-        alerts.add(Alert { user_id, kind })
-      }
+      if not made_it { alerts.add(Alert { user_id, kind }) }
+    }
+
+    if change is not :lapsed { continue }
+    for late in embargo.late_reveals(before, id, was, present) {
+      alerts.add(Alert { user_id: late.editor_id, kind: :reveal_late })
     }
   }
 
-  for alert in alerts { Alerts {}.add(edit tx, alert.user_id, alert) }
+  for alert in alerts {
+    if is_shut_out(after, tx.members.get(alert.user_id)) { continue }
+    Alerts {}.add(edit tx, alert.user_id, alert)
+  }
 }
 
 fn lead_ids(tx: Tx) -> List<Text> {

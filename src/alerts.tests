@@ -1,8 +1,9 @@
 import server/saved_state
 import server/scenarios { Checkpoint, checkpoint, last_as_reply, set_peer, wait }
 import ./office {
-  Office, add_post, add_ready_post, announce, at_the_office, choosing, mailed, march, move_post,
-  plan_grant, post_of, seen, until,
+  Office, add_news, add_post, add_ready_post, announce, at, at_the_office, choosing, edit_post,
+  mailed, march, mark_published, move_post, plan_grant, plan_launch, post_of, seen, set_time,
+  take_mark_back, until,
 }
 import ./people { id_of, invited }
 import ./posts
@@ -45,6 +46,45 @@ test "the mail about a late reveal doesn't say that it has moved" with scenarios
     wait(until(3, 2m))
     [sent] = grant.since.outgoing_calls("MAIL sam@example.com") else panic("not one mail")
     expect sent.contains("Hold your post") and not sent.contains("moved")
+  })
+}
+
+test "the clock mails the editor of each reveal that's at fault, and of no other" with scenarios {
+  at_the_office(team => {
+    Office { lead, nia, sam, .. } = team
+    (launch, gala) = (plan_launch(team), add_news(lead, "Gala"))
+
+    // Nia's roundup also follows Sam's video, which at 09:10 is overdue, only due, or neither.
+    (video, time) = (add_post(sam, "Video", march(2)), each("09:00", "09:05", "11:00"))
+    set_time(sam, video, at(time))
+    take_mark_back(sam, launch.thanks)
+    lead.send(choosing(lead, gala, video))
+    edit_post(nia, launch.roundup, typed => typed.mentions.push(gala))
+    wait(until(2, 9h + 9m), jumps: 1)
+    since = checkpoint()
+    wait(3m)
+    expect kinds_sent(since, "nia") == [:mark_withdrawn]
+      and kinds_sent(since, "wes") == [:reveal_late]
+    expect kinds_sent(since, "sam") == if time == "09:00" { [:reveal_late] } else { [] }
+  })
+}
+
+test "a late reveal's editor isn't mailed if they're disabled, or if the clock takes no mark"
+    with scenarios {
+  at_the_office(team => {
+    launch = plan_launch(team)
+    wait(until(2, 9h), jumps: 1)
+    if each(true, false) {
+      team.lead.send(Server.people.set_disabled(id_of(team.lead, "Wes"), true))
+    } else {
+      mark_published(team.wes, launch.story)
+      wait(10m)
+      take_mark_back(team.wes, launch.story)
+      expect post_of(team.nia, launch.roundup).stage is :withdrawn
+    }
+
+    wait(1h)
+    expect mailed(launch.since) == ["nia", "sam"]
   })
 }
 
@@ -92,7 +132,7 @@ test "every lead hears of a disabled editor's lost mark, unless they caused it o
       expect mailed(grant.since) == ["lead", "wes"]
     } else {
       wait(until(3, 5m))
-      expect mailed(grant.since) == ["ann", "lead"]
+      expect mailed(grant.since) == ["ann", "lead", "wes"]
     }
   })
 }

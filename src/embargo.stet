@@ -40,6 +40,11 @@ pub fn is_safe(db: State, id: Text, present: Present) -> Bool {
     and post.mentions.all(news_id => late_reveal(db, id, post, news_id, present) is none)
 }
 
+// The reveals that are at fault if the clock has made this post unsafe.
+pub fn late_reveals(db: State, id: Text, post: Post, present: Present) -> List<Post> {
+  post.mentions.filter_map(news_id => late_reveal(db, id, post, news_id, present))
+}
+
 // Returns the reveal of this news, if it's too late for the post to count on it.
 fn late_reveal(db: State, id: Text, post: Post, news_id: Text, present: Present) -> Post? {
   is_at_stake = post.stage is not :published and post.date is some(day) and day <= present.today
@@ -104,7 +109,9 @@ pub fn check_published_are_safe(db: State, user: User) {
 
   first_id = in_the_way.min_by(id => schedule.order(db.posts.get(id)?.slot())) else return
   title = access.open(user, access.post(db, user, first_id).wording).title
-  fail calls.invalid("“{title}” is already published with this news in it, so the reveal has to come before it.")
+  fail calls.invalid(
+    "“{title}” is already published with this news in it, so the reveal has to come before it."
+  )
 }
 
 // Every change that can make a post unsafe ends with this.

@@ -28,14 +28,14 @@ test "each post that follows an overdue reveal loses its mark as its own day beg
     expect standing(team, grant.thanks) == "March 3, withdrawn, spoiler, from March 4"
     expect standing(team, grant.roundup) == "March 5, ready, safe, from March 4"
     expect mark_ready(team.sam, grant.thanks) fails e and e.message.contains("would give news away")
-    expect mailed(grant.since) == ["sam"]
+    expect mailed(grant.since) == ["sam", "wes"]
 
     wait(until(4, 23h + 59m))
     expect standing(team, grant.roundup) == "March 5, ready, safe, from March 5"
     wait(until(5, 5m))
     expect standing(team, grant.thanks) == "March 3, withdrawn, spoiler, from March 6"
     expect standing(team, grant.roundup) == "March 5, withdrawn, spoiler, from March 6"
-    expect mailed(grant.since) == ["nia", "sam"]
+    expect mailed(grant.since) == ["nia", "sam", "wes", "wes"]
     story = post_of(team.wes, grant.story)
     expect story.stage is :ready and story.date == march(2)
   })
@@ -49,7 +49,7 @@ test "a server that was down at midnight catches up, and a late reveal gives no 
     wait(until(3, 8h))
     start([])
     wait(until(3, 8h + 5m))
-    expect mailed(grant.since) == ["sam"]
+    expect mailed(grant.since) == ["sam", "wes"]
     expect standing(team, grant.thanks) == "March 3, withdrawn, spoiler, from March 4"
 
     mark_published(team.wes, grant.story)
@@ -103,7 +103,7 @@ test "taking back a reveal's published mark withdraws marks at once, but no publ
   })
 }
 
-test "each editor is mailed once and nobody is blamed, even if a change comes just after midnight" {
+test "each mail is sent once and nobody is blamed, even if a change comes just after midnight" {
   at_the_office(team => {
     grant = plan_grant(team)
     own = ["Figures", "Photos"].map(title => add_ready_post(team.wes, title, march(3), [grant.id]))
@@ -119,7 +119,7 @@ test "each editor is mailed once and nobody is blamed, even if a change comes ju
     }
 
     wait(until(3, 5m))
-    expect mailed(grant.since) == ["sam", "wes"]
+    expect mailed(grant.since) == ["sam", "wes", "wes"]  // Wes has the late reveal too.
     for id in own + [grant.thanks] {
       latest = team.nia.send(Server.history.of_post(id))[0]
       expect latest.change is :lapsed and latest.name == ""
@@ -147,7 +147,7 @@ test "a post that's marked ready just as its reveal's mark is taken back doesn't
   })
 }
 
-test "whatever fails at midnight, the mark goes and its editor is told" {
+test "whatever fails at midnight, the mark goes and both editors are told" {
   set_time_limit(5m)
   at_the_office(team => {
     grant = plan_grant(team)
@@ -158,6 +158,6 @@ test "whatever fails at midnight, the mark goes and its editor is told" {
 
     // A mail can come twice, if the server stops just after the relay has taken it.
     wait(30m, jumps: 10)
-    expect Set.of(mailed(grant.since)) == Set<Text>.of(["sam"])
+    expect Set.of(mailed(grant.since)) == Set<Text>.of(["sam", "wes"])
   })
 }

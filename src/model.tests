@@ -73,18 +73,17 @@ data Model {
   mailed: List<Person> = [],
 }
 
-fn Model.is_safe_on(self, i: Int, day: Int) -> Bool {
-  for news, is_ticked in @posts[i].ticks {
-    if not is_ticked { continue }
-    revealer = @reveals[news] else return false
-    if revealer == i { continue }
-    var goes_out = @posts[revealer].day else return false
-    is_overdue = goes_out < @today and @posts[revealer].stage is not :published
-    if is_overdue and @posts[i].stage is not :published { goes_out = @today }
-    if day <= goes_out { return false }
-  }
+fn Model.may_mention(self, i: Int, news: Int, day: Int) -> Bool {
+  revealer = @reveals[news] else return false
+  if revealer == i { return true }
+  var goes_out = @posts[revealer].day else return false
+  is_overdue = goes_out < @today and @posts[revealer].stage is not :published
+  if is_overdue and @posts[i].stage is not :published { goes_out = @today }
+  day > goes_out
+}
 
-  true
+fn Model.is_safe_on(self, i: Int, day: Int) -> Bool {
+  [0, 1].all(news => not @posts[i].ticks[news] or @may_mention(i, news, day))
 }
 
 fn Model.may_be_ready(self, i: Int) -> Bool { @posts[i].day is some(day) and @is_safe_on(i, day) }
@@ -154,7 +153,7 @@ fn Model.apply(edit self, step: Step) {
 // Returns none if the step has to be refused.
 fn Model.after(self, step: Step) -> Model? {
   if not @allows(step) { return none }
-  var next = copy self, losers = Set<Person>()
+  var next = copy self, losers = Set<Person>(), latecomers = Set<Person>()
   next.apply(step)
   for i in 0..next.posts.size {
     if next.may_be_ready(i) { continue }
@@ -162,11 +161,21 @@ fn Model.after(self, step: Step) -> Model? {
     if next.posts[i].stage is :ready {
       next.posts[i].stage = :withdrawn
       losers.add(next.posts[i].editor)
+      for news, is_ticked in next.posts[i].ticks {
+        (some(revealer), some(day)) = (next.reveals[news], next.posts[i].day) else continue
+        if is_ticked and not next.may_mention(i, news, day) {
+          latecomers.add(next.posts[revealer].editor)
+        }
+      }
     }
   }
 
   for loser in losers {
     if step is :next_day or loser != @sender(step) { next.mailed.push(loser) }
+  }
+
+  if step is :next_day {
+    for latecomer in latecomers { next.mailed.push(latecomer) }
   }
 
   told: List<Person> = match step {
