@@ -70,7 +70,7 @@ The compiler checks that the titles and notes of news and posts are only read by
 
 ## Finding your way
 - share/safety.stet is the rule. share/outlook.stet works out the page's verdicts and previews from it.
-- src/state.stet and src/rules.stet have the saved data and its rules, src/embargo.stet withdraws marks, src/midnight.stet has that done as days pass, src/alerts.stet mails people, and src/access.stet says who may do what. src/planning.stet sends the plan, and proves that the page's verdicts are the server's.
+- src/state.stet and src/rules.stet have the saved data and its rules, src/embargo.stet withdraws marks, src/clock_watch.stet has that done as days pass, src/alerts.stet mails people, and src/access.stet says who may do what. src/planning.stet sends the plan, and proves that the page's verdicts are the server's.
 - site/src/ has the screens, and src/screens/ their tests. Each screen draws from one query that sends the whole plan, which suits a few thousand posts.
 
 To take a picture of a screen with a realistic month in it:

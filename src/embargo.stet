@@ -88,7 +88,7 @@ pub fn cleared_posts_are_safe(db: State) -> Bool {
   })
 }
 
-// Only the clock can make this true, and midnight.stet then withdraws the mark.
+// Only the clock can make this true, and clock_watch.stet then withdraws the mark.
 pub spec fn is_wrongly_ready(db: State, id: Text, present: Present) -> Bool {
   db.posts.row(id)?.stage == :ready and gives_news_away(db, id, present)
 }

@@ -6,7 +6,7 @@ import ./account_mail
 import ./alerts
 import ./history
 import ./marks
-import ./midnight
+import ./clock_watch
 import ./news
 import ./people
 import ./planning
@@ -36,7 +36,7 @@ pub fn add(edit router: backend.Router) {
   backend.add_sign_out(edit router, database)
   router.background(() => account_mail.send_links(database))
   router.background(() => alerts.send_queued())
-  router.background(() => midnight.keep_watch())
+  router.background(() => clock_watch.keep_watch())
 }
 
 // Says who sent each request.

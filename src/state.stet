@@ -229,7 +229,7 @@ pub State is saved_state.Stored {
         embargo.nothing_cleared_spoils(after)
       }
 
-      // A change that makes a ready post unsafe can't leave its mark for midnight.stet to take.
+      // A change that makes a ready post unsafe can't leave its mark for clock_watch.stet to take.
       proved require every id: Text {
         if embargo.is_wrongly_ready(after, id, present) {
           embargo.is_wrongly_ready(before, id, before.present(tx.now))

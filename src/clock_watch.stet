@@ -1,14 +1,15 @@
-// Withdraws the ready marks that a new day makes unsafe, whether or not anyone is signed in.
+// Withdraws the ready marks that the clock makes unsafe, whether or not anyone is signed in.
 import server/backend { Tx }
 import server/jobs
 import ./embargo { withdrawn_if_unsafe }
 import ./state { database, State }
 
-// Runs until the server stops. It looks every minute, since a lead can change when midnight is.
+// Runs until the server stops. Each look is saved, which brings open pages up to date too. It's
+// saved under the job's name, which is from before posts had times.
 pub fn keep_watch() { jobs.every(database, "midnight", 1m, catch_up) }
 
 fn catch_up(edit db: State, edit tx: Tx) {
-  // A passing day takes the mark from each ready post that's unsafe, and does nothing else.
+  // The clock takes the mark from each ready post that's unsafe, and does nothing else.
   claim identical(db, State { ..old db, posts: db.posts })
   claim every id: Text {
     db.posts.row(id)
