@@ -6,7 +6,8 @@ import ./history
 import ./marks
 import ./office {
   Office, add_ready_post, at, at_the_office, edit_post, jump_to_midnight, mailed, march,
-  mark_published, mark_ready, plan_grant, plan_of, post_of, seen, take_mark_back, until,
+  mark_published, mark_ready, move_post, plan_grant, plan_launch, plan_of, post_of, seen, set_time,
+  take_mark_back, until,
 }
 import ./time_zone
 
@@ -159,5 +160,23 @@ test "whatever fails at midnight, the mark goes and both editors are told" {
     // A mail can come twice, if the server stops just after the relay has taken it.
     wait(30m, jumps: 10)
     expect Set.of(mailed(grant.since)) == Set<Text>.of(["sam", "wes"])
+  })
+}
+
+test "a time that daylight saving skips is kept, and passes as the clocks go forward" {
+  at_the_office(team => {
+    launch = plan_launch(team)
+    _ = team.lead.send(Server.time_zone.set(Edit<Text?>.of("UTC", "America/New_York")))
+    move_post(team.sam, launch.thanks, march(14))
+    move_post(team.wes, launch.story, march(14))
+    set_time(team.wes, launch.story, at("02:30"))
+    wait(until(14, 6h + 59m), jumps: 1)
+    wait(50s)
+    expect plan_of(team.sam).time == at("01:59")
+      and post_of(team.sam, launch.thanks).stage is :ready
+    wait(15s)
+    expect plan_of(team.sam).time == at("03:00")
+      and post_of(team.sam, launch.thanks).stage is :withdrawn
+    expect post_of(team.wes, launch.story).time == at("02:30")
   })
 }

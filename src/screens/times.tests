@@ -2,7 +2,7 @@ import test_tabs { css }
 import server/scenarios { wait }
 import ../office {
   add_post, add_ready_post, at, at_the_office, march, mark_published, plan_launch, plan_of, post_of,
-  set_time, slot, until,
+  set_time, move_post, slot, until,
 }
 
 with scenarios, test_tabs
@@ -81,5 +81,36 @@ test "an open desk shows a post falling due at its time, and overdue ten minutes
     expect tab.is_visible("Did “Tip” go out on Mon, Mar 1, 09:02?")
     tab.click("Yes, it's out")
     expect post_of(team.sam, id).stage is :published
+  })
+}
+
+test "the form offers the first safe minute, unless the time that's typed is safe that day" {
+  at_the_office(team => {
+    _ = plan_launch(team)
+    (typed, offered) = each(("", "09:01"), ("09:00", "09:01"), ("17:30", "17:30"))
+    tab = team.sam.open_tab("/new-post?date=2027-03-01")
+    tab.click("Grant")
+    tab.type("Time", typed)
+    wait(2m)  // The page hears of each new minute, which mustn't disturb the form.
+    tab.click("Use Tue, Mar 2, {offered}")
+    expect tab.value("Time") == offered and tab.is_visible("Safe on Tue, Mar 2, {offered}")
+  })
+}
+
+test "a reveal's day isn't shaded if it has a time, except for a post that's too early on it" {
+  set_time_limit(120s)
+  at_the_office(team => {
+    launch = plan_launch(team)
+    move_post(team.wes, launch.story, march(8))
+    tab = team.nia.open_tab("/news")
+    expect tab.attribute(css("article .under-wraps"), "style") == "width: 20%;"
+    tab.visit("/?only={launch.id}")
+    expect tab.count(css(".day.under-wraps")) == 7
+
+    (title, shaded) = each(("Roundup", 7), ("Recap", 8))
+    tab.hover(css(".name", text: title))
+    tab.pointer_down()
+    tab.point_at(css("#day-2027-3-9"), 60.0, 60.0)
+    expect tab.count(css(".in-hand")) == 1 and tab.count(css(".day.under-wraps")) == shaded
   })
 }
