@@ -2,12 +2,12 @@
 // previews with a plain model, which shares no code with any of them.
 import calls { Edit, Seen }
 import time { Date }
-import server/scenarios { Checkpoint, TestClient, checkpoint, wait }
+import server/scenarios { Checkpoint, TestClient, checkpoint, move_clock, wait }
 import ../share/plan { Channel, Plan, Post, Stage }
-import ../share/schedule { Slot }
+import ../share/schedule { Slot, Time }
 import ./office {
   Office, add_news, add_post, at_the_office, choosing, edit_post, march, mark_published, mark_ready,
-  move_post, news_of, plan_of, seen,
+  move_post, news_of, plan_of, seen, set_time,
 }
 import ./people { id_of }
 import ./marks
@@ -18,6 +18,9 @@ import ./time_zone
 type PostNumber = Int where 0 <= it < 4
 type NewsNumber = Int where 0 <= it < 2
 type DaysAhead = Int where -1 <= it <= 4
+type MinutesAhead = Int where -11 <= it <= 15
+type Minutes = Int where 1 <= it <= 12
+type NewTime = no_time | first_minute | last_minute | from_now(MinutesAhead)
 
 table Person | label: Str | first_channel: Channel {
   lead       | "Lead"     | :newsletter
@@ -35,6 +38,7 @@ fn Person.edits(self, channel: Channel) -> Bool {
 type Step =
   | move(PostNumber, DaysAhead?)
   | drag(PostNumber, DaysAhead)
+  | retime(PostNumber, NewTime)
   | meddle(PostNumber, Person)
   | tick(PostNumber, NewsNumber)
   | untick(PostNumber)
@@ -45,16 +49,18 @@ type Step =
   | delete(PostNumber)
   | delete_news(NewsNumber)
   | hand_over(PostNumber, Person)
+  | pass(Minutes)
   | next_day
   | switch_zone
 
 // ## The model
 
-// Day 1 is March 1.
+// Day 1 is March 1, and minute 0 is midnight.
 data PlainPost {
   editor: Person,
   channel: Channel,
   day: Int?,
+  minute: Int? = none,
   ticks: List<Bool> = [false, false],  // by the number of the news
   stage: Stage = :draft,
 }
@@ -65,7 +71,8 @@ fn new_post(editor: Person, day: Int) -> PlainPost {
 
 data Model {
   today: Int = 1,
-  is_a_day_behind: Bool = false,  // by its time zone
+  minute: Int = 9 * 60,
+  is_behind: Bool = false,  // by its time zone
   posts: List<PlainPost> = [
     new_post(:wes, 1), new_post(:nia, 2), new_post(:sam, 3), new_post(:sam, 4),
   ],
@@ -73,20 +80,36 @@ data Model {
   mailed: List<Person> = [],
 }
 
-fn Model.may_mention(self, i: Int, news: Int, day: Int) -> Bool {
+fn Model.has_come(self, day: Int, minute: Int?) -> Bool {
+  (day, minute else 0) <= (@today, @minute)
+}
+
+fn Model.is_overdue(self, i: Int) -> Bool {
+  day = @posts[i].day else return false
+  @posts[i].stage is not :published and @has_come(day, (@posts[i].minute else 1440) + 10)
+}
+
+fn Model.may_mention(self, i: Int, news: Int, day: Int, minute: Int?) -> Bool {
   revealer = @reveals[news] else return false
   if revealer == i { return true }
-  var goes_out = @posts[revealer].day else return false
-  is_overdue = goes_out < @today and @posts[revealer].stage is not :published
-  if is_overdue and @posts[i].stage is not :published { goes_out = @today }
-  day > goes_out
+  var its_day = @posts[revealer].day else return false
+  var its_minute = @posts[revealer].minute
+  if @posts[i].stage is not :published and @posts[revealer].stage is not :published {
+    if @has_come(day, minute) { return false }
+    if @is_overdue(revealer) { (its_day, its_minute) = (@today, none) }
+  }
+
+  day > its_day
+    or (day == its_day and minute is some(mine) and its_minute is some(its) and mine > its)
 }
 
-fn Model.is_safe_on(self, i: Int, day: Int) -> Bool {
-  [0, 1].all(news => not @posts[i].ticks[news] or @may_mention(i, news, day))
+fn Model.is_safe_on(self, i: Int, day: Int, minute: Int?) -> Bool {
+  [0, 1].all(news => not @posts[i].ticks[news] or @may_mention(i, news, day, minute))
 }
 
-fn Model.may_be_ready(self, i: Int) -> Bool { @posts[i].day is some(day) and @is_safe_on(i, day) }
+fn Model.may_be_ready(self, i: Int) -> Bool {
+  @posts[i].day is some(day) and @is_safe_on(i, day, @posts[i].minute)
+}
 
 fn Model.may_publish(self, i: Int) -> Bool {
   for news, is_ticked in @posts[i].ticks {
@@ -95,7 +118,7 @@ fn Model.may_publish(self, i: Int) -> Bool {
     if revealer != i and @posts[revealer].stage is not :published { return false }
   }
 
-  @posts[i].stage is :ready and @posts[i].day is some(day) and day <= @today
+  @posts[i].stage is :ready and @posts[i].day is some(day) and @has_come(day, @posts[i].minute)
 }
 
 fn Model.allows(self, step: Step) -> Bool {
@@ -104,6 +127,8 @@ fn Model.allows(self, step: Step) -> Bool {
       if @posts[i].stage is :published => false
     :move(i, some(ahead)) => ahead >= 0 or @posts[i].day == @today + ahead
     :drag(_, ahead) => ahead >= 0
+    :retime(i, to) => @posts[i].stage is not :published
+      and ((@posts[i].day else @today) >= @today or @minute_of(to) == @posts[i].minute)
     :meddle(i, person) => person == @posts[i].editor
     :choose(news, some(i)) if @reveals[news] != i =>
       @posts[i].stage is not :published or @posts[i].ticks[news]
@@ -118,17 +143,33 @@ fn Model.allows(self, step: Step) -> Bool {
 
 fn Model.sender(self, step: Step) -> Person {
   match step {
-    :move(i, _) | :drag(i, _) | :tick(i, _) | :untick(i) => @posts[i].editor
+    :move(i, _) | :drag(i, _) | :retime(i, _) | :tick(i, _) | :untick(i) => @posts[i].editor
     :mark(i) | :publish(i) | :take_back(i) | :delete(i) => @posts[i].editor
     :meddle(_, person) => person
-    :choose(_, _) | :delete_news(_) | :hand_over(_, _) | :next_day | :switch_zone => :lead
+    :choose(_, _) | :delete_news(_) | :hand_over(_, _) | :pass(_) | :next_day | :switch_zone =>
+      :lead
   }
+}
+
+fn Model.minute_of(self, time: NewTime) -> Int? {
+  match time {
+    :no_time => none
+    :first_minute => 0
+    :last_minute => 1439
+    :from_now(ahead) => (@minute + ahead).floor_mod(1440)
+  }
+}
+
+fn Model.turn_clock(edit self, minutes: Int) {
+  @today += (@minute + minutes).floor_div(1440)
+  @minute = (@minute + minutes).floor_mod(1440)
 }
 
 fn Model.apply(edit self, step: Step) {
   match step {
-    :move(i, none) => (@posts[i].day, @posts[i].stage) = (none, :draft)
+    :move(i, none) => (@posts[i].day, @posts[i].minute, @posts[i].stage) = (none, none, :draft)
     :move(i, some(ahead)) | :drag(i, ahead) => @posts[i].day = @today + ahead
+    :retime(i, to) => if @posts[i].day is not none { @posts[i].minute = @minute_of(to) }
     :meddle(i, _) => @posts[i].day = @today
     :tick(i, news) => @posts[i].ticks[news] = true
     :untick(i) => @posts[i].ticks.fill(false)
@@ -142,10 +183,11 @@ fn Model.apply(edit self, step: Step) {
     :delete(i) => @posts[i] = new_post(@posts[i].editor, @today)
     :delete_news(_) => {}
     :hand_over(i, person) => @posts[i].editor = person
+    :pass(minutes) => @turn_clock(minutes)
     :next_day => @today += 1
     :switch_zone => {
-      @today += if @is_a_day_behind { 1 } else { -1 }
-      @is_a_day_behind = not @is_a_day_behind
+      @turn_clock(if @is_behind { 11 * 60 } else { -11 * 60 })
+      @is_behind = not @is_behind
     }
   }
 }
@@ -163,7 +205,7 @@ fn Model.after(self, step: Step) -> Model? {
       losers.add(next.posts[i].editor)
       for news, is_ticked in next.posts[i].ticks {
         (some(revealer), some(day)) = (next.reveals[news], next.posts[i].day) else continue
-        if is_ticked and not next.may_mention(i, news, day) {
+        if is_ticked and not next.may_mention(i, news, day, next.posts[i].minute) {
           latecomers.add(next.posts[revealer].editor)
         }
       }
@@ -171,10 +213,10 @@ fn Model.after(self, step: Step) -> Model? {
   }
 
   for loser in losers {
-    if step is :next_day or loser != @sender(step) { next.mailed.push(loser) }
+    if step is :next_day | :pass(_) or loser != @sender(step) { next.mailed.push(loser) }
   }
 
-  if step is :next_day {
+  if step is :next_day | :pass(_) {
     for latecomer in latecomers { next.mailed.push(latecomer) }
   }
 
@@ -191,6 +233,8 @@ fn Model.after(self, step: Step) -> Model? {
 // ## The real app
 
 fn date_of(day: Int) -> Date { march(1).plus_days(day - 1) else panic("not a day") }
+
+fn time_of(minutes: Int) -> Time { Time { minutes } }
 
 // `clients` and `user_ids` are in the order of Person.all.
 data World {
@@ -216,12 +260,13 @@ fn World.new(team: Office, model: Model) -> World {
   World { clients, user_ids, posts, news, since: checkpoint() }
 }
 
-fn World.apply(edit self, step: Step, sender: Person, today: Int) {
-  client = copy @clients[Int(sender)]
+fn World.apply(edit self, step: Step, model: Model) {
+  (client, today) = (copy @clients[Int(model.sender(step))], model.today)
   match step {
     :move(i, ahead) =>
       edit_post(client, @posts[i], typed => { typed.date = ahead.map(it => date_of(today + it)) })
     :drag(i, ahead) => move_post(client, @posts[i], date_of(today + ahead))
+    :retime(i, to) => set_time(client, @posts[i], model.minute_of(to).map(time_of))
     :meddle(i, _) => move_post(client, @posts[i], date_of(today))
     :tick(i, news) => edit_post(client, @posts[i], typed => typed.mentions.push(@news[news]))
     :untick(i) => edit_post(client, @posts[i], typed => typed.mentions.clear())
@@ -239,12 +284,10 @@ fn World.apply(edit self, step: Step, sender: Person, today: Int) {
     }
     :hand_over(i, person) =>
       client.send(Server.posts.hand_over(seen(client, @posts[i]), @user_ids[Int(person)]))
-    :next_day => {
-      wait(24h, jumps: 1)
-      wait(2s)  // for the server to notice the jump
-    }
+    :pass(minutes) => jump(1m * minutes)
+    :next_day => jump(24h)
     :switch_zone => {
-      // At 09:00 UTC, it's still the day before in Pago Pago.
+      // At 09:00 UTC, it's still 22:00 of the day before in Pago Pago.
       zone = client.send(Server.time_zone.current())
       other: Text = if zone == "UTC" { "Pacific/Pago_Pago" } else { "UTC" }
       _ = client.send(Server.time_zone.set(Edit<Text?>.of(zone, other)))
@@ -252,32 +295,51 @@ fn World.apply(edit self, step: Step, sender: Person, today: Int) {
   }
 }
 
+// Lands at the start of a minute, so that the seconds which other steps take never add up to one.
+fn jump(ahead: Duration) {
+  move_clock(ahead - Duration.from_ms(checkpoint().at % 60_000))
+  wait(2s)  // for the server to notice
+}
+
 // What the page would show before the step was saved, if it previews that kind.
-fn World.preview(self, now: Plan, step: Step) -> Plan? {
+fn World.preview(self, now: Plan, step: Step, model: Model) -> Plan? {
   match step {
     :move(i, none) => now.with_post(Post { ..try now.posts.get(@posts[i]), date: none })
     :move(i, some(ahead)) | :drag(i, ahead) =>
       now.with_post(Post { ..try now.posts.get(@posts[i]), date: now.today.plus_days(ahead) })
+    :retime(i, to) =>
+      now.with_post(Post { ..try now.posts.get(@posts[i]), time: model.minute_of(to).map(time_of) })
     :choose(news, post) => now.with_reveal(try now.news.get(@news[news]), post.map(i => @posts[i]))
     else => none
   }
 }
 
 fn World.compare(self, shown: Plan, model: Model) {
-  expect shown.today == date_of(model.today)
+  expect shown.today == date_of(model.today) and shown.time == time_of(model.minute)
   expect shown.posts.keys() == @posts.sorted() and shown.news.keys() == @news.sorted()
   for news, revealer in model.reveals {
     expect shown.news.get(@news[news])?.reveal_id == revealer.map(i => @posts[i])
   }
 
+  // These are the times at which a verdict could change.
+  var minutes: List<Int?> = [none, 0, 1439]
+  for edge in model.posts.filter_map(post => post.minute) + [model.minute] {
+    minutes.extend([some(edge), (edge + 1) % 1440])
+  }
+
   for i, plain in model.posts {
     post = shown.posts.get(@posts[i]) else never
     expect post.date == plain.day.map(date_of) and post.stage == plain.stage
+    expect post.time == plain.minute.map(time_of) and shown.is_overdue(post) == model.is_overdue(i)
     expect post.editor == plain.editor.label and post.channel == plain.channel
     expect @news.map(id => post.mentions.has(id)) == plain.ticks
     expect shown.is_spoiler(post) == (post.date is not none and not model.may_be_ready(i))
+    earliest = shown.earliest(post)
     for day in 0..=model.today + 6 {
-      expect shown.earliest(post).allows(Slot { date: date_of(day) }) == model.is_safe_on(i, day)
+      for minute in minutes {
+        slot = Slot { date: date_of(day), time: minute.map(time_of) }
+        expect earliest.allows(slot) == model.is_safe_on(i, day, minute)
+      }
     }
   }
 
@@ -298,9 +360,9 @@ fn play_steps(team: Office, steps: [Step]) -> List<Step> {
   var model = Model {}, refused = List<Step>()
   var world = World(team, model), shown = plan_of(team.lead)
   for step in opening + steps {
-    preview = world.preview(shown, step)
+    preview = world.preview(shown, step, model)
     if model.after(step) is some(next) {
-      world.apply(step, model.sender(step), model.today)
+      world.apply(step, model)
       model = next
     } else {
       kind: calls.CallErrorKind = if step is :meddle(i, person)
@@ -310,7 +372,7 @@ fn play_steps(team: Office, steps: [Step]) -> List<Step> {
         :invalid
       }
 
-      expect world.apply(step, model.sender(step), model.today) fails e and e.kind == kind
+      expect world.apply(step, model) fails e and e.kind == kind
       expect plan_of(team.lead) == shown
       refused.push(step)
       continue
@@ -329,14 +391,31 @@ fn play_steps(team: Office, steps: [Step]) -> List<Step> {
 }
 
 // Random steps would seldom get this far by themselves.
-type Start = all_ready | one_out | both_out | overdue | one_editor
+type Start =
+  | all_ready
+  | one_out
+  | both_out
+  | overdue
+  | one_editor
+  | one_morning
+  | running_late
+  | morning_out
+
+// Every post is today, at 09:00, 09:03, 09:12 and 09:15.
+const one_morning: List<Step> = [
+  :retime(0, :from_now(0)), :retime(1, :from_now(3)), :retime(2, :from_now(12)),
+  :retime(3, :from_now(15)), :drag(1, 0), :drag(2, 0), :drag(3, 0),
+]
 
 table Start.steps(self) -> List<Step> {
-  :all_ready  => []
-  :one_out    => [:publish(0), :next_day]
-  :both_out   => [:publish(0), :next_day, :publish(1), :next_day, :take_back(0)]
-  :overdue    => [:tick(2, 1), :next_day, :next_day, :next_day]
-  :one_editor => [:hand_over(0, :lead), :hand_over(1, :lead), :hand_over(2, :lead)]
+  :all_ready    => []
+  :one_out      => [:publish(0), :next_day]
+  :both_out     => [:publish(0), :next_day, :publish(1), :next_day, :take_back(0)]
+  :overdue      => [:tick(2, 1), :next_day, :next_day, :next_day]
+  :one_editor   => [:hand_over(0, :lead), :hand_over(1, :lead), :hand_over(2, :lead)]
+  :one_morning  => one_morning
+  :running_late => one_morning + [:pass(2), :pass(1), :pass(6)]
+  :morning_out  => one_morning + [:publish(0), :pass(3), :publish(1)]
 }
 
 // With more steps than this, the days could outlast the team's 30-day sessions.
@@ -366,6 +445,30 @@ test "they agree through a week that goes wrong in every way" with scenarios {
     expect refused == [
       :publish(1), :mark(1), :choose(1, 0), :mark(0), :drag(0, 1), :move(0, none), :choose(0, 3),
       :delete(0), :hand_over(3, :nia), :meddle(3, :sam), :delete_news(1),
+    ]
+  })
+}
+
+test "they agree through a morning that goes wrong, and on past midnight" with scenarios {
+  at_the_office(team => {
+    refused = play_steps(
+      team,
+      one_morning + [
+        // The first reveal is late, and then overdue.
+        :publish(1), :pass(3), :mark(1), :pass(6), :pass(1), :mark(2), :publish(0), :mark(1),
+        :mark(2), :publish(1),
+        // Its mark is taken back, but it still has to come before the post that's out.
+        :take_back(0), :retime(0, :no_time), :retime(0, :from_now(-7)), :retime(0, :from_now(-8)),
+        // The second reveal goes to the day's last minute, so it's overdue after only one.
+        :take_back(1), :switch_zone, :drag(1, 0), :retime(1, :last_minute), :pass(12), :pass(12),
+        :pass(12), :pass(12), :pass(12), :pass(12), :pass(12), :pass(12), :pass(12), :pass(1),
+        :mark(3), :pass(1), :mark(3), :retime(1, :first_minute),
+      ],
+    )
+
+    expect refused == [
+      :publish(1), :mark(1), :mark(2), :retime(0, :no_time), :retime(0, :from_now(-7)), :mark(3),
+      :retime(1, :first_minute),
     ]
   })
 }
