@@ -71,6 +71,13 @@ fn Plan.expected_slot(self, announcement: Post?) -> Slot? {
 
 // A post that has gone out is judged by the dates and times on the calendar.
 fn Plan.slot_to_follow(self, post: Post, wait: Wait) -> Slot? {
+  spec revealed = wait.announcement?.slot()
+  spec is_awaited = post.stage is not :published and wait.announcement?.stage != :published
+  claim every slot: Slot {
+    is_later(slot, result)
+      == (is_later(slot, revealed) and not (is_awaited and is_held_up(slot, revealed, @now())))
+  }
+
   if post.stage is :published {
     wait.announcement?.slot()
   } else {
@@ -79,6 +86,10 @@ fn Plan.slot_to_follow(self, post: Post, wait: Wait) -> Slot? {
 }
 
 fn Plan.reveal_slots(self, post: Post) -> List<Slot?> {
+  claim every slot: Slot {
+    @is_too_early(post, slot) == any revealed in result { not is_later(slot, revealed) }
+  }
+
   @waits(post).map(wait => @slot_to_follow(post, wait))
 }
 
@@ -240,6 +251,12 @@ pub fn Plan.status(self, post: Post) -> Status {
 pub fn Plan.is_due(self, post: Post) -> Bool { schedule.is_due(post.slot(), @now()) }
 
 pub fn Plan.is_overdue(self, post: Post) -> Bool {
+  claim result
+    == (post.stage is not :published
+      and post.date is some(day)
+      and (day < @today
+        or (day == @today and post.time is some(due) and @time.minutes - due.minutes >= 10)))
+
   post.stage is not :published and schedule.is_missed(post.slot(), @now())
 }
 

@@ -1,5 +1,6 @@
 // Applies the safety rule to the saved posts, and withdraws the ready marks that break it.
 import calls
+import time { Date }
 import server/backend { User }
 import ../share/safety
 import ../share/schedule { Present, Slot, is_held_up, is_later }
@@ -93,25 +94,35 @@ pub spec fn is_wrongly_ready(db: State, id: Text, present: Present) -> Bool {
   db.posts.row(id)?.stage == :ready and gives_news_away(db, id, present)
 }
 
-// A slip is only refused if it's too late to stop the spoiler.
-pub fn check_published_are_safe(db: State, user: User) {
-  claim fails == any id: Text {
+spec fn a_published_post_spoils(db: State) -> Bool {
+  any id: Text {
     db.posts.row(id) is some(post)
       and post.stage is :published
       and is_early_by_calendar(db, id, post.slot())
   }
+}
 
-  in_the_way = db.posts.all().keys().filter(id => {
-    db.posts.get(id) is some(post)
-      and post.stage is :published
-      and not is_safe_by_calendar(db, id, post)
-  })
+// A slip is only refused if it's too late to stop the spoiler.
+pub fn check_published_are_safe(db: State, user: User) {
+  claim fails == a_published_post_spoils(db)
 
-  first_id = in_the_way.min_by(id => schedule.order(db.posts.get(id)?.slot())) else return
-  title = access.open(user, access.post(db, user, first_id).wording).title
+  if not db.posts.all().keys().any(id => went_out_too_early(db, id)) { return }
+  title = access.open(user, first_to_go_out_too_early(db).wording).title
   fail calls.invalid(
     "“{title}” is already published with this news in it, so the reveal has to come before it."
   )
+}
+
+fn went_out_too_early(db: State, id: Text) -> Bool {
+  db.posts.get(id) is some(post)
+    and post.stage is :published
+    and not is_safe_by_calendar(db, id, post)
+}
+
+fn first_to_go_out_too_early(db: State) -> Post {
+  ids = db.posts.all().keys().filter(id => went_out_too_early(db, id))
+  ids.filter_map(id => db.posts.get(id)).min_by(post => schedule.order(post.slot()))
+    else panic("no post went out too early")
 }
 
 // Every change that can make a post unsafe ends with this.
@@ -119,7 +130,26 @@ pub fn withdraw_unsafe_marks(edit db: State, present: Present) {
   // Each unsafe ready post loses its mark, and nothing else changes.
   claim identical(db, State { ..old db, posts: db.posts })
   claim every id: Text { db.posts.row(id) == after_withdrawal(old db, id, present) }
+
+  // That makes no post safer or less safe.
+  claim every id: Text { db.posts.row(id)?.slot() == (old db).posts.row(id)?.slot() }
+  claim every id: Text {
+    gives_news_away(db, id, present) == gives_news_away(old db, id, present)
+  }
+
+  claim every id: Text {
+    is_early_by_calendar(db, id, db.posts.row(id)?.slot())
+      == is_early_by_calendar(old db, id, (old db).posts.row(id)?.slot())
+  }
+
   claim every id: Text { not is_wrongly_ready(db, id, present) }
+  claim if not a_published_post_spoils(old db) { nothing_cleared_spoils(db) }
+  claim every id: Text {
+    db.posts.row(id)?.stage == (old db).posts.row(id)?.stage
+      or ((old db).posts.row(id)?.stage == :ready
+        and db.posts.row(id)?.stage == :withdrawn
+        and gives_news_away(db, id, present))
+  }
 
   overtaken = db.posts.all()
     .keys()
@@ -149,5 +179,54 @@ pub spec fn withdrawn_if_unsafe(db: State, id: Text, row: Post?, present: Presen
     Post { ..post, stage: :withdrawn }
   } else {
     post
+  }
+}
+
+// ## What times mustn't undo
+
+// A post on its reveal's day is only safe, ready or published if their times put it second.
+pub proof fn a_shared_day_takes_two_times(db: State, id: Text, news_id: Text, present: Present) {
+  claim if db.posts.row(id) is some(post)
+      and post.mentions.has(news_id)
+      and db.reveals.row(news_id) is some(reveal_id)
+      and reveal_id != id
+      and db.posts.row(reveal_id) is some(first)
+      and first.date == post.date
+      and (not gives_news_away(db, id, present)
+        or (nothing_cleared_spoils(db) and post.stage is :ready | :published)) {
+    first.time is some(early) and post.time is some(late) and early.minutes < late.minutes
+  }
+}
+
+// An unpublished post that's due is only safe if every reveal that it follows is published.
+pub proof fn a_due_post_waits_for_its_news(db: State, id: Text, news_id: Text, present: Present) {
+  claim if db.posts.row(id) is some(post)
+      and post.mentions.has(news_id)
+      and post.stage is not :published
+      and post.date is some(day)
+      and (day, post.time?.minutes else 0) <= (present.today, present.time.minutes)
+      and not gives_news_away(db, id, present) {
+    db.reveals.row(news_id) is some(reveal_id)
+      and (reveal_id == id or db.posts.row(reveal_id)?.stage == :published)
+  }
+}
+
+// A calendar with no times is judged by the rule from before there were any, whatever time it is.
+pub proof fn no_times_means_days_alone(db: State, id: Text, date: Date?, present: Present) {
+  require every other: Text { db.posts.row(other)?.time is none }
+
+  claim would_give_news_away(db, id, Slot.of(date, none), present)
+    == is_early_by_days(db, id, date, present.today)
+}
+
+spec fn is_early_by_days(db: State, id: Text, date: Date?, today: Date) -> Bool {
+  db.posts.row(id) is some(post) and any news_id in post.mentions {
+    not (db.reveals.row(news_id) is some(reveal_id)
+      and (reveal_id == id
+        or (db.posts.row(reveal_id) is some(first)
+          and first.date is some(first_day)
+          and date is some(day)
+          and first_day < day
+          and (day > today or post.stage is :published or first.stage is :published))))
   }
 }

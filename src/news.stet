@@ -52,6 +52,7 @@ pub data Choice { news: News, post: Post? }
 
 export mutation choose_reveal(lead: Staff, edit db: State, edit tx: Tx, seen: Seen<Choice>) {
   spec asked = seen.value
+  spec present = (old db).present((old tx).now)
   claim if embargo.nothing_cleared_spoils(old db) {
     succeeds
       == (is_current_news(old db, lead, asked.news)
@@ -74,6 +75,19 @@ export mutation choose_reveal(lead: Staff, edit db: State, edit tx: Tx, seen: Se
         and now?.time == was?.time
         and (now?.stage == was?.stage or now?.stage == :withdrawn)
     }
+  }
+
+  // It takes the mark from each ready post that's left unsafe, and from no other.
+  claim if succeeds {
+    every id: Text {
+      (was, now) = ((old db).posts.row(id)?.stage, db.posts.row(id)?.stage)
+      now == was
+        or (was == :ready and now == :withdrawn and embargo.gives_news_away(db, id, present))
+    }
+  }
+
+  claim if succeeds {
+    identical(db, old db) or every id: Text { not embargo.is_wrongly_ready(db, id, present) }
   }
 
   // A stray tick would hold a post back, and could cost it its mark.
