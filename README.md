@@ -4,7 +4,9 @@ A publishing calendar for a small organization's newsletter, website and social 
 
 The communications lead lists the news, and chooses the post that reveals each piece. Editors schedule their own posts, and tick the news that they mention. Every post gets its earliest safe date. Before a reveal moves, its editor sees whose posts that would spoil. Afterward those posts stay where they are, lose their ready marks, and go to the top of their editors' desks.
 
-A missed announcement is a slip too. Once a reveal's day has passed unpublished, it counts as going out today, so each post that follows it loses its ready mark as its own day begins.
+A post may have a time, so a launch can fit in one morning: the website at 09:00, social at 09:15 and the newsletter at noon.
+
+A missed announcement is a slip too. While a reveal is unpublished, each post that follows it loses its ready mark as it falls due. Once the reveal is ten minutes late, or its day has passed, all of today's do. The reveal's editor is mailed as well.
 
 ## Starting it
     ADMIN_EMAIL=you@example.com ADMIN_PASSWORD=… stet run --watch
@@ -16,20 +18,20 @@ Any lead can demote or disable another, which ends the pending invitations that 
 NOTES.md has the rest of the rules.
 
 ## What's proved, and what's tested
-Here a post is *safe* if it's dated strictly after the reveal of every other post's news that it has ticked. If it's unpublished and its day has come, those reveals also have to be published.
+Here a post is *safe* if it comes strictly after the reveal of every other post's news that it has ticked, which takes a later day, or two times on the same day. It's *due* from its time, or from the start of its day if it has none. If it's unpublished and due, those reveals also have to be published, and if it's for later today, none may be overdue.
 
 ### Proved for every change that the server can make
-`stet prove` shows that no change breaks these. Each is checked again at run time, before a change is saved, except that the second is only checked by dates.
+`stet prove` shows that no change breaks these. Each is checked again at run time, before a change is saved, except that the second is only checked by the dates and times on the calendar.
 - No post is given a ready or published mark unless it has a date, and is safe.
 - No change makes a post unsafe and leaves it ready or published. Only the clock can do that, and only to a ready post.
 - A published post only becomes the reveal of news that it has ticked.
 - A post that stops being the reveal is left with a tick for that news.
-- Only a post's editor can move, reword or delete it, or untick its news. So moving an announcement never moves another editor's post.
+- Only a post's editor can move, reword or delete it, change its time, or untick its news. So moving an announcement never moves another editor's post.
 - All that anyone else can do to a post's mark is withdraw a ready one, and only from a post that's unsafe.
 - A new post is a draft, and a mark is never given along with any other change to a post or a reveal. So a withdrawn mark doesn't come back when a reveal does, even if one editor has both posts.
-- No post is given a day that has passed.
-- A post is only marked published once its day has come, and the reveals that it follows are published.
-- A published post isn't deleted, and keeps its wording, date and ticks. Its mark can only go back to draft, and it only gains a tick for news that it stops revealing. A lead can still hand it over.
+- No post is given a day that has passed, or has its time changed on such a day. A post with no date has no time.
+- A post is only marked published once it's due, and the reveals that it follows are published.
+- A published post isn't deleted, and keeps its wording, date, time and ticks. Its mark can only go back to draft, and it only gains a tick for news that it stops revealing. A lead can still hand it over.
 - No tick or reveal refers to something deleted.
 - Editors add posts only in their own name and channels, and a post stays in its channel.
 - A post only goes to an editor of its channel, and nobody is removed from the team's list while they have a post, though they can be disabled. That nobody who's disabled is given a channel is checked on every change, and not proved.
@@ -37,27 +39,31 @@ Here a post is *safe* if it's dated strictly after the reveal of every other pos
 
 ### Proved of each request
 - Adding, editing, moving, deleting, marking or handing over a post, choosing a reveal and deleting news are accepted exactly when they're valid. The claims at the top of each mutation say what that takes.
-- Each saves the channel, date, ticks, mark, editor or reveal that was asked for. None moves any other post, even the same editor's.
+- Each saves the channel, date, time, ticks, mark, editor or reveal that was asked for. Clearing a date clears the time, and a move that names no time keeps it. None moves any other post, even the same editor's.
 - Choosing a reveal changes no post's editor, and no tick but the one that the former reveal gets.
 
-### Proved of a passing day
+### Proved of the clock
 - The job that looks at the clock withdraws the mark of every ready post that's unsafe, and changes nothing else in any post. So it moves none, and takes no mark from a published or safe one.
 
 ### Proved of what the team goes by
-- The plan that's sent to the page has every post and piece of news, with the saved channels, editors, dates, ticks, marks and reveals.
-- A post's earliest safe date and every later day are safe by the server's rule, and no earlier day is.
-- A post counts as a spoiler exactly when it has a date that's unsafe by that rule, and it's told exactly which news it's too early for.
-- An unpublished post that's dated today or earlier counts as a spoiler while any reveal that it follows is unpublished.
+- The plan that's sent to the page has every post and piece of news, with the saved channels, editors, dates, times, ticks, marks and reveals.
+- A post's earliest safe date and time, and all that come later, are safe by the server's rule, and nothing earlier is. It only has a time if just part of that day is safe.
+- A post counts as a spoiler exactly when it has a date and is unsafe by that rule, and it's told exactly which news it's too early for.
+- A post on the same day as a reveal that it follows is never safe, ready or published unless both have times and the reveal's is earlier.
+- An unpublished post that's due counts as a spoiler while any reveal that it follows is unpublished.
+- On a calendar with no times, a post is safe exactly when it was before times were added, whatever time it is.
+- An unpublished post is overdue exactly from ten minutes after its time, or once its day has passed.
+- What "Move to" offers is safe, and is on the earliest safe day that hasn't passed. It only changes the post's time if that isn't safe there, and then to the first that is.
 - An editor's desk has all their unpublished posts, and just the spoilers among them go in its first pile. Their count of spoilers is exact.
 - A lead who's choosing a reveal is offered every other unpublished post whose title matches their search, and no published post without the tick.
 
 ### Where the proofs stop
-- They take the team's "today" as given. Working that out from the clock and the time zone is only tested.
+- They take the team's day and time as given. Working those out from the clock and the time zone is only tested.
 - That the job runs each minute, catches up after a stop, and brings open pages up to date is only tested.
 - A reveal has gone out when its editor marks it published. The app can't tell otherwise.
 - They say nothing of a call that panics, which saves nothing.
 - They trust Stet's store, its sign-in, and its carrying of values between the server and the page.
-- They're about changes. A release checks the rows that it starts with for marks that are unsafe by dates alone, ready or published posts with no date, and broken links, and won't start on any. Marks behind an overdue reveal are left to the job.
+- They're about changes. A release checks the rows that it starts with for marks that are unsafe by the calendar alone, ready, published or timed posts with no date, and broken links, and won't start on any. Marks behind a late reveal are left to the job.
 - They end at the values that a screen is drawn from. Its words, order and markup are only tested.
 - A preview lists exactly the new spoilers in the plan that the page expects after a change. That the server then makes the same plan, or refuses the change when the preview says so, is only tested.
 - The app only knows the news that an editor has ticked, and it publishes nothing itself.
@@ -66,11 +72,11 @@ Here a post is *safe* if it's dated strictly after the reveal of every other pos
 The compiler checks that the titles and notes of news and posts are only read by one function, which takes a signed-in user. That a visitor learns nothing else is tested, and not proved, since Stet's own library decides who gets in. src/visitors.tests plays scenes with and without some news, posts, dates, ticks, marks and reveals, and compares every reply to a stranger, to someone who has signed out and to someone who's disabled. It also lists the routes that are open to them, and looks for wording and dates in the log and the mail. It doesn't compare how long a reply takes.
 
 ### Only tested
-`stet test --scripts` covers the rest: saving titles and notes, what an open form does when its post changes, the screens and their warnings, the history, the mail, invitations and roles, races, lost replies, crashes and restarts. A plain model checks the server, its mail and the page's previews on random runs of moves, ticks, reveals, marks, publishing, deletions, hand-overs and passing days, in two time zones. Another checks who can get in after random runs of invitations, demotions and disablings. That no invitation outlasts its saved sender's time as a lead is also checked on every change.
+`stet test --scripts` covers the rest: saving titles and notes, reading and writing a time, which posts are at risk or wait for each other, what an open form does when its post changes, the screens and their warnings, the history, the mail, invitations and roles, races, lost replies, crashes and restarts. A plain model checks the server, its mail and the page's previews on random runs of moves, times, ticks, reveals, marks, publishing, deletions, hand-overs and passing minutes and days, in two time zones. Another checks who can get in after random runs of invitations, demotions and disablings. That no invitation outlasts its saved sender's time as a lead is also checked on every change.
 
 ## Finding your way
-- share/safety.stet is the rule. share/outlook.stet works out the page's verdicts and previews from it.
-- src/state.stet and src/rules.stet have the saved data and its rules, src/embargo.stet withdraws marks, src/clock_watch.stet has that done as days pass, src/alerts.stet mails people, and src/access.stet says who may do what. src/planning.stet sends the plan, and proves that the page's verdicts are the server's.
+- share/schedule.stet has times, and says when a post is due. share/safety.stet is the rule. share/outlook.stet works out the page's verdicts and previews from it.
+- src/state.stet and src/rules.stet have the saved data and its rules, src/embargo.stet withdraws marks, src/clock_watch.stet has that done each minute, src/alerts.stet mails people, and src/access.stet says who may do what. src/planning.stet sends the plan, and proves that the page's verdicts are the server's.
 - site/src/ has the screens, and src/screens/ their tests. Each screen draws from one query that sends the whole plan, which suits a few thousand posts.
 
 To take a picture of a screen with a realistic month in it:
@@ -78,7 +84,7 @@ To take a picture of a screen with a realistic month in it:
     echo 'busy_month().sam.open_tab("/").screenshot("calendar")' | stet eval src/main.stet
 
 The page uses Stet's look, data table, dialogs, menus, toasts, tooltips and comboboxes. It leaves out three parts that might seem to fit:
-- extra/sortable's board lets every row be dragged and put in order, but here only your own posts move, and a day has no order. The calendar uses just that package's `dragging`.
+- extra/sortable's board lets every row be dragged and put in order, but here only your own posts move, and a day's order comes from its times. The calendar uses just that package's `dragging`.
 - MultiSelect hides what isn't chosen, and an editor should read every upcoming piece of news when they tick. So those are checkboxes.
 - extra/data_table is used for Posts, but not for Team, which is a handful of people with nothing to sort.
 
