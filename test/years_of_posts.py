@@ -45,7 +45,7 @@ def day(number):
 def add_news_with_posts(first_day):
     """Returns the id of new news, and the ids of a run of daily posts that mention it."""
     news_id = call("news/add", typed={"title": "News"})
-    typed = {"title": "Post", "notes": "word " * 200, "mentions": [news_id]}
+    typed = {"title": "Post", "notes": "word " * 200, "mentions": [news_id], "time": "09:15"}
     return news_id, [
         call("posts/add", channel="social", typed={**typed, "date": day(first_day + number)})
         for number in range(POSTS_EACH)
@@ -66,7 +66,7 @@ with server():
     news_id, ids = added[0]
     started = time.monotonic()
     post = call("planning/current")["posts"][ids[0]]
-    call("posts/move", seen={"post": post, "reveals": [news_id]}, date=day(4))
+    call("posts/move", seen={"post": post, "reveals": [news_id]}, date=day(5), new_time="09:00")
     print(f"Reading the plan and moving a reveal took {time.monotonic() - started:.3f} s.")
 
 with server():
@@ -74,3 +74,4 @@ with server():
     assert len(posts) == NEWS_COUNT * POSTS_EACH
     assert [post["id"] for post in posts.values() if post["stage"] != "ready"] == ids[1:5]
     assert [posts[post_id]["date"] for post_id in ids[1:]] == [day(n) for n in range(1, POSTS_EACH)]
+    assert [posts[post_id]["time"] for post_id in ids] == ["09:00"] + ["09:15"] * (POSTS_EACH - 1)
