@@ -67,9 +67,6 @@ pub spec fn has_come(planned: Slot?, now: Present) -> Bool {
 }
 
 pub spec fn is_later(planned: Slot?, revealed: Slot?) -> Bool {
-  // The proofs of the server's rules needn't look inside, and are far quicker if they don't.
-  opaque
-
   revealed is some(first)
     and planned is some(second)
     and (first.date < second.date
@@ -82,8 +79,6 @@ pub spec fn is_later(planned: Slot?, revealed: Slot?) -> Bool {
 // Whether a post can no longer count on a reveal to go out first, given that neither is published.
 // Either the post is due, or it's for today and the reveal is overdue.
 pub spec fn is_held_up(planned: Slot?, revealed: Slot?, now: Present) -> Bool {
-  opaque
-
   has_come(planned, now)
     or (planned?.date == now.today
       and revealed is some(first)

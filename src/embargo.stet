@@ -144,12 +144,7 @@ pub fn withdraw_unsafe_marks(edit db: State, present: Present) {
 
   claim every id: Text { not is_wrongly_ready(db, id, present) }
   claim if not a_published_post_spoils(old db) { nothing_cleared_spoils(db) }
-  claim every id: Text {
-    db.posts.row(id)?.stage == (old db).posts.row(id)?.stage
-      or ((old db).posts.row(id)?.stage == :ready
-        and db.posts.row(id)?.stage == :withdrawn
-        and gives_news_away(db, id, present))
-  }
+  claim every id: Text { keeps_mark_unless_unsafe(old db, db, id, present) }
 
   overtaken = db.posts.all()
     .keys()
@@ -167,6 +162,16 @@ pub fn withdraw_unsafe_marks(edit db: State, present: Present) {
 
     _ = db.posts.update(id, post => { post.stage = :withdrawn })
   }
+}
+
+pub spec fn keeps_mark_unless_unsafe(
+  before: State,
+  after: State,
+  id: Text,
+  present: Present,
+) -> Bool {
+  (was, now) = (before.posts.row(id)?.stage, after.posts.row(id)?.stage)
+  now == was or (was == :ready and now == :withdrawn and gives_news_away(after, id, present))
 }
 
 spec fn after_withdrawal(db: State, id: Text, present: Present) -> Post? {

@@ -79,11 +79,7 @@ export mutation choose_reveal(lead: Staff, edit db: State, edit tx: Tx, seen: Se
 
   // It takes the mark from each ready post that's left unsafe, and from no other.
   claim if succeeds {
-    every id: Text {
-      (was, now) = ((old db).posts.row(id)?.stage, db.posts.row(id)?.stage)
-      now == was
-        or (was == :ready and now == :withdrawn and embargo.gives_news_away(db, id, present))
-    }
+    every id: Text { embargo.keeps_mark_unless_unsafe(old db, db, id, present) }
   }
 
   claim if succeeds {

@@ -5,7 +5,7 @@ import server/backend { Staff, Tx, User }
 import ../share/plan { Channel, PostFacts }
 import ../share/schedule { Present, Slot, Time, is_later }
 import ./access
-import ./embargo { nothing_cleared_spoils, withdrawn_if_unsafe }
+import ./embargo { keeps_mark_unless_unsafe, nothing_cleared_spoils, withdrawn_if_unsafe }
 import ./planning { are_current, shown_facts }
 import ./state { Notes, Post, State, Title, Wording }
 
@@ -97,6 +97,16 @@ export mutation update(
     }
   }
 
+  claim if succeeds {
+    every other: Text {
+      keeps_mark_unless_unsafe(old db, db, other, present)
+        or (other == id
+          and db.posts.row(id) is some(saved)
+          and saved.date is none
+          and saved.stage is :draft)
+    }
+  }
+
   var post = access.own_post(db, user, id)
   check_unpublished(post)
   typed = change.over(details(user, db, id))
@@ -141,6 +151,10 @@ export mutation move(
       and db.posts.row(asked.id)
         == withdrawn_if_unsafe(db, asked.id, Post { ..saved, date, time }, present)
       and others_stay_put(old db, db, asked.id, present)
+  }
+
+  claim if succeeds {
+    every other: Text { keeps_mark_unless_unsafe(old db, db, other, present) }
   }
 
   (id, post) = as_seen(db, user, seen)

@@ -75,8 +75,10 @@ pub fn State.has_ended_invitation(self, user_id: Str) -> Bool {
   @invitations.get(user_id) == :ended
 }
 
-pub fn State.present(self, now: Moment) -> Present {
-  local = tzdata.load(@time_zone)?.to_local(now)
+pub fn State.present(self, now: Moment) -> Present { present_in(@time_zone, now) }
+
+fn present_in(zone: Str, now: Moment) -> Present {
+  local = tzdata.load(zone)?.to_local(now)
   Present {
     today: local?.date else time.date(now),
     time: Time.of(local?.time else time.time_of_day(now)),
