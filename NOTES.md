@@ -1,10 +1,10 @@
 # Notes
 
 ## Open questions
-The brief leaves these open. Each has the answer that the app gives today.
+The ticket for copies leaves these open. Each has the answer that the app gives today.
 
-- **Who hears of a late reveal whose editor is disabled?** Only the editors whose posts lose their marks. The leads aren't mailed in its editor's place, though it's on their desks once it's overdue.
-- **Can a time be corrected after its day has passed?** No, since that's a move to a past day. So a post that went out ahead of its reveal on the same day has to be given its real time that day.
+- **Should a copy of a reveal tick the news that the original reveals?** It does, as well as keeping the original's ticks. A reveal has no box for its own news, so with just its ticks the copy would be called safe, and could go out ahead of the announcement. Its editor can untick the news.
+- **What date does a copy get if the original's day has passed?** None, and no time. The ticket gives a copy the original's date, but nobody schedules a post for a day that has passed, and that rule comes first. An original from earlier today keeps both.
 
 ## Rules that always hold
 
@@ -14,6 +14,8 @@ The brief leaves these open. Each has the answer that the app gives today.
 - Only a communications lead lists, edits or deletes news, and chooses the post that reveals it.
 - Only a lead invites people, gives out roles and channels, and sets the time zone.
 - An editor adds posts only in their own name, and only to a channel that they've been given.
+- A copy always starts as a draft, belongs to whoever made it, and is in one of their channels.
+- Copying changes nothing about any post that's already there, or any news.
 - Disabling or demoting a lead ends the pending invitations that they were the last to send. Those invitees can't get in, even by a password reset, until a lead invites them again.
 - An invitation can't be withdrawn while its invitee has posts.
 - Nobody who's disabled is given a channel or a post.
@@ -42,6 +44,7 @@ The brief leaves these open. Each has the answer that the app gives today.
 - A withdrawn mark never comes back by itself, even if its own editor moves the reveal back.
 - Setting, changing or clearing a time is a move.
 - Nobody schedules a post for a day that has passed. Any time today is allowed, even a past one.
+- A time can't be corrected after its day has passed, since that's a move to a past day. So a post that went out ahead of its reveal on the same day has to be given its real time that day.
 - A post is only marked published once it's due, and the reveals that it follows are published.
 - A published post can't be reworded, moved, deleted or marked ready, its editor can't change its ticks, and a change that would make it unsafe is refused.
 - News can't be deleted while a post reveals or mentions it, and a post can't be deleted while it reveals news.
@@ -49,6 +52,9 @@ The brief leaves these open. Each has the answer that the app gives today.
 ## Other rules that you'd notice
 - A post may have no date, as when an announcement is put off until further notice. Clearing a post's date clears its time, and makes it a draft.
 - An unsafe post can be saved as a draft.
+- A post's "More" menu offers a copy to each of the viewer's channels, on anyone's post and whatever its mark. Each choice adds another draft and opens its page, with no question and no mail.
+- A copy has the original's title, notes, date, time and ticks, as they're saved when the request arrives, apart from the two open questions above. It reveals nothing, has no tie to the original, and its history starts with who added it.
+- A copy is refused if the original has been deleted, or the channel isn't the viewer's.
 - A time shows wherever its post's date does, and on the calendar. Within a day, posts are in the order of their times, with untimed ones last.
 - Dragging a post keeps its time, and shades the days that are too early at that time. For a piece of news, a day is only shaded if all of it is too early.
 - "Move to", like the form's "Use", goes to the earliest safe day that hasn't passed. It keeps the post's time, or lack of one, if that's safe there, and otherwise sets the earliest safe time. Posts that wait for each other get neither button.
@@ -63,6 +69,8 @@ The brief leaves these open. Each has the answer that the app gives today.
 - A post stays in the channel that it was added to.
 - "Today" is the day in the team's time zone, which is UTC until a lead sets it.
 - A later day's post that follows an overdue reveal keeps its mark, with a warning, until its own day begins.
+- A spoiler whose red line names an overdue reveal has no warning box that says so again. It keeps the box for a reveal further up the chain, for one that's too early itself, and for posts that wait for each other.
+- On the News timeline, a spoiler's marker is on top of any other of the same day and channel, even the reveal's.
 - If a post has really gone out too early, a lead makes it the reveal. It can then be marked published. The exception is a post that went out on the same day as its published reveal, unless both have times and its own is earlier. That can't be made the reveal, or be marked published while it has the tick, so its editor records it by unticking the news.
 - A lead's search for a reveal lists the unpublished posts first, and then at most 50 published ones that have the tick.
 - A ready post keeps its mark when it's made a reveal. A published one makes the news count as out, after a warning.
@@ -82,5 +90,7 @@ There are five kinds, which go to:
 A change sends a person at most one mail of each kind, and none to whoever made it or to anyone disabled. A refused change, or one that changes nothing, sends none. Each mail says what kind of thing happened, has a link to the desk, and names no post, news, date or time. The first kind doesn't say that an announcement has moved, since it may only be late.
 
 Someone who hasn't accepted their invitation is mailed, as an editor or as a lead, unless it has ended. The mail then treats them as disabled.
+
+If a late reveal's editor is disabled, the leads aren't mailed in their place, though it's on the leads' desks once it's overdue. The editors whose posts lose their marks are still mailed.
 
 A mark that the clock withdraws is nobody's doing, even if someone's change a moment later is what takes it off. An editor who has both that post and the late reveal gets both mails, and the history blames no person.
