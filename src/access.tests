@@ -6,7 +6,7 @@ import ./account { signed_in }
 import ./main { play }
 import ./marks
 import ./office {
-  add_news, add_post, at, edit_post, editor, march, mark_published, mark_ready, seen,
+  add_news, add_post, at, copy_post, edit_post, editor, march, mark_published, mark_ready, seen,
 }
 import ./people { invited }
 import ./posts
@@ -25,6 +25,7 @@ test "each route keeps users apart" with scenarios {
     :shared_input("POST /_calls/account/change_password", "new_password"),  // It may be any text.
     :shared_input("POST /_calls/posts/add", "mentions"),
     :shared_input("POST /_calls/posts/update", "mentions"),
+    :shared_input("POST /_calls/posts/copy_to", "id"),  // Anyone's post may be copied.
   ])
 }
 
@@ -86,5 +87,6 @@ fn work_on_posts(user: TestClient, name: Str, news_id: Str) {
   mark_published(user, issue)
   user.send(Server.marks.back_to_draft(seen(user, issue)))
   edit_post(user, spare, typed => typed.mentions.push(news_id))
+  _ = copy_post(user, spare)
   user.send(Server.posts.delete(seen(user, spare)))
 }

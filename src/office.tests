@@ -67,6 +67,10 @@ pub fn add_post(client: TestClient, title: Title, date: Date?, mentions: List<Te
   }))
 }
 
+pub fn copy_post(client: TestClient, id: Str) -> Text {
+  client.send(Server.posts.copy_to(id, plan_of(client).my_channels[0]))
+}
+
 pub fn move_post(client: TestClient, id: Str, date: Date) {
   client.send(Server.posts.move(seen(client, id), date))
 }

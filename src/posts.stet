@@ -7,6 +7,7 @@ import ../share/schedule { Present, Slot, Time, is_later }
 import ./access
 import ./embargo { keeps_mark_unless_unsafe, nothing_cleared_spoils, withdrawn_if_unsafe }
 import ./planning { are_current, shown_facts }
+import ./rules { no_link_is_broken }
 import ./state { Notes, Post, State, Title, Wording }
 
 // What an editor types. `mentions` has the ids of the news that they've ticked.
@@ -60,6 +61,59 @@ export mutation add(
   id = tx.new_id()
   db.posts.insert(id, post)
   id
+}
+
+// Adds a draft of the user's own from anyone's post, as that's saved now. Returns the copy's id.
+export mutation copy_to(
+  user: User,
+  edit db: State,
+  edit tx: Tx,
+  id: Text,
+  channel: Channel,
+) -> Text {
+  claim if no_link_is_broken(old db) {
+    succeeds == ((old db).posts.row(id) is not none and (old db).channels_of(user.id).has(channel))
+  }
+
+  claim if succeeds {
+    db.posts.row(result) is some(made)
+      and made.stage is :draft
+      and made.editor_id == user.id
+      and made.channel == channel
+      and (old db).channels_of(user.id).has(channel)
+  }
+
+  claim if succeeds { is_copy_of(old db, id, db.posts.row(result), tx.now) }
+
+  // It changes no post that's already there, and no news.
+  claim identical(db, State { ..old db, posts: db.posts })
+  claim if succeeds {
+    (old db).posts.row(result) is none and db.posts.differs_only_at((old db).posts, result)
+  }
+
+  // A copy of an announcement is never called safe to go out alongside it.
+  claim if succeeds and any news_id: Text { (old db).reveals.row(news_id) == id } {
+    every present: Present { embargo.gives_news_away(db, result, present) }
+  }
+
+  original = access.post(db, user, id)
+  access.check_channel(db, user, channel)
+
+  // Nobody schedules a post for a day that has passed, even by copying one.
+  is_past = original.date is some(day) and day < db.today(tx.now)
+  post = Post {
+    editor_id: user.id,
+    channel,
+    wording: original.wording,
+    date: if is_past { none } else { original.date },
+    time: if is_past { none } else { original.time },
+    // A reveal has its news in it without a tick, and its copy has to wait for it.
+    mentions: listed_news(db, original.mentions + db.revealed_by(id)),
+  }
+
+  copy_id = tx.new_id()
+  db.posts.insert(copy_id, post)
+  copy_id
 }
 
 export mutation update(
@@ -268,6 +322,22 @@ spec fn is_as_typed(db: State, id: Text, typed: Details) -> Bool {
     and post.date == typed.date
     and (if typed.date is none { post.time is none } else { post.time == typed.time })
     and every news_id: Text { post.mentions.has(news_id) == typed.mentions.has(news_id) }
+}
+
+// A copy has all the news that's in the original, whether that ticks it or reveals it.
+spec fn is_copy_of(db: State, id: Text, made: Post?, now: Moment) -> Bool {
+  db.posts.row(id) is some(original)
+    and made is some(post)
+    and post.wording == original.wording
+    and (if has_passed(db, original.date, now) {
+      post.date is none and post.time is none
+    } else {
+      post.date == original.date and post.time == original.time
+    })
+    and every news_id: Text {
+      post.mentions.has(news_id)
+        == (original.mentions.has(news_id) or db.reveals.row(news_id) == id)
+    }
 }
 
 // Every other post is as it was, even the same editor's, but for a mark that has to be withdrawn.

@@ -1,8 +1,11 @@
-import server/scenarios { kill, start, wait }
+import tasks
+import server/scenarios { checkpoint, kill, start, wait }
+import ../share/plan { Stage }
 import ./marks
 import ./office {
-  Office, add_news, add_post, add_ready_post, at, at_the_office, choosing, edit_post, editor, march,
-  mark_published, move_post, plan_of, post_of, seen, set_time,
+  Office, add_news, add_post, add_ready_post, announce, at, at_the_office, choosing, copy_post,
+  edit_post, editor, jump_to_midnight, mailed, march, mark_published, mark_ready, plan_grant,
+  plan_launch, slot, move_post, news_of, plan_of, post_of, seen, set_time, take_mark_back,
 }
 import ./people { id_of }
 import ./time_zone
@@ -214,5 +217,119 @@ test "a Team screen that's out of date can't give a channel, and so a post, to s
     expect lead.send(Server.people.set_channel(wes_id, :social, true)) fails e
       and e.kind is :invalid
     expect lead.send(Server.posts.hand_over(seen(lead, id), wes_id)) fails e and e.kind is :invalid
+  })
+}
+
+// ## Copies. screens/copies.tests has the owner's cases.
+
+test "a copy is a draft of its maker's own, whatever the original's mark, and nothing else changes" {
+  at_the_office(team => {
+    Office { nia, wes, sam, .. } = team
+    (gala, story) = announce(team, "Gala", march(1))
+    id = add_ready_post(sam, "Teaser", march(2), [gala])
+    edit_post(sam, id, typed => { (typed.notes, typed.time) = ("Tag the band", at("09:15")) })
+    match each(Stage.draft, Stage.withdrawn, Stage.ready, Stage.published) {
+      :draft => take_mark_back(sam, id)
+      :withdrawn => move_post(wes, story, march(3))
+      :ready => {}
+      :published => {
+        mark_ready(wes, story)
+        mark_published(wes, story)
+        wait(25h, jumps: 1)
+        mark_published(sam, id)
+      }
+    }
+
+    wait(1s)  // for any mail
+    (before, since) = (plan_of(nia), checkpoint())
+    made = post_of(nia, copy_post(nia, id))
+    expect made.stage is :draft and made.is_mine and made.channel is :newsletter
+    expect nia.send(Server.posts.details(made.id)) == Details {
+      title: "Teaser",
+      notes: "Tag the band",
+      date: march(2),
+      time: at("09:15"),
+      mentions: [gala],
+    }
+
+    expect plan_of(nia) == before.with_post(made) and mailed(since).is_empty()
+  })
+}
+
+test "a copy is refused if the channel isn't theirs, or the original has been deleted" {
+  at_the_office((Office { lead, nia, sam, .. }) => {
+    id = add_post(sam, "Teaser", march(9))
+    lead.send(Server.people.set_channel(id_of(lead, "Sam"), :social, false))
+    for client in [copy lead, copy nia, copy sam] {
+      expect client.send(Server.posts.copy_to(id, :social)) fails e
+        and e.message == "Social isn't one of your channels. A lead can give it to you."
+    }
+
+    sam.send(Server.posts.delete(seen(sam, id)))
+    expect copy_post(nia, id) fails e and e.message == "That post has been deleted."
+    expect plan_of(lead).posts.is_empty()
+  })
+}
+
+test "a copy of a reveal mentions its news, and so has to follow it" {
+  at_the_office(team => {
+    Office { lead, wes, sam, .. } = team
+    launch = plan_launch(team)
+    if each(false, true) {
+      edit_post(wes, launch.story, typed => typed.mentions.push(launch.id))
+    }
+
+    id = copy_post(sam, launch.story)
+    expect post_of(sam, id).slot() == slot(2, "09:00") and post_of(sam, id).mentions == [launch.id]
+    expect news_of(lead, launch.id).reveal_id == launch.story
+    expect mark_ready(sam, id) fails e and e.message.contains("would give news away")
+
+    set_time(sam, id, at("09:01"))
+    mark_ready(sam, id)
+    set_time(wes, launch.story, at("09:05"))
+    expect post_of(sam, id).stage is :withdrawn
+  })
+}
+
+test "a copy has no date or time once the original's day has passed in the team's time zone" {
+  at_the_office((Office { lead, nia, sam, .. }) => {
+    _ = lead.send(Server.time_zone.set(Edit<Text?>.of("UTC", "Asia/Tokyo")))
+    id = add_post(sam, "Teaser", march(1))
+    set_time(sam, id, at("08:00"))
+    wait(5h + 58m)  // It's now 23:58 in Tokyo.
+    expect post_of(nia, copy_post(nia, id)).slot() == slot(1, "08:00")
+
+    wait(2m)
+    made = post_of(nia, copy_post(nia, id))
+    expect made.date is none and made.time is none and post_of(sam, id).slot() == slot(1, "08:00")
+  })
+}
+
+test "copying leaves it to the clock to withdraw a mark that has just lapsed" {
+  at_the_office(team => {
+    grant = plan_grant(team)
+    jump_to_midnight(3)
+    _ = copy_post(team.nia, grant.thanks)
+    expect post_of(team.sam, grant.thanks).stage is :ready
+  })
+}
+
+test "copies that race the original's deletion are each made whole, or refused" {
+  at_the_office((Office { lead, nia, wes, sam }) => {
+    id = add_post(sam, "Teaser", march(9))
+    deleting = Server.posts.delete(seen(sam, id))
+    simulate(only: [], () => {
+      statuses = tasks.map_index(3, i => match i {
+        0 => nia.post_call(Server.posts.copy_to(id, :newsletter)).status()
+        1 => wes.post_call(Server.posts.copy_to(id, :website)).status()
+        else => sam.post_call(deleting).status()
+      })
+
+      left = plan_of(lead).posts.values()
+      expect statuses[2] == 200 and left.all(post => post.id != id and post.date == march(9))
+      for i, name in ["Nia", "Wes"] {
+        expect (statuses[i], left.count(post => post.editor == name)) is (200, 1) | (404, 0)
+      }
+    })
   })
 }
