@@ -172,6 +172,13 @@ pub fn until(day: Int, time_of_day: Duration) -> Duration {
   Duration.from_ms((march(day).start_of_day() + time_of_day).ms() - checkpoint().at)
 }
 
+// Waits until a few seconds after this time of March 2, in UTC.
+pub fn wait_until(clock: Str) {
+  remaining = until(2, 1m * at(clock).minutes + 5s)
+  if remaining > 5m { wait(remaining - 5m, jumps: 1) }
+  wait(min(remaining, 5m))
+}
+
 // Goes to the first second of a day in March, before the server has acted on it. To get that
 // moment, the clock jumps right after the server's look at it on the minute.
 pub fn jump_to_midnight(day: Int) {

@@ -1,10 +1,10 @@
-// The less usual things that a post's editor or a lead can do to it.
+// The less usual things that can be done with a post.
 import calls
 import icons { Icon }
 import router
 import widgets/dialog
 import widgets/menus
-import ../../share/plan { Plan, Post }
+import ../../share/plan { Channel, Plan, Post }
 import ../../src/marks
 import ../../src/posts
 
@@ -13,6 +13,14 @@ pub view PostMenu(plan: Plan, post: Post) {
   live substitutes = plan.team.filter(teammate => {
     plan.is_lead and teammate.id != post.editor_id and teammate.channels.has(post.channel)
   })
+
+  // Each choice makes a copy, even if the one before hasn't been answered.
+  action copy_to(channel: Channel) {
+    queue if running
+
+    id = await Server.posts.copy_to(post.id, channel)
+    router.push("/posts/{id}")
+  }
 
   action delete() {
     skip if running
@@ -23,9 +31,12 @@ pub view PostMenu(plan: Plan, post: Post) {
     }
   }
 
-  if not post.is_mine and @substitutes.is_empty() { return }
+  if not post.is_mine and @substitutes.is_empty() and plan.my_channels.is_empty() { return }
   <menus.Menu class="icon" aria-label="More">
     view label() { <Icon name={icons.ellipsis}/> }
+    for channel in plan.my_channels {
+      <menus.MenuItem on.click={copy_to(channel)}>"Copy to {channel.label}"</menus.MenuItem>
+    }
     if post.is_mine and post.stage.is_cleared() {
       <menus.MenuItem on.click={Server.marks.back_to_draft(@decision.seen)}>
         "Back to draft"

@@ -4,18 +4,11 @@ import test_tabs { css }
 import server/scenarios { kill, start, wait }
 import ../office {
   Office, add_news, add_post, at, at_the_office, choosing, edit_post, mailed, march, mark_published,
-  mark_ready, plan_launch, plan_of, post_of, set_time, slot, until,
+  mark_ready, plan_launch, plan_of, post_of, set_time, slot, wait_until,
 }
 import ../time_zone
 
 with scenarios, test_tabs
-
-// Waits until a few seconds after this time of March 2, in UTC.
-fn wait_until(clock: Str) {
-  remaining = until(2, 1m * at(clock).minutes + 5s)
-  if remaining > 5m { wait(remaining - 5m, jumps: 1) }
-  wait(min(remaining, 5m))
-}
 
 // Each post's mark in the order of the calendar, and whether it's a spoiler.
 fn standings(team: Office) -> List<Text> {

@@ -30,7 +30,7 @@ test "an editor watches a reveal slip past their post, moves it and marks it rea
   })
 }
 
-test "a reveal lists the posts that follow it, and has no buttons for other editors" {
+test "a reveal lists the posts that follow it, and other editors can only copy it" {
   at_the_office(team => {
     (gala, story) = announce(team, "Gala", march(10))
     _ = add_ready_post(team.nia, "Issue", march(18), [gala])
@@ -38,7 +38,9 @@ test "a reveal lists the posts that follow it, and has no buttons for other edit
     tab = team.sam.open_tab("/posts/{story}")
     expect tab.texts(css(".post-row"))
       == ["Teaser Wed, Mar 10 · Social · Sam Spoiler", "Issue Thu, Mar 18 · Newsletter · Nia Ready"]
-    expect tab.count(css("main button, main .button")) == 0
+    expect tab.count(css("main button, main .button")) == 1
+    tab.click("More")
+    expect tab.texts(css("[role=menuitem]")) == ["Copy to Social"]
   })
 }
 
