@@ -34,7 +34,8 @@ fn Person.edits(self, channel: Channel) -> Bool {
 }
 
 // Each is sent by a lead or by the post's editor, except that anyone may meddle, by trying to move
-// a post to today. Whatever is deleted gets a replacement, so that later steps have it to work on.
+// a post to today, and anyone may copy one. Whatever is deleted gets a replacement, so that later
+// steps have it to work on. Copies are numbered after the first four posts.
 type Step =
   | move(PostNumber, DaysAhead?)
   | drag(PostNumber, DaysAhead)
@@ -49,6 +50,7 @@ type Step =
   | delete(PostNumber)
   | delete_news(NewsNumber)
   | hand_over(PostNumber, Person)
+  | copy_to(PostNumber, Person, Channel)
   | pass(Minutes)
   | next_day
   | switch_zone
@@ -137,6 +139,7 @@ fn Model.allows(self, step: Step) -> Bool {
     :delete(i) => not @reveals.has(i)
     :delete_news(news) => @reveals[news] is none and not @posts.any(post => post.ticks[news])
     :hand_over(i, person) => person.edits(@posts[i].channel)
+    :copy_to(_, person, channel) => person.edits(channel)
     else => true
   }
 }
@@ -145,7 +148,7 @@ fn Model.sender(self, step: Step) -> Person {
   match step {
     :move(i, _) | :drag(i, _) | :retime(i, _) | :tick(i, _) | :untick(i) => @posts[i].editor
     :mark(i) | :publish(i) | :take_back(i) | :delete(i) => @posts[i].editor
-    :meddle(_, person) => person
+    :meddle(_, person) | :copy_to(_, person, _) => person
     :choose(_, _) | :delete_news(_) | :hand_over(_, _) | :pass(_) | :next_day | :switch_zone =>
       :lead
   }
@@ -183,6 +186,15 @@ fn Model.apply(edit self, step: Step) {
     :delete(i) => @posts[i] = new_post(@posts[i].editor, @today)
     :delete_news(_) => {}
     :hand_over(i, person) => @posts[i].editor = person
+    :copy_to(i, editor, channel) => {
+      var made = PlainPost { ..@posts[i], editor, channel, stage: :draft }
+      if (made.day else @today) < @today { (made.day, made.minute) = (none, none) }
+      for news, revealer in @reveals {
+        if revealer == i { made.ticks[news] = true }
+      }
+
+      @posts.push(made)
+    }
     :pass(minutes) => @turn_clock(minutes)
     :next_day => @today += 1
     :switch_zone => {
@@ -284,6 +296,7 @@ fn World.apply(edit self, step: Step, model: Model) {
     }
     :hand_over(i, person) =>
       client.send(Server.posts.hand_over(seen(client, @posts[i]), @user_ids[Int(person)]))
+    :copy_to(i, _, channel) => @posts.push(client.send(Server.posts.copy_to(@posts[i], channel)))
     :pass(minutes) => jump(1m * minutes)
     :next_day => jump(24h)
     :switch_zone => {
@@ -365,11 +378,10 @@ fn play_steps(team: Office, steps: [Step]) -> List<Step> {
       world.apply(step, model)
       model = next
     } else {
-      kind: calls.CallErrorKind = if step is :meddle(i, person)
-          and person != model.posts[i].editor {
-        :forbidden
-      } else {
-        :invalid
+      kind: calls.CallErrorKind = match step {
+        :meddle(i, person) if person != model.posts[i].editor => :forbidden
+        :copy_to(_, _, _) => :forbidden
+        else => :invalid
       }
 
       expect world.apply(step, model) fails e and e.kind == kind
@@ -470,5 +482,24 @@ test "they agree through a morning that goes wrong, and on past midnight" with s
       :publish(1), :mark(1), :mark(2), :retime(0, :no_time), :retime(0, :from_now(-7)), :mark(3),
       :retime(1, :first_minute),
     ]
+  })
+}
+
+test "they agree on copies of reveals, of spoilers and of posts whose day has passed"
+    with scenarios {
+  at_the_office(team => {
+    refused = play_steps(
+      team,
+      one_morning + [
+        // The second post both mentions news and reveals some.
+        :copy_to(1, :wes, :social), :copy_to(1, :nia, :social), :pass(3),
+        :copy_to(1, :nia, :newsletter), :publish(0), :copy_to(0, :sam, :social), :next_day,
+        :copy_to(0, :lead, :website),
+        // A copy's tick outlasts the original, and keeps its news from being deleted.
+        :choose(1, none), :delete(1), :delete(3), :delete_news(1),
+      ],
+    )
+
+    expect refused == [:copy_to(1, :nia, :social), :delete_news(1)]
   })
 }
