@@ -3,7 +3,7 @@
 
 /* The background has a line at the start of each week. */
 .track {
-  position: relative; height: 5.25rem; border-radius: var(--radius);
+  position: relative; isolation: isolate; height: 5.25rem; border-radius: var(--radius);
   background: linear-gradient(90deg, var(--border) 1px, transparent 0) 0 0 / 20% 100%;
   box-shadow: inset 0 0 0 1px var(--border);
 }
@@ -16,4 +16,6 @@
 }
 .marker :global(svg) { width: 0.85rem; height: 0.85rem }
 .marker.announcement { width: 1.8rem; height: 1.8rem; background: var(--channel); color: var(--background) }
-.marker.spoiler { border-color: transparent; background: var(--destructive); color: var(--background) }
+
+/* Posts of one day and channel share a spot, and a spoiler mustn't be the one that's hidden. */
+.marker.spoiler { z-index: 1; border-color: transparent; background: var(--destructive); color: var(--background) }

@@ -1,8 +1,8 @@
 import test_tabs { css }
 import server/scenarios { wait }
 import ../office {
-  add_news, add_post, add_ready_post, announce, at_the_office, march, mark_published, mark_ready,
-  plan_grant, plan_of, take_mark_back,
+  add_news, add_post, add_ready_post, announce, at, at_the_office, march, mark_published,
+  mark_ready, plan_grant, plan_launch, plan_of, set_time, take_mark_back,
 }
 
 with scenarios, test_tabs
@@ -160,5 +160,28 @@ test "a lead deletes news, unless it's in a post" {
     tab.visit("/news/{add_news(team.lead, "Grant")}")
     for label in ["Delete news", "Delete"] { tab.click(label) }
     expect tab.texts(css("article h2")) == ["Gala"] and plan_of(team.lead).news.size == 1
+  })
+}
+
+test "a spoiler's marker is on top of any other of its day and channel, even the reveal's" {
+  set_time_limit(120s)
+  at_the_office(team => {
+    launch = plan_launch(team)
+    for client in [copy team.sam, copy team.wes] {
+      teaser = add_post(client, "Teaser", march(2), [launch.id])
+      set_time(client, teaser, at("08:00"))
+    }
+
+    tab = team.nia.open_tab("/news")
+    for (channel, editor) in [("social", "Social · Sam"), ("website", "Website · Wes")] {
+      marker = css(".marker.spoiler.{channel}")
+      expect tab.bounding_box(marker)
+        .overlaps(tab.bounding_box(css(".marker.{channel}:not(.spoiler)")))
+      tab.point_at(marker, 11.0, 11.0)  // This fails if something else is on top.
+      tab.pointer_down()
+      tab.pointer_up()
+      expect tab.texts(css("main hgroup")) == ["Teaser Tue, Mar 2, 08:00 · {editor} Spoiler"]
+      tab.back()
+    }
   })
 }
