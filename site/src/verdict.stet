@@ -31,8 +31,12 @@ pub view Verdict(plan: Plan, post: Post, children: view()) {
   <Cautions plan={plan} post={post}/>
 }
 
+// These go below a spoiler's red lines, which already say if a reveal that they name is overdue.
 pub view Cautions(plan: Plan, post: Post) {
   for i, caution in plan.cautions(post) key i {
+    is_repeat = caution is :overdue(late)
+      and plan.given_away(post).any(wait => wait.news.reveal_id == late.id)
+    if is_repeat { continue }
     <p class="caution"><Icon name={icons.info}/>{words.caution(caution, plan.today)}</p>
   }
 }

@@ -1,7 +1,8 @@
 import test_tabs { css }
 import server/scenarios { wait }
 import ../office {
-  add_post, at_the_office, march, mark_published, plan_grant, take_mark_back, until,
+  add_news, add_post, announce, at_the_office, choosing, edit_post, march, mark_published,
+  plan_grant, plan_launch, take_mark_back, until, wait_until,
 }
 
 with scenarios, test_tabs
@@ -72,5 +73,54 @@ test "a page that's left open stops calling a post safe at midnight, even if no 
     expect tab.texts(css(".verdict h2")) == ["Safe on Wed, Mar 3"]
     wait(until(3, 5s))
     expect tab.texts(css(".verdict h2")) == ["This would give news away"]
+  })
+}
+
+test "a spoiler is told once that its reveal is late, and a later post still has its warning" {
+  at_the_office(team => {
+    launch = plan_launch(team)
+    wait_until("09:12")
+    red = "Wes was due to reveal “Grant” on Tue, Mar 2, 09:00, and hasn't marked that published."
+    box = "This has to follow “Grant story”, which was due on Tue, Mar 2, 09:00 and isn't marked published. Check with Wes."
+    tab = team.nia.open_tab("/desk")
+    expect tab.texts(css(".spoilers .title")) == ["Roundup"]
+    expect tab.texts(css(".spoilers p.danger, .spoilers .caution")) == [red]
+    expect tab.texts(css(".upcoming .row, .upcoming .caution")) == ["Recap Ready", box]
+
+    for path in [Text("/posts/{launch.roundup}"), "/posts/{launch.roundup}/edit"] {
+      tab.visit(path)
+      expect tab.has_text(css(".verdict.unsafe"), red) and tab.count(css(".caution")) == 0
+    }
+
+    tab.visit("/posts/{launch.recap}")
+    expect tab.texts(css(".caution")) == [box]
+  })
+}
+
+test "a spoiler keeps each warning that its red lines don't give" {
+  at_the_office(team => {
+    (launch, gala) = (plan_launch(team), add_news(team.lead, "Gala"))
+    team.lead.send(choosing(team.lead, gala, launch.recap))
+
+    // Both are too early for the gala alone. Only the second follows the grant directly.
+    ids = [
+      add_post(team.sam, "Hint", march(3), [gala]),
+      add_post(team.sam, "Tip", march(3), [gala, launch.id]),
+    ]
+
+    wait_until("09:12")
+    tab = team.sam.open_tab("/desk")
+    for id in ids {
+      tab.visit("/posts/{id}")
+      expect tab.texts(css(".verdict.unsafe p"))[0] == "Nia reveals “Gala” on Wed, Mar 3."
+      expect tab.has_text(css(".caution"), "“Grant story”, which was due on Tue, Mar 2, 09:00")
+    }
+
+    // The late reveal is now a spoiler as well, so marking it published won't be enough.
+    (roof, _) = announce(team, "Roof", march(9))
+    edit_post(team.wes, launch.story, typed => typed.mentions.push(roof))
+    tab.visit("/posts/{launch.thanks}")
+    expect tab.has_text(css(".verdict.unsafe"), "Wes was due to reveal “Grant”")
+    expect tab.has_text(css(".caution"), "“Grant story”, which is too early itself")
   })
 }

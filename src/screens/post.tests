@@ -53,7 +53,7 @@ test "an editor is warned of an overdue reveal, and told why they can't publish"
     tab = team.sam.open_tab("/posts/{teaser}")
     expect not tab.is_visible("Mark published")
     wait(5m + 5s)
-    expect tab.has_text(css(".caution"), "was due on Mon, Mar 1 and isn't marked published")
+    expect tab.count(css(".caution")) == 0
     expect tab.has_text(css(".verdict.unsafe"), "Wes was due to reveal “Gala” on Mon, Mar 1")
     expect not tab.is_visible("Mark published")
   })
