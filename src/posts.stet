@@ -101,12 +101,13 @@ export mutation copy_to(
 
   // Nobody schedules a post for a day that has passed, even by copying one.
   is_past = original.date is some(day) and day < db.today(tx.now)
+  slot = if is_past { none } else { original.slot() }
   post = Post {
     editor_id: user.id,
     channel,
     wording: original.wording,
-    date: if is_past { none } else { original.date },
-    time: if is_past { none } else { original.time },
+    date: slot?.date,
+    time: slot?.time,
     // A reveal has its news in it without a tick, and its copy has to wait for it.
     mentions: listed_news(db, original.mentions + db.revealed_by(id)),
   }
@@ -329,7 +330,7 @@ spec fn is_copy_of(db: State, id: Text, made: Post?, now: Moment) -> Bool {
   db.posts.row(id) is some(original)
     and made is some(post)
     and post.wording == original.wording
-    and (if has_passed(db, original.date, now) {
+    and (if original.date is none or has_passed(db, original.date, now) {
       post.date is none and post.time is none
     } else {
       post.date == original.date and post.time == original.time
