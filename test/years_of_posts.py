@@ -1,5 +1,5 @@
 #!/usr/bin/env python3
-"""Fills the built server with years of posts, slips a reveal, kills it, and checks what it kept."""
+"""Fills the built server with years of posts, slips and copies a reveal, and checks what outlasts a kill."""
 import contextlib
 import datetime
 import json
@@ -69,8 +69,14 @@ with server():
     call("posts/move", seen={"post": post, "reveals": [news_id]}, date=day(5), new_time="09:00")
     print(f"Reading the plan and moving a reveal took {time.monotonic() - started:.3f} s.")
 
+    started = time.monotonic()
+    copy_id = call("posts/copy_to", id=ids[0], channel="social")
+    print(f"Copying it took {time.monotonic() - started:.3f} s.")
+
 with server():
     posts = call("planning/current")["posts"]
+    assert posts.pop(copy_id) == {**posts[ids[0]], "id": copy_id, "stage": "draft"}
+    assert call("posts/details", id=copy_id) == call("posts/details", id=ids[0])
     assert len(posts) == NEWS_COUNT * POSTS_EACH
     assert [post["id"] for post in posts.values() if post["stage"] != "ready"] == ids[1:5]
     assert [posts[post_id]["date"] for post_id in ids[1:]] == [day(n) for n in range(1, POSTS_EACH)]
