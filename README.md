@@ -6,6 +6,8 @@ The communications lead lists the news, and chooses the post that reveals each p
 
 A post may have a time, so a launch can fit in one morning: the website at 09:00, social at 09:15 and the newsletter at noon.
 
+When one story runs in several channels, an editor can copy anyone's post to their own channel from its "More" menu. The copy is an ordinary draft of theirs. A copy of a reveal ticks that news, so it has to follow the original, and a copy from a day that has passed has no date.
+
 A missed announcement is a slip too. While a reveal is unpublished, each post that follows it loses its ready mark as it falls due. Once the reveal is ten minutes late, or its day has passed, all of today's do. The reveal's editor is mailed as well.
 
 ## Starting it
@@ -41,6 +43,8 @@ Here a post is *safe* if it comes strictly after the reveal of every other post'
 - Adding, editing, moving, deleting, marking or handing over a post, choosing a reveal and deleting news are accepted exactly when they're valid. The claims at the top of each mutation say what that takes.
 - Each saves the channel, date, time, ticks, mark, editor or reveal that was asked for. Clearing a date clears the time, and a move that names no time keeps it. None moves any other post, even the same editor's.
 - Choosing a reveal changes no post's editor, and no tick but the one that the former reveal gets.
+- Copying is accepted exactly when the original exists and the channel is the caller's. The copy is a new draft of theirs in that channel, and no other post, news or reveal changes.
+- A copy has the original's saved title and notes, and its date and time unless that day has passed. It ticks just the news that the original ticks or reveals. So a copy of a reveal never starts out safe.
 
 ### Proved of the clock
 - The job that looks at the clock withdraws the mark of every ready post that's unsafe, and changes nothing else in any post. So it moves none, and takes no mark from a published or safe one.
@@ -72,7 +76,7 @@ Here a post is *safe* if it comes strictly after the reveal of every other post'
 The compiler checks that the titles and notes of news and posts are only read by one function, which takes a signed-in user. That a visitor learns nothing else is tested, and not proved, since Stet's own library decides who gets in. src/visitors.tests plays scenes with and without some news, posts, dates, ticks, marks and reveals, and compares every reply to a stranger, to someone who has signed out and to someone who's disabled. It also lists the routes that are open to them, and looks for wording and dates in the log and the mail. It doesn't compare how long a reply takes.
 
 ### Only tested
-`stet test --scripts` covers the rest: saving titles and notes, reading and writing a time, which posts are at risk or wait for each other, what an open form does when its post changes, the screens and their warnings, the history, the mail, invitations and roles, races, lost replies, crashes and restarts. A plain model checks the server, its mail and the page's previews on random runs of moves, times, ticks, reveals, marks, publishing, deletions, hand-overs and passing minutes and days, in two time zones. Another checks who can get in after random runs of invitations, demotions and disablings. That no invitation outlasts its saved sender's time as a lead is also checked on every change.
+`stet test --scripts` covers the rest: saving typed titles and notes, reading and writing a time, which posts are at risk or wait for each other, what an open form does when its post changes, the screens and their warnings, the history, the mail, invitations and roles, races, lost replies, crashes and restarts. A plain model checks the server, its mail and the page's previews on random runs of moves, times, ticks, reveals, marks, publishing, deletions, hand-overs, copies and passing minutes and days, in two time zones. Another checks who can get in after random runs of invitations, demotions and disablings. That no invitation outlasts its saved sender's time as a lead is also checked on every change.
 
 ## Finding your way
 - share/schedule.stet has times, and says when a post is due. share/safety.stet is the rule. share/outlook.stet works out the page's verdicts and previews from it.
