@@ -20,56 +20,61 @@ Any lead can demote or disable another, which ends the pending invitations that 
 NOTES.md has the rest of the rules.
 
 ## What's proved, and what's tested
-Here a post is *safe* if it comes strictly after the reveal of every other post's news that it has ticked, which takes a later day, or two times on the same day. It's *due* from its time, or from the start of its day if it has none. If it's unpublished and due, those reveals also have to be published, and if it's for later today, none may be overdue.
+These words are used below:
+- A post *follows* the reveal of each piece of news that it has ticked, unless it's that reveal itself.
+- It's *due* from its time, or from the start of its day if it has none.
+- If it's unpublished, it's *overdue* from ten minutes after its time, or once its day has passed.
+- It's *safe* if all the news that it has ticked has a reveal, and it comes strictly after each one that it follows: on a later day, or at a later time on the same day. An unpublished post needs more. Once it's due, those reveals have to be published, and if it's for later today, none may be overdue.
 
 ### Proved for every change that the server can make
-`stet prove` shows that no change breaks these. Each is checked again at run time, before a change is saved, except that the second is only checked by the dates and times on the calendar.
+`stet prove` shows that no change breaks these. The server checks them again before it saves a change, though its check of the second leaves out late reveals.
 - No post is given a ready or published mark unless it has a date, and is safe.
 - No change makes a post unsafe and leaves it ready or published. Only the clock can do that, and only to a ready post.
 - A published post only becomes the reveal of news that it has ticked.
 - A post that stops being the reveal is left with a tick for that news.
-- Only a post's editor can move, reword or delete it, change its time, or untick its news. So moving an announcement never moves another editor's post.
+- Only a post's editor can move, reword or delete it, change its time, or untick its news. So moving an announcement never moves another editor's post. A lead can become any post's editor, by giving themselves its channel and handing it over.
 - All that anyone else can do to a post's mark is withdraw a ready one, and only from a post that's unsafe.
 - A new post is a draft, and a mark is never given along with any other change to a post or a reveal. So a withdrawn mark doesn't come back when a reveal does, even if one editor has both posts.
 - No post is given a day that has passed, or has its time changed on such a day. A post with no date has no time.
 - A post is only marked published once it's due, and the reveals that it follows are published.
-- A published post isn't deleted, and keeps its wording, date, time and ticks. Its mark can only go back to draft, and it only gains a tick for news that it stops revealing. A lead can still hand it over.
+- A published post isn't deleted, and keeps its wording, date, time and ticks. Its mark can only go back to draft, and it only gains a tick for news that it stops revealing. A lead can still hand it over. Once it's a draft again, its editor can change it like any other.
 - No tick or reveal refers to something deleted.
 - Editors add posts only in their own name and channels, and a post stays in its channel.
 - A post only goes to an editor of its channel, and nobody is removed from the team's list while they have a post, though they can be disabled. That nobody who's disabled is given a channel is checked on every change, and not proved.
 - Only a lead changes news, reveals, channels, the time zone or someone else's name, or hands a post over.
 
 ### Proved of each request
-- Adding, editing, moving, deleting, marking or handing over a post, choosing a reveal and deleting news are accepted exactly when they're valid. The claims at the top of each mutation say what that takes.
+- Adding, editing, moving, deleting, marking or handing over a post, choosing a reveal and deleting news are accepted exactly when they're valid. The claims in src/posts.stet, src/marks.stet and src/news.stet say what's valid for each.
 - Each saves the channel, date, time, ticks, mark, editor or reveal that was asked for. Clearing a date clears the time, and a move that names no time keeps it. None moves any other post, even the same editor's.
 - Choosing a reveal changes no post's editor, and no tick but the one that the former reveal gets.
 - Copying is accepted exactly when the original exists and the channel is the caller's. The copy is a new draft of theirs in that channel, and no other post, news or reveal changes.
-- A copy has the original's saved title and notes, and its date and time unless that day has passed. It ticks just the news that the original ticks or reveals. So a copy of a reveal never starts out safe.
+- A copy has the original's saved title and notes, and its date and time unless that day has passed. It ticks just the news that the original ticks or reveals. So a copy of a post that's already a reveal never starts out safe. A copy gets no tick if its original is made a reveal later.
 
 ### Proved of the clock
 - The job that looks at the clock withdraws the mark of every ready post that's unsafe, and changes nothing else in any post. So it moves none, and takes no mark from a published or safe one.
 
-### Proved of what the team goes by
+### Proved of what the page works out
 - The plan that's sent to the page has every post and piece of news, with the saved channels, editors, dates, times, ticks, marks and reveals.
-- A post's earliest safe date and time, and all that come later, are safe by the server's rule, and nothing earlier is. It only has a time if just part of that day is safe.
+- A post is safe, by the server's rule, from its earliest safe date and time onward, and never before. That date only has a time if just part of the day is safe, and the post then needs a time to go on that day.
 - A post counts as a spoiler exactly when it has a date and is unsafe by that rule, and it's told exactly which news it's too early for.
 - A post on the same day as a reveal that it follows is never safe, ready or published unless both have times and the reveal's is earlier.
 - An unpublished post that's due counts as a spoiler while any reveal that it follows is unpublished.
-- On a calendar with no times, a post is safe exactly when it was before times were added, whatever time it is.
-- An unpublished post is overdue exactly from ten minutes after its time, or once its day has passed.
-- What "Move to" offers is safe, and is on the earliest safe day that hasn't passed. It only changes the post's time if that isn't safe there, and then to the first that is.
+- On a calendar with no times, only the days decide what's safe, whatever time it is.
+- A post counts as overdue exactly as that's defined above.
+- What "Move to" offers is safe for that post, and is on the earliest safe day that hasn't passed. It keeps the post's time if that's safe there, and otherwise takes the first safe time, which may be earlier today. If the post is a reveal, the move can still spoil others, or be refused for a published post's sake.
 - An editor's desk has all their unpublished posts, and just the spoilers among them go in its first pile. Their count of spoilers is exact.
 - A lead who's choosing a reveal is offered every other unpublished post whose title matches their search, and no published post without the tick.
 
 ### Where the proofs stop
-- They take the team's day and time as given. Working those out from the clock and the time zone is only tested.
+- "Safe" looks only one step back. If a reveal is itself too early, the posts that follow it can still be safe and ready, though their earliest safe dates may slip. The warning that they get is only tested.
+- The proofs take the team's day and time as given. Working those out from the clock and the time zone is only tested.
 - That the job runs each minute, catches up after a stop, and brings open pages up to date is only tested.
 - A reveal has gone out when its editor marks it published. The app can't tell otherwise.
-- They say nothing of a call that panics, which saves nothing.
+- The proofs say nothing of a call that panics, which saves nothing.
 - They trust Stet's store, its sign-in, and its carrying of values between the server and the page.
-- They're about changes. A release checks the rows that it starts with for marks that are unsafe by the calendar alone, ready, published or timed posts with no date, and broken links, and won't start on any. Marks behind a late reveal are left to the job.
-- They end at the values that a screen is drawn from. Its words, order and markup are only tested.
-- A preview lists exactly the new spoilers in the plan that the page expects after a change. That the server then makes the same plan, or refuses the change when the preview says so, is only tested.
+- They're about changes, so a release checks the data that it starts with. It won't start if a ready or published post is too early by the calendar, if a ready, published or timed post has no date, or if a tick or a reveal refers to something deleted. Marks behind a late reveal are left to the job.
+- They stop short of the screen. Its titles, names, written dates, order and markup are only tested, and so is every badge of a post's but "Spoiler".
+- Finding the new spoilers for a preview is proved. Working out what the change would do to the plan, and whether the server would refuse it, is only tested. A preview can also go out of date: a move isn't stopped if others add or mark posts while its question is open.
 - The app only knows the news that an editor has ticked, and it publishes nothing itself.
 
 ### What a visitor can learn
