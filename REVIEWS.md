@@ -37,3 +37,40 @@ These follow the rules as they're written, but could hurt someone. I saw each on
 - **Should "Hold your post" mails wait when a mail setting is missing?** After a start without SITE_URL, a slip withdrew Nia's mark, and her mail never came, even once the setting was back. The log's warning only speaks of invitations and passwords.
 - **Should a post keep its ready mark when a lead moves it?** A lead took Sam's post, moved it by two days, and handed it back, still ready. His two mails only say that a post was handed over.
 - **The two open questions in NOTES.md** behave as it says. A copy of a reveal gains a tick, and a copy from a past day has no date, though the ticket gives a copy the original's ticks and date.
+
+## January 8, 2027, at 105ec4f
+A second review of the same code, which looked where the first didn't. I found three bugs, all in dragging a post on the calendar. None breaks the safety rule, but each can move a ready announcement when its editor didn't mean to. The three bugs above haven't been fixed.
+
+### What I tried
+I read all of the server and the page, drove the built server through its calls and in Chromium, and used scenes for long waits.
+- **Upgrades:** data from the releases at 9f9f0f9 and e31a90d, with a mail waiting and an old page open, then going back and forward again. Nothing was lost.
+- **Accounts:** odd and repeated addresses, expired invitations, a reset link after a password change or a disabling, a session that ends under a form or a question, and another member signing in there.
+- **Outsiders:** calls from another site's page, and the pages that the server draws for a visitor.
+- **The clock:** the hour that repeats when daylight saving ends, a server's clock that's 20 days fast and then corrected, and a browser in another zone or language.
+- **The page:** dragging by mouse and by finger, channels and reveals that change under an open form, a save while offline, a stale choice of reveal, bad addresses, sorting Posts, and choosing a time zone.
+- **Not tried:** the Dockerfile and out/backup. `stet deploy docker` needs a tool that wasn't installed.
+
+### Bugs
+Each was seen in Chromium on Friday, January 8, 2027, in UTC.
+
+1. **A post that's dropped on the navigation bar moves to a day that's hidden behind it.**
+   - Input: Wes's ready "Story" on January 25 reveals some news. In a window of 1280 by 500, he scrolls the calendar to its end, picks "Story" up, and lets go over "News" in the bar at the top.
+   - Right answer: nothing moves, since he didn't drop it on a day. Letting go outside the calendar is how he'd give up a drag, as Escape doesn't end one.
+   - What it did: it moved the announcement to January 14, eleven days early and still ready, with no question. No day was outlined on the screen, and only a toast told him. On a phone of 390 by 750, with a post on each day, a drop on the bar at the bottom moved it from January 10 to January 17.
+
+2. **After scrolling during a drag, a post lands on a different day from the one that it's dropped on.**
+   - Input: Sam's ready "Thanks" is on January 12, and the month is taller than his window. He drags it over January 13, turns the wheel until January 20 is under it, and lets go without moving the mouse again.
+   - Right answer: it moves to January 20, which is under the pointer and the post.
+   - What it did: the outline stayed on January 13, and the post moved there, a week early and still ready. The calendar doesn't scroll by itself during a drag, so an editor has to scroll to reach a week that's out of view.
+
+3. **A drag isn't stopped when its post has just been made a reveal.**
+   - Input: Nia picks up her ready "Issue" on January 20, and holds it over January 9. The lead makes it the reveal of "Gala", which no other post ticks. She lets go between two and three seconds later.
+   - Right answer: it's stopped once. NOTES.md says so of dragging "if the post, or what it reveals, has changed since it was shown". "Mark ready" is stopped after the same change, and so is a drag if the post's date changes.
+   - What it did: it said "Moved to Sat, Jan 9." So "Gala" was set to go out eleven days before the date that the lead had just chosen, though the post revealed nothing when she picked it up.
+
+### For the owner to decide
+These break no written rule, but could hurt someone. I saw each one.
+- **Should an invitation that has expired count as ended?** Bo was invited, and handed a ready post. Eight days later his link no longer worked, and "Forgot your password?" sent nothing. A slip then mailed only Bo, who can't sign in to see which post to hold. The lead had no mail, and Team still said "Invited". Disabling and then enabling an invitee also ends their link, and Team's list doesn't record that either.
+- **Should the leads be shown a reveal whose editor is disabled, before it's late?** After Wes was disabled, his reveal in two days' time wasn't on the lead's desk, and its page didn't say that he'd gone. Nia's post behind it stayed ready, though nobody could publish the reveal without a hand-over.
+- **Should two people be able to have the same name?** Sam renamed himself "Wes". His posts then showed as Wes's, and the lead's menu had "Hand over to Wes" twice, with nothing to tell them apart.
+- **Should a time zone be found by its standard name?** `America/New_York` finds nothing on Team, and saving it says "Choose one of the options." `new york` finds it.
