@@ -1,7 +1,7 @@
-import test_tabs { BrowserTab, css }
+import test_tabs { BoundingBox, BrowserTab, css }
 import server/scenarios { wait }
 import ../history
-import ../office { Office, announce, at_the_office, march, mark_ready, post_of }
+import ../office { Office, add_post, announce, at_the_office, march, mark_ready, post_of }
 
 with scenarios, test_tabs
 
@@ -47,5 +47,55 @@ test "a post stays put if it's dropped on the navigation bar, or after Escape" {
 
     tab.drag(css(".name", text: "Gala story"), day(17))
     expect post_of(team.wes, story).date == march(17) and tab.is_visible("Moved to Wed, Mar 17.")
+  })
+}
+
+// ## Whatever the pointer is over
+
+// The bar at the top stays in the window's corner, so points in it are points in the window.
+const top_bar = css(".shell > header")
+
+fn covers(box: BoundingBox, x: F64, y: F64) -> Bool {
+  box.x <= x < box.x + box.width and box.y <= y < box.y + box.height
+}
+
+// The number of the day that shows at a point of the window, if one does.
+fn seen_at(tab: BrowserTab, x: F64, y: F64) -> List<Text> {
+  bars = [tab.bounding_box(top_bar), tab.bounding_box(css("nav"))]
+  if bars.any(bar => covers(bar, x, y)) { return [] }
+  found = tab.bounding_boxes(css(".day")).find_where(box => covers(box, x, y)) else return []
+  [tab.texts(css(".day-number"))[found]]
+}
+
+test "the day that's outlined, previewed and dropped on is the one that shows under the pointer" {
+  set_time_limit(120s)
+  at_the_office(team => {
+    (gala, story) = announce(team, "Gala", march(1))
+    for number in 2..=31 { _ = add_post(team.sam, "Teaser", march(number), [gala]) }
+    (tab, (width, height)) = (team.wes.open_tab("/"), each((1280, 300), (390, 750)))
+    tab.resize(width, height)
+
+    // These zigzag down the window, over the bars, the margins and the days.
+    for step in 0..12 {
+      (x, y) = (F64(width * ((step * 5 + 6) % 12) / 12) + 10.0, F64(height * step / 12) + 20.0)
+      tab.scroll_by(top_bar, 0.0, -2000.0)
+      pick_up(tab, "Gala story")
+      tab.scroll_by(top_bar, 0.0, 240.0)
+      tab.point_at(top_bar, x, y)
+      seen = seen_at(tab, x, y)
+      expect outlined(tab) == seen
+
+      // A reveal would spoil each teaser up to its day.
+      spoiled = (seen.first()?.to_int() else 1) - 1
+      expect tab.count(css(".day .spoiler")) == spoiled
+      tab.pointer_up()
+      expect tab.count(css("dialog[open]")) == min(spoiled, 1)
+      if spoiled > 0 {
+        expect tab.has_text(css("dialog[open]"), "Mar {seen[0]}?")
+        tab.click("Cancel")
+      }
+
+      expect post_of(team.wes, story).date == march(1)
+    }
   })
 }
