@@ -43,6 +43,7 @@ The ticket for copies leaves these open. Each has the answer that the app gives 
 - A post that stops being the reveal still has the news in it, so it counts as mentioning that until its editor unticks it.
 - A withdrawn mark never comes back by itself, even if its own editor moves the reveal back.
 - Setting, changing or clearing a time is a move.
+- A drag only ever moves a post to the day that its editor sees under the pointer.
 - Nobody schedules a post for a day that has passed. Any time today is allowed, even a past one.
 - A time can't be corrected after its day has passed, since that's a move to a past day. So a post that went out ahead of its reveal on the same day has to be given its real time that day.
 - A post is only marked published once it's due, and the reveals that it follows are published.
@@ -56,6 +57,7 @@ The ticket for copies leaves these open. Each has the answer that the app gives 
 - A copy has the original's title, notes, date, time and ticks, as they're saved when the request arrives, apart from the two open questions above. It reveals nothing, has no tie to the original, and its history starts with who added it.
 - A copy is refused if the original has been deleted, or the channel isn't the viewer's.
 - A time shows wherever its post's date does, and on the calendar. Within a day, posts are in the order of their times, with untimed ones last.
+- While a dragged post is over anything but a visible part of a day, such as a navigation bar, no day is outlined or previewed, and letting go moves nothing. Escape gives up a drag.
 - Dragging a post keeps its time, and shades the days that are too early at that time. For a piece of news, a day is only shaded if all of it is too early.
 - "Move to", like the form's "Use", goes to the earliest safe day that hasn't passed. It keeps the post's time, or lack of one, if that's safe there, and otherwise sets the earliest safe time. Posts that wait for each other get neither button.
 - A draft or ready post that has a warning is "at risk", on the calendar and in the Posts table. The table's Status filter still counts it as a draft or as ready.

@@ -1,6 +1,6 @@
 // Follows an editor who's dragging a post over the calendar's days, and moves it at the drop.
+import browser
 import calls { Seen }
-import page
 import time { Date }
 import extra/sortable/dragging
 import ../../share/plan { Plan, Post }
@@ -29,8 +29,18 @@ pub helper post_drag(plan: Plan, days: [Date]) {
 
   pub fn begin(post: Post, handle: EventHandle) { @gesture.begin(post, handle) }
 
+  // The gesture goes on, so that letting go isn't taken for a click on the post.
+  task give_up_on_escape {
+    run while @held is not none
+
+    await Window.wait_for_key("Escape")
+    let_go()
+  }
+
   fn aim() {
-    @target = days.first_where(day => day >= plan.today and is_over(day, @pointer))
+    if @held is none { return }
+    seen = day_id_at(@pointer)
+    @target = days.first_where(day => day >= plan.today and seen == "{day_id(day)}")
   }
 
   fn let_go() { (@held, @target) = (none, none) }
@@ -49,7 +59,7 @@ pub helper post_drag(plan: Plan, days: [Date]) {
 
 pub fn day_id(day: Date) -> HtmlName { "day-{day.year}-{day.month}-{day.day}" }
 
-fn is_over(day: Date, pointer: dragging.Point) -> Bool {
-  box = page.rect("#{day_id(day)}") else return false
-  box.x <= pointer.x <= box.x + box.width and box.y <= pointer.y <= box.y + box.height
+// A day's box isn't enough to go by, since a bar or a toast may be covering it.
+fn day_id_at(pointer: dragging.Point) -> Text? {
+  document.element_from_point(pointer.x, pointer.y)?.closest(".day")?.id
 }
