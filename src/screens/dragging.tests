@@ -1,7 +1,9 @@
 import test_tabs { BoundingBox, BrowserTab, css }
 import server/scenarios { wait }
 import ../history
-import ../office { Office, add_post, announce, at_the_office, march, mark_ready, post_of }
+import ../office {
+  Office, add_post, add_ready_post, announce, at_the_office, march, mark_ready, post_of,
+}
 
 with scenarios, test_tabs
 
@@ -47,6 +49,25 @@ test "a post stays put if it's dropped on the navigation bar, or after Escape" {
 
     tab.drag(css(".name", text: "Gala story"), day(17))
     expect post_of(team.wes, story).date == march(17) and tab.is_visible("Moved to Wed, Mar 17.")
+  })
+}
+
+test "a post lands on the day that has been scrolled under it" {
+  set_time_limit(120s)
+  at_the_office(team => {
+    photo = add_ready_post(team.sam, "Photo", march(9))
+    tab = team.sam.open_tab("/")
+    tab.resize(1280, 500)
+    pick_up(tab, "Photo")
+    box = tab.bounding_box(day(10))
+    tab.point_at(day(10), box.width / 2.0, box.height / 2.0)
+    expect outlined(tab) == ["10"]
+
+    // The wheel is turned at the day's middle, where the mouse already is.
+    tab.scroll_by(day(10), 0.0, box.height)
+    expect outlined(tab) == ["17"]
+    tab.pointer_up()
+    expect post_of(team.sam, photo).date == march(17)
   })
 }
 
