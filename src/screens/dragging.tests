@@ -120,3 +120,42 @@ test "the day that's outlined, previewed and dropped on is the one that shows un
     }
   })
 }
+
+type Shift = wheel | narrower_window | others_posts | own_preview
+
+test "a drag keeps up with whatever shifts the calendar under a pointer that stays still" {
+  set_time_limit(120s)
+  at_the_office(team => {
+    (gala, story) = announce(team, "Gala", march(8))
+    shift = Shift.all[each(0..Shift.all.size)]
+    if shift is :own_preview {
+      for _ in 0..2 { _ = add_post(team.sam, "Teaser", march(12), [gala]) }
+    }
+
+    // The pointer is at the very top of March 17, or at its middle, where the wheel is turned.
+    tab = team.wes.open_tab("/")
+    tab.resize(1280, 600)
+    box = tab.bounding_box(day(17))
+    (x, y) = (box.x + box.width / 2.0, box.y + if shift is :wheel { box.height / 2.0 } else { 2.0 })
+    pick_up(tab, "Gala story")
+    tab.point_at(top_bar, x, y)
+    match shift {
+      :wheel => tab.scroll_by(day(17), 0.0, 60.0)
+      :narrower_window => tab.resize(900, 600)
+      :others_posts => for _ in 0..2 { _ = add_post(team.sam, "Tip", march(2)) }
+      :own_preview => {}
+    }
+
+    // The outline is looked at in several frames, since it mustn't flicker between two days.
+    wait(5s)
+    seen = seen_at(tab, x, y)
+    expect seen.size == 1 and seen != ["17"]
+    for _ in 0..6 {
+      expect outlined(tab) == seen
+      wait(17ms)
+    }
+
+    tab.pointer_up()
+    expect ["{post_of(team.wes, story).date?.day else 0}"] == seen
+  })
+}
