@@ -58,6 +58,7 @@ The ticket for copies leaves these open. Each has the answer that the app gives 
 - A copy is refused if the original has been deleted, or the channel isn't the viewer's.
 - A time shows wherever its post's date does, and on the calendar. Within a day, posts are in the order of their times, with untimed ones last.
 - While a dragged post is over anything but a visible part of a day, such as a navigation bar, no day is outlined or previewed, and letting go moves nothing. Escape gives up a drag.
+- A drag's outline and preview follow the calendar if it scrolls or shifts under the pointer. A day may grow during a drag, but doesn't shrink until it's over.
 - Dragging a post keeps its time, and shades the days that are too early at that time. For a piece of news, a day is only shaded if all of it is too early.
 - "Move to", like the form's "Use", goes to the earliest safe day that hasn't passed. It keeps the post's time, or lack of one, if that's safe there, and otherwise sets the earliest safe time. Posts that wait for each other get neither button.
 - A draft or ready post that has a warning is "at risk", on the calendar and in the Posts table. The table's Status filter still counts it as a draft or as ready.

@@ -1,6 +1,7 @@
 // The days of a month with their posts, and then the posts that have no date.
 import icons { Icon }
 import locale
+import page
 import time { Date, YearMonth }
 import ../../share/plan { News, Plan, Post }
 import ../../share/schedule { Slot, last_minute }
@@ -33,6 +34,7 @@ pub view MonthGrid(plan: Plan, month: YearMonth, posts: [Post], followed: News?)
         <Day
           plan={plan}
           day={day}
+          is_dragging={@drag.held is not none}
           class.outside={day.year_month() != month}
           class.under-wraps={is_too_early(day)}
           class.target={@drag.target == day}
@@ -76,13 +78,26 @@ fn whole_weeks(month: YearMonth) -> List<Date> {
   month.first_day().monday().through(last.monday().plus_days(6) else last)
 }
 
-view Day(plan: Plan, day: Date, children: view(), ...div) {
+view Day(plan: Plan, day: Date, is_dragging: Bool, children: view(), ...div) {
   live name = words.day(day, plan.today)
+  var least_height: F64? = none
+
+  // A preview can make a day taller, and so push another day under the pointer. If it then shrank
+  // again, the outline would flicker between the two.
+  task keep_height_while_dragging {
+    restart on is_dragging
+
+    @least_height = none
+    if is_dragging {
+      await page.watch_rect("#{day_id(day)}", box => @least_height = box?.height)
+    }
+  }
 
   <div
     id={day_id(day)}
     class="day"
     class.past={day < plan.today}
+    style.min-height={if @least_height is some(height) { "{height}px" }}
     role="group"
     aria-label={@name}
     aria-current={if day == plan.today { "date" }}

@@ -29,6 +29,16 @@ pub helper post_drag(plan: Plan, days: [Date]) {
 
   pub fn begin(post: Post, handle: EventHandle) { @gesture.begin(post, handle) }
 
+  // The days can shift under a pointer that stays still, as when the page scrolls.
+  task keep_aiming {
+    run while @held is not none
+
+    loop {
+      _ = await Window.next_frame()
+      aim()
+    }
+  }
+
   // The gesture goes on, so that letting go isn't taken for a click on the post.
   task give_up_on_escape {
     run while @held is not none
@@ -48,6 +58,7 @@ pub helper post_drag(plan: Plan, days: [Date]) {
   action put_down() {
     overlap if running
 
+    aim()  // in case the page has scrolled since the last frame
     (dropped, day) = (copy @held, @target)
     let_go()
     if dropped is some(post) and day is some(date) and post.date != date {

@@ -147,7 +147,7 @@ test "a drag keeps up with whatever shifts the calendar under a pointer that sta
     }
 
     // The outline is looked at in several frames, since it mustn't flicker between two days.
-    wait(5s)
+    wait(if shift is :others_posts { 3s } else { 100ms })
     seen = seen_at(tab, x, y)
     expect seen.size == 1 and seen != ["17"]
     for _ in 0..6 {
