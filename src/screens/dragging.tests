@@ -2,7 +2,8 @@ import test_tabs { BoundingBox, BrowserTab, css }
 import server/scenarios { wait }
 import ../history
 import ../office {
-  Office, add_post, add_ready_post, announce, at_the_office, march, mark_ready, post_of,
+  Office, add_news, add_post, add_ready_post, announce, at_the_office, choosing, march, mark_ready,
+  post_of,
 }
 
 with scenarios, test_tabs
@@ -68,6 +69,23 @@ test "a post lands on the day that has been scrolled under it" {
     expect outlined(tab) == ["17"]
     tab.pointer_up()
     expect post_of(team.sam, photo).date == march(17)
+  })
+}
+
+test "a drag is stopped once if its post is made a reveal while it's held" {
+  set_time_limit(120s)
+  at_the_office(team => {
+    (gala, issue) = (add_news(team.lead, "Gala"), add_ready_post(team.nia, "Issue", march(20)))
+    tab = team.nia.open_tab("/")
+    pick_up(tab, "Issue")
+    tab.point_at(day(9), 60.0, 60.0)
+    team.lead.send(choosing(team.lead, gala, issue))
+    wait(3s)
+    tab.pointer_up()
+    expect post_of(team.nia, issue).date == march(20) and tab.screen().contains("changed")
+
+    tab.drag(css(".name", text: "Issue"), day(9))
+    expect post_of(team.nia, issue).date == march(9)
   })
 }
 
