@@ -2,8 +2,8 @@ import test_tabs { BoundingBox, BrowserTab, css }
 import server/scenarios { wait }
 import ../history
 import ../office {
-  Office, add_news, add_post, add_ready_post, announce, at_the_office, choosing, march, mark_ready,
-  post_of,
+  Office, add_news, add_post, add_ready_post, announce, at, at_the_office, choosing, march,
+  mark_ready, post_of, set_time,
 }
 
 with scenarios, test_tabs
@@ -175,5 +175,39 @@ test "a drag keeps up with whatever shifts the calendar under a pointer that sta
 
     tab.pointer_up()
     expect ["{post_of(team.wes, story).date?.day else 0}"] == seen
+  })
+}
+
+// ## Whatever happens to the post while it's held
+
+type Meanwhile = gains_a_reveal | loses_its_reveal | swaps_its_reveal | is_retimed | others_change
+
+test "a drag is stopped once exactly if the post, or what it reveals, isn't as it was picked up" {
+  set_time_limit(120s)
+  at_the_office(team => {
+    Office { lead, nia, .. } = team
+    (grant, gala) = (add_news(lead, "Grant"), add_news(lead, "Gala"))
+
+    // It has the tick already, so losing the reveal changes nothing else about it.
+    issue = add_post(nia, "Issue", march(20), [grant])
+    lead.send(choosing(lead, grant, issue))
+    tab = nia.open_tab("/")
+    tab.set_frame_rate(10)
+    pick_up(tab, "Issue")
+    tab.point_at(day(24), 60.0, 60.0)
+    change = Meanwhile.all[each(0..Meanwhile.all.size)]
+    if change is :gains_a_reveal | :swaps_its_reveal { lead.send(choosing(lead, gala, issue)) }
+    if change is :loses_its_reveal | :swaps_its_reveal { lead.send(choosing(lead, grant, none)) }
+    if change is :is_retimed { set_time(nia, issue, at("10:00")) }
+    if change is :others_change { _ = announce(team, "Roof", march(30)) }
+
+    wait(3s)
+    tab.pointer_up()
+    is_stopped = change is not :others_change
+    expect post_of(nia, issue).date == march(if is_stopped { 20 } else { 24 })
+    expect tab.screen().contains("changed") == is_stopped
+
+    tab.drag(css(".name", text: "Issue"), day(25))
+    expect post_of(nia, issue).date == march(25)
   })
 }
