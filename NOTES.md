@@ -66,7 +66,7 @@ The ticket for copies leaves these open. Each has the answer that the app gives 
 - A change that's refused for a published post's sake names that post, or the earliest of several.
 - If a reveal is itself unsafe, or two posts each mention the other's news, safety goes by the dates and times as they stand, and the posts get a warning. The ticks aren't refused.
 - If a post's ticks change while its form is open, each box follows the latest change to it.
-- Marking, dragging, deleting or handing over a post is stopped once if the post, or what it reveals, has changed since it was shown.
+- Marking, dragging, deleting or handing over a post is stopped once if the post, or what it reveals, has changed since it was shown. For a drag, that's since the post was picked up.
 - An editor can take back a published mark that was a mistake. The post is then a draft.
 - An editor who loses a channel keeps the posts that they already have in it.
 - A post stays in the channel that it was added to.

@@ -3,21 +3,22 @@ import browser
 import calls { Seen }
 import time { Date }
 import extra/sortable/dragging
-import ../../share/plan { Plan, Post }
+import ../../share/plan { Plan, Post, PostFacts }
 import ../../share/schedule { Slot }
 import ./moving { move_post }
 
 pub helper post_drag(plan: Plan, days: [Date]) {
-  pub var held: Post? = none
+  var picked_up: PostFacts? = none
   pub var target: Date? = none
 
-  live gesture = dragging.drag<Post>(
-    on.lift: @held = value,
+  live gesture = dragging.drag<PostFacts>(
+    on.lift: @picked_up = value,
     on.follow: aim(),
     on.drop: put_down(),
     on.cancel: let_go(),
   )
 
+  pub live held = @picked_up?.post
   pub live pointer = @gesture.pointer
 
   // The plan as it would be after a drop here.
@@ -27,7 +28,7 @@ pub helper post_drag(plan: Plan, days: [Date]) {
     plan
   }
 
-  pub fn begin(post: Post, handle: EventHandle) { @gesture.begin(post, handle) }
+  pub fn begin(post: Post, handle: EventHandle) { @gesture.begin(plan.facts_about(post), handle) }
 
   // The days can shift under a pointer that stays still, as when the page scrolls.
   task keep_aiming {
@@ -53,17 +54,17 @@ pub helper post_drag(plan: Plan, days: [Date]) {
     @target = days.first_where(day => day >= plan.today and seen == "{day_id(day)}")
   }
 
-  fn let_go() { (@held, @target) = (none, none) }
+  fn let_go() { (@picked_up, @target) = (none, none) }
 
   action put_down() {
     overlap if running
 
     aim()  // in case the page has scrolled since the last frame
-    (dropped, day) = (copy @held, @target)
+    (dropped, day) = (copy @picked_up, @target)
     let_go()
-    if dropped is some(post) and day is some(date) and post.date != date {
-      // allow(unchecked-edit): this is the post as it was picked up, and no refresh changes that.
-      await move_post(plan, Seen.of(plan.facts_about(post)), Slot { date, time: post.time })
+    if dropped is some(facts) and day is some(date) and facts.post.date != date {
+      // allow(unchecked-edit): these facts are from the pick-up, and no refresh changes them.
+      await move_post(plan, Seen.of(facts), Slot { date, time: facts.post.time })
     }
   }
 }

@@ -8,6 +8,8 @@ import ../office {
 
 with scenarios, test_tabs
 
+const told_of_change = "That didn't go through, because this has changed since you saw it. Please check it and try again."
+
 fn day(number: Int) -> Text { css("#day-2027-3-{number}") }
 
 fn pick_up(tab: BrowserTab, title: Str) {
@@ -82,7 +84,7 @@ test "a drag is stopped once if its post is made a reveal while it's held" {
     team.lead.send(choosing(team.lead, gala, issue))
     wait(3s)
     tab.pointer_up()
-    expect post_of(team.nia, issue).date == march(20) and tab.screen().contains("changed")
+    expect post_of(team.nia, issue).date == march(20) and tab.is_visible(told_of_change)
 
     tab.drag(css(".name", text: "Issue"), day(9))
     expect post_of(team.nia, issue).date == march(9)
@@ -205,7 +207,7 @@ test "a drag is stopped once exactly if the post, or what it reveals, isn't as i
     tab.pointer_up()
     is_stopped = change is not :others_change
     expect post_of(nia, issue).date == march(if is_stopped { 20 } else { 24 })
-    expect tab.screen().contains("changed") == is_stopped
+    expect tab.is_visible(told_of_change) == is_stopped
 
     tab.drag(css(".name", text: "Issue"), day(25))
     expect post_of(nia, issue).date == march(25)
