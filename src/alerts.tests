@@ -1,5 +1,5 @@
 import server/saved_state
-import server/scenarios { Checkpoint, checkpoint, last_as_reply, set_peer, wait }
+import server/scenarios { Checkpoint, checkpoint, last_as_reply, set_peer, start, wait }
 import ./office {
   Office, add_news, add_post, add_ready_post, announce, at, at_the_office, choosing, edit_post,
   mailed, march, mark_published, move_post, plan_grant, plan_launch, post_of, seen, set_time,
@@ -215,6 +215,26 @@ test "whatever fails during a slip, it's saved with its withdrawal, and the edit
     // A mail can come twice, if the server stops just after the relay has taken it.
     wait(30m, jumps: 10)
     expect since.outgoing_calls("MAIL sam@example.com").is_empty() == not has_slipped
+  })
+}
+
+test "mail waits through starts without SITE_URL, and goes out once it's set" with scenarios {
+  at_the_office(team => {
+    launch = plan_launch(team)
+    start(["SITE_URL="])
+    move_post(team.wes, launch.story, march(4))
+    followers = [launch.thanks, launch.roundup, launch.recap]
+    expect followers.all(id => post_of(team.wes, id).stage is :withdrawn)
+    wait(1m)
+    start([])
+    expect mailed(launch.since).is_empty()
+
+    start(["SITE_URL=https://app.example"])
+    expect ["nia", "sam"].all(name => kinds_sent(launch.since, name) == [:mark_withdrawn])
+    start([])
+    wait(1h)
+    expect mailed(launch.since) == ["nia", "sam"]
+    expect launch.since.was_logged("mails about posts will wait")
   })
 }
 
