@@ -1,5 +1,7 @@
 import server/saved_state
-import server/scenarios { Checkpoint, checkpoint, last_as_reply, set_peer, start, wait }
+import server/scenarios {
+  Checkpoint, checkpoint, last_as_reply, mail_relay_address, set_peer, start, wait,
+}
 import ./office {
   Office, add_news, add_post, add_ready_post, announce, at, at_the_office, choosing, edit_post,
   mailed, march, mark_published, move_post, plan_grant, plan_launch, post_of, seen, set_time,
@@ -235,6 +237,55 @@ test "mail waits through starts without SITE_URL, and goes out once it's set" wi
     wait(1h)
     expect mailed(launch.since) == ["nia", "sam"]
     expect launch.since.was_logged("mails about posts will wait")
+  })
+}
+
+// Only the relay knows that SMTP_LOGIN is missing, and relays have several ways to say so.
+type Lack = setting(Text) | login(reply_code: Int)
+
+test "whichever setting is missing, and for however long, every kind of mail is only delayed"
+    with scenarios {
+  set_time_limit(120s)
+  at_the_office(team => {
+    Office { lead, sam, .. } = team
+    (gala, tip, grant) = (add_news(lead, "Gala"), add_post(sam, "Tip", none), plan_grant(team))
+    lack: Lack = each(
+      :setting("SITE_URL="),
+      :setting("MAIL_FROM="),
+      :setting("SMTP="),
+      :setting("SMTP_LOGIN=x"),
+      :login(530),
+      :login(550),
+    )
+
+    match lack {
+      :setting(wrong) => start([wrong])
+      :login(code) => set_peer("smtp", :status(code))
+    }
+
+    // Sam is disabled after he's owed a mail. Then the late reveal takes his mark, and Nia's.
+    lead.send(choosing(lead, gala, grant.roundup))
+    lead.send(Server.people.set_channel(id_of(lead, "Wes"), :social, true))
+    lead.send(Server.posts.hand_over(seen(lead, tip), id_of(lead, "Wes")))
+    lead.send(Server.people.set_disabled(id_of(lead, "Sam"), true))
+    for day in [3, 5] { wait(until(day, 5m), jumps: 2) }
+    start([])
+    wait(24h * 40, jumps: 10)
+    expect mailed(grant.since).is_empty()
+
+    set_peer("smtp", :ok, optional: true)
+    start([
+      "SITE_URL=https://app.example", "MAIL_FROM=app@example.com",
+      "SMTP={mail_relay_address("smtp")}", "SMTP_LOGIN=",
+    ])
+
+    wait(15m)
+    expect ["lead", "nia", "wes", "sam"].map(name => kinds_sent(grant.since, name)) == [
+      [:leavers_mark_withdrawn],
+      [:mark_withdrawn, :made_reveal],
+      [:handed_over, :reveal_late, :reveal_late],
+      [],
+    ]
   })
 }
 
