@@ -50,6 +50,9 @@ The ticket for copies leaves these open. Each has the answer that the app gives 
 - A published post can't be reworded, moved, deleted or marked ready, its editor can't change its ticks, and a change that would make it unsafe is refused.
 - News can't be deleted while a post reveals or mentions it, and a post can't be deleted while it reveals news.
 
+### Mail
+- A missing mail setting only delays the mails about posts, and never loses one.
+
 ## Other rules that you'd notice
 - A post may have no date, as when an announcement is put off until further notice. Clearing a post's date clears its time, and makes it a draft.
 - An unsafe post can be saved as a draft.
@@ -91,6 +94,8 @@ There are five kinds, which go to:
 - the editor of each reveal that's at fault when the clock withdraws a mark, to mark it published or move it.
 
 A change sends a person at most one mail of each kind, and none to whoever made it or to anyone disabled. A refused change, or one that changes nothing, sends none. Each mail says what kind of thing happened, has a link to the desk, and names no post, news, date or time. The first kind doesn't say that an announcement has moved, since it may only be late.
+
+If a mail setting is missing or malformed, all five kinds wait, across restarts, and the log warns of that. They go out once the server starts with working settings, but not to anyone who's disabled by then. A mail that the relay refuses or can't take is tried again about every ten minutes, with no limit, since a missing login can look like a bad address.
 
 Someone who hasn't accepted their invitation is mailed, as an editor or as a lead, unless it has ended. The mail then treats them as disabled.
 

@@ -2,6 +2,7 @@
 // another tool. A mail has only fixed words and a link, so it can't leak the news.
 import error
 import json { Json }
+import logging
 import smtp
 import server/backend { Tx }
 import server/jobs
@@ -87,10 +88,16 @@ fn is_shut_out(db: State, account: Member?) -> Bool {
   member.disabled or db.has_ended_invitation(member.id)
 }
 
-// Runs until the server stops. If mail isn't set up, the alerts are dropped.
+// Runs until the server stops. If mail isn't set up, the alerts stay queued for a later start.
 pub fn send_queued() {
-  Alerts {}.run_calls(database, :one_peer, job => {
-    (mailer, site_url) = (mail_settings.mailer(), mail_settings.site_url()) catch _ { return }
+  (mailer, site_url) = (mail_settings.mailer(), mail_settings.site_url()) catch e {
+    logging.warn("mails about posts will wait for a start with working settings: {e}")
+    return
+  }
+
+  // A relay that's missing its login may refuse a mail just as it would for a bad address.
+  options = jobs.Options { give_up: :not_ever }
+  Alerts {}.run_calls(database, :one_peer, options: options, job => {
     member = database.members().get(job.value.user_id) else return
     if not is_shut_out(database.state(), member) {
       send(mailer, member.name, job.value.kind, "{site_url}/desk", job.idempotency_key)
