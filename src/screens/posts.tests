@@ -1,7 +1,8 @@
-import test_tabs { css }
+import test_tabs { BrowserTab, css }
 import server/scenarios { wait }
 import ../busy_month { busy_month }
 import ../main { play }
+import ../office { at_the_office, plan_launch }
 
 test "every post is listed by date, with its earliest safe date" with scenarios, test_tabs {
   play(() => {
@@ -38,5 +39,22 @@ test "the table says that a post is at risk where the calendar does" with scenar
     wait(1s)
     expect tab.texts(css("tbody a"))
       == ["Lineup carousel", "Festival tickets and times", "Members' letter"]
+  })
+}
+
+fn found_by(tab: BrowserTab, search: Str) -> List<Text> {
+  tab.type("Search", search)
+  wait(1s)
+  tab.texts(css("tbody a"))
+}
+
+test "a search for a date as it's shown finds that day's posts" with scenarios, test_tabs {
+  at_the_office(team => {
+    _ = plan_launch(team)
+    tab = team.nia.open_tab("/posts")
+    expect found_by(tab, "Wed, Mar 3") == ["Recap"]
+    expect found_by(tab, "Tue, Mar 2") == ["Grant story", "Thanks", "Roundup", "Recap"]
+    expect found_by(tab, "09:15") == ["Thanks"]
+    expect found_by(tab, "2027-03-03") == ["Recap"]
   })
 }
