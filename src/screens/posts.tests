@@ -2,7 +2,7 @@ import test_tabs { BrowserTab, css }
 import server/scenarios { wait }
 import ../busy_month { busy_month }
 import ../main { play }
-import ../office { at_the_office, plan_launch }
+import ../office { add_post, at, at_the_office, march, plan_launch, set_time }
 
 test "every post is listed by date, with its earliest safe date" with scenarios, test_tabs {
   play(() => {
@@ -56,5 +56,25 @@ test "a search for a date as it's shown finds that day's posts" with scenarios, 
     expect found_by(tab, "Tue, Mar 2") == ["Grant story", "Thanks", "Roundup", "Recap"]
     expect found_by(tab, "09:15") == ["Thanks"]
     expect found_by(tab, "2027-03-03") == ["Recap"]
+  })
+}
+
+test "every post is found by the words in each of its cells" with scenarios, test_tabs {
+  set_time_limit(120s)
+  play(() => {
+    team = busy_month()
+    set_time(team.sam, add_post(team.sam, "Next year's gala", march(3).plus_days(366)), at("18:30"))
+    tab = team.nia.open_tab("/posts")
+    titles = tab.texts(css("tbody a"))
+    columns = [1, 2, 3, 4, 5, 6, 7].map(number => tab.texts(css("tbody tr > :nth-child({number})")))
+    expect titles.size == 14 and tab.count(css("thead th")) == columns.size
+    for cells in columns {
+      for words in Set.of(cells) {
+        found = found_by(tab, words)
+        for row, cell in cells {
+          if cell == words { expect found.has(titles[row]) }
+        }
+      }
+    }
   })
 }
