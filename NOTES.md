@@ -65,6 +65,7 @@ The ticket for copies leaves these open. Each has the answer that the app gives 
 - Dragging a post keeps its time, and shades the days that are too early at that time. For a piece of news, a day is only shaded if all of it is too early.
 - "Move to", like the form's "Use", goes to the earliest safe day that hasn't passed. It keeps the post's time, or lack of one, if that's safe there, and otherwise sets the earliest safe time. Posts that wait for each other get neither button.
 - A draft or ready post that has a warning is "at risk", on the calendar and in the Posts table. The table's Status filter still counts it as a draft or as ready.
+- A search of Posts finds a post by the words that its Date cell shows, and also by its date as 2027-03-03 or "Mar 3, 2027". Each word may match part of any of those, or of another column, so "Wed, Mar 3" also finds March's other Wednesdays.
 - A post for later today is under "Coming up" on the desk until it's due.
 - A change that's refused for a published post's sake names that post, or the earliest of several.
 - If a reveal is itself unsafe, or two posts each mention the other's news, safety goes by the dates and times as they stand, and the posts get a warning. The ticks aren't refused.

@@ -3,7 +3,6 @@ import fields
 import time { Date }
 import extra/data_table { DataTable }
 import ../../share/plan { Plan, Post }
-import ../../share/schedule { Slot, Time }
 import ../../src/planning
 import ./layout { Shell }
 import ./parts { StatusBadge }
@@ -13,8 +12,8 @@ import ./words
 pub data Line {
   id: Text,
   title: Text,
-  date: Date?,
-  time: Time?,
+  date: Date?,  // The column sorts by this, and a day's rows are already in the order of their times.
+  written_date: Text,
   earliest: Text,
   status: Text,
   risk: Text?,  // This is kept apart, so that the filter's "Ready" has every ready post.
@@ -30,7 +29,7 @@ fn line_for(plan: Plan, post: Post) -> Line {
     id: post.id,
     title: post.title,
     date: post.date,
-    time: post.time,
+    written_date: words.slot(post.slot(), plan.today),
     earliest: words.earliest(plan.earliest(post), plan.today),
     status: plan.status(post).label,
     risk: if plan.is_at_risk(post) { "but at risk" } else { none },
@@ -49,7 +48,7 @@ view PostsScreen(edit published: Bool = false) at "/posts" in Shell {
   live posts = posts_to_show(@plan, @published)
   live columns = [
     data_table.column("title", "Post", cell_class: "wrap"),
-    data_table.column("date", "Date", also_shows: ["time"]),
+    data_table.column("date", "Date", also_shows: ["written_date"]),
     data_table.column("earliest", "Earliest safe date", sortable: false),
     data_table.column("status", "Status", filter: true, also_shows: ["risk"]),
     data_table.column("channel", "Channel", filter: true),
@@ -78,7 +77,7 @@ view PostsScreen(edit published: Bool = false) at "/posts" in Shell {
       view cell(line, field) {
         match field {
           "title" => <a class="row-link title" href="/posts/{line.id}">{line.title}</a>
-          "date" => "{words.slot(Slot.of(line.date, line.time), @plan.today)}"
+          "date" => "{line.written_date}"
           "status" => {
             if @plan.posts.get(line.id) is some(post) {
               <StatusBadge status={@plan.status(post)} is_at_risk={line.risk is not none}/>
