@@ -1,0 +1,69 @@
+// What "Move to" and the form's "Use" offer once a reveal is out.
+import test_tabs { css }
+import server/scenarios { wait }
+import ../office {
+  add_post, at, at_the_office, copy_post, march, mark_published, move_post, plan_launch, post_of,
+  set_time, slot, until, wait_until,
+}
+
+with scenarios, test_tabs
+
+test "a copy of a reveal that went out this morning is offered the current minute" {
+  at_the_office(team => {
+    launch = plan_launch(team)
+    wait_until("09:00")
+    mark_published(team.wes, launch.story)
+    wait_until("15:00")
+    id = copy_post(team.sam, launch.story)
+    tab = team.sam.open_tab("/posts/{id}")
+    expect tab.texts(css(".verdict button")) == ["Move to Tue, Mar 2, 15:00"]
+    expect tab.texts(css(".verdict.unsafe strong")) == ["Tue, Mar 2, 09:01"]
+
+    tab.click("Edit")
+    tab.click("Use Tue, Mar 2, 15:00")
+    expect tab.value("Time") == "15:00"
+    for label in ["Cancel", "Move to Tue, Mar 2, 15:00"] { tab.click(label) }
+    expect post_of(team.sam, id).slot() == slot(2, "15:00")
+    expect tab.texts(css("hgroup .badge, .verdict h2")) == ["Draft", "Safe on Tue, Mar 2, 15:00"]
+
+    for label in ["Mark ready", "Mark published", "Yes, it's out"] { tab.click(label) }
+    expect post_of(team.sam, id).stage is :published
+  })
+}
+
+test "a draft from a day that has passed keeps its time, unless that has passed too" {
+  at_the_office(team => {
+    launch = plan_launch(team)
+    for time in ["10:00", "18:00", ""] {
+      set_time(team.sam, add_post(team.sam, "Tip", march(1), [launch.id]), slot(1, time).time)
+    }
+
+    wait_until("09:00")
+    mark_published(team.wes, launch.story)
+    wait_until("15:00")
+    tab = team.sam.open_tab("/desk")
+    expect tab.texts(css(".spoilers button"))
+      == ["Move to Tue, Mar 2, 15:00", "Move to Tue, Mar 2, 18:00", "Move to Tue, Mar 2, 15:00"]
+
+    tab.close()
+    wait(until(3, 8h + 5s), jumps: 1)
+    expect team.sam.open_tab("/desk").texts(css(".spoilers button"))
+      == ["Move to Wed, Mar 3, 10:00", "Move to Wed, Mar 3, 18:00", "Move to Wed, Mar 3"]
+  })
+}
+
+test "an offer for a later day can be for any time of that day" {
+  at_the_office(team => {
+    launch = plan_launch(team)
+    wait(until(1, 15h), jumps: 1)
+    move_post(team.wes, launch.story, march(4))
+    for (client, id, time) in [
+      (team.sam, launch.thanks, "09:15"),
+      (team.nia, launch.recap, "09:01"),
+    ] {
+      tab = client.open_tab("/posts/{id}")
+      expect tab.texts(css(".verdict button")) == ["Move to Thu, Mar 4, {time}"]
+      expect tab.texts(css(".verdict p"))[0] == "Wes reveals “Grant” on Thu, Mar 4, 09:00."
+    }
+  })
+}
