@@ -103,19 +103,26 @@ pub fn Plan.earliest(self, post: Post) -> Earliest {
 pub fn Plan.way_out(self, post: Post) -> Slot? {
   claim (result is not none) == (@earliest(post) is :from(_) and not @is_deadlocked(post))
 
+  // Nobody is sent to a day or a time that has passed, so taking the offer leaves no post overdue.
+  claim if result is some(target) {
+    not is_past(target, @now())
+      and not @is_overdue(Post { ..post, date: target.date, time: target.time })
+  }
+
   // It's safe there, and wouldn't be on any earlier day that hasn't passed.
   claim if result is some(target) {
-    target.date >= @today and not @is_too_early(post, target) and every slot: Slot {
+    not @is_too_early(post, target) and every slot: Slot {
       if @today <= slot.date < target.date { @is_too_early(post, slot) }
     }
   }
 
-  // Its time only changes if it has to, and then to the first that's safe.
+  // Its time only changes if it has to, and then to the first that's safe and hasn't passed.
   claim if result is some(target) and target.time != post.time {
+    unchanged = Slot { ..target, time: post.time }
     target.time is not none
-      and @is_too_early(post, Slot { ..target, time: post.time })
+      and (@is_too_early(post, unchanged) or is_past(unchanged, @now()))
       and every slot: Slot {
-        if is_later(target, slot) { @is_too_early(post, slot) }
+        if is_later(target, slot) { @is_too_early(post, slot) or is_past(slot, @now()) }
       }
   }
 

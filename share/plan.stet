@@ -3,7 +3,7 @@ part outlook
 
 import time { Date }
 import ./safety { Earliest }
-import ./schedule { Present, Slot, Time, has_come, is_held_up, is_later }
+import ./schedule { Present, Slot, Time, has_come, is_held_up, is_later, is_past }
 
 pub table Channel | label: Str {
   newsletter      | "Newsletter"

@@ -66,6 +66,12 @@ pub spec fn has_come(planned: Slot?, now: Present) -> Bool {
     and not (slot.date == now.today and slot.time is some(time) and now.time.minutes < time.minutes)
 }
 
+// The current minute hasn't passed, and nor has today with no time.
+pub spec fn is_past(slot: Slot, now: Present) -> Bool {
+  slot.date < now.today
+    or (slot.date == now.today and slot.time is some(time) and time.minutes < now.time.minutes)
+}
+
 pub spec fn is_later(planned: Slot?, revealed: Slot?) -> Bool {
   revealed is some(first)
     and planned is some(second)
