@@ -45,6 +45,7 @@ The ticket for copies leaves these open. Each has the answer that the app gives 
 - Setting, changing or clearing a time is a move.
 - A drag only ever moves a post to the day that its editor sees under the pointer.
 - Nobody schedules a post for a day that has passed. Any time today is allowed, even a past one.
+- "Move to" and "Use" only offer what's safe, and never a day or time that has passed.
 - A time can't be corrected after its day has passed, since that's a move to a past day. So a post that went out ahead of its reveal on the same day has to be given its real time that day.
 - A post is only marked published once it's due, and the reveals that it follows are published.
 - A published post can't be reworded, moved, deleted or marked ready, its editor can't change its ticks, and a change that would make it unsafe is refused.
@@ -63,7 +64,7 @@ The ticket for copies leaves these open. Each has the answer that the app gives 
 - While a dragged post is over anything but a visible part of a day, such as a navigation bar, no day is outlined or previewed, and letting go moves nothing. Escape gives up a drag.
 - A drag's outline and preview follow the calendar if it scrolls or shifts under the pointer. A day may grow during a drag, but doesn't shrink until it's over.
 - Dragging a post keeps its time, and shades the days that are too early at that time. For a piece of news, a day is only shaded if all of it is too early.
-- "Move to", like the form's "Use", goes to the earliest safe day that hasn't passed. It keeps the post's time, or lack of one, if that's safe there, and otherwise sets the earliest safe time. Posts that wait for each other get neither button.
+- "Move to", like the form's "Use", goes to the earliest safe day that hasn't passed. It keeps the post's time, or lack of one, if that's safe there, and otherwise sets the earliest safe time. If that would be a time earlier today, it gives the current minute, as the page knows it. It saves the time that the button shows. Posts that wait for each other get neither button.
 - A draft or ready post that has a warning is "at risk", on the calendar and in the Posts table. The table's Status filter still counts it as a draft or as ready.
 - A search of Posts finds a post by the words that its Date cell shows, and also by its date as 2027-03-03 or "Mar 3, 2027". Each word may match part of any of those, or of another column, so "Wed, Mar 3" also finds March's other Wednesdays.
 - A post for later today is under "Coming up" on the desk until it's due.

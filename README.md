@@ -61,7 +61,7 @@ These words are used below:
 - An unpublished post that's due counts as a spoiler while any reveal that it follows is unpublished.
 - On a calendar with no times, only the days decide what's safe, whatever time it is.
 - A post counts as overdue exactly as that's defined above.
-- What "Move to" offers is safe for that post, and is on the earliest safe day that hasn't passed. It keeps the post's time if that's safe there, and otherwise takes the first safe time, which may be earlier today. If the post is a reveal, the move can still spoil others, or be refused for a published post's sake.
+- What "Move to" or the form's "Use" offers is safe for that post, is on the earliest safe day that hasn't passed, and is never a time that has passed, by the page's clock. It keeps the post's time if that's safe there and hasn't passed, and otherwise takes the first safe time that hasn't. That the buttons show and save this offer is only tested. If the post is a reveal, the move can still spoil others, or be refused for a published post's sake.
 - An editor's desk has all their unpublished posts, and just the spoilers among them go in its first pile. Their count of spoilers is exact.
 - A lead who's choosing a reveal is offered every other unpublished post whose title matches their search, and no published post without the tick.
 

@@ -130,7 +130,12 @@ pub fn Plan.way_out(self, post: Post) -> Slot? {
   :from(first) = earliest else return none
   if @is_deadlocked(post) { return none }
   kept = Slot { date: max(first.date, @today), time: post.time }
-  if earliest.allows(kept) { kept } else { first }
+  safe = if earliest.allows(kept) { kept } else { first }
+  if safe.date == @today and safe.time is some(time) and time.minutes < @time.minutes {
+    return Slot { date: @today, time: @time }
+  }
+
+  safe
 }
 
 // A post with no date isn't going out, so it gives nothing away.

@@ -86,7 +86,8 @@ test "a spoiler is moved to the first safe day that hasn't passed, and keeps its
   expect way_after(timed(planned, each("", "23:59")), "08:00") == "11 at 08:00"
 
   out = timed(sample_post("a", 4, stage: :published), "09:00")
-  expect way_after(out, "08:00") == "5 at 08:00" and way_after(out, "") == "5"
+  expect way_after(out, "12:01") == "5 at 12:01" and way_after(out, "") == "5"
+  expect way_after(out, each("08:00", "11:59", "12:00")) == "5 at 12:00"
 
   expect way_after(timed(sample_post("a", 5), "11:51"), "11:55") == "5 at 12:01"
   expect way_after(timed(sample_post("a", 5), "11:50"), "11:55") == "6 at 11:55"

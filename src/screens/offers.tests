@@ -31,6 +31,20 @@ test "a copy of a reveal that went out this morning is offered the current minut
   })
 }
 
+test "an open page's offer keeps up with the clock, and what's saved is what it shows" {
+  at_the_office(team => {
+    launch = plan_launch(team)
+    wait_until("09:00")
+    mark_published(team.wes, launch.story)
+    id = copy_post(team.sam, launch.story)
+    tab = team.sam.open_tab("/desk")
+    expect tab.is_visible("Move to Tue, Mar 2, 09:01")
+    wait_until("09:03")
+    tab.click("Move to Tue, Mar 2, 09:03")
+    expect post_of(team.sam, id).slot() == slot(2, "09:03")
+  })
+}
+
 test "a draft from a day that has passed keeps its time, unless that has passed too" {
   at_the_office(team => {
     launch = plan_launch(team)
