@@ -17,7 +17,10 @@ test "a copy of a reveal that went out this morning is offered the current minut
     id = copy_post(team.sam, launch.story)
     tab = team.sam.open_tab("/posts/{id}")
     expect tab.texts(css(".verdict button")) == ["Move to Tue, Mar 2, 15:00"]
-    expect tab.texts(css(".verdict.unsafe strong")) == ["Tue, Mar 2, 09:01"]
+    expect tab.texts(css(".verdict.unsafe p")) == [
+      "“Grant” has been out since Tue, Mar 2, 09:00, but this post isn't scheduled after that.",
+      "Earliest safe date: Tue, Mar 2, 09:01",
+    ]
 
     tab.click("Edit")
     tab.click("Use Tue, Mar 2, 15:00")
