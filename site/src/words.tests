@@ -1,0 +1,37 @@
+import messages
+import ../../share/plan { News, Stage }
+
+type DayInMarch = Int where 1 <= it <= 3
+
+test "news is said to be out exactly when its reveal is published" (
+  stage: Stage,
+  reveal_day: DayInMarch,
+  time: Time?,
+  now: Time,
+) with Intl = messages.English {} {
+  (some(today), date) = (Date.of(2027, 3, 2), Date.of(2027, 3, reveal_day)) else never
+  story = Post {
+    id: "story",
+    title: "Story",
+    channel: :website,
+    editor_id: "wes",
+    editor: "Wes",
+    is_mine: false,
+    date,
+    time,
+    mentions: [],
+    stage,
+  }
+
+  wait = Wait {
+    news: News { id: "grant", title: "Grant", reveal_id: "story" },
+    announcement: story,
+  }
+
+  for sentence in [why_too_early(Plan { today, time: now }, wait), reveal_plan(story, today)] {
+    says_it_is_out =
+      sentence.lower_ascii().contains("out since {slot(story.slot(), today).lower_ascii()}")
+    expect says_it_is_out == (stage is :published)
+    expect sentence.contains("reveal") == (stage is not :published)
+  }
+}
