@@ -77,6 +77,7 @@ The ticket for copies leaves these open. Each has the answer that the app gives 
 - A post stays in the channel that it was added to.
 - "Today" is the day in the team's time zone, which is UTC until a lead sets it.
 - A later day's post that follows an overdue reveal keeps its mark, with a warning, until its own day begins.
+- If a spoiler's reveal is published, its red line says since when the news has been out, and that the post isn't scheduled after that.
 - A spoiler whose red line names an overdue reveal has no warning box that says so again. It keeps the box for a reveal further up the chain, for one that's too early itself, and for posts that wait for each other.
 - On the News timeline, a spoiler's marker is on top of any other of the same day and channel, even the reveal's.
 - If a post has really gone out too early, a lead makes it the reveal. It can then be marked published. The exception is a post that went out on the same day as its published reveal, unless both have times and its own is earlier. That can't be made the reveal, or be marked published while it has the tick, so its editor records it by unticking the news.

@@ -49,6 +49,10 @@ pub fn why_too_early(plan: Plan, wait: Wait) -> Text {
   post = wait.announcement else return "No post has been chosen to reveal {title} yet."
   if post.date is none { return "{post.editor} hasn't set a date to reveal {title}." }
   date = slot(post.slot(), plan.today)
+  if post.stage is :published {
+    return "{title} has been out since {date}, but this post isn't scheduled after that."
+  }
+
   if plan.is_late(post) {
     return "{post.editor} was due to reveal {title} on {date}, and hasn't marked that published."
   }
