@@ -12,7 +12,8 @@ import ./words
 pub data Line {
   id: Text,
   title: Text,
-  date: Date?,  // The column sorts by this, and a day's rows are already in the order of their times.
+  // The column sorts by this, and a day's rows are already in the order of their times.
+  date: Date?,
   written_date: Text,
   earliest: Text,
   status: Text,
