@@ -1,10 +1,7 @@
 # Notes
 
 ## Open questions
-The ticket for copies leaves these open. Each has the answer that the app gives today.
-
-- **Should a copy of a reveal tick the news that the original reveals?** It does, as well as keeping the original's ticks. A reveal has no box for its own news, so with just its ticks the copy would be called safe, and could go out ahead of the announcement. Its editor can untick the news.
-- **What date does a copy get if the original's day has passed?** None, and no time. The ticket gives a copy the original's date, but nobody schedules a post for a day that has passed, and that rule comes first. An original from earlier today keeps both.
+There are none.
 
 ## Rules that always hold
 
@@ -58,7 +55,9 @@ The ticket for copies leaves these open. Each has the answer that the app gives 
 - A post may have no date, as when an announcement is put off until further notice. Clearing a post's date clears its time, and makes it a draft.
 - An unsafe post can be saved as a draft.
 - A post's "More" menu offers a copy to each of the viewer's channels, on anyone's post and whatever its mark. Each choice adds another draft and opens its page, with no question and no mail.
-- A copy has the original's title, notes, date, time and ticks, as they're saved when the request arrives, apart from the two open questions above. It reveals nothing, has no tie to the original, and its history starts with who added it.
+- A copy has the original's title, notes, date, time and ticks, as they're saved when the request arrives. It reveals nothing, has no tie to the original, and its history starts with who added it.
+- A copy of a reveal also ticks the news that the original reveals, and its editor can untick that. A copy that was made before the original became a reveal gets no tick, and nobody is told of it.
+- If the original's day has passed, its copy has no date and no time. An original from earlier today gives it both.
 - A copy is refused if the original has been deleted, or the channel isn't the viewer's.
 - A time shows wherever its post's date does, and on the calendar. Within a day, posts are in the order of their times, with untimed ones last.
 - While a dragged post is over anything but a visible part of a day, such as a navigation bar, no day is outlined or previewed, and letting go moves nothing. Escape gives up a drag.
@@ -68,6 +67,10 @@ The ticket for copies leaves these open. Each has the answer that the app gives 
 - A draft or ready post that has a warning is "at risk", on the calendar and in the Posts table. The table's Status filter still counts it as a draft or as ready.
 - A search of Posts finds a post by the words that its Date cell shows, and also by its date as 2027-03-03 or "Mar 3, 2027". Each word may match part of any of those, or of another column, so "Wed, Mar 3" also finds March's other Wednesdays.
 - A post for later today is under "Coming up" on the desk until it's due.
+- A slip reaches one step. A post that only follows a post that the slip spoils keeps its mark and gets a warning, but its editor isn't mailed, and the slip's preview doesn't name it.
+- A move asks its question once. If more posts would be spoiled by the time that it's answered, it goes ahead, and they lose their marks too.
+- "Back to draft" on a published reveal, and a change of time zone, ask nothing first, though either can withdraw other editors' ready marks. A post that was published after that reveal stays published.
+- A lead who takes a ready post, moves it and hands it back leaves it ready, if it stays safe. Its editor's mails only say that it was handed over.
 - A change that's refused for a published post's sake names that post, or the earliest of several.
 - If a reveal is itself unsafe, or two posts each mention the other's news, safety goes by the dates and times as they stand, and the posts get a warning. The ticks aren't refused.
 - If a post's ticks change while its form is open, each box follows the latest change to it.
@@ -84,6 +87,10 @@ The ticket for copies leaves these open. Each has the answer that the app gives 
 - A lead's search for a reveal lists the unpublished posts first, and then at most 50 published ones that have the tick.
 - A ready post keeps its mark when it's made a reveal. A published one makes the news count as out, after a warning.
 - Disabling someone takes away their channels. Their posts stay, for a lead to hand over.
+- A reveal whose editor is disabled isn't on the leads' desks for that reason, and its page doesn't say that they've gone. The posts that follow it keep their marks until it's late.
+- Two people can have the same name, and the page does nothing to tell them apart.
+- A time zone is found by words such as "new york", and not by its standard name, such as America/New_York.
+- An invitation whose link has expired hasn't ended, and nor has one whose invitee was disabled and then enabled, which also ends the link. Team still says "Invited", and the invitee is mailed about their posts, with no mail to the leads.
 - Someone whose invitation has ended keeps their posts and channels, and Team says "Invitation ended". Enabling or promoting its sender doesn't bring it back.
 - The calendar's filter goes back to "All posts" if the news that it follows is deleted.
 - A deleted post's history is deleted with it.

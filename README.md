@@ -19,6 +19,11 @@ Any lead can demote or disable another, which ends the pending invitations that 
 
 NOTES.md has the rest of the rules.
 
+## Known limits
+- The calendar's "Not before" has no year, so a post that has to wait until next January seems to name a day that has passed. The post's own page gives the year.
+- Saving a former reveal can record an edit that nobody made, in its history.
+- An invitee whose link has expired still counts as invited. They can't sign in, but "Hold your post" goes to them and not to the leads, so invite them again or hand their posts over.
+
 ## What's proved, and what's tested
 These words are used below:
 - A post *follows* the reveal of each piece of news that it has ticked, unless it's that reveal itself.
@@ -81,7 +86,7 @@ These words are used below:
 The compiler checks that the titles and notes of news and posts are only read by one function, which takes a signed-in user. That a visitor learns nothing else is tested, and not proved, since Stet's own library decides who gets in. src/visitors.tests plays scenes with and without some news, posts, dates, ticks, marks and reveals, and compares every reply to a stranger, to someone who has signed out and to someone who's disabled. It also lists the routes that are open to them, and looks for wording and dates in the log and the mail. It doesn't compare how long a reply takes.
 
 ### Only tested
-`stet test --scripts` covers the rest: saving typed titles and notes, reading and writing a time, which posts are at risk or wait for each other, what an open form does when its post changes, the screens and their warnings, the history, the mail, invitations and roles, races, lost replies, crashes and restarts. A plain model checks the server, its mail and the page's previews on random runs of moves, times, ticks, reveals, marks, publishing, deletions, hand-overs, copies and passing minutes and days, in two time zones. Another checks who can get in after random runs of invitations, demotions and disablings. That no invitation outlasts its saved sender's time as a lead is also checked on every change.
+`stet test --scripts` covers the rest: saving typed titles and notes, reading and writing a time, which posts are at risk or wait for each other, what an open form does when its post changes, the screens and their warnings, where a drag lands and when it's stopped, searching, the history, the mail and its waiting for missing settings, invitations and roles, races, lost replies, crashes and restarts. A plain model checks the server, its mail and the page's previews on random runs of moves, times, ticks, reveals, marks, publishing, deletions, hand-overs, copies and passing minutes and days, in two time zones. Another checks who can get in after random runs of invitations, demotions and disablings. That no invitation outlasts its saved sender's time as a lead is also checked on every change.
 
 ## Finding your way
 - share/schedule.stet has times, and says when a post is due. share/safety.stet is the rule. share/outlook.stet works out the page's verdicts and previews from it.
