@@ -6,6 +6,8 @@
 
 .movable { cursor: grab; user-select: none; -webkit-touch-callout: none }
 .lifted { opacity: 0.35 }
+/* Letting go over the post that was pressed would otherwise be a click on it. */
+.given-up { pointer-events: none }
 .target { box-shadow: inset 0 0 0 2px var(--ring) }
 .in-hand { position: fixed; z-index: 10; width: 9.5rem; translate: -50% -50%; rotate: -2deg; pointer-events: none; filter: drop-shadow(0 4px 8px #0004) }
 

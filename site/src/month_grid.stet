@@ -68,6 +68,7 @@ view MovableChip(drag: post_drag, post: Post) {
     post={post}
     class.movable={@is_movable}
     class.lifted={drag.held?.id == post.id}
+    class.given-up={drag.is_given_up}
     draggable="false"
     on.pointerdown={if @is_movable { drag.begin(post, event.handle) }}
   />

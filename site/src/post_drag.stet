@@ -19,6 +19,7 @@ pub helper post_drag(plan: Plan, days: [Date]) {
   )
 
   pub live held = @picked_up?.post
+  pub live is_given_up = @gesture.is_lifted and @held is none  // until its editor lets go
   pub live pointer = @gesture.pointer
 
   // The plan as it would be after a drop here.
@@ -40,7 +41,6 @@ pub helper post_drag(plan: Plan, days: [Date]) {
     }
   }
 
-  // The gesture goes on, so that letting go isn't taken for a click on the post.
   task give_up_on_escape {
     run while @held is not none
 

@@ -55,6 +55,41 @@ test "a post stays put if it's dropped on the navigation bar, or after Escape" {
   })
 }
 
+test "after Escape, letting go over the post doesn't open it, and the next click does" {
+  set_time_limit(120s)
+  at_the_office(team => {
+    photo = add_post(team.sam, "Photo", march(9))
+    tab = team.sam.open_tab("/")
+    pick_up(tab, "Photo")
+    tab.point_at(day(17), 60.0, 60.0)
+    tab.press("escape")
+    tab.point_at(css(".name", text: "Photo"), 10.0, 5.0)
+    expect tab.count(css(".in-hand, .target")) == 0
+    tab.pointer_up()
+    expect tab.address() == "/"
+    tab.click(css(".name", text: "Photo"))
+    expect tab.address() == "/posts/{photo}"
+  })
+}
+
+test "a finger drops a post on a day, and not on the day behind a phone's bottom bar" {
+  set_time_limit(120s)
+  at_the_office(team => {
+    photo = add_post(team.sam, "Photo", march(2))
+    for number in 3..=20 { _ = add_post(team.nia, "Issue", march(number)) }
+    tab = team.sam.open_tab("/")
+    tab.resize(390, 750)
+    for (place, lands_on) in [(css("nav"), 2), (day(5), 5)] {
+      tab.finger_down(css(".name", text: "Photo"), 10.0, 5.0)
+      wait(1s)
+      tab.finger_move(place, 150.0, 20.0)
+      expect tab.count(css(".in-hand")) == 1
+      tab.finger_up()
+      expect post_of(team.sam, photo).date == march(lands_on) and tab.address() == "/"
+    }
+  })
+}
+
 test "a post lands on the day that has been scrolled under it" {
   set_time_limit(120s)
   at_the_office(team => {
