@@ -1,26 +1,33 @@
 // Scenes get their users from `signed_in`, and from `invited` in people.tests.
 import test_tabs { BrowserTab, open_tab }
-import server/scenarios { Checkpoint, TestClient, anonymous, as_user, becomes_true, last_as_reply }
+import server/scenarios {
+  Checkpoint, OutgoingCall, TestClient, anonymous, as_user, becomes_true, last_as_reply,
+}
 import ./main { play }
 import ./people { invited }
+
+pub fn address(name: Str) -> Text { "{name.lower_ascii()}@example.com" }
+
+pub fn mails_to(name: Str, since: Checkpoint) -> List<OutgoingCall> {
+  since.outgoing_calls("MAIL {address(name)}")
+}
 
 // Returns the code in the newest mail to them, which starts with that or with a link that ends in
 // it.
 pub fn mailed_code(name: Str, since: Checkpoint) -> Text {
-  to_them: Text = "MAIL {name.lower_ascii()}@example.com"
-  expect becomes_true(20s, () => not since.outgoing_calls(to_them).is_empty())
-  line = copy last_as_reply(since.outgoing_calls(to_them)).body.lines()[0]
+  expect becomes_true(20s, () => not mails_to(name, since).is_empty())
+  line = copy last_as_reply(mails_to(name, since)).body.lines()[0]
   Text(line.cut('#').1 else line)
 }
 
 // The settings in `play` add a lead, who is `signed_in("lead")`.
 pub fn signed_in(name: Str) -> TestClient {
-  signing_in = Server.account.sign_in("{name.lower_ascii()}@example.com", "a-password")
+  signing_in = Server.account.sign_in(address(name), "a-password")
   as_user(name).with_login(anonymous().post_call(signing_in))
 }
 
 pub fn sign_in_by_form(tab: BrowserTab, name: Str, password: Str) {
-  tab.type("Email", "{name.lower_ascii()}@example.com")
+  tab.type("Email", address(name))
   tab.type("Password", password)
   tab.click("Sign in")
 }

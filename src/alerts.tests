@@ -2,10 +2,10 @@ import server/saved_state
 import server/scenarios {
   Checkpoint, checkpoint, last_as_reply, mail_relay_address, set_peer, start, wait,
 }
+import ./account { mails_to }
 import ./office {
-  Office, add_news, add_post, add_ready_post, announce, at, at_the_office, choosing, edit_post,
-  mailed, march, mark_published, move_post, plan_grant, plan_launch, post_of, seen, set_time,
-  take_mark_back, until,
+  Office, add_news, add_post, add_ready_post, announce, at_the_office, choosing, edit_post, mailed,
+  march, mark_published, move_post, plan_grant, plan_launch, post_of, seen, take_mark_back, until,
 }
 import ./people { id_of, invited }
 import ./posts
@@ -13,7 +13,7 @@ import ./posts
 // The kinds of the mails that someone has had. It fails if one has anything more in it.
 fn kinds_sent(since: Checkpoint, name: Str) -> List<Kind> {
   wait(1s)
-  kinds = since.outgoing_calls("MAIL {name}@example.com").map(sent => {
+  kinds = mails_to(name, since).map(sent => {
     kind = Kind.all.first_where(it => sent.contains(it.subject)) else panic("not an alert")
     expect sent.body.trim() == "{kind.text()}\n\nhttps://app.example/desk"
     kind
@@ -35,9 +35,9 @@ test "a slip sends one mail to each other editor who lost a mark" with scenarios
     move_post(team.wes, story, march(15))
     wait(1m)
 
-    counts = ["sam", "wes", "nia"].map(name => since.outgoing_calls("MAIL {name}@example.com").size)
+    counts = ["sam", "wes", "nia"].map(name => mails_to(name, since).size)
     expect counts == [1, 0, 0]
-    sent = last_as_reply(since.outgoing_calls("MAIL sam@example.com"))
+    sent = last_as_reply(mails_to("sam", since))
     expect sent.contains("https://app.example/desk") and not sent.contains("Gala")
   })
 }
@@ -46,7 +46,7 @@ test "the mail about a late reveal doesn't say that it has moved" with scenarios
   at_the_office(team => {
     grant = plan_grant(team)
     wait(until(3, 2m))
-    [sent] = grant.since.outgoing_calls("MAIL sam@example.com") else panic("not one mail")
+    [sent] = mails_to("sam", grant.since) else panic("not one mail")
     expect sent.contains("Hold your post") and not sent.contains("moved")
   })
 }
@@ -54,14 +54,14 @@ test "the mail about a late reveal doesn't say that it has moved" with scenarios
 test "the clock mails the editor of each reveal that's at fault, and of no other" with scenarios {
   at_the_office(team => {
     Office { lead, nia, sam, .. } = team
-    (launch, gala) = (plan_launch(team), add_news(lead, "Gala"))
+    ((grant, _), gala) = (plan_launch(team), add_news(lead, "Gala"))
 
     // Nia's roundup also follows Sam's video, which at 09:10 is overdue, only due, or neither.
-    (video, time) = (add_post(sam, "Video", march(2)), each("09:00", "09:05", "11:00"))
-    set_time(sam, video, at(time))
-    take_mark_back(sam, launch.thanks)
+    time = each("09:00", "09:05", "11:00")
+    video = add_post(sam, "Video", march(2), time: time)
+    take_mark_back(sam, grant.thanks)
     lead.send(choosing(lead, gala, video))
-    edit_post(nia, launch.roundup, typed => typed.mentions.push(gala))
+    edit_post(nia, grant.roundup, typed => typed.mentions.push(gala))
     wait(until(2, 9h + 9m), jumps: 1)
     since = checkpoint()
     wait(3m)
@@ -74,19 +74,19 @@ test "the clock mails the editor of each reveal that's at fault, and of no other
 test "a late reveal's editor isn't mailed if they're disabled, or if the clock takes no mark"
     with scenarios {
   at_the_office(team => {
-    launch = plan_launch(team)
+    (grant, _) = plan_launch(team)
     wait(until(2, 9h), jumps: 1)
     if each(true, false) {
       team.lead.send(Server.people.set_disabled(id_of(team.lead, "Wes"), true))
     } else {
-      mark_published(team.wes, launch.story)
+      mark_published(team.wes, grant.story)
       wait(10m)
-      take_mark_back(team.wes, launch.story)
-      expect post_of(team.nia, launch.roundup).stage is :withdrawn
+      take_mark_back(team.wes, grant.story)
+      expect post_of(team.nia, grant.roundup).stage is :withdrawn
     }
 
     wait(1h)
-    expect mailed(launch.since) == ["nia", "sam"]
+    expect mailed(grant.since) == ["nia", "sam"]
   })
 }
 
@@ -216,27 +216,27 @@ test "whatever fails during a slip, it's saved with its withdrawal, and the edit
 
     // A mail can come twice, if the server stops just after the relay has taken it.
     wait(30m, jumps: 10)
-    expect since.outgoing_calls("MAIL sam@example.com").is_empty() == not has_slipped
+    expect mails_to("sam", since).is_empty() == not has_slipped
   })
 }
 
 test "mail waits through starts without SITE_URL, and goes out once it's set" with scenarios {
   at_the_office(team => {
-    launch = plan_launch(team)
+    (grant, recap) = plan_launch(team)
     start(["SITE_URL="])
-    move_post(team.wes, launch.story, march(4))
-    followers = [launch.thanks, launch.roundup, launch.recap]
+    move_post(team.wes, grant.story, march(4))
+    followers = [grant.thanks, grant.roundup, recap]
     expect followers.all(id => post_of(team.wes, id).stage is :withdrawn)
     wait(1m)
     start([])
-    expect mailed(launch.since).is_empty()
+    expect mailed(grant.since).is_empty()
 
     start(["SITE_URL=https://app.example"])
-    expect ["nia", "sam"].all(name => kinds_sent(launch.since, name) == [:mark_withdrawn])
+    expect ["nia", "sam"].all(name => kinds_sent(grant.since, name) == [:mark_withdrawn])
     start([])
     wait(1h)
-    expect mailed(launch.since) == ["nia", "sam"]
-    expect launch.since.was_logged("mails about posts will wait")
+    expect mailed(grant.since) == ["nia", "sam"]
+    expect grant.since.was_logged("mails about posts will wait")
   })
 }
 

@@ -165,18 +165,17 @@ test "whatever fails at midnight, the mark goes and both editors are told" {
 
 test "a time that daylight saving skips is kept, and passes as the clocks go forward" {
   at_the_office(team => {
-    launch = plan_launch(team)
+    (grant, _) = plan_launch(team)
     _ = team.lead.send(Server.time_zone.set(Edit<Text?>.of("UTC", "America/New_York")))
-    move_post(team.sam, launch.thanks, march(14))
-    move_post(team.wes, launch.story, march(14))
-    set_time(team.wes, launch.story, at("02:30"))
+    move_post(team.sam, grant.thanks, march(14))
+    move_post(team.wes, grant.story, march(14))
+    set_time(team.wes, grant.story, at("02:30"))
     wait(until(14, 6h + 59m), jumps: 1)
     wait(50s)
-    expect plan_of(team.sam).time == at("01:59")
-      and post_of(team.sam, launch.thanks).stage is :ready
+    expect plan_of(team.sam).time == at("01:59") and post_of(team.sam, grant.thanks).stage is :ready
     wait(15s)
     expect plan_of(team.sam).time == at("03:00")
-      and post_of(team.sam, launch.thanks).stage is :withdrawn
-    expect post_of(team.wes, launch.story).time == at("02:30")
+      and post_of(team.sam, grant.thanks).stage is :withdrawn
+    expect post_of(team.wes, grant.story).time == at("02:30")
   })
 }

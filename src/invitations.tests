@@ -3,7 +3,7 @@ import test_tabs { css }
 import server/scenarios {
   Checkpoint, TestClient, anonymous, checkpoint, kill, set_peer, start, stored_rows, wait,
 }
-import ./account { mailed_code, signed_in }
+import ./account { address, mailed_code, mails_to, signed_in }
 import ./main { play }
 import ./office { Office, add_ready_post, at_the_office, march, post_of, seen }
 import ./people { id_of, invited }
@@ -12,8 +12,6 @@ import ./reset
 import ./roles { Role }
 
 with scenarios
-
-fn address(name: Str) -> Text { "{name.lower_ascii()}@example.com" }
 
 // Returns the code in their link.
 fn invite(lead: TestClient, name: Str, role: Role = :editor) -> Text {
@@ -37,9 +35,7 @@ fn can_get_in(name: Str, since: Checkpoint) -> Bool {
 
 fn try_every_link(name: Str, since: Checkpoint) {
   wait(5s)  // for any mail
-  for mail in since.outgoing_calls("MAIL {address(name)}") {
-    _ = works(mail.body.lines()[0].cut('#').1 else continue)
-  }
+  for mail in mails_to(name, since) { _ = works(mail.body.lines()[0].cut('#').1 else continue) }
 }
 
 test "disabling or demoting a lead ends their invitations, until another lead sends one" {

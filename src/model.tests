@@ -5,6 +5,7 @@ import time { Date }
 import server/scenarios { Checkpoint, TestClient, checkpoint, move_clock, wait }
 import ../share/plan { Channel, Plan, Post, Stage }
 import ../share/schedule { Slot, Time }
+import ./account { mails_to }
 import ./office {
   Office, add_news, add_post, at_the_office, choosing, edit_post, march, mark_published, mark_ready,
   move_post, news_of, plan_of, seen, set_time,
@@ -357,8 +358,7 @@ fn World.compare(self, shown: Plan, model: Model) {
   }
 
   for person in Person.all {
-    mails = @since.outgoing_calls("MAIL {person.name}@example.com")
-    expect mails.size == model.mailed.count(it => it == person)
+    expect mails_to(person.name, @since).size == model.mailed.count(it => it == person)
   }
 }
 

@@ -76,17 +76,17 @@ test "a refused reveal names the earliest published post that wouldn't come afte
     with scenarios {
   at_the_office(team => {
     Office { lead, nia, wes, sam } = team
-    launch = plan_launch(team)
+    (grant, _) = plan_launch(team)
     wait(until(2, 9h), jumps: 1)
-    mark_published(wes, launch.story)
+    mark_published(wes, grant.story)
     wait(until(2, 12h), jumps: 1)
-    mark_published(nia, launch.roundup)
-    set_time(sam, launch.thanks, each(at("09:00"), at("12:00"), none))
-    expect lead.send(choosing(lead, launch.id, launch.thanks)) fails e
+    mark_published(nia, grant.roundup)
+    set_time(sam, grant.thanks, each(at("09:00"), at("12:00"), none))
+    expect lead.send(choosing(lead, grant.id, grant.thanks)) fails e
       and e.message
         == "“Grant story” is already published with this news in it, so the reveal has to come before it."
-    expect news_of(lead, launch.id).reveal_id == launch.story
-    expect launch.since.places_reached("Grant").is_empty()
+    expect news_of(lead, grant.id).reveal_id == grant.story
+    expect grant.since.places_reached("Grant").is_empty()
   })
 }
 

@@ -39,9 +39,13 @@ pub fn march(day: Int) -> Date { Date.of(2027, 3, day) else panic("not a day in 
 
 pub fn at(written: Str) -> Time { Time.read(written) else panic("not a time") }
 
+fn time_if_given(written: Str) -> Time? {
+  if written == "" { none } else { at(written) }
+}
+
 // A day in March, with a time if one is given.
 pub fn slot(day: Int, time: Str = "") -> Slot {
-  Slot { date: march(day), time: if time == "" { none } else { at(time) } }
+  Slot { date: march(day), time: time_if_given(time) }
 }
 
 pub fn plan_of(client: TestClient) -> Plan { client.send(Server.planning.current()) }
@@ -59,12 +63,15 @@ pub fn add_news(lead: TestClient, title: Title) -> Text {
   lead.send(Server.news.add(news.Details { title }))
 }
 
-pub fn add_post(client: TestClient, title: Title, date: Date?, mentions: List<Text> = []) -> Text {
-  client.send(Server.posts.add(plan_of(client).my_channels[0], posts.Details {
-    title,
-    date,
-    mentions,
-  }))
+pub fn add_post(
+  client: TestClient,
+  title: Title,
+  date: Date?,
+  mentions: List<Text> = [],
+  time: Str = "",
+) -> Text {
+  typed = posts.Details { title, date, time: time_if_given(time), mentions }
+  client.send(Server.posts.add(plan_of(client).my_channels[0], typed))
 }
 
 pub fn copy_post(client: TestClient, id: Str) -> Text {
@@ -96,9 +103,9 @@ pub fn choosing(client: TestClient, news_id: Str, post_id: Text?) -> ExportCall<
 }
 
 // Lists a piece of news, which a new post of Wes's reveals. Returns the ids of the two.
-pub fn announce(office: Office, title: Title, date: Date?) -> (Text, Text) {
+pub fn announce(office: Office, title: Title, date: Date?, time: Str = "") -> (Text, Text) {
   news_id = add_news(office.lead, title)
-  post_id = add_post(office.wes, Title.of("{title} story") else never, date)
+  post_id = add_post(office.wes, Title.of("{title} story") else never, date, time: time)
   office.lead.send(choosing(office.lead, news_id, post_id))
   (news_id, post_id)
 }
@@ -118,8 +125,9 @@ pub fn add_ready_post(
   title: Title,
   date: Date,
   mentions: List<Text> = [],
+  time: Str = "",
 ) -> Text {
-  id = add_post(client, title, date, mentions)
+  id = add_post(client, title, date, mentions, time)
   mark_ready(client, id)
   id
 }
@@ -134,37 +142,25 @@ pub fn plan_grant(team: Office) -> Grant {
   mark_ready(team.wes, story)
   thanks = add_ready_post(team.sam, "Thanks", march(3), [id])
   roundup = add_ready_post(team.nia, "Roundup", march(5), [id])
-  wait(1s)  // for any mail
-  Grant { id, story, thanks, roundup, since: checkpoint() }
+  Grant { id, story, thanks, roundup, since: once_mail_is_sent() }
 }
 
-pub data Launch {
-  id: Text,
-  story: Text,
-  thanks: Text,
-  roundup: Text,
-  recap: Text,
-  since: Checkpoint,
-}
-
-// The grant is launched in one morning. Wes's story reveals it on March 2 at 09:00. Sam's thanks
-// follow at 09:15, Nia's roundup at 12:00, and her recap on March 3. All four are ready.
-pub fn plan_launch(team: Office) -> Launch {
-  (id, story) = announce(team, "Grant", march(2))
+// The same grant is launched in one morning. The story is on March 2 at 09:00, the thanks at 09:15
+// and the roundup at 12:00. This also returns the id of Nia's ready recap, on March 3.
+pub fn plan_launch(team: Office) -> (Grant, Text) {
+  (id, story) = announce(team, "Grant", march(2), time: "09:00")
 
   // These are added backward, so that their ids don't put them in order.
-  recap = add_post(team.nia, "Recap", march(3), [id])
-  roundup = add_post(team.nia, "Roundup", march(2), [id])
-  thanks = add_post(team.sam, "Thanks", march(2), [id])
-  set_time(team.wes, story, at("09:00"))
-  set_time(team.sam, thanks, at("09:15"))
-  set_time(team.nia, roundup, at("12:00"))
+  recap = add_ready_post(team.nia, "Recap", march(3), [id])
+  roundup = add_ready_post(team.nia, "Roundup", march(2), [id], time: "12:00")
+  thanks = add_ready_post(team.sam, "Thanks", march(2), [id], time: "09:15")
   mark_ready(team.wes, story)
-  mark_ready(team.sam, thanks)
-  mark_ready(team.nia, roundup)
-  mark_ready(team.nia, recap)
-  wait(1s)  // for any mail
-  Launch { id, story, thanks, roundup, recap, since: checkpoint() }
+  (Grant { id, story, thanks, roundup, since: once_mail_is_sent() }, recap)
+}
+
+fn once_mail_is_sent() -> Checkpoint {
+  wait(1s)
+  checkpoint()
 }
 
 // How long it is until this time of a day in March, in UTC.

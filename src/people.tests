@@ -1,7 +1,7 @@
 import calls { Edit }
 import test_tabs { open_tab }
 import server/scenarios { TestClient, anonymous, checkpoint, stored_rows }
-import ./account { mailed_code, signed_in }
+import ./account { address, mailed_code, signed_in }
 import ./main { play }
 import ./people
 import ./planning
@@ -12,15 +12,14 @@ import ./time_zone
 // Returns someone whom the lead has invited, and their account's id.
 pub fn invited(name: Str, role: Role = :editor) -> (TestClient, Text) {
   (lead, since) = (signed_in("lead"), checkpoint())
-  lead.send(Server.people.invite(name, "{name.lower_ascii()}@example.com", role))
+  lead.send(Server.people.invite(name, address(name), role))
   anonymous().send(Server.reset.set_password(mailed_code(name, since), "a-password"))
   (signed_in(name), id_of(lead, name))
 }
 
 pub fn id_of(staff: TestClient, name: Str) -> Text {
   everyone = staff.send(Server.people.list())
-  copy (everyone.first_where(it => it.email == "{name.lower_ascii()}@example.com")
-    else panic("not listed")).id
+  copy (everyone.first_where(it => it.email == address(name)) else panic("not listed")).id
 }
 
 test "a lead invites someone as a lead, demotes them, and disables them" with scenarios, test_tabs {

@@ -274,19 +274,19 @@ test "a copy is refused if the channel isn't theirs, or the original has been de
 test "a copy of a reveal mentions its news, and so has to follow it" {
   at_the_office(team => {
     Office { lead, wes, sam, .. } = team
-    launch = plan_launch(team)
+    (grant, _) = plan_launch(team)
     if each(false, true) {
-      edit_post(wes, launch.story, typed => typed.mentions.push(launch.id))
+      edit_post(wes, grant.story, typed => typed.mentions.push(grant.id))
     }
 
-    id = copy_post(sam, launch.story)
-    expect post_of(sam, id).slot() == slot(2, "09:00") and post_of(sam, id).mentions == [launch.id]
-    expect news_of(lead, launch.id).reveal_id == launch.story
+    id = copy_post(sam, grant.story)
+    expect post_of(sam, id).slot() == slot(2, "09:00") and post_of(sam, id).mentions == [grant.id]
+    expect news_of(lead, grant.id).reveal_id == grant.story
     expect mark_ready(sam, id) fails e and e.message.contains("would give news away")
 
     set_time(sam, id, at("09:01"))
     mark_ready(sam, id)
-    set_time(wes, launch.story, at("09:05"))
+    set_time(wes, grant.story, at("09:05"))
     expect post_of(sam, id).stage is :withdrawn
   })
 }
@@ -294,8 +294,7 @@ test "a copy of a reveal mentions its news, and so has to follow it" {
 test "a copy has no date or time once the original's day has passed in the team's time zone" {
   at_the_office((Office { lead, nia, sam, .. }) => {
     _ = lead.send(Server.time_zone.set(Edit<Text?>.of("UTC", "Asia/Tokyo")))
-    id = add_post(sam, "Teaser", march(1))
-    set_time(sam, id, at("08:00"))
+    id = add_post(sam, "Teaser", march(1), time: "08:00")
     wait(5h + 58m)  // It's now 23:58 in Tokyo.
     expect post_of(nia, copy_post(nia, id)).slot() == slot(1, "08:00")
 

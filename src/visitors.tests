@@ -9,7 +9,7 @@ import ./account { mailed_code }
 import ./main { play }
 import ./office {
   Office, add_news, add_post, add_ready_post, announce, at_the_office, choosing, edit_post,
-  jump_to_midnight, march, mark_published, move_post, open_office, seen,
+  jump_to_midnight, march, mark_published, move_post, open_office,
 }
 import ./people { invited }
 import ./news

@@ -3,7 +3,7 @@ import test_tabs { BrowserTab, css }
 import server/scenarios { TestClient, checkpoint, wait }
 import ../history
 import ../office {
-  Launch, Office, at, at_the_office, edit_post, mailed, march, mark_published, mark_ready,
+  Grant, Office, at, at_the_office, edit_post, mailed, march, mark_published, mark_ready,
   plan_launch, plan_of, post_of, seen, set_time, slot, wait_until,
 }
 import ../people { id_of }
@@ -11,10 +11,10 @@ import ../posts
 
 with scenarios, test_tabs
 
-fn launch_with_notes(team: Office) -> Launch {
-  launch = plan_launch(team)
-  edit_post(team.sam, launch.thanks, typed => { typed.notes = "Tag the donors" })
-  launch
+fn launch_with_notes(team: Office) -> Grant {
+  (grant, _) = plan_launch(team)
+  edit_post(team.sam, grant.thanks, typed => { typed.notes = "Tag the donors" })
+  grant
 }
 
 fn open_menu(client: TestClient, id: Str) -> BrowserTab {
@@ -35,9 +35,9 @@ fn heading(tab: BrowserTab) -> Text { tab.texts(css("main hgroup")).join("") }
 
 test "an editor copies another's post, and is on the page of a safe draft of their own" {
   at_the_office(team => {
-    launch = launch_with_notes(team)
-    sams_history = team.sam.send(Server.history.of_post(launch.thanks))
-    tab = open_menu(team.nia, launch.thanks)
+    grant = launch_with_notes(team)
+    sams_history = team.sam.send(Server.history.of_post(grant.thanks))
+    tab = open_menu(team.nia, grant.thanks)
     expect choices(tab) == ["Copy to Newsletter"]
     _ = choose(tab, "Copy to Newsletter")
     expect heading(tab) == "Thanks Tue, Mar 2, 09:15 · Newsletter · Nia Draft"
@@ -48,38 +48,38 @@ test "an editor copies another's post, and is on the page of a safe draft of the
 
     tab.back()
     expect heading(tab) == "Thanks Tue, Mar 2, 09:15 · Social · Sam Ready"
-    expect team.sam.send(Server.history.of_post(launch.thanks)) == sams_history
-    expect mailed(launch.since).is_empty()
+    expect team.sam.send(Server.history.of_post(grant.thanks)) == sams_history
+    expect mailed(grant.since).is_empty()
   })
 }
 
 test "a copy has no tie to its original, and loses its mark as any post would" {
   at_the_office(team => {
     Office { nia, wes, sam, .. } = team
-    launch = launch_with_notes(team)
-    id = choose(open_menu(nia, launch.thanks), "Copy to Newsletter")
+    grant = launch_with_notes(team)
+    id = choose(open_menu(nia, grant.thanks), "Copy to Newsletter")
     mark_ready(nia, id)
     hers = post_of(nia, id)
-    edit_post(sam, launch.thanks, typed => { (typed.title, typed.date) = ("Cheers", march(5)) })
+    edit_post(sam, grant.thanks, typed => { (typed.title, typed.date) = ("Cheers", march(5)) })
     expect post_of(nia, id) == hers
-    sam.send(Server.posts.delete(seen(sam, launch.thanks)))
+    sam.send(Server.posts.delete(seen(sam, grant.thanks)))
     expect post_of(nia, id) == hers and nia.send(Server.posts.details(id)).notes == "Tag the donors"
 
-    form = wes.open_tab("/posts/{launch.story}/edit")
+    form = wes.open_tab("/posts/{grant.story}/edit")
     form.type("Time", "09:30")
     expect form.texts(css(".impact li"))
       == ["Thanks Tue, Mar 2, 09:15 · Newsletter · Nia Loses its ready mark"]
     form.click("Save post")
     expect post_of(nia, id).stage is :withdrawn and post_of(nia, id).slot() == slot(2, "09:15")
-    expect mailed(launch.since) == ["nia"]
+    expect mailed(grant.since) == ["nia"]
   })
 }
 
 test "a copy of a spoiler is a spoiler, but has lost no mark" {
   at_the_office(team => {
-    launch = launch_with_notes(team)
-    set_time(team.wes, launch.story, at("09:30"))
-    tab = open_menu(team.nia, launch.thanks)
+    grant = launch_with_notes(team)
+    set_time(team.wes, grant.story, at("09:30"))
+    tab = open_menu(team.nia, grant.thanks)
     id = choose(tab, "Copy to Newsletter")
     expect heading(tab) == "Thanks Tue, Mar 2, 09:15 · Newsletter · Nia Spoiler"
     expect tab.texts(css(".verdict strong")) == ["Tue, Mar 2, 09:31"]
@@ -88,18 +88,18 @@ test "a copy of a spoiler is a spoiler, but has lost no mark" {
 
     tab.visit("/desk")
     expect tab.texts(css(".spoilers .row")) == ["Thanks Spoiler"]
-    expect not tab.screen().contains("withdrawn") and mailed(launch.since) == ["sam"]
+    expect not tab.screen().contains("withdrawn") and mailed(grant.since) == ["sam"]
   })
 }
 
 test "a copy is offered for each of the viewer's channels, and each choice makes another" {
   at_the_office(team => {
     Office { lead, nia, sam, .. } = team
-    launch = launch_with_notes(team)
-    expect not lead.open_tab("/posts/{launch.thanks}").is_visible("More")
+    grant = launch_with_notes(team)
+    expect not lead.open_tab("/posts/{grant.thanks}").is_visible("More")
     lead.send(Server.people.set_channel(id_of(lead, "Sam"), :website, true))
     for _ in 0..2 {
-      tab = open_menu(sam, launch.thanks)
+      tab = open_menu(sam, grant.thanks)
       expect choices(tab) == ["Copy to Website", "Copy to Social", "Back to draft", "Delete post"]
       _ = choose(tab, "Copy to Social")
       expect heading(tab) == "Thanks Tue, Mar 2, 09:15 · Social · Sam Draft"
@@ -108,18 +108,18 @@ test "a copy is offered for each of the viewer's channels, and each choice makes
     before = plan_of(sam)
     expect before.posts_where(post => post.is_mine).map(post => post.stage)
       == [:ready, :draft, :draft]
-    expect nia.send(Server.posts.copy_to(launch.thanks, :social)) fails e and e.kind is :forbidden
+    expect nia.send(Server.posts.copy_to(grant.thanks, :social)) fails e and e.kind is :forbidden
     expect plan_of(sam) == before
   })
 }
 
 test "a copy of a post with no date has none, and has its earliest safe date" {
   at_the_office(team => {
-    launch = launch_with_notes(team)
-    edit_post(team.nia, launch.recap, typed => { typed.date = none })
-    tab = open_menu(team.sam, launch.recap)
+    (grant, recap) = plan_launch(team)
+    edit_post(team.nia, recap, typed => { typed.date = none })
+    tab = open_menu(team.sam, recap)
     made = post_of(team.sam, choose(tab, "Copy to Social"))
-    expect made.is_mine and made.date is none and made.time is none and made.mentions == [launch.id]
+    expect made.is_mine and made.date is none and made.time is none and made.mentions == [grant.id]
     expect tab.texts(css(".verdict")) == ["Not scheduled yet Earliest safe date: Tue, Mar 2, 09:01"]
   })
 }
@@ -127,13 +127,13 @@ test "a copy of a post with no date has none, and has its earliest safe date" {
 test "a copy of a post that went out this morning is a draft for that time" {
   at_the_office(team => {
     Office { nia, wes, sam, .. } = team
-    launch = launch_with_notes(team)
+    grant = launch_with_notes(team)
     wait_until("09:00")
-    mark_published(wes, launch.story)
+    mark_published(wes, grant.story)
     wait_until("09:15")
-    mark_published(sam, launch.thanks)
+    mark_published(sam, grant.thanks)
     wait_until("09:20")
-    tab = open_menu(nia, launch.thanks)
+    tab = open_menu(nia, grant.thanks)
     id = choose(tab, "Copy to Newsletter")
     expect post_of(nia, id).stage is :draft and post_of(nia, id).slot() == slot(2, "09:15")
 
@@ -141,18 +141,18 @@ test "a copy of a post that went out this morning is a draft for that time" {
     tab.type("Time", "14:00")
     for label in ["Save post", "Mark ready"] { tab.click(label) }
     expect heading(tab) == "Thanks Tue, Mar 2, 14:00 · Newsletter · Nia Ready"
-    tab.visit("/posts/{launch.thanks}")
+    tab.visit("/posts/{grant.thanks}")
     expect heading(tab) == "Thanks Tue, Mar 2, 09:15 · Social · Sam Published"
   })
 }
 
 test "a copy has what's saved when the request arrives, and not what the page showed" {
   at_the_office(team => {
-    launch = launch_with_notes(team)
-    tab = open_menu(team.nia, launch.thanks)
+    grant = launch_with_notes(team)
+    tab = open_menu(team.nia, grant.thanks)
     tab.set_network(:late_request(2s))
     tab.click("Copy to Newsletter")
-    edit_post(team.sam, launch.thanks, typed => {
+    edit_post(team.sam, grant.thanks, typed => {
       (typed.time, typed.notes) = (at("10:00"), "Use the roof photo")
     })
 
@@ -165,13 +165,13 @@ test "a copy has what's saved when the request arrives, and not what the page sh
 test "an editor is told if the original or their channel went before the request arrived" {
   at_the_office(team => {
     Office { lead, nia, sam, .. } = team
-    launch = launch_with_notes(team)
-    tab = open_menu(nia, launch.thanks)
+    grant = launch_with_notes(team)
+    tab = open_menu(nia, grant.thanks)
     tab.set_network(:late_request(2s))
     tab.click("Copy to Newsletter")
     is_deleted = each(true, false)
     if is_deleted {
-      sam.send(Server.posts.delete(seen(sam, launch.thanks)))
+      sam.send(Server.posts.delete(seen(sam, grant.thanks)))
     } else {
       lead.send(Server.people.set_channel(id_of(lead, "Nia"), :newsletter, false))
     }
@@ -186,8 +186,8 @@ test "an editor is told if the original or their channel went before the request
 
 test "on a bad network, each choice still makes exactly one copy" {
   at_the_office(team => {
-    launch = launch_with_notes(team)
-    tab = open_menu(team.nia, launch.thanks)
+    grant = launch_with_notes(team)
+    tab = open_menu(team.nia, grant.thanks)
     tab.set_network(each(:late_request(5s), :lost_reply(1)))
     tab.click("Copy to Newsletter")
     for label in ["More", "Copy to Newsletter"] { tab.click(label) }

@@ -1,8 +1,8 @@
 import test_tabs { css }
 import server/scenarios { wait }
 import ../office {
-  add_news, add_post, add_ready_post, announce, at, at_the_office, march, mark_published,
-  mark_ready, plan_grant, plan_launch, plan_of, set_time, take_mark_back,
+  add_news, add_post, add_ready_post, announce, at_the_office, march, mark_published, mark_ready,
+  plan_grant, plan_launch, plan_of, take_mark_back,
 }
 
 with scenarios, test_tabs
@@ -166,10 +166,9 @@ test "a lead deletes news, unless it's in a post" {
 test "a spoiler's marker is on top of any other of its day and channel, even the reveal's" {
   set_time_limit(120s)
   at_the_office(team => {
-    launch = plan_launch(team)
+    (grant, _) = plan_launch(team)
     for client in [copy team.sam, copy team.wes] {
-      teaser = add_post(client, "Teaser", march(2), [launch.id])
-      set_time(client, teaser, at("08:00"))
+      _ = add_post(client, "Teaser", march(2), [grant.id], time: "08:00")
     }
 
     tab = team.nia.open_tab("/news")

@@ -2,19 +2,19 @@
 import test_tabs { css }
 import server/scenarios { wait }
 import ../office {
-  add_post, at, at_the_office, copy_post, march, mark_published, move_post, plan_launch, post_of,
-  set_time, slot, until, wait_until,
+  add_post, at_the_office, copy_post, march, mark_published, move_post, plan_launch, post_of, slot,
+  until, wait_until,
 }
 
 with scenarios, test_tabs
 
 test "a copy of a reveal that went out this morning is offered the current minute" {
   at_the_office(team => {
-    launch = plan_launch(team)
+    (grant, _) = plan_launch(team)
     wait_until("09:00")
-    mark_published(team.wes, launch.story)
+    mark_published(team.wes, grant.story)
     wait_until("15:00")
-    id = copy_post(team.sam, launch.story)
+    id = copy_post(team.sam, grant.story)
     tab = team.sam.open_tab("/posts/{id}")
     expect tab.texts(css(".verdict button")) == ["Move to Tue, Mar 2, 15:00"]
     expect tab.texts(css(".verdict.unsafe p")) == [
@@ -36,10 +36,10 @@ test "a copy of a reveal that went out this morning is offered the current minut
 
 test "an open page's offer keeps up with the clock, and what's saved is what it shows" {
   at_the_office(team => {
-    launch = plan_launch(team)
+    (grant, _) = plan_launch(team)
     wait_until("09:00")
-    mark_published(team.wes, launch.story)
-    id = copy_post(team.sam, launch.story)
+    mark_published(team.wes, grant.story)
+    id = copy_post(team.sam, grant.story)
     tab = team.sam.open_tab("/desk")
     expect tab.is_visible("Move to Tue, Mar 2, 09:01")
     wait_until("09:03")
@@ -50,13 +50,13 @@ test "an open page's offer keeps up with the clock, and what's saved is what it 
 
 test "a draft from a day that has passed keeps its time, unless that has passed too" {
   at_the_office(team => {
-    launch = plan_launch(team)
+    (grant, _) = plan_launch(team)
     for time in ["10:00", "18:00", ""] {
-      set_time(team.sam, add_post(team.sam, "Tip", march(1), [launch.id]), slot(1, time).time)
+      _ = add_post(team.sam, "Tip", march(1), [grant.id], time: time)
     }
 
     wait_until("09:00")
-    mark_published(team.wes, launch.story)
+    mark_published(team.wes, grant.story)
     wait_until("15:00")
     tab = team.sam.open_tab("/desk")
     expect tab.texts(css(".spoilers button"))
@@ -71,13 +71,10 @@ test "a draft from a day that has passed keeps its time, unless that has passed 
 
 test "an offer for a later day can be for any time of that day" {
   at_the_office(team => {
-    launch = plan_launch(team)
+    (grant, recap) = plan_launch(team)
     wait(until(1, 15h), jumps: 1)
-    move_post(team.wes, launch.story, march(4))
-    for (client, id, time) in [
-      (team.sam, launch.thanks, "09:15"),
-      (team.nia, launch.recap, "09:01"),
-    ] {
+    move_post(team.wes, grant.story, march(4))
+    for (client, id, time) in [(team.sam, grant.thanks, "09:15"), (team.nia, recap, "09:01")] {
       tab = client.open_tab("/posts/{id}")
       expect tab.texts(css(".verdict button")) == ["Move to Thu, Mar 4, {time}"]
       expect tab.texts(css(".verdict p"))[0] == "Wes reveals “Grant” on Thu, Mar 4, 09:00."

@@ -78,7 +78,7 @@ test "a page that's left open stops calling a post safe at midnight, even if no 
 
 test "a spoiler is told once that its reveal is late, and a later post still has its warning" {
   at_the_office(team => {
-    launch = plan_launch(team)
+    (grant, recap) = plan_launch(team)
     wait_until("09:12")
     red = "Wes was due to reveal “Grant” on Tue, Mar 2, 09:00, and hasn't marked that published."
     box = "This has to follow “Grant story”, which was due on Tue, Mar 2, 09:00 and isn't marked published. Check with Wes."
@@ -87,25 +87,25 @@ test "a spoiler is told once that its reveal is late, and a later post still has
     expect tab.texts(css(".spoilers p.danger, .spoilers .caution")) == [red]
     expect tab.texts(css(".upcoming .row, .upcoming .caution")) == ["Recap Ready", box]
 
-    for path in [Text("/posts/{launch.roundup}"), "/posts/{launch.roundup}/edit"] {
+    for path in [Text("/posts/{grant.roundup}"), "/posts/{grant.roundup}/edit"] {
       tab.visit(path)
       expect tab.has_text(css(".verdict.unsafe"), red) and tab.count(css(".caution")) == 0
     }
 
-    tab.visit("/posts/{launch.recap}")
+    tab.visit("/posts/{recap}")
     expect tab.texts(css(".caution")) == [box]
   })
 }
 
 test "a spoiler keeps each warning that its red lines don't give" {
   at_the_office(team => {
-    (launch, gala) = (plan_launch(team), add_news(team.lead, "Gala"))
-    team.lead.send(choosing(team.lead, gala, launch.recap))
+    ((grant, recap), gala) = (plan_launch(team), add_news(team.lead, "Gala"))
+    team.lead.send(choosing(team.lead, gala, recap))
 
     // Both are too early for the gala alone. Only the second follows the grant directly.
     ids = [
       add_post(team.sam, "Hint", march(3), [gala]),
-      add_post(team.sam, "Tip", march(3), [gala, launch.id]),
+      add_post(team.sam, "Tip", march(3), [gala, grant.id]),
     ]
 
     wait_until("09:12")
@@ -118,8 +118,8 @@ test "a spoiler keeps each warning that its red lines don't give" {
 
     // The late reveal is now a spoiler as well, so marking it published won't be enough.
     (roof, _) = announce(team, "Roof", march(9))
-    edit_post(team.wes, launch.story, typed => typed.mentions.push(roof))
-    tab.visit("/posts/{launch.thanks}")
+    edit_post(team.wes, grant.story, typed => typed.mentions.push(roof))
+    tab.visit("/posts/{grant.thanks}")
     expect tab.has_text(css(".verdict.unsafe"), "Wes was due to reveal “Grant”")
     expect tab.has_text(css(".caution"), "“Grant story”, which is too early itself")
   })

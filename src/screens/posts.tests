@@ -2,7 +2,7 @@ import test_tabs { BrowserTab, css }
 import server/scenarios { wait }
 import ../busy_month { busy_month }
 import ../main { play }
-import ../office { add_post, at, at_the_office, march, plan_launch, set_time }
+import ../office { add_post, at_the_office, march, plan_launch }
 
 test "every post is listed by date, with its earliest safe date" with scenarios, test_tabs {
   play(() => {
@@ -63,7 +63,7 @@ test "every post is found by the words in each of its cells" with scenarios, tes
   set_time_limit(120s)
   play(() => {
     team = busy_month()
-    set_time(team.sam, add_post(team.sam, "Next year's gala", march(3).plus_days(366)), at("18:30"))
+    _ = add_post(team.sam, "Next year's gala", march(3).plus_days(366), time: "18:30")
     tab = team.nia.open_tab("/posts")
     titles = tab.texts(css("tbody a"))
     columns = [1, 2, 3, 4, 5, 6, 7].map(number => tab.texts(css("tbody tr > :nth-child({number})")))

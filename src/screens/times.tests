@@ -1,8 +1,8 @@
 import test_tabs { css }
 import server/scenarios { wait }
 import ../office {
-  add_post, add_ready_post, at, at_the_office, march, mark_published, plan_launch, plan_of, post_of,
-  set_time, move_post, slot, until,
+  add_post, add_ready_post, at_the_office, march, mark_published, move_post, plan_launch, plan_of,
+  post_of, slot, until,
 }
 
 with scenarios, test_tabs
@@ -10,7 +10,7 @@ with scenarios, test_tabs
 test "a time shows wherever its post's date does, and puts the day in order" {
   at_the_office(team => {
     _ = add_post(team.sam, "Tip", march(2))
-    launch = plan_launch(team)
+    (grant, _) = plan_launch(team)
     tab = team.wes.open_tab("/")
     expect tab.texts(css("#day-2027-3-2 .name")) == ["Grant story", "Thanks", "Roundup", "Tip"]
     expect tab.texts(css(".post-chip .time")) == ["09:00", "09:15", "12:00"]
@@ -22,8 +22,8 @@ test "a time shows wherever its post's date does, and puts the day in order" {
     for (path, text) in [
       (Text("/desk"), "Tue, Mar 2, 09:00 · Earliest safe date"),
       ("/news", "Wes reveals it on Tue, Mar 2, 09:00 · Website"),
-      ("/news/{launch.id}", "Tue, Mar 2, 09:15 · Social · Sam"),
-      ("/posts/{launch.story}", "Safe on Tue, Mar 2, 09:00"),
+      ("/news/{grant.id}", "Tue, Mar 2, 09:15 · Social · Sam"),
+      ("/posts/{grant.story}", "Safe on Tue, Mar 2, 09:00"),
     ] {
       tab.visit(path)
       expect tab.has_text(css("main"), text)
@@ -53,20 +53,19 @@ test "an editor types a time, changes it and clears it" {
 
 test "clearing the date in the form clears the time" {
   at_the_office(team => {
-    launch = plan_launch(team)
-    tab = team.nia.open_tab("/posts/{launch.roundup}/edit")
+    (grant, _) = plan_launch(team)
+    tab = team.nia.open_tab("/posts/{grant.roundup}/edit")
     tab.type("Date", "")
     expect tab.is_disabled("Time")
     tab.click("Save post")
-    post = post_of(team.nia, launch.roundup)
+    post = post_of(team.nia, grant.roundup)
     expect post.date is none and post.time is none and post.stage is :draft
   })
 }
 
 test "an open desk shows a post falling due at its time, and overdue ten minutes later" {
   at_the_office(team => {
-    id = add_ready_post(team.sam, "Tip", march(1))
-    set_time(team.sam, id, at("09:02"))
+    id = add_ready_post(team.sam, "Tip", march(1), time: "09:02")
     tab = team.sam.open_tab("/desk")
     wait(until(1, 9h + 1m + 55s))
     expect tab.texts(css(".upcoming .row")) == ["Tip Ready"]
@@ -100,11 +99,11 @@ test "the form offers the first safe minute, unless the time that's typed is saf
 test "a reveal's day isn't shaded if it has a time, except for a post that's too early on it" {
   set_time_limit(120s)
   at_the_office(team => {
-    launch = plan_launch(team)
-    move_post(team.wes, launch.story, march(8))
+    (grant, _) = plan_launch(team)
+    move_post(team.wes, grant.story, march(8))
     tab = team.nia.open_tab("/news")
     expect tab.attribute(css("article .under-wraps"), "style") == "width: 20%;"
-    tab.visit("/?only={launch.id}")
+    tab.visit("/?only={grant.id}")
     expect tab.count(css(".day.under-wraps")) == 7
 
     (title, shaded) = each(("Roundup", 7), ("Recap", 8))
