@@ -5,7 +5,8 @@ import server/scenarios {
 import ./account { mails_to }
 import ./office {
   Office, add_news, add_post, add_ready_post, announce, at_the_office, choosing, edit_post, mailed,
-  march, mark_published, move_post, plan_grant, plan_launch, post_of, seen, take_mark_back, until,
+  march, mark_published, move_post, plan_grant, plan_launch, post_of, seen, take_mark_back,
+  wait_until,
 }
 import ./people { id_of, invited }
 import ./posts
@@ -45,7 +46,7 @@ test "a slip sends one mail to each other editor who lost a mark" with scenarios
 test "the mail about a late reveal doesn't say that it has moved" with scenarios {
   at_the_office(team => {
     grant = plan_grant(team)
-    wait(until(3, 2m))
+    wait_until(3, "00:02")
     [sent] = mails_to("sam", grant.since) else panic("not one mail")
     expect sent.contains("Hold your post") and not sent.contains("moved")
   })
@@ -62,7 +63,7 @@ test "the clock mails the editor of each reveal that's at fault, and of no other
     take_mark_back(sam, grant.thanks)
     lead.send(choosing(lead, gala, video))
     edit_post(nia, grant.roundup, typed => typed.mentions.push(gala))
-    wait(until(2, 9h + 9m), jumps: 1)
+    wait_until(2, "09:09")
     since = checkpoint()
     wait(3m)
     expect kinds_sent(since, "nia") == [:mark_withdrawn]
@@ -75,7 +76,7 @@ test "a late reveal's editor isn't mailed if they're disabled, or if the clock t
     with scenarios {
   at_the_office(team => {
     (grant, _) = plan_launch(team)
-    wait(until(2, 9h), jumps: 1)
+    wait_until(2, "09:00")
     if each(true, false) {
       team.lead.send(Server.people.set_disabled(id_of(team.lead, "Wes"), true))
     } else {
@@ -133,7 +134,7 @@ test "every lead hears of a disabled editor's lost mark, unless they caused it o
       ann.send(choosing(ann, grant.id, none))
       expect mailed(grant.since) == ["lead", "wes"]
     } else {
-      wait(until(3, 5m))
+      wait_until(3, "00:05")
       expect mailed(grant.since) == ["ann", "lead", "wes"]
     }
   })
@@ -268,7 +269,7 @@ test "whichever setting is missing, and for however long, every kind of mail is 
     lead.send(Server.people.set_channel(id_of(lead, "Wes"), :social, true))
     lead.send(Server.posts.hand_over(seen(lead, tip), id_of(lead, "Wes")))
     lead.send(Server.people.set_disabled(id_of(lead, "Sam"), true))
-    for day in [3, 5] { wait(until(day, 5m), jumps: 2) }
+    for day in [3, 5] { wait_until(day, "00:05", jumps: 2) }
     start([])
     wait(24h * 40, jumps: 10)
     expect mailed(grant.since).is_empty()

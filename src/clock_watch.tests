@@ -7,7 +7,7 @@ import ./marks
 import ./office {
   Office, add_ready_post, at, at_the_office, edit_post, jump_to_midnight, mailed, march,
   mark_published, mark_ready, move_post, plan_grant, plan_launch, plan_of, post_of, seen, set_time,
-  take_mark_back, until,
+  take_mark_back, wait_until,
 }
 import ./time_zone
 
@@ -25,15 +25,15 @@ fn standing(team: Office, id: Str) -> Text {
 test "each post that follows an overdue reveal loses its mark as its own day begins" {
   at_the_office(team => {
     grant = plan_grant(team)
-    wait(until(3, 5m))
+    wait_until(3, "00:05")
     expect standing(team, grant.thanks) == "March 3, withdrawn, spoiler, from March 4"
     expect standing(team, grant.roundup) == "March 5, ready, safe, from March 4"
     expect mark_ready(team.sam, grant.thanks) fails e and e.message.contains("would give news away")
     expect mailed(grant.since) == ["sam", "wes"]
 
-    wait(until(4, 23h + 59m))
+    wait_until(4, "23:59")
     expect standing(team, grant.roundup) == "March 5, ready, safe, from March 5"
-    wait(until(5, 5m))
+    wait_until(5, "00:05")
     expect standing(team, grant.thanks) == "March 3, withdrawn, spoiler, from March 6"
     expect standing(team, grant.roundup) == "March 5, withdrawn, spoiler, from March 6"
     expect mailed(grant.since) == ["nia", "sam", "wes", "wes"]
@@ -45,11 +45,11 @@ test "each post that follows an overdue reveal loses its mark as its own day beg
 test "a server that was down at midnight catches up, and a late reveal gives no mark back" {
   at_the_office(team => {
     grant = plan_grant(team)
-    wait(until(2, 12h))
+    wait_until(2, "12:00")
     send_sigterm()
-    wait(until(3, 8h))
+    wait_until(3, "08:00")
     start([])
-    wait(until(3, 8h + 5m))
+    wait_until(3, "08:05")
     expect mailed(grant.since) == ["sam", "wes"]
     expect standing(team, grant.thanks) == "March 3, withdrawn, spoiler, from March 4"
 
@@ -64,9 +64,9 @@ test "the marks go at midnight in the team's time zone" {
   at_the_office(team => {
     grant = plan_grant(team)
     _ = team.lead.send(Server.time_zone.set(Edit<Text?>.of("UTC", "America/New_York")))
-    wait(until(3, 4h + 30m))
+    wait_until(3, "04:30")
     expect standing(team, grant.thanks) == "March 3, ready, safe, from March 3"
-    wait(until(3, 5h + 5m))
+    wait_until(3, "05:05")
     expect standing(team, grant.thanks) == "March 3, withdrawn, spoiler, from March 4"
   })
 }
@@ -74,7 +74,7 @@ test "the marks go at midnight in the team's time zone" {
 test "a time zone that makes a reveal overdue withdraws the marks at once, and for good" {
   at_the_office(team => {
     grant = plan_grant(team)
-    wait(until(2, 20h))
+    wait_until(2, "20:00")
     _ = team.lead.send(Server.time_zone.set(Edit<Text?>.of("UTC", "Asia/Tokyo")))
     expect standing(team, grant.thanks) == "March 3, withdrawn, spoiler, from March 4"
     _ = team.lead.send(Server.time_zone.set(Edit<Text?>.of("Asia/Tokyo", "UTC")))
@@ -86,11 +86,11 @@ test "a time zone that makes a reveal overdue withdraws the marks at once, and f
 test "taking back a reveal's published mark withdraws marks at once, but no published one" {
   at_the_office(team => {
     grant = plan_grant(team)
-    wait(until(2, 12h))
+    wait_until(2, "12:00")
     mark_published(team.wes, grant.story)
-    wait(until(3, 12h))
+    wait_until(3, "12:00")
     mark_published(team.sam, grant.thanks)
-    wait(until(5, 12h))
+    wait_until(5, "12:00")
     take_mark_back(team.wes, grant.story)
     expect standing(team, grant.thanks) == "March 3, published, safe, from March 3"
     expect standing(team, grant.roundup) == "March 5, withdrawn, spoiler, from March 6"
@@ -119,7 +119,7 @@ test "each mail is sent once and nobody is blamed, even if a change comes just a
       }
     }
 
-    wait(until(3, 5m))
+    wait_until(3, "00:05")
     expect mailed(grant.since) == ["sam", "wes", "wes"]  // Wes has the late reveal too.
     for id in own + [grant.thanks] {
       latest = team.nia.send(Server.history.of_post(id))[0]
@@ -132,7 +132,7 @@ test "a post that's marked ready just as its reveal's mark is taken back doesn't
   at_the_office(team => {
     grant = plan_grant(team)
     take_mark_back(team.sam, grant.thanks)
-    wait(until(3, 9h), jumps: 1)
+    wait_until(3, "09:00", jumps: 1)
     mark_published(team.wes, grant.story)
     racers = [
       (copy team.wes, Server.marks.back_to_draft(seen(team.wes, grant.story))),
@@ -152,7 +152,7 @@ test "whatever fails at midnight, the mark goes and both editors are told" {
   set_time_limit(5m)
   at_the_office(team => {
     grant = plan_grant(team)
-    wait(until(3, 0s) - 1s, jumps: 1)
+    wait_until(2, "23:59:59", jumps: 1)
     simulate(() => wait(3s))
     wait(4m)
     expect post_of(team.sam, grant.thanks).stage is :withdrawn
@@ -170,8 +170,7 @@ test "a time that daylight saving skips is kept, and passes as the clocks go for
     move_post(team.sam, grant.thanks, march(14))
     move_post(team.wes, grant.story, march(14))
     set_time(team.wes, grant.story, at("02:30"))
-    wait(until(14, 6h + 59m), jumps: 1)
-    wait(50s)
+    wait_until(14, "06:59:50")
     expect plan_of(team.sam).time == at("01:59") and post_of(team.sam, grant.thanks).stage is :ready
     wait(15s)
     expect plan_of(team.sam).time == at("03:00")

@@ -4,7 +4,7 @@ import ./main { play }
 import ./office {
   Office, add_news, add_post, add_ready_post, announce, at, at_the_office, choosing, edit_post,
   mailed, march, mark_published, move_post, news_of, plan_grant, plan_launch, plan_of, post_of,
-  seen, set_time, take_mark_back, until,
+  seen, set_time, take_mark_back, wait_until,
 }
 import ./people { invited }
 import ./planning
@@ -77,9 +77,9 @@ test "a refused reveal names the earliest published post that wouldn't come afte
   at_the_office(team => {
     Office { lead, nia, wes, sam } = team
     (grant, _) = plan_launch(team)
-    wait(until(2, 9h), jumps: 1)
+    wait_until(2, "09:00")
     mark_published(wes, grant.story)
-    wait(until(2, 12h), jumps: 1)
+    wait_until(2, "12:00")
     mark_published(nia, grant.roundup)
     set_time(sam, grant.thanks, each(at("09:00"), at("12:00"), none))
     expect lead.send(choosing(lead, grant.id, grant.thanks)) fails e

@@ -2,7 +2,7 @@
 // 2027.
 import calls { Edit, ExportCall, Seen }
 import time
-import time { Date }
+import time { Date, TimeOfDay }
 import server/scenarios { Checkpoint, TestClient, checkpoint, move_clock, wait }
 import ../share/plan { Channel, News, Plan, Post, PostFacts }
 import ../share/schedule { Slot, Time }
@@ -164,14 +164,18 @@ fn once_mail_is_sent() -> Checkpoint {
 }
 
 // How long it is until this time of a day in March, in UTC.
-pub fn until(day: Int, time_of_day: Duration) -> Duration {
+fn until(day: Int, time_of_day: Duration) -> Duration {
   Duration.from_ms((march(day).start_of_day() + time_of_day).ms() - checkpoint().at)
 }
 
-// Waits until a few seconds after this time of March 2, in UTC.
-pub fn wait_until(clock: Str) {
-  remaining = until(2, 1m * at(clock).minutes + 5s)
-  if remaining > 5m { wait(remaining - 5m, jumps: 1) }
+// Waits until this time of a day in March, in UTC. If it has no seconds, that's five seconds into
+// the minute, by when the server has looked at the clock. The last five minutes aren't skipped, and
+// the rest pass in that many jumps.
+pub fn wait_until(day: Int, clock: Str, jumps: Int = 100) {
+  exact = TimeOfDay.parse(clock) else panic("not a time")
+  seconds = if exact.second == 0 { 5 } else { exact.second }
+  remaining = until(day, 1m * Time.of(exact).minutes + 1s * seconds)
+  if remaining > 5m { wait(remaining - 5m, jumps) }
   wait(min(remaining, 5m))
 }
 

@@ -128,11 +128,11 @@ test "a copy of a post that went out this morning is a draft for that time" {
   at_the_office(team => {
     Office { nia, wes, sam, .. } = team
     grant = launch_with_notes(team)
-    wait_until("09:00")
+    wait_until(2, "09:00")
     mark_published(wes, grant.story)
-    wait_until("09:15")
+    wait_until(2, "09:15")
     mark_published(sam, grant.thanks)
-    wait_until("09:20")
+    wait_until(2, "09:20")
     tab = open_menu(nia, grant.thanks)
     id = choose(tab, "Copy to Newsletter")
     expect post_of(nia, id).stage is :draft and post_of(nia, id).slot() == slot(2, "09:15")

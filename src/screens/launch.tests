@@ -41,13 +41,13 @@ test "a launch goes out in one morning, with no mark withdrawn and no mail" {
     tab.close()  // The simulator takes an idle tab's polls in a jump of hours for a loop.
     expect set_time(lead, grant.story, at("08:00")) fails e and e.kind is :forbidden
 
-    wait_until("08:59")
+    wait_until(2, "08:59")
     expect mark_published(wes, grant.story) fails e and e.message.contains("time hasn't come yet")
-    wait_until("09:08")
+    wait_until(2, "09:08")
     mark_published(wes, grant.story)
-    wait_until("09:15")
+    wait_until(2, "09:15")
     mark_published(sam, grant.thanks)
-    wait_until("12:00")
+    wait_until(2, "12:00")
     mark_published(nia, grant.roundup)
     expect standings(team) == [
       "Grant story published",
@@ -121,12 +121,12 @@ test "a dragged reveal keeps its time, and its followers keep theirs where that'
 test "when a reveal is ten minutes late, all of that day's followers lose their marks" {
   at_the_office(team => {
     (grant, recap) = plan_launch(team)
-    wait_until("09:09")
+    wait_until(2, "09:09")
     tab = team.nia.open_tab("/")
     expect standings(team) == all_ready
       and tab.texts(css(".state")) == List<Text>.filled(4, "Ready")
 
-    wait_until("09:11")
+    wait_until(2, "09:11")
     expect tab.texts(css(".state"))
       == ["Overdue", "Not before Mar 3", "Not before Mar 3", "Ready, but at risk"]
     expect standings(team) == [
@@ -146,7 +146,7 @@ test "when a reveal is ten minutes late, all of that day's followers lose their 
     expect grant.since.outgoing_calls("MAIL")
       .all(mail => not mail.body.bytes.any(byte => byte.is_digit()))
 
-    wait_until("09:13")
+    wait_until(2, "09:13")
     mark_published(team.wes, grant.story)
     expect standings(team)
       == ["Grant story published", "Thanks withdrawn", "Roundup withdrawn", "Recap ready"]
@@ -157,23 +157,23 @@ test "within those ten minutes, only a follower that's due loses its mark" {
   at_the_office(team => {
     (grant, _) = plan_launch(team)
     set_time(team.sam, grant.thanks, at("09:03"))
-    wait_until("09:02")
+    wait_until(2, "09:02")
     expect standings(team) == all_ready
-    wait_until("09:04")
+    wait_until(2, "09:04")
     expect standings(team)
       == ["Grant story ready", "Thanks withdrawn spoiler", "Roundup ready", "Recap ready"]
     expect mailed(grant.since) == ["sam", "wes"]
     expect mark_ready(team.sam, grant.thanks) fails e and e.message.contains("would give news away")
 
-    wait_until("09:06")
+    wait_until(2, "09:06")
     expect team.sam.open_tab("/posts/{grant.thanks}").texts(css(".verdict p")) == [
       "Wes was due to reveal “Grant” on Tue, Mar 2, 09:00, and hasn't marked that published.",
       "Earliest safe date: Tue, Mar 2, 09:07",
     ]
 
-    wait_until("09:07")
+    wait_until(2, "09:07")
     mark_published(team.wes, grant.story)
-    wait_until("11:00")
+    wait_until(2, "11:00")
     expect post_of(team.nia, grant.roundup).stage is :ready
       and mailed(grant.since) == ["sam", "wes"]
   })
@@ -183,9 +183,9 @@ test "within those ten minutes, only a follower that's due loses its mark" {
 test "a post that really went out earlier that morning becomes the reveal" {
   at_the_office(team => {
     (grant, _) = plan_launch(team)
-    wait_until("09:00")
+    wait_until(2, "09:00")
     mark_published(team.wes, grant.story)
-    wait_until("10:00")
+    wait_until(2, "10:00")
     set_time(team.sam, grant.thanks, at("08:30"))
     expect standings(team)
       == ["Thanks withdrawn spoiler", "Grant story published", "Roundup ready", "Recap ready"]
@@ -208,9 +208,9 @@ test "times stay as they were written through a change of time zone and a restar
     tab = team.lead.open_tab("/")
     expect tab.texts(css(".post-chip .time")) == ["09:00", "09:15", "12:00"]
     tab.close()
-    wait_until("14:09")
+    wait_until(2, "14:09")
     expect standings(team) == all_ready
-    wait_until("14:11")
+    wait_until(2, "14:11")
     expect standings(team) == [
       "Grant story ready",
       "Thanks withdrawn spoiler",

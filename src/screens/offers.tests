@@ -3,7 +3,7 @@ import test_tabs { css }
 import server/scenarios { wait }
 import ../office {
   add_post, at_the_office, copy_post, march, mark_published, move_post, plan_launch, post_of, slot,
-  until, wait_until,
+  wait_until,
 }
 
 with scenarios, test_tabs
@@ -11,9 +11,9 @@ with scenarios, test_tabs
 test "a copy of a reveal that went out this morning is offered the current minute" {
   at_the_office(team => {
     (grant, _) = plan_launch(team)
-    wait_until("09:00")
+    wait_until(2, "09:00")
     mark_published(team.wes, grant.story)
-    wait_until("15:00")
+    wait_until(2, "15:00")
     id = copy_post(team.sam, grant.story)
     tab = team.sam.open_tab("/posts/{id}")
     expect tab.texts(css(".verdict button")) == ["Move to Tue, Mar 2, 15:00"]
@@ -37,12 +37,12 @@ test "a copy of a reveal that went out this morning is offered the current minut
 test "an open page's offer keeps up with the clock, and what's saved is what it shows" {
   at_the_office(team => {
     (grant, _) = plan_launch(team)
-    wait_until("09:00")
+    wait_until(2, "09:00")
     mark_published(team.wes, grant.story)
     id = copy_post(team.sam, grant.story)
     tab = team.sam.open_tab("/desk")
     expect tab.is_visible("Move to Tue, Mar 2, 09:01")
-    wait_until("09:03")
+    wait_until(2, "09:03")
     tab.click("Move to Tue, Mar 2, 09:03")
     expect post_of(team.sam, id).slot() == slot(2, "09:03")
   })
@@ -55,15 +55,15 @@ test "a draft from a day that has passed keeps its time, unless that has passed 
       _ = add_post(team.sam, "Tip", march(1), [grant.id], time: time)
     }
 
-    wait_until("09:00")
+    wait_until(2, "09:00")
     mark_published(team.wes, grant.story)
-    wait_until("15:00")
+    wait_until(2, "15:00")
     tab = team.sam.open_tab("/desk")
     expect tab.texts(css(".spoilers button"))
       == ["Move to Tue, Mar 2, 15:00", "Move to Tue, Mar 2, 18:00", "Move to Tue, Mar 2, 15:00"]
 
     tab.close()
-    wait(until(3, 8h + 5s), jumps: 1)
+    wait_until(3, "08:00")
     expect team.sam.open_tab("/desk").texts(css(".spoilers button"))
       == ["Move to Wed, Mar 3, 10:00", "Move to Wed, Mar 3, 18:00", "Move to Wed, Mar 3"]
   })
@@ -72,7 +72,7 @@ test "a draft from a day that has passed keeps its time, unless that has passed 
 test "an offer for a later day can be for any time of that day" {
   at_the_office(team => {
     (grant, recap) = plan_launch(team)
-    wait(until(1, 15h), jumps: 1)
+    wait_until(1, "15:00")
     move_post(team.wes, grant.story, march(4))
     for (client, id, time) in [(team.sam, grant.thanks, "09:15"), (team.nia, recap, "09:01")] {
       tab = client.open_tab("/posts/{id}")

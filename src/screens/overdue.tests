@@ -2,7 +2,7 @@ import test_tabs { css }
 import server/scenarios { wait }
 import ../office {
   add_news, add_post, announce, at_the_office, choosing, edit_post, march, mark_published,
-  plan_grant, plan_launch, take_mark_back, until, wait_until,
+  plan_grant, plan_launch, take_mark_back, wait_until,
 }
 
 with scenarios, test_tabs
@@ -12,7 +12,7 @@ const why = "Wes was due to reveal “Grant” on Tue, Mar 2, and hasn't marked 
 test "every screen counts an overdue reveal as going out today" {
   at_the_office(team => {
     grant = plan_grant(team)
-    wait(until(3, 5m))
+    wait_until(3, "00:05")
     tab = team.sam.open_tab("/posts/{grant.thanks}")
     expect tab.texts(css(".verdict p")) == [why, "Earliest safe date: Thu, Mar 4"]
     expect tab.texts(css(".verdict button")) == ["Move to Thu, Mar 4"]
@@ -49,7 +49,7 @@ test "so does every preview" {
   at_the_office(team => {
     grant = plan_grant(team)
     _ = add_post(team.nia, "Forgotten", march(1))
-    wait(until(3, 5m))
+    wait_until(3, "00:05")
     form = team.sam.open_tab("/new-post?date=2027-03-03")
     form.click("Grant")
     expect form.texts(css(".verdict p")) == [why, "Earliest safe date: Thu, Mar 4"]
@@ -68,10 +68,10 @@ test "a page that's left open stops calling a post safe at midnight, even if no 
   at_the_office(team => {
     grant = plan_grant(team)
     if each(false, true) { take_mark_back(team.sam, grant.thanks) }
-    wait(until(2, 23h + 59m + 30s))
+    wait_until(2, "23:59:30")
     tab = team.sam.open_tab("/posts/{grant.thanks}")
     expect tab.texts(css(".verdict h2")) == ["Safe on Wed, Mar 3"]
-    wait(until(3, 5s))
+    wait_until(3, "00:00")
     expect tab.texts(css(".verdict h2")) == ["This would give news away"]
   })
 }
@@ -79,7 +79,7 @@ test "a page that's left open stops calling a post safe at midnight, even if no 
 test "a spoiler is told once that its reveal is late, and a later post still has its warning" {
   at_the_office(team => {
     (grant, recap) = plan_launch(team)
-    wait_until("09:12")
+    wait_until(2, "09:12")
     red = "Wes was due to reveal “Grant” on Tue, Mar 2, 09:00, and hasn't marked that published."
     box = "This has to follow “Grant story”, which was due on Tue, Mar 2, 09:00 and isn't marked published. Check with Wes."
     tab = team.nia.open_tab("/desk")
@@ -108,7 +108,7 @@ test "a spoiler keeps each warning that its red lines don't give" {
       add_post(team.sam, "Tip", march(3), [gala, grant.id]),
     ]
 
-    wait_until("09:12")
+    wait_until(2, "09:12")
     tab = team.sam.open_tab("/desk")
     for id in ids {
       tab.visit("/posts/{id}")

@@ -2,7 +2,7 @@ import test_tabs { css }
 import server/scenarios { becomes_true, wait }
 import ../office {
   add_post, add_ready_post, announce, at_the_office, choosing, editor, march, move_post, plan_of,
-  post_of,
+  post_of, wait_until,
 }
 
 with scenarios, test_tabs
@@ -49,10 +49,10 @@ test "an editor is warned of an overdue reveal, and told why they can't publish"
   at_the_office(team => {
     (gala, _) = announce(team, "Gala", march(1))
     teaser = add_ready_post(team.sam, "Teaser", march(2), [gala])
-    wait(14h + 59m)  // until just before midnight
+    wait_until(1, "23:59")
     tab = team.sam.open_tab("/posts/{teaser}")
     expect not tab.is_visible("Mark published")
-    wait(5m + 5s)
+    wait_until(2, "00:04")
     expect tab.count(css(".caution")) == 0
     expect tab.has_text(css(".verdict.unsafe"), "Wes was due to reveal “Gala” on Mon, Mar 1")
     expect not tab.is_visible("Mark published")

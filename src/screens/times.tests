@@ -2,7 +2,7 @@ import test_tabs { css }
 import server/scenarios { wait }
 import ../office {
   add_post, add_ready_post, at_the_office, march, mark_published, move_post, plan_launch, plan_of,
-  post_of, slot, until,
+  post_of, slot, wait_until,
 }
 
 with scenarios, test_tabs
@@ -67,14 +67,14 @@ test "an open desk shows a post falling due at its time, and overdue ten minutes
   at_the_office(team => {
     id = add_ready_post(team.sam, "Tip", march(1), time: "09:02")
     tab = team.sam.open_tab("/desk")
-    wait(until(1, 9h + 1m + 55s))
+    wait_until(1, "09:01:55")
     expect tab.texts(css(".upcoming .row")) == ["Tip Ready"]
       and not tab.is_visible("Mark published")
     expect mark_published(team.sam, id) fails e and e.message.contains("time hasn't come yet")
 
-    wait(until(1, 9h + 2m + 5s))
+    wait_until(1, "09:02")
     expect tab.texts(css(".due .row")) == ["Tip Ready"] and tab.is_visible("Mark published")
-    wait(until(1, 9h + 12m + 5s))
+    wait_until(1, "09:12")
     expect tab.texts(css(".due .row")) == ["Tip Overdue"]
     tab.click("Mark published")
     expect tab.is_visible("Did “Tip” go out on Mon, Mar 1, 09:02?")
