@@ -43,7 +43,7 @@ test "a slip sends one mail to each other editor who lost a mark" with scenarios
   })
 }
 
-test "the mail about a late reveal doesn't say that it has moved" with scenarios {
+test "a follower's Hold your post doesn't say that an overdue reveal has moved" with scenarios {
   at_the_office(team => {
     grant = plan_grant(team)
     wait_until(3, "00:02")

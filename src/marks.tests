@@ -1,7 +1,8 @@
 import server/scenarios { wait }
 import ./office {
-  Office, add_post, add_ready_post, announce, at_the_office, choosing, edit_post, jump_to_midnight,
-  march, mark_published, mark_ready, move_post, post_of, seen,
+  Office, add_post, add_ready_post, announce, at, at_the_office, choosing, edit_post,
+  jump_to_midnight, march, mark_published, mark_ready, move_post, plan_launch, post_of, seen,
+  set_time, standings, wait_until,
 }
 
 with scenarios
@@ -70,6 +71,28 @@ test "a post that went out too early can become the reveal, unless that was publ
     mark_ready(team.sam, teaser)
     mark_published(team.sam, teaser)
     expect post_of(team.wes, story).stage is :published
+  })
+}
+
+// news.tests has the refusal, had it gone out at 09:00.
+test "a post that really went out earlier that morning becomes the reveal" {
+  at_the_office(team => {
+    (grant, _) = plan_launch(team)
+    wait_until(2, "09:00")
+    mark_published(team.wes, grant.story)
+    wait_until(2, "10:00")
+    set_time(team.sam, grant.thanks, at("08:30"))
+    expect standings(team)
+      == ["Thanks withdrawn spoiler", "Grant story published", "Roundup ready", "Recap ready"]
+
+    team.lead.send(choosing(team.lead, grant.id, grant.thanks))
+    expect standings(team)
+      == ["Thanks withdrawn", "Grant story published", "Roundup withdrawn spoiler", "Recap ready"]
+
+    mark_ready(team.sam, grant.thanks)
+    mark_published(team.sam, grant.thanks)
+    expect standings(team)
+      == ["Thanks published", "Grant story published", "Roundup withdrawn", "Recap ready"]
   })
 }
 

@@ -1,4 +1,4 @@
-import server/scenarios { anonymous, wait }
+import server/scenarios { anonymous }
 import ./account { signed_in }
 import ./main { play }
 import ./office {

@@ -163,6 +163,19 @@ fn once_mail_is_sent() -> Checkpoint {
   checkpoint()
 }
 
+// Each post's mark in the order of the calendar, and whether it's a spoiler.
+pub fn standings(team: Office) -> List<Text> {
+  shown = plan_of(team.lead)
+  shown.posts_where(_ => true).map(post => {
+    "{post.title} {post.stage.name}{if shown.is_spoiler(post) { " spoiler" } else { "" }}"
+  })
+}
+
+// The standings that a launch starts with.
+pub const all_ready: List<Text> = [
+  "Grant story ready", "Thanks ready", "Roundup ready", "Recap ready",
+]
+
 // How long it is until this time of a day in March, in UTC.
 fn until(day: Int, time_of_day: Duration) -> Duration {
   Duration.from_ms((march(day).start_of_day() + time_of_day).ms() - checkpoint().at)

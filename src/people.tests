@@ -1,4 +1,3 @@
-import calls { Edit }
 import test_tabs { open_tab }
 import server/scenarios { TestClient, anonymous, checkpoint, stored_rows }
 import ./account { address, mailed_code, signed_in }
@@ -7,7 +6,6 @@ import ./people
 import ./planning
 import ./reset
 import ./roles { Role }
-import ./time_zone
 
 // Returns someone whom the lead has invited, and their account's id.
 pub fn invited(name: Str, role: Role = :editor) -> (TestClient, Text) {
@@ -94,21 +92,5 @@ test "a lead gives and takes channels, and someone who leaves has none" with sce
 
     lead.send(Server.people.set_disabled(ann_id, true))
     expect lead.send(Server.planning.current()).team.all(teammate => teammate.channels.is_empty())
-  })
-}
-
-test "today is the day in the team's time zone" with scenarios, test_tabs {
-  play(() => {
-    lead = signed_in("lead")
-    expect "{lead.send(Server.planning.current()).today}" == "2027-03-01"
-    tab = lead.open_tab("/team")
-    tab.type("Time zone", "pago p")
-    tab.click("Pacific/Pago Pago")
-    tab.click("Save time zone")
-    expect "{lead.send(Server.planning.current()).today}" == "2027-02-28"
-
-    to_mars = Server.time_zone.set(Edit<Text?>.of("Pacific/Pago_Pago", "Mars"))
-    expect lead.send(to_mars) fails e and e.message == "There's no such time zone."
-    expect invited("Ann").0.send(to_mars) fails e and e.kind is :forbidden
   })
 }

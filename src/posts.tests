@@ -220,7 +220,7 @@ test "a Team screen that's out of date can't give a channel, and so a post, to s
   })
 }
 
-// ## Copies. screens/copies.tests has the owner's cases.
+// ## Copies. screens/copies.tests has the page's side of them.
 
 test "a copy is a draft of its maker's own, whatever the original's mark, and nothing else changes" {
   at_the_office(team => {

@@ -1,11 +1,9 @@
 // Nobody outside the team learns anything about any news or post.
 import calls { Edit }
 import test_tabs
-import server/scenarios {
-  Reply, TestClient, anonymous, becomes_true, checkpoint, served_routes, wait,
-}
+import server/scenarios { TestClient, anonymous, becomes_true, checkpoint, served_routes, wait }
 import server/two_worlds
-import ./account { mailed_code }
+import ./account
 import ./main { play }
 import ./office {
   Office, add_news, add_post, add_ready_post, announce, at_the_office, choosing, edit_post,

@@ -4,12 +4,12 @@ import server/scenarios { wait }
 import ../news
 import ../office {
   add_news, add_post, add_ready_post, announce, at_the_office, choosing, march, mark_published,
-  news_of, plan_grant, post_of,
+  news_of, plan_grant,
 }
 
 with scenarios, test_tabs
 
-fn posts_on(tab: BrowserTab, day: Int) -> List<Text> {
+pub fn posts_on(tab: BrowserTab, day: Int) -> List<Text> {
   tab.texts(css("#day-2027-3-{day} .post-chip"))
 }
 
@@ -96,33 +96,5 @@ test "a month is shown in whole weeks, and a day that's still to come starts a p
 
     tab.visit("/?month=9999-12")
     expect tab.texts(css(".day-number")).last() == "31"
-  })
-}
-
-test "an editor drags their own post, and sees what the drop would spoil" {
-  set_time_limit(120s)
-  at_the_office(team => {
-    (gala, story) = announce(team, "Gala", march(10))
-    teaser = add_ready_post(team.sam, "Teaser", march(12), [gala])
-    tab = team.wes.open_tab("/")
-    tab.drag(css(".name", text: "Teaser"), css("#day-2027-3-20"))
-    expect post_of(team.sam, teaser).date == march(12)
-
-    tab.hover(css(".name", text: "Gala story"))
-    tab.pointer_down()
-    tab.point_at(css("#day-2027-3-17"), 60.0, 60.0)
-    expect posts_on(tab, 12) == ["Teaser Not before Mar 18"]
-    tab.pointer_up()
-    expect post_of(team.wes, story).date == march(10)
-    tab.click("Move it")
-    expect posts_on(tab, 17) == ["Gala story Draft"] and tab.address() == "/"
-
-    sams_tab = team.sam.open_tab("/")
-    sams_tab.hover(css(".name", text: "Teaser"))
-    sams_tab.pointer_down()
-    sams_tab.point_at(css("#day-2027-3-18"), 60.0, 60.0)
-    expect sams_tab.count(css(".day.under-wraps")) == 17
-    sams_tab.pointer_up()
-    expect posts_on(sams_tab, 18) == ["Teaser Check again"]
   })
 }

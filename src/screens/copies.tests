@@ -1,6 +1,6 @@
-// The owner's cases, in which an editor starts from a post that's already there.
+// Copying a post from its "More" menu. ../posts.tests has the server's side of that.
 import test_tabs { BrowserTab, css }
-import server/scenarios { TestClient, checkpoint, wait }
+import server/scenarios { TestClient, wait }
 import ../history
 import ../office {
   Grant, Office, at, at_the_office, edit_post, mailed, march, mark_published, mark_ready,

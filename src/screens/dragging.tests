@@ -1,10 +1,12 @@
+// Dragging a post on the calendar.
 import test_tabs { BoundingBox, BrowserTab, css }
 import server/scenarios { wait }
 import ../history
 import ../office {
-  Office, add_news, add_post, add_ready_post, announce, at, at_the_office, choosing, march,
-  mark_ready, post_of, set_time,
+  Office, add_news, add_post, add_ready_post, announce, at, at_the_office, choosing, mailed, march,
+  mark_ready, move_post, plan_launch, post_of, set_time, slot, standings,
 }
+import ./calendar { posts_on }
 
 with scenarios, test_tabs
 
@@ -18,6 +20,83 @@ fn pick_up(tab: BrowserTab, title: Str) {
 }
 
 fn outlined(tab: BrowserTab) -> List<Text> { tab.texts(css(".day.target .day-number")) }
+
+// ## What a drag shows, and what the drop does
+
+test "an editor drags their own post, and sees what the drop would spoil" {
+  set_time_limit(120s)
+  at_the_office(team => {
+    (gala, story) = announce(team, "Gala", march(10))
+    teaser = add_ready_post(team.sam, "Teaser", march(12), [gala])
+    tab = team.wes.open_tab("/")
+    tab.drag(css(".name", text: "Teaser"), day(20))
+    expect post_of(team.sam, teaser).date == march(12)
+
+    pick_up(tab, "Gala story")
+    tab.point_at(day(17), 60.0, 60.0)
+    expect posts_on(tab, 12) == ["Teaser Not before Mar 18"]
+    tab.pointer_up()
+    expect post_of(team.wes, story).date == march(10)
+    tab.click("Move it")
+    expect posts_on(tab, 17) == ["Gala story Draft"] and tab.address() == "/"
+
+    sams_tab = team.sam.open_tab("/")
+    pick_up(sams_tab, "Teaser")
+    sams_tab.point_at(day(18), 60.0, 60.0)
+    expect sams_tab.count(css(".day.under-wraps")) == 17
+    sams_tab.pointer_up()
+    expect posts_on(sams_tab, 18) == ["Teaser Check again"]
+  })
+}
+
+test "a dragged reveal keeps its time, and its followers keep theirs where that's safe" {
+  set_time_limit(120s)
+  at_the_office(team => {
+    (grant, recap) = plan_launch(team)
+    tab = team.wes.open_tab("/")
+    tab.drag(css(".name", text: "Grant story"), day(4))
+    expect tab.is_visible("Move “Grant story” to Thu, Mar 4, 09:00?")
+    tab.click("Move it")
+    ids = [grant.story, grant.thanks, grant.roundup, recap]
+    expect ids.map(id => post_of(team.wes, id).slot())
+      == [slot(4, "09:00"), slot(2, "09:15"), slot(2, "12:00"), slot(3)]
+    expect standings(team) == [
+      "Thanks withdrawn spoiler",
+      "Roundup withdrawn spoiler",
+      "Recap withdrawn spoiler",
+      "Grant story ready",
+    ]
+    expect mailed(grant.since) == ["nia", "sam"]
+
+    team.sam.open_tab("/desk").click("Move to Thu, Mar 4, 09:15")
+    desk = team.nia.open_tab("/desk")
+    desk.click("Move to Thu, Mar 4, 12:00")
+    desk.click("Move to Thu, Mar 4, 09:01")
+    expect ids.map(id => post_of(team.wes, id).slot())
+      == [slot(4, "09:00"), slot(4, "09:15"), slot(4, "12:00"), slot(4, "09:01")]
+    expect standings(team)
+      == ["Grant story ready", "Recap withdrawn", "Thanks withdrawn", "Roundup withdrawn"]
+  })
+}
+
+test "a reveal's day isn't shaded if it has a time, except for a post that's too early on it" {
+  set_time_limit(120s)
+  at_the_office(team => {
+    (grant, _) = plan_launch(team)
+    move_post(team.wes, grant.story, march(8))
+    tab = team.nia.open_tab("/news")
+    expect tab.attribute(css("article .under-wraps"), "style") == "width: 20%;"
+    tab.visit("/?only={grant.id}")
+    expect tab.count(css(".day.under-wraps")) == 7
+
+    (title, shaded) = each(("Roundup", 7), ("Recap", 8))
+    pick_up(tab, title)
+    tab.point_at(day(9), 60.0, 60.0)
+    expect tab.count(css(".in-hand")) == 1 and tab.count(css(".day.under-wraps")) == shaded
+  })
+}
+
+// ## Where a post lands
 
 // Wes's ready "Gala story" is on March 25, and he has scrolled a short window to its end.
 fn gala_in_a_short_window(team: Office) -> (Text, BrowserTab) {
@@ -109,25 +188,6 @@ test "a post lands on the day that has been scrolled under it" {
   })
 }
 
-test "a drag is stopped once if its post is made a reveal while it's held" {
-  set_time_limit(120s)
-  at_the_office(team => {
-    (gala, issue) = (add_news(team.lead, "Gala"), add_ready_post(team.nia, "Issue", march(20)))
-    tab = team.nia.open_tab("/")
-    pick_up(tab, "Issue")
-    tab.point_at(day(9), 60.0, 60.0)
-    team.lead.send(choosing(team.lead, gala, issue))
-    wait(3s)
-    tab.pointer_up()
-    expect post_of(team.nia, issue).date == march(20) and tab.is_visible(told_of_change)
-
-    tab.drag(css(".name", text: "Issue"), day(9))
-    expect post_of(team.nia, issue).date == march(9)
-  })
-}
-
-// ## Whatever the pointer is over
-
 // The bar at the top stays in the window's corner, so points in it are points in the window.
 const top_bar = css(".shell > header")
 
@@ -215,7 +275,24 @@ test "a drag keeps up with whatever shifts the calendar under a pointer that sta
   })
 }
 
-// ## Whatever happens to the post while it's held
+// ## When the post changes while it's held
+
+test "a drag is stopped once if its post is made a reveal while it's held" {
+  set_time_limit(120s)
+  at_the_office(team => {
+    (gala, issue) = (add_news(team.lead, "Gala"), add_ready_post(team.nia, "Issue", march(20)))
+    tab = team.nia.open_tab("/")
+    pick_up(tab, "Issue")
+    tab.point_at(day(9), 60.0, 60.0)
+    team.lead.send(choosing(team.lead, gala, issue))
+    wait(3s)
+    tab.pointer_up()
+    expect post_of(team.nia, issue).date == march(20) and tab.is_visible(told_of_change)
+
+    tab.drag(css(".name", text: "Issue"), day(9))
+    expect post_of(team.nia, issue).date == march(9)
+  })
+}
 
 type Meanwhile = gains_a_reveal | loses_its_reveal | swaps_its_reveal | is_retimed | others_change
 

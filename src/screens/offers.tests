@@ -1,9 +1,9 @@
-// What "Move to" and the form's "Use" offer once a reveal is out.
+// What "Move to" and the form's "Use" offer.
 import test_tabs { css }
 import server/scenarios { wait }
 import ../office {
-  add_post, at_the_office, copy_post, march, mark_published, move_post, plan_launch, post_of, slot,
-  wait_until,
+  add_news, add_post, announce, at_the_office, choosing, copy_post, edit_post, march,
+  mark_published, mark_ready, move_post, plan_launch, post_of, slot, wait_until,
 }
 
 with scenarios, test_tabs
@@ -79,5 +79,53 @@ test "an offer for a later day can be for any time of that day" {
       expect tab.texts(css(".verdict button")) == ["Move to Thu, Mar 4, {time}"]
       expect tab.texts(css(".verdict p"))[0] == "Wes reveals “Grant” on Thu, Mar 4, 09:00."
     }
+  })
+}
+
+test "the form offers the first safe minute, unless the time that's typed is safe that day" {
+  at_the_office(team => {
+    _ = plan_launch(team)
+    (typed, offered) = each(("", "09:01"), ("09:00", "09:01"), ("17:30", "17:30"))
+    tab = team.sam.open_tab("/new-post?date=2027-03-01")
+    tab.click("Grant")
+    tab.type("Time", typed)
+    wait(2m)  // The page hears of each new minute, which mustn't disturb the form.
+    tab.click("Use Tue, Mar 2, {offered}")
+    expect tab.value("Time") == offered and tab.is_visible("Safe on Tue, Mar 2, {offered}")
+  })
+}
+
+test "if the earliest safe date has passed, today is offered instead" {
+  at_the_office(team => {
+    (gala, story) = announce(team, "Gala", march(1))
+    mark_ready(team.wes, story)
+    mark_published(team.wes, story)
+    teaser = add_post(team.sam, "Teaser", march(1), [gala])
+    wait(72h)
+    tab = team.sam.open_tab("/posts/{teaser}")
+    expect tab.is_visible("Move to Thu, Mar 4")
+    tab.click("Edit")
+    expect tab.is_visible("Use Thu, Mar 4")
+  })
+}
+
+test "posts that wait for each other aren't offered a move, and put their followers at risk" {
+  at_the_office(team => {
+    ((grant, _), gala) = (plan_launch(team), add_news(team.lead, "Gala"))
+    team.lead.send(choosing(team.lead, gala, grant.roundup))
+    edit_post(team.wes, grant.story, typed => typed.mentions.push(gala))
+    tab = team.wes.open_tab("/")
+    for path in [Text("/desk"), "/posts/{grant.story}", "/posts/{grant.story}/edit"] {
+      tab.visit(path)
+      expect tab.count(css(".spoilers, .verdict.unsafe")) == 1
+      expect tab.has_text(css(".caution"), "This post and “Roundup” each have to follow the other")
+      expect tab.count(css(".spoilers button, .verdict button")) == 0
+    }
+
+    tab.visit("/")
+    expect tab.texts(css(".post-chip"))[1] == "09:15 Thanks Ready, but at risk"
+    tab.visit("/posts")
+    expect tab.texts(css("tbody tr"))[1]
+      == "Thanks Tue, Mar 2, 09:15 Tue, Mar 2, 09:01 Ready, but at risk Social Sam"
   })
 }

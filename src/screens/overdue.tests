@@ -1,8 +1,10 @@
+// What the screens show when a reveal hasn't gone out on time.
 import test_tabs { css }
-import server/scenarios { wait }
+import server/scenarios
 import ../office {
-  add_news, add_post, announce, at_the_office, choosing, edit_post, march, mark_published,
-  plan_grant, plan_launch, take_mark_back, wait_until,
+  add_news, add_post, add_ready_post, all_ready, announce, at, at_the_office, choosing, edit_post,
+  mailed, march, mark_published, mark_ready, plan_grant, plan_launch, post_of, set_time, standings,
+  take_mark_back, wait_until,
 }
 
 with scenarios, test_tabs
@@ -122,5 +124,81 @@ test "a spoiler keeps each warning that its red lines don't give" {
     tab.visit("/posts/{grant.thanks}")
     expect tab.has_text(css(".verdict.unsafe"), "Wes was due to reveal “Grant”")
     expect tab.has_text(css(".caution"), "“Grant story”, which is too early itself")
+  })
+}
+
+test "when a reveal is ten minutes late, all of that day's followers lose their marks" {
+  at_the_office(team => {
+    (grant, recap) = plan_launch(team)
+    wait_until(2, "09:09")
+    tab = team.nia.open_tab("/")
+    expect standings(team) == all_ready
+      and tab.texts(css(".state")) == List<Text>.filled(4, "Ready")
+
+    wait_until(2, "09:11")
+    expect tab.texts(css(".state"))
+      == ["Overdue", "Not before Mar 3", "Not before Mar 3", "Ready, but at risk"]
+    expect standings(team) == [
+      "Grant story ready",
+      "Thanks withdrawn spoiler",
+      "Roundup withdrawn spoiler",
+      "Recap ready",
+    ]
+    tab.visit("/posts/{recap}")
+    expect tab.has_text(css(".caution"), "was due on Tue, Mar 2, 09:00 and isn't marked published")
+
+    expect mailed(grant.since) == ["nia", "sam", "wes"]
+    for secret in ["Grant", "Thanks", "Roundup", "Mar 2,", "09:15", "12:00"] {
+      expect grant.since.outgoing_calls("MAIL").all(mail => not mail.contains(secret))
+    }
+
+    expect grant.since.outgoing_calls("MAIL")
+      .all(mail => not mail.body.bytes.any(byte => byte.is_digit()))
+
+    wait_until(2, "09:13")
+    mark_published(team.wes, grant.story)
+    expect standings(team)
+      == ["Grant story published", "Thanks withdrawn", "Roundup withdrawn", "Recap ready"]
+  })
+}
+
+test "within those ten minutes, only a follower that's due loses its mark" {
+  at_the_office(team => {
+    (grant, _) = plan_launch(team)
+    set_time(team.sam, grant.thanks, at("09:03"))
+    wait_until(2, "09:02")
+    expect standings(team) == all_ready
+    wait_until(2, "09:04")
+    expect standings(team)
+      == ["Grant story ready", "Thanks withdrawn spoiler", "Roundup ready", "Recap ready"]
+    expect mailed(grant.since) == ["sam", "wes"]
+    expect mark_ready(team.sam, grant.thanks) fails e and e.message.contains("would give news away")
+
+    wait_until(2, "09:06")
+    expect team.sam.open_tab("/posts/{grant.thanks}").texts(css(".verdict p")) == [
+      "Wes was due to reveal “Grant” on Tue, Mar 2, 09:00, and hasn't marked that published.",
+      "Earliest safe date: Tue, Mar 2, 09:07",
+    ]
+
+    wait_until(2, "09:07")
+    mark_published(team.wes, grant.story)
+    wait_until(2, "11:00")
+    expect post_of(team.nia, grant.roundup).stage is :ready
+      and mailed(grant.since) == ["sam", "wes"]
+  })
+}
+
+test "a post behind an overdue reveal gets a red line, with no warning box or Mark published" {
+  set_time_limit(120s)
+  at_the_office(team => {
+    (gala, _) = announce(team, "Gala", march(1))
+    teaser = add_ready_post(team.sam, "Teaser", march(2), [gala])
+    wait_until(1, "23:59")
+    tab = team.sam.open_tab("/posts/{teaser}")
+    expect not tab.is_visible("Mark published")
+    wait_until(2, "00:04")
+    expect tab.count(css(".caution")) == 0
+    expect tab.has_text(css(".verdict.unsafe"), "Wes was due to reveal “Gala” on Mon, Mar 1")
+    expect not tab.is_visible("Mark published")
   })
 }

@@ -2,7 +2,7 @@ import test_tabs { css }
 import server/scenarios { becomes_true, wait }
 import ../office {
   add_post, add_ready_post, announce, at_the_office, choosing, editor, march, move_post, plan_of,
-  post_of, wait_until,
+  post_of,
 }
 
 with scenarios, test_tabs
@@ -41,21 +41,6 @@ test "a reveal lists the posts that follow it, and other editors can only copy i
     expect tab.count(css("main button, main .button")) == 1
     tab.click("More")
     expect tab.texts(css("[role=menuitem]")) == ["Copy to Social"]
-  })
-}
-
-test "an editor is warned of an overdue reveal, and told why they can't publish" {
-  set_time_limit(120s)
-  at_the_office(team => {
-    (gala, _) = announce(team, "Gala", march(1))
-    teaser = add_ready_post(team.sam, "Teaser", march(2), [gala])
-    wait_until(1, "23:59")
-    tab = team.sam.open_tab("/posts/{teaser}")
-    expect not tab.is_visible("Mark published")
-    wait_until(2, "00:04")
-    expect tab.count(css(".caution")) == 0
-    expect tab.has_text(css(".verdict.unsafe"), "Wes was due to reveal “Gala” on Mon, Mar 1")
-    expect not tab.is_visible("Mark published")
   })
 }
 

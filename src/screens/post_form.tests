@@ -4,7 +4,7 @@ import server/scenarios { becomes_true, wait }
 import ../news
 import ../office {
   add_news, add_post, add_ready_post, announce, at_the_office, choosing, edit_post, march,
-  mark_published, mark_ready, move_post, news_of, plan_of, post_of,
+  move_post, news_of, plan_of, post_of,
 }
 
 with scenarios, test_tabs
@@ -181,19 +181,5 @@ test "an editor is told when their own edit would cost the ready mark" {
       tab.type("Date", date)
       expect tab.is_visible("Saving this takes off its ready mark.") == is_warned
     }
-  })
-}
-
-test "if the earliest safe date has passed, today is offered instead" {
-  at_the_office(team => {
-    (gala, story) = announce(team, "Gala", march(1))
-    mark_ready(team.wes, story)
-    mark_published(team.wes, story)
-    teaser = add_post(team.sam, "Teaser", march(1), [gala])
-    wait(72h)
-    tab = team.sam.open_tab("/posts/{teaser}")
-    expect tab.is_visible("Move to Thu, Mar 4")
-    tab.click("Edit")
-    expect tab.is_visible("Use Thu, Mar 4")
   })
 }

@@ -1,8 +1,9 @@
+// Posts that have a time of day, as when a launch fits in one morning.
 import test_tabs { css }
-import server/scenarios { wait }
+import server/scenarios
 import ../office {
-  add_post, add_ready_post, at_the_office, march, mark_published, move_post, plan_launch, plan_of,
-  post_of, slot, wait_until,
+  Office, add_post, add_ready_post, at, at_the_office, mailed, march, mark_published, plan_launch,
+  plan_of, post_of, set_time, slot, standings, wait_until,
 }
 
 with scenarios, test_tabs
@@ -83,33 +84,70 @@ test "an open desk shows a post falling due at its time, and overdue ten minutes
   })
 }
 
-test "the form offers the first safe minute, unless the time that's typed is safe that day" {
+// The earliest safe dates that the Posts table gives to the three followers.
+fn earliest_dates(team: Office) -> List<Text> {
+  tab = team.lead.open_tab("/posts")
+  shown = tab.texts(css("tbody tr > :nth-child(3)")).filter(text => text != "Any day")
+  tab.close()
+  shown
+}
+
+fn thrice(text: Text) -> List<Text> { List.filled(3, text) }
+
+test "a launch goes out in one morning, with no mark withdrawn and no mail" {
   at_the_office(team => {
-    _ = plan_launch(team)
-    (typed, offered) = each(("", "09:01"), ("09:00", "09:01"), ("17:30", "17:30"))
-    tab = team.sam.open_tab("/new-post?date=2027-03-01")
-    tab.click("Grant")
-    tab.type("Time", typed)
-    wait(2m)  // The page hears of each new minute, which mustn't disturb the form.
-    tab.click("Use Tue, Mar 2, {offered}")
-    expect tab.value("Time") == offered and tab.is_visible("Safe on Tue, Mar 2, {offered}")
+    Office { lead, nia, wes, sam } = team
+    (grant, _) = plan_launch(team)
+    expect earliest_dates(team) == thrice("Tue, Mar 2, 09:01")
+    _ = add_post(sam, "Tip", march(2))
+    tab = sam.open_tab("/")
+    expect tab.texts(css("#day-2027-3-2 .name")) == ["Grant story", "Thanks", "Roundup", "Tip"]
+    tab.close()  // The simulator takes an idle tab's polls in a jump of hours for a loop.
+    expect set_time(lead, grant.story, at("08:00")) fails e and e.kind is :forbidden
+
+    wait_until(2, "08:59")
+    expect mark_published(wes, grant.story) fails e and e.message.contains("time hasn't come yet")
+    wait_until(2, "09:08")
+    mark_published(wes, grant.story)
+    wait_until(2, "09:15")
+    mark_published(sam, grant.thanks)
+    wait_until(2, "12:00")
+    mark_published(nia, grant.roundup)
+    expect standings(team) == [
+      "Grant story published",
+      "Thanks published",
+      "Roundup published",
+      "Tip draft",
+      "Recap ready",
+    ]
+    expect mailed(grant.since).is_empty()
+    expect set_time(wes, grant.story, at("08:00")) fails e and e.message.contains("is published")
   })
 }
 
-test "a reveal's day isn't shaded if it has a time, except for a post that's too early on it" {
-  set_time_limit(120s)
+test "changing or clearing a reveal's time is previewed, and withdraws the marks that it overtakes" {
   at_the_office(team => {
     (grant, _) = plan_launch(team)
-    move_post(team.wes, grant.story, march(8))
-    tab = team.nia.open_tab("/news")
-    expect tab.attribute(css("article .under-wraps"), "style") == "width: 20%;"
-    tab.visit("/?only={grant.id}")
-    expect tab.count(css(".day.under-wraps")) == 7
+    tab = team.wes.open_tab("/posts/{grant.story}/edit")
+    tab.type("Time", "09:15")
+    expect tab.texts(css(".impact li"))
+      == ["Thanks Tue, Mar 2, 09:15 · Social · Sam Loses its ready mark"]
+    tab.click("Save post")
+    expect standings(team)
+      == ["Grant story ready", "Thanks withdrawn spoiler", "Roundup ready", "Recap ready"]
+    expect earliest_dates(team) == thrice("Tue, Mar 2, 09:16") and mailed(grant.since) == ["sam"]
+    tab.visit("/")
+    expect tab.texts(css(".post-chip.spoiler")) == ["09:15 Thanks Not before Mar 2, 09:16"]
 
-    (title, shaded) = each(("Roundup", 7), ("Recap", 8))
-    tab.hover(css(".name", text: title))
-    tab.pointer_down()
-    tab.point_at(css("#day-2027-3-9"), 60.0, 60.0)
-    expect tab.count(css(".in-hand")) == 1 and tab.count(css(".day.under-wraps")) == shaded
+    for time in [none, some(at("23:59"))] {
+      set_time(team.wes, grant.story, time)
+      expect standings(team) == [
+        "Thanks withdrawn spoiler",
+        "Roundup withdrawn spoiler",
+        "Grant story ready",
+        "Recap ready",
+      ]
+      expect earliest_dates(team) == thrice("Wed, Mar 3")
+    }
   })
 }
