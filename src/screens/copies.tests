@@ -3,8 +3,8 @@ import test_tabs { BrowserTab, css }
 import server/scenarios { TestClient, wait }
 import ../history
 import ../office {
-  Grant, Office, at, at_the_office, edit_post, mailed, march, mark_published, mark_ready,
-  plan_launch, plan_of, post_of, seen, set_time, slot, wait_until,
+  Grant, Office, add_news, at, at_the_office, choosing, edit_post, mailed, march, mark_published,
+  mark_ready, plan_launch, plan_of, post_of, seen, set_time, slot, wait_until,
 }
 import ../people { id_of }
 import ../posts
@@ -89,6 +89,22 @@ test "a copy of a spoiler is a spoiler, but has lost no mark" {
     tab.visit("/desk")
     expect tab.texts(css(".spoilers .row")) == ["Thanks Spoiler"]
     expect not tab.screen().contains("withdrawn") and mailed(grant.since) == ["sam"]
+  })
+}
+
+test "a copy of a post that reveals two pieces of news has to wait for both" {
+  at_the_office(team => {
+    ((grant, _), gala) = (plan_launch(team), add_news(team.lead, "Gala"))
+    team.lead.send(choosing(team.lead, gala, grant.story))
+    tab = open_menu(team.sam, grant.story)
+    _ = choose(tab, "Copy to Social")
+    expect tab.texts(css(".mentioned a")) == ["Grant", "Gala"]
+    expect tab.texts(css(".verdict.unsafe p")) == [
+      "Wes reveals “Grant” on Tue, Mar 2, 09:00.",
+      "Wes reveals “Gala” on Tue, Mar 2, 09:00.",
+      "Earliest safe date: Tue, Mar 2, 09:01",
+    ]
+    expect tab.texts(css(".verdict button")) == ["Move to Tue, Mar 2, 09:01"]
   })
 }
 

@@ -4,7 +4,7 @@ import server/scenarios { wait }
 import ../history
 import ../office {
   Office, add_news, add_post, add_ready_post, announce, at, at_the_office, choosing, mailed, march,
-  mark_ready, move_post, plan_launch, post_of, set_time, slot, standings,
+  mark_ready, move_post, plan_launch, post_of, set_time, slot, standings, wait_until,
 }
 import ./calendar { posts_on }
 
@@ -76,6 +76,49 @@ test "a dragged reveal keeps its time, and its followers keep theirs where that'
       == [slot(4, "09:00"), slot(4, "09:15"), slot(4, "12:00"), slot(4, "09:01")]
     expect standings(team)
       == ["Grant story ready", "Recap withdrawn", "Thanks withdrawn", "Roundup withdrawn"]
+  })
+}
+
+test "a slip's question reaches one step, and a post that's further on is only put at risk" {
+  set_time_limit(120s)
+  at_the_office(team => {
+    ((_, recap), gala) = (plan_launch(team), add_news(team.lead, "Gala"))
+    team.lead.send(choosing(team.lead, gala, recap))
+    _ = add_ready_post(team.sam, "Hint", march(4), [gala])
+    tab = team.wes.open_tab("/")
+    tab.drag(css(".name", text: "Grant story"), day(8))
+    expect tab.is_visible(
+      "If you do, Sam's “Thanks”, Nia's “Roundup”, and Nia's “Recap” would give news away, and 3 ready marks would be withdrawn."
+    )
+    tab.click("Move it")
+    expect posts_on(tab, 4) == ["Hint Ready, but at risk"]
+
+    tab.click("Posts")
+    tab.click("Filter by Status")
+    tab.click("Ready")
+    expect tab.texts(css("tbody a")) == ["Hint", "Grant story"]
+  })
+}
+
+test "a slip isn't asked about again if another post is marked ready meanwhile" {
+  set_time_limit(120s)
+  at_the_office(team => {
+    (grant, _) = plan_launch(team)
+    tab = team.wes.open_tab("/")
+    tab.drag(css(".name", text: "Grant story"), day(4))
+    expect tab.has_text(css("dialog[open]"), "3 ready marks would be withdrawn")
+    _ = add_ready_post(team.sam, "Photo", march(3), [grant.id])
+    wait(3s)  // for the page to hear of it
+    tab.click("Move it")
+    expect tab.count(css("dialog[open]")) == 0
+    expect standings(team) == [
+      "Thanks withdrawn spoiler",
+      "Roundup withdrawn spoiler",
+      "Recap withdrawn spoiler",
+      "Photo withdrawn spoiler",
+      "Grant story ready",
+    ]
+    expect mailed(grant.since) == ["nia", "sam"]
   })
 }
 
@@ -166,6 +209,24 @@ test "a finger drops a post on a day, and not on the day behind a phone's bottom
       tab.finger_up()
       expect post_of(team.sam, photo).date == march(lands_on) and tab.address() == "/"
     }
+  })
+}
+
+test "a post with no date can't be dropped on a day that has passed, but can on next month's" {
+  set_time_limit(120s)
+  at_the_office(team => {
+    (grant, _) = plan_launch(team)
+    idea = add_post(team.sam, "Idea", none, [grant.id])
+    wait_until(2, "08:00", jumps: 1)
+    tab = team.sam.open_tab("/")
+    tab.resize(1280, 1200)
+    tab.drag(css(".tray .name", text: "Idea"), day(1))
+    expect post_of(team.sam, idea).date is none
+
+    tab.drag(css(".tray .name", text: "Idea"), css("#day-2027-4-2"))
+    expect tab.is_visible("Moved to Fri, Apr 2.")
+    tab.visit("/posts/{idea}")
+    expect tab.texts(css(".history p")) == ["Sam scheduled it for Fri, Apr 2.", "Sam added it."]
   })
 }
 

@@ -3,7 +3,7 @@ import test_tabs { css }
 import server/scenarios { wait }
 import ../office {
   add_news, add_post, announce, at_the_office, choosing, copy_post, edit_post, march,
-  mark_published, mark_ready, move_post, plan_launch, post_of, slot, wait_until,
+  mark_published, mark_ready, move_post, plan_launch, post_of, set_time, slot, wait_until,
 }
 
 with scenarios, test_tabs
@@ -45,6 +45,35 @@ test "an open page's offer keeps up with the clock, and what's saved is what it 
     wait_until(2, "09:03")
     tab.click("Move to Tue, Mar 2, 09:03")
     expect post_of(team.sam, id).slot() == slot(2, "09:03")
+  })
+}
+
+test "an open page offers the day's last minute, and then the post's own time the next day" {
+  at_the_office(team => {
+    (grant, _) = plan_launch(team)
+    wait_until(2, "09:00")
+    mark_published(team.wes, grant.story)
+    id = copy_post(team.sam, grant.story)
+    wait_until(2, "23:59")
+    tab = team.sam.open_tab("/posts/{id}")
+    expect tab.texts(css(".verdict button")) == ["Move to Tue, Mar 2, 23:59"]
+    wait_until(3, "00:00")
+    expect tab.texts(css(".verdict button")) == ["Move to Wed, Mar 3, 09:00"]
+  })
+}
+
+test "after a reveal that went out with no time, the offer is for the next day" {
+  at_the_office(team => {
+    (grant, _) = plan_launch(team)
+    set_time(team.wes, grant.story, none)
+    wait_until(2, "10:00")
+    mark_published(team.wes, grant.story)
+    tab = team.sam.open_tab("/posts/{grant.thanks}")
+    expect tab.texts(css(".verdict.unsafe p")) == [
+      "“Grant” has been out since Tue, Mar 2, but this post isn't scheduled after that.",
+      "Earliest safe date: Wed, Mar 3",
+    ]
+    expect tab.texts(css(".verdict button")) == ["Move to Wed, Mar 3, 09:15"]
   })
 }
 

@@ -1,9 +1,10 @@
 import test_tabs { css }
 import server/scenarios { becomes_true, wait }
 import ../office {
-  add_post, add_ready_post, announce, at_the_office, choosing, editor, march, move_post, plan_of,
-  post_of,
+  Office, add_post, add_ready_post, announce, at_the_office, choosing, editor, mailed, march,
+  move_post, plan_launch, plan_of, post_of, slot,
 }
+import ../people { id_of }
 
 with scenarios, test_tabs
 
@@ -54,6 +55,29 @@ test "a lead hands a post over, and its new editor takes its mark off and delete
     expect post_of(sol, id).stage is :draft
     for label in ["More", "Delete post", "Delete"] { tab.click(label) }
     expect tab.address() == "/" and plan_of(sol).posts.is_empty()
+  })
+}
+
+test "a post that a lead takes, moves and hands back is still ready, and its editor hears twice" {
+  at_the_office(team => {
+    Office { lead, sam, .. } = team
+    (grant, _) = plan_launch(team)
+    lead.send(Server.people.set_channel(id_of(lead, "Lead"), :social, true))
+    tab = lead.open_tab("/posts/{grant.thanks}")
+    for label in ["More", "Hand over to Lead", "Edit"] { tab.click(label) }
+    tab.type("Date", "2027-03-04")
+    for label in ["Save post", "More", "Hand over to Sam"] { tab.click(label) }
+
+    post = post_of(sam, grant.thanks)
+    expect post.is_mine and post.stage is :ready and post.slot() == slot(4, "09:15")
+    expect tab.texts(css(".history p")) == [
+      "Lead handed it over to Sam.",
+      "Lead moved it from Tue, Mar 2, 09:15 to Thu, Mar 4, 09:15.",
+      "Lead handed it over to Lead.",
+      "Sam marked it ready.",
+      "Sam added it.",
+    ]
+    expect mailed(grant.since) == ["sam", "sam"]
   })
 }
 

@@ -42,6 +42,16 @@ test "the table says that a post is at risk where the calendar does" with scenar
   })
 }
 
+test "sorting by Date downward reverses the days, but not the times within one"
+    with scenarios, test_tabs {
+  at_the_office(team => {
+    _ = plan_launch(team)
+    tab = team.nia.open_tab("/posts")
+    tab.click("Date")
+    expect tab.texts(css("tbody a")) == ["Recap", "Grant story", "Thanks", "Roundup"]
+  })
+}
+
 fn found_by(tab: BrowserTab, search: Str) -> List<Text> {
   tab.type("Search", search)
   wait(1s)
