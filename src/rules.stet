@@ -1,9 +1,79 @@
-// The conditions about posts that state.stet holds every change to. In each of them, `was` is none
-// for a post that's being added, and `now` for one that's being deleted.
+// The conditions that state.stet holds every change to, under the same headings and names. In each
+// of them, `was` is none for a row that's being added, and `now` for one that's being deleted.
 import time { Date }
+import server/saved_state { Tx }
 import ../share/schedule { Present }
 import ./embargo
+import ./roles
 import ./state { Post, State }
+
+// ## The team
+
+pub fn leads_name_others(before: State, after: State, user_id: Str, is_lead: Bool) -> Bool {
+  is_lead or after.names.all_changes(before.names, (id, _, _) => id == user_id)
+}
+
+pub fn leads_set_channels_and_zone(before: State, after: State, is_lead: Bool) -> Bool {
+  is_lead
+    or (after.time_zone == before.time_zone
+      and after.channels.all_changes(before.channels, (_, _, _) => false))
+}
+
+// A slip is shown to a post's editor, so that has to be someone on the team.
+pub fn editors_are_on_the_team(before: State, after: State) -> Bool {
+  State { names, channels, posts, .. } = after
+  handed_properly = posts.all_changes(before.posts, (_, was, now) => {
+    post = now else return true
+    was?.editor_id == post.editor_id or after.channels_of(post.editor_id).has(post.channel)
+  })
+
+  handed_properly
+    and channels.all_changes(before.channels, (id, _, given) => given is none or names.has(id))
+    and names.all_changes(before.names, (id, _, name) => {
+      name is not none or not (channels.has(id) or after.has_posts(id))
+    })
+}
+
+pub fn no_channel_for_the_disabled(before: State, after: State, tx: Tx) -> Bool {
+  after.channels.all_changes(before.channels, (id, _, given) => {
+    given is none or tx.members.get(id)?.disabled != true
+  })
+}
+
+pub fn invitations_are_from_leads(after: State, tx: Tx) -> Bool {
+  after.invitations.all().values().all(status => {
+    :sent_by(id) = status else return true
+    tx.members.get(id) is some(sender) and roles.is_lead(sender.role) and not sender.disabled
+  })
+}
+
+// ## News and its reveals
+
+pub fn leads_change_news(before: State, after: State, is_lead: Bool) -> Bool {
+  is_lead
+    or (after.news.all_changes(before.news, (_, _, _) => false)
+      and after.reveals.all_changes(before.reveals, (_, _, _) => false))
+}
+
+// Safety goes by ticks, so without this a former reveal could go out ahead of the new one.
+pub fn former_reveals_are_ticked(before: State, after: State) -> Bool {
+  after.reveals.all_changes(before.reveals, (news_id, was, _) => {
+    former_id = was else return true
+    after.posts.get(former_id) is some(former) and former.mentions.has(news_id)
+  })
+}
+
+// A published reveal makes its news count as out, so its editor has to have said that it has it.
+pub fn published_reveals_had_the_news(before: State, after: State) -> Bool {
+  after.reveals.all_changes(before.reveals, (news_id, was, now) => {
+    id = now else return true
+    was == id
+      or after.posts.get(id)?.stage != :published
+      or (before.posts.get(id) is some(post) and post.mentions.has(news_id))
+  })
+}
+
+// ## Adding and changing posts
 
 pub fn added_properly(before: State, after: State, user_id: Str) -> Bool {
   after.posts.all_changes(before.posts, (_, was, now) => {
@@ -37,38 +107,31 @@ pub fn editors_and_ticks_stay(before: State, after: State, user_id: Str, is_lead
   })
 }
 
-// A slip is shown to a post's editor, so that has to be someone on the team.
-pub fn editors_are_on_the_team(before: State, after: State) -> Bool {
-  State { names, channels, posts, .. } = after
-  handed_properly = posts.all_changes(before.posts, (_, was, now) => {
-    post = now else return true
-    was?.editor_id == post.editor_id or after.channels_of(post.editor_id).has(post.channel)
-  })
-
-  handed_properly
-    and channels.all_changes(before.channels, (id, _, given) => given is none or names.has(id))
-    and names.all_changes(before.names, (id, _, name) => {
-      name is not none or not (channels.has(id) or after.has_posts(id))
-    })
-}
-
-// Safety goes by ticks, so without this a former reveal could go out ahead of the new one.
-pub fn former_reveals_are_ticked(before: State, after: State) -> Bool {
-  after.reveals.all_changes(before.reveals, (news_id, was, _) => {
-    former_id = was else return true
-    after.posts.get(former_id) is some(former) and former.mentions.has(news_id)
+pub fn none_backdated(before: State, after: State, today: Date) -> Bool {
+  after.posts.all_changes(before.posts, (_, was, now) => {
+    day = now?.date else return true
+    (was?.date == day and was?.time == now?.time) or day >= today
   })
 }
 
-// A published reveal makes its news count as out, so its editor has to have said that it has it.
-pub fn published_reveals_had_the_news(before: State, after: State) -> Bool {
-  after.reveals.all_changes(before.reveals, (news_id, was, now) => {
-    id = now else return true
-    was == id
-      or after.posts.get(id)?.stage != :published
-      or (before.posts.get(id) is some(post) and post.mentions.has(news_id))
+// A published post can only go back to being a draft. It keeps its ticks, and only gains one for
+// news that it stops revealing.
+pub fn published_posts_stay(before: State, after: State) -> Bool {
+  after.posts.all_changes(before.posts, (id, was, now) => {
+    earlier = was else return true
+    if earlier.stage is not :published { return true }
+    post = now else return false
+    stays_put(earlier, now)
+      and post.stage is :published | :draft
+      and earlier.mentions.all(news_id => post.mentions.has(news_id))
+      and post.mentions.all(news_id => {
+        earlier.mentions.has(news_id)
+          or (before.reveals.get(news_id) == id and after.reveals.get(news_id) != id)
+      })
   })
 }
+
+// ## Marks
 
 pub fn marked_fairly(before: State, after: State, user_id: Str, present: Present) -> Bool {
   after.posts.all_changes(before.posts, (id, was, now) => {
@@ -107,13 +170,6 @@ fn only_a_mark_changed(before: State, after: State, marked_id: Str) -> Bool {
     })
 }
 
-pub fn none_backdated(before: State, after: State, today: Date) -> Bool {
-  after.posts.all_changes(before.posts, (_, was, now) => {
-    day = now?.date else return true
-    (was?.date == day and was?.time == now?.time) or day >= today
-  })
-}
-
 // A ready post may go out as soon as it's due, so by then its news has to be out.
 pub fn ready_in_turn(before: State, after: State, present: Present) -> Bool {
   after.posts.all_changes(before.posts, (id, was, now) => {
@@ -132,22 +188,7 @@ pub fn published_in_turn(before: State, after: State, present: Present) -> Bool 
   })
 }
 
-// A published post can only go back to being a draft. It keeps its ticks, and only gains one for
-// news that it stops revealing.
-pub fn published_posts_stay(before: State, after: State) -> Bool {
-  after.posts.all_changes(before.posts, (id, was, now) => {
-    earlier = was else return true
-    if earlier.stage is not :published { return true }
-    post = now else return false
-    stays_put(earlier, now)
-      and post.stage is :published | :draft
-      and earlier.mentions.all(news_id => post.mentions.has(news_id))
-      and post.mentions.all(news_id => {
-        earlier.mentions.has(news_id)
-          or (before.reveals.get(news_id) == id and after.reveals.get(news_id) != id)
-      })
-  })
-}
+// ## What's true of all the rows
 
 // A post with no ticks is safe even with no date, so the safety rule doesn't cover this.
 pub fn cleared_posts_have_dates(before: State, after: State) -> Bool {

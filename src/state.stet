@@ -137,91 +137,126 @@ pub State is saved_state.Stored {
   // This runs after every change, and nothing is saved if a rule is broken. `stet prove` also shows
   // that no mutation can break one that has a `proved require`.
   fn rules(before: State, after: State, edit tx: saved_state.Tx) {
-    State { names, channels, news, posts: _, reveals, history: _, invitations, time_zone } = after
-    is_lead = roles.is_lead(tx.role)
+    // A new table won't compile until it's listed here, so that its rules aren't forgotten.
+    State {
+      names: _,
+      channels: _,
+      news: _,
+      posts: _,
+      reveals: _,
+      history: _,
+      invitations: _,
+      time_zone: _,
+    } = after
 
-    only_own_name = names.all_changes(before.names, (id, _, _) => id == tx.user_id)
-    kept_names = tx.keeps_rule("only a lead names someone else", is_lead or only_own_name)
-    proved require kept_names
+    (is_lead, present) = (roles.is_lead(tx.role), after.present(tx.now))
 
-    team_is_untouched =
-      time_zone == before.time_zone and channels.all_changes(before.channels, (_, _, _) => false)
-    kept_team =
-      tx.keeps_rule("only a lead sets channels and the time zone", is_lead or team_is_untouched)
-    proved require kept_team
+    // ## The team
 
-    news_is_untouched = news.all_changes(before.news, (_, _, _) => false)
-      and reveals.all_changes(before.reveals, (_, _, _) => false)
-    kept_news =
-      tx.keeps_rule("only a lead changes news and chooses reveals", is_lead or news_is_untouched)
-    proved require kept_news
+    leads_name_others = tx.keeps_rule(
+      "only a lead names someone else",
+      rules.leads_name_others(before, after, tx.user_id, is_lead),
+    )
+    proved require leads_name_others
 
-    added_properly = rules.added_properly(before, after, tx.user_id)
-    kept_channels = tx.keeps_rule("editors add their own posts to their channels", added_properly)
-    proved require kept_channels
+    leads_set_channels_and_zone = tx.keeps_rule(
+      "only a lead sets channels and the time zone",
+      rules.leads_set_channels_and_zone(before, after, is_lead),
+    )
+    proved require leads_set_channels_and_zone
 
-    left_to_editors = rules.left_to_editors(before, after, tx.user_id)
-    kept_posts = tx.keeps_rule("only its editor moves, rewords or deletes a post", left_to_editors)
-    proved require kept_posts
-
-    owners_stay = rules.editors_and_ticks_stay(before, after, tx.user_id, is_lead)
-    kept_owners = tx.keeps_rule("only a lead hands over, and only its editor unticks", owners_stay)
-    proved require kept_owners
-
-    on_the_team = rules.editors_are_on_the_team(before, after)
-    kept_editors = tx.keeps_rule("a post's editor is on the team", on_the_team)
-    proved require kept_editors
+    editors_are_on_the_team =
+      tx.keeps_rule("a post's editor is on the team", rules.editors_are_on_the_team(before, after))
+    proved require editors_are_on_the_team
 
     // Stet's library keeps who's disabled, so these two are only checked.
-    none_to_leavers = channels.all_changes(before.channels, (id, _, given) => {
-      given is none or tx.members.get(id)?.disabled != true
-    })
-
-    tx.guard_rule("nobody who's disabled is given a channel", none_to_leavers)
-
-    senders_are_leads = invitations.all().values().all(status => {
-      :sent_by(id) = status else return true
-      tx.members.get(id) is some(sender) and roles.is_lead(sender.role) and not sender.disabled
-    })
-
-    tx.guard_rule("an invitation only lasts while its sender is a lead", senders_are_leads)
-
-    still_ticked = rules.former_reveals_are_ticked(before, after)
-    kept_ticks = tx.keeps_rule("a post that stops being the reveal mentions the news", still_ticked)
-    proved require kept_ticks
-
-    had_the_news = rules.published_reveals_had_the_news(before, after)
-    kept_reveals = tx.keeps_rule(
-      "a published post only becomes the reveal of news that it has ticked",
-      had_the_news,
+    tx.guard_rule(
+      "nobody who's disabled is given a channel",
+      rules.no_channel_for_the_disabled(before, after, tx),
     )
-    proved require kept_reveals
 
-    present = after.present(tx.now)
-    marked_fairly = rules.marked_fairly(before, after, tx.user_id, present)
-    kept_marks = tx.keeps_rule("others only take the mark from an unsafe post", marked_fairly)
-    proved require kept_marks
+    tx.guard_rule(
+      "an invitation only lasts while its sender is a lead",
+      rules.invitations_are_from_leads(after, tx),
+    )
 
-    on_purpose = rules.marked_on_purpose(before, after, present)
-    kept_on_purpose = tx.keeps_rule("a mark is never given as a side effect", on_purpose)
-    proved require kept_on_purpose
+    // ## News and its reveals
 
-    none_backdated = rules.none_backdated(before, after, present.today)
-    kept_days = tx.keeps_rule("no post is scheduled for a past day", none_backdated)
-    proved require kept_days
+    leads_change_news = tx.keeps_rule(
+      "only a lead changes news and chooses reveals",
+      rules.leads_change_news(before, after, is_lead),
+    )
+    proved require leads_change_news
 
-    ready_in_turn = rules.ready_in_turn(before, after, present)
-    kept_waiting =
-      tx.keeps_rule("a post that's due is only ready if its news is out", ready_in_turn)
-    proved require kept_waiting
+    former_reveals_are_ticked = tx.keeps_rule(
+      "a post that stops being the reveal mentions the news",
+      rules.former_reveals_are_ticked(before, after),
+    )
+    proved require former_reveals_are_ticked
 
-    in_turn = rules.published_in_turn(before, after, present)
-    kept_turns = tx.keeps_rule("a post is published in its turn", in_turn)
-    proved require kept_turns
+    published_reveals_had_the_news = tx.keeps_rule(
+      "a published post only becomes the reveal of news that it has ticked",
+      rules.published_reveals_had_the_news(before, after),
+    )
+    proved require published_reveals_had_the_news
 
-    published_stay = rules.published_posts_stay(before, after)
-    kept_published = tx.keeps_rule("a published post stays as it is", published_stay)
-    proved require kept_published
+    // ## Adding and changing posts
+
+    added_properly = tx.keeps_rule(
+      "editors add their own posts to their channels",
+      rules.added_properly(before, after, tx.user_id),
+    )
+    proved require added_properly
+
+    left_to_editors = tx.keeps_rule(
+      "only its editor moves, rewords or deletes a post",
+      rules.left_to_editors(before, after, tx.user_id),
+    )
+    proved require left_to_editors
+
+    editors_and_ticks_stay = tx.keeps_rule(
+      "only a lead hands over, and only its editor unticks",
+      rules.editors_and_ticks_stay(before, after, tx.user_id, is_lead),
+    )
+    proved require editors_and_ticks_stay
+
+    none_backdated = tx.keeps_rule(
+      "no post is scheduled for a past day",
+      rules.none_backdated(before, after, present.today),
+    )
+    proved require none_backdated
+
+    published_posts_stay =
+      tx.keeps_rule("a published post stays as it is", rules.published_posts_stay(before, after))
+    proved require published_posts_stay
+
+    // ## Marks
+
+    marked_fairly = tx.keeps_rule(
+      "others only take the mark from an unsafe post",
+      rules.marked_fairly(before, after, tx.user_id, present),
+    )
+    proved require marked_fairly
+
+    marked_on_purpose = tx.keeps_rule(
+      "a mark is never given as a side effect",
+      rules.marked_on_purpose(before, after, present),
+    )
+    proved require marked_on_purpose
+
+    ready_in_turn = tx.keeps_rule(
+      "a post that's due is only ready if its news is out",
+      rules.ready_in_turn(before, after, present),
+    )
+    proved require ready_in_turn
+
+    published_in_turn = tx.keeps_rule(
+      "a post is published in its turn",
+      rules.published_in_turn(before, after, present),
+    )
+    proved require published_in_turn
+
+    // ## What's true of all the rows
 
     // Every change keeps the links whole and the cleared posts safe, so the two guards in
     // `invariants` never have to refuse one.
@@ -242,13 +277,17 @@ pub State is saved_state.Stored {
 
   // These hold of all the rows, so a new release also tests them on the rows that it starts with.
   fn invariants(before: State, after: State, edit checks: saved_state.Checks) {
-    have_dates = rules.cleared_posts_have_dates(before, after)
-    kept_dates = checks.keeps_rule("a post with no date isn't cleared to go out", have_dates)
-    proved require kept_dates
+    cleared_posts_have_dates = checks.keeps_rule(
+      "a post with no date isn't cleared to go out",
+      rules.cleared_posts_have_dates(before, after),
+    )
+    proved require cleared_posts_have_dates
 
-    times_have_dates = rules.timed_posts_have_dates(before, after)
-    kept_times = checks.keeps_rule("a post with no date has no time", times_have_dates)
-    proved require kept_times
+    timed_posts_have_dates = checks.keeps_rule(
+      "a post with no date has no time",
+      rules.timed_posts_have_dates(before, after),
+    )
+    proved require timed_posts_have_dates
 
     checks.guard_rule("ticks and reveals refer to what exists", rules.links_hold(before, after))
     checks.guard_rule("no unsafe post is cleared to go out", embargo.cleared_posts_are_safe(after))
