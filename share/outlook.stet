@@ -7,7 +7,8 @@ pub spec fn Plan.is_too_early_for(self, post: Post, slot: Slot, item: News) -> B
   is_awaited = post.stage is not :published and @posts.get(reveal_id)?.stage != :published
   revealed = @posts.get(reveal_id)?.slot()
   reveal_id != post.id
-    and (not is_later(slot, revealed) or (is_awaited and is_held_up(slot, revealed, @now())))
+    and (not comes_after_spec(slot, revealed)
+      or (is_awaited and is_held_up_spec(slot, revealed, @present())))
 }
 
 // Only an unsaved form can have a tick for news that isn't listed, and the server refuses to save
@@ -18,7 +19,7 @@ pub spec fn Plan.is_too_early(self, post: Post, slot: Slot) -> Bool {
   }
 }
 
-pub spec fn Plan.spoils(self, post: Post) -> Bool {
+pub spec fn Plan.is_spoiler_spec(self, post: Post) -> Bool {
   post.slot() is some(slot) and @is_too_early(post, slot)
 }
 
@@ -74,8 +75,9 @@ fn Plan.slot_to_follow(self, post: Post, wait: Wait) -> Slot? {
   spec revealed = wait.announcement?.slot()
   spec is_awaited = post.stage is not :published and wait.announcement?.stage != :published
   claim every slot: Slot {
-    is_later(slot, result)
-      == (is_later(slot, revealed) and not (is_awaited and is_held_up(slot, revealed, @now())))
+    comes_after_spec(slot, result)
+      == (comes_after_spec(slot, revealed)
+        and not (is_awaited and is_held_up_spec(slot, revealed, @present())))
   }
 
   if post.stage is :published {
@@ -87,7 +89,7 @@ fn Plan.slot_to_follow(self, post: Post, wait: Wait) -> Slot? {
 
 fn Plan.reveal_slots(self, post: Post) -> List<Slot?> {
   claim every slot: Slot {
-    @is_too_early(post, slot) == any revealed in result { not is_later(slot, revealed) }
+    @is_too_early(post, slot) == any revealed in result { not comes_after_spec(slot, revealed) }
   }
 
   @waits(post).map(wait => @slot_to_follow(post, wait))
@@ -105,7 +107,7 @@ pub fn Plan.way_out(self, post: Post) -> Slot? {
 
   // Nobody is sent to a day or a time that has passed, so taking the offer leaves no post overdue.
   claim if result is some(target) {
-    not is_past(target, @now())
+    not minute_has_passed_spec(target, @present())
       and not @is_overdue(Post { ..post, date: target.date, time: target.time })
   }
 
@@ -120,9 +122,11 @@ pub fn Plan.way_out(self, post: Post) -> Slot? {
   claim if result is some(target) and target.time != post.time {
     unchanged = Slot { ..target, time: post.time }
     target.time is not none
-      and (@is_too_early(post, unchanged) or is_past(unchanged, @now()))
+      and (@is_too_early(post, unchanged) or minute_has_passed_spec(unchanged, @present()))
       and every slot: Slot {
-        if is_later(target, slot) { @is_too_early(post, slot) or is_past(slot, @now()) }
+        if comes_after_spec(target, slot) {
+          @is_too_early(post, slot) or minute_has_passed_spec(slot, @present())
+        }
       }
   }
 
@@ -140,10 +144,10 @@ pub fn Plan.way_out(self, post: Post) -> Slot? {
 
 // A post with no date isn't going out, so it gives nothing away.
 pub fn Plan.is_spoiler(self, post: Post) -> Bool {
-  claim result == @spoils(post)
+  claim result == @is_spoiler_spec(post)
 
   // A post that could go out now is never called safe while its news isn't out.
-  claim if post.stage is not :published and has_come(post.slot(), @now()) {
+  claim if post.stage is not :published and is_due_spec(post.slot(), @present()) {
     every id in post.mentions {
       if @news.get(id) is some(item) and item.reveal_id != post.id { result or @is_out(item) }
     }
@@ -157,7 +161,9 @@ pub fn Plan.is_spoiler(self, post: Post) -> Bool {
         and first.date is not none
         and first.date == post.date {
       result
-        or (first.time is some(early) and post.time is some(late) and early.minutes < late.minutes)
+        or (first.time is some(earlier)
+          and post.time is some(later)
+          and earlier.minutes < later.minutes)
     }
   }
 
@@ -165,7 +171,7 @@ pub fn Plan.is_spoiler(self, post: Post) -> Bool {
 }
 
 pub fn Plan.my_spoiler_count(self) -> Int {
-  claim result == @posts.values().count(post => post.is_mine and @spoils(post))
+  claim result == @posts.values().count(post => post.is_mine and @is_spoiler_spec(post))
 
   @posts.count((_, post) => post.is_mine and @is_spoiler(post))
 }
@@ -247,7 +253,7 @@ pub table Status | label: Str {
 
 pub fn Plan.status(self, post: Post) -> Status {
   // Nothing else about an unpublished post can hide that it's a spoiler.
-  claim if post.stage is not :published { (result is :spoiler) == @spoils(post) }
+  claim if post.stage is not :published { (result is :spoiler) == @is_spoiler_spec(post) }
 
   if post.stage is :published { return :published }
   if post.date is none { return :undated }
@@ -260,19 +266,17 @@ pub fn Plan.status(self, post: Post) -> Status {
   }
 }
 
-pub fn Plan.is_due(self, post: Post) -> Bool { schedule.is_due(post.slot(), @now()) }
+pub fn Plan.is_due(self, post: Post) -> Bool { schedule.is_due(post.slot(), @present()) }
 
 pub fn Plan.is_overdue(self, post: Post) -> Bool {
   claim result
-    == (post.stage is not :published
-      and post.date is some(day)
-      and (day < @today
-        or (day == @today and post.time is some(due) and @time.minutes - due.minutes >= 10)))
+    == (post.stage is not :published and schedule.is_overdue_spec(post.slot(), @present()))
 
-  post.stage is not :published and schedule.is_missed(post.slot(), @now())
+  post.stage is not :published and schedule.is_overdue(post.slot(), @present())
 }
 
-// Whether a post should have gone out by now, and hasn't. One with no time has all of its day.
+// Whether a post should have gone out, and hasn't. With a time, it's late from then, which is ten
+// minutes before it's overdue. With none, it has all of its day.
 pub fn Plan.is_late(self, post: Post) -> Bool {
   if post.time is none { @is_overdue(post) } else { post.stage is not :published and @is_due(post) }
 }
@@ -341,12 +345,12 @@ pub fn Plan.new_spoilers(self, changed: Plan) -> List<Post> {
   claim every post: Post {
     result.has(post)
       == (changed.posts.values().has(post)
-        and changed.spoils(post)
-        and @posts.get(post.id) is some(now)
-        and not @spoils(now))
+        and changed.is_spoiler_spec(post)
+        and @posts.get(post.id) is some(was)
+        and not @is_spoiler_spec(was))
   }
 
   changed.posts_where(post => {
-    changed.is_spoiler(post) and @posts.get(post.id) is some(now) and not @is_spoiler(now)
+    changed.is_spoiler(post) and @posts.get(post.id) is some(was) and not @is_spoiler(was)
   })
 }

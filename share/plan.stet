@@ -2,8 +2,8 @@
 part outlook
 
 import time { Date }
-import ./safety { Earliest }
-import ./schedule { Present, Slot, Time, has_come, is_held_up, is_later, is_past }
+import ./safety { Earliest, comes_after_spec }
+import ./schedule { Present, Slot, Time, is_due_spec, is_held_up_spec, minute_has_passed_spec }
 
 pub table Channel | label: Str {
   newsletter      | "Newsletter"
@@ -58,4 +58,4 @@ pub data Plan {
   posts: Map<Text, Post> = Map(),
 }
 
-pub fn Plan.now(self) -> Present { Present { today: @today, time: @time } }
+pub fn Plan.present(self) -> Present { Present { today: @today, time: @time } }

@@ -4,17 +4,29 @@
 // none if that news has no reveal yet, or its reveal has no date.
 import time
 import time { Date }
-import ./schedule { Slot, Time, is_later, last_minute }
+import ./schedule { Slot, Time, last_minute }
 
 pub fn is_safe(planned: Slot?, reveals: [Slot?]) -> Bool {
-  claim result == every revealed in reveals { is_later(planned, revealed) }
+  claim result == every revealed in reveals { comes_after_spec(planned, revealed) }
 
   reveals.all(revealed => comes_after(planned, revealed))
 }
 
 pub fn comes_after(planned: Slot?, revealed: Slot?) -> Bool {
+  claim result == comes_after_spec(planned, revealed)
+
   (some(slot), some(first)) = (planned, revealed) else return false
   if slot.date == first.date { opens(slot) > closes(first) } else { slot.date > first.date }
+}
+
+pub spec fn comes_after_spec(planned: Slot?, revealed: Slot?) -> Bool {
+  revealed is some(first)
+    and planned is some(second)
+    and (first.date < second.date
+      or (first.date == second.date
+        and first.time is some(earlier)
+        and second.time is some(later)
+        and earlier.minutes < later.minutes))
 }
 
 // The first and the last minute of its day at which a post may go out.
@@ -45,7 +57,7 @@ pub fn earliest(reveals: [Slot?]) -> Earliest {
         == if first.time is none {
           slot.date >= first.date
         } else {
-          slot == first or is_later(slot, first)
+          slot == first or comes_after_spec(slot, first)
         }
     }
   }

@@ -32,25 +32,6 @@ pub data Slot { date: Date, time: Time? = none }
 
 pub fn Slot.of(date: Date?, time: Time?) -> Slot? { Slot { date: try date, time } }
 
-// What the team's calendar and clock say now.
-pub data Present { today: Date, time: Time }
-
-const minutes_of_grace = 10
-
-pub fn is_due(planned: Slot?, now: Present) -> Bool {
-  slot = planned else return false
-  if slot.date != now.today { return slot.date < now.today }
-  time = slot.time else return true
-  time.minutes <= now.time.minutes
-}
-
-// Whether a post with this slot is overdue, unless it's published.
-pub fn is_missed(planned: Slot?, now: Present) -> Bool {
-  slot = planned else return false
-  if slot.date != now.today { return slot.date < now.today }
-  slot.time is some(time) and time.minutes + minutes_of_grace <= now.time.minutes
-}
-
 // Sorts by day and then by time. Those with no time come last in their day, and those with no date
 // last of all.
 pub fn order(planned: Slot?) -> (Int, Int) {
@@ -58,38 +39,81 @@ pub fn order(planned: Slot?) -> (Int, Int) {
   (slot.date.day_number(), if slot.time is some(time) { time.minutes } else { minutes_per_day })
 }
 
-// ## The terms of the claims, which share no code with what they judge
+// ## How a slot stands to the present
+//
+// Claims are written with the twin whose name ends in `_spec`. The two share no code, so that one
+// slip can't change both.
 
-pub spec fn has_come(planned: Slot?, now: Present) -> Bool {
-  planned is some(slot)
-    and slot.date <= now.today
-    and not (slot.date == now.today and slot.time is some(time) and now.time.minutes < time.minutes)
+// What the team's calendar and clock say. Only a `Moment`, from the server's clock, is called
+// `now`.
+pub data Present { today: Date, time: Time }
+
+// Nobody schedules a post for such a day.
+pub fn day_has_passed(date: Date?, today: Date) -> Bool {
+  claim result == day_has_passed_spec(date, today)
+
+  day = date else return false
+  day < today
+}
+
+pub spec fn day_has_passed_spec(date: Date?, today: Date) -> Bool {
+  date is some(day) and day < today
 }
 
 // The current minute hasn't passed, and nor has today with no time.
-pub spec fn is_past(slot: Slot, now: Present) -> Bool {
-  slot.date < now.today
-    or (slot.date == now.today and slot.time is some(time) and time.minutes < now.time.minutes)
+pub spec fn minute_has_passed_spec(slot: Slot, present: Present) -> Bool {
+  slot.date < present.today
+    or (slot.date == present.today
+      and slot.time is some(time)
+      and time.minutes < present.time.minutes)
 }
 
-pub spec fn is_later(planned: Slot?, revealed: Slot?) -> Bool {
-  revealed is some(first)
-    and planned is some(second)
-    and (first.date < second.date
-      or (first.date == second.date
-        and first.time is some(early)
-        and second.time is some(late)
-        and early.minutes < late.minutes))
+// A post is due from its time, or from the start of its day if it has none.
+pub fn is_due(planned: Slot?, present: Present) -> Bool {
+  claim result == is_due_spec(planned, present)
+
+  slot = planned else return false
+  if slot.date != present.today { return slot.date < present.today }
+  time = slot.time else return true
+  time.minutes <= present.time.minutes
+}
+
+pub spec fn is_due_spec(planned: Slot?, present: Present) -> Bool {
+  planned is some(slot)
+    and slot.date <= present.today
+    and not (slot.date == present.today
+      and slot.time is some(time)
+      and present.time.minutes < time.minutes)
+}
+
+const minutes_of_grace = 10
+
+// An unpublished post is overdue from ten minutes after its time, or once its day has passed.
+pub fn is_overdue(planned: Slot?, present: Present) -> Bool {
+  claim result == is_overdue_spec(planned, present)
+
+  slot = planned else return false
+  if slot.date != present.today { return slot.date < present.today }
+  slot.time is some(time) and time.minutes + minutes_of_grace <= present.time.minutes
+}
+
+pub spec fn is_overdue_spec(planned: Slot?, present: Present) -> Bool {
+  planned is some(slot)
+    and (slot.date < present.today
+      or (slot.date == present.today
+        and slot.time is some(time)
+        and present.time.minutes - time.minutes >= 10))
 }
 
 // Whether a post can no longer count on a reveal to go out first, given that neither is published.
 // Either the post is due, or it's for today and the reveal is overdue.
-pub spec fn is_held_up(planned: Slot?, revealed: Slot?, now: Present) -> Bool {
-  has_come(planned, now)
-    or (planned?.date == now.today
-      and revealed is some(first)
-      and (first.date < now.today
-        or (first.date == now.today
-          and first.time is some(time)
-          and now.time.minutes - time.minutes >= 10)))
+pub fn is_held_up(planned: Slot?, revealed: Slot?, present: Present) -> Bool {
+  claim result == is_held_up_spec(planned, revealed, present)
+
+  is_due(planned, present) or (planned?.date == present.today and is_overdue(revealed, present))
+}
+
+pub spec fn is_held_up_spec(planned: Slot?, revealed: Slot?, present: Present) -> Bool {
+  is_due_spec(planned, present)
+    or (planned?.date == present.today and is_overdue_spec(revealed, present))
 }

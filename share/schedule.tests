@@ -10,14 +10,14 @@ test "a time is a whole minute from 00:00 to 23:59" {
 
 fn march(day: Int) -> Date { Date.of(2027, 3, day) else panic("not a day in March") }
 
-// Whether a post on March 2 is due, and whether it's missed.
+// Whether a post on March 2 is due, and whether it's overdue.
 fn standing(time: Str, day: Int, clock: Str) -> (Bool, Bool) {
   slot = Slot { date: march(2), time: Time.read(time) }
-  now = Present { today: march(day), time: Time.read(clock) else panic("not a time") }
-  (is_due(slot, now), is_missed(slot, now))
+  present = Present { today: march(day), time: Time.read(clock) else panic("not a time") }
+  (is_due(slot, present), is_overdue(slot, present))
 }
 
-test "a post is due from its time, and missed ten minutes later or once its day has passed" {
+test "a post is due from its time, and overdue ten minutes later or once its day has passed" {
   expect standing("09:00", 1, "23:59") == (false, false)
   expect standing("09:00", 2, "08:59") == (false, false)
   expect standing("09:00", 2, each("09:00", "09:09")) == (true, false)

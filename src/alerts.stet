@@ -52,13 +52,13 @@ pub fn queue(before: State, after: State, edit tx: Tx, changes: [(Text, Change)]
   present = before.present(tx.now)
   var alerts = Set<Alert>()
   for (id, change) in changes {
-    (some(was), some(now)) = (before.posts.get(id), after.posts.get(id)) else continue
+    (some(was), some(became)) = (before.posts.get(id), after.posts.get(id)) else continue
     (kind, user_ids): (Kind, List<Text>) = match change {
-      :marked(:withdrawn) | :lapsed if is_shut_out(after, tx.members.get(now.editor_id)) =>
+      :marked(:withdrawn) | :lapsed if is_shut_out(after, tx.members.get(became.editor_id)) =>
         (:leavers_mark_withdrawn, lead_ids(tx))
-      :marked(:withdrawn) | :lapsed => (:mark_withdrawn, [now.editor_id])
-      :made_reveal => (:made_reveal, [now.editor_id])
-      :handed_to(_) => (:handed_over, [was.editor_id, now.editor_id])
+      :marked(:withdrawn) | :lapsed => (:mark_withdrawn, [became.editor_id])
+      :made_reveal => (:made_reveal, [became.editor_id])
+      :handed_to(_) => (:handed_over, [was.editor_id, became.editor_id])
       else => continue
     }
 
@@ -68,8 +68,8 @@ pub fn queue(before: State, after: State, edit tx: Tx, changes: [(Text, Change)]
     }
 
     if change is not :lapsed { continue }
-    for late in embargo.late_reveals(before, id, was, present) {
-      alerts.add(Alert { user_id: late.editor_id, kind: :reveal_late })
+    for at_fault in embargo.reveals_holding_up(before, id, was, present) {
+      alerts.add(Alert { user_id: at_fault.editor_id, kind: :reveal_late })
     }
   }
 

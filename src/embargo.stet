@@ -2,12 +2,13 @@
 import calls
 import time { Date }
 import server/backend { User }
-import ../share/safety
-import ../share/schedule { Present, Slot, is_held_up, is_later }
+import ../share/safety { comes_after_spec }
+import ../share/schedule { Present, Slot, is_held_up_spec }
 import ./access
 import ./state { Post, State }
 
-// The harm that this app is there to prevent. It shares no code with what it judges.
+// The harm that this app is there to prevent. It's the opposite of `is_safe`, below, and the two
+// share no code.
 pub spec fn gives_news_away(db: State, id: Text, present: Present) -> Bool {
   would_give_news_away(db, id, db.posts.row(id)?.slot(), present)
 }
@@ -16,20 +17,22 @@ pub spec fn would_give_news_away(db: State, id: Text, slot: Slot?, present: Pres
   is_early_by_calendar(db, id, slot) or awaits_news(db, id, slot, present)
 }
 
+// The opposite of `is_safe_by_calendar`.
 spec fn is_early_by_calendar(db: State, id: Text, slot: Slot?) -> Bool {
   db.posts.row(id) is some(post) and any news_id in post.mentions {
     not (db.reveals.row(news_id) is some(reveal_id)
-      and (reveal_id == id or is_later(slot, db.posts.row(reveal_id)?.slot())))
+      and (reveal_id == id or comes_after_spec(slot, db.posts.row(reveal_id)?.slot())))
   }
 }
 
-// Whether a post and a reveal that it follows are both unpublished, when that should be out.
+// Whether a post and a reveal that it follows are both unpublished, when that should be out. The
+// code finds such reveals with `reveal_holding_up`.
 spec fn awaits_news(db: State, id: Text, slot: Slot?, present: Present) -> Bool {
   db.posts.row(id) is some(post) and post.stage is not :published and any news_id in post.mentions {
     db.reveals.row(news_id) is some(reveal_id)
       and reveal_id != id
       and db.posts.row(reveal_id)?.stage != :published
-      and is_held_up(slot, db.posts.row(reveal_id)?.slot(), present)
+      and is_held_up_spec(slot, db.posts.row(reveal_id)?.slot(), present)
   }
 }
 
@@ -38,24 +41,20 @@ pub fn is_safe(db: State, id: Text, present: Present) -> Bool {
 
   post = db.posts.get(id) else return true
   is_safe_by_calendar(db, id, post)
-    and post.mentions.all(news_id => late_reveal(db, id, post, news_id, present) is none)
+    and post.mentions.all(news_id => reveal_holding_up(db, id, post, news_id, present) is none)
 }
 
 // The reveals that are at fault if the clock has made this post unsafe.
-pub fn late_reveals(db: State, id: Text, post: Post, present: Present) -> List<Post> {
-  post.mentions.filter_map(news_id => late_reveal(db, id, post, news_id, present))
+pub fn reveals_holding_up(db: State, id: Text, post: Post, present: Present) -> List<Post> {
+  post.mentions.filter_map(news_id => reveal_holding_up(db, id, post, news_id, present))
 }
 
-// Returns the reveal of this news, if it's too late for the post to count on it.
-fn late_reveal(db: State, id: Text, post: Post, news_id: Text, present: Present) -> Post? {
+// Returns the reveal of this news, if the post can no longer count on it to go out first.
+fn reveal_holding_up(db: State, id: Text, post: Post, news_id: Text, present: Present) -> Post? {
   is_at_stake = post.stage is not :published and post.date is some(day) and day <= present.today
   if not is_at_stake or db.is_out_for(news_id, id) { return none }
   first = try reveal_of(db, news_id)
-  if schedule.is_due(post.slot(), present) or schedule.is_missed(first.slot(), present) {
-    first
-  } else {
-    none
-  }
+  if schedule.is_held_up(post.slot(), first.slot(), present) { first } else { none }
 }
 
 fn is_safe_by_calendar(db: State, id: Text, post: Post) -> Bool {
@@ -170,8 +169,8 @@ pub spec fn keeps_mark_unless_unsafe(
   id: Text,
   present: Present,
 ) -> Bool {
-  (was, now) = (before.posts.row(id)?.stage, after.posts.row(id)?.stage)
-  now == was or (was == :ready and now == :withdrawn and gives_news_away(after, id, present))
+  (was, became) = (before.posts.row(id)?.stage, after.posts.row(id)?.stage)
+  became == was or (was == :ready and became == :withdrawn and gives_news_away(after, id, present))
 }
 
 spec fn after_withdrawal(db: State, id: Text, present: Present) -> Post? {
@@ -199,7 +198,7 @@ pub proof fn a_shared_day_takes_two_times(db: State, id: Text, news_id: Text, pr
       and first.date == post.date
       and (not gives_news_away(db, id, present)
         or (nothing_cleared_spoils(db) and post.stage is :ready | :published)) {
-    first.time is some(early) and post.time is some(late) and early.minutes < late.minutes
+    first.time is some(earlier) and post.time is some(later) and earlier.minutes < later.minutes
   }
 }
 

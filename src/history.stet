@@ -41,14 +41,14 @@ export query of_post(user: User, db: State, id: Text) -> List<ShownEntry> {
 // Returns what has happened between two states, each with the id of its post.
 pub fn changes(before: State, after: State, present: Present) -> List<(Text, Change)> {
   var found = List<(Text, Change)>()
-  _ = after.reveals.all_changes(before.reveals, (_, was, now) => {
+  _ = after.reveals.all_changes(before.reveals, (_, was, became) => {
     if was is some(id) { found.push((id, :no_longer_reveal)) }
-    if now is some(id) { found.push((id, :made_reveal)) }
+    if became is some(id) { found.push((id, :made_reveal)) }
     true
   })
 
-  _ = after.posts.all_changes(before.posts, (id, was, now) => {
-    post = now else return true
+  _ = after.posts.all_changes(before.posts, (id, was, became) => {
+    post = became else return true
     for change in changes_to_post(after, was, post) {
       // A former reveal is given a tick, which isn't an edit that anyone made.
       if change is :edited and found.has((id, :no_longer_reveal)) { continue }
@@ -64,13 +64,16 @@ pub fn changes(before: State, after: State, present: Present) -> List<(Text, Cha
   found
 }
 
-fn changes_to_post(db: State, earlier: Post?, now: Post) -> List<Change> {
-  was = earlier else return [:added]
+fn changes_to_post(db: State, was: Post?, post: Post) -> List<Change> {
+  earlier = was else return [:added]
   var found = List<Change>()
-  if now.wording != was.wording or now.mentions != was.mentions { found.push(:edited) }
-  if now.slot() != was.slot() { found.push(:rescheduled(was.slot(), now.slot())) }
-  if now.stage != was.stage { found.push(:marked(now.stage)) }
-  if now.editor_id != was.editor_id { found.push(:handed_to(account.name_of(db, now.editor_id))) }
+  if post.wording != earlier.wording or post.mentions != earlier.mentions { found.push(:edited) }
+  if post.slot() != earlier.slot() { found.push(:rescheduled(earlier.slot(), post.slot())) }
+  if post.stage != earlier.stage { found.push(:marked(post.stage)) }
+  if post.editor_id != earlier.editor_id {
+    found.push(:handed_to(account.name_of(db, post.editor_id)))
+  }
+
   found
 }
 

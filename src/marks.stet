@@ -2,7 +2,7 @@
 import calls { Seen }
 import server/backend { Tx, User }
 import ../share/plan { PostFacts, Stage }
-import ../share/schedule { has_come }
+import ../share/schedule { is_due_spec }
 import ./access
 import ./embargo
 import ./planning { are_current }
@@ -43,7 +43,7 @@ export mutation published(user: User, edit db: State, edit tx: Tx, seen: Seen<Po
     == (are_current(old db, user, seen.value)
       and asked.is_mine
       and asked.stage is :ready
-      and has_come(asked.slot(), (old db).present(tx.now))
+      and is_due_spec(asked.slot(), (old db).present(tx.now))
       and every news_id in asked.mentions { (old db).is_out_for(news_id, asked.id) })
   claim if succeeds { is_marked(old db, db, asked.id, :published) }
 
@@ -70,7 +70,7 @@ export mutation published(user: User, edit db: State, edit tx: Tx, seen: Seen<Po
   db.posts.put(id, Post { ..post, stage: :published })
 }
 
-// This also takes back a published mark that was a mistake, which can leave a reveal late.
+// This also takes back a published mark that was a mistake, which can hold up other posts.
 export mutation back_to_draft(user: User, edit db: State, edit tx: Tx, seen: Seen<PostFacts>) {
   spec asked = seen.value.post
   claim succeeds == (are_current(old db, user, seen.value) and asked.is_mine)

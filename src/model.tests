@@ -316,14 +316,17 @@ fn jump(ahead: Duration) {
 }
 
 // What the page would show before the step was saved, if it previews that kind.
-fn World.preview(self, now: Plan, step: Step, model: Model) -> Plan? {
+fn World.preview(self, shown: Plan, step: Step, model: Model) -> Plan? {
   match step {
-    :move(i, none) => now.with_post(Post { ..try now.posts.get(@posts[i]), date: none })
+    :move(i, none) => shown.with_post(Post { ..try shown.posts.get(@posts[i]), date: none })
     :move(i, some(ahead)) | :drag(i, ahead) =>
-      now.with_post(Post { ..try now.posts.get(@posts[i]), date: now.today.plus_days(ahead) })
-    :retime(i, to) =>
-      now.with_post(Post { ..try now.posts.get(@posts[i]), time: model.minute_of(to).map(time_of) })
-    :choose(news, post) => now.with_reveal(try now.news.get(@news[news]), post.map(i => @posts[i]))
+      shown.with_post(Post { ..try shown.posts.get(@posts[i]), date: shown.today.plus_days(ahead) })
+    :retime(i, to) => shown.with_post(Post {
+      ..try shown.posts.get(@posts[i]),
+      time: model.minute_of(to).map(time_of),
+    })
+    :choose(news, post) =>
+      shown.with_reveal(try shown.news.get(@news[news]), post.map(i => @posts[i]))
     else => none
   }
 }

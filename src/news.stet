@@ -2,7 +2,7 @@
 import calls { Edit, Seen }
 import server/backend { Staff, Tx, User }
 import ../share/plan { News, Post, why_it_cannot_reveal }
-import ../share/schedule { is_later }
+import ../share/safety { comes_after_spec }
 import ./access
 import ./embargo
 import ./planning { is_current, shown_news, shown_post }
@@ -70,10 +70,10 @@ export mutation choose_reveal(lead: Staff, edit db: State, edit tx: Tx, seen: Se
   // It moves no post and gives no mark, even to a post of the lead's own.
   claim if succeeds {
     every id: Text {
-      (was, now) = ((old db).posts.row(id), db.posts.row(id))
-      now?.date == was?.date
-        and now?.time == was?.time
-        and (now?.stage == was?.stage or now?.stage == :withdrawn)
+      (was, became) = ((old db).posts.row(id), db.posts.row(id))
+      became?.date == was?.date
+        and became?.time == was?.time
+        and (became?.stage == was?.stage or became?.stage == :withdrawn)
     }
   }
 
@@ -89,9 +89,9 @@ export mutation choose_reveal(lead: Staff, edit db: State, edit tx: Tx, seen: Se
   // A stray tick would hold a post back, and could cost it its mark.
   claim if succeeds {
     every id: Text {
-      if (old db).posts.row(id) is some(was) and db.posts.row(id) is some(now) {
-        now.editor_id == was.editor_id and every news_id: Text {
-          now.mentions.has(news_id)
+      if (old db).posts.row(id) is some(was) and db.posts.row(id) is some(became) {
+        became.editor_id == was.editor_id and every news_id: Text {
+          became.mentions.has(news_id)
             == (was.mentions.has(news_id)
               or ((old db).reveals.row(news_id) == id and db.reveals.row(news_id) != id))
         }
@@ -142,6 +142,6 @@ spec fn overtakes_published(db: State, choice: Choice) -> Bool {
       and db.posts.row(id) is some(other)
       and other.stage is :published
       and (other.mentions.has(choice.news.id) or choice.news.reveal_id == id)
-      and not is_later(other.slot(), choice.post?.slot())
+      and not comes_after_spec(other.slot(), choice.post?.slot())
   }
 }

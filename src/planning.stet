@@ -12,7 +12,7 @@ import ./state { State }
 export query current(user: User, db: State, now: Now) -> Plan {
   claim succeeds
   claim if succeeds {
-    shows_all(result, db, user.id) and result.now() == db.present(now)
+    shows_all(result, db, user.id) and result.present() == db.present(now)
   }
 
   present = db.present(now)
@@ -100,7 +100,7 @@ pub proof fn verdicts_agree(shown: Plan, db: State, user_id: Text, post: Post, s
   require shown.posts.get(post.id) == post
 
   claim shown.earliest(post).allows(slot)
-    == not would_give_news_away(db, post.id, slot, shown.now())
+    == not would_give_news_away(db, post.id, slot, shown.present())
   claim shown.is_spoiler(post)
-    == (post.date is not none and gives_news_away(db, post.id, shown.now()))
+    == (post.date is not none and gives_news_away(db, post.id, shown.present()))
 }

@@ -3,7 +3,8 @@ import calls { Edit, Seen }
 import time { Date }
 import server/backend { Staff, Tx, User }
 import ../share/plan { Channel, PostFacts }
-import ../share/schedule { Present, Slot, Time, is_later }
+import ../share/safety { comes_after_spec }
+import ../share/schedule { Present, Slot, Time, day_has_passed, day_has_passed_spec }
 import ./access
 import ./embargo { keeps_mark_unless_unsafe, nothing_cleared_spoils, withdrawn_if_unsafe }
 import ./planning { are_current, shown_facts }
@@ -39,7 +40,7 @@ export mutation add(
 ) -> Text {
   claim succeeds
     == ((old db).channels_of(user.id).has(channel)
-      and not has_passed(old db, typed.date, tx.now)
+      and not day_has_passed_spec(typed.date, (old db).today(tx.now))
       and are_listed(old db, typed.mentions))
   claim if succeeds {
     is_as_typed(db, result, typed)
@@ -48,7 +49,7 @@ export mutation add(
   }
 
   access.check_channel(db, user, channel)
-  check_not_past(typed.date, db.today(tx.now))
+  check_day_has_not_passed(typed.date, db.today(tx.now))
   post = Post {
     editor_id: user.id,
     channel,
@@ -100,8 +101,7 @@ export mutation copy_to(
   access.check_channel(db, user, channel)
 
   // Nobody schedules a post for a day that has passed, even by copying one.
-  is_past = original.date is some(day) and day < db.today(tx.now)
-  slot = if is_past { none } else { original.slot() }
+  slot = if day_has_passed(original.date, db.today(tx.now)) { none } else { original.slot() }
   post = Post {
     editor_id: user.id,
     channel,
@@ -133,7 +133,7 @@ export mutation update(
         and details(user, old db, id) returns shown
         and change.over(shown) returns asked
         and ((asked.date == saved.date and asked.time == saved.time)
-          or not has_passed(old db, asked.date, tx.now))
+          or not day_has_passed_spec(asked.date, (old db).today(tx.now)))
         and are_listed(old db, asked.mentions)
         and not overtakes_published(old db, id, Slot.of(asked.date, asked.time)))
   }
@@ -166,7 +166,7 @@ export mutation update(
   check_unpublished(post)
   typed = change.over(details(user, db, id))
   if typed.date != post.date or typed.time != post.time {
-    check_not_past(typed.date, db.today(tx.now))
+    check_day_has_not_passed(typed.date, db.today(tx.now))
   }
 
   post.wording = access.seal(Wording { title: typed.title, notes: typed.notes })
@@ -197,7 +197,7 @@ export mutation move(
       == (are_current(old db, user, seen.value)
         and asked.is_mine
         and asked.stage is not :published
-        and not has_passed(old db, date, tx.now)
+        and not day_has_passed_spec(date, (old db).today(tx.now))
         and not overtakes_published(old db, asked.id, Slot { date, time }))
   }
 
@@ -214,7 +214,7 @@ export mutation move(
 
   (id, post) = as_seen(db, user, seen)
   check_unpublished(post)
-  check_not_past(date, db.today(tx.now))
+  check_day_has_not_passed(date, db.today(tx.now))
   db.posts.put(id, Post { ..post, date, time: new_time else post.time })
   embargo.check_published_are_safe(db, user)
   embargo.withdraw_unsafe_marks(edit db, db.present(tx.now))
@@ -279,8 +279,8 @@ pub fn check_unpublished(post: Post) {
   }
 }
 
-fn check_not_past(date: Date?, today: Date) {
-  if date is some(day) and day < today {
+fn check_day_has_not_passed(date: Date?, today: Date) {
+  if day_has_passed(date, today) {
     fail calls.invalid("That day has passed. Choose today or a later day.", field: "date")
   }
 }
@@ -298,10 +298,6 @@ fn listed_news(db: State, ids: [Text]) -> List<Text> {
 
 // ## The terms of the claims above
 
-spec fn has_passed(db: State, date: Date?, now: Moment) -> Bool {
-  date is some(day) and day < db.today(now)
-}
-
 spec fn are_listed(db: State, ids: [Text]) -> Bool {
   every id in ids { db.news.row(id) is not none }
 }
@@ -313,7 +309,7 @@ spec fn overtakes_published(db: State, id: Text, slot: Slot?) -> Bool {
       and db.posts.row(other_id) is some(other)
       and other.stage is :published
       and (any news_id in other.mentions { db.reveals.row(news_id) == id })
-      and not is_later(other.slot(), slot)
+      and not comes_after_spec(other.slot(), slot)
   }
 }
 
@@ -330,7 +326,7 @@ spec fn is_copy_of(db: State, id: Text, made: Post?, now: Moment) -> Bool {
   db.posts.row(id) is some(original)
     and made is some(post)
     and post.wording == original.wording
-    and (if original.date is none or has_passed(db, original.date, now) {
+    and (if original.date is none or day_has_passed_spec(original.date, db.today(now)) {
       post.date is none and post.time is none
     } else {
       post.date == original.date and post.time == original.time

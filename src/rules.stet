@@ -1,5 +1,5 @@
 // The conditions that state.stet holds every change to, under the same headings and names. In each
-// of them, `was` is none for a row that's being added, and `now` for one that's being deleted.
+// of them, `was` is none for a row that's being added, and `became` for one that's being deleted.
 import time { Date }
 import server/saved_state { Tx }
 import ../share/schedule { Present }
@@ -22,8 +22,8 @@ pub fn leads_set_channels_and_zone(before: State, after: State, is_lead: Bool) -
 // A slip is shown to a post's editor, so that has to be someone on the team.
 pub fn editors_are_on_the_team(before: State, after: State) -> Bool {
   State { names, channels, posts, .. } = after
-  handed_properly = posts.all_changes(before.posts, (_, was, now) => {
-    post = now else return true
+  handed_properly = posts.all_changes(before.posts, (_, was, became) => {
+    post = became else return true
     was?.editor_id == post.editor_id or after.channels_of(post.editor_id).has(post.channel)
   })
 
@@ -65,8 +65,8 @@ pub fn former_reveals_are_ticked(before: State, after: State) -> Bool {
 
 // A published reveal makes its news count as out, so its editor has to have said that it has it.
 pub fn published_reveals_had_the_news(before: State, after: State) -> Bool {
-  after.reveals.all_changes(before.reveals, (news_id, was, now) => {
-    id = now else return true
+  after.reveals.all_changes(before.reveals, (news_id, was, became) => {
+    id = became else return true
     was == id
       or after.posts.get(id)?.stage != :published
       or (before.posts.get(id) is some(post) and post.mentions.has(news_id))
@@ -76,30 +76,30 @@ pub fn published_reveals_had_the_news(before: State, after: State) -> Bool {
 // ## Adding and changing posts
 
 pub fn added_properly(before: State, after: State, user_id: Str) -> Bool {
-  after.posts.all_changes(before.posts, (_, was, now) => {
-    post = now else return true
+  after.posts.all_changes(before.posts, (_, was, became) => {
+    post = became else return true
     if was is some(earlier) { return post.channel == earlier.channel }
     post.editor_id == user_id and before.channels_of(user_id).has(post.channel)
   })
 }
 
 pub fn left_to_editors(before: State, after: State, user_id: Str) -> Bool {
-  after.posts.all_changes(before.posts, (_, was, now) => {
+  after.posts.all_changes(before.posts, (_, was, became) => {
     earlier = was else return true
-    earlier.editor_id == user_id or stays_put(earlier, now)
+    earlier.editor_id == user_id or stays_put(earlier, became)
   })
 }
 
-fn stays_put(earlier: Post, now: Post?) -> Bool {
-  now is some(post)
+fn stays_put(earlier: Post, became: Post?) -> Bool {
+  became is some(post)
     and post.date == earlier.date
     and post.time == earlier.time
     and post.wording == earlier.wording
 }
 
 pub fn editors_and_ticks_stay(before: State, after: State, user_id: Str, is_lead: Bool) -> Bool {
-  after.posts.all_changes(before.posts, (_, was, now) => {
-    (some(earlier), some(post)) = (was, now) else return true
+  after.posts.all_changes(before.posts, (_, was, became) => {
+    (some(earlier), some(post)) = (was, became) else return true
     if post.editor_id != earlier.editor_id and not is_lead { return false }
     earlier.editor_id == user_id
       or post.mentions == earlier.mentions
@@ -108,20 +108,20 @@ pub fn editors_and_ticks_stay(before: State, after: State, user_id: Str, is_lead
 }
 
 pub fn none_backdated(before: State, after: State, today: Date) -> Bool {
-  after.posts.all_changes(before.posts, (_, was, now) => {
-    day = now?.date else return true
-    (was?.date == day and was?.time == now?.time) or day >= today
+  after.posts.all_changes(before.posts, (_, was, became) => {
+    day = became?.date else return true
+    (was?.date == day and was?.time == became?.time) or day >= today
   })
 }
 
 // A published post can only go back to being a draft. It keeps its ticks, and only gains one for
 // news that it stops revealing.
 pub fn published_posts_stay(before: State, after: State) -> Bool {
-  after.posts.all_changes(before.posts, (id, was, now) => {
+  after.posts.all_changes(before.posts, (id, was, became) => {
     earlier = was else return true
     if earlier.stage is not :published { return true }
-    post = now else return false
-    stays_put(earlier, now)
+    post = became else return false
+    stays_put(earlier, became)
       and post.stage is :published | :draft
       and earlier.mentions.all(news_id => post.mentions.has(news_id))
       and post.mentions.all(news_id => {
@@ -134,8 +134,8 @@ pub fn published_posts_stay(before: State, after: State) -> Bool {
 // ## Marks
 
 pub fn marked_fairly(before: State, after: State, user_id: Str, present: Present) -> Bool {
-  after.posts.all_changes(before.posts, (id, was, now) => {
-    (some(earlier), some(post)) = (was, now) else return true
+  after.posts.all_changes(before.posts, (id, was, became) => {
+    (some(earlier), some(post)) = (was, became) else return true
     earlier.editor_id == user_id
       or post.stage == earlier.stage
       or (earlier.stage is :ready
@@ -147,8 +147,8 @@ pub fn marked_fairly(before: State, after: State, user_id: Str, present: Present
 // This covers a user's own posts too. A mark is given or taken back by a change that does nothing
 // else. Any other change can only take it from a post that's left unsafe, or with no date.
 pub fn marked_on_purpose(before: State, after: State, present: Present) -> Bool {
-  after.posts.all_changes(before.posts, (id, was, now) => {
-    post = now else return true
+  after.posts.all_changes(before.posts, (id, was, became) => {
+    post = became else return true
     earlier = was else return post.stage is :draft
     if post.stage == earlier.stage { return true }
     match post.stage {
@@ -159,12 +159,12 @@ pub fn marked_on_purpose(before: State, after: State, present: Present) -> Bool 
   })
 }
 
-// Taking back a published mark can leave a reveal late, so that may withdraw other marks too.
+// Taking back a published mark can hold up the posts that follow it, which lose their marks too.
 fn only_a_mark_changed(before: State, after: State, marked_id: Str) -> Bool {
   was_published = before.posts.get(marked_id)?.stage == :published
   after.reveals.all_changes(before.reveals, (_, _, _) => false)
-    and after.posts.all_changes(before.posts, (id, was, now) => {
-      (some(earlier), some(post)) = (was, now) else return false
+    and after.posts.all_changes(before.posts, (id, was, became) => {
+      (some(earlier), some(post)) = (was, became) else return false
       (id == marked_id or (was_published and post.stage is :withdrawn))
         and post == Post { ..earlier, stage: post.stage }
     })
@@ -172,8 +172,8 @@ fn only_a_mark_changed(before: State, after: State, marked_id: Str) -> Bool {
 
 // A ready post may go out as soon as it's due, so by then its news has to be out.
 pub fn ready_in_turn(before: State, after: State, present: Present) -> Bool {
-  after.posts.all_changes(before.posts, (id, was, now) => {
-    post = now else return true
+  after.posts.all_changes(before.posts, (id, was, became) => {
+    post = became else return true
     if post.stage is not :ready or was?.stage == :ready { return true }
     if not embargo.is_safe(after, id, present) { return false }
     not schedule.is_due(post.slot(), present) or post.mentions.all(it => after.is_out_for(it, id))
@@ -181,8 +181,8 @@ pub fn ready_in_turn(before: State, after: State, present: Present) -> Bool {
 }
 
 pub fn published_in_turn(before: State, after: State, present: Present) -> Bool {
-  after.posts.all_changes(before.posts, (id, was, now) => {
-    post = now else return true
+  after.posts.all_changes(before.posts, (id, was, became) => {
+    post = became else return true
     if post.stage is not :published or was?.stage == :published { return true }
     schedule.is_due(post.slot(), present) and post.mentions.all(it => after.is_out_for(it, id))
   })

@@ -25,7 +25,7 @@ fn on_my_desk(plan: Plan) -> List<Post> {
 }
 
 fn pile_for(plan: Plan, post: Post) -> Pile {
-  claim if post.stage is not :published { (result is :spoilers) == plan.spoils(post) }
+  claim if post.stage is not :published { (result is :spoilers) == plan.is_spoiler_spec(post) }
 
   match plan.status(post) {
     :spoiler => :spoilers

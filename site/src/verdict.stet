@@ -34,8 +34,8 @@ pub view Verdict(plan: Plan, post: Post, children: view()) {
 // These go below a spoiler's red lines, which already say if a reveal that they name is overdue.
 pub view Cautions(plan: Plan, post: Post) {
   for i, caution in plan.cautions(post) key i {
-    is_repeat = caution is :overdue(late)
-      and plan.given_away(post).any(wait => wait.news.reveal_id == late.id)
+    is_repeat = caution is :overdue(announcement)
+      and plan.given_away(post).any(wait => wait.news.reveal_id == announcement.id)
     if is_repeat { continue }
     <p class="caution"><Icon name={icons.info}/>{words.caution(caution, plan.today)}</p>
   }

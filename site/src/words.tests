@@ -7,7 +7,7 @@ test "news is said to be out exactly when its reveal is published" (
   stage: Stage,
   reveal_day: DayInMarch,
   time: Time?,
-  now: Time,
+  clock: Time,
 ) with Intl = messages.English {} {
   (some(today), date) = (Date.of(2027, 3, 2), Date.of(2027, 3, reveal_day)) else never
   story = Post {
@@ -28,7 +28,7 @@ test "news is said to be out exactly when its reveal is published" (
     announcement: story,
   }
 
-  for sentence in [why_too_early(Plan { today, time: now }, wait), reveal_plan(story, today)] {
+  for sentence in [why_too_early(Plan { today, time: clock }, wait), reveal_plan(story, today)] {
     says_it_is_out =
       sentence.lower_ascii().contains("out since {slot(story.slot(), today).lower_ascii()}")
     expect says_it_is_out == (stage is :published)
