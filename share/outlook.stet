@@ -8,7 +8,7 @@ pub spec fn Plan.is_too_early_for(self, post: Post, slot: Slot, item: News) -> B
   revealed = @posts.get(reveal_id)?.slot()
   reveal_id != post.id
     and (not comes_after_spec(slot, revealed)
-      or (is_awaited and is_held_up_spec(slot, revealed, @present())))
+      or (is_awaited and is_held_up_spec(slot, revealed, @present.value)))
 }
 
 // Only an unsaved form can have a tick for news that isn't listed, and the server refuses to save
@@ -67,7 +67,7 @@ pub fn Plan.waits(self, post: Post) -> List<Wait> {
 fn Plan.expected_slot(self, announcement: Post?) -> Slot? {
   post = try announcement
   if not @is_late(post) { return post.slot() }
-  Slot { date: @today, time: if @is_overdue(post) { none } else { @time } }
+  Slot { date: @today(), time: if @is_overdue(post) { none } else { @present.value.time } }
 }
 
 // A post that has gone out is judged by the dates and times on the calendar.
@@ -77,7 +77,7 @@ fn Plan.slot_to_follow(self, post: Post, wait: Wait) -> Slot? {
   claim every slot: Slot {
     comes_after_spec(slot, result)
       == (comes_after_spec(slot, revealed)
-        and not (is_awaited and is_held_up_spec(slot, revealed, @present())))
+        and not (is_awaited and is_held_up_spec(slot, revealed, @present.value)))
   }
 
   if post.stage is :published {
@@ -107,14 +107,13 @@ pub fn Plan.way_out(self, post: Post) -> Slot? {
 
   // Nobody is sent to a day or a time that has passed, so taking the offer leaves no post overdue.
   claim if result is some(target) {
-    not minute_has_passed_spec(target, @present())
-      and not @is_overdue(Post { ..post, date: target.date, time: target.time })
+    not minute_has_passed_spec(target, @present.value) and not @is_overdue(post.with_slot(target))
   }
 
   // It's safe there, and wouldn't be on any earlier day that hasn't passed.
   claim if result is some(target) {
     not @is_too_early(post, target) and every slot: Slot {
-      if @today <= slot.date < target.date { @is_too_early(post, slot) }
+      if @today() <= slot.date < target.date { @is_too_early(post, slot) }
     }
   }
 
@@ -122,10 +121,10 @@ pub fn Plan.way_out(self, post: Post) -> Slot? {
   claim if result is some(target) and target.time != post.time {
     unchanged = Slot { ..target, time: post.time }
     target.time is not none
-      and (@is_too_early(post, unchanged) or minute_has_passed_spec(unchanged, @present()))
+      and (@is_too_early(post, unchanged) or minute_has_passed_spec(unchanged, @present.value))
       and every slot: Slot {
         if comes_after_spec(target, slot) {
-          @is_too_early(post, slot) or minute_has_passed_spec(slot, @present())
+          @is_too_early(post, slot) or minute_has_passed_spec(slot, @present.value)
         }
       }
   }
@@ -133,10 +132,12 @@ pub fn Plan.way_out(self, post: Post) -> Slot? {
   earliest = @earliest(post)
   :from(first) = earliest else return none
   if @is_deadlocked(post) { return none }
-  kept = Slot { date: max(first.date, @today), time: post.time }
+  kept = Slot { date: max(first.date, @today()), time: post.time }
   safe = if earliest.allows(kept) { kept } else { first }
-  if safe.date == @today and safe.time is some(time) and time.minutes < @time.minutes {
-    return Slot { date: @today, time: @time }
+  if safe.date == @today()
+      and safe.time is some(time)
+      and time.minutes < @present.value.time.minutes {
+    return Slot { date: @today(), time: @present.value.time }
   }
 
   safe
@@ -147,7 +148,7 @@ pub fn Plan.is_spoiler(self, post: Post) -> Bool {
   claim result == @is_spoiler_spec(post)
 
   // A post that could go out now is never called safe while its news isn't out.
-  claim if post.stage is not :published and is_due_spec(post.slot(), @present()) {
+  claim if post.stage is not :published and is_due_spec(post.slot(), @present.value) {
     every id in post.mentions {
       if @news.get(id) is some(item) and item.reveal_id != post.id { result or @is_out(item) }
     }
@@ -266,13 +267,13 @@ pub fn Plan.status(self, post: Post) -> Status {
   }
 }
 
-pub fn Plan.is_due(self, post: Post) -> Bool { schedule.is_due(post.slot(), @present()) }
+pub fn Plan.is_due(self, post: Post) -> Bool { schedule.is_due(post.slot(), @present.value) }
 
 pub fn Plan.is_overdue(self, post: Post) -> Bool {
   claim result
-    == (post.stage is not :published and schedule.is_overdue_spec(post.slot(), @present()))
+    == (post.stage is not :published and schedule.is_overdue_spec(post.slot(), @present.value))
 
-  post.stage is not :published and schedule.is_overdue(post.slot(), @present())
+  post.stage is not :published and schedule.is_overdue(post.slot(), @present.value)
 }
 
 // Whether a post should have gone out, and hasn't. With a time, it's late from then, which is ten

@@ -1,6 +1,7 @@
 // The whole publishing plan, as the server sends it to the page.
 part outlook
 
+import format { Flat }
 import time { Date }
 import ./safety { Earliest, comes_after_spec }
 import ./schedule { Present, Slot, Time, is_due_spec, is_held_up_spec, minute_has_passed_spec }
@@ -37,6 +38,10 @@ pub data Post {
 
 pub fn Post.slot(self) -> Slot? { Slot.of(@date, @time) }
 
+pub fn Post.with_slot(take self, slot: Slot?) -> Post {
+  Post { ..self, date: slot?.date, time: slot?.time }
+}
+
 // A published reveal makes its news count as out, so such a post has to have the tick.
 pub fn Post.can_reveal(self, item: News) -> Bool {
   @stage is not :published or @mentions.has(item.id)
@@ -49,8 +54,8 @@ pub const why_it_cannot_reveal = "This post was published without this news tick
 pub data PostFacts { post: Post, reveals: List<Text> }
 
 pub data Plan {
-  today: Date,
-  time: Time,
+  // This is sent as `today` and `time`, which a page that's open from an earlier release expects.
+  present: Flat<Present>,
   is_lead: Bool = false,
   my_channels: List<Channel> = [],
   team: List<Teammate> = [],
@@ -58,4 +63,4 @@ pub data Plan {
   posts: Map<Text, Post> = Map(),
 }
 
-pub fn Plan.present(self) -> Present { Present { today: @today, time: @time } }
+pub fn Plan.today(self) -> Date { @present.value.today }

@@ -21,8 +21,7 @@ fn plan_with(posts: [Post]) -> Plan {
   var news = Map.of(posts, post => (post.id, News { id: post.id, title: "", reveal_id: post.id }))
   news["x"] = News { id: "x", title: "", reveal_id: none }
   Plan {
-    today: march(5),
-    time: Time { minutes: 12 * 60 },
+    present: Flat(Present { today: march(5), time: Time { minutes: 12 * 60 } }),
     news,
     posts: Map.of(posts, post => (post.id, post)),
   }

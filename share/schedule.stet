@@ -30,6 +30,7 @@ pub Time is FromText {
 // A place on the calendar. With no time, a post may go out at any time of that day.
 pub data Slot { date: Date, time: Time? = none }
 
+// With no date there's no time either, so clearing a post's date clears both.
 pub fn Slot.of(date: Date?, time: Time?) -> Slot? { Slot { date: try date, time } }
 
 // Sorts by day and then by time. Those with no time come last in their day, and those with no date

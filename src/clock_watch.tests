@@ -1,7 +1,9 @@
 import calls { Edit }
+import format { Flat }
 import tasks
 import server/scenarios { kill, send_sigterm, start, wait }
 import ../share/plan { Plan }
+import ../share/schedule { Present }
 import ./history
 import ./marks
 import ./office {
@@ -100,7 +102,8 @@ test "taking back a reveal's published mark withdraws marks at once, but no publ
     kill()
     start([])
     wait(5m)
-    expect plan_of(team.lead) == Plan { ..saved, time: at("12:05") }
+    expect plan_of(team.lead)
+      == Plan { ..saved, present: Flat(Present { today: march(5), time: at("12:05") }) }
   })
 }
 
@@ -171,9 +174,10 @@ test "a time that daylight saving skips is kept, and passes as the clocks go for
     move_post(team.wes, grant.story, march(14))
     set_time(team.wes, grant.story, at("02:30"))
     wait_until(14, "06:59:50")
-    expect plan_of(team.sam).time == at("01:59") and post_of(team.sam, grant.thanks).stage is :ready
+    expect plan_of(team.sam).present.value.time == at("01:59")
+      and post_of(team.sam, grant.thanks).stage is :ready
     wait(15s)
-    expect plan_of(team.sam).time == at("03:00")
+    expect plan_of(team.sam).present.value.time == at("03:00")
       and post_of(team.sam, grant.thanks).stage is :withdrawn
     expect post_of(team.wes, grant.story).time == at("02:30")
   })

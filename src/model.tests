@@ -4,7 +4,7 @@ import calls { Edit, Seen }
 import time { Date }
 import server/scenarios { Checkpoint, TestClient, checkpoint, move_clock, wait }
 import ../share/plan { Channel, Plan, Post, Stage }
-import ../share/schedule { Slot, Time }
+import ../share/schedule { Present, Slot, Time }
 import ./account { mails_to }
 import ./office {
   Office, add_news, add_post, at_the_office, choosing, edit_post, march, mark_published, mark_ready,
@@ -319,8 +319,10 @@ fn jump(ahead: Duration) {
 fn World.preview(self, shown: Plan, step: Step, model: Model) -> Plan? {
   match step {
     :move(i, none) => shown.with_post(Post { ..try shown.posts.get(@posts[i]), date: none })
-    :move(i, some(ahead)) | :drag(i, ahead) =>
-      shown.with_post(Post { ..try shown.posts.get(@posts[i]), date: shown.today.plus_days(ahead) })
+    :move(i, some(ahead)) | :drag(i, ahead) => shown.with_post(Post {
+      ..try shown.posts.get(@posts[i]),
+      date: shown.today().plus_days(ahead),
+    })
     :retime(i, to) => shown.with_post(Post {
       ..try shown.posts.get(@posts[i]),
       time: model.minute_of(to).map(time_of),
@@ -332,7 +334,7 @@ fn World.preview(self, shown: Plan, step: Step, model: Model) -> Plan? {
 }
 
 fn World.compare(self, shown: Plan, model: Model) {
-  expect shown.today == date_of(model.today) and shown.time == time_of(model.minute)
+  expect shown.present.value == Present { today: date_of(model.today), time: time_of(model.minute) }
   expect shown.posts.keys() == @posts.sorted() and shown.news.keys() == @news.sorted()
   for news, revealer in model.reveals {
     expect shown.news.get(@news[news])?.reveal_id == revealer.map(i => @posts[i])

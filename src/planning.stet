@@ -1,4 +1,5 @@
 // Sends the page the whole plan, from which it draws every screen.
+import format { Flat }
 import server/backend { Now, User }
 import ../share/plan { News, Plan, Post, PostFacts, Teammate }
 import ../share/schedule { Slot }
@@ -12,13 +13,11 @@ import ./state { State }
 export query current(user: User, db: State, now: Now) -> Plan {
   claim succeeds
   claim if succeeds {
-    shows_all(result, db, user.id) and result.present() == db.present(now)
+    shows_all(result, db, user.id) and result.present.value == db.present(now)
   }
 
-  present = db.present(now)
   Plan {
-    today: present.today,
-    time: present.time,
+    present: Flat(db.present(now)),
     is_lead: roles.is_lead(user.role),
     my_channels: db.channels_of(user.id),
     team: db.names.all()
@@ -100,7 +99,7 @@ pub proof fn verdicts_agree(shown: Plan, db: State, user_id: Text, post: Post, s
   require shown.posts.get(post.id) == post
 
   claim shown.earliest(post).allows(slot)
-    == not would_give_news_away(db, post.id, slot, shown.present())
+    == not would_give_news_away(db, post.id, slot, shown.present.value)
   claim shown.is_spoiler(post)
-    == (post.date is not none and gives_news_away(db, post.id, shown.present()))
+    == (post.date is not none and gives_news_away(db, post.id, shown.present.value))
 }

@@ -20,10 +20,7 @@ pub data Details {
   mentions: List<Text> = [],
 }
 
-// Clearing a post's date clears its time.
-fn Details.time_to_save(self) -> Time? {
-  if @date is none { none } else { @time }
-}
+fn Details.slot(self) -> Slot? { Slot.of(@date, @time) }
 
 export query details(user: User, db: State, id: Text) -> Details {
   post = access.post(db, user, id)
@@ -54,13 +51,12 @@ export mutation add(
     editor_id: user.id,
     channel,
     wording: access.seal(Wording { title: typed.title, notes: typed.notes }),
-    date: typed.date,
-    time: typed.time_to_save(),
+    date: none,
     mentions: listed_news(db, typed.mentions),
   }
 
   id = tx.new_id()
-  db.posts.insert(id, post)
+  db.posts.insert(id, post.with_slot(typed.slot()))
   id
 }
 
@@ -106,14 +102,13 @@ export mutation copy_to(
     editor_id: user.id,
     channel,
     wording: original.wording,
-    date: slot?.date,
-    time: slot?.time,
+    date: none,
     // A reveal has its news in it without a tick, and its copy has to wait for it.
     mentions: listed_news(db, original.mentions + db.revealed_by(id)),
   }
 
   copy_id = tx.new_id()
-  db.posts.insert(copy_id, post)
+  db.posts.insert(copy_id, post.with_slot(slot))
   copy_id
 }
 
@@ -165,13 +160,10 @@ export mutation update(
   var post = access.own_post(db, user, id)
   check_unpublished(post)
   typed = change.over(details(user, db, id))
-  if typed.date != post.date or typed.time != post.time {
-    check_day_has_not_passed(typed.date, db.today(tx.now))
-  }
+  if typed.slot() != post.slot() { check_day_has_not_passed(typed.date, db.today(tx.now)) }
 
   post.wording = access.seal(Wording { title: typed.title, notes: typed.notes })
-  post.date = typed.date
-  post.time = typed.time_to_save()
+  post = post.with_slot(typed.slot())
   post.mentions = listed_news(db, typed.mentions)
   if post.date is none { post.stage = :draft }
   db.posts.put(id, post)
@@ -215,7 +207,7 @@ export mutation move(
   (id, post) = as_seen(db, user, seen)
   check_unpublished(post)
   check_day_has_not_passed(date, db.today(tx.now))
-  db.posts.put(id, Post { ..post, date, time: new_time else post.time })
+  db.posts.put(id, post.with_slot(Slot { date, time: new_time else post.time }))
   embargo.check_published_are_safe(db, user)
   embargo.withdraw_unsafe_marks(edit db, db.present(tx.now))
 }

@@ -36,7 +36,13 @@ pub data Post {
   stage: Stage = :draft,
 }
 
+// The date and the time are saved apart, as they were before there were slots. Only these two
+// functions go from one shape to the other.
 pub fn Post.slot(self) -> Slot? { Slot.of(@date, @time) }
+
+pub fn Post.with_slot(take self, slot: Slot?) -> Post {
+  Post { ..self, date: slot?.date, time: slot?.time }
+}
 
 // An invitation that hasn't been accepted. It ends if its last sender is disabled or demoted.
 pub type InvitationStatus = sent_by(lead_id: Text) | ended

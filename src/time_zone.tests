@@ -11,12 +11,12 @@ with scenarios, test_tabs
 test "today is the day in the team's time zone" {
   play(() => {
     lead = signed_in("lead")
-    expect "{lead.send(Server.planning.current()).today}" == "2027-03-01"
+    expect "{lead.send(Server.planning.current()).today()}" == "2027-03-01"
     tab = lead.open_tab("/team")
     tab.type("Time zone", "pago p")
     tab.click("Pacific/Pago Pago")
     tab.click("Save time zone")
-    expect "{lead.send(Server.planning.current()).today}" == "2027-02-28"
+    expect "{lead.send(Server.planning.current()).today()}" == "2027-02-28"
 
     to_mars = Server.time_zone.set(Edit<Text?>.of("Pacific/Pago_Pago", "Mars"))
     expect lead.send(to_mars) fails e and e.message == "There's no such time zone."

@@ -19,7 +19,7 @@ fn posts_to_show(plan: Plan, followed: News?, only_mine: Bool) -> List<Post> {
 // `only` is "mine", or the id of a piece of news, or "" for every post.
 view CalendarScreen(edit month: YearMonth? = none, edit only: Text = "") at "/" in Shell {
   live plan = await Server.planning.current()
-  live shown_month = @month else @plan.today.year_month()
+  live shown_month = @month else @plan.today().year_month()
   live followed = @plan.news.get(@only)
   live posts = posts_to_show(@plan, @followed, @only == "mine")
 

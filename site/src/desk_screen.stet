@@ -66,7 +66,7 @@ view DeskScreen() at "/desk" in Shell {
 }
 
 view DeskPost(plan: Plan, post: Post) {
-  live earliest = words.earliest(plan.earliest(post), plan.today)
+  live earliest = words.earliest(plan.earliest(post), plan.today())
 
   <article>
     <ChannelMark channel={post.channel}/>
@@ -78,7 +78,9 @@ view DeskPost(plan: Plan, post: Post) {
           <span class="badge">"Ready mark withdrawn"</span>
         }
       </p>
-      <p class="muted">"{words.slot(post.slot(), plan.today)} · Earliest safe date: {@earliest}"</p>
+      <p class="muted">
+        "{words.slot(post.slot(), plan.today())} · Earliest safe date: {@earliest}"
+      </p>
       for item in plan.revealed_by(post.id) { <p>"It reveals “{item.title}”."</p> }
       for wait in plan.given_away(post) key wait.news.id {
         <p class="danger">{words.why_too_early(plan, wait)}</p>

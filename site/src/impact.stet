@@ -31,7 +31,7 @@ view Affected(plan: Plan, posts: [Post]) {
     for post in posts {
       <li>
         <a class="title" href="/posts/{post.id}">{post.title}</a>
-        <small>{words.byline(post, plan.today)}</small>
+        <small>{words.byline(post, plan.today())}</small>
         if post.stage is :ready { <small class="warning">"Loses its ready mark"</small> }
       </li>
     }

@@ -80,7 +80,7 @@ fn whole_weeks(month: YearMonth) -> List<Date> {
 }
 
 view Day(plan: Plan, day: Date, is_dragging: Bool, children: view(), ...div) {
-  live name = words.day(day, plan.today)
+  live name = words.day(day, plan.today())
   var least_height: F64? = none
 
   // A preview can make a day taller, and so push another day under the pointer. If it then shrank
@@ -97,17 +97,17 @@ view Day(plan: Plan, day: Date, is_dragging: Bool, children: view(), ...div) {
   <div
     id={day_id(day)}
     class="day"
-    class.past={day < plan.today}
+    class.past={day < plan.today()}
     style.min-height={if @least_height is some(height) { "{height}px" }}
     role="group"
     aria-label={@name}
-    aria-current={if day == plan.today { "date" }}
+    aria-current={if day == plan.today() { "date" }}
     ...
   >
     <div class="day-top">
       <span class="day-number">{day.day}</span>
       <span class="day-name">{locale.date(day, :short_weekday)}</span>
-      if day >= plan.today and not plan.my_channels.is_empty() {
+      if day >= plan.today() and not plan.my_channels.is_empty() {
         <a class="add" href="/new-post?date={day}" aria-label="New post on {@name}">
           <Icon name={icons.plus}/>
         </a>

@@ -9,8 +9,8 @@ import ../../src/posts
 import ./words
 
 pub fn move_post(plan: Plan, seen: Seen<PostFacts>, to: Slot) {
-  post = Post { ..seen.value.post, date: to.date, time: to.time }
-  (changed, target) = (plan.with_post(post), words.slot(to, plan.today))
+  post = seen.value.post.with_slot(to)
+  (changed, target) = (plan.with_post(post), words.slot(to, plan.today()))
   spoilers = plan.new_spoilers(changed)
   question = "Move “{post.title}” to {target}?"
 

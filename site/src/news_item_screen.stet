@@ -22,7 +22,7 @@ view NewsItemScreen(id: Text) at "/news/{id}" in Shell {
     <header>
       <hgroup>
         <h1>{item.title}</h1>
-        <p>{words.reveal_plan(@plan.reveal_of(item), @plan.today)}</p>
+        <p>{words.reveal_plan(@plan.reveal_of(item), @plan.today())}</p>
       </hgroup>
       if @plan.is_lead {
         <a class="button" href="/news/{id}/edit"><Icon name={icons.pencil}/>"Edit"</a>

@@ -24,7 +24,7 @@ view NewsScreen() at "/news" in Shell {
       <p class="empty">"There's no upcoming news. The communications lead lists it here."</p>
     } else {
       <div>
-        <div class="news-row"><span></span><TimelineScale today={@plan.today}/></div>
+        <div class="news-row"><span></span><TimelineScale today={@plan.today()}/></div>
         for item in @upcoming { <UpcomingNews plan={@plan} item={item}/> }
         <TimelineKey/>
       </div>
@@ -47,7 +47,7 @@ view UpcomingNews(plan: Plan, item: News) {
   <article class="news-row">
     <div class="summary">
       <h2><a class="title" href="/news/{item.id}">{item.title}</a></h2>
-      <p class="muted">{words.reveal_plan(plan.reveal_of(item), plan.today)}</p>
+      <p class="muted">{words.reveal_plan(plan.reveal_of(item), plan.today())}</p>
       <p class="row">
         <span class="badge">{@mentions.size.with_noun("mention", "mentions")}</span>
         if @too_early > 0 { <span class="badge danger">"{@too_early} too early"</span> }

@@ -42,7 +42,7 @@ view Tick(plan: Plan, post: Post, item: News, edit ticks: Draft<List<Text>>) {
     <label class="tick">
       <input type="checkbox" aria-label={item.title} value={item.id} checked={edit @ticks}/>
       <span class="words">
-        {item.title}<small>{words.reveal_plan(plan.reveal_of(item), plan.today)}</small>
+        {item.title}<small>{words.reveal_plan(plan.reveal_of(item), plan.today())}</small>
       </span>
       if plan.gives_away(post, item) {
         <span class="badge danger">"Too early"</span>

@@ -44,7 +44,7 @@ pub view PostRow(plan: Plan, post: Post, children: view()) {
     <ChannelMark channel={post.channel}/>
     <div>
       <a class="title" href="/posts/{post.id}">{post.title}</a>
-      <small>{words.byline(post, plan.today)}</small>
+      <small>{words.byline(post, plan.today())}</small>
     </div>
     children()
   </li>
@@ -62,7 +62,7 @@ pub view NewsRow(plan: Plan, item: News) {
   <li>
     <div>
       <a class="title" href="/news/{item.id}">{item.title}</a>
-      <small>{words.reveal_plan(plan.reveal_of(item), plan.today)}</small>
+      <small>{words.reveal_plan(plan.reveal_of(item), plan.today())}</small>
     </div>
   </li>
 }

@@ -51,7 +51,7 @@ pub helper post_drag(plan: Plan, days: [Date]) {
   fn aim() {
     if @held is none { return }
     seen = day_id_at(@pointer)
-    @target = days.first_where(day => day >= plan.today and seen == "{day_id(day)}")
+    @target = days.first_where(day => day >= plan.today() and seen == "{day_id(day)}")
   }
 
   fn let_go() { (@picked_up, @target) = (none, none) }

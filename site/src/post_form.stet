@@ -105,7 +105,7 @@ view EditPost(id: Text) at "/posts/{id}/edit" in Shell {
 view PostFields(plan: Plan, saved: Post, edit draft: Draft<Details>, children: view(), on.cancel) {
   live mentions = @draft.mentions.value() else []
   live slot = Slot.of(@draft.date.value(), @draft.time.value())
-  live typed = Post { ..saved, date: @slot?.date, time: @slot?.time, mentions: @mentions }
+  live typed = Post { ..saved, mentions: @mentions }.with_slot(@slot)
   live changed = plan.with_post(@typed)
   var last_saved = copy saved.mentions
 
@@ -161,7 +161,7 @@ view PostFields(plan: Plan, saved: Post, edit draft: Draft<Details>, children: v
               @draft.time.set(target.time)
             }
           >
-            "Use {words.slot(target, plan.today)}"
+            "Use {words.slot(target, plan.today())}"
           </button>
         }
         if saved.stage is :ready and @changed.status(@typed) is :spoiler | :undated {

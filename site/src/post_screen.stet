@@ -26,7 +26,7 @@ view PostScreen(id: Text) at "/posts/{id}" in Shell {
         <h1>{post.title}</h1>
         <p class="row">
           <ChannelMark channel={post.channel}/>
-          {words.byline(post, @plan.today)}
+          {words.byline(post, @plan.today())}
           <StatusBadge status={@plan.status(post)}/>
         </p>
       </hgroup>
@@ -48,7 +48,7 @@ view PostScreen(id: Text) at "/posts/{id}" in Shell {
           <div class="stack tight"><h2>"Notes"</h2><p class="notes">{@details.notes}</p></div>
         }
       </div>
-      <PostHistory entries={@entries} today={@plan.today}/>
+      <PostHistory entries={@entries} today={@plan.today()}/>
     </div>
   </main>
 }

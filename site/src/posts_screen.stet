@@ -30,8 +30,8 @@ fn line_for(plan: Plan, post: Post) -> Line {
     id: post.id,
     title: post.title,
     date: post.date,
-    written_date: words.slot(post.slot(), plan.today),
-    earliest: words.earliest(plan.earliest(post), plan.today),
+    written_date: words.slot(post.slot(), plan.today()),
+    earliest: words.earliest(plan.earliest(post), plan.today()),
     status: plan.status(post).label,
     risk: if plan.is_at_risk(post) { "but at risk" } else { none },
     channel: post.channel.label,

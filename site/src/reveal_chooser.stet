@@ -29,7 +29,7 @@ pub view RevealChooser(plan: Plan, item: News) {
       view row(post) {
         <span class="two-lines">
           <span>{post.title}</span>
-          <small class="muted">{words.byline(post, plan.today)}</small>
+          <small class="muted">{words.byline(post, plan.today())}</small>
         </span>
       }
     </combobox.Combobox>

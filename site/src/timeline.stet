@@ -25,7 +25,7 @@ pub view Timeline(plan: Plan, item: News) {
 
   // These are the days that are too early for other posts at any time.
   live days_under_wraps = match plan.first_mention(item) {
-    :from(first) => time.days_between(plan.today, first.date).clamp(0, days_shown)
+    :from(first) => time.days_between(plan.today(), first.date).clamp(0, days_shown)
     else => days_shown
   }
 
@@ -46,8 +46,8 @@ type MarkerKind = announcement | mention | spoiler
 
 view Marker(plan: Plan, post: Post, kind: MarkerKind) {
   date = post.date else return
-  days = time.days_between(plan.today, date)
-  label = "{post.title} · {words.byline(post, plan.today)}"
+  days = time.days_between(plan.today(), date)
+  label = "{post.title} · {words.byline(post, plan.today())}"
 
   if 0 <= days < days_shown {
     <a

@@ -21,11 +21,13 @@ pub view Verdict(plan: Plan, post: Post, children: view()) {
       } else if post.date is none {
         <Icon name={icons.calendar_off}/>"Not scheduled yet"
       } else {
-        <Icon name={icons.shield_check}/>"Safe on {words.slot(post.slot(), plan.today)}"
+        <Icon name={icons.shield_check}/>"Safe on {words.slot(post.slot(), plan.today())}"
       }
     </h2>
     for wait in @given_away key wait.news.id { <p>{words.why_too_early(plan, wait)}</p> }
-    <p>"Earliest safe date: " <strong>{words.earliest(plan.earliest(post), plan.today)}</strong></p>
+    <p>
+      "Earliest safe date: " <strong>{words.earliest(plan.earliest(post), plan.today())}</strong>
+    </p>
     children()
   </div>
   <Cautions plan={plan} post={post}/>
@@ -37,6 +39,6 @@ pub view Cautions(plan: Plan, post: Post) {
     is_repeat = caution is :overdue(announcement)
       and plan.given_away(post).any(wait => wait.news.reveal_id == announcement.id)
     if is_repeat { continue }
-    <p class="caution"><Icon name={icons.info}/>{words.caution(caution, plan.today)}</p>
+    <p class="caution"><Icon name={icons.info}/>{words.caution(caution, plan.today())}</p>
   }
 }

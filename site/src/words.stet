@@ -48,7 +48,7 @@ pub fn why_too_early(plan: Plan, wait: Wait) -> Text {
   title = "“{wait.news.title}”"
   post = wait.announcement else return "No post has been chosen to reveal {title} yet."
   if post.date is none { return "{post.editor} hasn't set a date to reveal {title}." }
-  date = slot(post.slot(), plan.today)
+  date = slot(post.slot(), plan.today())
   if post.stage is :published {
     return "{title} has been out since {date}, but this post isn't scheduled after that."
   }

@@ -1,5 +1,7 @@
+import format { Flat }
 import messages
 import ../../share/plan { News, Stage }
+import ../../share/schedule { Present }
 
 type DayInMarch = Int where 1 <= it <= 3
 
@@ -28,7 +30,8 @@ test "news is said to be out exactly when its reveal is published" (
     announcement: story,
   }
 
-  for sentence in [why_too_early(Plan { today, time: clock }, wait), reveal_plan(story, today)] {
+  plan = Plan { present: Flat(Present { today, time: clock }) }
+  for sentence in [why_too_early(plan, wait), reveal_plan(story, today)] {
     says_it_is_out =
       sentence.lower_ascii().contains("out since {slot(story.slot(), today).lower_ascii()}")
     expect says_it_is_out == (stage is :published)
