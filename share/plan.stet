@@ -1,5 +1,5 @@
-// The whole publishing plan, as the server sends it to the page.
-part outlook
+// The whole publishing plan, as the server sends it to the page. Its parts work out what it means.
+part lists, verdicts, statuses, offers, previews
 
 import format { Flat }
 import time { Date }
