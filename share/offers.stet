@@ -1,7 +1,7 @@
 // Where "Move to" and the form's "Use" take a post.
 part of plan
 
-// Where "Move to" takes a post. Posts that wait for each other would only leapfrog.
+// Posts that wait for each other get no offer, since they would only leapfrog.
 pub fn Plan.way_out(self, post: Post) -> Slot? {
   claim (result is not none) == (@earliest(post) is :from(_) and not @is_deadlocked(post))
 
@@ -29,16 +29,23 @@ pub fn Plan.way_out(self, post: Post) -> Slot? {
       }
   }
 
+  safe = try @first_safe_slot(post)
+  if @is_deadlocked(post) { return none }
+
+  // An editor may type a time from earlier today, but an offer of one could leave their post
+  // overdue as soon as they took it. The current minute is later, so it's safe too.
+  present = @present.value
+  if schedule.minute_has_passed(safe, present) {
+    Slot { date: present.today, time: present.time }
+  } else {
+    safe
+  }
+}
+
+// On the first safe day that hasn't passed, at the post's own time if that's safe there.
+fn Plan.first_safe_slot(self, post: Post) -> Slot? {
   earliest = @earliest(post)
   :from(first) = earliest else return none
-  if @is_deadlocked(post) { return none }
   kept = Slot { date: max(first.date, @today()), time: post.time }
-  safe = if earliest.allows(kept) { kept } else { first }
-  if safe.date == @today()
-      and safe.time is some(time)
-      and time.minutes < @present.value.time.minutes {
-    return Slot { date: @today(), time: @present.value.time }
-  }
-
-  safe
+  if earliest.allows(kept) { kept } else { first }
 }

@@ -42,6 +42,9 @@ pub fn Post.with_slot(take self, slot: Slot?) -> Post {
   Post { ..self, date: slot?.date, time: slot?.time }
 }
 
+// Whether the viewer may reword, move or delete it. The server decides that for itself.
+pub fn Post.is_mine_to_change(self) -> Bool { @is_mine and @stage is not :published }
+
 // A published reveal makes its news count as out, so such a post has to have the tick.
 pub fn Post.can_reveal(self, item: News) -> Bool {
   @stage is not :published or @mentions.has(item.id)

@@ -62,6 +62,14 @@ pub spec fn day_has_passed_spec(date: Date?, today: Date) -> Bool {
 }
 
 // The current minute hasn't passed, and nor has today with no time.
+pub fn minute_has_passed(slot: Slot, present: Present) -> Bool {
+  claim result == minute_has_passed_spec(slot, present)
+
+  if slot.date != present.today { return slot.date < present.today }
+  time = slot.time else return false
+  time.minutes < present.time.minutes
+}
+
 pub spec fn minute_has_passed_spec(slot: Slot, present: Present) -> Bool {
   slot.date < present.today
     or (slot.date == present.today

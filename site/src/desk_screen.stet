@@ -21,7 +21,7 @@ fn on_my_desk(plan: Plan) -> List<Post> {
       == (plan.posts.values().has(post) and post.is_mine and post.stage is not :published)
   }
 
-  plan.posts_where(post => post.is_mine and post.stage is not :published)
+  plan.posts_where(post => post.is_mine_to_change())
 }
 
 fn pile_for(plan: Plan, post: Post) -> Pile {

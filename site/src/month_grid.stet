@@ -61,16 +61,14 @@ pub view MonthGrid(plan: Plan, month: YearMonth, posts: [Post], followed: News?)
 }
 
 view MovableChip(drag: post_drag, post: Post) {
-  live is_movable = post.is_mine and post.stage is not :published
-
   <PostChip
     plan={drag.preview}
     post={post}
-    class.movable={@is_movable}
+    class.movable={post.is_mine_to_change()}
     class.lifted={drag.held?.id == post.id}
     class.given-up={drag.is_given_up}
     draggable="false"
-    on.pointerdown={if @is_movable { drag.begin(post, event.handle) }}
+    on.pointerdown={if post.is_mine_to_change() { drag.begin(post, event.handle) }}
   />
 }
 

@@ -17,7 +17,7 @@ pub view NextStep(plan: Plan, post: Post, look: Literal) {
     }
   }
 
-  if not post.is_mine or post.stage is :published or post.date is none { return }
+  if not post.is_mine_to_change() or post.date is none { return }
 
   if plan.is_spoiler(post) {
     target = plan.way_out(post) else return

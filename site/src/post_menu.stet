@@ -47,7 +47,7 @@ pub view PostMenu(plan: Plan, post: Post) {
         "Hand over to {teammate.name}"
       </menus.MenuItem>
     }
-    if post.is_mine and post.stage is not :published {
+    if post.is_mine_to_change() {
       <menus.MenuItem on.click={delete()}>"Delete post"</menus.MenuItem>
     }
   </menus.Menu>

@@ -30,7 +30,7 @@ view PostScreen(id: Text) at "/posts/{id}" in Shell {
           <StatusBadge status={@plan.status(post)}/>
         </p>
       </hgroup>
-      if post.is_mine and post.stage is not :published {
+      if post.is_mine_to_change() {
         <a class="button" href="/posts/{id}/edit"><Icon name={icons.pencil}/>"Edit"</a>
       }
       <PostMenu plan={@plan} post={post}/>
