@@ -46,7 +46,7 @@ In each of these, the words in bold must always hold, and the rest says how it w
 - **A copy always starts as a draft, belongs to whoever made it, and is in one of their channels. Copying changes nothing about any post that's already there, or any news.** Any post's "More" menu offers a copy to each of the viewer's channels, and each choice adds another and opens its page, with no question and no mail. It's made from the original as that's saved when the request arrives. It reveals nothing, has no tie to the original, and its history starts with who added it.
 - **A drag only ever moves a post to the day that its editor sees under the pointer.** The outline and the preview follow the calendar if it scrolls or shifts, and a day may grow meanwhile, but doesn't shrink. Over anything but a visible part of a day, nothing is outlined or previewed, and letting go moves nothing. Escape gives up the drag. The post keeps its time, and the days that are too early at that time are shaded.
 - **"Move to" and the form's "Use" only offer what's safe, and never a day or time that has passed.** They go to the earliest safe day that hasn't passed, and keep the post's time, or lack of one, if that's safe there. Otherwise they set the earliest safe time. In place of a time earlier today they give the current minute, as the page knows it, and they save what the button shows. Posts that wait for each other get neither button.
-- **A missing mail setting only delays the mails about posts, and never loses one.** If one is missing or malformed, they wait across restarts, and the log warns of that. They go out once the server starts with working settings, but not to anyone who's disabled by then. A mail that the relay refuses or can't take is tried again about every ten minutes, with no limit, since a missing login can look like a bad address.
+- **A missing mail setting only delays the mails about posts, and never loses one.** If one is missing or malformed, they wait across restarts, and the log warns of that. They go out once the server starts with working settings, but not to anyone who's disabled by then. A mail that the relay refuses or can't take is tried again about every ten minutes, with no limit, since a missing login can look like a bad address. Only one whose address can't be written in a mail at all is given up, and logged.
 
 ## Other rules that you'd notice
 - A post may have no date, as when an announcement is put off until further notice. Clearing its date makes it a draft.

@@ -10,10 +10,9 @@ import server/mail
 import server/members { Member }
 import ./embargo
 import ./history { Change }
-import ./mail_settings
 import ./mail_settings { Mailer }
 import ./roles
-import ./state { database, State }
+import ./state { database, Post, State }
 
 table Kind               | subject: Str {
   mark_withdrawn         | "Hold your post: it would give news away"
@@ -47,36 +46,52 @@ Alerts is jobs.Queue {
   }
 }
 
+// ## Who is told of what
+
 // Queues at most one mail of each kind for each person, however many posts have changed.
 pub fn queue(before: State, after: State, edit tx: Tx, changes: [(Text, Change)]) {
   present = before.present(tx.now)
   var alerts = Set<Alert>()
   for (id, change) in changes {
     (some(was), some(became)) = (before.posts.get(id), after.posts.get(id)) else continue
-    (kind, user_ids): (Kind, List<Text>) = match change {
-      :marked(:withdrawn) | :lapsed if is_shut_out(after, tx.members.get(became.editor_id)) =>
-        (:leavers_mark_withdrawn, lead_ids(tx))
-      :marked(:withdrawn) | :lapsed => (:mark_withdrawn, [became.editor_id])
-      :made_reveal => (:made_reveal, [became.editor_id])
-      :handed_to(_) => (:handed_over, [was.editor_id, became.editor_id])
+    called_for: List<Alert> = match change {
+      :marked(:withdrawn) => except_to_its_maker(tx, about_lost_mark(after, tx, became))
+      :made_reveal => except_to_its_maker(tx, to_each([became.editor_id], :made_reveal))
+      :handed_to(_) =>
+        except_to_its_maker(tx, to_each([was.editor_id, became.editor_id], :handed_over))
+      // This is the clock's doing, even if it comes with someone's change, so they're told too.
+      :lapsed => {
+        at_fault = embargo.reveals_holding_up(before, id, was, present).map(it => it.editor_id)
+        about_lost_mark(after, tx, became) + to_each(at_fault, :reveal_late)
+      }
       else => continue
     }
 
-    for user_id in user_ids {
-      made_it = user_id == tx.user_id and change is not :lapsed
-      if not made_it { alerts.add(Alert { user_id, kind }) }
-    }
-
-    if change is not :lapsed { continue }
-    for at_fault in embargo.reveals_holding_up(before, id, was, present) {
-      alerts.add(Alert { user_id: at_fault.editor_id, kind: :reveal_late })
-    }
+    for alert in called_for { alerts.add(alert) }
   }
 
   for alert in alerts {
     if is_shut_out(after, tx.members.get(alert.user_id)) { continue }
     Alerts {}.add(edit tx, alert.user_id, alert)
   }
+}
+
+fn to_each(user_ids: [Text], kind: Kind) -> List<Alert> {
+  user_ids.map(user_id => Alert { user_id, kind })
+}
+
+// If its editor can't hold the post, the leads have to.
+fn about_lost_mark(db: State, tx: Tx, post: Post) -> List<Alert> {
+  if is_shut_out(db, tx.members.get(post.editor_id)) {
+    to_each(lead_ids(tx), :leavers_mark_withdrawn)
+  } else {
+    to_each([post.editor_id], :mark_withdrawn)
+  }
+}
+
+// Whoever made a change knows of it already.
+fn except_to_its_maker(tx: Tx, alerts: [Alert]) -> List<Alert> {
+  alerts.filter(alert => alert.user_id != tx.user_id)
 }
 
 fn lead_ids(tx: Tx) -> List<Text> {
@@ -88,9 +103,11 @@ fn is_shut_out(db: State, account: Member?) -> Bool {
   member.disabled or db.has_ended_invitation(member.id)
 }
 
+// ## Sending
+
 // Runs until the server stops. If mail isn't set up, the alerts stay queued for a later start.
 pub fn send_queued() {
-  (mailer, site_url) = (mail_settings.mailer(), mail_settings.site_url()) catch e {
+  mailer = mail_settings.mailer() catch e {
     logging.warn("mails about posts will wait for a start with working settings: {e}")
     return
   }
@@ -100,13 +117,16 @@ pub fn send_queued() {
   Alerts {}.run_calls(database, :one_peer, options: options, job => {
     member = database.members().get(job.value.user_id) else return
     if not is_shut_out(database.state(), member) {
-      send(mailer, member.name, job.value.kind, "{site_url}/desk", job.idempotency_key)
+      send(mailer, member.name, job.value.kind, job.idempotency_key)
     }
   })
 }
 
-fn send(mailer: Mailer, to: Str, kind: Kind, link: Href, key: Str) {
+fn send(mailer: Mailer, to: Str, kind: Kind, key: Str) {
+  // This is the one mail that's given up. A relay's refusal may end once a setting is mended, but
+  // no setting can mend an address that can't be written in a mail, and a member's never changes.
   address = smtp.Address.parse_international(to) else fail jobs.give_up(error.other("bad address"))
+  link: Href = "{mailer.site_url}/desk"
   message = smtp.Mail {
     sender: smtp.Mailbox { name: "", address: mailer.sender },
     to: [smtp.Mailbox { name: "", address }],

@@ -2,7 +2,7 @@ import server/saved_state
 import server/scenarios {
   Checkpoint, checkpoint, last_as_reply, mail_relay_address, set_peer, start, wait,
 }
-import ./account { mails_to }
+import ./account { address, mails_to }
 import ./office {
   Office, add_news, add_post, add_ready_post, announce, at_the_office, choosing, edit_post, mailed,
   march, mark_published, move_post, plan_grant, plan_launch, post_of, seen, take_mark_back,
@@ -287,6 +287,22 @@ test "whichever setting is missing, and for however long, every kind of mail is 
       [:handed_over, :reveal_late, :reveal_late],
       [],
     ]
+  })
+}
+
+test "a mail to an address that can't be written is given up, and holds up no other"
+    with scenarios {
+  at_the_office(team => {
+    lead = copy team.lead
+    lead.send(Server.people.invite("Bo", address("b%o"), :editor))
+    (grant, bo_id) = (plan_grant(team), id_of(lead, "b%o"))
+    lead.send(Server.people.set_channel(bo_id, :social, true))
+    lead.send(Server.posts.hand_over(seen(lead, grant.thanks), bo_id))
+    expect mailed(grant.since) == ["sam"] and grant.since.was_logged("bad address")
+
+    later = checkpoint()
+    wait(1h)
+    expect not later.was_logged("bad address")
   })
 }
 
