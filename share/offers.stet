@@ -3,17 +3,19 @@ part of plan
 
 // Posts that wait for each other get no offer, since they would only leapfrog.
 pub fn Plan.way_out(self, post: Post) -> Slot? {
+  spec present = @present.value
   claim (result is not none) == (@earliest(post) is :from(_) and not @is_deadlocked(post))
 
   // Nobody is sent to a day or a time that has passed, so taking the offer leaves no post overdue.
   claim if result is some(target) {
-    not minute_has_passed_spec(target, @present.value) and not @is_overdue(post.with_slot(target))
+    not minute_has_passed_spec(target, present)
+      and not @is_overdue(Post { ..post, date: target.date, time: target.time })
   }
 
   // It's safe there, and wouldn't be on any earlier day that hasn't passed.
   claim if result is some(target) {
     not @is_too_early(post, target) and every slot: Slot {
-      if @today() <= slot.date < target.date { @is_too_early(post, slot) }
+      if present.today <= slot.date < target.date { @is_too_early(post, slot) }
     }
   }
 
@@ -21,10 +23,10 @@ pub fn Plan.way_out(self, post: Post) -> Slot? {
   claim if result is some(target) and target.time != post.time {
     unchanged = Slot { ..target, time: post.time }
     target.time is not none
-      and (@is_too_early(post, unchanged) or minute_has_passed_spec(unchanged, @present.value))
+      and (@is_too_early(post, unchanged) or minute_has_passed_spec(unchanged, present))
       and every slot: Slot {
         if comes_after_spec(target, slot) {
-          @is_too_early(post, slot) or minute_has_passed_spec(slot, @present.value)
+          @is_too_early(post, slot) or minute_has_passed_spec(slot, present)
         }
       }
   }
@@ -34,9 +36,8 @@ pub fn Plan.way_out(self, post: Post) -> Slot? {
 
   // An editor may type a time from earlier today, but an offer of one could leave their post
   // overdue as soon as they took it. The current minute is later, so it's safe too.
-  present = @present.value
-  if schedule.minute_has_passed(safe, present) {
-    Slot { date: present.today, time: present.time }
+  if schedule.minute_has_passed(safe, @present.value) {
+    Slot { date: @today(), time: @present.value.time }
   } else {
     safe
   }
