@@ -182,13 +182,16 @@ fn until(day: Int, time_of_day: Duration) -> Duration {
 }
 
 // Waits until this time of a day in March, in UTC. If it has no seconds, that's five seconds into
-// the minute, by when the server has looked at the clock. The last five minutes aren't skipped, and
-// the rest pass in that many jumps.
-pub fn wait_until(day: Int, clock: Str, jumps: Int = 100) {
+// the minute, by when the server has looked at the clock. A scene that has to be cheap, as
+// when it's simulated many times, says how few jumps to get there in.
+pub fn wait_until(day: Int, clock: Str, jumps: Int? = none) {
   exact = TimeOfDay.parse(clock) else panic("not a time")
   seconds = if exact.second == 0 { 5 } else { exact.second }
   remaining = until(day, 1m * Time.of(exact).minutes + 1s * seconds)
-  if remaining > 5m { wait(remaining - 5m, jumps) }
+  if jumps is some(few) { return wait(remaining, jumps: few) }
+
+  // A long wait skips most minutes, so the last five are waited for apart.
+  if remaining > 5m { wait(remaining - 5m) }
   wait(min(remaining, 5m))
 }
 
